@@ -46,6 +46,12 @@ pub fn ordinal(number: Int) -> Text {
   "{words}th"
 }
 
+// Gives the "21" of "21st".
+pub fn strip_ordinal_ending(word: Str) -> Str? {
+  if word.last_bytes(2) is not "st" | "nd" | "rd" | "th" { return none }
+  word.first_bytes(word.size - 2)
+}
+
 // A year is said in two halves, except just after the turn of a millennium.
 pub fn year(number: Int) -> Text {
   if number < 1000 or number % 1000 < 10 { return cardinal(number) }

@@ -1,0 +1,151 @@
+// How a figure is said aloud: money, measures, fractions, ranges and anything else with a digit.
+import unicode
+import ./dates
+import ./numbers
+
+table Currency | sign: Str | one: Str | many: Str {
+  pound        | "£"       | "pound"  | "pounds"
+  dollar       | "$"       | "dollar" | "dollars"
+  euro         | "€"       | "euro"   | "euros"
+  yen          | "¥"       | "yen"    | "yen"
+  rupee        | "₹"       | "rupee"  | "rupees"
+}
+
+table scale_name(suffix: Str) -> Str? {
+  "k" or "thousand"        => "thousand"
+  "m" or "mn" or "million" => "million"
+  "b" or "bn" or "billion" => "billion"
+  "tn" or "trillion"       => "trillion"
+  else                     => none
+}
+
+table unit_name(suffix: Str) -> Str? {
+  "%"        => "per cent"
+  "p"        => "pence"
+  "x" or "×" => "times"
+  "+"        => "plus"
+  "°"        => "degrees"
+  "°c"       => "degrees Celsius"
+  "°f"       => "degrees Fahrenheit"
+  "km"       => "kilometres"
+  "cm"       => "centimetres"
+  "kg"       => "kilograms"
+  "mph"      => "miles per hour"
+  "km/h"     => "kilometres per hour"
+  "kwh"      => "kilowatt hours"
+  else       => none
+}
+
+// Reads a figure of a known form, which may be several words, such as "£2.5 million". A bare number
+// from 1900 on is taken for a year, and an earlier one only if `expects_year`, as after "since".
+pub fn recognize(written: Str, expects_year: Bool = false) -> Text? {
+  figure = written.replace("–", "-").replace("−", "-").replace("’", "'")
+  earliest = if expects_year { 1000 } else { 1900 }
+  dates.date(figure)
+    else years(figure, earliest)
+    else dates.decade(figure)
+    else dates.time_of_day(figure)
+    else ordinal(figure)
+    else fraction(figure)
+    else amount(figure)
+}
+
+// Reads any one word that has a digit in it.
+pub fn say(word: Str, expects_year: Bool = false) -> Text {
+  recognize(word, expects_year) else pair(word.replace("–", "-")) else piece_by_piece(word)
+}
+
+// Reads "2019" and "2019-21".
+fn years(figure: Str, earliest: Int) -> Text? {
+  (first, rest) = figure.cut('-')
+  from = try dates.year(first, earliest)
+  last = rest else return from
+  "{from} to {dates.year(last) else try numbers.decimal(last)}"
+}
+
+fn ordinal(figure: Str) -> Text? {
+  numbers.ordinal(try (try numbers.strip_ordinal_ending(figure)).parse_digits(10))
+}
+
+// Only small proper fractions count, which leaves "24/7" and "9/11" to be read as two numbers.
+fn fraction(figure: Str) -> Text? {
+  (above, below) = figure.cut('/')
+  (count, parts) = (try above.parse_digits(10), try (try below).parse_digits(10))
+  if not 0 < count < parts <= 10 { return none }
+  part: Text = match parts {
+    2 => "half"
+    4 => "quarter"
+    else => numbers.ordinal(parts)
+  }
+
+  if count == 1 { "one {part}" } else { "{numbers.cardinal(count)} {part}s" }
+}
+
+fn amount(figure: Str) -> Text? {
+  if figure.strip_prefix("-") is some(rest) { return "minus {try unsigned_amount(rest)}" }
+  unsigned_amount(figure)
+}
+
+fn unsigned_amount(figure: Str) -> Text? {
+  for currency in Currency.all {
+    if figure.strip_prefix(currency.sign) is some(sum) { return money(sum, currency) }
+  }
+
+  (digits, suffix) = split_suffix(figure)
+  number = try quantity(digits)
+  if suffix.is_empty() { return number }
+  "{number} {scale_name(suffix) else try unit_name(suffix)}"
+}
+
+// The currency is written first and said last, or between the pounds and the pence.
+fn money(sum: Str, currency: Currency) -> Text? {
+  (digits, suffix) = split_suffix(sum)
+  if not suffix.is_empty() {
+    return "{try quantity(digits)} {try scale_name(suffix)} {currency.many}"
+  }
+
+  (whole, places) = digits.cut('.')
+  if places is some(change) and change.size == 2 and change.parse_digits(10) is some(pence) {
+    pounds = try money(whole, currency)
+    return if pence == 0 { pounds } else { "{pounds} {numbers.cardinal(pence)}" }
+  }
+
+  "{try quantity(digits)} {if digits == "1" { currency.one } else { currency.many }}"
+}
+
+fn split_suffix(figure: Str) -> (Str, Text) {
+  (digits, suffix) = unicode.split_prefix_where(figure, c => c is '0'..='9' | '.' | ',' | '-')
+  (digits, suffix.trim().lower_ascii())
+}
+
+// Reads "15" and "10-15".
+fn quantity(digits: Str) -> Text? {
+  (from, some(to)) = digits.cut('-') else return numbers.decimal(digits)
+  "{try numbers.decimal(from)} to {try numbers.decimal(to)}"
+}
+
+// Reads a range such as "9am-3pm", or a ratio such as "3:1".
+fn pair(figure: Str) -> Text? {
+  (from, to) = figure.cut(if figure.has('-') { '-' } else { ':' })
+  "{try recognize(from)} to {try recognize(try to)}"
+}
+
+// The last resort, for the likes of "COVID-19" and "16-year-olds", leaves no digit unsaid.
+fn piece_by_piece(word: Str) -> Text {
+  var pieces = List<Text>(), rest = word
+  while not rest.is_empty() {
+    (letters, after_letters) = unicode.split_prefix_where(rest, unicode.is_letter)
+    (figure, after_figure) =
+      unicode.split_prefix_where(after_letters, c => not unicode.is_letter(c))
+    if not letters.is_empty() { pieces.push(letters) }
+    pieces.append(numbers_in(figure))
+    rest = after_figure
+  }
+
+  pieces.join(" ")
+}
+
+fn numbers_in(figure: Str) -> List<Text> {
+  if recognize(unicode.trim_where(figure, c => c is '-' | '/')) is some(said) { return [said] }
+  unicode.split_where(figure, c => not c.is_digit()).filter_map(digits => recognize(digits))
+}
