@@ -1,0 +1,101 @@
+// Breaks a sentence into the words and figures that are said, and counts each one's beats. A beat
+// is the time of one syllable, and pauses are counted in beats too.
+import unicode
+import ./figures
+import ./syllables
+
+pub const short_pause = 1
+pub const long_pause = 2
+
+// A date such as "March 14, 2024" is the longest figure.
+const most_words_in_figure = 3
+
+// A word, or a figure of several words. `text` is just as it was written, with the space after it.
+// `spoken` is what's said for a figure, and `beats` includes any pause that follows.
+pub data Phrase { text: Text, spoken: Text?, beats: Size }
+
+pub fn split(sentence: Str) -> List<Phrase> {
+  words = split_words(sentence)
+  var phrases = List<Phrase>(), at = 0
+  while at < words.size {
+    previous = if at == 0 { "" } else { bare(words[at - 1]).lower_ascii() }
+    (count, spoken) = figure_at(words[at..], previous)
+    text = words[at..at + count].join("")
+    at += count
+    pause = if at == words.size { long_pause } else { pause_after(text) }
+    beats = syllables.count(spoken else in_full(bare(text))) + pause
+    phrases.push(Phrase { text, spoken, beats })
+  }
+
+  phrases
+}
+
+// A word ends after its spaces or after a dash, so that "cost—£5m—is" has a figure in it.
+fn split_words(sentence: Str) -> List<Text> {
+  var words = List<Text>(), start = 0, is_after_break = false
+  for (at, c) in unicode.char_indices(sentence) {
+    if is_after_break and c != ' ' {
+      words.push(sentence[start..at])
+      start = at
+    }
+
+    is_after_break = c is ' ' | '—'
+  }
+
+  if start < sentence.size { words.push(sentence[start..]) }
+  words
+}
+
+// How many of these words make up the next phrase, and how it's said if it's a figure.
+fn figure_at(words: [Text], previous: Str) -> (Int, Text?) {
+  for count in reverse 2..=min(most_words_in_figure, words.size) {
+    if not words[..count].any(word => has_figure(word)) { break }
+    if bare(words[0]).is_empty() or bare(words[count - 1]).is_empty() { continue }
+    spoken = figures.recognize(bare(words[..count].join(""))) else continue
+    return (count, after_word(spoken, previous))
+  }
+
+  if not has_figure(words[0]) { return (1, none) }
+  expects_year = previous is "in" | "since" | "until" | "before" | "after" | "year"
+  (1, after_word(figures.say(bare(words[0]), expects_year), previous))
+}
+
+// A date brings its own "the", which isn't said twice in "on the 14 March".
+fn after_word(spoken: Str, previous: Str) -> Text {
+  if previous == "the" { spoken.trim_prefix("the ") } else { spoken }
+}
+
+fn has_figure(word: Str) -> Bool { word.bytes.any(b => b.is_digit()) }
+
+// Removes the punctuation around a word, apart from what belongs to a figure, as in "-5" and "5%".
+fn bare(word: Str) -> Str {
+  (_, opened) = unicode.split_prefix_where(word, is_wrapping)
+  unicode.split_suffix_where(opened, c => is_wrapping(c) or is_pause(c) or c == '.').0
+}
+
+fn is_wrapping(c: Char) -> Bool {
+  c is ' ' | '"' | '\'' | '“' | '”' | '‘' | '’' | '(' | ')' | '[' | ']' | '*' | '_'
+}
+
+fn is_pause(c: Char) -> Bool { c is ',' | ';' | ':' | '—' | '–' | '-' | '…' | '?' | '!' }
+
+fn pause_after(word: Str) -> Int {
+  var unwrapped = unicode.trim_where(word, is_wrapping)
+  if unwrapped.next_back() is some(last) and is_pause(last) { short_pause } else { 0 }
+}
+
+fn in_full(word: Str) -> Text {
+  match word {
+    "&" => "and"
+    "+" => "plus"
+    "=" => "equals"
+    "e.g" => "for example"
+    "etc" => "et cetera"
+    "v" | "vs" => "versus"
+    "Mr" => "mister"
+    "Mrs" => "missus"
+    "Dr" => "doctor"
+    "Prof" => "professor"
+    else => word
+  }
+}
