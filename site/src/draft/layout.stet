@@ -1,0 +1,161 @@
+// Reads the layout of a pasted draft. Pasting loses bold type and font sizes, so a heading has to
+// be known by its shape and by the lines around it.
+import unicode
+import ../spoken/phrases
+import ./sentences { has_final_stop, starts_in_lower_case }
+import ./speech { Sentence, Setting, Speech }
+
+pub const most_heading_words = 8
+
+// A heading can be longer if it has a label, as in "Point two: …", or blank lines on both sides.
+const most_words_when_set_apart = 16
+
+const bullets: List<Text> = ["- ", "* ", "– ", "•", "●"]
+
+// A line that isn't blank. The first line counts as having a gap above it.
+type Line { text: Text, has_gap_above: Bool }
+type Kind = heading | item | prose
+
+pub fn read(draft: Str) -> Speech {
+  var speech = Speech()
+  for (kind, text) in blocks(lines_of(draft)) {
+    if kind == :heading {
+      speech.add_heading(without_marks(text))
+      continue
+    }
+
+    (words, first) = if kind == :item {
+      (item_words(text), Setting.item)
+    } else {
+      (text[..], Setting.paragraph)
+    }
+
+    for at, sentence in sentences.split(words) {
+      setting = if at == 0 { first } else { Setting.run_on }
+      speech.add_sentence(Sentence { phrases: phrases.split(sentence), setting })
+    }
+  }
+
+  speech
+}
+
+fn lines_of(draft: Str) -> List<Line> {
+  var lines = List<Line>(), has_gap_above = true
+  for line in draft.lines() {
+    text = unicode.trim(line).replace("\t", " ")
+
+    // A divider, such as "---" or "* * *", is as good as a blank line.
+    is_gap = not text.char_list().any(c => unicode.is_letter(c) or c.is_digit())
+    if not is_gap { lines.push(Line { text, has_gap_above }) }
+    has_gap_above = is_gap
+  }
+
+  lines
+}
+
+// Gives each heading, item and paragraph, and rejoins the lines of any sentence that was wrapped.
+fn blocks(lines: [Line]) -> List<(Kind, Text)> {
+  var found = List<(Kind, Text)>(), above = Kind.heading
+  for at, line in lines {
+    kind = kind_of(lines, at, above)
+    if kind == :prose and is_wrapped(lines, at, above) {
+      found[found.size - 1].1.add(" {line.text}")
+    } else {
+      found.push((kind, line.text))
+      above = kind
+    }
+  }
+
+  found
+}
+
+// Whether the line goes on with a sentence from the line above.
+fn is_wrapped(lines: [Line], at: Int, above: Kind) -> Bool {
+  if lines[at].has_gap_above or above == :heading { return false }
+  previous = lines[at - 1].text
+  is_open = not has_final_stop(previous) and not previous.ends_with(":")
+  starts_in_lower_case(lines[at].text) or (above == :prose and is_open)
+}
+
+fn kind_of(lines: [Line], at: Int, above: Kind) -> Kind {
+  text = lines[at].text
+  if is_marked_heading(text) { return :heading }
+  if bullets.any(bullet => text.starts_with(bullet)) { return :item }
+  is_numbered = number_of(text) is not none
+  if is_wrapped(lines, at, above) and not is_numbered { return :prose }
+  if not looks_like_heading(lines, at) {
+    return if is_numbered { :item } else { :prose }
+  }
+
+  if is_in_list(lines, at, above) { return :item }
+
+  // A last line, such as "I beg to propose", has nothing to head.
+  if at + 1 == lines.size { :prose } else { :heading }
+}
+
+// Markdown marks a heading as "# Cost" or "**Cost**". A whole sentence in bold is only emphasis.
+fn is_marked_heading(text: Str) -> Bool {
+  is_bold = text.starts_with("**") and text.ends_with("**") and text.count("**") == 2
+  text.starts_with("# ") or text.starts_with("##") or (is_bold and not has_final_stop(text))
+}
+
+fn looks_like_heading(lines: [Line], at: Int) -> Bool {
+  line = lines.get(at) else return false
+  if has_final_stop(line.text) or line.text.last_bytes(1) is "," | ";" { return false }
+  next = lines.get(at + 1)
+  if next is some(below) and not below.has_gap_above and starts_in_lower_case(below.text) {
+    return false
+  }
+
+  lower = line.text.lower_ascii()
+  words = unicode.split_where(lower, c => c is ' ' | ':').filter(word => not word.is_empty())
+  if is_greeting(lower) or leads_on(words[words.size - 1]) { return false }
+  has_label = words.first_items(2).any(word => word is "point" | "argument" | "contention")
+  if line.text.ends_with(":") and not has_label { return words.size <= 3 }
+  is_set_apart = has_label or (line.has_gap_above and (next?.has_gap_above else true))
+  words.size <= if is_set_apart { most_words_when_set_apart } else { most_heading_words }
+}
+
+fn is_greeting(lower: Str) -> Bool {
+  ["good morning", "good afternoon", "good evening", "ladies and", "madam ", "thank you"].any(
+    greeting => lower.starts_with(greeting)
+  )
+}
+
+// A line that ends in one of these words is leading into the next.
+fn leads_on(word: Str) -> Bool {
+  word is "and" | "are" | "by" | "in" | "is" | "of" | "that" | "the" | "this" | "to" | "example"
+    | "points" | "reasons" | "said" | "says"
+}
+
+// The short lines of a list look like headings, but they come in a run.
+fn is_in_list(lines: [Line], at: Int, above: Kind) -> Bool {
+  (previous, next) = (lines.get(at - 1), lines.get(at + 1))
+  if number_of(lines[at].text) is some(number) {
+    return number_of(next?.text else "") == number + 1
+      or (above == :item and number_of(previous?.text else "") == number - 1)
+  }
+
+  if above == :item and not lines[at].has_gap_above {
+    return (next?.has_gap_above else true) or looks_like_heading(lines, at + 1)
+  }
+
+  above == :prose and (previous?.text else "").ends_with(":") and looks_like_heading(lines, at + 1)
+}
+
+// Gives the 2 of a line that begins "2. " or "2) ".
+fn number_of(text: Str) -> Int? {
+  (mark, some(_)) = text.cut(' ') else return none
+  if mark.size > 3 { return none }
+  (mark.strip_suffix(".") else try mark.strip_suffix(")")).parse_digits(10)
+}
+
+fn item_words(text: Str) -> Str {
+  if number_of(text) is not none and text.cut(' ').1 is some(rest) { return rest }
+  bullet = bullets.first_where(mark => text.starts_with(mark)) else return text
+  text[bullet.size..]
+}
+
+fn without_marks(heading: Str) -> Str {
+  unicode.trim_where(heading, c => c is '#' | '*' | ':' | ' ')
+}

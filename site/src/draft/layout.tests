@@ -1,0 +1,67 @@
+// Each section as "Title: sentence | sentence".
+fn outline(draft: Str) -> List<Text> {
+  speech = read(draft)
+  speech.sections.map(section => {
+    texts = speech.sentences[section.from..section.to].map(sentence => sentence.text())
+    "{section.title()}: {texts.join(" | ")}"
+  })
+}
+
+expect outline("") == ["Opening: "]
+
+test "a heading is known however it's written" {
+  heading = each("# Cost", "### Cost", "**Cost**", "Cost", "Cost:", "  Cost\t")
+  gap = each("\n", "\n\n", "\r\n", "\n---\n")
+  expect outline("Hello.{gap}{heading}{gap}It is dear. We are poor.")
+    == ["Opening: Hello.", "Cost: It is dear. | We are poor."]
+}
+
+test "a heading can be long if it has a label" {
+  heading = "Argument 2: the ban will cost far more than our schools can pay"
+  expect outline("Hello.\n{heading}\nIt is dear.") == ["Opening: Hello.", "{heading}: It is dear."]
+}
+
+test "two headings together head one section" {
+  expect outline("Hello.\n\nPOINT TWO\nCost\nIt is dear.")
+    == ["Opening: Hello.", "POINT TWO · Cost: It is dear."]
+}
+
+test "short lines that are spoken aren't headings" {
+  line = each("Who pays?", "Good evening everyone", "Consider this:", "**We pay.**", "#MeToo won.")
+  expect outline("Hello.\n\n{line}\n\nI beg to propose")
+    == ["Opening: Hello. | {line} | I beg to propose"]
+}
+
+test "lines that a PDF wrapped are joined again" {
+  expect outline(
+    "We asked the head of\nHighfield School whether\nMonday suited.\nShe told us\nit did."
+  )
+    == [
+      "Opening: We asked the head of Highfield School whether Monday suited. | She told us it did.",
+    ]
+}
+
+test "a list is spoken, and the headings that repeat it aren't" {
+  list = each("1. Cost\n2. Safety", "1) Cost\n\n2) Safety", "- Cost\n•\tSafety", "Cost\nSafety")
+  draft = "I have two points:\n{list}\n\n1. Cost\nIt is dear.\n\n2. Safety\nIt is risky."
+  expect outline(draft) == [
+    "Opening: I have two points: | Cost | Safety",
+    "1. Cost: It is dear.",
+    "2. Safety: It is risky.",
+  ]
+  expect read(draft).sentences.map(sentence => sentence.setting)
+    == [:paragraph, :item, :item, :paragraph, :paragraph]
+}
+
+const scraps: List<Text> = [
+  "Zed", "zed", " ", " ", "\n", "\n\n", ".", ":", "# ", "**", "1. ", "2. ", "- ", "”", "?",
+]
+
+test "every word of a draft ends up in a sentence or a heading" (picks: List<u8>) {
+  draft = picks.map(pick => scraps[Int(pick) % scraps.size]).join("")
+  expect outline(draft).join("").lower_ascii().count("zed") == draft.lower_ascii().count("zed")
+}
+
+test "any text at all can be read" (draft: Text) {
+  expect read(draft).sentences.all(sentence => sentence.beats() > 0)
+}
