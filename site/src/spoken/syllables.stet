@@ -14,7 +14,7 @@ const exceptions: List<(Text, Int)> = [
 const silent_starts: List<Text> = ["nine", "some", "home", "there", "life", "time", "house"]
 
 // These endings leave a silent e before them silent, as in "safety" and "statement".
-const neutral_endings: List<Text> = ["ly", "ment", "ments", "ful", "less", "ness", "ty"]
+const neutral_endings: List<Text> = ["ly", "ment", "ments", "ful", "fully", "less", "ness", "ty"]
 
 // In each of these, two vowels side by side are two syllables.
 const split_vowels: List<Text> = [
@@ -77,7 +77,7 @@ fn by_parts(word: Str) -> Int {
   for ending in neutral_endings {
     stem = word.strip_suffix(ending) else continue
     if stem.size > 3 and stem.ends_with("e") and not stem.ends_with("ie") {
-      return by_spelling(stem) + 1
+      return by_spelling(stem) + by_spelling(ending)
     }
   }
 

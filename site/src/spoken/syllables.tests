@@ -20,7 +20,8 @@ test "the ordinary words of a debate" {
   expect miscounted("the make makes asked played called through don't can't we're house", 1) == []
   expect miscounted("table places wanted being trying paying player safety statement", 2) == []
   expect miscounted("isn't something motion science people judges houses café argue", 2) == []
-  expect miscounted("argument opponents media racism earlier evidence ideas actual", 3) == []
+  expect miscounted("argument opponents media racism earlier evidence ideas actual carefully", 3)
+    == []
   expect miscounted("society education experience economy", 4) == []
 }
 

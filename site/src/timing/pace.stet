@@ -1,0 +1,35 @@
+// A student's pace, which is measured by having them read the sample passage.
+import ../draft/layout
+
+pub const sample_passage = [
+  "Good evening, and thank you for coming. A debate is rarely won by the speaker who has the most",
+  "to say. It is won by the one whose arguments are understood and remembered. I will explain our",
+  "position, present the evidence, and show why this policy matters to ordinary people. My",
+  "opponents will certainly disagree, as they should. Listen carefully to both sides, and consider",
+  "the consequences of each proposal. Then ask yourself one simple question: in whose world would",
+  "you honestly rather live?",
+].join(" ")
+
+pub const sample_words = sample_passage.words().count()
+
+// The sample is counted in the same way as a speech, so a steady bias in the count cancels out.
+pub const sample_beats = layout.read(sample_passage).sentences.sum(sentence => sentence.beats())
+
+// Nobody reads the passage in under ten seconds or over three minutes, so such a time is a slip.
+pub type Tenths = Int where 100 <= it <= 1800
+
+// How long the sample took, in tenths of a second.
+pub data Pace { tenths: Tenths }
+
+// What a stopwatch shows after this many beats. Like a stopwatch it rounds down, so it shows less
+// than the time limit exactly when the true time is less.
+pub fn Pace.seconds(self, beats: Int) -> Int {
+  require beats >= 0
+  claim result * 10 * sample_beats <= beats * @tenths < (result + 1) * 10 * sample_beats
+
+  beats * @tenths / (10 * sample_beats)
+}
+
+pub fn Pace.exact_seconds(self, beats: Int) -> F64 { F64(beats * @tenths) / F64(10 * sample_beats) }
+
+pub fn Pace.words_a_minute(self) -> Int { (sample_words * 600 + @tenths / 2) / @tenths }
