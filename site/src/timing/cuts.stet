@@ -15,3 +15,13 @@ pub fn Cuts.toggled(self, sentence: Int) -> Cuts {
   if not @has(sentence) { return Cuts { positions: @positions + [sentence] } }
   Cuts { positions: @positions.filter(position => position != sentence) }
 }
+
+pub fn Cuts.covers(self, from: Int, to: Int) -> Bool {
+  claim result == every sentence in from..to { @has(sentence) }
+
+  for sentence in from..to {
+    if not @has(sentence) { return false }
+  }
+
+  true
+}

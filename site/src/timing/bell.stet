@@ -1,0 +1,81 @@
+// Where the bell falls, and what that means for each section.
+import ../draft/speech { Section }
+import ./pace { sample_beats }
+import ./timeline { Timeline, beats_before }
+
+// The time limit, in seconds.
+pub type Limit = Int where 1 <= it <= 3600
+
+pub table Stamp | label: Str {
+  heard         | "Heard"
+  cut_short     | "Cut short"
+  never_reached | "Never reached"
+  nothing_left  | "Nothing said"
+  no_section    | "No section"
+}
+
+// Whether the speaker gets to this position before the bell, by the true time and not a rounded
+// one.
+pub spec fn is_before_bell(timeline: Timeline, limit: Limit, position: Int) -> Bool {
+  beats = beats_before(timeline.speech, timeline.cuts, position)
+  beats * timeline.pace.tenths < limit * 10 * sample_beats
+}
+
+// Whether there's anything to say in a section, once the struck sentences are left out.
+pub spec fn says_something(timeline: Timeline, section: Section) -> Bool {
+  any i in section.from..section.to { not timeline.cuts.has(i) }
+}
+
+// A section that's all struck out may end before the bell, but it delivers nothing.
+pub fn stamp(timeline: Timeline, limit: Limit, section: Section) -> Stamp {
+  require section.from <= section.to <= timeline.speech.sentences.size
+  spec is_said = says_something(timeline, section)
+  claim (result == :heard) == (is_said and is_before_bell(timeline, limit, section.to))
+  claim (result == :never_reached)
+    == (is_said and not is_before_bell(timeline, limit, section.from))
+  claim (result == :nothing_left) == not is_said
+  claim result != :no_section
+
+  if timeline.cuts.covers(section.from, section.to) { return :nothing_left }
+  if timeline.clock(section.to) < limit { return :heard }
+  if timeline.clock(section.from) < limit { :cut_short } else { :never_reached }
+}
+
+// The sentence that's being spoken when the bell rings, or none if the speech is over by then.
+pub fn interrupted(timeline: Timeline, limit: Limit) -> Int? {
+  claim (result is none) == is_before_bell(timeline, limit, timeline.speech.sentences.size)
+  claim if result is some(at) {
+    0 <= at < timeline.speech.sentences.size
+      and not timeline.cuts.has(at)
+      and is_before_bell(timeline, limit, at)
+      and not is_before_bell(timeline, limit, at + 1)
+  }
+
+  for at in 0..timeline.speech.sentences.size {
+    if timeline.clock(at + 1) >= limit { return at }
+  }
+
+  none
+}
+
+// How many of a sentence's phrases are finished before the bell.
+pub fn phrases_heard(timeline: Timeline, limit: Limit, sentence: Int) -> Int {
+  phrases = timeline.speech.sentences[sentence].phrases
+  var beats = timeline.elapsed[sentence]
+  for count, phrase in phrases {
+    beats += phrase.beats
+    if timeline.pace.seconds(beats) >= limit { return count }
+  }
+
+  phrases.size
+}
+
+// The harm would be a stamp that the page contradicts, such as "heard" with words below the rule.
+pub proof fn stamps_agree_with_the_rule(timeline: Timeline, limit: Limit, section: Section) {
+  require timeline.speech.sections.has(section)
+
+  spec rule = interrupted(timeline, limit) else timeline.speech.sentences.size
+  claim if stamp(timeline, limit, section) == :heard { section.to <= rule }
+  claim if stamp(timeline, limit, section) == :cut_short { section.from <= rule < section.to }
+  claim if stamp(timeline, limit, section) == :never_reached { rule < section.from }
+}
