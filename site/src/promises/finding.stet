@@ -1,0 +1,75 @@
+// Finds the points that a speech's opening promises.
+import ../draft/speech { Sentence, Speech }
+import ./keywords
+import ./announcing
+
+// `sentence` is the position of the sentence that makes the promise. `number` is its place in the
+// speaker's own count, if they gave it one.
+pub data Promise { sentence: Int, wording: Text, number: Int? }
+
+// How many sections make up the opening: the first, and any after it that are headed like one.
+pub fn opening_size(speech: Speech) -> Int {
+  claim 1 <= result <= speech.sections.size
+
+  rest = speech.sections[1..]
+  1 + (rest.find_where(section => not is_opening_title(section.title())) else rest.size)
+}
+
+fn is_opening_title(title: Str) -> Bool {
+  words = keywords.of(title)
+  not words.is_empty() and words.all(word => {
+    word is "opening" | "statement" | "remarks" | "intro" | "introduction" | "definition"
+      | "definitions" | "roadmap" | "outline" | "overview" | "signposting" | "team" | "split"
+  })
+}
+
+pub fn promises(speech: Speech) -> List<Promise> {
+  end = speech.sections[opening_size(speech) - 1].to
+  var found = List<Promise>(), is_about_partner = false
+  for at, sentence in speech.sentences[..end] {
+    text = sentence.text()
+
+    // After "My partner has two points", a "First, …" is the partner's until the speaker says "I
+    // will".
+    if not is_about_partner or announcing.has_cue(text) {
+      for (wording, number) in points_in(sentence, found.last()?.number else 0) {
+        add(edit found, Promise { sentence: at, wording, number })
+      }
+
+      is_about_partner = announcing.hands_to_partner(text)
+    }
+  }
+
+  without_thesis(found)
+}
+
+fn points_in(sentence: Sentence, last_number: Int) -> List<(Text, Int?)> {
+  points = announcing.points(sentence.text())
+  if sentence.setting != :item or not points.is_empty() { return points }
+  [(announcing.item_wording(sentence.text()), last_number + 1)]
+}
+
+// "I will explain why" names no point, and "First, cost" after "cost and safety" names no new one.
+fn add(edit found: List<Promise>, promise: Promise) {
+  stems = keywords.stems(promise.wording)
+  is_repeat = found.any(earlier => {
+    earlier.number == promise.number
+      and earlier.sentence != promise.sentence
+      and keywords.stems(earlier.wording).all(stem => stems.has(stem))
+  })
+
+  if not stems.is_empty() and not is_repeat { found.push(promise) }
+}
+
+// In "I will prove that the ban is wrong. First, …", the first sentence is the whole case, and no
+// one section could deliver it.
+fn without_thesis(take found: List<Promise>) -> List<Promise> {
+  if found is [first, second, ..]
+      and first.number is none
+      and second.number == 1
+      and not keywords.stems(first.wording).has("rebut") {
+    _ = found.remove(0)
+  }
+
+  found
+}

@@ -1,0 +1,81 @@
+import ../draft/layout
+
+fn promised(draft: Str) -> List<Text> {
+  promises(layout.read(draft)).map(promise => promise.wording)
+}
+
+test "the usual ways to promise three points" {
+  opening = each(
+    "First, cost. Second, safety. Finally, fairness.",
+    "Firstly cost; secondly safety; and lastly fairness.",
+    "First of all, cost. Then I will discuss safety. I'll also cover fairness.",
+    "I have three points: cost, safety and fairness.",
+    "I have three points: first, cost; second, safety; and third, fairness.",
+    "We oppose for three reasons—cost, safety, and fairness.",
+    "Our arguments are cost, safety and fairness.",
+    "Today I'm going to talk to you about cost, safety and finally fairness.",
+    "My first point is cost. My second argument concerns safety. My third and final point is fairness.",
+    "I have three. The first is cost, the second is safety and the third is fairness.",
+    "I will first examine cost, then I will look at safety, and we shall be discussing fairness.",
+    "I will cover:\n- cost\n- safety\n- fairness",
+  )
+  expect promised(opening) == ["Cost", "Safety", "Fairness"]
+}
+
+test "a clause keeps its commas and its ands" {
+  expect promised("I will show that it is slow, dear and unfair, and that nobody wants it.")
+    == ["It is slow, dear and unfair", "Nobody wants it"]
+  expect promised("I will cover cost, and health and safety.") == ["Cost", "Health and safety"]
+  expect promised("Second, I will cover health and safety.") == ["Health and safety"]
+}
+
+test "what only sounds like a signpost promises nothing" {
+  opening = each(
+    "",
+    "First aid saves lives.",
+    "Give them a second chance.",
+    "I am the first speaker.",
+    "I will never forget it.",
+    "I have three points.",
+    "I will explain why.",
+    "Last year, it rained.",
+    "Their first point is wrong.",
+    "We show our passes daily.",
+  )
+  expect promised(opening) == []
+}
+
+test "a teammate's points aren't this speaker's promises" {
+  opening = each(
+    "I will discuss cost, while my partner will discuss safety.",
+    "Our second speaker will cover safety, and I will cover cost.",
+    "My partner has two points. First, safety. Second, law. I will discuss cost.",
+    "My partner will cover safety. My first point is cost.",
+  )
+  expect promised(opening) == ["Cost"]
+}
+
+test "the case as a whole isn't one of its points, but a rebuttal is" {
+  expect promised("I will prove that bans fail. First, cost. Second, law.") == ["Cost", "Law"]
+  expect promised("I will rebut them. First, cost.") == ["Rebut them", "Cost"]
+  expect promised("I will prove that bans fail.") == ["Bans fail"]
+}
+
+test "turning to a point doesn't promise it again" {
+  expect promised("I have two points: cost and law. First, the huge cost.") == ["Cost", "Law"]
+}
+
+test "only the opening makes promises, however it's headed" {
+  expect promised("First, cost.\n# Opening hours\nSecond, law.") == ["Cost"]
+  expect promised("# My speech\nHello.\n# Roadmap\nFirst, cost.\n# Cost\nSecond, law.") == ["Cost"]
+}
+
+const scraps: List<Text> = [
+  "I will ", "show ", "first", "finally ", "my ", "partner ", "two points", "point ", "is ", "and ",
+  "that ", "of ", "all ", "été ", ", ", "; ", ": ", "—", ". ", "\n- ",
+]
+
+test "any jumble of signposts can be read" (picks: List<u8>) {
+  opening = picks.map(pick => scraps[Int(pick) % scraps.size]).join("")
+  expect promised(opening).all(wording => not wording.is_blank())
+}

@@ -1,0 +1,60 @@
+// The signposts that debaters are taught, such as "secondly" and "I will show".
+import ./keywords
+import ./clauses { Word, plain_at }
+
+pub fn names_partner(words: [Word], at: Int) -> Bool {
+  words[at].plain is "my" | "our"
+    and (plain_at(words, at + 1) is "partner" | "teammate" | "colleague"
+      or plain_at(words, at + 2) == "speaker")
+}
+
+// "Second," and "my second point" count off a point, but "first aid" and "a second chance" don't.
+pub fn is_counter(words: [Word], at: Int) -> Bool {
+  (word, previous, next) = (words[at], plain_at(words, at - 1), plain_at(words, at + 1))
+  is_last = word.plain is "final" | "finally" | "last" | "lastly"
+  if keywords.ordinal(word.plain) is none and not is_last { return false }
+
+  // As in "third and final point".
+  noun = if next == "and" { plain_at(words, at + 3) } else { next }
+  if is_point_noun(noun) { return previous is "" | "my" | "our" | "the" }
+  starts_clause = at == 0 or words[at - 1].ends_clause() or previous is "and" | "then" | "but"
+  if previous == "the" { return next == "is" }
+  starts_clause
+    and (word.ends_clause()
+      or word.plain.ends_with("ly")
+      or next is "i" | "i'll" | "we" | "we'll" | "it" | "that" | "the" | "of" | "and")
+}
+
+pub fn is_point_noun(word: Str) -> Bool { word is "point" | "argument" | "reason" | "contention" }
+
+pub fn names_points(word: Word) -> Bool {
+  word.plain is "points" | "arguments" | "reasons" | "contentions" | "things" | "issues" | "areas"
+}
+
+const speaking_verbs = keywords.stems(
+  "address analyse argue consider cover demonstrate discuss establish examine explain explore focus look outline present prove show speak talk tell"
+)
+
+// If the words begin like "I will also show" or "we are going to argue", how many that takes.
+pub fn cue_size(words: [Word]) -> Int? {
+  if plain_at(words, 0) is not "i" | "i'll" | "i'm" | "we" | "we'll" | "we're" { return none }
+  verb = 1 + try words[1..].find_where(word => not is_helper(word.plain))
+  if not words[..verb].any(word => looks_ahead(word.plain)) { return none }
+
+  // In "I will rebut their case", the verb is the point.
+  stem = keywords.stem(words[verb].plain)
+  if stem == "rebut" { verb } else if speaking_verbs.has(stem) { verb + 1 } else { none }
+}
+
+fn looks_ahead(word: Str) -> Bool {
+  word is "i'll" | "we'll" | "will" | "shall" | "going" | "intend" | "want"
+}
+
+fn is_helper(word: Str) -> Bool {
+  looks_ahead(word) or is_connective(word) or word is "am" | "are" | "to" | "be" | "briefly"
+}
+
+pub fn is_connective(word: Str) -> Bool {
+  word is "" | "and" | "then" | "also" | "next" | "now" | "finally" | "lastly"
+    or keywords.ordinal(word) is not none
+}
