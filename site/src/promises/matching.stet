@@ -1,0 +1,94 @@
+// Links each promise to the section that delivers it. A wrong link could stamp a point heard that
+// isn't in the speech at all, so a promise with no good match is left without one.
+import ../draft/speech { Section, Speech }
+import ./finding { Promise, opening_size }
+import ./keywords
+
+pub type Reason = heading_word(Text) | first_sentence | same_number | by_hand
+
+// `section` is a position in the speech's sections.
+pub data Link { section: Int, reason: Reason }
+
+// A lower rank is a better match.
+type Candidate { promise: Int, link: Link, rank: (Int, Int, Int) }
+
+// Gives a link or none for each promise. The best matches choose first.
+pub fn links(speech: Speech, promises: [Promise]) -> List<Link?> {
+  claim result.size == promises.size
+
+  var found: List<Link?> = List.filled(promises.size, none)
+
+  // Of two sections that match equally well, the later gives the more cautious stamp.
+  for candidate in candidates(speech, promises).sorted_by(it => (it.rank, -it.link.section)) {
+    section = candidate.link.section
+    is_free = not found.any(link => link?.section == section) or is_joint(speech.sections[section])
+    if is_free and found[candidate.promise] is none { found[candidate.promise] = candidate.link }
+  }
+
+  found
+}
+
+fn candidates(speech: Speech, promises: [Promise]) -> List<Candidate> {
+  stems = own_stems(promises)
+  var found = List<Candidate>()
+  for section in opening_size(speech)..speech.sections.size {
+    clues = Clues(speech, speech.sections[section])
+    if clues.is_summing_up() { continue }
+    for promise in 0..promises.size {
+      number = promises[promise].number else (promise + 1)
+      (reason, rank) = clues.compare(stems[promise], number) else continue
+      found.push(Candidate { promise, link: Link { section, reason }, rank })
+    }
+  }
+
+  found
+}
+
+// A word that's in two promises, like "phones" in a debate about phones, can't tell them apart.
+fn own_stems(promises: [Promise]) -> List<Set<Text>> {
+  all = promises.map(promise => keywords.stems(promise.wording))
+  all.map(stems => Set.of(stems.filter(stem => all.count(other => other.has(stem)) == 1)))
+}
+
+// A section headed "Health and safety" can deliver two points.
+fn is_joint(section: Section) -> Bool {
+  [" and ", " & ", ", "].any(joint => section.title().lower_ascii().contains(joint))
+}
+
+// What a section shows of its subject.
+type Clues { heading: List<Text>, first_stems: Set<Text>, number: Int? }
+
+fn Clues.new(speech: Speech, section: Section) -> Clues {
+  first = speech.sentences[section.from..section.to].first()?.text() else ""
+  Clues {
+    heading: keywords.of(section.title()),
+    first_stems: Set.of(keywords.stems(first)),
+    number: keywords.words(section.title()).filter_map(word => number_named(word)).first(),
+  }
+}
+
+fn number_named(word: Str) -> Int? {
+  word.parse_digits(10)
+    else keywords.ordinal(word)
+    else ["one", "two", "three", "four", "five"].find(word).map(at => at + 1)
+}
+
+// A conclusion repeats the points, and delivers none of them.
+fn Clues.is_summing_up(self) -> Bool {
+  @heading == ["closing"]
+    or @heading.any(word => word is "conclusion" | "conclude" | "summary" | "summing")
+}
+
+fn Clues.compare(self, stems: Set<Text>, number: Int) -> (Reason, (Int, Int, Int))? {
+  shared = @heading.filter(word => stems.has(keywords.stem(word)))
+  if shared.first() is some(word) {
+    return (:heading_word(word), (0, -shared.size, @heading.size))
+  }
+
+  echoed = stems.count(stem => @first_stems.has(stem))
+  if echoed >= 2 or (echoed == 1 and @heading.is_empty()) {
+    return (:first_sentence, (1, -echoed, 0))
+  }
+
+  if @heading.is_empty() and @number == number { (:same_number, (2, 0, 0)) } else { none }
+}

@@ -1,0 +1,51 @@
+import ../draft/layout
+
+// The title of the section that each promise is linked to.
+fn linked(opening: Str, sections: [Str]) -> List<Text> {
+  body = sections.map(section => "\n# {section}\nSo it is.").join("")
+  speech = layout.read("{opening}{body}")
+  links(speech, finding.promises(speech)).map(found => {
+    found.map(link => speech.sections[link.section].title()) else "-"
+  })
+}
+
+test "a heading's words link it, whatever order the sections come in" {
+  expect linked("First, it is unfair. Second, it costs a lot.", ["1. Cost", "2. Fairness"])
+    == ["2. Fairness", "1. Cost"]
+}
+
+test "a heading that's only a number is linked by that" {
+  expect linked("First, cost. Finally, law.", ["Point one", "Argument 2"])
+    == ["Point one", "Argument 2"]
+  expect linked("First, cost. Second, law.", ["Point 1\nThe law is plain."]) == ["-", "Point 1"]
+}
+
+test "a number doesn't link a section that's about something else" {
+  expect linked("First, cost. Second, law.", ["1. Cost", "2. Safety"]) == ["1. Cost", "-"]
+}
+
+test "a section's first sentence links it if it repeats two of the promise's words" {
+  opening = "First, poor families will suffer."
+  expect linked(opening, ["The bill\nThink of a poor family."]) == ["The bill"]
+  expect linked(opening, ["The bill\nThis is a poor plan."]) == ["-"]
+}
+
+test "the debate's topic doesn't link a promise to the wrong section" {
+  opening = "First, phones distract. Second, phones fuel bullying."
+  expect linked(opening, ["Distraction", "Phones at home"]) == ["Distraction", "-"]
+}
+
+test "a section delivers one point, unless its heading joins two" {
+  opening = "First, school meals. Second, bus fares."
+  expect linked(opening, ["School bus fares"]) == ["-", "School bus fares"]
+  expect linked(opening, ["Meals and buses"]) == ["Meals and buses", "Meals and buses"]
+}
+
+test "the closest heading wins, and then the later" {
+  expect linked("First, cost.", ["Cost", "Rebuttal on cost"]) == ["Cost"]
+  expect linked("First, cost.", ["Cost to towns", "Cost to farms"]) == ["Cost to farms"]
+}
+
+test "neither the opening nor the conclusion delivers a point" {
+  expect linked("# Cost\nFirst, cost.", ["Conclusion: cost"]) == ["-"]
+}
