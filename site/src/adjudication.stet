@@ -1,0 +1,91 @@
+// The verdict on a speech: what becomes of each point that it promised.
+import ./promises/finding { Promise }
+import ./promises/matching { Link }
+import ./timing/bell { Limit, Stamp, is_before_bell, says_something }
+import ./timing/timeline { Timeline }
+
+pub data Point { key number: Int, promise: Promise, link: Link?, stamp: Stamp }
+
+pub type Adjudication {
+  pub readonly timeline: Timeline,
+  pub readonly limit: Limit,
+  pub readonly points: List<Point>,
+}
+  claim every point in @points {
+    (point.stamp == :heard) == is_heard(@timeline, @limit, point.link)
+  }
+  claim every point in @points { (point.stamp == :no_section) == (point.link is none) }
+
+spec fn is_heard(timeline: Timeline, limit: Limit, link: Link?) -> Bool {
+  position = link?.section else return false
+  section = timeline.speech.sections.get(position) else return false
+  says_something(timeline, section) and is_before_bell(timeline, limit, section.to)
+}
+
+pub fn Adjudication.new(
+  take timeline: Timeline,
+  limit: Limit,
+  promises: [Promise],
+  links: [Link?],
+) -> Adjudication {
+  require links.size == promises.size
+  claim result.limit == limit and identical(result.timeline, old timeline)
+
+  // No promise goes missing from the form, or gets another's section.
+  claim result.points.size == promises.size
+  claim every i, point in result.points { point.promise == promises[i] and point.link == links[i] }
+
+  var points = List<Point>()
+  for at, promise in promises {
+    stamp = match links[at] {
+      some(link) => bell.stamp(timeline, limit, timeline.speech.sections[link.section])
+      none => Stamp.no_section
+    }
+
+    points.push(Point { number: at + 1, promise, link: links[at], stamp })
+  }
+
+  Adjudication { timeline, limit, points }
+}
+
+// A point whose promise is struck out keeps its stamp, but the judge is no longer waiting for it.
+pub fn Adjudication.is_withdrawn(self, point: Point) -> Bool {
+  @timeline.cuts.has(point.promise.sentence)
+}
+
+pub fn Adjudication.standing_points(self) -> List<Point> {
+  @points.filter(point => not @is_withdrawn(point))
+}
+
+// A section as the form shows it, with its times in seconds and the numbers of its points.
+pub data Part {
+  key position: Int,
+  title: Text,
+  start: Int,
+  end: Int,
+  length: Int,
+  stamp: Stamp,
+  points: List<Int>,
+}
+
+pub fn Adjudication.part(self, position: Int) -> Part {
+  section = @timeline.speech.sections[position]
+  Part {
+    position,
+    title: section.title(),
+    start: @timeline.clock(section.from),
+    end: @timeline.clock(section.to),
+    length: @timeline.length(section),
+    stamp: bell.stamp(@timeline, @limit, section),
+    points: @points.filter(point => point.link?.section == position).map(point => point.number),
+  }
+}
+
+pub fn Adjudication.parts(self) -> List<Part> {
+  claim result.sum(part => part.length) == @timeline.total()
+
+  var parts = List<Part>()
+  for position in 0..@timeline.speech.sections.size { parts.push(@part(position)) }
+  proof timeline.sections_add_up(@timeline)
+  parts
+}
