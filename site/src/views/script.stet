@@ -1,0 +1,65 @@
+// The speech itself, with the time down the margin and a heavy rule where the bell falls.
+import icons { Icon }
+import ../adjudication { Part }
+import ../clock_text
+import ../desk
+import ../spoken/phrases { Phrase }
+import ../timing/bell
+
+live timeline = desk.form.timeline
+live interrupted = bell.interrupted(@timeline, desk.form.limit)
+
+pub view Script() {
+  <div class="script">
+    for part in desk.parts { <Passage part={part}/> }
+    if @interrupted is none {
+      <div class="line finish">
+        <time>{clock_text.show(@timeline.total())}</time>
+        <div><i>"The speaker sits down."</i><BellRule/></div>
+      </div>
+    }
+  </div>
+}
+
+view Passage(part: Part) {
+  section = @timeline.speech.sections.get(part.position) else return
+
+  <div class="line heading" id="section-{part.position}">
+    <span></span>
+    <h3>{part.title}</h3>
+  </div>
+  for position in section.from..section.to { <Line position={position}/> }
+}
+
+view Line(position: Int) {
+  sentence = @timeline.speech.sentences.get(position) else return
+
+  <div
+    class="line {sentence.setting.name}"
+    class.unheard={@interrupted is some(last) and position > last}
+  >
+    <time>{clock_text.show(@timeline.clock(position))}</time>
+    <div class="sentence">
+      if @interrupted == position {
+        heard = bell.phrases_heard(@timeline, desk.form.limit, position)
+        <span class="words"><Phrases phrases={sentence.phrases[..heard]}/></span>
+        <BellRule/>
+        <span class="words unheard"><Phrases phrases={sentence.phrases[heard..]}/></span>
+      } else {
+        <span class="words"><Phrases phrases={sentence.phrases}/></span>
+      }
+    </div>
+  </div>
+}
+
+view Phrases(phrases: [Phrase]) {
+  for at, phrase in phrases key at { {phrase.text} }
+}
+
+view BellRule() {
+  <span class="bell" id="bell">
+    <span class="caption">
+      <Icon name={icons.concierge_bell}/>"Bell {clock_text.show(desk.form.limit)}"
+    </span>
+  </span>
+}
