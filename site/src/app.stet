@@ -1,5 +1,8 @@
 // Where the Bell Falls times a debate speech, and marks the points that the judge will never hear.
+import widgets/dialog
+import ./views/masthead { Masthead }
 import ./views/script { Script }
+import ./views/toolbar { Toolbar }
 
 view Page() {
   <div class="table-top light">
@@ -10,12 +13,15 @@ view Page() {
           "Time a speech at the student’s own pace, and see which promises the judge will never hear."
         </p>
       </hgroup>
+      <Toolbar/>
     </header>
     <main>
+      <Masthead/>
       <FormPart letter="B" title="The speech" hint="The margin shows when each sentence starts.">
         <Script/>
       </FormPart>
     </main>
+    <dialog.ConfirmDialog/>
   </div>
 }
 

@@ -1,4 +1,5 @@
 // A student's pace, which is measured by having them read the sample passage.
+import json { Json }
 import ../draft/layout
 
 pub const sample_passage = [
@@ -20,6 +21,7 @@ pub type Tenths = Int where 100 <= it <= 1800
 
 // How long the sample took, in tenths of a second.
 pub data Pace { tenths: Tenths }
+pub Pace is Json
 
 // What a stopwatch shows after this many beats. Like a stopwatch it rounds down, so it shows less
 // than the time limit exactly when the true time is less.

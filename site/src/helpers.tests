@@ -1,0 +1,36 @@
+import test_tabs { BrowserTab, css, open_tab }
+
+// Each sentence's beats are counted by hand here. `open_speech` sets a pace of one beat a second.
+//   Opening    5  6  5  5    0:00 to 0:21
+//   Law        5 10          0:21 to 0:36
+//   Cost      10  5          0:36 to 0:51
+//   Jobs       6             0:51 to 0:57
+pub const speech = """
+  First, cost. Second, law. Third, jobs. Fourth, health.
+
+  Law
+  It is wrong. No court in the land would back it.
+
+  Cost
+  It costs £2.5m. We are poor.
+
+  Jobs
+  The mill will shut.
+  """
+
+pub fn open_speech(limit: Str, text: Str = speech) -> BrowserTab {
+  tab = open_tab("/")
+  paste_speech(tab, text)
+  tab.type("Sample passage read in", "150")
+  tab.type("Time limit", limit)
+  tab.press("enter")
+  tab
+}
+
+pub fn paste_speech(tab: BrowserTab, text: Str) {
+  tab.click("Paste a speech")
+  tab.type("Speech", text)
+  tab.click("Adjudicate")
+}
+
+pub fn margin(tab: BrowserTab) -> Text { tab.texts(css(".script time")).join(" ") }
