@@ -47,7 +47,7 @@ h2 span { width: 1.4rem; border: 1.5px solid; letter-spacing: 0; text-align: cen
 .part-heading p { color: var(--ink-faint); font: italic 0.9375rem var(--serif) }
 
 @media (max-width: 58rem) {
-  .table-top { grid-template-columns: minmax(0, 1fr); padding: 1rem 0.5rem 0 }
+  .table-top { display: flex; flex-direction: column; align-items: stretch; padding: 1rem 0.5rem 0 }
   header { padding-inline: 0.5rem }
   main { --edge: 1rem; padding-top: 1.25rem }
 }

@@ -2,6 +2,7 @@
 import widgets/dialog
 import ./views/masthead { Masthead }
 import ./views/script { Script }
+import ./views/timekeeper { Timekeeper }
 import ./views/toolbar { Toolbar }
 
 view Page() {
@@ -17,10 +18,15 @@ view Page() {
     </header>
     <main>
       <Masthead/>
-      <FormPart letter="B" title="The speech" hint="The margin shows when each sentence starts.">
+      <FormPart
+        letter="B"
+        title="The speech"
+        hint="Click a sentence to strike it out, and again to restore it."
+      >
         <Script/>
       </FormPart>
     </main>
+    <Timekeeper/>
     <dialog.ConfirmDialog/>
   </div>
 }

@@ -1,7 +1,9 @@
 // What's on the coach's desk, which is saved in her browser, and all that follows from it.
 import json { Json }
 import storage
+import extra/undo
 import ./adjudication { Adjudication }
+import ./draft/draft { Draft }
 import ./draft/layout
 import ./promises/finding
 import ./promises/matching
@@ -18,20 +20,28 @@ Round is Json
 live saved_round =
   storage.slot("round", Round { speaker: "", limit: 90, pace: Pace { tenths: 400 } })
 
-live saved_text = storage.slot("draft", "{example}")
+// Undo would erase what another tab has done, so a change from there ends the history.
+var history = undo.History<Draft>.new(100)
+
+live saved_draft =
+  storage.slot("draft", Draft { text: example }, on.outside_change: @history.clear())
 
 pub live speaker = @saved_round.value.speaker
 pub live limit = @saved_round.value.limit
 pub live pace = @saved_round.value.pace
-pub live text = @saved_text.value
+pub live text = @saved_draft.value.text
 pub live is_example = @text == example
+pub live can_undo = @history.can_undo()
 
 live speech = layout.read(@text)
 live promises = finding.promises(@speech)
 live links = matching.links(@speech, @promises)
 
-pub live form = Adjudication(Timeline(@speech, Cuts {}, @pace), @limit, @promises, @links)
+pub live form =
+  Adjudication(Timeline(@speech, @saved_draft.value.cuts, @pace), @limit, @promises, @links)
+
 pub live parts = @form.parts()
+pub live uncut_total = Timeline(@speech, Cuts {}, @pace).total()
 
 pub fn set_speaker(name: Str) { @saved_round.change(round => round.speaker = name) }
 
@@ -39,4 +49,23 @@ pub fn set_limit(seconds: Limit) { @saved_round.change(round => round.limit = se
 
 pub fn set_pace(measured: Pace) { @saved_round.change(round => round.pace = measured) }
 
-pub fn start_speech(pasted: Str) { @saved_text.set(pasted) }
+pub fn start_speech(pasted: Str) { replace_draft(Draft { text: pasted }) }
+
+pub fn revise(edited: Str) { replace_draft(@saved_draft.value.revised(edited)) }
+
+pub fn toggle_sentence(position: Int) { set_cuts(@saved_draft.value.cuts.toggled(position)) }
+
+pub fn restore_all() { set_cuts(Cuts {}) }
+
+fn set_cuts(cuts: Cuts) { replace_draft(Draft { ..@saved_draft.value, cuts }) }
+
+fn replace_draft(next: Draft) {
+  if next == @saved_draft.value { return }
+  @history.record(@saved_draft.value)
+  @saved_draft.set(next)
+}
+
+pub fn undo_last() {
+  var earlier = copy @saved_draft.value
+  if @history.undo(edit earlier) { @saved_draft.set(earlier) }
+}

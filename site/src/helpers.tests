@@ -34,3 +34,5 @@ pub fn paste_speech(tab: BrowserTab, text: Str) {
 }
 
 pub fn margin(tab: BrowserTab) -> Text { tab.texts(css(".script time")).join(" ") }
+
+pub fn reading(tab: BrowserTab) -> Text { tab.texts(css(".reading")).join("") }

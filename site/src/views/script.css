@@ -1,9 +1,13 @@
-.script { --margin: 3.5rem; --gutter: 1rem; font: 1.125rem/1.5 var(--serif) }
+.script { --margin: 3.5rem; --gutter: 1rem; --lengths: 3rem; font: 1.125rem/1.5 var(--serif) }
 
-.line { display: grid; grid-template-columns: var(--margin) minmax(0, 1fr) }
+/* A sentence is a button that looks like plain text. */
+button { all: unset; display: flow-root; cursor: pointer }
+button:focus-visible { outline: 2px solid var(--pen) }
+
+.line { display: grid; grid-template-columns: var(--margin) minmax(0, 1fr) var(--lengths) }
 .line > * { padding-block: 0.2rem }
 .line > :first-child { border-right: 3px double #d79a8f }
-.line > :last-child { padding-left: var(--gutter); overflow-wrap: anywhere }
+.line > :nth-child(2) { padding-left: var(--gutter); overflow-wrap: anywhere }
 .line:not(.heading) + .paragraph > *, .finish > * { padding-top: 0.8rem }
 .heading > * { padding-top: 1.1rem }
 .item .words:first-child::before { content: "• " }
@@ -12,12 +16,24 @@ time { font: 0.875rem/1.7rem var(--typed) }
 h3 { font: 700 1.25rem/1.4 var(--serif) }
 i, .unheard { color: var(--ink-faint) }
 .unheard time { color: var(--red) }
+small { color: var(--ink-faint); font: 0.75rem/1.7rem var(--typed); text-align: right }
+
+.struck .words { color: var(--ink-faint); text-decoration: line-through 2px var(--red) }
+.struck time { color: var(--red); font-style: italic }
+.struck small { text-decoration: line-through }
+
+@media (hover: hover) {
+  .sentence:hover .words { background: #f6e3a8 }
+  .sentence:hover + small { color: var(--red); font-weight: 700 }
+}
 
 /* The rule starts inside a sentence, and reaches across the margin to both edges of the paper. */
 .bell {
   display: flex;
   align-items: center;
-  margin: 0.4rem calc(-1 * var(--edge)) 0.4rem calc(-1 * (var(--edge) + var(--margin) + var(--gutter)));
+  margin-block: 0.4rem;
+  margin-left: calc(-1 * (var(--edge) + var(--margin) + var(--gutter)));
+  margin-right: calc(-1 * (var(--edge) + var(--lengths)));
   color: var(--ink);
 }
 
@@ -35,5 +51,5 @@ i, .unheard { color: var(--ink-faint) }
 }
 
 @media (max-width: 36rem) {
-  .script { --margin: 3rem; --gutter: 0.6rem; font-size: 1.0625rem }
+  .script { --margin: 3rem; --gutter: 0.6rem; --lengths: 2.4rem; font-size: 1.0625rem }
 }

@@ -33,13 +33,25 @@ view Passage(part: Part) {
 
 view Line(position: Int) {
   sentence = @timeline.speech.sentences.get(position) else return
+  is_struck = @timeline.cuts.has(position)
+  seconds = @timeline.pace.exact_seconds(sentence.beats()).to_fixed(1)
 
   <div
     class="line {sentence.setting.name}"
+    class.struck={is_struck}
     class.unheard={@interrupted is some(last) and position > last}
   >
-    <time>{clock_text.show(@timeline.clock(position))}</time>
-    <div class="sentence">
+    <time>
+      if is_struck { "cut" } else { {clock_text.show(@timeline.clock(position))} }
+    </time>
+    // The label keeps the button's name the same when the rule runs through it.
+    <button
+      class="sentence"
+      aria-label={sentence.text()}
+      aria-describedby={if @interrupted == position { "bell" } else { none }}
+      aria-pressed={is_struck}
+      on.click={desk.toggle_sentence(position)}
+    >
       if @interrupted == position {
         heard = bell.phrases_heard(@timeline, desk.form.limit, position)
         <span class="words"><Phrases phrases={sentence.phrases[..heard]}/></span>
@@ -48,7 +60,8 @@ view Line(position: Int) {
       } else {
         <span class="words"><Phrases phrases={sentence.phrases}/></span>
       }
-    </div>
+    </button>
+    <small>"{seconds}s"</small>
   </div>
 }
 

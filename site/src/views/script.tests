@@ -1,5 +1,5 @@
-import test_tabs { css }
-import ../helpers { margin, open_speech }
+import test_tabs { css, open_tab }
+import ../helpers { margin, open_speech, speech }
 
 with test_tabs
 
@@ -18,4 +18,41 @@ test "a speech that fits has the rule below its end" {
   tab = open_speech("1")
   expect tab.texts(css(".finish :is(time, .bell)")) == ["0:57", "Bell 1:00"]
   expect tab.count(css(".bell")) == 1 and tab.count(css(".unheard")) == 0
+}
+
+test "striking a sentence moves the rest up, and the rule down" {
+  tab = open_speech("0:30")
+  tab.click(css(".sentence:has(.bell)"))
+  expect margin(tab) == "0:00 0:05 0:11 0:16 0:21 cut 0:26 0:36 0:41"
+  expect tab.texts(css(".sentence:has(.bell) > .words")) == ["It costs", "£2.5m."]
+  expect tab.texts(css(".struck small")) == ["10.0s"]
+}
+
+test "restoring sentences, in any order, brings back the very same form" {
+  tab = open_speech("0:40")
+  tab.type("Sample passage read in", "133.3")
+  before = tab.screen()
+  for sentence in ["It is wrong.", "First, cost.", "We are poor."] { tab.click(sentence) }
+  expect tab.screen() != before
+  for sentence in ["First, cost.", "It is wrong.", "We are poor."] { tab.click(sentence) }
+  expect tab.screen() == before
+}
+
+test "a cut outlasts an edit above it, and a reload" {
+  tab = open_speech("0:40")
+  tab.press_in("We are poor.", "space")
+  tab.click("Edit")
+  expect tab.value("Speech") == speech
+  tab.type("Speech", "Hello. {speech}")
+  tab.click("Adjudicate")
+  tab.reload()
+  expect tab.texts(css(".sentence[aria-pressed=true]")) == ["We are poor."]
+}
+
+test "two tabs share their cuts, and neither can undo the other's" {
+  (first, second) = (open_speech("0:40"), open_tab("/"))
+  first.click("It is wrong.")
+  second.click("We are poor.")
+  expect first.texts(css(".struck .sentence")) == ["It is wrong.", "We are poor."]
+  expect margin(first) == margin(second) and first.is_disabled("Undo")
 }

@@ -1,0 +1,37 @@
+// The panel that stays in view while the coach scrolls through the speech and cuts it.
+import icons { Icon }
+import ../clock_text
+import ../desk
+
+live total = desk.form.timeline.total()
+
+pub view Timekeeper() {
+  struck = desk.form.timeline.cuts.positions.size
+
+  <aside aria-label="Timekeeper">
+    <p class="reading" class.over={@total >= desk.limit} role="status">
+      <strong>{clock_text.show(@total)}</strong>
+      <span>" {against_limit(@total, desk.limit)}"</span>
+    </p>
+    <div class="cutting">
+      <p>
+        if struck == 0 {
+          "Nothing is struck out yet."
+        } else {
+          "{struck.with_noun("sentence", "sentences")} struck, saving {clock_text.show(desk.uncut_total - @total)}."
+        }
+      </p>
+      <button class="on-baize small" disabled={not desk.can_undo} on.click={desk.undo_last()}>
+        <Icon name={icons.undo_2}/>"Undo"
+      </button>
+      <button class="on-baize small" disabled={struck == 0} on.click={desk.restore_all()}>
+        "Restore all"
+      </button>
+    </div>
+  </aside>
+}
+
+fn against_limit(seconds: Int, limit: Int) -> Text {
+  if seconds < limit { return "{clock_text.show(limit - seconds)} to spare" }
+  if seconds == limit { "caught by the bell" } else { "{clock_text.show(seconds - limit)} over" }
+}

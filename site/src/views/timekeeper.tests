@@ -1,0 +1,34 @@
+import test_tabs { css }
+import ../helpers { open_speech, paste_speech, reading, speech }
+
+with test_tabs
+
+test "the timekeeper compares the whole speech with the limit" {
+  (limit, expected) = each(
+    ("0:40", "0:57 0:17 over"),
+    ("0:57", "0:57 caught by the bell"),
+    ("0:58", "0:57 0:01 to spare"),
+  )
+  expect reading(open_speech(limit)) == expected
+}
+
+test "cuts are added up, and can all be restored, and that can be undone" {
+  tab = open_speech("0:50")
+  expect tab.is_disabled("Restore all")
+  tab.click("It is wrong.")
+  tab.click("The mill will shut.")
+  expect reading(tab) == "0:46 0:04 to spare" and tab.is_visible("2 sentences struck, saving 0:11.")
+  tab.click("Restore all")
+  expect reading(tab) == "0:57 0:07 over" and tab.is_visible("Nothing is struck out yet.")
+  tab.click("Undo")
+  expect tab.texts(css(".struck .sentence")) == ["It is wrong.", "The mill will shut."]
+}
+
+test "a new speech starts with no cuts, and Undo brings back the old one with its own" {
+  tab = open_speech("0:50")
+  tab.click("It is wrong.")
+  paste_speech(tab, "{speech} So vote no.")
+  expect reading(tab) == "1:02 0:12 over"
+  tab.click("Undo")
+  expect reading(tab) == "0:52 0:02 over"
+}
