@@ -18,6 +18,7 @@
   --red: #b3261e;
   --amber: #9a5800;
   --green: #1c6b3f;
+  --violet: #5f3a96;
 
   --serif: "Iowan Old Style", Charter, "Palatino Linotype", Georgia, "Liberation Serif", serif;
   --typed: "Courier Prime", "Liberation Mono", ui-monospace, Menlo, Consolas, monospace;
@@ -35,6 +36,12 @@ h1, h2, h3, p { margin: 0 }
   letter-spacing: 0.11em;
   text-transform: uppercase;
 }
+
+/* Each verdict has its own ink, wherever it's shown. */
+.ink-heard { --stamp-ink: var(--green) }
+.ink-cut_short { --stamp-ink: var(--amber) }
+.ink-never_reached { --stamp-ink: var(--red) }
+.ink-nothing_left, .ink-no_section { --stamp-ink: var(--violet) }
 
 /* A button that lies on the table, and not on the paper. */
 .on-baize { border-color: #ffffff47; background: none; color: var(--chalk); box-shadow: none }

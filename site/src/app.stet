@@ -1,6 +1,7 @@
 // Where the Bell Falls times a debate speech, and marks the points that the judge will never hear.
 import widgets/dialog
 import ./views/masthead { Masthead }
+import ./views/points { Points }
 import ./views/script { Script }
 import ./views/timekeeper { Timekeeper }
 import ./views/toolbar { Toolbar }
@@ -18,6 +19,7 @@ view Page() {
     </header>
     <main>
       <Masthead/>
+      <FormPart letter="A" title="Points promised" hint={points.tally}><Points/></FormPart>
       <FormPart
         letter="B"
         title="The speech"

@@ -10,10 +10,11 @@ button:focus-visible { outline: 2px solid var(--pen) }
 .line > :nth-child(2) { padding-left: var(--gutter); overflow-wrap: anywhere }
 .line:not(.heading) + .paragraph > *, .finish > * { padding-top: 0.8rem }
 .heading > * { padding-top: 1.1rem }
+.heading > div { display: flex; flex-wrap: wrap; gap: 0.25rem 0.5rem; align-items: center }
 .item .words:first-child::before { content: "• " }
 
 time { font: 0.875rem/1.7rem var(--typed) }
-h3 { font: 700 1.25rem/1.4 var(--serif) }
+h3 { margin-right: 0.5rem; font: 700 1.25rem/1.4 var(--serif) }
 i, .unheard { color: var(--ink-faint) }
 .unheard time { color: var(--red) }
 small { color: var(--ink-faint); font: 0.75rem/1.7rem var(--typed); text-align: right }

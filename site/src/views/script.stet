@@ -5,6 +5,7 @@ import ../clock_text
 import ../desk
 import ../spoken/phrases { Phrase }
 import ../timing/bell
+import ./stamp { PointNumber, RubberStamp }
 
 live timeline = desk.form.timeline
 live interrupted = bell.interrupted(@timeline, desk.form.limit)
@@ -26,7 +27,11 @@ view Passage(part: Part) {
 
   <div class="line heading" id="section-{part.position}">
     <span></span>
-    <h3>{part.title}</h3>
+    <div>
+      for number in part.points { <PointNumber number={number}/> }
+      <h3>{part.title}</h3>
+      if not part.points.is_empty() { <RubberStamp stamp={part.stamp}/> }
+    </div>
   </div>
   for position in section.from..section.to { <Line position={position}/> }
 }

@@ -1,0 +1,71 @@
+// The points that the opening promises, each with its section and its stamp.
+import ../adjudication { Part, Point }
+import ../clock_text { show }
+import ../desk
+import ../promises/matching { Reason }
+import ./stamp { PointNumber, RubberStamp }
+
+live standing = desk.form.standing_points()
+live heard = @standing.count(point => point.stamp == :heard)
+
+pub live tally = if @standing.is_empty() {
+  ""
+} else {
+  "The judge hears {@heard} of {@standing.size} in full."
+}
+
+pub view Points() {
+  if desk.form.points.is_empty() {
+    <p class="none-found">
+      "No promises were found in the opening, so the judge may not know what to listen for. "
+      "Try a line such as “I have two points: cost and safety.”"
+    </p>
+  } else {
+    <ol class="points">
+      for point in desk.form.points { <PointRow point={point}/> }
+    </ol>
+  }
+}
+
+view PointRow(point: Point) {
+  is_withdrawn = desk.form.is_withdrawn(point)
+
+  <li class.withdrawn={is_withdrawn}>
+    <PointNumber number={point.number}/>
+    <div>
+      <p class="wording">{point.promise.wording}</p>
+      <p class="fate">
+        if is_withdrawn {
+          "The promise is struck out, so this point isn’t counted."
+        } else if point.link is some(link) and desk.parts.get(link.section) is some(part) {
+          <a href="#section-{part.position}">{part.title}</a>
+          " {fate(part, desk.limit)} "
+          <i>{why_linked(link.reason)}</i>
+        } else {
+          "No headed section delivers this. Write one, or strike the promise."
+        }
+      </p>
+    </div>
+    <RubberStamp stamp={point.stamp}/>
+  </li>
+}
+
+fn fate(part: Part, limit: Int) -> Text {
+  // A section that ends on the bell isn't heard, so it needs one second more than the difference.
+  needed = part.end - limit + 1
+  match part.stamp {
+    :heard => "ends at {show(part.end)}."
+    :cut_short => "would end at {show(part.end)}. Cut {show(needed)} to save it."
+    :never_reached => "would start at {show(part.start)}. Cut {show(needed)} to save it."
+    :nothing_left | :no_section => "has no sentence left to say."
+  }
+}
+
+fn why_linked(reason: Reason) -> Text {
+  match reason {
+    :heading_word(word) => "Linked by “{word}”."
+    :first_sentence => "Linked by its first sentence."
+    :same_number => "Linked by its number."
+    :by_hand => "Linked by you."
+  }
+}

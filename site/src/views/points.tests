@@ -1,0 +1,52 @@
+import test_tabs { BrowserTab, css, open_tab }
+import ../helpers { open_speech }
+
+with test_tabs
+
+fn stamps(tab: BrowserTab) -> List<Text> { tab.texts(css(".points .stamp")) }
+
+test "the example shows each kind of verdict" {
+  expect stamps(open_tab("/")) == ["Heard", "Cut short", "Never reached", "No section"]
+}
+
+test "each promise is listed with its section, its fate and its stamp" {
+  tab = open_speech("0:40")
+  expect tab.texts(css(".wording")) == ["Cost", "Law", "Jobs", "Health"]
+  expect stamps(tab) == ["Cut short", "Heard", "Never reached", "No section"]
+  expect tab.texts(css(".fate")) == [
+    "Cost would end at 0:51. Cut 0:12 to save it. Linked by “cost”.",
+    "Law ends at 0:36. Linked by “law”.",
+    "Jobs would start at 0:51. Cut 0:18 to save it. Linked by “jobs”.",
+    "No headed section delivers this. Write one, or strike the promise.",
+  ]
+  expect tab.is_visible("The judge hears 1 of 4 in full.")
+}
+
+test "a promise links to its heading, which has the same number and stamp" {
+  tab = open_speech("0:40")
+  expect tab.attribute(css(".fate a", text: "Cost"), "href") == "#section-2"
+  expect tab.texts(css("#section-2 :is(h3, .ring, .stamp)")) == ["1", "Cost", "Cut short"]
+}
+
+test "the cut that the form asks for saves the point, and a second less doesn't" {
+  tab = open_speech("0:42")
+  expect tab.has_text(css(".points"), "Cost would end at 0:51. Cut 0:10 to save it.")
+  tab.click("No court in the land would back it.")
+  expect stamps(tab) == ["Heard", "Heard", "Cut short", "No section"]
+  tab.type("Time limit", "0:41")
+  expect stamps(tab) == ["Cut short", "Heard", "Never reached", "No section"]
+}
+
+test "striking out an argument doesn't get it heard, and striking its promise withdraws it" {
+  tab = open_speech("2")
+  tab.click("The mill will shut.")
+  expect stamps(tab)[2] == "Nothing said" and tab.is_visible("The judge hears 2 of 4 in full.")
+  tab.click("Third, jobs.")
+  expect tab.texts(css(".withdrawn .wording")) == ["Jobs"]
+  expect tab.is_visible("The judge hears 2 of 3 in full.")
+}
+
+test "a speech that promises nothing gets advice" {
+  tab = open_speech("2", text: "It is wrong.")
+  expect stamps(tab) == [] and tab.has_text(css("main"), "No promises were found")
+}
