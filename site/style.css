@@ -44,7 +44,7 @@ h1, h2, h3, p { margin: 0 }
 .ink-nothing_left, .ink-no_section { --stamp-ink: var(--violet) }
 
 /* A button that lies on the table, and not on the paper. */
-.on-baize { border-color: #ffffff47; background: none; color: var(--chalk); box-shadow: none }
+.on-baize { border: 1px solid #ffffff47; background: none; color: var(--chalk); box-shadow: none }
 .on-baize:enabled:hover { background: #ffffff1a }
 .on-baize:focus-visible { outline: 2px solid var(--brass); outline-offset: 2px }
 .on-baize.brass { border-color: var(--brass); background: var(--brass); color: var(--ink); font-weight: 700 }

@@ -38,6 +38,7 @@ small { color: var(--ink-faint); font: 0.75rem/1.7rem var(--typed); text-align: 
   color: var(--ink);
 }
 
+.bell { scroll-margin-top: 40vh }
 .bell::before, .bell::after { content: ""; border-top: 7px solid }
 .bell::before { width: calc(var(--edge) - 0.6rem) }
 .bell::after { flex: 1 }

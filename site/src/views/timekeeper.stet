@@ -2,6 +2,7 @@
 import icons { Icon }
 import ../clock_text
 import ../desk
+import ./chart { Chart }
 
 live total = desk.form.timeline.total()
 
@@ -13,6 +14,7 @@ pub view Timekeeper() {
       <strong>{clock_text.show(@total)}</strong>
       <span>" {against_limit(@total, desk.limit)}"</span>
     </p>
+    <Chart/>
     <div class="cutting">
       <p>
         if struck == 0 {

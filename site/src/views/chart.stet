@@ -1,0 +1,41 @@
+// The speech drawn to scale, as a column of sections that crosses the bell's rule.
+import ../adjudication { Part }
+import ../clock_text { show }
+import ../desk
+import ./stamp { PointNumber }
+
+const least_percent_for_legend = 3.0
+
+// The scale goes by the uncut speech, so that the rule stays still and the sections climb past it.
+live full_scale = max(desk.uncut_total, desk.limit)
+
+fn percent(seconds: Int, whole: Int) -> F64 { 100.0 * F64(seconds) / F64(whole) }
+
+pub view Chart() {
+  <div class="chart" role="group" aria-label="The speech to scale">
+    for part in desk.parts {
+      if part.length > 0 { <Block part={part}/> }
+    }
+    <div class="too-late" style.--from="{percent(desk.limit, @full_scale)}%">
+      <a class="caption" href="#bell">"Bell {show(desk.limit)}"</a>
+    </div>
+  </div>
+}
+
+view Block(part: Part) {
+  <a
+    class="block ink-{part.stamp.name}"
+    class.promised={not part.points.is_empty()}
+    class.sliver={percent(part.length, @full_scale) < least_percent_for_legend}
+    href="#section-{part.position}"
+    aria-label="{part.title}, {show(part.start)} to {show(part.end)}, {part.stamp.label}"
+    style.--from="{percent(part.start, @full_scale)}%"
+    style.--size="{percent(part.length, @full_scale)}%"
+  >
+    <span class="legend">
+      for number in part.points { <PointNumber number={number}/> }
+      <span class="name">{part.title}</span>
+      if not part.points.is_empty() { <span class="caption">{part.stamp.label}</span> }
+    </span>
+  </a>
+}

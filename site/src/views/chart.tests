@@ -1,0 +1,25 @@
+import test_tabs { BrowserTab, css }
+import ../helpers { open_speech }
+
+with test_tabs
+
+// Measures where things start in the drawn chart, in seconds of the 57 that it spans.
+fn drawn_starts(tab: BrowserTab, selector: Str) -> List<F64> {
+  chart = tab.bounding_box(css(".chart"))
+  tab.bounding_boxes(css(selector)).map(box => ((box.y - chart.y) / chart.height * 57.0).round())
+}
+
+test "a cut lifts the last section above the rule, which stays where it is" {
+  tab = open_speech("0:48")
+  tab.set_reduced_motion(true)
+  tab.reload()
+  expect drawn_starts(tab, ".block") == [0.0, 21.0, 36.0, 51.0]
+  expect drawn_starts(tab, ".too-late") == [48.0]
+  expect tab.name_of(css(".block[href='#section-3']")) == "Jobs, 0:51 to 0:57, Never reached"
+
+  tab.click("No court in the land would back it.")
+  expect drawn_starts(tab, ".block") == [0.0, 21.0, 26.0, 41.0]
+  expect drawn_starts(tab, ".too-late") == [48.0]
+  last = tab.bounding_box("Jobs, 0:41 to 0:47, Heard")
+  expect not last.overlaps(tab.bounding_box(css(".too-late")))
+}
