@@ -33,6 +33,7 @@ input {
   font: 700 1.5rem var(--typed);
 }
 
+.beside { position: absolute; top: 1.6rem; right: 0.75rem }
 input::placeholder { color: var(--ink-faint); font-weight: 400; opacity: 0.7 }
 small { display: block; margin-top: 0.25rem; color: var(--ink-faint) }
 [role="alert"] { color: var(--red); font-weight: 700 }

@@ -1,6 +1,8 @@
 // The top of the form, where the coach fills in the speaker, the limit and the reading time.
+import icons { Icon }
 import ../clock_text
 import ../desk
+import ./stopwatch { StopwatchDialog }
 
 pub view Masthead() {
   <div>
@@ -38,9 +40,27 @@ pub view Masthead() {
         on.enter={if clock_text.read_pace(value) is some(pace) { desk.set_pace(pace) }}
       >
         <small>"seconds, or {desk.pace.words_a_minute()} words a minute"</small>
+        <StopwatchButton/>
       </TimeBox>
     </div>
   </div>
+}
+
+view StopwatchButton() {
+  var is_open = false
+
+  <button class="small beside" on.click={@is_open = true}>
+    <Icon name={icons.timer}/>"Time a reading"
+  </button>
+  if @is_open {
+    <StopwatchDialog
+      on.measure={
+        desk.set_pace(value)
+        @is_open = false
+      }
+      on.close={@is_open = false}
+    />
+  }
 }
 
 // The form follows each keystroke that makes a time. If the finished text isn't one, the old time
