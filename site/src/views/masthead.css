@@ -13,7 +13,7 @@ h2 { font: 700 1.375rem/1.2 var(--serif); letter-spacing: 0.14em; text-transform
 /* The ink shows through the gaps, which rules the boxes however they wrap. */
 .boxes {
   display: grid;
-  grid-template-columns: 5fr 3fr 5fr;
+  grid-template-columns: 9fr 4.5fr 7fr;
   gap: 1px;
   border: 2px solid var(--ink);
   background: var(--ink);
@@ -34,6 +34,7 @@ input {
 }
 
 .beside { position: absolute; top: 1.6rem; right: 0.75rem }
+#speaker { padding-right: 5.5rem; text-overflow: ellipsis }
 input::placeholder { color: var(--ink-faint); font-weight: 400; opacity: 0.7 }
 small { display: block; margin-top: 0.25rem; color: var(--ink-faint) }
 [role="alert"] { color: var(--red); font-weight: 700 }

@@ -2,6 +2,7 @@
 import icons { Icon }
 import ../clock_text
 import ../desk
+import ./squad_menu { SquadMenu }
 import ./stopwatch { StopwatchDialog }
 
 pub view Masthead() {
@@ -20,6 +21,7 @@ pub view Masthead() {
           value={desk.speaker}
           on.input={desk.set_speaker(value)}
         />
+        <div class="beside"><SquadMenu/></div>
       </div>
       <TimeBox
         id="limit"
