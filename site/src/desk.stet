@@ -3,10 +3,9 @@ import json { Json }
 import storage
 import extra/undo
 import ./adjudication { Adjudication }
-import ./draft/draft { Draft }
+import ./draft/draft { Draft, Ruling }
 import ./draft/layout
 import ./promises/finding
-import ./promises/matching
 import ./timing/bell { Limit }
 import ./timing/cuts { Cuts }
 import ./timing/pace { Pace }
@@ -29,16 +28,17 @@ live saved_draft =
 pub live speaker = @saved_round.value.speaker
 pub live limit = @saved_round.value.limit
 pub live pace = @saved_round.value.pace
-pub live text = @saved_draft.value.text
-pub live is_example = @text == example
+pub live current = @saved_draft.value
+pub live is_example = @current.text == example
 pub live can_undo = @history.can_undo()
 
+// The text has a live value of its own, so that a cut doesn't have the speech read again.
+live text = @current.text
 live speech = layout.read(@text)
 live promises = finding.promises(@speech)
-live links = matching.links(@speech, @promises)
+live links = @current.links(@speech, @promises)
 
-pub live form =
-  Adjudication(Timeline(@speech, @saved_draft.value.cuts, @pace), @limit, @promises, @links)
+pub live form = Adjudication(Timeline(@speech, @current.cuts, @pace), @limit, @promises, @links)
 
 pub live parts = @form.parts()
 pub live uncut_total = Timeline(@speech, Cuts {}, @pace).total()
@@ -51,21 +51,27 @@ pub fn set_pace(measured: Pace) { @saved_round.change(round => round.pace = meas
 
 pub fn start_speech(pasted: Str) { replace_draft(Draft { text: pasted }) }
 
-pub fn revise(edited: Str) { replace_draft(@saved_draft.value.revised(edited)) }
+pub fn revise(edited: Str) { replace_draft(@current.revised(edited)) }
 
-pub fn toggle_sentence(position: Int) { set_cuts(@saved_draft.value.cuts.toggled(position)) }
+pub fn toggle_sentence(position: Int) { set_cuts(@current.cuts.toggled(position)) }
 
 pub fn restore_all() { set_cuts(Cuts {}) }
 
-fn set_cuts(cuts: Cuts) { replace_draft(Draft { ..@saved_draft.value, cuts }) }
+pub fn rule(wording: Str, ruling: Ruling) {
+  var next = copy @current
+  next.rulings[wording] = ruling
+  replace_draft(next)
+}
+
+fn set_cuts(cuts: Cuts) { replace_draft(Draft { ..@current, cuts }) }
 
 fn replace_draft(next: Draft) {
-  if next == @saved_draft.value { return }
-  @history.record(@saved_draft.value)
+  if next == @current { return }
+  @history.record(@current)
   @saved_draft.set(next)
 }
 
 pub fn undo_last() {
-  var earlier = copy @saved_draft.value
+  var earlier = copy @current
   if @history.undo(edit earlier) { @saved_draft.set(earlier) }
 }

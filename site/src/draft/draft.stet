@@ -1,16 +1,48 @@
 // A draft as the coach has it: the student's text, and her own marks on it.
 import json { Json }
+import ../promises/finding { Promise }
+import ../promises/matching { Link }
 import ../timing/cuts { Cuts }
 import ./layout
+import ./speech { Speech }
 
-pub data Draft { text: Text, cuts: Cuts = Cuts {} }
+// What the coach has said about which section delivers a promise.
+pub type Ruling = automatic | section(Int) | no_section
+pub Ruling is Json
+
+// The rulings are kept by their promises' wordings.
+pub data Draft { text: Text, cuts: Cuts = Cuts {}, rulings: Map<Text, Ruling> = Map() }
 pub Draft is Json
 
-// The draft with its text edited. Each mark follows its sentence, unless that was changed.
+pub fn Draft.ruling_on(self, wording: Str) -> Ruling { @rulings.get(wording) else :automatic }
+
+// Each promise's link, where a ruling overrides the match that was found.
+pub fn Draft.links(self, speech: Speech, promises: [Promise]) -> List<Link?> {
+  found = matching.links(speech, promises)
+  List.filled_by(promises.size, at => match @ruling_on(promises[at].wording) {
+    :section(section) if 0 <= section < speech.sections.size =>
+      some(Link { section, reason: :by_hand })
+    :no_section => none
+    else => found[at]
+  })
+}
+
+// The draft with its text edited. Each mark follows its sentence or heading, unless that's changed.
 pub fn Draft.revised(self, text: Str) -> Draft {
   (before, after) = (layout.read(@text), layout.read(text))
   sentences = moves(before.sentences.map(it => it.text()), after.sentences.map(it => it.text()))
-  Draft { text, cuts: Cuts { positions: @cuts.positions.filter_map(at => sentences.get(at)) } }
+  sections = moves(before.sections.map(it => it.title()), after.sections.map(it => it.title()))
+  var rulings = @rulings
+  for wording, ruling in @rulings {
+    :section(position) = ruling else continue
+    rulings[wording] = sections.get(position).map(moved => Ruling.section(moved)) else :automatic
+  }
+
+  Draft {
+    text,
+    cuts: Cuts { positions: @cuts.positions.filter_map(at => sentences.get(at)) },
+    rulings,
+  }
 }
 
 // Maps each text's old position to its new one. A text that has gained or lost a twin is left out,

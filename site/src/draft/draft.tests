@@ -12,3 +12,9 @@ test "a cut never lands on another sentence" {
   expect cuts_after("One. Two. Three.", [1], "One. Two more. Three.") == []
   expect cuts_after("No. Yes. No.", [0], "Yes. No.") == []
 }
+
+test "a ruling goes when its section does, and doesn't pass to the next" {
+  var marked = Draft { text: "First, cost.\n# Law\nIt is.\n# Jobs\nSo it is." }
+  marked.rulings["Cost"] = :section(1)
+  expect marked.revised("First, cost.\n# Jobs\nSo it is.").ruling_on("Cost") == :automatic
+}

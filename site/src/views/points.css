@@ -12,6 +12,8 @@ li {
 }
 
 li > div { flex: 1; min-width: 0; overflow-wrap: anywhere }
+.promise { display: flex; gap: 0.5rem; align-items: center }
+.promise :global(.ghost) { flex: none; color: var(--ink-faint) }
 .wording { font: 700 1.1875rem/1.3 var(--serif) }
 .fate { color: var(--ink-faint); font: 0.9375rem/1.4 var(--serif) }
 a { color: var(--pen); text-decoration: underline }

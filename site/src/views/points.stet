@@ -3,6 +3,7 @@ import ../adjudication { Part, Point }
 import ../clock_text { show }
 import ../desk
 import ../promises/matching { Reason }
+import ./link_menu { LinkMenu }
 import ./stamp { PointNumber, RubberStamp }
 
 live standing = desk.form.standing_points()
@@ -33,7 +34,9 @@ view PointRow(point: Point) {
   <li class.withdrawn={is_withdrawn}>
     <PointNumber number={point.number}/>
     <div>
-      <p class="wording">{point.promise.wording}</p>
+      <div class="promise">
+        <p class="wording">{point.promise.wording}</p><LinkMenu point={point}/>
+      </div>
       <p class="fate">
         if is_withdrawn {
           "The promise is struck out, so this point isn’t counted."

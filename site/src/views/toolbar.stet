@@ -18,7 +18,7 @@ pub view Toolbar() {
   if @is_editing {
     <DraftDialog
       title="Edit this draft"
-      initial={desk.text}
+      initial={desk.current.text}
       on.save={desk.revise(value)}
       on.close={@is_editing = false}
     />

@@ -1,0 +1,26 @@
+import test_tabs { css }
+import ../helpers { open_speech, speech }
+
+with test_tabs
+
+test "the coach can link a promise by hand, and the link outlasts a new section above it" {
+  tab = open_speech("0:45")
+  tab.click("Relink point 4")
+  tab.click(css("[role=menuitemradio]", text: "Law"))
+  expect tab.texts(css(".fate"))[3] == "Law ends at 0:36. Linked by you."
+  tab.click("Edit")
+  tab.type("Speech", speech.replace("Law\n", "Aside\nWell.\n\nLaw\n"))
+  tab.click("Adjudicate")
+  expect tab.texts(css(".fate"))[3] == "Law ends at 0:39. Linked by you."
+}
+
+test "the coach can reject a link, and then let the form decide again" {
+  tab = open_speech("0:45")
+  tab.click("Relink point 2")
+  tab.click("No section delivers it")
+  expect tab.texts(css(".points .stamp"))[1] == "No section"
+  tab.click("Relink point 2")
+  expect tab.texts(css("[aria-checked=true]")) == ["No section delivers it"]
+  tab.click("Let the form decide")
+  expect tab.texts(css(".points .stamp"))[1] == "Heard"
+}
