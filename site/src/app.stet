@@ -1,8 +1,11 @@
 // Where the Bell Falls times a debate speech, and marks the points that the judge will never hear.
 import widgets/dialog
+import widgets/tooltips
 import ./views/masthead { Masthead }
+import ./views/method { Method }
 import ./views/points { Points }
 import ./views/script { Script }
+import ./views/tables { Figures, SectionTimes }
 import ./views/timekeeper { Timekeeper }
 import ./views/toolbar { Toolbar }
 
@@ -27,9 +30,13 @@ view Page() {
       >
         <Script/>
       </FormPart>
+      <FormPart letter="C" title="Time by section"><SectionTimes/></FormPart>
+      <FormPart letter="D" title="Figures as spoken"><Figures/></FormPart>
+      <FormPart letter="E" title="How this form is marked"><Method/></FormPart>
     </main>
     <Timekeeper/>
     <dialog.ConfirmDialog/>
+    <tooltips.Tooltips/>
   </div>
 }
 

@@ -68,7 +68,7 @@ fn after_word(spoken: Str, previous: Str) -> Text {
 fn has_figure(word: Str) -> Bool { word.bytes.any(b => b.is_digit()) }
 
 // Removes the punctuation around a word, apart from what belongs to a figure, as in "-5" and "5%".
-fn bare(word: Str) -> Str {
+pub fn bare(word: Str) -> Str {
   (_, opened) = unicode.split_prefix_where(word, is_wrapping)
   unicode.split_suffix_where(opened, c => is_wrapping(c) or is_pause(c) or c == '.').0
 }

@@ -19,6 +19,9 @@ i, .unheard { color: var(--ink-faint) }
 .unheard time { color: var(--red) }
 small { color: var(--ink-faint); font: 0.75rem/1.7rem var(--typed); text-align: right }
 
+.figure { color: var(--pen) }
+:is(.unheard, .struck) .figure { color: inherit }
+
 .struck .words { color: var(--ink-faint); text-decoration: line-through 2px var(--red) }
 .struck time { color: var(--red); font-style: italic }
 .struck small { text-decoration: line-through }

@@ -71,7 +71,13 @@ view Line(position: Int) {
 }
 
 view Phrases(phrases: [Phrase]) {
-  for at, phrase in phrases key at { {phrase.text} }
+  for at, phrase in phrases key at {
+    if phrase.spoken is some(spoken) {
+      <span class="figure" data-tip={spoken}>{phrase.text}</span>
+    } else {
+      {phrase.text}
+    }
+  }
 }
 
 view BellRule() {

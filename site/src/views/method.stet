@@ -1,0 +1,40 @@
+// The small print, which tells the coach how the form was marked.
+import ../draft/layout
+
+pub view Method() {
+  <dl>
+    <Note title="Promises">
+      "These are looked for in the opening: the first section, and any straight after it with a "
+      "heading such as Introduction or Roadmap. A promise is a point that’s counted off (“First…”, "
+      "“my second argument is…”), announced (“I will show…”), or listed (“three reasons: a, b and "
+      "c”, or bullets). What “my partner” will do is left out, and so is a statement of the whole "
+      "case that comes before the first point."
+    </Note>
+    <Note title="Sections">
+      "A heading is a line of up to {layout.most_heading_words} words that doesn’t end like a "
+      "sentence. It can be longer if it stands apart or has a label such as “Point 2”, and any line "
+      "that begins with “# ” is one. Headings aren’t spoken. A section runs to the next heading."
+    </Note>
+    <Note title="Links">
+      "A promise is linked to the heading that shares the most of its key words, leaving out any "
+      "that other promises use too. Failing that, it goes to a section whose first sentence repeats "
+      "them, or whose heading is only its number. A conclusion delivers nothing. This goes by words "
+      "and not by meaning, so check each link, and use Relink to overrule it."
+    </Note>
+    <Note title="Stamps">
+      "A point is heard if its section ends before the bell, and ending on the bell is too late. "
+      "It’s cut short if the section has only begun by then, and never reached if it hasn’t. It’s "
+      "flagged if it has no section, or if nothing is left in its section to say."
+    </Note>
+    <Note title="Times">
+      "Each syllable is a beat, with one more for a comma and two for a full stop. The sample "
+      "passage gives the length of this student’s beat. The margin is a stopwatch, rounded down to "
+      "the second. All of this is an estimate, for English, with no allowance for nerves or "
+      "interruptions, so leave a little to spare."
+    </Note>
+  </dl>
+}
+
+view Note(title: Str, children: view()) {
+  <div><dt class="caption">{title}</dt><dd>children()</dd></div>
+}

@@ -1,0 +1,47 @@
+import test_tabs { BrowserTab, css }
+import ../helpers { open_speech }
+
+with test_tabs
+
+fn section_rows(tab: BrowserTab) -> List<Text> {
+  tab.texts(css(".section-times td:not(:empty)")).chunks(5).list().map(cells => cells.join(" | "))
+}
+
+test "the table has each section's times, and follows a cut" {
+  tab = open_speech("0:40")
+  tab.click("It is wrong.")
+  expect section_rows(tab) == [
+    "Opening | Heard | 0:00 | 0:21 | 0:21",
+    "Law | Heard | 0:21 | 0:31 | 0:10",
+    "Cost | Cut short | 0:31 | 0:46 | 0:15",
+    "Jobs | Never reached | 0:46 | 0:52 | 0:06",
+  ]
+  expect tab.texts(css(".total time")) == ["0:52"]
+}
+
+test "the printed times add up when the true ones are 10.5, 7.5, 7.5 and 3" {
+  tab = open_speech("0:40")
+  tab.type("Sample passage read in", "75")
+  expect tab.texts(css(".section-times td:nth-child(5)")) == ["0:10", "0:08", "0:07", "0:03"]
+  expect tab.texts(css(".total time")) == ["0:28"]
+}
+
+test "each figure is listed once, with its words and their time" {
+  tab = open_speech("1", text: "It cost £2.5m, on 3 May 1999. Yes, £2.5m!")
+  expect tab.texts(css(".figures td:not(:empty)")) == [
+    "£2.5m", "two point five million pounds", "6.0s",
+    "3 May 1999", "the third of May nineteen ninety-nine", "9.0s",
+  ]
+  expect tab.attribute(css(".figure", text: "£2.5m!"), "data-tip")
+    == "two point five million pounds"
+}
+
+test "a speech with no figures says so" {
+  expect open_speech("1", text: "It is wrong.").is_visible("This speech has no figures or dates.")
+}
+
+test "a long table leaves out no row" {
+  tab = open_speech("1", text: List.filled_by(120, at => "# Part\nIt is {at}.").join("\n"))
+  expect tab.count(css(".section-times tbody tr")) == 120
+    and tab.count(css(".figures tbody tr")) == 120
+}
