@@ -10,7 +10,6 @@
   --brass: #e6bf6a;
 
   --paper: #fbf7ec;
-  --paper-shade: #f1ead7;
   --ruling: #d8ceb6;
   --ink: #211e19;
   --ink-faint: #6b6354;
@@ -54,3 +53,10 @@ h1, h2, h3, p { margin: 0 }
 dialog.slip { width: 46rem; max-width: calc(100vw - 1rem); background: var(--paper); color: var(--ink) }
 dialog.slip h2 { font: 700 1.5rem var(--serif) }
 :root:has(:modal) { overflow: hidden }
+
+@media print {
+  :root { --baize: white; --paper: white; font-size: 13px }
+  .screen-only { display: none !important }
+}
+
+@page { margin: 16mm }

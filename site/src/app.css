@@ -46,8 +46,15 @@ h2.caption { display: flex; gap: 0.6rem; align-items: center; font-size: 0.8125r
 h2 span { width: 1.4rem; border: 1.5px solid; letter-spacing: 0; text-align: center }
 .part-heading p { color: var(--ink-faint); font: italic 0.9375rem var(--serif) }
 
-@media (max-width: 58rem) {
+@media screen and (max-width: 58rem) {
   .table-top { display: flex; flex-direction: column; align-items: stretch; padding: 1rem 0.5rem 0 }
   header { padding-inline: 0.5rem }
   main { --edge: 1rem; padding-top: 1.25rem }
+}
+
+@media print {
+  .table-top { display: block; padding: 0 }
+  main { --edge: 0rem; display: block; padding: 0; box-shadow: none }
+  section { margin-top: 1.5rem }
+  .part-heading { break-after: avoid }
 }

@@ -1,5 +1,6 @@
 // Where the Bell Falls times a debate speech, and marks the points that the judge will never hear.
 import widgets/dialog
+import widgets/toasts
 import widgets/tooltips
 import ./views/masthead { Masthead }
 import ./views/method { Method }
@@ -11,7 +12,7 @@ import ./views/toolbar { Toolbar }
 
 view Page() {
   <div class="table-top light">
-    <header>
+    <header class="screen-only">
       <hgroup>
         <h1>"Where the Bell Falls"</h1>
         <p>
@@ -22,12 +23,16 @@ view Page() {
     </header>
     <main>
       <Masthead/>
-      <FormPart letter="A" title="Points promised" hint={points.tally}><Points/></FormPart>
-      <FormPart
-        letter="B"
-        title="The speech"
-        hint="Click a sentence to strike it out, and again to restore it."
-      >
+      <FormPart letter="A" title="Points promised">
+        view note() { {points.tally} }
+        <Points/>
+      </FormPart>
+      <FormPart letter="B" title="The speech">
+        view note() {
+          <span class="screen-only">
+            "Click a sentence to strike it out, and again to restore it."
+          </span>
+        }
         <Script/>
       </FormPart>
       <FormPart letter="C" title="Time by section"><SectionTimes/></FormPart>
@@ -36,15 +41,16 @@ view Page() {
     </main>
     <Timekeeper/>
     <dialog.ConfirmDialog/>
+    <toasts.ToastList/>
     <tooltips.Tooltips/>
   </div>
 }
 
-view FormPart(letter: Str, title: Str, hint: Str = "", children: view()) {
+view FormPart(letter: Str, title: Str, note: view() = view() {}, children: view()) {
   <section>
     <div class="part-heading">
       <h2 class="caption"><span aria-hidden="true">{letter}</span>{title}</h2>
-      <p>{hint}</p>
+      <p>note()</p>
     </div>
     children()
   </section>

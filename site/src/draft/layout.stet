@@ -111,9 +111,18 @@ fn looks_like_heading(lines: [Line], at: Int) -> Bool {
   words = unicode.split_where(lower, c => c is ' ' | ':').filter(word => not word.is_empty())
   if is_greeting(lower) or leads_on(words[words.size - 1]) { return false }
   has_label = words.first_items(2).any(word => word is "point" | "argument" | "contention")
-  if line.text.ends_with(":") and not has_label { return words.size <= 3 }
+  if holds_a_sentence(line.text) and not has_label { return false }
+  if line.text.ends_with(":") and not has_label {
+    return words.size <= 3 and words[0] is not "i" | "we"
+  }
+
   is_set_apart = has_label or (line.has_gap_above and (next?.has_gap_above else true))
   words.size <= if is_set_apart { most_words_when_set_apart } else { most_heading_words }
+}
+
+// The stop after a section's number, as in "II. Cost", doesn't make a sentence.
+fn holds_a_sentence(text: Str) -> Bool {
+  sentences.split(text).any(sentence => has_final_stop(sentence) and sentence.size > "III.".size)
 }
 
 fn is_greeting(lower: Str) -> Bool {

@@ -32,6 +32,11 @@ test "short lines that are spoken aren't headings" {
     == ["Opening: Hello. | {line} | I beg to propose"]
 }
 
+test "a short line that leads into a list isn't a heading" {
+  expect outline("Hello. I have:\n- One.") == ["Opening: Hello. | I have: | One."]
+  expect outline("I will cover:\n- One.") == ["Opening: I will cover: | One."]
+}
+
 test "lines that a PDF wrapped are joined again" {
   expect outline(
     "We asked the head of\nHighfield School whether\nMonday suited.\nShe told us\nit did."

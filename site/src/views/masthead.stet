@@ -9,7 +9,9 @@ pub view Masthead() {
   <div>
     <div class="title">
       <h2>"Adjudication form"</h2>
-      if desk.is_example { <p>"This is an example. Paste your own speech over it."</p> }
+      if desk.is_example {
+        <p class="screen-only">"This is an example. Paste your own speech over it."</p>
+      }
     </div>
     <div class="boxes">
       <div class="box">
@@ -21,7 +23,7 @@ pub view Masthead() {
           value={desk.speaker}
           on.input={desk.set_speaker(value)}
         />
-        <div class="beside"><SquadMenu/></div>
+        <div class="beside screen-only"><SquadMenu/></div>
       </div>
       <TimeBox
         id="limit"
@@ -51,7 +53,7 @@ pub view Masthead() {
 view StopwatchButton() {
   var is_open = false
 
-  <button class="small beside" on.click={@is_open = true}>
+  <button class="small beside screen-only" on.click={@is_open = true}>
     <Icon name={icons.timer}/>"Time a reading"
   </button>
   if @is_open {

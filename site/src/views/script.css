@@ -58,3 +58,8 @@ small { color: var(--ink-faint); font: 0.75rem/1.7rem var(--typed); text-align: 
 @media (max-width: 36rem) {
   .script { --margin: 3rem; --gutter: 0.6rem; --lengths: 2.4rem; font-size: 1.0625rem }
 }
+
+@media print {
+  .line { break-inside: avoid }
+  .heading { break-after: avoid }
+}

@@ -9,7 +9,7 @@ live total = desk.form.timeline.total()
 pub view Timekeeper() {
   struck = desk.form.timeline.cuts.positions.size
 
-  <aside aria-label="Timekeeper">
+  <aside class="screen-only" aria-label="Timekeeper">
     <p class="reading" class.over={@total >= desk.limit} role="status">
       <strong>{clock_text.show(@total)}</strong>
       <span>" {against_limit(@total, desk.limit)}"</span>

@@ -1,7 +1,20 @@
 // The buttons above the form.
 import icons { Icon }
+import widgets/toasts
 import ../desk
+import ../draft/fair_copy
 import ./draft_dialog { DraftDialog }
+
+action copy_speech() {
+  skip if running
+
+  text = fair_copy.write(desk.form.timeline.speech, desk.form.timeline.cuts)
+  if await Clipboard.write(text) {
+    toasts.show("Copied the speech, without any struck sentences.")
+  } else {
+    toasts.show("This browser wouldn’t copy the speech.", kind: :error)
+  }
+}
 
 pub view Toolbar() {
   var is_pasting = false
@@ -14,6 +27,10 @@ pub view Toolbar() {
     <button class="on-baize" on.click={@is_editing = true}>
       <Icon name={icons.pencil}/>"Edit"
     </button>
+    <button class="on-baize" on.click={copy_speech()}>
+      <Icon name={icons.scissors}/>"Copy as cut"
+    </button>
+    <button class="on-baize" on.click={Window.print()}><Icon name={icons.printer}/>"Print"</button>
   </div>
   if @is_editing {
     <DraftDialog

@@ -1,0 +1,9 @@
+import ./layout
+
+const draft = "Hello. I have:\n- One.\n- Two.\n\n# Cost\n\nDear. Very dear.\n\nSad. Very sad."
+
+fn without(struck: List<Int>) -> Text { write(layout.read(draft), Cuts { positions: struck }) }
+
+expect without([]) == draft
+expect without([0, 2, 6]) == "I have:\n- Two.\n\n# Cost\n\nDear. Very dear.\n\nVery sad."
+expect without([4, 5, 6, 7]) == "Hello. I have:\n- One.\n- Two."
