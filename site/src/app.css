@@ -18,6 +18,7 @@ header {
   justify-content: space-between;
 }
 
+hgroup { flex: 1 1 22rem }
 h1 { color: var(--chalk); font: italic 400 2.125rem/1.1 var(--serif) }
 hgroup p { color: var(--chalk-faint) }
 

@@ -23,7 +23,7 @@ pub view Masthead() {
           value={desk.speaker}
           on.input={desk.set_speaker(value)}
         />
-        <div class="beside screen-only"><SquadMenu/></div>
+        <div class="below screen-only"><SquadMenu/></div>
       </div>
       <TimeBox
         id="limit"

@@ -1,13 +1,12 @@
 // The menu that saves a student's pace, and brings it back for their next speech.
-import icons { Icon }
 import widgets/menus { Menu, MenuItem }
 import ../clock_text
 import ../desk
 import ../squad { Student }
 
 pub view SquadMenu() {
-  <Menu class="small">
-    view label() { <Icon name={icons.users}/>"Squad" }
+  <Menu class="link">
+    view label() { "Saved speakers" }
     for student in squad.students {
       <MenuItem on.click={call_up(student)}>
         "{student.name}, {clock_text.show_tenths(student.pace.tenths)} seconds"

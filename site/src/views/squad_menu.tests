@@ -6,7 +6,7 @@ with test_tabs
 fn save(tab: BrowserTab, name: Str, seconds: Str) {
   tab.type("Speaker", name)
   tab.type("Sample passage read in", seconds)
-  tab.click("Squad")
+  tab.click("Saved speakers")
   tab.click("Save this pace for {name.trim()}")
 }
 
@@ -15,7 +15,7 @@ test "picking a saved student times the speech at their pace" {
   save(tab, "Zoë", "75")
   save(tab, "Amara", "150")
   tab.reload()
-  tab.click("Squad")
+  tab.click("Saved speakers")
   tab.click("Zoë, 75 seconds")
   expect tab.value("Speaker") == "Zoë" and reading(tab) == "0:28 0:12 to spare"
 }
@@ -25,16 +25,16 @@ test "saving a student again replaces their pace, and forgetting them removes it
   save(tab, "Ben", "30")
   save(tab, "amara", "40")
   save(tab, "Amara ", "35")
-  tab.click("Squad")
+  tab.click("Saved speakers")
   expect tab.texts(role(:menuitem))
     == ["Amara, 35 seconds", "Ben, 30 seconds", "Save this pace for Amara", "Forget Amara"]
   tab.click("Forget Amara")
-  tab.click("Squad")
+  tab.click("Saved speakers")
   expect tab.texts(role(:menuitem)) == ["Ben, 30 seconds", "Save this pace for Amara"]
 }
 
 test "a pace can't be saved without a name" {
   tab = open_tab("/")
-  tab.click("Squad")
+  tab.click("Saved speakers")
   expect tab.is_disabled("Enter a name to save this pace")
 }
