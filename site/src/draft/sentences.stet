@@ -1,5 +1,6 @@
 // Finds where the sentences of a paragraph end.
 import unicode
+import ../spoken/phrases { without_citation }
 
 // The spaces between words become single ones, and nothing else changes.
 pub fn split(paragraph: Str) -> List<Text> {
@@ -15,7 +16,7 @@ pub fn split(paragraph: Str) -> List<Text> {
 }
 
 pub fn has_final_stop(text: Str) -> Bool {
-  var unquoted = without_quotes(text)
+  var unquoted = without_quotes(without_citation(text))
   unquoted.next_back() is some('.' | '?' | '!' | '…')
 }
 

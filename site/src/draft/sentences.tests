@@ -20,3 +20,5 @@ test "an abbreviation doesn't end a sentence" {
 test "an abbreviation can be a sentence's last word" {
   expect split("We start at 8 a.m. That is early.") == ["We start at 8 a.m.", "That is early."]
 }
+
+expect split("Prices rose.[3] Wages fell.") == ["Prices rose.[3]", "Wages fell."]

@@ -11,6 +11,11 @@ table Currency | sign: Str | one: Str | many: Str {
   rupee        | "₹"       | "rupee"  | "rupees"
 }
 
+const signs: List<(Text, Text)> = [
+  ("-", "minus"), ("+", "plus"), ("~", "about"), ("#", "number"), ("<", "less than"),
+  (">", "more than"),
+]
+
 table scale_name(suffix: Str) -> Str? {
   "k" or "thousand"        => "thousand"
   "m" or "mn" or "million" => "million"
@@ -50,8 +55,23 @@ pub fn recognize(written: Str, expects_year: Bool = false) -> Text? {
     else amount(figure)
 }
 
-// Reads any one word that has a digit in it.
+const fraction_signs: List<(Text, Text)> = [
+  ("½", "a half"), ("¼", "a quarter"), ("¾", "three quarters"), ("⅓", "a third"),
+  ("⅔", "two thirds"),
+]
+
+pub fn is_in(word: Str) -> Bool {
+  word.bytes.any(b => b.is_digit()) or fraction_signs.any(((sign, _)) => word.contains(sign))
+}
+
+// Reads any one word that has a figure in it.
 pub fn say(word: Str, expects_year: Bool = false) -> Text {
+  for (sign, part) in fraction_signs {
+    (whole, some(rest)) = word.cut_text(sign) else continue
+    ending = "{part} {unit_name(rest) else piece_by_piece(rest)}".trim()
+    return if whole.is_empty() { ending } else { "{piece_by_piece(whole)} and {ending}" }
+  }
+
   recognize(word, expects_year) else pair(word.replace("–", "-")) else piece_by_piece(word)
 }
 
@@ -82,8 +102,25 @@ fn fraction(figure: Str) -> Text? {
 }
 
 fn amount(figure: Str) -> Text? {
-  if figure.strip_prefix("-") is some(rest) { return "minus {try unsigned_amount(rest)}" }
-  unsigned_amount(figure)
+  for (sign, word) in signs {
+    if figure.strip_prefix(sign) is some(rest) { return "{word} {try unsigned_amount(rest)}" }
+  }
+
+  unsigned_amount(figure) else national_dollars(figure) else rate(figure)
+}
+
+// Reads "US$5bn".
+fn national_dollars(figure: Str) -> Text? {
+  (country, sum) = figure.cut('$')
+  if country is not "US" | "AU" | "CA" | "NZ" | "HK" { return none }
+  (try money(try sum, :dollar)).replace("dollar", "{country} dollar")
+}
+
+// Reads "$15/hour".
+fn rate(figure: Str) -> Text? {
+  (sum, some(unit)) = figure.cut('/') else return none
+  if unit.is_empty() or not unit.char_list().all(unicode.is_letter) { return none }
+  "{try unsigned_amount(sum)} per {unit}"
 }
 
 fn unsigned_amount(figure: Str) -> Text? {
@@ -106,6 +143,10 @@ fn money(sum: Str, currency: Currency) -> Text? {
 
   (whole, places) = digits.cut('.')
   if places is some(change) and change.size == 2 and change.parse_digits(10) is some(pence) {
+    if whole == "0" {
+      return "{numbers.cardinal(pence)} {if currency == :pound { "pence" } else { "cents" }}"
+    }
+
     pounds = try money(whole, currency)
     return if pence == 0 { pounds } else { "{pounds} {numbers.cardinal(pence)}" }
   }

@@ -32,6 +32,16 @@ test "ordinals, fractions, ratios and ranges" {
   expect say("9am–3:15pm") == "nine a.m. to three fifteen p.m."
 }
 
+test "the signs around a figure are said too" {
+  expect say("US$5bn") == "five billion US dollars"
+  expect say("$15/hour") == "fifteen dollars per hour"
+  expect say("$0.99") == "ninety-nine cents"
+  expect say("~40%") == "about forty per cent"
+  expect say("#1") == "number one"
+  expect say("2½%") == "two and a half per cent"
+  expect say("¾") == "three quarters"
+}
+
 test "a figure inside a word is still said" {
   expect say("24/7") == "twenty-four seven"
   expect say("COVID-19") == "COVID nineteen"

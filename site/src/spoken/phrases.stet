@@ -56,7 +56,8 @@ fn figure_at(words: [Text], previous: Str) -> (Int, Text?) {
   }
 
   if not has_figure(words[0]) { return (1, none) }
-  expects_year = previous is "in" | "since" | "until" | "before" | "after" | "year"
+  expects_year =
+    previous is "in" | "since" | "until" | "before" | "after" | "year" or not is_a_count(words)
   (1, after_word(figures.say(bare(words[0]), expects_year), previous))
 }
 
@@ -65,12 +66,27 @@ fn after_word(spoken: Str, previous: Str) -> Text {
   if previous == "the" { spoken.trim_prefix("the ") } else { spoken }
 }
 
-fn has_figure(word: Str) -> Bool { word.bytes.any(b => b.is_digit()) }
+fn has_figure(word: Str) -> Bool { figures.is_in(bare(word)) }
+
+// Whether the first word counts the second, as in "1605 men".
+fn is_a_count(words: [Text]) -> Bool {
+  [number, next, ..] = words else return false
+  noun = bare(next)
+  is_plural =
+    noun is "people" | "men" | "women" | "children" or (noun.size > 3 and noun.ends_with("s"))
+  is_plural and pause_after(number) == 0
+}
 
 // Removes the punctuation around a word, apart from what belongs to a figure, as in "-5" and "5%".
 pub fn bare(word: Str) -> Str {
-  (_, opened) = unicode.split_prefix_where(word, is_wrapping)
+  (_, opened) = unicode.split_prefix_where(without_citation(word), is_wrapping)
   unicode.split_suffix_where(opened, c => is_wrapping(c) or is_pause(c) or c == '.').0
+}
+
+// A source's mark, as in "rose.[3]", isn't read out.
+pub fn without_citation(word: Str) -> Str {
+  (before, some(mark)) = word.cut('[') else return word
+  if mark.has(']') and not mark.char_list().any(unicode.is_letter) { before } else { word }
 }
 
 fn is_wrapping(c: Char) -> Bool {

@@ -34,6 +34,10 @@ test "the word before a figure changes how it's said" {
     == ["sixteen oh five", "one thousand six hundred and five"]
 }
 
+expect figures_in("From 1861 to 1865.").map(figure => figure.1)
+  == ["eighteen sixty-one", "eighteen sixty-five"]
+
+expect beats_in("It rose.[3][12]") == beats_in("It rose.")
 expect figures_in("The cost—£5m—is high.") == [("£5m—", "five million pounds")]
 expect beats_in("Dr. Li & Mr. Fox") == [2, 1, 1, 2, 3]
 
