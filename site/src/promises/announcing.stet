@@ -2,13 +2,14 @@
 import unicode
 import ./keywords
 import ./signposts {
-  cue_size, is_connective, is_counter, is_point_noun, names_partner, names_points,
+  cue_size, is_connective, is_counter, is_further_verb, is_point_noun, names_partner, names_points,
+  with_plain_counters,
 }
 import ./clauses { Word, parts_from, plain_at, words_of }
 
 // Each point's wording, and its number if the speaker counts them.
 pub fn points(sentence: Str) -> List<(Text, Int?)> {
-  words = own_words(words_of(sentence))
+  words = with_plain_counters(own_words(words_of(sentence)))
   counted = parts_from(words, at => is_counter(words, at))
   announced = announced_points(words)
 
@@ -74,14 +75,16 @@ fn cued_parts(words: [Word]) -> List<List<Word>> {
   parts_from(words, at => cue_size(words[at..]) is not none)
 }
 
-// Semicolons divide a list if it has any. A list of clauses divides at each "that", "how" or "why",
-// so that one clause keeps its commas. Any other divides at its commas and its last "and".
+// Semicolons or verbs divide a list if it has any. A list of clauses divides at each "that", "how"
+// or "why", so that one clause keeps its commas. Any other divides at its commas and last "and".
 fn list_items(list: [Word]) -> List<List<Word>> {
   words = list[(list.find_where(word => word.plain is not "to" | "you" | "today") else 0)..]
   if words.any(word => word.written.ends_with(";")) {
     return parts_from(words, at => at == 0 or words[at - 1].written.ends_with(";"))
   }
 
+  by_verb = parts_from(words, at => at == 0 or is_further_verb(words, at))
+  if by_verb.size > 1 { return by_verb }
   if opens_clause(plain_at(words, 0)) {
     return parts_from(words, at => {
       at == 0
@@ -122,6 +125,7 @@ fn wording(part: [Word]) -> Text {
 fn signpost_size(words: [Word]) -> Int? {
   (first, second) = ((try words.first()).plain, plain_at(words, 1))
   if is_point_noun(first) and second is "is" | "concerns" { return 2 }
+  if is_further_verb(words, 0) { return 1 }
   if first == "of" and second == "all" { return 2 }
   if keywords.ordinal(first) is not none or first is "final" | "last" {
     return if is_counter(words, 0) or second == "is" { 1 } else { none }

@@ -29,3 +29,7 @@ pub fn parts_from(words: [Word], starts: fn(Int) -> Bool) -> List<List<Word>> {
 }
 
 pub fn plain_at(words: [Word], at: Int) -> Text { words.get(at)?.plain else "" }
+
+pub fn starts_clause(words: [Word], at: Int) -> Bool {
+  at == 0 or words[at - 1].ends_clause() or words[at - 1].plain is "and" | "then" | "but"
+}

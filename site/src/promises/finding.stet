@@ -32,7 +32,7 @@ pub fn promises(speech: Speech) -> List<Promise> {
     // After "My partner has two points", a "First, …" is the partner's until the speaker says "I
     // will".
     if not is_about_partner or announcing.has_cue(text) {
-      for (wording, number) in points_in(sentence, found.last()?.number else 0) {
+      for (wording, number) in points_in(sentence, found) {
         add(edit found, Promise { sentence: at, wording, number })
       }
 
@@ -43,14 +43,26 @@ pub fn promises(speech: Speech) -> List<Promise> {
   without_thesis(found)
 }
 
-fn points_in(sentence: Sentence, last_number: Int) -> List<(Text, Int?)> {
-  points = announcing.points(sentence.text())
-  if sentence.setting != :item or not points.is_empty() { return points }
-  [(announcing.item_wording(sentence.text()), last_number + 1)]
+// A list's item is a point with no other signpost, and so is "Next, …" once there's been a first.
+fn points_in(sentence: Sentence, earlier: [Promise]) -> List<(Text, Int?)> {
+  text = sentence.text()
+  points = announcing.points(text)
+  goes_on = not earlier.is_empty() and (text.starts_with("Next, ") or text.starts_with("Then, "))
+  if not points.is_empty() or not (sentence.setting == :item or goes_on) { return points }
+  [(announcing.item_wording(text), (earlier.last()?.number else 0) + 1)]
+}
+
+// "First, they say it is cheap" counts off one of the other side's points.
+fn quotes_opponents(wording: Str) -> Bool {
+  words = keywords.words(wording)
+  verb = words.find_where(word => word is "say" | "said" | "claim" | "claimed" | "argue" | "argued")
+    else return false
+  1 <= verb <= 2 and words[verb - 1] is "they" | "opponent" | "opponents"
 }
 
 // "I will explain why" names no point, and "First, cost" after "cost and safety" names no new one.
 fn add(edit found: List<Promise>, promise: Promise) {
+  if quotes_opponents(promise.wording) { return }
   stems = keywords.stems(promise.wording)
   is_repeat = found.any(earlier => {
     earlier.number == promise.number

@@ -17,6 +17,11 @@ test "the usual ways to promise three points" {
     "My first point is cost. My second argument concerns safety. My third and final point is fairness.",
     "I have three. The first is cost, the second is safety and the third is fairness.",
     "I will first examine cost, then I will look at safety, and we shall be discussing fairness.",
+    "Contention one is cost. Point 2 is safety, and contention three is fairness.",
+    "One, cost. Two, safety. And three, fairness.",
+    "I will make three arguments: (1) cost, (2) safety, and (3) fairness.",
+    "First, cost. Next, safety. Then, fairness.",
+    "I'd like to discuss cost, safety and fairness.",
     "I will cover:\n- cost\n- safety\n- fairness",
   )
   expect promised(opening) == ["Cost", "Safety", "Fairness"]
@@ -29,6 +34,12 @@ test "a clause keeps its commas and its ands" {
   expect promised("Second, I will cover health and safety.") == ["Health and safety"]
 }
 
+test "one “I will” can lead several verbs" {
+  expect promised(
+    "I'll show you why zoos are cruel, explain how they fail, and prove that parks work."
+  ) == ["Why zoos are cruel", "How they fail", "Parks work"]
+}
+
 test "what only sounds like a signpost promises nothing" {
   opening = each(
     "",
@@ -39,6 +50,8 @@ test "what only sounds like a signpost promises nothing" {
     "I have three points.",
     "I will explain why.",
     "Last year, it rained.",
+    "First, they say it is cheap.",
+    "Then, it rained.",
     "Their first point is wrong.",
     "We show our passes daily.",
   )

@@ -19,7 +19,7 @@ const empty_words = """
 // Each is taken off for as long as three letters would be left.
 const suffixes: List<Text> = [
   "ation", "ating", "ated", "ate", "ness", "ity", "ety", "ous", "ion", "ing", "ic", "al", "er",
-  "ed", "s", "y", "ie", "e",
+  "ed", "ly", "s", "y", "ie", "e",
 ]
 
 // A word in lower case, without the punctuation around it.
@@ -55,10 +55,10 @@ pub fn stem(word: Str) -> Text {
   if rest.size > 3 and rest.ends_with("{last}{last}") { rest.trim_suffix(last) } else { rest }
 }
 
+// The endings of "stress", "family" and "bully" only look like suffixes.
 fn can_lose(word: Str, suffix: Str) -> Bool {
-  word.size - suffix.size >= 3
-    and word.ends_with(suffix)
-    and not (suffix == "s" and word.ends_with("ss"))
+  rest = word.strip_suffix(suffix) else return false
+  rest.size >= 3 and (rest.last_bytes(1), suffix) is not ("s", "s") | ("i", "ly") | ("l", "ly")
 }
 
 pub table ordinal(word: Str) -> Int? {
@@ -68,4 +68,11 @@ pub table ordinal(word: Str) -> Int? {
   "fourth" or "fourthly" => 4
   "fifth" or "fifthly"   => 5
   else                   => none
+}
+
+// Reads "2", "second" or "two".
+pub fn number_named(word: Str) -> Int? {
+  word.parse_digits(10)
+    else ordinal(word)
+    else ["one", "two", "three", "four", "five"].find(word).map(at => at + 1)
 }

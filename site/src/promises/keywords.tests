@@ -8,7 +8,7 @@ test "the forms of a word have one stem" {
     "bully bullies bullying",
     "family families family's",
     "rebut rebuttal",
-    "cost costs",
+    "cost costs costly",
     "educate education educational",
     "environment environmental",
     "bus buses",

@@ -63,14 +63,8 @@ fn Clues.new(speech: Speech, section: Section) -> Clues {
   Clues {
     heading: keywords.of(section.title()),
     first_stems: Set.of(keywords.stems(first)),
-    number: keywords.words(section.title()).filter_map(word => number_named(word)).first(),
+    number: keywords.words(section.title()).filter_map(word => keywords.number_named(word)).first(),
   }
-}
-
-fn number_named(word: Str) -> Int? {
-  word.parse_digits(10)
-    else keywords.ordinal(word)
-    else ["one", "two", "three", "four", "five"].find(word).map(at => at + 1)
 }
 
 // A conclusion repeats the points, and delivers none of them.

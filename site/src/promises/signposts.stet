@@ -1,6 +1,6 @@
 // The signposts that debaters are taught, such as "secondly" and "I will show".
 import ./keywords
-import ./clauses { Word, plain_at }
+import ./clauses { Word, plain_at, starts_clause }
 
 pub fn names_partner(words: [Word], at: Int) -> Bool {
   words[at].plain is "my" | "our"
@@ -17,12 +17,29 @@ pub fn is_counter(words: [Word], at: Int) -> Bool {
   // As in "third and final point".
   noun = if next == "and" { plain_at(words, at + 3) } else { next }
   if is_point_noun(noun) { return previous is "" | "my" | "our" | "the" }
-  starts_clause = at == 0 or words[at - 1].ends_clause() or previous is "and" | "then" | "but"
   if previous == "the" { return next == "is" }
-  starts_clause
+  starts_clause(words, at)
     and (word.ends_clause()
       or word.plain.ends_with("ly")
       or next is "i" | "i'll" | "we" | "we'll" | "it" | "that" | "the" | "of" | "and")
+}
+
+const counters: List<Text> = ["firstly", "secondly", "thirdly", "fourthly", "fifthly"]
+
+// Rewrites "(2)", "Two," and "contention two" as "secondly", so that there's one form to look for.
+pub fn with_plain_counters(words: [Word]) -> List<Word> {
+  var rewritten = words.list()
+  for at, word in words {
+    number = keywords.number_named(word.plain) else continue
+    counter = counters.get(number - 1) else continue
+    if is_point_noun(plain_at(words, at - 1)) and starts_clause(words, at - 1) {
+      (rewritten[at - 1].plain, rewritten[at].plain) = (counter, "")
+    } else if starts_clause(words, at) and (word.ends_clause() or word.written.ends_with(")")) {
+      rewritten[at].plain = counter
+    }
+  }
+
+  rewritten
 }
 
 pub fn is_point_noun(word: Str) -> Bool { word is "point" | "argument" | "reason" | "contention" }
@@ -35,9 +52,19 @@ const speaking_verbs = keywords.stems(
   "address analyse argue consider cover demonstrate discuss establish examine explain explore focus look outline present prove show speak talk tell"
 )
 
+// The later verbs of "I will show that…, explain how…" have no "I will" of their own.
+pub fn is_further_verb(words: [Word], at: Int) -> Bool {
+  starts_clause(words, at)
+    and speaking_verbs.has(keywords.stem(words[at].plain))
+    and plain_at(words, at + 1) is "that" | "how" | "why" | "the" | "you"
+}
+
 // If the words begin like "I will also show" or "we are going to argue", how many that takes.
 pub fn cue_size(words: [Word]) -> Int? {
-  if plain_at(words, 0) is not "i" | "i'll" | "i'm" | "we" | "we'll" | "we're" { return none }
+  if plain_at(words, 0) is not "i" | "i'd" | "i'll" | "i'm" | "we" | "we'll" | "we're" {
+    return none
+  }
+
   verb = 1 + try words[1..].find_where(word => not is_helper(word.plain))
   if not words[..verb].any(word => looks_ahead(word.plain)) { return none }
 
@@ -47,11 +74,13 @@ pub fn cue_size(words: [Word]) -> Int? {
 }
 
 fn looks_ahead(word: Str) -> Bool {
-  word is "i'll" | "we'll" | "will" | "shall" | "going" | "intend" | "want"
+  word is "i'll" | "we'll" | "will" | "shall" | "going" | "intend" | "want" | "like"
 }
 
 fn is_helper(word: Str) -> Bool {
-  looks_ahead(word) or is_connective(word) or word is "am" | "are" | "to" | "be" | "briefly"
+  looks_ahead(word)
+    or is_connective(word)
+    or word is "am" | "are" | "to" | "be" | "would" | "briefly"
 }
 
 pub fn is_connective(word: Str) -> Bool {
