@@ -2,6 +2,7 @@
 // be known by its shape and by the lines around it.
 import unicode
 import ../spoken/phrases
+import ./pasted { Line }
 import ./sentences { has_final_stop, starts_in_lower_case }
 import ./speech { Sentence, Setting, Speech }
 
@@ -12,13 +13,11 @@ const most_words_when_set_apart = 16
 
 const bullets: List<Text> = ["- ", "* ", "– ", "•", "●"]
 
-// A line that isn't blank. The first line counts as having a gap above it.
-type Line { text: Text, has_gap_above: Bool }
 type Kind = heading | item | prose
 
 pub fn read(draft: Str) -> Speech {
   var speech = Speech()
-  for (kind, text) in blocks(lines_of(draft)) {
+  for (kind, text) in blocks(pasted.lines_of(draft)) {
     if kind == :heading {
       speech.add_heading(without_marks(text))
       continue
@@ -37,20 +36,6 @@ pub fn read(draft: Str) -> Speech {
   }
 
   speech
-}
-
-fn lines_of(draft: Str) -> List<Line> {
-  var lines = List<Line>(), has_gap_above = true
-  for line in draft.lines() {
-    text = unicode.trim(line).replace("\t", " ")
-
-    // A divider, such as "---" or "* * *", is as good as a blank line.
-    is_gap = not text.char_list().any(c => unicode.is_letter(c) or c.is_digit())
-    if not is_gap { lines.push(Line { text, has_gap_above }) }
-    has_gap_above = is_gap
-  }
-
-  lines
 }
 
 // Gives each heading, item and paragraph, and rejoins the lines of any sentence that was wrapped.

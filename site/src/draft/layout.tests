@@ -21,6 +21,18 @@ test "a heading can be long if it has a label" {
   expect outline("Hello.\n{heading}\nIt is dear.") == ["Opening: Hello.", "{heading}: It is dear."]
 }
 
+test "a label that runs into its paragraph is a heading" {
+  (written, title) =
+    each(("Contention 2:", "Contention 2"), ("Rebuttal:", "Rebuttal"), ("**Cost:**", "Cost"))
+  expect outline("Hello.\n{written} Is it dear? Yes.")
+    == ["Opening: Hello.", "{title}: Is it dear? | Yes."]
+}
+
+test "a colon in a sentence, or in a roadmap, doesn't make a heading" {
+  expect outline("Remember: we pay.\nPoint one: cost.\nPoint two: law.")
+    == ["Opening: Remember: we pay. | Point one: cost. | Point two: law."]
+}
+
 test "two headings together head one section" {
   expect outline("Hello.\n\nPOINT TWO\nCost\nIt is dear.")
     == ["Opening: Hello.", "POINT TWO · Cost: It is dear."]
