@@ -22,3 +22,16 @@ test "clicking and typing at random breaks nothing" {
   set_time_limit(120s)
   open_tab("/").run_random_steps(80)
 }
+
+test "a speech of twenty minutes can be pasted and cut" {
+  set_time_limit(120s)
+  tab = open_tab("/")
+  tab.click("Edit")
+  example = tab.value("Speech")
+  tab.type("Speech", "")
+  tab.paste("Speech", example.repeat(10))
+  tab.click("Adjudicate")
+  tab.click(css(".line:nth-child(2) .sentence"))
+  tab.click(css(".line:nth-child(3) .sentence"))
+  expect tab.count(css(".sentence")) == 240 and tab.count(css(".struck")) == 2
+}

@@ -3,7 +3,7 @@ import ../helpers { open_speech }
 
 with test_tabs
 
-// Measures where things start in the drawn chart, in seconds of the 57 that it spans.
+// Measures where things start in the drawn chart, in 57ths, since the speech takes 57 seconds.
 fn drawn_starts(tab: BrowserTab, selector: Str) -> List<F64> {
   chart = tab.bounding_box(css(".chart"))
   tab.bounding_boxes(css(selector)).map(box => ((box.y - chart.y) / chart.height * 57.0).round())
@@ -22,4 +22,12 @@ test "a cut lifts the last section above the rule, which stays where it is" {
   expect drawn_starts(tab, ".too-late") == [48.0]
   last = tab.bounding_box("Jobs, 0:41 to 0:47, Heard")
   expect not last.overlaps(tab.bounding_box(css(".too-late")))
+}
+
+test "a speech with time to spare leaves a gap above the rule, at the foot of the chart" {
+  tab = open_speech("1:54")
+  tab.reload()
+
+  // The limit is twice the speech's 57 seconds, so everything is drawn at half the size.
+  expect drawn_starts(tab, ".too-late") == [57.0] and drawn_starts(tab, ".block")[2] == 18.0
 }

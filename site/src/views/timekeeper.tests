@@ -32,3 +32,10 @@ test "a new speech starts with no cuts, and Undo brings back the old one with it
   tab.click("Undo")
   expect reading(tab) == "0:52 0:02 over"
 }
+
+test "a speech that ends on the bell is shown in the color of one that's over" {
+  tab = open_speech("0:57")
+  expect tab.count(css(".reading.over")) == 1
+  tab.type("Time limit", "0:58")
+  expect tab.count(css(".reading.over")) == 0
+}
