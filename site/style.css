@@ -46,14 +46,27 @@ h1, h2, h3, p { margin: 0 }
 .on-baize { border: 1px solid #ffffff47; background: none; color: var(--chalk); box-shadow: none }
 .on-baize:enabled:hover { background: #ffffff1a }
 .on-baize:focus-visible { outline: 2px solid var(--brass); outline-offset: 2px }
-.on-baize.brass { border-color: var(--brass); background: var(--brass); color: var(--ink); font-weight: 700 }
+
+.on-baize.brass {
+  border-color: var(--brass);
+  background: var(--brass);
+  color: var(--ink);
+  font-weight: 700;
+}
+
 .on-baize.brass:hover { background: #f2d28b }
 
 .floating-panel { font-size: 0.875rem }
 button.link { color: var(--pen); font-size: 0.8125rem; text-decoration: underline }
 
 /* A dialog is a slip of the same paper. */
-dialog.slip { width: 46rem; max-width: calc(100vw - 1rem); background: var(--paper); color: var(--ink) }
+dialog.slip {
+  width: 46rem;
+  max-width: calc(100vw - 1rem);
+  background: var(--paper);
+  color: var(--ink);
+}
+
 dialog.slip h2 { font: 700 1.5rem var(--serif) }
 :root:has(:modal) { overflow: hidden }
 

@@ -68,6 +68,7 @@ pub proof fn restoring_undoes_a_cut(speech: Speech, cuts: Cuts, pace: Pace, sent
   prove every i in 0..=speech.sentences.size {
     beats_before(speech, restored, i) == beats_before(speech, cuts, i)
   } by {
+    // The restored speech is never later than the original, and never earlier.
     cutting_never_delays(speech, cuts, restored, i)
     cutting_never_delays(speech, restored, cuts, i)
   }

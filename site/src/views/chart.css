@@ -10,11 +10,29 @@
   text-decoration: none;
 }
 
-.block.promised { background: color-mix(in srgb, var(--stamp-ink) 9%, var(--paper)); box-shadow: inset 6px 0 var(--stamp-ink) }
+.block.promised {
+  background: color-mix(in srgb, var(--stamp-ink) 9%, var(--paper));
+  box-shadow: inset 6px 0 var(--stamp-ink);
+}
+
 .block:hover .name { text-decoration: underline }
 
-.legend { display: flex; gap: 0.35rem; align-items: center; height: min(2rem, 100%); padding-inline: 0.8rem 0.5rem }
-.name { flex: 1; overflow: hidden; font: 0.9375rem var(--serif); text-overflow: ellipsis; white-space: nowrap }
+.legend {
+  display: flex;
+  gap: 0.35rem;
+  align-items: center;
+  height: min(2rem, 100%);
+  padding-inline: 0.8rem 0.5rem;
+}
+
+.name {
+  flex: 1;
+  overflow: hidden;
+  font: 0.9375rem var(--serif);
+  text-overflow: ellipsis;
+  white-space: nowrap;
+}
+
 .promised .name { font-weight: 700 }
 .legend .caption { color: var(--stamp-ink); font-size: 0.625rem; letter-spacing: 0.03em }
 .sliver .legend { display: none }
@@ -28,10 +46,20 @@
   pointer-events: none;
 }
 
-.too-late a { position: absolute; bottom: calc(100% + 0.4rem); width: 2.75rem; color: var(--brass); text-decoration: none; pointer-events: auto }
+.too-late a {
+  position: absolute;
+  bottom: calc(100% + 0.4rem);
+  width: 2.75rem;
+  color: var(--brass);
+  text-decoration: none;
+  pointer-events: auto;
+}
 
 @media (prefers-reduced-motion: no-preference) {
-  .block, .too-late { transition: 450ms ease; transition-property: inset, height, width, background-color, box-shadow }
+  .block, .too-late {
+    transition: 450ms ease;
+    transition-property: inset, height, width, background-color, box-shadow;
+  }
 }
 
 /* In the bar along the bottom of a narrow screen, time runs from left to right. */

@@ -2,7 +2,13 @@
 
 .ledger :global(table) { table-layout: auto; min-width: 0 }
 .ledger :global(:is(table, tr, th, td)) { background: none }
-.ledger :global(:is(th, td)) { height: auto; padding: 0.35rem 0 0.35rem 0.6rem; border-color: var(--ruling) }
+
+.ledger :global(:is(th, td)) {
+  height: auto;
+  padding: 0.35rem 0 0.35rem 0.6rem;
+  border-color: var(--ruling);
+}
+
 .ledger :global(:is(th, td):first-child) { padding-left: 0 }
 .ledger :global(td) { color: var(--ink); font: 1rem/1.35 var(--serif); white-space: normal }
 .figures :global(td:first-child) { color: var(--pen) }
