@@ -34,6 +34,9 @@ small { display: block; margin-top: 0.25rem; color: var(--ink-faint) }
 
 @media (max-width: 36rem) {
   .boxes { grid-template-columns: 1fr 2fr }
+  .box { padding-inline: 0.5rem }
+  label { letter-spacing: 0.03em }
+  .beside { right: 0.5rem; padding-inline: 0.4rem }
   .box:first-child { grid-column: 1 / -1 }
 }
 
