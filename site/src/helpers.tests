@@ -36,3 +36,15 @@ pub fn paste_speech(tab: BrowserTab, text: Str) {
 pub fn margin(tab: BrowserTab) -> Text { tab.texts(css(".script time")).join(" ") }
 
 pub fn reading(tab: BrowserTab) -> Text { tab.texts(css(".reading")).join("") }
+
+pub fn stamps(tab: BrowserTab) -> List<Text> { tab.texts(css(".points .stamp")) }
+
+pub fn fates(tab: BrowserTab) -> List<Text> { tab.texts(css(".fate")) }
+
+// Pastes the copy as cut as a new speech, and returns its text.
+pub fn paste_copy(tab: BrowserTab) -> Text {
+  tab.click("Copy as cut")
+  copied = tab.copied() else panic("nothing was copied")
+  paste_speech(tab, copied)
+  copied
+}

@@ -1,9 +1,7 @@
-import test_tabs { BrowserTab, css, open_tab }
-import ../helpers { open_speech }
+import test_tabs { css, open_tab }
+import ../helpers { open_speech, stamps }
 
 with test_tabs
-
-fn stamps(tab: BrowserTab) -> List<Text> { tab.texts(css(".points .stamp")) }
 
 test "the example shows each kind of verdict" {
   expect stamps(open_tab("/")) == ["Heard", "Cut short", "Never reached", "No section"]

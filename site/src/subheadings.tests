@@ -1,0 +1,82 @@
+// An argument with subheadings, as the coach sees it on the page.
+import test_tabs { css }
+import ./helpers { fates, open_speech, paste_copy, reading, stamps }
+
+with test_tabs
+
+const with_subpoints = """
+  I have two points: cost and health.
+
+  Contention 1: Cost
+  It costs too much.
+
+  Contention 2: Health
+  It harms us in two ways.
+
+  Subpoint A: Lungs
+  The smoke makes us cough.
+
+  Subpoint B: Hearts
+  The stress wears us down.
+
+  Conclusion
+  Vote for us.
+  """
+
+test "a point isn't heard until its last subpoint is" {
+  tab = open_speech("0:30", text: with_subpoints)
+  expect stamps(tab) == ["Heard", "Cut short"]
+  expect fates(tab)[1]
+    == "Contention 2: Health would end at 0:38. Cut 0:09 to save it. Linked by “health”."
+  expect tab.is_visible("The judge hears 1 of 2 in full.") and reading(tab) == "0:43 0:13 over"
+  expect tab.texts(css(".script .stamp")) == ["Heard", "Cut short"]
+  tab.type("Time limit", "0:38")
+  expect stamps(tab) == ["Heard", "Cut short"]
+  tab.type("Time limit", "0:39")
+  expect stamps(tab) == ["Heard", "Heard"]
+}
+
+test "a point says something for as long as a subpoint does" {
+  tab = open_speech("0:31", text: with_subpoints)
+  tab.click("It harms us in two ways.")
+  expect stamps(tab)[1] == "Heard" and fates(tab)[1].contains("ends at 0:30.")
+  tab.click("The smoke makes us cough.")
+  tab.click("The stress wears us down.")
+  expect stamps(tab)[1] == "Nothing said"
+  tab.click("Restore all")
+  expect stamps(tab)[1] == "Cut short" and fates(tab)[1].contains("would end at 0:38.")
+}
+
+const under_a_title = """
+  # Ban cars
+  I have two points: cost and health.
+  ## Cost
+  It costs too much.
+  ### The proof
+  We paid for it twice.
+  ## Health
+  The smoke makes us cough.
+  """
+
+test "more marks make a subheading, though not of the title, and the copy keeps it one" {
+  tab = open_speech("0:20", text: under_a_title)
+  if each(false, true) { _ = paste_copy(tab) }
+  expect stamps(tab) == ["Cut short", "Never reached"]
+  expect fates(tab)[0].contains("would end at 0:23.") and reading(tab) == "0:30 0:10 over"
+}
+
+const grouped = """
+  I have two points: cost and health.
+  ## Arguments
+  ### Cost
+  It costs too much.
+  ### Health
+  The smoke makes us cough.
+  """
+
+test "a point that's linked to a subheading goes by that part alone" {
+  tab = open_speech("0:20", text: grouped)
+  expect stamps(tab) == ["Heard", "Cut short"]
+  expect fates(tab)[0].contains("Cost ends at 0:16.")
+  expect fates(tab)[1].contains("Health would end at 0:23.")
+}
