@@ -6,8 +6,8 @@ import ./timing/pace { Pace }
 const draft =
   "First, cost. Next, I will cover law. Third, jobs.\n# Law\nIt is so.\n# Cost\nIt is so. So it is."
 
-fn judged(struck: List<Int>, limit: Limit) -> Adjudication {
-  speech = layout.read(draft)
+fn judged(struck: List<Int>, limit: Limit, text: Str = draft) -> Adjudication {
+  speech = layout.read(text)
   promises = finding.promises(speech)
   timed = Timeline(speech, Cuts { positions: struck }, Pace { tenths: 1500 })
   Adjudication(timed, limit, promises, matching.links(speech, promises))
@@ -25,4 +25,66 @@ test "striking out a promise withdraws its point, and makes room for another" {
   form = judged([2], 30)
   expect form.points.map(point => point.stamp) == [:heard, :heard, :no_section]
   expect form.standing_points().map(point => point.number) == [1, 2]
+}
+
+// An outline is drawn first and then written out, so the test knows where each argument ends.
+type Depth = Int where 0 <= it <= 2
+data Entry { depth: Depth, has_lead_in: Bool, is_struck: Bool }
+type Outline = List<Entry> where 1 <= it.size <= 8
+
+const topics: List<Text> = ["Cost", "Law", "Jobs", "Health", "Sleep", "Roads", "Noise", "Trade"]
+
+// Each of these gives what's written before a heading at each depth.
+const styles: List<List<Text>> = [
+  ["## ", "### ", "#### "],
+  ["", "## ", "#### "],
+  ["Contention 1: ", "Subpoint A: ", "## "],
+  ["## ", "SUB-POINT 1: ", "### "],
+]
+
+// Nothing is more than one step below the entry above it, and only a parent can go without text.
+fn tidied(drawn: Outline) -> List<Entry> {
+  var entries: List<Entry> = drawn
+  entries[0].depth = 0
+  for at in 1..entries.size {
+    entries[at].depth = min(entries[at].depth, entries[at - 1].depth + 1)
+    if entries[at].depth <= entries[at - 1].depth { entries[at - 1].has_lead_in = true }
+  }
+
+  entries[entries.size - 1].has_lead_in = true
+  entries
+}
+
+test "a point goes by all that's under its heading, and by nothing else" (
+  drawn: Outline,
+  pick: u8,
+) {
+  (entries, style) = (tidied(drawn), styles[each(0..styles.size)])
+  promised = Int(pick) % entries.size
+
+  // Each sentence takes five seconds.
+  var text = "# Ban cars\nFirst, {topics[promised]}.", struck = List<Int>(), sentence = 1
+  var clock = 5, start = 0, end = 0, is_inside = false
+  for at, entry in entries {
+    is_inside = at == promised or (is_inside and entry.depth > entries[promised].depth)
+    if at == promised { start = clock }
+    text.add("\n{style[entry.depth]}{topics[at]}")
+    if entry.has_lead_in {
+      text.add("\nIt is so.")
+      if entry.is_struck { struck.push(sentence) } else { clock += 5 }
+      sentence += 1
+    }
+
+    if is_inside { end = clock }
+  }
+
+  stamps = [start, end, end + 1].map(limit => judged(struck, limit, text: text).points[0].stamp)
+  if start == end {
+    expect stamps == [:nothing_left, :nothing_left, :nothing_left]
+  } else {
+    expect stamps == [:never_reached, :cut_short, :heard]
+  }
+
+  linked = judged(struck, 60, text: text).parts().filter(part => part.points == [1])
+  expect linked.map(part => (part.start, part.end)) == [(start, end)]
 }
