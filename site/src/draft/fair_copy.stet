@@ -7,7 +7,7 @@ pub fn write(speech: Speech, cuts: Cuts) -> Text {
   speech.sections
     .filter_map(section => {
       if cuts.covers(section.from, section.to) { return none }
-      heading = section.heading.map(title => "# {title}\n\n") else ""
+      heading = section.heading.map(it => "# {it.title}\n\n") else ""
       "{heading}{body(speech, cuts, section)}"
     })
     .join("\n\n")

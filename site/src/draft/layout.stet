@@ -1,7 +1,9 @@
 // Reads the layout of a pasted draft. Pasting loses bold type and font sizes, so a heading has to
 // be known by its shape and by the lines around it.
 import unicode
+import ../promises/finding
 import ../spoken/phrases
+import ./headings { Heading }
 import ./pasted { Line }
 import ./sentences { has_final_stop, starts_in_lower_case }
 import ./speech { Sentence, Setting, Speech }
@@ -19,7 +21,7 @@ pub fn read(draft: Str) -> Speech {
   var speech = Speech()
   for (kind, text) in blocks(pasted.lines_of(draft)) {
     if kind == :heading {
-      speech.add_heading(without_marks(text))
+      speech.add_heading(Heading(text))
       continue
     }
 
@@ -35,6 +37,7 @@ pub fn read(draft: Str) -> Speech {
     }
   }
 
+  speech.nest_after_opening(finding.opening_size(speech))
   speech
 }
 
@@ -148,8 +151,4 @@ fn item_words(text: Str) -> Str {
   if number_of(text) is not none and text.cut(' ').1 is some(rest) { return rest }
   bullet = bullets.first_where(mark => text.starts_with(mark)) else return text
   text[bullet.size..]
-}
-
-fn without_marks(heading: Str) -> Str {
-  unicode.trim_where(heading, c => c is '#' | '*' | ':' | ' ')
 }

@@ -38,6 +38,42 @@ test "two headings together head one section" {
     == ["Opening: Hello.", "POINT TWO · Cost: It is dear."]
 }
 
+// Each heading after the first section, with a dash for each heading that it comes under.
+fn nesting(draft: Str) -> Text {
+  read(draft).sections[1..].map(it => "{"-".repeat(it.depth)}{it.title()}").join(", ")
+}
+
+test "a subheading is known by its label or its marks" {
+  (written, expected) = each(
+    ("Law|Subpoint A|**sub-POINT B**|Jobs", "Law, -Subpoint A, -sub-POINT B, Jobs"),
+    ("Law|## Fines|# Jobs|Pay", "Law, -Fines, Jobs, Pay"),
+    ("## Law|#### Fines|### Jail|## Jobs", "Law, -Fines, -Jail, Jobs"),
+    ("## Law|Subpoint A|## Jobs", "Law, -Subpoint A, Jobs"),
+    ("Law|Subpoint A|## Fines|Subpoint B", "Law, -Subpoint A, --Fines, -Subpoint B"),
+    ("# Case|## Law|## Subpoint A|## Jobs", "Case, -Law, --Subpoint A, -Jobs"),
+    ("Law|My subpoint", "Law, My subpoint"),
+  )
+  expect nesting("Hello.\n{written.replace("|", "\nYes.\n")}\nYes.") == expected
+}
+
+test "the opening takes in no subheadings" {
+  expect nesting("# Ban cars\nHello.\nSubpoint A\nYes.\nSubpoint B\nYes.")
+    == "Subpoint A, Subpoint B"
+  expect nesting("Hello.\n# Roadmap\nYes.\n## Law\nYes.\n### Fines\nYes.") == "Roadmap, Law, -Fines"
+  expect outline("# Ban cars\n## My case\nHello.") == ["Ban cars · My case: Hello."]
+}
+
+test "a subheading stays one with no text between it and the next heading or the last" {
+  (written, expected) = each(
+    ("Law\nSubpoint A: Fines", "Law, -Subpoint A: Fines"),
+    ("## Law\n### Fines", "Law, -Fines"),
+    ("Law\nSubpoint A\nFines", "Law, -Subpoint A · Fines"),
+    ("Law\nSubpoint A: Fines\nJobs", "Law, -Subpoint A: Fines, Jobs"),
+    ("Law\n## Fines\nJobs", "Law, -Fines, Jobs"),
+  )
+  expect nesting("Hello.\n{written}\nYes.") == expected
+}
+
 test "short lines that are spoken aren't headings" {
   line = each("Who pays?", "Good evening everyone", "Consider this:", "**We pay.**", "#MeToo won.")
   expect outline("Hello.\n\n{line}\n\nI beg to propose")

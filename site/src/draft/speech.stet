@@ -1,5 +1,6 @@
 // A speech, as a run of sentences that's divided into sections.
 import ../spoken/phrases { Phrase }
+import ./headings { Heading }
 
 // How a sentence is set on the page. An item begins a line of a list, whose mark isn't spoken.
 pub type Setting = run_on | paragraph | item
@@ -15,12 +16,20 @@ pub fn Sentence.beats(self) -> Int {
 }
 
 // A section has the sentences from `from` up to, but not including, `to`. Only the first can be
-// without a heading.
-pub data Section { heading: Text?, from: Size, to: Size }
+// without a heading. `depth` is how many headings it comes under, so a subheading's is above 0.
+pub data Section { heading: Heading?, from: Size, to: Size, depth: Size = 0 }
 
-pub fn Section.title(self) -> Text { @heading else "Opening" }
+pub fn Section.title(self) -> Text { @heading?.title else "Opening" }
 
-pub type Speech { pub readonly sentences: List<Sentence>, pub readonly sections: List<Section> }
+pub fn Section.is_empty(self) -> Bool { @from == @to }
+
+// Each of `sections` stops at the next heading, even a subheading. The first `opening_size` of them
+// make up the opening.
+pub type Speech {
+  pub readonly sentences: List<Sentence>,
+  pub readonly sections: List<Section>,
+  pub readonly opening_size: Int = 1,
+}
   // Every sentence is in exactly one section, which is why their times add up to the whole.
   claim @sections.size > 0
   claim @sections[0].from == 0 and @sections[@sections.size - 1].to == @sentences.size
@@ -36,13 +45,30 @@ pub fn Speech.add_sentence(edit self, take sentence: Sentence) {
   @sections[@sections.size - 1].to = @sentences.size
 }
 
-// Headings with nothing between them, such as "Point two" and "Cost", head the same section.
-pub fn Speech.add_heading(edit self, heading: Str) {
+// Headings with nothing between them head the same section if they're at the very top, or are
+// really one, such as "Point two" and "Cost".
+pub fn Speech.add_heading(edit self, heading: Heading) {
   last = @sections.size - 1
-  if @sections[last].from < @sentences.size {
-    @sections.push(Section { heading, from: @sentences.size, to: @sentences.size })
-  } else {
+  above = @sections[last].heading
+  if @sections[last].is_empty() and (last == 0 or (above?.is_continued_by(heading) else false)) {
     @sections[last].heading =
-      @sections[last].heading.map(above => "{above} · {heading}") else heading
+      above.map(first => Heading { ..first, title: "{first.title} · {heading.title}" }) else heading
+  } else {
+    @sections.push(Section { heading, from: @sentences.size, to: @sentences.size })
   }
+}
+
+// Subheadings are found only after the opening, so that a title can't swallow the speech.
+pub fn Speech.nest_after_opening(edit self, size: Int) {
+  require 1 <= size <= @sections.size
+
+  @opening_size = size
+  depths = headings.depths(@sections[size..].filter_map(section => section.heading))
+  for at, depth in depths { @sections[size + at].depth = depth }
+}
+
+// A section's title, after those of any headings straight above it, as in "Rebuttal Cost".
+pub fn Speech.stacked_title(self, position: Int) -> Text {
+  top = (@sections[..position].find_last_where(section => not section.is_empty()) else -1) + 1
+  @sections[top..position + 1].map(section => section.title()).join(" ")
 }

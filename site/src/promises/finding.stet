@@ -11,8 +11,14 @@ pub data Promise { sentence: Int, wording: Text, number: Int? }
 pub fn opening_size(speech: Speech) -> Int {
   claim 1 <= result <= speech.sections.size
 
-  rest = speech.sections[1..]
-  1 + (rest.find_where(section => not is_opening_title(section.title())) else rest.size)
+  var size = 1
+  for position in 1..speech.sections.size {
+    if speech.sections[position].is_empty() { continue }
+    if not is_opening_title(speech.stacked_title(position)) { break }
+    size = position + 1
+  }
+
+  size
 }
 
 fn is_opening_title(title: Str) -> Bool {
@@ -24,7 +30,7 @@ fn is_opening_title(title: Str) -> Bool {
 }
 
 pub fn promises(speech: Speech) -> List<Promise> {
-  end = speech.sections[opening_size(speech) - 1].to
+  end = speech.sections[speech.opening_size - 1].to
   var found = List<Promise>(), is_about_partner = false
   for at, sentence in speech.sentences[..end] {
     text = sentence.text()

@@ -1,7 +1,7 @@
 // Links each promise to the section that delivers it. A wrong link could stamp a point heard that
 // isn't in the speech at all, so a promise with no good match is left without one.
 import ../draft/speech { Section, Speech }
-import ./finding { Promise, opening_size }
+import ./finding { Promise }
 import ./keywords
 
 pub type Reason = heading_word(Text) | first_sentence | same_number | by_hand
@@ -31,7 +31,7 @@ pub fn links(speech: Speech, promises: [Promise]) -> List<Link?> {
 fn candidates(speech: Speech, promises: [Promise]) -> List<Candidate> {
   stems = own_stems(promises)
   var found = List<Candidate>()
-  for section in opening_size(speech)..speech.sections.size {
+  for section in speech.opening_size..speech.sections.size {
     clues = Clues(speech, speech.sections[section])
     if clues.is_summing_up() { continue }
     for promise in 0..promises.size {

@@ -14,7 +14,7 @@ pub view LinkMenu(point: Point) {
     <hr/>
     for position, section in desk.form.timeline.speech.sections key position {
       if section.heading is some(heading) {
-        <Choice wording={wording} ruling={:section(position)}>{heading}</Choice>
+        <Choice wording={wording} ruling={:section(position)}>{heading.title}</Choice>
       }
     }
     <Choice wording={wording} ruling={:no_section}>"No section delivers it"</Choice>
