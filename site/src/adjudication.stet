@@ -1,4 +1,5 @@
 // The verdict on a speech: what becomes of each point that it promised.
+import ./draft/speech { is_within }
 import ./promises/finding { Promise }
 import ./promises/matching { Link }
 import ./timing/bell { Limit, Stamp, is_before_bell, says_something }
@@ -46,6 +47,21 @@ pub fn Adjudication.new(
   }
 
   Adjudication { timeline, limit, points }
+}
+
+// The harm would be a point that's stamped heard with some of its argument below the rule.
+pub proof fn heard_points_lie_above_the_rule(
+  form: Adjudication,
+  point: Point,
+  link: Link,
+  inner: Int,
+) {
+  require form.points.has(point) and point.stamp == :heard and point.link == link
+  require is_within(form.timeline.speech, inner, link.section)
+
+  claim if bell.interrupted(form.timeline, form.limit) is some(rule) {
+    form.timeline.speech.sections[inner].to <= rule
+  }
 }
 
 // A point whose promise is struck out keeps its stamp, but the judge is no longer waiting for it.

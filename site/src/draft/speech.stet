@@ -67,6 +67,12 @@ pub fn Speech.nest_after_opening(edit self, size: Int) {
   for at, depth in depths { @sections[size + at].depth = depth }
 }
 
+// Whether `inner` is the section `outer` itself, or lies under its heading.
+pub spec fn is_within(speech: Speech, inner: Int, outer: Int) -> Bool {
+  0 <= outer <= inner < speech.sections.size
+    and every at in outer + 1..=inner { speech.sections[at].depth > speech.sections[outer].depth }
+}
+
 // A section's title, after those of any headings straight above it, as in "Rebuttal Cost".
 pub fn Speech.stacked_title(self, position: Int) -> Text {
   top = (@sections[..position].find_last_where(section => not section.is_empty()) else -1) + 1
