@@ -19,7 +19,8 @@ pub type Adjudication {
 
 spec fn is_heard(timeline: Timeline, limit: Limit, link: Link?) -> Bool {
   position = link?.section else return false
-  section = timeline.speech.sections.get(position) else return false
+  if position < 0 or position >= timeline.speech.sections.size { return false }
+  section = timeline.speech.whole(position)
   says_something(timeline, section) and is_before_bell(timeline, limit, section.to)
 }
 
@@ -39,7 +40,7 @@ pub fn Adjudication.new(
   var points = List<Point>()
   for at, promise in promises {
     stamp = match links[at] {
-      some(link) => bell.stamp(timeline, limit, timeline.speech.sections[link.section])
+      some(link) => bell.stamp(timeline, limit, timeline.speech.whole(link.section))
       none => Stamp.no_section
     }
 
@@ -73,10 +74,12 @@ pub fn Adjudication.standing_points(self) -> List<Point> {
   @points.filter(point => not @is_withdrawn(point))
 }
 
-// A section as the form shows it, with its times in seconds and the numbers of its points.
+// A section as the form shows it, with the numbers of its points. Its stamp and its times, which
+// are in seconds, take in its subheadings.
 pub data Part {
   key position: Int,
   title: Text,
+  depth: Int,
   start: Int,
   end: Int,
   length: Int,
@@ -85,10 +88,11 @@ pub data Part {
 }
 
 pub fn Adjudication.part(self, position: Int) -> Part {
-  section = @timeline.speech.sections[position]
+  section = @timeline.speech.whole(position)
   Part {
     position,
     title: section.title(),
+    depth: section.depth,
     start: @timeline.clock(section.from),
     end: @timeline.clock(section.to),
     length: @timeline.length(section),
@@ -98,10 +102,21 @@ pub fn Adjudication.part(self, position: Int) -> Part {
 }
 
 pub fn Adjudication.parts(self) -> List<Part> {
-  claim result.sum(part => part.length) == @timeline.total()
+  claim result.sum(part => if part.depth == 0 { part.length } else { 0 }) == @timeline.total()
+  claim every part in result { part.length >= 0 }
 
+  speech = @timeline.speech
   var parts = List<Part>()
-  for position in 0..@timeline.speech.sections.size { parts.push(@part(position)) }
-  proof timeline.sections_add_up(@timeline)
+  spec var main = 0
+  for position in 0..speech.sections.size {
+    // The sum so far reaches the end of the latest main section, where the next one starts.
+    invariant is_within(speech, max(0, position - 1), main) and speech.sections[main].depth == 0
+    invariant parts.sum(part => if part.depth == 0 { part.length } else { 0 })
+      == if position == 0 { 0 } else { @timeline.clock(speech.whole(main).to) }
+
+    parts.push(@part(position))
+    spec main = if speech.sections[position].depth == 0 { position } else { main }
+  }
+
   parts
 }

@@ -41,6 +41,10 @@ pub fn stamps(tab: BrowserTab) -> List<Text> { tab.texts(css(".points .stamp")) 
 
 pub fn fates(tab: BrowserTab) -> List<Text> { tab.texts(css(".fate")) }
 
+pub fn section_rows(tab: BrowserTab) -> List<Text> {
+  tab.texts(css(".section-times td:not(:empty)")).chunks(5).list().map(cells => cells.join(" | "))
+}
+
 // Pastes the copy as cut as a new speech, and returns its text.
 pub fn paste_copy(tab: BrowserTab) -> Text {
   tab.click("Copy as cut")

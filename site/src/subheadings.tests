@@ -1,6 +1,6 @@
 // An argument with subheadings, as the coach sees it on the page.
 import test_tabs { css }
-import ./helpers { fates, open_speech, paste_copy, reading, stamps }
+import ./helpers { fates, open_speech, paste_copy, reading, section_rows, stamps }
 
 with test_tabs
 
@@ -34,6 +34,21 @@ test "a point isn't heard until its last subpoint is" {
   expect stamps(tab) == ["Heard", "Cut short"]
   tab.type("Time limit", "0:39")
   expect stamps(tab) == ["Heard", "Heard"]
+}
+
+test "the table and the chart go by the whole argument, and count each second once" {
+  tab = open_speech("0:30", text: with_subpoints)
+  expect section_rows(tab) == [
+    "Opening | Heard | 0:00 | 0:10 | 0:10",
+    "Contention 1: Cost | Heard | 0:10 | 0:16 | 0:06",
+    "Contention 2: Health | Cut short | 0:16 | 0:38 | 0:22",
+    "Subpoint A: Lungs | Cut short | 0:24 | 0:31 | included",
+    "Subpoint B: Hearts | Never reached | 0:31 | 0:38 | included",
+    "Conclusion | Never reached | 0:38 | 0:43 | 0:05",
+  ]
+  expect tab.texts(css(".total time")) == ["0:43"]
+  expect tab.name_of(css(".block[href='#section-2']"))
+    == "Contention 2: Health, 0:16 to 0:38, Cut short"
 }
 
 test "a point says something for as long as a subpoint does" {
@@ -77,6 +92,8 @@ const grouped = """
 test "a point that's linked to a subheading goes by that part alone" {
   tab = open_speech("0:20", text: grouped)
   expect stamps(tab) == ["Heard", "Cut short"]
+  expect tab.texts(css(".promised :is(.name, .caption)"))
+    == ["Cost", "Heard", "Health", "Cut short"]
   expect fates(tab)[0].contains("Cost ends at 0:16.")
   expect fates(tab)[1].contains("Health would end at 0:23.")
 }

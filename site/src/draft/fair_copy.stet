@@ -2,15 +2,20 @@
 import ../timing/cuts { Cuts }
 import ./speech { Section, Setting, Speech }
 
-// Each heading is marked, so that it's still one if the copy is pasted in again.
+// Each heading is marked, so that it's still a heading or a subheading if the copy is pasted in
+// again.
 pub fn write(speech: Speech, cuts: Cuts) -> Text {
-  speech.sections
-    .filter_map(section => {
-      if cuts.covers(section.from, section.to) { return none }
-      heading = section.heading.map(it => "# {it.title}\n\n") else ""
-      "{heading}{body(speech, cuts, section)}"
-    })
-    .join("\n\n")
+  var blocks = List<Text>()
+  for position, section in speech.sections {
+    is_said = not cuts.covers(section.from, speech.whole(position).to)
+    if is_said and section.heading is some(heading) {
+      blocks.push("{"#".repeat(section.depth + 1)} {heading.title}")
+    }
+
+    blocks.push(body(speech, cuts, section))
+  }
+
+  blocks.filter(block => not block.is_empty()).join("\n\n")
 }
 
 table space_before(setting: Setting) -> Str {

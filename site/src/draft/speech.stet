@@ -35,6 +35,10 @@ pub type Speech {
   claim @sections[0].from == 0 and @sections[@sections.size - 1].to == @sentences.size
   claim every i in 1..@sections.size { @sections[i].from == @sections[i - 1].to }
   claim every section in @sections { section.from <= section.to <= @sentences.size }
+  claim every j in 0..@sections.size {
+    every i in 0..=j { @sections[i].to <= @sections[j].to }
+  }
+  claim @sections[0].depth == 0
 
 pub fn Speech.new() -> Speech {
   Speech { sentences: [], sections: [Section { heading: none, from: 0, to: 0 }] }
@@ -71,6 +75,24 @@ pub fn Speech.nest_after_opening(edit self, size: Int) {
 pub spec fn is_within(speech: Speech, inner: Int, outer: Int) -> Bool {
   0 <= outer <= inner < speech.sections.size
     and every at in outer + 1..=inner { speech.sections[at].depth > speech.sections[outer].depth }
+}
+
+// The position of a section's last subheading, or its own if it has none.
+pub fn Speech.last_within(self, position: Int) -> Int {
+  require 0 <= position < @sections.size
+  claim is_within(self, result, position) and not is_within(self, result + 1, position)
+
+  var last = position
+  while last + 1 < @sections.size and @sections[last + 1].depth > @sections[position].depth {
+    last += 1
+  }
+
+  last
+}
+
+// A section together with the text of all its subheadings.
+pub fn Speech.whole(self, position: Int) -> Section {
+  Section { ..@sections[position], to: @sections[@last_within(position)].to }
 }
 
 // A section's title, after those of any headings straight above it, as in "Rebuttal Cost".

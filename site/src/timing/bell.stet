@@ -72,7 +72,7 @@ pub fn phrases_heard(timeline: Timeline, limit: Limit, sentence: Int) -> Int {
 
 // The harm would be a stamp that the page contradicts, such as "heard" with words below the rule.
 pub proof fn stamps_agree_with_the_rule(timeline: Timeline, limit: Limit, section: Section) {
-  require timeline.speech.sections.has(section)
+  require section.from <= section.to <= timeline.speech.sentences.size
 
   spec rule = interrupted(timeline, limit) else timeline.speech.sentences.size
   claim if stamp(timeline, limit, section) == :heard { section.to <= rule }

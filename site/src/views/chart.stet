@@ -14,7 +14,10 @@ fn percent(seconds: Int, whole: Int) -> F64 { 100.0 * F64(seconds) / F64(whole) 
 pub view Chart() {
   <div class="chart" role="group" aria-label="The speech to scale">
     for part in desk.parts {
-      if part.length > 0 { <Block part={part}/> }
+      // A subheading is drawn over its main section, and only to show a point of its own.
+      if part.length > 0 and (part.depth == 0 or not part.points.is_empty()) {
+        <Block part={part}/>
+      }
     }
     <div class="too-late" style.--from="{percent(desk.limit, @full_scale)}%">
       <a class="caption" href="#bell">"Bell {show(desk.limit)}"</a>

@@ -27,7 +27,8 @@ fn section_row(part: Part) -> SectionRow {
     title: part.title,
     start: show(part.start),
     end: show(part.end),
-    length: show(part.length),
+    // A subheading's seconds are counted in its main section, so that the column adds up.
+    length: if part.depth == 0 { show(part.length) } else { "included" },
     verdict: part.stamp.label,
   }
 }

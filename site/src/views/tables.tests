@@ -1,11 +1,7 @@
-import test_tabs { BrowserTab, css }
-import ../helpers { open_speech }
+import test_tabs { css }
+import ../helpers { open_speech, section_rows }
 
 with test_tabs
-
-fn section_rows(tab: BrowserTab) -> List<Text> {
-  tab.texts(css(".section-times td:not(:empty)")).chunks(5).list().map(cells => cells.join(" | "))
-}
 
 test "the table has each section's times, and follows a cut" {
   tab = open_speech("0:40")
