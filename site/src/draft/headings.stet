@@ -13,7 +13,7 @@ pub fn Heading.new(written: Str) -> Heading {
 
 fn Heading.level(self) -> Int { max(1, @marks) }
 
-fn Heading.is_subpoint(self) -> Bool {
+pub fn Heading.is_subpoint(self) -> Bool {
   ["subpoint", "sub-point"].any(label => @title.lower_ascii().starts_with(label))
 }
 

@@ -95,8 +95,14 @@ pub fn Speech.whole(self, position: Int) -> Section {
   Section { ..@sections[position], to: @sections[@last_within(position)].to }
 }
 
-// A section's title, after those of any headings straight above it, as in "Rebuttal Cost".
+// Headings with no text between them name one subject, as "## Rebuttal" and "### Cost" do, so this
+// joins their titles. A subpoint's title isn't added to those above it.
 pub fn Speech.stacked_title(self, position: Int) -> Text {
-  top = (@sections[..position].find_last_where(section => not section.is_empty()) else -1) + 1
-  @sections[top..position + 1].map(section => section.title()).join(" ")
+  var top = position, end = position + 1
+  while top > 0 and @sections[top - 1].is_empty() { top -= 1 }
+  while @sections[end - 1].is_empty() and @sections.get(end)?.heading is some(below) and not below.is_subpoint() {
+    end += 1
+  }
+
+  @sections[top..end].map(section => section.title()).join(" ")
 }

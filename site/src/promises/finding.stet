@@ -12,12 +12,7 @@ pub fn opening_size(speech: Speech) -> Int {
   claim 1 <= result <= speech.sections.size
 
   var size = 1
-  for position in 1..speech.sections.size {
-    if speech.sections[position].is_empty() { continue }
-    if not is_opening_title(speech.stacked_title(position)) { break }
-    size = position + 1
-  }
-
+  while size < speech.sections.size and is_opening_title(speech.stacked_title(size)) { size += 1 }
   size
 }
 

@@ -9,7 +9,7 @@ pub type Reason = heading_word(Text) | first_sentence | same_number | by_hand
 // `section` is a position in the speech's sections.
 pub data Link { section: Int, reason: Reason }
 
-// A lower rank is a better match.
+// A lower rank is a better match. It has the kind of match, its strength and the heading's length.
 type Candidate { promise: Int, link: Link, rank: (Int, Int, Int) }
 
 // Gives a link or none for each promise. The best matches choose first.
@@ -32,7 +32,7 @@ fn candidates(speech: Speech, promises: [Promise]) -> List<Candidate> {
   stems = own_stems(promises)
   var found = List<Candidate>()
   for section in speech.opening_size..speech.sections.size {
-    clues = Clues(speech, speech.sections[section])
+    clues = Clues(speech, section)
     if clues.is_summing_up() { continue }
     for promise in 0..promises.size {
       number = promises[promise].number else (promise + 1)
@@ -41,7 +41,20 @@ fn candidates(speech: Speech, promises: [Promise]) -> List<Candidate> {
     }
   }
 
-  found
+  found.filter(inner => not found.any(outer => is_whole_argument(speech, outer, inner, found)))
+}
+
+// If a heading matches a promise as strongly as its subheading does, the subheading is only a part
+// of the argument. That isn't so if the heading has another promised point under it too.
+fn is_whole_argument(speech: Speech, outer: Candidate, inner: Candidate, all: [Candidate]) -> Bool {
+  is_as_strong = (outer.rank.0, outer.rank.1) == (inner.rank.0, inner.rank.1)
+  if outer.promise != inner.promise or not is_as_strong { return false }
+  (first, last) = (outer.link.section, speech.last_within(outer.link.section))
+  first < inner.link.section <= last and not all.any(other => {
+    other.promise != outer.promise
+      and other.rank.0 <= outer.rank.0
+      and first <= other.link.section <= last
+  })
 }
 
 // A word that's in two promises, like "phones" in a debate about phones, can't tell them apart.
@@ -55,34 +68,45 @@ fn is_joint(section: Section) -> Bool {
   [" and ", " & ", ", "].any(joint => section.title().lower_ascii().contains(joint))
 }
 
-// What a section shows of its subject.
-type Clues { heading: List<Text>, first_stems: Set<Text>, number: Int? }
+// What a section shows of its subject. `stacked` has the words of its stacked title.
+type Clues { heading: List<Text>, stacked: List<Text>, first_stems: Set<Text>, number: Int? }
 
-fn Clues.new(speech: Speech, section: Section) -> Clues {
-  first = speech.sentences[section.from..section.to].first()?.text() else ""
+fn Clues.new(speech: Speech, position: Int) -> Clues {
+  (section, stacked) = (speech.sections[position], speech.stacked_title(position))
+  heading = keywords.of(section.title())
+
+  // A heading such as "Arguments" only groups its subheadings, so their text isn't about it.
+  only_groups = heading.is_empty() and number_in(section.title()) is none
+  end = if only_groups { section.to } else { speech.whole(position).to }
+  first = speech.sentences[section.from..end].first()?.text() else ""
   Clues {
-    heading: keywords.of(section.title()),
+    heading,
+    stacked: keywords.of(stacked),
     first_stems: Set.of(keywords.stems(first)),
-    number: keywords.words(section.title()).filter_map(word => keywords.number_named(word)).first(),
+    number: number_in(stacked),
   }
+}
+
+fn number_in(title: Str) -> Int? {
+  keywords.words(title).filter_map(word => keywords.number_named(word)).first()
 }
 
 // A conclusion repeats the points, and delivers none of them.
 fn Clues.is_summing_up(self) -> Bool {
-  @heading == ["closing"]
-    or @heading.any(word => word is "conclusion" | "conclude" | "summary" | "summing")
+  @stacked == ["closing"]
+    or @stacked.any(word => word is "conclusion" | "conclude" | "summary" | "summing")
 }
 
 fn Clues.compare(self, stems: Set<Text>, number: Int) -> (Reason, (Int, Int, Int))? {
   shared = @heading.filter(word => stems.has(keywords.stem(word)))
   if shared.first() is some(word) {
-    return (:heading_word(word), (0, -shared.size, @heading.size))
+    return (:heading_word(word), (0, -shared.size, @stacked.size))
   }
 
   echoed = stems.count(stem => @first_stems.has(stem))
-  if echoed >= 2 or (echoed == 1 and @heading.is_empty()) {
+  if echoed >= 2 or (echoed == 1 and @stacked.is_empty()) {
     return (:first_sentence, (1, -echoed, 0))
   }
 
-  if @heading.is_empty() and @number == number { (:same_number, (2, 0, 0)) } else { none }
+  if @stacked.is_empty() and @number == number { (:same_number, (2, 0, 0)) } else { none }
 }

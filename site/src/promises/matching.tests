@@ -49,3 +49,27 @@ test "the closest heading wins, and then the later" {
 test "neither the opening nor the conclusion delivers a point" {
   expect linked("# Cost\nFirst, cost.", ["Conclusion: cost"]) == ["-"]
 }
+
+test "a subheading doesn't take the link from a heading that matches as strongly" {
+  lead_in = each("", "\nYes.")
+  expect linked("First, health.", ["Cars damage public health{lead_in}\n## Lung health"])
+    == ["Cars damage public health"]
+  expect linked("First, poor families.", ["The bill\nSubpoint A\nThink of a poor family."])
+    == ["The bill"]
+}
+
+test "a subheading is linked if it's the stronger match, or is one of several points" {
+  expect linked("First, lung health.", ["Health\nYes.\n## Lung health"]) == ["Lung health"]
+  group = each("Arguments", "Why cars must go", "Cost and law")
+  expect linked("First, cars cost a lot. Second, law.", ["{group}\n## Cost\nYes.\n## Law"])
+    == ["Cost", "Law"]
+  expect linked("First, poor families.", ["Arguments\n## The bill\nThink of a poor family."])
+    == ["The bill"]
+}
+
+test "headings with no text between them are read in each other's light" {
+  expect linked("First, cost.", ["Cost", "Rebuttal\n## Costs"]) == ["Cost"]
+  expect linked("First, cost.", ["Conclusion\n## Cost"]) == ["-"]
+  expect linked("First, cost.", ["Point 1\n## Safety"]) == ["-"]
+  expect linked("First, cost.", ["Point 1\nSubpoint A: Fares"]) == ["Point 1"]
+}
