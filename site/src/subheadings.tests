@@ -76,6 +76,9 @@ const under_a_title = """
 test "more marks make a subheading, though not of the title, and the copy keeps it one" {
   tab = open_speech("0:20", text: under_a_title)
   if each(false, true) { _ = paste_copy(tab) }
+  expect tab.texts(css(".script h3")) == ["Ban cars", "Cost", "Health"]
+  expect tab.texts(css(".script h4")) == ["The proof"]
+  expect tab.texts(css(".section-times td:has(.indent)")) == ["The proof"]
   expect stamps(tab) == ["Cut short", "Never reached"]
   expect fates(tab)[0].contains("would end at 0:23.") and reading(tab) == "0:30 0:10 over"
 }
@@ -96,4 +99,11 @@ test "a point that's linked to a subheading goes by that part alone" {
     == ["Cost", "Heard", "Health", "Cut short"]
   expect fates(tab)[0].contains("Cost ends at 0:16.")
   expect fates(tab)[1].contains("Health would end at 0:23.")
+}
+
+test "the coach can link a promise to one subpoint" {
+  tab = open_speech("0:32", text: with_subpoints)
+  tab.click("Relink point 2")
+  tab.click(css("[role=menuitemradio]", text: "Subpoint A: Lungs"))
+  expect fates(tab)[1] == "Subpoint A: Lungs ends at 0:31. Linked by you."
 }

@@ -15,6 +15,7 @@
   box-shadow: inset 6px 0 var(--stamp-ink);
 }
 
+.block.subheading { left: 5.3rem; outline: 1px solid var(--baize) }
 .block:hover .name { text-decoration: underline }
 
 .legend {
@@ -66,6 +67,7 @@
 @media (max-width: 58rem) {
   .chart { grid-column: 1 / -1; height: 2.25rem; margin: 0 }
   .block { inset: 0.2rem auto 0.2rem var(--from); width: calc(var(--size) - 2px); height: auto }
+  .block.subheading { inset: 0.2rem auto 0.6rem var(--from) }
   .block.promised { box-shadow: inset 0 -5px var(--stamp-ink) }
   .legend { justify-content: center; padding: 0 0 4px }
   .name, .legend .caption, .too-late a { display: none }

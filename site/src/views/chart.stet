@@ -29,6 +29,7 @@ view Block(part: Part) {
   <a
     class="block ink-{part.stamp.name}"
     class.promised={not part.points.is_empty()}
+    class.subheading={part.depth > 0}
     class.sliver={percent(part.length, @full_scale) < least_percent_for_legend}
     href="#section-{part.position}"
     aria-label="{part.title}, {show(part.start)} to {show(part.end)}, {part.stamp.label}"

@@ -4,6 +4,7 @@ import widgets/menus { Menu, RadioItem }
 import ../adjudication { Point }
 import ../desk
 import ../draft/draft { Ruling }
+import ./stamp { Indent }
 
 pub view LinkMenu(point: Point) {
   wording = point.promise.wording
@@ -14,7 +15,9 @@ pub view LinkMenu(point: Point) {
     <hr/>
     for position, section in desk.form.timeline.speech.sections key position {
       if section.heading is some(heading) {
-        <Choice wording={wording} ruling={:section(position)}>{heading.title}</Choice>
+        <Choice wording={wording} ruling={:section(position)}>
+          <Indent depth={section.depth}/>{heading.title}
+        </Choice>
       }
     }
     <Choice wording={wording} ruling={:no_section}>"No section delivers it"</Choice>

@@ -15,6 +15,7 @@ button:focus-visible { outline: 2px solid var(--pen) }
 
 time { font: 0.875rem/1.7rem var(--typed) }
 h3 { margin-right: 0.5rem; font: 700 1.25rem/1.4 var(--serif) }
+h4 { margin: 0 0.5rem 0 0; font: italic 700 1.0625rem/1.4 var(--serif) }
 i, .unheard { color: var(--ink-faint) }
 .unheard time { color: var(--red) }
 small { color: var(--ink-faint); font: 0.75rem/1.7rem var(--typed); text-align: right }

@@ -5,7 +5,7 @@ import ../clock_text
 import ../desk
 import ../spoken/phrases { Phrase }
 import ../timing/bell
-import ./stamp { PointNumber, RubberStamp }
+import ./stamp { Indent, PointNumber, RubberStamp }
 
 live timeline = desk.form.timeline
 live interrupted = bell.interrupted(@timeline, desk.form.limit)
@@ -28,8 +28,9 @@ view Passage(part: Part) {
   <div class="line heading" id="section-{part.position}">
     <span></span>
     <div>
+      <Indent depth={part.depth}/>
       for number in part.points { <PointNumber number={number}/> }
-      <h3>{part.title}</h3>
+      if part.depth == 0 { <h3>{part.title}</h3> } else { <h4>{part.title}</h4> }
       if not part.points.is_empty() { <RubberStamp stamp={part.stamp}/> }
     </div>
   </div>

@@ -39,3 +39,5 @@
   border-radius: 50%;
   font: 700 0.8em/1 var(--font-sans);
 }
+
+.indent { margin-right: 0.25em; color: var(--ink-faint) }

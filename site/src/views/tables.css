@@ -12,6 +12,7 @@
 .ledger :global(:is(th, td):first-child) { padding-left: 0 }
 .ledger :global(td) { color: var(--ink); font: 1rem/1.35 var(--serif); white-space: normal }
 .figures :global(td:first-child) { color: var(--pen) }
+.subheading { color: var(--ink-faint); font-style: italic }
 
 .total {
   display: flex;

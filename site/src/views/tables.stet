@@ -6,11 +6,21 @@ import ../clock_text { show }
 import ../desk
 import ../spoken/phrases
 import ../spoken/syllables
+import ./stamp { Indent }
 
 // A form has no second page to turn to.
 const one_page = data_table.Query { page_size: 10_000 }
 
-data SectionRow { id: Int, title: Text, start: Text, end: Text, length: Text, verdict: Text }
+data SectionRow {
+  id: Int,
+  depth: Int,
+  title: Text,
+  start: Text,
+  end: Text,
+  length: Text,
+  verdict: Text,
+}
+
 SectionRow is fields.Fields
 
 live section_columns = [
@@ -24,6 +34,7 @@ live section_columns = [
 fn section_row(part: Part) -> SectionRow {
   SectionRow {
     id: part.position,
+    depth: part.depth,
     title: part.title,
     start: show(part.start),
     end: show(part.end),
@@ -46,7 +57,12 @@ pub view SectionTimes() {
     table={@table}
     label="Time by section"
     cards={false}
-  />
+  >
+    view cell(row, field) {
+      if field == "title" { <Indent depth={row.depth}/> }
+      <span class.subheading={row.depth > 0}>{@table.cell_text(row, field)}</span>
+    }
+  </data_table.Table>
   <p class="total">
     <span>"The whole speech"</span><time>{show(desk.form.timeline.total())}</time>
   </p>
