@@ -1,0 +1,40 @@
+// Stage directions, as the coach sees them on the page.
+import test_tabs { css }
+import ./helpers { open_speech, paste_copy, section_rows, stamps }
+
+with test_tabs
+
+const directed = """
+  I have two points: cost and health.
+
+  Cost
+  It costs too much.
+  [Look at the judges]
+  We paid for it twice.
+
+  Health
+  (pause)
+  The smoke makes us cough.
+  """
+
+test "a stage direction doesn't end an argument, or take any time" {
+  tab = open_speech("0:20", text: directed)
+  if each(false, true) { _ = paste_copy(tab) }
+  expect stamps(tab) == ["Cut short", "Never reached"]
+  expect section_rows(tab) == [
+    "Opening | Heard | 0:00 | 0:10 | 0:10",
+    "Cost | Cut short | 0:10 | 0:23 | 0:13",
+    "Health | Never reached | 0:23 | 0:30 | 0:07",
+  ]
+  expect tab.texts(css(".script :is(h3, time, .direction)")) == [
+    "Opening",
+    "0:00",
+    "Cost",
+    "0:10",
+    "[Look at the judges]",
+    "0:16",
+    "Health",
+    "(pause)",
+    "0:23",
+  ]
+}
