@@ -1,3 +1,5 @@
+import ./helpers { Pick, jumble }
+
 // Each section as "Title: sentence | sentence".
 fn outline(draft: Str) -> List<Text> {
   speech = read(draft)
@@ -117,4 +119,12 @@ test "every word of a draft ends up in a sentence or a heading" (picks: List<u8>
 
 test "any text at all can be read" (draft: Text) {
   expect read(draft).sentences.all(sentence => sentence.beats() > 0)
+}
+
+// Every time and stamp follows from the sentences and the sections.
+test "a draft is read just the same without its stage directions" (picks: List<Pick>) {
+  directed = read(jumble(picks))
+  plain = read(jumble(picks.filter(pick => not pick.is_direction)))
+  expect directed.sections == plain.sections and directed.opening_size == plain.opening_size
+  expect directed.sentences == plain.sentences
 }
