@@ -1,6 +1,6 @@
 // The speech as plain text without its struck sentences, to hand back to the student.
 import ../timing/cuts { Cuts }
-import ./speech { Section, Setting, Speech }
+import ./speech { Setting, Speech }
 
 // Each heading is marked, so that it's still a heading or a subheading if the copy is pasted in
 // again.
@@ -12,7 +12,7 @@ pub fn write(speech: Speech, cuts: Cuts) -> Text {
       blocks.push("{"#".repeat(section.depth + 1)} {heading.title}")
     }
 
-    blocks.push(body(speech, cuts, section))
+    blocks.push(body(speech, cuts, position))
   }
 
   blocks.filter(block => not block.is_empty()).join("\n\n")
@@ -24,17 +24,27 @@ table space_before(setting: Setting) -> Str {
   :item      => "\n- "
 }
 
-fn body(speech: Speech, cuts: Cuts, section: Section) -> Text {
-  var text = "", setting = Setting.run_on
+fn body(speech: Speech, cuts: Cuts, position: Int) -> Text {
+  section = speech.sections[position]
+  var text = "", space = " "
   for at in section.from..section.to {
     sentence = speech.sentences[at]
 
     // If a paragraph's first sentence is struck, the next one starts the paragraph.
-    if sentence.setting != :run_on { setting = sentence.setting }
+    if sentence.setting != :run_on { space = space_before(sentence.setting) }
+
+    // A direction is only one for as long as it has a line to itself.
+    for direction in speech.directions_at(position, at) {
+      text.add(if space == space_before(:paragraph) { space } else { "\n" })
+      text.add(direction)
+      if space != space_before(:item) { space = "\n" }
+    }
+
     if cuts.has(at) { continue }
-    text.add("{space_before(setting)}{sentence.text()}")
-    setting = :run_on
+    text.add("{space}{sentence.text()}")
+    space = " "
   }
 
+  for direction in speech.directions_at(position, section.to) { text.add("\n{direction}") }
   text.trim()
 }

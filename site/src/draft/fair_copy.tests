@@ -1,3 +1,4 @@
+import ./helpers { Pick, jumble }
 import ./layout
 
 const draft = "Hello. I have:\n- One.\n- Two.\n\n# Cost\n\nDear. Very dear.\n\nSad. Very sad."
@@ -16,4 +17,18 @@ test "a heading stays for as long as anything under it does" {
     ([1, 2, 3].list(), "Hi."),
   )
   expect write(speech, Cuts { positions: struck }) == expected
+}
+
+test "a stage direction keeps its place, unless that's inside a sentence" {
+  directed =
+    "[Stand]\nI have:\n(count)\n- One.\n(sip)\n\n# Cost\n\n[Frown]\nDear.\n(pause)\nso dear.\n[Sit]"
+  expect write(layout.read(directed), Cuts {}) == directed
+  expect write(layout.read("Hi. We paid\n(pause)\ntwice."), Cuts {})
+    == "Hi.\n(pause)\nWe paid twice."
+}
+
+test "every stage direction is in the copy, whatever is cut" (picks: List<Pick>, struck: List<u8>) {
+  speech = layout.read(jumble(picks))
+  copied = layout.read(write(speech, Cuts { positions: struck.map(at => Int(at) % 8) }))
+  expect copied.directions.map(it => it.text) == speech.directions.map(it => it.text)
 }

@@ -4,9 +4,9 @@ import unicode
 import ../promises/finding
 import ../spoken/phrases
 import ./headings { Heading }
-import ./pasted { Line }
+import ./pasted { Line, is_stage_direction, word_count }
 import ./sentences { has_final_stop, starts_in_lower_case }
-import ./speech { Sentence, Setting, Speech }
+import ./speech { Content, Sentence, Setting, Speech }
 
 pub const most_heading_words = 8
 
@@ -17,39 +17,65 @@ const bullets: List<Text> = ["- ", "* ", "– ", "•", "●"]
 
 type Kind = heading | item | prose
 
+// `end` is how many words the draft has up to the end of a block or a piece.
+data Block { kind: Kind, text: Text, end: Int }
+pub data Piece { content: Content, end: Int }
+
 pub fn read(draft: Str) -> Speech {
   var speech = Speech()
-  for (kind, text) in blocks(pasted.lines_of(draft)) {
-    if kind == :heading {
-      speech.add_heading(Heading(text))
-      continue
-    }
-
-    (words, first) = if kind == :item {
-      (item_words(text), Setting.item)
-    } else {
-      (text[..], Setting.paragraph)
-    }
-
-    for at, sentence in sentences.split(words) {
-      setting = if at == 0 { first } else { Setting.run_on }
-      speech.add_sentence(Sentence { phrases: phrases.split(sentence), setting })
-    }
-  }
-
+  for piece in pieces(draft, is_stage_direction) { speech.add(piece.content) }
   speech.nest_after_opening(finding.opening_size(speech))
   speech
 }
 
+// The headings, sentences and directions in order. A direction goes before any sentence that it
+// interrupts.
+pub fn pieces(draft: Str, is_direction: fn(Str) -> Bool) -> List<Piece> {
+  tidied = pasted.tidy(draft, is_direction)
+  var found = blocks(tidied.lines).flat_map(pieces_of)
+  for line in tidied.directions {
+    found.push(Piece { content: :direction(line.text), end: line.end })
+  }
+
+  found.sort_by(piece => piece.end)
+  found
+}
+
+fn pieces_of(block: Block) -> List<Piece> {
+  if block.kind == :heading {
+    return [Piece { content: :heading(Heading(block.text)), end: block.end }]
+  }
+
+  (words, first) = if block.kind == :item {
+    (item_words(block.text), Setting.item)
+  } else {
+    (block.text[..], Setting.paragraph)
+  }
+
+  var found = List<Piece>(), end = block.end - word_count(words)
+  for at, sentence in sentences.split(words) {
+    setting = if at == 0 { first } else { Setting.run_on }
+    end += word_count(sentence)
+    found.push(Piece {
+      content: :sentence(Sentence { phrases: phrases.split(sentence), setting }),
+      end,
+    })
+  }
+
+  found
+}
+
 // Gives each heading, item and paragraph, and rejoins the lines of any sentence that was wrapped.
-fn blocks(lines: [Line]) -> List<(Kind, Text)> {
-  var found = List<(Kind, Text)>(), above = Kind.heading
+fn blocks(lines: [Line]) -> List<Block> {
+  var found = List<Block>(), above = Kind.heading
   for at, line in lines {
     kind = kind_of(lines, at, above)
     if kind == :prose and is_wrapped(lines, at, above) {
-      found[found.size - 1].1.add(" {line.text}")
+      edit block = found[found.size - 1]
+      block.text.add(" {line.text}")
+      block.end = line.end
     } else {
-      found.push((kind, line.text))
+      found.push(Block { kind, text: line.text, end: line.end })
       above = kind
     }
   }

@@ -121,10 +121,27 @@ test "any text at all can be read" (draft: Text) {
   expect read(draft).sentences.all(sentence => sentence.beats() > 0)
 }
 
+test "a stage direction lies within one pair of brackets, and doesn't end like a sentence" {
+  direction = each("(pause)", " [Look up] ", "(wait (briefly))", "[Stop. Smile]", "[3]", "[—]")
+  expect read(direction).directions.map(it => it.text) == [direction.trim()]
+  other = each(
+    "(I mean it.)",
+    "[Why? ]",
+    "(“No!”)",
+    "(a) or (b)",
+    "[Up] [Down]",
+    "(pause]",
+    "So (pause)",
+    "(",
+  )
+  expect read(other).directions == []
+}
+
 // Every time and stamp follows from the sentences and the sections.
 test "a draft is read just the same without its stage directions" (picks: List<Pick>) {
   directed = read(jumble(picks))
   plain = read(jumble(picks.filter(pick => not pick.is_direction)))
   expect directed.sections == plain.sections and directed.opening_size == plain.opening_size
   expect directed.sentences == plain.sentences
+  expect directed.directions.size == picks.count(pick => pick.is_direction)
 }

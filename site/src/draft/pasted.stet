@@ -2,21 +2,51 @@
 import unicode
 import ./sentences { has_final_stop }
 
-// A line that isn't blank. The first line counts as having a gap above it.
-pub data Line { text: Text, has_gap_above: Bool }
+// A line that isn't blank. The first line counts as having a gap above it. `end` is how many words
+// the draft has up to the end of this line.
+pub data Line { text: Text, has_gap_above: Bool, end: Int }
 
-pub fn lines_of(draft: Str) -> List<Line> {
-  var lines = List<Line>(), has_gap_above = true
+// The directions are kept apart, so that nothing that reads the lines can be misled by one.
+pub data Pasted { lines: List<Line>, directions: List<Line> }
+
+pub fn tidy(draft: Str, is_direction: fn(Str) -> Bool) -> Pasted {
+  var lines = List<Line>(), directions = List<Line>(), has_gap_above = true, end = 0
   for line in draft.lines() {
     text = unicode.trim(line).replace("\t", " ")
+    end += word_count(text)
+    if is_direction(text) {
+      directions.push(Line { text, has_gap_above, end })
+      continue
+    }
 
     // A divider, such as "---" or "* * *", is as good as a blank line.
     is_gap = not text.char_list().any(c => unicode.is_letter(c) or c.is_digit())
-    if not is_gap { lines.push(Line { text, has_gap_above }) }
+    if not is_gap { lines.push(Line { text, has_gap_above, end }) }
     has_gap_above = is_gap
   }
 
-  with_labels_set_apart(lines)
+  Pasted { lines: with_labels_set_apart(lines), directions }
+}
+
+pub fn word_count(text: Str) -> Int { unicode.words(text).size }
+
+// "(pause)" is a stage direction, but "(I mean it.)" is an aside that's spoken.
+pub fn is_stage_direction(line: Str) -> Bool {
+  (inside(line, '(', ')') else inside(line, '[', ']')) is some(words)
+    and not has_final_stop(unicode.trim(words))
+}
+
+// What's between the brackets, if one pair of them holds the whole line.
+fn inside(line: Str, open: u8, close: u8) -> Str? {
+  if line.bytes.first() != open { return none }
+  var depth = 0
+  for at, byte in line.bytes {
+    if byte == open { depth += 1 }
+    if byte == close { depth -= 1 }
+    if depth == 0 { return if at == line.size - 1 { line[1..at] } else { none } }
+  }
+
+  none
 }
 
 // Turns "Rebuttal: They are wrong." into a heading and a sentence.
@@ -24,8 +54,8 @@ fn with_labels_set_apart(lines: [Line]) -> List<Line> {
   var parted = List<Line>()
   for at, line in lines {
     if run_in_label(line.text) is some((label, rest)) and not is_in_roadmap(lines, at) {
-      parted.push(Line { text: "# {label}", has_gap_above: true })
-      parted.push(Line { text: rest, has_gap_above: false })
+      parted.push(Line { text: "# {label}", has_gap_above: true, end: line.end - word_count(rest) })
+      parted.push(Line { text: rest, has_gap_above: false, end: line.end })
     } else {
       parted.push(line)
     }

@@ -23,11 +23,18 @@ pub fn Section.title(self) -> Text { @heading?.title else "Opening" }
 
 pub fn Section.is_empty(self) -> Bool { @from == @to }
 
+// A stage direction isn't spoken. It stands in a section, before the sentence at a position, or at
+// the section's end.
+pub data Direction { text: Text, section: Int, before: Int }
+
+pub type Content = heading(Heading) | sentence(Sentence) | direction(Text)
+
 // Each of `sections` stops at the next heading, even a subheading. The first `opening_size` of them
 // make up the opening.
 pub type Speech {
   pub readonly sentences: List<Sentence>,
   pub readonly sections: List<Section>,
+  pub readonly directions: List<Direction> = [],
   pub readonly opening_size: Int = 1,
 }
   // Every sentence is in exactly one section, which is why their times add up to the whole.
@@ -44,14 +51,23 @@ pub fn Speech.new() -> Speech {
   Speech { sentences: [], sections: [Section { heading: none, from: 0, to: 0 }] }
 }
 
-pub fn Speech.add_sentence(edit self, take sentence: Sentence) {
+pub fn Speech.add(edit self, content: Content) {
+  match content {
+    :heading(heading) => @add_heading(heading)
+    :sentence(sentence) => @add_sentence(sentence)
+    :direction(text) =>
+      @directions.push(Direction { text, section: @sections.size - 1, before: @sentences.size })
+  }
+}
+
+fn Speech.add_sentence(edit self, take sentence: Sentence) {
   @sentences.push(sentence)
   @sections[@sections.size - 1].to = @sentences.size
 }
 
 // Headings with nothing between them head the same section if they're at the very top, or are
 // really one, such as "Point two" and "Cost".
-pub fn Speech.add_heading(edit self, heading: Heading) {
+fn Speech.add_heading(edit self, heading: Heading) {
   last = @sections.size - 1
   above = @sections[last].heading
   if @sections[last].is_empty() and (last == 0 or (above?.is_continued_by(heading) else false)) {
@@ -69,6 +85,10 @@ pub fn Speech.nest_after_opening(edit self, size: Int) {
   @opening_size = size
   depths = headings.depths(@sections[size..].filter_map(section => section.heading))
   for at, depth in depths { @sections[size + at].depth = depth }
+}
+
+pub fn Speech.directions_at(self, section: Int, before: Int) -> List<Text> {
+  @directions.filter(it => it.section == section and it.before == before).map(it => it.text)
 }
 
 // Whether `inner` is the section `outer` itself, or lies under its heading.

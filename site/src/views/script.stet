@@ -34,7 +34,12 @@ view Passage(part: Part) {
       if not part.points.is_empty() { <RubberStamp stamp={part.stamp}/> }
     </div>
   </div>
-  for position in section.from..section.to { <Line position={position}/> }
+  for position in section.from..=section.to {
+    for at, direction in @timeline.speech.directions_at(part.position, position) key at {
+      <div class="line"><span></span><i class="direction">{direction}</i></div>
+    }
+    if position < section.to { <Line position={position}/> }
+  }
 }
 
 view Line(position: Int) {
