@@ -92,3 +92,23 @@ test "any jumble of signposts can be read" (picks: List<u8>) {
   opening = picks.map(pick => scraps[Int(pick) % scraps.size]).join("")
   expect promised(opening).all(wording => not wording.is_blank())
 }
+
+// Sections that promise nothing.
+const preambles: List<Text> = [
+  "# Ban cars\nHello.",
+  "Hook\nThink of it.",
+  "Introduction\nHello.",
+  "## The cost\nIt is high.",
+  "First Proposition\nRoadmap\nWe would ban them.",
+  "# Case\n## Model\nWe would ban them.",
+]
+
+test "the roadmap ends the opening, whatever comes before it" (picks: List<u8>) {
+  before = picks.map(pick => "{preambles[Int(pick) % preambles.size]}\n").join("")
+  roadmap = "# Plan\nI have two points: cost and health.\n"
+  speech = layout.read("{before}{roadmap}## Cost\nFirst, fares.\n### Fares\nThey rise.")
+  expect promises(speech).map(promise => promise.wording) == ["Cost", "Health"]
+  expect speech.sections[speech.opening_size..].map(
+    section => (section.title(), Int(section.depth))
+  ) == [("Cost", 0), ("Fares", 1)]
+}
