@@ -2,13 +2,33 @@
 import ../draft/speech { Sentence, Speech }
 import ./keywords
 import ./announcing
+import ./matching
 
 // `sentence` is the position of the sentence that makes the promise. `number` is its place in the
 // speaker's own count, if they gave it one.
 pub data Promise { sentence: Int, wording: Text, number: Int? }
 
-// How many sections make up the opening: the first, and any after it that are headed like one.
+// How many sections make up the opening. If those that are headed like one promise nothing, it runs
+// on through the first section to promise something that a later heading names.
 pub fn opening_size(speech: Speech) -> Int {
+  claim 1 <= result <= speech.sections.size
+
+  headed = headed_opening_size(speech)
+  if not promises_in(speech, 0, headed).is_empty() { return headed }
+  last_named = matching.last_headings(speech)
+  for position in headed..speech.sections.size {
+    for stems in matching.own_stems(promises_in(speech, position, position + 1)) {
+      if stems.any(stem => last_named.get(stem) is some(last) and last > position) {
+        return position + 1
+      }
+    }
+  }
+
+  headed
+}
+
+// Counts the first section, and any after it that are headed like an opening.
+fn headed_opening_size(speech: Speech) -> Int {
   claim 1 <= result <= speech.sections.size
 
   var size = 1
@@ -24,11 +44,18 @@ fn is_opening_title(title: Str) -> Bool {
   })
 }
 
-pub fn promises(speech: Speech) -> List<Promise> {
-  end = speech.sections[speech.opening_size - 1].to
+pub fn promises(speech: Speech) -> List<Promise> { promises_in(speech, 0, speech.opening_size) }
+
+// The promises in the sections from `first` up to, but not including, `end`.
+fn promises_in(speech: Speech, first: Int, end: Int) -> List<Promise> {
+  (last, has_run_on) = (speech.sections[end - 1], end > headed_opening_size(speech))
   var found = List<Promise>(), is_about_partner = false
-  for at, sentence in speech.sentences[..end] {
+  for at in speech.sections[first].from..last.to {
+    sentence = speech.sentences[at]
     text = sentence.text()
+
+    // The section that the opening ran on for has the speaker's own promises.
+    if has_run_on and at == last.from { is_about_partner = false }
 
     // After "My partner has two points", a "First, …" is the partner's until the speaker says "I
     // will".

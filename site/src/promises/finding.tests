@@ -112,3 +112,18 @@ test "the roadmap ends the opening, whatever comes before it" (picks: List<u8>) 
     section => (section.title(), Int(section.depth))
   ) == [("Cost", 0), ("Fares", 1)]
 }
+
+test "the opening runs on only for a word of a later heading that could deliver the point" {
+  later = each("Point 1\nYes.", "The bill\nFares will rise.", "Conclusion: fares\nYes.")
+  expect promised("Hello.\n# Fares\nFirst, fares will rise.\n# {later}") == []
+}
+
+test "an opening that promises something doesn't run on" {
+  expect promised("First, law.\n# Plan\nSecond, cost.\n# Cost\nYes.") == ["Law"]
+}
+
+test "an opening that runs on has the promises of all its sections, but not the partner's" {
+  rest = "# Plan\nSecond, cost.\n# Cost\nYes."
+  expect promised("Hello.\n# Hook\nFirst, law.\n{rest}") == ["Law", "Cost"]
+  expect promised("My partner has two points. First, law.\n{rest}") == ["Cost"]
+}

@@ -57,8 +57,20 @@ fn is_whole_argument(speech: Speech, outer: Candidate, inner: Candidate, all: [C
   })
 }
 
+// For each stem, the last section that a promise could be linked to by a word of its heading.
+pub fn last_headings(speech: Speech) -> Map<Text, Int> {
+  var last = Map<Text, Int>()
+  for section in 1..speech.sections.size {
+    clues = Clues(speech, section)
+    if clues.is_summing_up() { continue }
+    for word in clues.heading { last[keywords.stem(word)] = section }
+  }
+
+  last
+}
+
 // A word that's in two promises, like "phones" in a debate about phones, can't tell them apart.
-fn own_stems(promises: [Promise]) -> List<Set<Text>> {
+pub fn own_stems(promises: [Promise]) -> List<Set<Text>> {
   all = promises.map(promise => keywords.stems(promise.wording))
   all.map(stems => Set.of(stems.filter(stem => all.count(other => other.has(stem)) == 1)))
 }
