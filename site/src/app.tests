@@ -2,6 +2,8 @@ import test_tabs { css, open_tab, wait }
 
 with test_tabs
 
+const saved_by_version_1: Str = embed "draft/saved_by_version_1.json"
+
 test "the first visit shows an example that runs past the bell" {
   tab = open_tab("/")
   expect tab.texts(css(".script h3"))
@@ -34,4 +36,15 @@ test "a speech of twenty minutes can be pasted and cut" {
   tab.click(css(".line:nth-child(2) .sentence"))
   tab.click(css(".line:nth-child(3) .sentence"))
   expect tab.count(css(".sentence")) == 240 and tab.count(css(".struck")) == 2
+}
+
+test "a draft that version 1 saved keeps its marks, and they're moved only once" {
+  tab = open_tab("/")
+  tab.store(:local, "draft", saved_by_version_1)
+  tab.reload()
+  tab.click("It hurts.")
+  tab.reload()
+  expect tab.texts(css(".struck .sentence"))
+    == ["It costs too much.", "It hurts.", "The stress wears us down."]
+  expect tab.texts(css(".fate :is(a, i)"))[2..] == ["Health", "Linked by you."]
 }

@@ -5,6 +5,7 @@ import extra/undo
 import ./adjudication { Adjudication }
 import ./draft/draft { Draft, Ruling }
 import ./draft/layout
+import ./draft/old_marks
 import ./promises/finding
 import ./timing/bell { Limit }
 import ./timing/cuts { Cuts }
@@ -28,7 +29,7 @@ live saved_draft =
 pub live speaker = @saved_round.value.speaker
 pub live limit = @saved_round.value.limit
 pub live pace = @saved_round.value.pace
-pub live current = @saved_draft.value
+pub live current = old_marks.up_to_date(@saved_draft.value)
 pub live is_example = @current.text == example
 pub live can_undo = @history.can_undo()
 

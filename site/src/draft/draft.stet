@@ -10,9 +10,27 @@ import ./speech { Speech }
 pub type Ruling = automatic | section(Int) | no_section
 pub Ruling is Json
 
-// The rulings are kept by their promises' wordings.
-pub data Draft { text: Text, cuts: Cuts = Cuts {}, rulings: Map<Text, Ruling> = Map() }
-pub Draft is Json
+// The rulings are kept by their promises' wordings. The marks of a draft that version 1 saved have
+// to be moved by `old_marks` before they're used.
+pub data Draft {
+  text: Text,
+  cuts: Cuts = Cuts {},
+  rulings: Map<Text, Ruling> = Map(),
+  has_old_marks: Bool = false,
+}
+
+pub Draft is Json {
+  is_saved = true
+
+  // The marks are positions, so this has to rise whenever the same text gives different ones.
+  version = 2
+  fn upgrade(take old: DraftV1) -> Draft {
+    Draft { text: old.text, cuts: old.cuts, rulings: old.rulings, has_old_marks: true }
+  }
+}
+
+data DraftV1 { text: Text, cuts: Cuts = Cuts {}, rulings: Map<Text, Ruling> = Map() }
+pub DraftV1 is Json
 
 pub fn Draft.ruling_on(self, wording: Str) -> Ruling { @rulings.get(wording) else :automatic }
 

@@ -43,7 +43,9 @@ fn inside(line: Str, open: u8, close: u8) -> Str? {
   for at, byte in line.bytes {
     if byte == open { depth += 1 }
     if byte == close { depth -= 1 }
-    if depth == 0 { return if at == line.size - 1 { line[1..at] } else { none } }
+    if depth == 0 {
+      return if at == line.size - 1 { line[1..at] } else { none }
+    }
   }
 
   none

@@ -120,7 +120,9 @@ pub fn Speech.whole(self, position: Int) -> Section {
 pub fn Speech.stacked_title(self, position: Int) -> Text {
   var top = position, end = position + 1
   while top > 0 and @sections[top - 1].is_empty() { top -= 1 }
-  while @sections[end - 1].is_empty() and @sections.get(end)?.heading is some(below) and not below.is_subpoint() {
+  while @sections[end - 1].is_empty()
+      and @sections.get(end)?.heading is some(below)
+      and not below.is_subpoint() {
     end += 1
   }
 

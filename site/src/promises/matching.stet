@@ -85,18 +85,19 @@ type Clues { heading: List<Text>, stacked: List<Text>, first_stems: Set<Text>, n
 
 fn Clues.new(speech: Speech, position: Int) -> Clues {
   (section, stacked) = (speech.sections[position], speech.stacked_title(position))
-  heading = keywords.of(section.title())
-
-  // A heading such as "Arguments" only groups its subheadings, so their text isn't about it.
-  only_groups = heading.is_empty() and number_in(section.title()) is none
-  end = if only_groups { section.to } else { speech.whole(position).to }
+  end = if only_groups(section) { section.to } else { speech.whole(position).to }
   first = speech.sentences[section.from..end].first()?.text() else ""
   Clues {
-    heading,
+    heading: keywords.of(section.title()),
     stacked: keywords.of(stacked),
     first_stems: Set.of(keywords.stems(first)),
     number: number_in(stacked),
   }
+}
+
+// A heading such as "Arguments" only groups its subheadings, so their text isn't about it.
+pub fn only_groups(section: Section) -> Bool {
+  keywords.of(section.title()).is_empty() and number_in(section.title()) is none
 }
 
 fn number_in(title: Str) -> Int? {

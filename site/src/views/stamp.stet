@@ -13,6 +13,8 @@ pub view PointNumber(number: Int) {
 
 pub view Indent(depth: Int) {
   if depth > 0 {
-    <span class="indent" style.margin-left="{depth - 1}em"><Icon name={icons.corner_down_right}/></span>
+    <span class="indent" style.margin-left="{depth - 1}em">
+      <Icon name={icons.corner_down_right}/>
+    </span>
   }
 }

@@ -1,0 +1,45 @@
+// The positions here are the ones that version 1 gave these drafts.
+import ../promises/finding
+import ./helpers { Pick, jumble }
+
+fn cuts_now(text: Str, struck: List<Int>) -> List<Int> {
+  up_to_date(Draft { text, cuts: Cuts { positions: struck }, has_old_marks: true }).cuts.positions
+}
+
+fn link_now(text: Str, section: Int, wording: Str = "Money") -> Text {
+  var saved = Draft { text, has_old_marks: true }
+  saved.rulings[wording] = :section(section)
+  speech = layout.read(text)
+  link = up_to_date(saved).links(speech, finding.promises(speech))[0] else return "-"
+  speech.sections[link.section].title()
+}
+
+test "a cut stays on its sentence, and not on a twin" {
+  // This was "No.", "(pause)", "No.", "(pause) No." and "No.".
+  text = "No.\n(pause)\n\nNo.\n(pause)\nNo. No."
+  expect [0, 1, 2, 3, 4].map(at => cuts_now(text, [at])) == [[0], [], [1], [2], [3]]
+}
+
+test "a cut doesn't pass to words that were a heading" {
+  expect cuts_now("No.\n\nI beg to propose\n[Sit down]", [1]) == []
+}
+
+test "a draft with no directions keeps its cuts as they are" (picks: List<Pick>, pick: u8) {
+  text = jumble(picks.filter(it => not it.is_direction)) + "\nNo."
+  struck = Int(pick) % layout.read(text).sentences.size
+  expect cuts_now(text, [struck]) == [struck]
+}
+
+test "a link stays on its heading, and goes if that was a direction" {
+  text = "First, money.\nCost\n[Frown]\nNo.\n[Look up]\nNo.\nLaw\n(pause)\nNo.\nJobs\nNo."
+  expect [1, 2, 3].map(at => link_now(text, at)) == ["Cost", "-", "Jobs"]
+}
+
+test "a link to a run of headings goes to the one that heads the argument" {
+  text = "First, money.\n# Arguments\n## Cost\nNo.\n# Point 2\nSubpoint A\nNo.\nSubpoint B\nNo."
+  expect [1, 2, 3].map(at => link_now(text, at)) == ["Cost", "Point 2", "Subpoint B"]
+}
+
+test "a link stays with a promise that had a direction in its wording" {
+  expect link_now("First,\n(pause)\nmoney.\nCost\nNo.", 1, wording: "(pause) money") == "Cost"
+}
