@@ -12,7 +12,7 @@ It's written in Stet, whose pages are experimental. This one has been tried only
 4. Click a sentence to strike it out, and again to restore it. The chart beside the form shows the last argument climbing above the rule.
 5. **Print** the form, or **Copy as cut** to hand the shorter speech back.
 
-Part E of the form explains how promises, headings and links are recognized.
+Part E of the form explains how the opening, promises, headings, subheadings, stage directions and links are recognized.
 
     stet run --watch    # serves the page (needs Node 22.15 or later)
     stet test           # runs the tests, a few of them in Chromium
@@ -21,10 +21,11 @@ Part E of the form explains how promises, headings and links are recognized.
 
 ## The rules that it keeps
 
-These are **proved,** for every speech, pace, limit and set of cuts, and for any call that returns. They take the sentences' beats, the promises and the links as given.
+These are **proved,** for every speech, pace, limit and set of cuts, and for any call that returns. They take the sentences' beats, the headings and subheadings, the promises and the links as given.
 
-- The sections' times, in whole seconds, add up to the whole speech's, and none is negative.
-- A point is stamped heard exactly when it has a section, some of that section is left to say, and the section ends before the bell. That goes by the unrounded time.
+- The main sections' times, in whole seconds and with their subheadings included, add up to the whole speech's. No section's time is negative.
+- A point is stamped heard exactly when it has a section, some of that section is left to say, and the section ends before the bell. That takes in its subheadings, and goes by the unrounded time.
+- No point is stamped heard while any of its section, or of a subheading under it, lies below the rule.
 - A point is flagged "No section" exactly when it has no link, and no promise that was found is dropped from the verdict.
 - The stamps agree with the rule. The sentence that the bell interrupts comes after every heard section, inside the one that's cut short, and before every one that's never reached.
 - Striking a sentence and restoring it leaves the same sentences standing, at the same times. Striking more never makes anything later.
@@ -32,19 +33,38 @@ These are **proved,** for every speech, pace, limit and set of cuts, and for any
 These are **only tested:**
 
 - Figures and dates are timed as they'd be spoken. Counting syllables, and so each sentence's beats, is an estimate from English spelling.
-- Finding the sentences, the headings and the promises, and linking promises to sections.
+- Finding the sentences, the headings and subheadings, the opening and the promises, and linking promises to sections.
+- Adding or removing a stage direction changes no time and no stamp.
 - Which word the rule falls after, within its sentence.
-- Cuts and links made by hand follow their sentences and headings through an edit.
+- Cuts and links made by hand follow their sentences and headings through an edit, and stay on them in a draft that an earlier version saved.
 - All that the page draws, saves and copies.
 
 The estimated times haven't been compared with recordings of real speakers.
+
+## How a draft is read
+
+These rules won't catch every layout.
+
+**Subheadings.** A heading is a subheading if it begins with "Subpoint" or "Sub-point", in any letter case, or has more # marks than the heading that it comes under. A heading with no # counts as having one. Indents and labels such as "2a" don't make a subheading, but "## " makes one of any line under a plain heading.
+
+- A section's stamp, its times and the advice on what to cut run to the end of its last subheading's text. A promise that's linked to a subheading goes by that part alone.
+- The opening takes in no subheadings, so a title can't swallow the speech.
+- The form shows a subheading with an arrow, and Copy as cut gives it one more # than its heading.
+
+**Stage directions.** A line that lies wholly within one pair of round or square brackets, and whose words don't end like a sentence, is a stage direction. It takes no time, and the draft is read as if that line weren't there. It stays on the form and in Copy as cut, whatever is struck out. "[Pause.]" isn't one, and nor are brackets that share a line with anything else. Those are timed as speech, or may be taken for a heading.
+
+**The opening** is the first section, and any straight after it with a heading such as Introduction. If those promise nothing, it runs on through the first section that makes a promise which a later section matches by a word of its heading. If there's no such section, no promises are found. So a late roadmap is missed if the headings only say "Point 1", and an argument that lists its own subpoints can be mistaken for one.
 
 ## Where the brief was silent
 
 - A section that ends on the very instant of the bell hasn't ended before it, so its point is cut short.
 - A section with every sentence struck out delivers nothing. Its point is flagged "Nothing said", although the section does end before the bell.
 - Striking out the sentence that makes a promise withdraws it. The point keeps its stamp, faded, and leaves the tally.
-- Headings aren't spoken, and each one begins a new section, even a subheading. A sign-off with no heading belongs to the last section.
+- Headings aren't spoken. A sign-off with no heading belongs to the last section.
+- If a heading and its subheading share as many words with a promise, the heading gets the link. Where the heading has another promised point under it too, they compete like any two headings.
+- Part C has a row for each subheading, whose length reads "included" so that the column adds up. The chart draws a subheading only if a point is linked to it.
+- A stage direction in the middle of a sentence is shown and copied before that sentence.
+- An earlier version joined a heading to a subheading straight below it. A link that was saved to such a pair goes to the heading, unless that names no subject or number, as "Arguments" doesn't.
 - Figures are read in the British way. "3/4/24" is the third of April, and "5m" is five million.
 - A limit can be up to an hour, and a reading of the sample from 10 to 180 seconds.
 - The page holds one speech at a time. Undo brings back the one before, until the page is reloaded.
@@ -54,7 +74,7 @@ The estimated times haven't been compared with recordings of real speakers.
 | In site/src | Has |
 |-|-|
 | spoken/ | figures and dates in words, syllables and beats |
-| draft/ | a pasted draft's sections and sentences, and the coach's marks on it |
+| draft/ | a pasted draft's sections, sentences and stage directions, and the coach's marks on it |
 | promises/ | finding promises, and matching them to sections |
 | timing/ and adjudication.stet | the pace, the clock, the bell and the stamps, with their proofs |
 | desk.stet and squad.stet | the state that's saved |

@@ -3,9 +3,15 @@ import ../draft/layout
 
 pub view Method() {
   <dl>
+    <Note title="The opening">
+      "This is the first section, and any straight after it with a heading such as Introduction or "
+      "Roadmap. If those promise nothing, it runs on through the first section that makes a promise "
+      "which a later section matches by a word of its heading. If there’s no such section, no "
+      "promises are found. So a late roadmap is missed if the headings only say “Point 1”, and an "
+      "argument that lists its own subpoints can be mistaken for one."
+    </Note>
     <Note title="Promises">
-      "These are looked for in the opening: the first section, and any straight after it with a "
-      "heading such as Introduction or Roadmap. A promise is a point that’s counted off (“First…”, "
+      "These are looked for in the opening. A promise is a point that’s counted off (“First…”, "
       "“my second argument is…”), announced (“I will show…”), or listed (“three reasons: a, b and "
       "c”, or bullets). What “my partner” will do is left out, and so is a statement of the whole "
       "case that comes before the first point."
@@ -13,13 +19,28 @@ pub view Method() {
     <Note title="Sections">
       "A heading is a line of up to {layout.most_heading_words} words that doesn’t end like a "
       "sentence. It can be longer if it stands apart or has a label such as “Point 2”, and any line "
-      "that begins with “# ” is one. Headings aren’t spoken. A section runs to the next heading."
+      "that begins with “# ” is one. Headings aren’t spoken. A section runs to the end of its last "
+      "subheading’s text, and its stamp and times go by all of that. In Part C, a subheading’s "
+      "time is included in its section’s."
+    </Note>
+    <Note title="Subheadings">
+      "A heading is a subheading, and is shown with an arrow, if it begins with “Subpoint” or "
+      "“Sub-point”, or has more # marks than the heading that it comes under. No # counts as one. "
+      "The opening takes in no subheadings. Indents and labels such as “2a” don’t make one, but "
+      "“## ” makes a subheading of any line under a plain heading."
+    </Note>
+    <Note title="Stage directions">
+      "A line that lies wholly within one pair of round or square brackets, and whose words don’t "
+      "end like a sentence, is a stage direction. It takes no time, and is never a heading or a "
+      "promise. “[Pause.]” isn’t one, and nor are brackets that share a line with anything else. "
+      "Those are timed as speech, or may be taken for a heading."
     </Note>
     <Note title="Links">
       "A promise is linked to the heading that shares the most of its key words, leaving out any "
       "that other promises use too. Failing that, it goes to a section whose first sentence repeats "
-      "them, or whose heading is only its number. A conclusion delivers nothing. This goes by words "
-      "and not by meaning, so check each link, and use Relink to overrule it."
+      "them, or whose heading is only its number. A conclusion delivers nothing. A promise that’s "
+      "linked to a subheading goes by that part alone. This goes by words and not by meaning, so "
+      "check each link, and use Relink to overrule it."
     </Note>
     <Note title="Stamps">
       "A point is heard if its section ends before the bell, and ending on the bell is too late. "
