@@ -1,3 +1,4 @@
+import ./draft/fair_copy
 import ./draft/layout
 import ./timing/cuts { Cuts }
 import ./timing/pace { Pace }
@@ -83,6 +84,9 @@ test "a point goes by all that's under its heading, and by nothing else" (
     expect stamps == [:nothing_left, :nothing_left, :nothing_left]
   } else {
     expect stamps == [:never_reached, :cut_short, :heard]
+    copied = fair_copy.write(layout.read(text), Cuts { positions: struck })
+    expect [start, end, end + 1].map(limit => judged([], limit, text: copied).points[0].stamp)
+      == stamps
   }
 
   linked = judged(struck, 60, text: text).parts().filter(part => part.points == [1])
