@@ -45,7 +45,7 @@ fn candidates(speech: Speech, promises: [Promise]) -> List<Candidate> {
 }
 
 // If a heading matches a promise as strongly as its subheading does, the subheading is only a part
-// of the argument. That isn't so if the heading has another promised point under it too.
+// of the argument. That isn't so if the heading has another promise's best match under it too.
 fn is_whole_argument(speech: Speech, outer: Candidate, inner: Candidate, all: [Candidate]) -> Bool {
   is_as_strong = (outer.rank.0, outer.rank.1) == (inner.rank.0, inner.rank.1)
   if outer.promise != inner.promise or not is_as_strong { return false }
@@ -54,6 +54,7 @@ fn is_whole_argument(speech: Speech, outer: Candidate, inner: Candidate, all: [C
     other.promise != outer.promise
       and other.rank.0 <= outer.rank.0
       and first <= other.link.section <= last
+      and not all.any(better => better.promise == other.promise and better.rank < other.rank)
   })
 }
 

@@ -73,3 +73,8 @@ test "headings with no text between them are read in each other's light" {
   expect linked("First, cost.", ["Point 1\n## Safety"]) == ["-"]
   expect linked("First, cost.", ["Point 1\nSubpoint A: Fares"]) == ["Point 1"]
 }
+
+test "a subheading that only mentions another point doesn't split its argument" {
+  health = "Health\n## Lung health\nYes.\n## Cost to hospitals"
+  expect linked("First, cost. Second, health.", ["Cost", health]) == ["Cost", "Health"]
+}
