@@ -1,8 +1,10 @@
 // The verdict on a speech: what becomes of each point that it promised.
-import ./draft/speech { is_within }
+import ./draft/draft { Draft }
+import ./draft/speech { Speech, is_within }
 import ./promises/finding { Promise }
 import ./promises/matching { Link }
 import ./timing/bell { Limit, Stamp, is_before_bell, says_something }
+import ./timing/pace { Pace }
 import ./timing/timeline { Timeline }
 
 pub data Point { key number: Int, promise: Promise, link: Link?, stamp: Stamp }
@@ -12,6 +14,9 @@ pub type Adjudication {
   pub readonly limit: Limit,
   pub readonly points: List<Point>,
 }
+  claim every point in @points {
+    if point.link is some(link) { 0 <= link.section < @timeline.speech.sections.size }
+  }
   claim every point in @points {
     (point.stamp == :heard) == is_heard(@timeline, @limit, point.link)
   }
@@ -31,6 +36,10 @@ pub fn Adjudication.new(
   links: [Link?],
 ) -> Adjudication {
   require links.size == promises.size
+  proved require every chosen in links {
+    if chosen is some(link) { 0 <= link.section < timeline.speech.sections.size }
+  }
+
   claim result.limit == limit and identical(result.timeline, old timeline)
 
   // No promise goes missing from the form, or gets another's section.
@@ -48,6 +57,24 @@ pub fn Adjudication.new(
   }
 
   Adjudication { timeline, limit, points }
+}
+
+// The verdict on a draft with the coach's marks on it. The speech and its promises are passed in,
+// so that the text needn't be read again for each mark.
+pub fn judge(
+  draft: Draft,
+  speech: Speech,
+  promises: [Promise],
+  pace: Pace,
+  limit: Limit,
+) -> Adjudication {
+  claim result.limit == limit and identical(result.timeline, Timeline(speech, draft.cuts, pace))
+  claim result.points.size == promises.size
+  claim every i, point in result.points {
+    point.promise == promises[i] and point.link == draft.links(speech, promises)[i]
+  }
+
+  Adjudication(Timeline(speech, draft.cuts, pace), limit, promises, draft.links(speech, promises))
 }
 
 // The harm would be a point that's stamped heard with some of its argument below the rule.

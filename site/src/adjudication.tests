@@ -1,17 +1,15 @@
 import ./draft/fair_copy
 import ./draft/layout
 import ./timing/cuts { Cuts }
-import ./timing/pace { Pace }
 
 // At a beat a second, the second sentence takes nine seconds and the others five.
-const draft =
+const three_points =
   "First, cost. Next, I will cover law. Third, jobs.\n# Law\nIt is so.\n# Cost\nIt is so. So it is."
 
-fn judged(struck: List<Int>, limit: Limit, text: Str = draft) -> Adjudication {
+fn judged(struck: List<Int>, limit: Limit, text: Str = three_points) -> Adjudication {
   speech = layout.read(text)
-  promises = finding.promises(speech)
-  timed = Timeline(speech, Cuts { positions: struck }, Pace { tenths: 1500 })
-  Adjudication(timed, limit, promises, matching.links(speech, promises))
+  marked = Draft { text, cuts: Cuts { positions: struck } }
+  judge(marked, speech, finding.promises(speech), Pace { tenths: 1500 }, limit)
 }
 
 test "a point takes the stamp of its own section" {

@@ -2,7 +2,7 @@
 import json { Json }
 import storage
 import extra/undo
-import ./adjudication { Adjudication }
+import ./adjudication
 import ./draft/draft { Draft, Ruling }
 import ./draft/layout
 import ./draft/old_marks
@@ -37,9 +37,8 @@ pub live can_undo = @history.can_undo()
 live text = @current.text
 live speech = layout.read(@text)
 live promises = finding.promises(@speech)
-live links = @current.links(@speech, @promises)
 
-pub live form = Adjudication(Timeline(@speech, @current.cuts, @pace), @limit, @promises, @links)
+pub live form = adjudication.judge(@current, @speech, @promises, @pace, @limit)
 
 pub live parts = @form.parts()
 pub live uncut_total = Timeline(@speech, Cuts {}, @pace).total()

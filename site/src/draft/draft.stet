@@ -36,6 +36,23 @@ pub fn Draft.ruling_on(self, wording: Str) -> Ruling { @rulings.get(wording) els
 
 // Each promise's link, where a ruling overrides the match that was found.
 pub fn Draft.links(self, speech: Speech, promises: [Promise]) -> List<Link?> {
+  claim result.size == promises.size
+
+  // This holds whatever was saved, even a ruling that's meant for another text.
+  claim every chosen in result {
+    if chosen is some(link) { 0 <= link.section < speech.sections.size }
+  }
+
+  // The coach has the last word, unless her section isn't there.
+  claim every i, promise in promises {
+    match @ruling_on(promise.wording) {
+      :section(section) if 0 <= section < speech.sections.size => result[i]
+        == Link { section, reason: :by_hand }
+      :no_section => result[i] is none
+      else => result[i] == matching.links(speech, promises)[i]
+    }
+  }
+
   found = matching.links(speech, promises)
   List.filled_by(promises.size, at => match @ruling_on(promises[at].wording) {
     :section(section) if 0 <= section < speech.sections.size =>

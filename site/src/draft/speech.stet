@@ -46,6 +46,7 @@ pub type Speech {
     every i in 0..=j { @sections[i].to <= @sections[j].to }
   }
   claim @sections[0].depth == 0
+  claim 1 <= @opening_size <= @sections.size
 
 pub fn Speech.new() -> Speech {
   Speech { sentences: [], sections: [Section { heading: none, from: 0, to: 0 }] }

@@ -12,9 +12,17 @@ pub data Link { section: Int, reason: Reason }
 // A lower rank is a better match. It has the kind of match, its strength and the heading's length.
 type Candidate { promise: Int, link: Link, rank: (Int, Int, Int) }
 
+// The section exists, and isn't part of the opening, which can't deliver its own promises.
+spec fn is_in_body(speech: Speech, link: Link) -> Bool {
+  speech.opening_size <= link.section < speech.sections.size
+}
+
 // Gives a link or none for each promise. The best matches choose first.
 pub fn links(speech: Speech, promises: [Promise]) -> List<Link?> {
   claim result.size == promises.size
+  claim every best in result {
+    if best is some(link) { is_in_body(speech, link) }
+  }
 
   var found: List<Link?> = List.filled(promises.size, none)
 
@@ -29,12 +37,18 @@ pub fn links(speech: Speech, promises: [Promise]) -> List<Link?> {
 }
 
 fn candidates(speech: Speech, promises: [Promise]) -> List<Candidate> {
+  claim every it in result { is_in_body(speech, it.link) }
+
   stems = own_stems(promises)
   var found = List<Candidate>()
   for section in speech.opening_size..speech.sections.size {
+    invariant every it in found { is_in_body(speech, it.link) }
+
     clues = Clues(speech, section)
     if clues.is_summing_up() { continue }
     for promise in 0..promises.size {
+      invariant every it in found { is_in_body(speech, it.link) }
+
       number = promises[promise].number else (promise + 1)
       (reason, rank) = clues.compare(stems[promise], number) else continue
       found.push(Candidate { promise, link: Link { section, reason }, rank })

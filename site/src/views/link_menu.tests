@@ -1,5 +1,5 @@
 import test_tabs { css }
-import ../helpers { open_speech, speech }
+import ../helpers { fates, open_speech, speech }
 
 with test_tabs
 
@@ -23,4 +23,15 @@ test "the coach can reject a link, and then let the form decide again" {
   expect tab.texts(css("[aria-checked=true]")) == ["No section delivers it"]
   tab.click("Let the form decide")
   expect tab.texts(css(".points .stamp"))[1] == "Heard"
+}
+
+test "a saved link to a section that isn't there gives way to the one that's found" {
+  tab = open_speech("2")
+  tab.click("Relink point 2")
+  tab.click(css("[role=menuitemradio]", text: "Jobs"))
+  expect fates(tab)[1] == "Jobs ends at 0:57. Linked by you."
+  saved = tab.stored(:local, "draft") else panic("nothing was saved")
+  tab.store(:local, "draft", saved.replace(`"section":3`, `"section":` + each("4", "-1")))
+  tab.reload()
+  expect fates(tab)[1] == "Law ends at 0:36. Linked by “law”."
 }
