@@ -21,12 +21,31 @@ pub type Adjudication {
     (point.stamp == :heard) == is_heard(@timeline, @limit, point.link)
   }
   claim every point in @points { (point.stamp == :no_section) == (point.link is none) }
+  claim every point in @points {
+    if point.link is some(link) { deserves(@timeline, @limit, link.section, point.stamp) }
+  }
 
 spec fn is_heard(timeline: Timeline, limit: Limit, link: Link?) -> Bool {
   position = link?.section else return false
   if position < 0 or position >= timeline.speech.sections.size { return false }
   section = timeline.speech.whole(position)
   says_something(timeline, section) and is_before_bell(timeline, limit, section.to)
+}
+
+// What each stamp tells the coach about a section and its subheadings.
+spec fn deserves(timeline: Timeline, limit: Limit, position: Int, stamp: Stamp) -> Bool {
+  if position < 0 or position >= timeline.speech.sections.size { return false }
+  section = timeline.speech.whole(position)
+  is_said = says_something(timeline, section)
+  has_begun = is_before_bell(timeline, limit, section.from)
+  has_ended = is_before_bell(timeline, limit, section.to)
+  match stamp {
+    :heard => is_said and has_begun and has_ended
+    :cut_short => is_said and has_begun and not has_ended
+    :never_reached => is_said and not has_begun and not has_ended
+    :nothing_left => not is_said
+    :no_section => false
+  }
 }
 
 pub fn Adjudication.new(
@@ -89,6 +108,20 @@ pub proof fn heard_points_lie_above_the_rule(
 
   claim if bell.interrupted(form.timeline, form.limit) is some(rule) {
     form.timeline.speech.sections[inner].to <= rule
+  }
+}
+
+// The other harm would be sending the coach to cut an argument that's all above the rule.
+pub proof fn late_points_reach_below_the_rule(form: Adjudication, point: Point, link: Link) {
+  require form.points.has(point) and point.link == link
+
+  spec section = form.timeline.speech.whole(link.section)
+  claim if bell.interrupted(form.timeline, form.limit) returns rule {
+    match point.stamp {
+      :cut_short => rule is some(at) and section.from <= at < section.to
+      :never_reached => rule is some(at) and at < section.from
+      else => true
+    }
   }
 }
 

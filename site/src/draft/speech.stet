@@ -113,6 +113,18 @@ pub fn Speech.last_within(self, position: Int) -> Int {
 
 // A section together with the text of all its subheadings.
 pub fn Speech.whole(self, position: Int) -> Section {
+  claim result.heading == @sections[position].heading and result.depth == @sections[position].depth
+  claim result.from == @sections[position].from
+
+  // It leaves out none of its subheadings, and takes in nothing after them.
+  claim every inner, section in @sections {
+    if is_within(self, inner, position) { section.to <= result.to }
+  }
+
+  claim any inner, section in @sections {
+    is_within(self, inner, position) and section.to == result.to
+  }
+
   Section { ..@sections[position], to: @sections[@last_within(position)].to }
 }
 

@@ -58,8 +58,20 @@ pub fn interrupted(timeline: Timeline, limit: Limit) -> Int? {
   none
 }
 
+// Whether a sentence's first `count` phrases are over before the bell, by the true time.
+spec fn are_said_in_time(timeline: Timeline, limit: Limit, sentence: Int, count: Int) -> Bool {
+  said = timeline.speech.sentences[sentence].phrases[..count].sum(phrase => Int(phrase.beats))
+  beats = beats_before(timeline.speech, timeline.cuts, sentence) + said
+  beats * timeline.pace.tenths < limit * 10 * sample_beats
+}
+
 // How many of a sentence's phrases are finished before the bell.
 pub fn phrases_heard(timeline: Timeline, limit: Limit, sentence: Int) -> Int {
+  spec size = timeline.speech.sentences[sentence].phrases.size
+  claim 0 <= result <= size
+  claim result == 0 or are_said_in_time(timeline, limit, sentence, result)
+  claim result == size or not are_said_in_time(timeline, limit, sentence, result + 1)
+
   phrases = timeline.speech.sentences[sentence].phrases
   var beats = timeline.elapsed[sentence]
   for count, phrase in phrases {
