@@ -14,6 +14,7 @@ pub type Adjudication {
   pub readonly limit: Limit,
   pub readonly points: List<Point>,
 }
+  claim every i, point in @points { point.number == i + 1 }
   claim every point in @points {
     if point.link is some(link) { 0 <= link.section < @timeline.speech.sections.size }
   }
@@ -148,6 +149,35 @@ pub data Part {
 }
 
 pub fn Adjudication.part(self, position: Int) -> Part {
+  spec own = @timeline.speech.sections[position]
+  claim result.position == position and result.title == own.title() and result.depth == own.depth
+
+  // Its times are the ones in the margin.
+  claim result.start == @timeline.clock(own.from)
+  claim result.end == @timeline.clock(@timeline.speech.whole(position).to)
+  claim result.length == result.end - result.start
+  claim deserves(@timeline, @limit, position, result.stamp)
+
+  // It has the numbers of its own points and no others, and the stamp that they have in Part A.
+  claim every point in @points {
+    result.points.has(point.number) == (point.link?.section == position)
+  }
+
+  claim every number in result.points { 1 <= number <= @points.size }
+  claim every point in @points {
+    if point.link?.section == position { result.stamp == point.stamp }
+  }
+
+  // The harm would be a stamp that's contradicted by the times printed beside it.
+  claim 0 <= result.start <= result.end
+  claim match result.stamp {
+    :heard => result.end < @limit
+    :cut_short => result.start < @limit <= result.end
+    :never_reached => @limit <= result.start
+    :nothing_left => result.length == 0
+    :no_section => false
+  }
+
   section = @timeline.speech.whole(position)
   Part {
     position,
@@ -162,6 +192,10 @@ pub fn Adjudication.part(self, position: Int) -> Part {
 }
 
 pub fn Adjudication.parts(self) -> List<Part> {
+  // Every section has its row, in order.
+  claim result.size == @timeline.speech.sections.size
+  claim every position, part in result { part == @part(position) }
+
   claim result.sum(part => if part.depth == 0 { part.length } else { 0 }) == @timeline.total()
   claim every part in result { part.length >= 0 }
 
