@@ -135,6 +135,24 @@ pub fn Adjudication.standing_points(self) -> List<Point> {
   @points.filter(point => not @is_withdrawn(point))
 }
 
+// How many points the judge is waiting for, and how many of those are heard in full.
+pub data Tally { promised: Int, heard: Int }
+
+pub fn Adjudication.tally(self) -> Tally {
+  spec awaited = @points.filter(point => not @timeline.cuts.has(point.promise.sentence))
+  claim result.promised == awaited.size
+  claim result.heard == awaited.count(point => point.stamp == :heard)
+
+  // The harm would be full marks for a speech that leaves the judge waiting.
+  claim 0 <= result.heard <= result.promised
+  claim (result.heard == result.promised) == every point in @points {
+    @timeline.cuts.has(point.promise.sentence) or is_heard(@timeline, @limit, point.link)
+  }
+
+  standing = @standing_points()
+  Tally { promised: standing.size, heard: standing.count(point => point.stamp == :heard) }
+}
+
 // A section as the form shows it, with the numbers of its points. Its stamp and its times, which
 // are in seconds, take in its subheadings.
 pub data Part {

@@ -6,13 +6,12 @@ import ../promises/matching { Reason }
 import ./link_menu { LinkMenu }
 import ./stamp { PointNumber, RubberStamp }
 
-live standing = desk.form.standing_points()
-live heard = @standing.count(point => point.stamp == :heard)
+live counted = desk.form.tally()
 
-pub live tally = if @standing.is_empty() {
+pub live tally = if @counted.promised == 0 {
   ""
 } else {
-  "The judge hears {@heard} of {@standing.size} in full."
+  "The judge hears {@counted.heard} of {@counted.promised} in full."
 }
 
 pub view Points() {

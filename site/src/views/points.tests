@@ -44,6 +44,14 @@ test "striking out an argument doesn't get it heard, and striking its promise wi
   expect tab.is_visible("The judge hears 2 of 3 in full.")
 }
 
+test "a heard point leaves the tally with its promise, and the tally goes with the last" {
+  tab = open_speech("2")
+  tab.click("Second, law.")
+  expect stamps(tab)[1] == "Heard" and tab.is_visible("The judge hears 2 of 3 in full.")
+  for promise in ["First, cost.", "Third, jobs.", "Fourth, health."] { tab.click(promise) }
+  expect not tab.has_text(css("main"), "The judge hears")
+}
+
 test "a speech that promises nothing gets advice" {
   tab = open_speech("2", text: "It is wrong.")
   expect stamps(tab) == [] and tab.has_text(css("main"), "No promises were found")
