@@ -1,5 +1,6 @@
 // The points that the opening promises, each with its section and its stamp.
 import ../adjudication { Part, Point }
+import ../advice
 import ../clock_text { show }
 import ../desk
 import ../promises/matching { Reason }
@@ -41,7 +42,10 @@ view PointRow(point: Point) {
           "The promise is struck out, so this point isn’t counted."
         } else if point.link is some(link) and desk.parts.get(link.section) is some(part) {
           <a href="#section-{part.position}">{part.title}</a>
-          " {fate(part, desk.limit)} "
+          " {fate(part)} "
+          if advice.cut_needed(desk.form, point) is some(seconds) {
+            "Cut {show(seconds)} to save it. "
+          }
           <i>{why_linked(link.reason)}</i>
         } else {
           "No headed section delivers this. Write one, or strike the promise."
@@ -52,13 +56,11 @@ view PointRow(point: Point) {
   </li>
 }
 
-fn fate(part: Part, limit: Int) -> Text {
-  // A section that ends on the bell isn't heard, so it needs one second more than the difference.
-  needed = part.end - limit + 1
+fn fate(part: Part) -> Text {
   match part.stamp {
     :heard => "ends at {show(part.end)}."
-    :cut_short => "would end at {show(part.end)}. Cut {show(needed)} to save it."
-    :never_reached => "would start at {show(part.start)}. Cut {show(needed)} to save it."
+    :cut_short => "would end at {show(part.end)}."
+    :never_reached => "would start at {show(part.start)}."
     :nothing_left | :no_section => "has no sentence left to say."
   }
 }

@@ -1,0 +1,50 @@
+// What the form tells the coach to cut, so as to save a point that the bell catches.
+import ./adjudication { Adjudication, Point }
+import ./promises/matching { Link }
+import ./timing/bell { says_something }
+import ./timing/pace { sample_beats }
+import ./timing/timeline { Timeline, beats_before }
+
+// The seconds that have to go from above the end of a point's section.
+pub fn cut_needed(form: Adjudication, point: Point) -> Int? {
+  require form.points.has(point)
+  claim (result is not none) == (point.stamp is :cut_short | :never_reached)
+  claim if result is some(seconds) { seconds >= 1 }
+
+  if point.stamp is not :cut_short | :never_reached { return none }
+  section = form.timeline.speech.whole(try point.link?.section)
+
+  // A section that ends on the bell isn't heard, so it needs one second more than the difference.
+  form.timeline.clock(section.to) - form.limit + 1
+}
+
+spec fn differ_only_in_cuts(before: Adjudication, after: Adjudication) -> Bool {
+  identical(after.timeline.speech, before.timeline.speech)
+    and after.timeline.pace == before.timeline.pace
+    and after.limit == before.limit
+}
+
+// `late` is a point on the form that gave the advice, and `later` is that point after the cut.
+pub proof fn the_cut_saves_the_point(
+  before: Adjudication,
+  after: Adjudication,
+  late: Point,
+  later: Point,
+  link: Link,
+  seconds: Int,
+) {
+  require before.points.has(late) and late.link == link and cut_needed(before, late) == seconds
+  require after.points.has(later) and later.link == link and differ_only_in_cuts(before, after)
+
+  spec speech = before.timeline.speech
+  spec section = speech.whole(link.section)
+  spec beats = beats_before(speech, before.timeline.cuts, section.to) - beats_before(speech, after.timeline.cuts, section.to)
+
+  // These are true times, in a unit that needs no rounding.
+  spec saved = beats * before.timeline.pace.tenths
+  spec second = 10 * sample_beats
+  claim if saved >= seconds * second and says_something(after.timeline, section) { later.stamp == :heard }
+
+  // It asks for no more than it has to.
+  claim if saved <= (seconds - 1) * second { later.stamp != :heard }
+}
