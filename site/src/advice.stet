@@ -2,8 +2,9 @@
 import ./adjudication { Adjudication, Point }
 import ./promises/matching { Link }
 import ./timing/bell { says_something }
+import ./timing/cuts { Cuts }
 import ./timing/pace { sample_beats }
-import ./timing/timeline { Timeline, beats_before }
+import ./timing/timeline { Timeline, beats_before, whole_tenths }
 
 // The seconds that have to go from above the end of a point's section.
 pub fn cut_needed(form: Adjudication, point: Point) -> Int? {
@@ -24,6 +25,30 @@ spec fn differ_only_in_cuts(before: Adjudication, after: Adjudication) -> Bool {
     and after.limit == before.limit
 }
 
+// What the coach gets by adding up the lengths beside the sentences that she's newly struck, as far
+// as `end`.
+spec fn tenths_struck(timeline: Timeline, more: Cuts, end: Int) -> Int {
+  if end <= 0 { return 0 }
+  last = end - 1
+  is_new = more.has(last) and not timeline.cuts.has(last)
+  tenths_struck(timeline, more, last)
+    + if is_new { whole_tenths(timeline.speech, timeline.pace, last) } else { 0 }
+}
+
+spec fn restores_nothing(timeline: Timeline, more: Cuts) -> Bool {
+  every i in 0..timeline.speech.sentences.size { more.has(i) or not timeline.cuts.has(i) }
+}
+
+proof fn printed_lengths_are_saved(timeline: Timeline, more: Cuts, end: Int) {
+  require restores_nothing(timeline, more) and 0 <= end <= timeline.speech.sentences.size
+
+  spec beats =
+    beats_before(timeline.speech, timeline.cuts, end) - beats_before(timeline.speech, more, end)
+  claim tenths_struck(timeline, more, end) * sample_beats <= beats * timeline.pace.tenths
+
+  if end > 0 { printed_lengths_are_saved(timeline, more, end - 1) }
+}
+
 // `late` is a point on the form that gave the advice, and `later` is that point after the cut.
 pub proof fn the_cut_saves_the_point(
   before: Adjudication,
@@ -38,13 +63,28 @@ pub proof fn the_cut_saves_the_point(
 
   spec speech = before.timeline.speech
   spec section = speech.whole(link.section)
-  spec beats = beats_before(speech, before.timeline.cuts, section.to) - beats_before(speech, after.timeline.cuts, section.to)
+  spec beats = beats_before(speech, before.timeline.cuts, section.to)
+    - beats_before(speech, after.timeline.cuts, section.to)
 
   // These are true times, in a unit that needs no rounding.
   spec saved = beats * before.timeline.pace.tenths
   spec second = 10 * sample_beats
-  claim if saved >= seconds * second and says_something(after.timeline, section) { later.stamp == :heard }
+  claim if saved >= seconds * second and says_something(after.timeline, section) {
+    later.stamp == :heard
+  }
 
   // It asks for no more than it has to.
   claim if saved <= (seconds - 1) * second { later.stamp != :heard }
+
+  // The harm would be that she does just what the form says, by its own figures, and it's too
+  // little.
+  claim if restores_nothing(before.timeline, after.timeline.cuts)
+      and tenths_struck(before.timeline, after.timeline.cuts, section.to) >= seconds * 10
+      and says_something(after.timeline, section) {
+    later.stamp == :heard
+  }
+
+  if restores_nothing(before.timeline, after.timeline.cuts) {
+    printed_lengths_are_saved(before.timeline, after.timeline.cuts, section.to)
+  }
 }

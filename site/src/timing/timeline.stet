@@ -44,6 +44,36 @@ pub fn Timeline.total(self) -> Int { @clock(@speech.sentences.size) }
 // Rounding each section's own length would lose seconds, so this compares two stopwatch readings.
 pub fn Timeline.length(self, section: Section) -> Int { @clock(section.to) - @clock(section.from) }
 
+// A sentence's true length in tenths of a second, rounded down.
+pub spec fn whole_tenths(speech: Speech, pace: Pace, sentence: Int) -> Int {
+  if sentence < 0 or sentence >= speech.sentences.size { return 0 }
+  speech.sentences[sentence].beats() * pace.tenths / sample_beats
+}
+
+// The length that's printed beside a sentence. Striking the sentence saves at least that much.
+pub fn Timeline.tenths_of(self, sentence: Int) -> Int {
+  claim result == whole_tenths(@speech, @pace, sentence)
+
+  @speech.sentences[sentence].beats() * @pace.tenths / sample_beats
+}
+
+// The seconds that the cuts save, rounded down. The gap between two readings of the stopwatch could
+// be nearly a second more than the truth.
+pub fn Timeline.saving(self) -> Int {
+  spec end = @speech.sentences.size
+  spec saved = beats_before(@speech, Cuts {}, end) - beats_before(@speech, @cuts, end)
+  claim result * 10 * sample_beats <= saved * @pace.tenths < (result + 1) * 10 * sample_beats
+
+  var beats = 0
+  for at, sentence in @speech.sentences {
+    invariant beats == beats_before(@speech, Cuts {}, at) - beats_before(@speech, @cuts, at)
+
+    if @cuts.has(at) { beats += sentence.beats() }
+  }
+
+  @pace.seconds(beats)
+}
+
 pub proof fn sections_add_up(timeline: Timeline) {
   claim timeline.speech.sections.sum(section => timeline.length(section)) == timeline.total()
   claim every section in timeline.speech.sections { timeline.length(section) >= 0 }

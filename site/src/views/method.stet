@@ -50,8 +50,9 @@ pub view Method() {
     <Note title="Times">
       "Each syllable is a beat, with one more for a comma and two for a full stop. The sample "
       "passage gives the length of this student’s beat. The margin is a stopwatch, rounded down to "
-      "the second. All of this is an estimate, for English, with no allowance for nerves or "
-      "interruptions, so leave a little to spare."
+      "the second. A sentence’s length and the time saved are rounded down too. All of this is an "
+      "estimate, for English, with no allowance for nerves or interruptions, so leave a little to "
+      "spare."
     </Note>
   </dl>
 }

@@ -35,6 +35,16 @@ test "the cut that the form asks for saves the point, and a second less doesn't"
   expect stamps(tab) == ["Cut short", "Heard", "Never reached", "No section"]
 }
 
+test "a cut that's a hair too small isn't shown as the size that was asked for" {
+  // Cost ends at 55.998 seconds, and the sentence takes 10.98.
+  tab = open_speech("0:45")
+  tab.type("Sample passage read in", "164.7")
+  expect tab.has_text(css(".points"), "Cost would end at 0:55. Cut 0:11 to save it.")
+  tab.click("No court in the land would back it.")
+  expect stamps(tab)[0] == "Cut short"
+  expect tab.texts(css(".struck small, .cutting p")) == ["10.9s", "1 sentence struck, saving 0:10."]
+}
+
 test "striking out an argument doesn't get it heard, and striking its promise withdraws it" {
   tab = open_speech("2")
   tab.click("The mill will shut.")

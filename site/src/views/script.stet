@@ -45,7 +45,7 @@ view Passage(part: Part) {
 view Line(position: Int) {
   sentence = @timeline.speech.sentences.get(position) else return
   is_struck = @timeline.cuts.has(position)
-  seconds = @timeline.pace.exact_seconds(sentence.beats()).to_fixed(1)
+  tenths = @timeline.tenths_of(position)
 
   <div
     class="line {sentence.setting.name}"
@@ -72,7 +72,7 @@ view Line(position: Int) {
         <span class="words"><Phrases phrases={sentence.phrases}/></span>
       }
     </button>
-    <small>"{seconds}s"</small>
+    <small>"{tenths / 10}.{tenths % 10}s"</small>
   </div>
 }
 

@@ -20,7 +20,7 @@ pub view Timekeeper() {
         if struck == 0 {
           "Nothing is struck out yet."
         } else {
-          "{struck.with_noun("sentence", "sentences")} struck, saving {clock_text.show(desk.uncut_total - @total)}."
+          "{struck.with_noun("sentence", "sentences")} struck, saving {clock_text.show(desk.form.timeline.saving())}."
         }
       </p>
       <button class="on-baize small" disabled={not desk.can_undo} on.click={desk.undo_last()}>
