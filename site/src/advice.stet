@@ -19,6 +19,26 @@ pub fn cut_needed(form: Adjudication, point: Point) -> Int? {
   form.timeline.clock(section.to) - form.limit + 1
 }
 
+// Whether the deepest cut would get the point heard. That leaves just its promise and one sentence
+// of its section.
+pub fn can_be_saved(form: Adjudication, point: Point) -> Bool {
+  link = point.link else return false
+  timeline = form.timeline
+  promise = point.promise.sentence
+  section = timeline.speech.whole(link.section)
+  for kept in section.from..section.to {
+    if timeline.cuts.has(kept) { continue }
+    var beats = timeline.speech.sentences[kept].beats()
+    if promise != kept and promise < section.to {
+      beats += timeline.speech.sentences[promise].beats()
+    }
+
+    if timeline.pace.seconds(beats) < form.limit { return true }
+  }
+
+  false
+}
+
 spec fn differ_only_in_cuts(before: Adjudication, after: Adjudication) -> Bool {
   identical(after.timeline.speech, before.timeline.speech)
     and after.timeline.pace == before.timeline.pace

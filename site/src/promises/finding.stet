@@ -44,10 +44,19 @@ fn is_opening_title(title: Str) -> Bool {
   })
 }
 
-pub fn promises(speech: Speech) -> List<Promise> { promises_in(speech, 0, speech.opening_size) }
+pub fn promises(speech: Speech) -> List<Promise> {
+  // Each is made by a sentence of the opening.
+  claim every promise in result {
+    0 <= promise.sentence < speech.sections[speech.opening_size - 1].to
+  }
+
+  promises_in(speech, 0, speech.opening_size)
+}
 
 // The promises in the sections from `first` up to, but not including, `end`.
 fn promises_in(speech: Speech, first: Int, end: Int) -> List<Promise> {
+  claim every promise in result { 0 <= promise.sentence < speech.sections[end - 1].to }
+
   (last, has_run_on) = (speech.sections[end - 1], end > headed_opening_size(speech))
   var found = List<Promise>(), is_about_partner = false
   for at in speech.sections[first].from..last.to {

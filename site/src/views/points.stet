@@ -44,7 +44,11 @@ view PointRow(point: Point) {
           <a href="#section-{part.position}">{part.title}</a>
           " {fate(part)} "
           if advice.cut_needed(desk.form, point) is some(seconds) {
-            "Cut {show(seconds)} to save it. "
+            if advice.can_be_saved(desk.form, point) {
+              "Cut {show(seconds)} to save it. "
+            } else {
+              "No further cut can save it. "
+            }
           }
           <i>{why_linked(link.reason)}</i>
         } else {

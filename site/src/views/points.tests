@@ -1,5 +1,5 @@
 import test_tabs { css, open_tab }
-import ../helpers { open_speech, stamps }
+import ../helpers { fates, open_speech, stamps }
 
 with test_tabs
 
@@ -43,6 +43,13 @@ test "a cut that's a hair too small isn't shown as the size that was asked for" 
   tab.click("No court in the land would back it.")
   expect stamps(tab)[0] == "Cut short"
   expect tab.texts(css(".struck small, .cutting p")) == ["10.9s", "1 sentence struck, saving 0:10."]
+}
+
+test "no cut is asked for if it would have to take the promise or the whole argument" {
+  // The promise and the shortest sentence take ten seconds for Cost, and eleven for Jobs.
+  tab = open_speech("0:11")
+  expect fates(tab)[0] == "Cost would start at 0:36. Cut 0:41 to save it. Linked by “cost”."
+  expect fates(tab)[2] == "Jobs would start at 0:51. No further cut can save it. Linked by “jobs”."
 }
 
 test "striking out an argument doesn't get it heard, and striking its promise withdraws it" {
