@@ -4,6 +4,7 @@ import ../promises/finding { Promise }
 import ../promises/matching { Link }
 import ../timing/cuts { Cuts }
 import ./layout
+import ./places
 import ./speech { Speech }
 
 // What the coach has said about which section delivers a promise.
@@ -65,37 +66,25 @@ pub fn Draft.links(self, speech: Speech, promises: [Promise]) -> List<Link?> {
 // The draft with its text edited. Each mark follows its sentence or heading, unless that's changed.
 pub fn Draft.revised(self, text: Str) -> Draft {
   (before, after) = (layout.read(@text), layout.read(text))
-  sentences = moves(before.sentences.map(it => it.text()), after.sentences.map(it => it.text()))
-  sections = moves(before.sections.map(it => it.title()), after.sections.map(it => it.title()))
-  var rulings = @rulings
-  for wording, ruling in @rulings {
-    :section(position) = ruling else continue
-    rulings[wording] = sections.get(position).map(moved => Ruling.section(moved)) else :automatic
-  }
-
   Draft {
     text,
-    cuts: Cuts { positions: @cuts.positions.filter_map(at => sentences.get(at)) },
-    rulings,
+    cuts: moved_cuts(@cuts, before, after),
+    rulings: moved_rulings(@rulings, before, after),
   }
 }
 
-// Maps each text's old position to its new one. A text that has gained or lost a twin is left out,
-// since there's no telling which of them it is.
-fn moves(before: [Text], after: [Text]) -> Map<Int, Int> {
-  destinations = positions(after)
-  var found = Map<Int, Int>()
-  for text, from in positions(before) {
-    to = destinations.get(text) else continue
-    if to.size != from.size { continue }
-    for twin, position in from { found[position] = to[twin] }
-  }
-
-  found
+fn moved_cuts(cuts: Cuts, before: Speech, after: Speech) -> Cuts {
+  (from, to) = (places.of_sentences(before), places.of_sentences(after))
+  Cuts { positions: cuts.positions.filter_map(at => places.follow(from, to, at)) }
 }
 
-fn positions(texts: [Text]) -> Map<Text, List<Int>> {
-  var found = Map<Text, List<Int>>()
-  for at, text in texts { found.get_or_insert(text, []).push(at) }
-  found
+fn moved_rulings(rulings: Map<Text, Ruling>, before: Speech, after: Speech) -> Map<Text, Ruling> {
+  (from, to) = (places.of_sections(before), places.of_sections(after))
+  var moved = rulings
+  for wording, ruling in rulings {
+    :section(position) = ruling else continue
+    moved[wording] = places.follow(from, to, position).map(at => Ruling.section(at)) else :automatic
+  }
+
+  moved
 }

@@ -85,3 +85,67 @@ test "an edit that changes nothing moves no mark, however many twins there are" 
   marked.rulings["Cost"] = :section(Int(pick) % speech.sections.size)
   expect marked.revised(marked.text) == marked
 }
+
+test "marks stay with their own argument when two that are worded alike change places" {
+  (cost, law) = ("\n# Cost\n## Evidence\nThat is wrong.", "\n# Law\n## Evidence\nThat is wrong.")
+  var marked = Draft { text: "First, money.{cost}{law}", cuts: Cuts { positions: [1] } }
+  marked.rulings["Money"] = :section(2)
+  swapped = marked.revised("First, money.{law}{cost}")
+  expect (swapped.cuts.positions, swapped.ruling_on("Money")) == ([2], :section(4))
+}
+
+test "a link tells two main headings with the same words apart by their first sentences" {
+  (cost, law) = ("\n# Rebuttal\nIt is cheap.", "\n# Rebuttal\nIt is legal.")
+  var marked = Draft { text: "First, money.{cost}{law}" }
+  marked.rulings["Money"] = :section(1)
+  expect marked.revised("First, money.{law}{cost}").ruling_on("Money") == :section(2)
+  expect marked.revised("First, money.{law}").ruling_on("Money") == :automatic
+}
+
+test "twins that a new heading parts keep their order" {
+  expect cuts_after("No. Yes. No.", [2], "Well. No. Yes.\n# Cost\nNo.") == [3]
+}
+
+// These arguments differ only in their headings, so every sentence and subheading has twins.
+data Marks { is_claim_struck: Bool, is_evidence_struck: Bool, is_evidence_linked: Bool }
+data Argument { id: Int, topic: Int, marks: Marks }
+type Rework = add(u8) | drop(u8) | rename(u8) | swap(u8, u8)
+type Reworks = List<Rework> where it.size <= 4
+type Case = List<Marks> where 2 <= it.size <= 5
+
+fn argued(arguments: [Argument]) -> Draft {
+  var marked = Draft { text: "Hello." }
+  for at, argument in arguments {
+    marked.text.add("\n# Topic {argument.topic}\nIt is so.\n## Evidence\nIt is so.")
+    if argument.marks.is_claim_struck { marked.cuts.positions.push(2 * at + 1) }
+    if argument.marks.is_evidence_struck { marked.cuts.positions.push(2 * at + 2) }
+    if argument.marks.is_evidence_linked {
+      marked.rulings["Promise {argument.id}"] = :section(2 * at + 2)
+    }
+  }
+
+  marked
+}
+
+test "marks on twins stay with their argument through one edit after another" (
+  drawn: Case,
+  reworks: Reworks,
+) {
+  var arguments = List.filled_by(drawn.size, id => Argument { id, topic: id, marks: drawn[id] })
+  var marked = argued(arguments)
+  clean = Marks { is_claim_struck: false, is_evidence_struck: false, is_evidence_linked: false }
+  for count, rework in reworks {
+    if arguments.is_empty() { break }
+    (id, size) = (drawn.size + count, arguments.size)
+    match rework {
+      :add(at) => arguments.insert(Int(at) % (size + 1), Argument { id, topic: id, marks: clean })
+      :drop(at) => _ = arguments.remove(Int(at) % size)
+      :rename(at) => arguments[Int(at) % size].topic = id
+      :swap(one, other) => arguments.swap(Int(one) % size, Int(other) % size)
+    }
+
+    expected = argued(arguments)
+    marked = marked.revised(expected.text)
+    expect marks_of(marked) == marks_of(expected)
+  }
+}

@@ -1,0 +1,70 @@
+// Finds a sentence or a heading again after the draft has been edited.
+import ./speech { Speech }
+
+// Places with the same words are twins, and only their contexts can tell them apart.
+pub data Place { words: Text, context: List<Text> }
+
+// A sentence's context is the headings that it comes under.
+pub fn of_sentences(speech: Speech) -> List<Place> {
+  var places = List<Place>()
+  for position, section in speech.sections {
+    context = titles_down_to(speech, position)
+    for at in section.from..section.to {
+      places.push(Place { words: speech.sentences[at].text(), context })
+    }
+  }
+
+  places
+}
+
+// A heading's context has its first sentence too, since a main heading comes under no other.
+pub fn of_sections(speech: Speech) -> List<Place> {
+  var places = List<Place>()
+  for position, section in speech.sections {
+    first = speech.sentences.get(section.from)?.text() else ""
+    context = titles_down_to(speech, position) + [first]
+    places.push(Place { words: section.title(), context })
+  }
+
+  places
+}
+
+fn titles_down_to(speech: Speech, position: Int) -> List<Text> {
+  var titles = List<Text>(), depth = speech.sections[position].depth
+  for at in reverse 0..=position {
+    section = speech.sections[at]
+    if section.depth > depth { continue }
+    titles.insert(0, section.title())
+    if section.depth == 0 { break }
+    depth = section.depth - 1
+  }
+
+  titles
+}
+
+// The position that a place has moved to. It's none if its words are gone, or if it has gained or
+// lost a twin that it could be mistaken for. Twins that can't be told apart keep their order.
+pub fn follow(before: [Place], after: [Place], position: Int) -> Int? {
+  place = try before.get(position)
+  (from, to) = (look_alikes(before, after, place), look_alikes(after, before, place))
+  if from.size != to.size { return none }
+  to[try from.find(position)]
+}
+
+// The positions in `places` that could be `place`. Where both drafts have as many twins in some
+// context, those are taken to have stayed there. The rest are all alike, since their headings may
+// have been reworded.
+fn look_alikes(places: [Place], others: [Place], place: Place) -> List<Int> {
+  has_stayed = is_settled(places, others, place)
+  var found = List<Int>()
+  for at, twin in places {
+    if twin.words != place.words { continue }
+    if twin == place or not (has_stayed or is_settled(places, others, twin)) { found.push(at) }
+  }
+
+  found
+}
+
+fn is_settled(places: [Place], others: [Place], place: Place) -> Bool {
+  places.count(it => it == place) == others.count(it => it == place)
+}
