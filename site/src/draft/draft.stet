@@ -3,8 +3,8 @@ import json { Json }
 import ../promises/finding { Promise }
 import ../promises/matching { Link }
 import ../timing/cuts { Cuts }
+import ./following { cuts_follow, moved_cuts, moved_rulings, rulings_follow }
 import ./layout
-import ./places
 import ./speech { Speech }
 
 // What the coach has said about which section delivers a promise.
@@ -65,26 +65,14 @@ pub fn Draft.links(self, speech: Speech, promises: [Promise]) -> List<Link?> {
 
 // The draft with its text edited. Each mark follows its sentence or heading, unless that's changed.
 pub fn Draft.revised(self, text: Str) -> Draft {
+  claim result.text == text and not result.has_old_marks
+  claim cuts_follow(@cuts, layout.read(@text), result.cuts, layout.read(text))
+  claim rulings_follow(@rulings, layout.read(@text), result.rulings, layout.read(text))
+
   (before, after) = (layout.read(@text), layout.read(text))
   Draft {
     text,
     cuts: moved_cuts(@cuts, before, after),
     rulings: moved_rulings(@rulings, before, after),
   }
-}
-
-fn moved_cuts(cuts: Cuts, before: Speech, after: Speech) -> Cuts {
-  (from, to) = (places.of_sentences(before), places.of_sentences(after))
-  Cuts { positions: cuts.positions.filter_map(at => places.follow(from, to, at)) }
-}
-
-fn moved_rulings(rulings: Map<Text, Ruling>, before: Speech, after: Speech) -> Map<Text, Ruling> {
-  (from, to) = (places.of_sections(before), places.of_sections(after))
-  var moved = rulings
-  for wording, ruling in rulings {
-    :section(position) = ruling else continue
-    moved[wording] = places.follow(from, to, position).map(at => Ruling.section(at)) else :automatic
-  }
-
-  moved
 }

@@ -6,10 +6,19 @@ pub data Place { words: Text, context: List<Text> }
 
 // A sentence's context is the headings that it comes under.
 pub fn of_sentences(speech: Speech) -> List<Place> {
+  claim result.size == speech.sentences.size
+  claim every at, place in result { place.words == speech.sentences[at].text() }
+
   var places = List<Place>()
   for position, section in speech.sections {
+    invariant places.size == if position == 0 { 0 } else { speech.sections[position - 1].to }
+    invariant every i, place in places { place.words == speech.sentences[i].text() }
+
     context = titles_down_to(speech, position)
     for at in section.from..section.to {
+      invariant places.size == at
+      invariant every i, place in places { place.words == speech.sentences[i].text() }
+
       places.push(Place { words: speech.sentences[at].text(), context })
     }
   }
@@ -19,6 +28,9 @@ pub fn of_sentences(speech: Speech) -> List<Place> {
 
 // A heading's context has its first sentence too, since a main heading comes under no other.
 pub fn of_sections(speech: Speech) -> List<Place> {
+  claim result.size == speech.sections.size
+  claim every at, place in result { place.words == speech.sections[at].title() }
+
   var places = List<Place>()
   for position, section in speech.sections {
     first = speech.sentences.get(section.from)?.text() else ""
@@ -42,9 +54,27 @@ fn titles_down_to(speech: Speech, position: Int) -> List<Text> {
   titles
 }
 
+// Whether these words are at this position, and nowhere else.
+spec fn has_no_twin(places: [Place], position: Int, words: Text) -> Bool {
+  0 <= position < places.size
+    and every at, place in places { (place.words == words) == (at == position) }
+}
+
 // The position that a place has moved to. It's none if its words are gone, or if it has gained or
 // lost a twin that it could be mistaken for. Twins that can't be told apart keep their order.
 pub fn follow(before: [Place], after: [Place], position: Int) -> Int? {
+  claim if result is some(moved) {
+    0 <= position < before.size
+      and 0 <= moved < after.size
+      and after[moved].words == before[position].words
+  }
+
+  claim every moved, place in after {
+    if has_no_twin(before, position, place.words) and has_no_twin(after, moved, place.words) {
+      result == moved
+    }
+  }
+
   place = try before.get(position)
   (from, to) = (look_alikes(before, after, place), look_alikes(after, before, place))
   if from.size != to.size { return none }
@@ -55,6 +85,15 @@ pub fn follow(before: [Place], after: [Place], position: Int) -> Int? {
 // context, those are taken to have stayed there. The rest are all alike, since their headings may
 // have been reworded.
 fn look_alikes(places: [Place], others: [Place], place: Place) -> List<Int> {
+  claim every at in result { 0 <= at < places.size and places[at].words == place.words }
+
+  // Words with no twin are found whatever their context, and whichever draft `place` came from.
+  spec is_lone_other =
+    others.has(place) and others.all(it => it.words != place.words or it == place)
+  claim every at, own in places {
+    if has_no_twin(places, at, place.words) and (own == place or is_lone_other) { result == [at] }
+  }
+
   has_stayed = is_settled(places, others, place)
   var found = List<Int>()
   for at, twin in places {
