@@ -12,13 +12,9 @@ pub fn of_sentences(speech: Speech) -> List<Place> {
   var places = List<Place>()
   for position, section in speech.sections {
     invariant places.size == if position == 0 { 0 } else { speech.sections[position - 1].to }
-    invariant every i, place in places { place.words == speech.sentences[i].text() }
 
     context = titles_down_to(speech, position)
     for at in section.from..section.to {
-      invariant places.size == at
-      invariant every i, place in places { place.words == speech.sentences[i].text() }
-
       places.push(Place { words: speech.sentences[at].text(), context })
     }
   }

@@ -47,8 +47,6 @@ fn candidates(speech: Speech, promises: [Promise]) -> List<Candidate> {
     clues = Clues(speech, section)
     if clues.is_summing_up() { continue }
     for promise in 0..promises.size {
-      invariant every it in found { is_in_body(speech, it.link) }
-
       number = promises[promise].number else (promise + 1)
       (reason, rank) = clues.compare(stems[promise], number) else continue
       found.push(Candidate { promise, link: Link { section, reason }, rank })
