@@ -21,23 +21,49 @@ Part E of the form explains how the opening, promises, headings, subheadings, st
 
 ## The rules that it keeps
 
-These are **proved,** for every speech, pace, limit and set of cuts, and for any call that returns. They take the sentences' beats, the headings and subheadings, the promises and the links as given.
+These are **proved,** for every speech, pace, limit and set of marks, and for any call that returns.
+
+**Times**
 
 - The main sections' times, in whole seconds and with their subheadings included, add up to the whole speech's. No section's time is negative.
+- Every section has a row, in order, from which Parts B and C and the chart are drawn. It has the section's title, the margin's times for its start and end, the numbers of just its own points, and the stamp that those have in Part A.
+- Striking a sentence and restoring it leaves the same sentences standing, at the same times. Striking more never makes anything later.
+
+**Stamps**
+
 - A point is stamped heard exactly when it has a section, some of that section is left to say, and the section ends before the bell. That takes in its subheadings, and goes by the unrounded time.
+- Any other point with a section is flagged "Nothing said" if none of that is left. Otherwise it's cut short if the section begins before the bell, and never reached if it doesn't.
 - No point is stamped heard while any of its section, or of a subheading under it, lies below the rule.
 - A point is flagged "No section" exactly when it has no link, and no promise that was found is dropped from the verdict.
-- The stamps agree with the rule. The sentence that the bell interrupts comes after every heard section, inside the one that's cut short, and before every one that's never reached.
-- Striking a sentence and restoring it leaves the same sentences standing, at the same times. Striking more never makes anything later.
+- The stamps agree with their rows' times, and with the rule. The sentence that the bell interrupts comes after every heard section, inside the one that's cut short, and before every one that's never reached. Within it, the rule falls after the last word or figure whose beats end before the bell.
+- The tally counts the points whose promises aren't struck out, and how many of those are heard.
+
+**Advice**
+
+- A cut is worked out for just the points that are cut short or never reached.
+- If the coach strikes more sentences from above the end of the point's section, their printed lengths add up to that cut, and some of the section is left, then the point is heard. A cut whose true time is a second less doesn't save it.
+- A sentence's length and the timekeeper's saving are the true times, rounded down.
+
+**Links and edits**
+
+- Every link on the form points at a section that exists, whether it was found, made by hand or saved. A link that's found never points into the opening, and every promise is made by a sentence of the opening.
+- The coach's ruling overrides the link that was found, unless it names a section that isn't there.
+- After an edit, each struck sentence has the words of one that was struck before, and each link that's still made by hand is on a section with the same title as before.
+- A cut or a link outlasts an edit if just one sentence, or one section's title, has its words in each of the two drafts. "No section delivers it" outlasts any edit. A ruling applies only while its promise keeps its wording.
+
+**Where the proofs stop.** They take the sentences and their beats, the headings and subheadings, and the promises as they were read. They don't say that a link which was found is the right one. They end at the values that the views are given, and don't cover desk.stet, which passes in what's saved.
 
 These are **only tested:**
 
 - Figures and dates are timed as they'd be spoken. Counting syllables, and so each sentence's beats, is an estimate from English spelling.
-- Finding the sentences, the headings and subheadings, the opening and the promises, and linking promises to sections.
+- Finding the sentences, the headings and subheadings, the opening and the promises, and choosing each promise's section.
 - Adding or removing a stage direction changes no time and no stamp.
-- Which word the rule falls after, within its sentence.
-- Cuts and links made by hand follow their sentences and headings through an edit, and stay on them in a draft that an earlier version saved.
-- All that the page draws, saves and copies.
+- When the form says "No further cut can save it". That's compared with every set of cuts of one short speech.
+- Which twin a mark follows through an edit, if several sentences or headings have the same words.
+- Cuts and links stay on their sentences and headings in a draft that an earlier version saved.
+- All that the page draws, saves and copies. session.tests compares Parts A to C and the chart with a plain model, over eight random sessions.
+
+These are **checked at run time:** that a limit or a pace that's typed or saved is in range, and that a view asks for advice only about a point that's on the form.
 
 The estimated times haven't been compared with recordings of real speakers.
 
@@ -60,6 +86,8 @@ These rules won't catch every layout.
 - A section that ends on the very instant of the bell hasn't ended before it, so its point is cut short.
 - A section with every sentence struck out delivers nothing. Its point is flagged "Nothing said", although the section does end before the bell.
 - Striking out the sentence that makes a promise withdraws it. The point keeps its stamp, faded, and leaves the tally.
+- If a promise and the shortest sentence left in its section would still reach the bell, the form says that no further cut can save the point.
+- In an edit, twins are told apart by the headings that they come under, and twin headings by their first sentences too. Those that still can't be told apart keep their order, and lose their marks if their number changes.
 - Headings aren't spoken. A sign-off with no heading belongs to the last section.
 - If a heading and its subheading share as many words with a promise, the heading gets the link. Where the heading has another promised point under it too, they compete like any two headings.
 - Part C has a row for each subheading, whose length reads "included" so that the column adds up. The chart draws a subheading only if a point is linked to it.
@@ -76,7 +104,8 @@ These rules won't catch every layout.
 | spoken/ | figures and dates in words, syllables and beats |
 | draft/ | a pasted draft's sections, sentences and stage directions, and the coach's marks on it |
 | promises/ | finding promises, and matching them to sections |
-| timing/ and adjudication.stet | the pace, the clock, the bell and the stamps, with their proofs |
+| timing/ and adjudication.stet | the pace, the clock, the bell, the stamps and the tally, with their proofs |
+| advice.stet | what to cut to save a point, and the proof that it does |
 | desk.stet and squad.stet | the state that's saved |
 | app.stet and views/ | the page, with each view's styles and tests beside it |
 

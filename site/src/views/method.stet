@@ -45,7 +45,8 @@ pub view Method() {
     <Note title="Stamps">
       "A point is heard if its section ends before the bell, and ending on the bell is too late. "
       "It’s cut short if the section has only begun by then, and never reached if it hasn’t. It’s "
-      "flagged if it has no section, or if nothing is left in its section to say."
+      "flagged if it has no section, or if nothing is left in its section to say. A cut saves a "
+      "point only if it comes from above the end of that section, and leaves some of it standing."
     </Note>
     <Note title="Times">
       "Each syllable is a beat, with one more for a comma and two for a full stop. The sample "
