@@ -1,0 +1,23 @@
+// Sources' marks, and whatever else stands beside a full stop, as the coach sees them on the page.
+import test_tabs { css }
+import ./helpers { fates, open_speech, stamps }
+
+with test_tabs
+
+test "a sentence that cites a source doesn't end its argument" {
+  cited = each("Fares rose [3].", "Fares rose.³", "Fares rose.\u{200b}", "[Look up.]")
+  tab = open_speech("0:15", text: "First, cost.\nCost\nIt is dear.\n{cited}\nWe are poor.")
+  expect stamps(tab) == ["Cut short"]
+  expect fates(tab)[0].starts_with("Cost would end at 0:19.")
+}
+
+test "a paragraph that cites two sources doesn't swallow the next heading" {
+  tab = open_speech("2", text: "First, law.\nCost\nFares rose.[1] Tax rose.[2]\nLaw\nIt is wrong.")
+  expect fates(tab) == ["Law ends at 0:18. Linked by “law”."]
+}
+
+test "a figure that follows a source's mark is timed" {
+  tab = open_speech("2", text: "In 2019,[3] 67% slept.")
+  expect tab.texts(css(".figures td:not(:empty)"))
+    == ["2019", "twenty nineteen", "4.0s", "67%", "sixty-seven per cent", "6.0s"]
+}
