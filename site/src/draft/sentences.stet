@@ -1,14 +1,15 @@
 // Finds where the sentences of a paragraph end.
 import unicode
-import ../spoken/phrases { without_citation }
+import ../spoken/citations
 
 // The spaces between words become single ones, and nothing else changes.
 pub fn split(paragraph: Str) -> List<Text> {
-  words: List<Text> = unicode.words(paragraph).map(word => "{word}")
+  words = citations.words(unicode.words(paragraph).join(" "), c => c == ' ')
+  said: List<Text> = words.map(word => citations.removed(word.trim()))
   var sentences = List<Text>(), start = 0
-  for at, word in words {
-    if words.get(at + 1) is some(next) and not is_boundary(word, next) { continue }
-    sentences.push(words[start..at + 1].join(" "))
+  for at, word in said {
+    if said.get(at + 1) is some(next) and not is_boundary(word, next) { continue }
+    sentences.push(words[start..at + 1].join("").trim())
     start = at + 1
   }
 
@@ -16,7 +17,9 @@ pub fn split(paragraph: Str) -> List<Text> {
 }
 
 pub fn has_final_stop(text: Str) -> Bool {
-  var unquoted = without_quotes(without_citation(text))
+  said = citations.removed(text)
+  var unquoted =
+    unicode.trim_where(said, c => is_quote(c) or c == ']' or unicode.is_default_ignorable(c))
   unquoted.next_back() is some('.' | '?' | '!' | '…')
 }
 
@@ -39,8 +42,10 @@ fn is_boundary(word: Str, next: Str) -> Bool {
   is_plain_stop or not starts_in_lower_case(next)
 }
 
-fn without_quotes(text: Str) -> Str {
-  unicode.trim_where(text, c => c is '"' | '\'' | '“' | '”' | '‘' | '’' | '(' | ')' | '*' | '_')
+fn without_quotes(text: Str) -> Str { unicode.trim_where(text, is_quote) }
+
+fn is_quote(c: Char) -> Bool {
+  c is '"' | '\'' | '“' | '”' | '‘' | '’' | '(' | ')' | '*' | '_'
 }
 
 fn is_title(word: Str) -> Bool {

@@ -1,5 +1,6 @@
 // Finds the points that a speech's opening promises.
 import ../draft/speech { Sentence, Speech }
+import ../spoken/citations
 import ./keywords
 import ./announcing
 import ./matching
@@ -61,7 +62,7 @@ fn promises_in(speech: Speech, first: Int, end: Int) -> List<Promise> {
   var found = List<Promise>(), is_about_partner = false
   for at in speech.sections[first].from..last.to {
     sentence = speech.sentences[at]
-    text = sentence.text()
+    text = citations.removed(sentence.text())
 
     // The section that the opening ran on for has the speaker's own promises.
     if has_run_on and at == last.from { is_about_partner = false }
@@ -82,7 +83,7 @@ fn promises_in(speech: Speech, first: Int, end: Int) -> List<Promise> {
 
 // A list's item is a point with no other signpost, and so is "Next, …" once there's been a first.
 fn points_in(sentence: Sentence, earlier: [Promise]) -> List<(Text, Int?)> {
-  text = sentence.text()
+  text = citations.removed(sentence.text())
   points = announcing.points(text)
   goes_on = not earlier.is_empty() and (text.starts_with("Next, ") or text.starts_with("Then, "))
   if not points.is_empty() or not (sentence.setting == :item or goes_on) { return points }

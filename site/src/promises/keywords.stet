@@ -1,5 +1,6 @@
 // Reduces words to the stems by which a promise and a heading are compared.
 import unicode
+import ../spoken/citations
 
 // These are in nearly any promise or heading, so they say nothing about which is which.
 const empty_words = """
@@ -30,7 +31,7 @@ pub fn plain(word: Str) -> Text {
 
 pub fn words(text: Str) -> List<Text> {
   unicode
-    .split_where(text, c => c is ' ' | '-' | '—' | '/')
+    .split_where(citations.removed(text), c => c is ' ' | '-' | '—' | '/')
     .map(word => plain(word))
     .filter(word => not word.is_empty())
 }

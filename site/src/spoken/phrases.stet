@@ -1,6 +1,7 @@
 // Breaks a sentence into the words and figures that are said, and counts each one's beats. A beat
 // is the time of one syllable, and pauses are counted in beats too.
 import unicode
+import ./citations
 import ./figures
 import ./syllables
 
@@ -15,7 +16,8 @@ const most_words_in_figure = 3
 pub data Phrase { text: Text, spoken: Text?, beats: Size }
 
 pub fn split(sentence: Str) -> List<Phrase> {
-  words = split_words(sentence)
+  // A dash ends a word too, so that "cost—£5m—is" has a figure in it.
+  words = citations.words(sentence, c => c is ' ' | '—')
   var phrases = List<Phrase>(), at = 0
   while at < words.size {
     previous = if at == 0 { "" } else { bare(words[at - 1]).lower_ascii() }
@@ -28,22 +30,6 @@ pub fn split(sentence: Str) -> List<Phrase> {
   }
 
   phrases
-}
-
-// A word ends after its spaces or after a dash, so that "cost—£5m—is" has a figure in it.
-fn split_words(sentence: Str) -> List<Text> {
-  var words = List<Text>(), start = 0, is_after_break = false
-  for (at, c) in unicode.char_indices(sentence) {
-    if is_after_break and c != ' ' {
-      words.push(sentence[start..at])
-      start = at
-    }
-
-    is_after_break = c is ' ' | '—'
-  }
-
-  if start < sentence.size { words.push(sentence[start..]) }
-  words
 }
 
 // How many of these words make up the next phrase, and how it's said if it's a figure.
@@ -78,15 +64,10 @@ fn is_a_count(words: [Text]) -> Bool {
 }
 
 // Removes the punctuation around a word, apart from what belongs to a figure, as in "-5" and "5%".
-pub fn bare(word: Str) -> Str {
-  (_, opened) = unicode.split_prefix_where(without_citation(word), is_wrapping)
+pub fn bare(word: Str) -> Text {
+  said = citations.removed(word)
+  (_, opened) = unicode.split_prefix_where(said, is_wrapping)
   unicode.split_suffix_where(opened, c => is_wrapping(c) or is_pause(c) or c == '.').0
-}
-
-// A source's mark, as in "rose.[3]", isn't read out.
-pub fn without_citation(word: Str) -> Str {
-  (before, some(mark)) = word.cut('[') else return word
-  if mark.has(']') and not mark.char_list().any(unicode.is_letter) { before } else { word }
 }
 
 fn is_wrapping(c: Char) -> Bool {
@@ -96,7 +77,8 @@ fn is_wrapping(c: Char) -> Bool {
 fn is_pause(c: Char) -> Bool { c is ',' | ';' | ':' | '—' | '–' | '-' | '…' | '?' | '!' }
 
 fn pause_after(word: Str) -> Int {
-  var unwrapped = unicode.trim_where(word, is_wrapping)
+  said = citations.removed(word)
+  var unwrapped = unicode.trim_where(said, is_wrapping)
   if unwrapped.next_back() is some(last) and is_pause(last) { short_pause } else { 0 }
 }
 

@@ -32,8 +32,9 @@ pub view Method() {
     <Note title="Stage directions">
       "A line that lies wholly within one pair of round or square brackets, and whose words don’t "
       "end like a sentence, is a stage direction. It takes no time, and is never a heading or a "
-      "promise. “[Pause.]” isn’t one, and nor are brackets that share a line with anything else. "
-      "Those are timed as speech, or may be taken for a heading."
+      "promise. “[Pause.]” isn’t one, and is timed as speech. Nor are brackets that share a line "
+      "with anything else, which are timed too, or may be taken for a heading. A source’s mark, "
+      "such as [3], takes no time."
     </Note>
     <Note title="Links">
       "A promise is linked to the heading that shares the most of its key words, leaving out any "
