@@ -3,6 +3,7 @@ import test_tabs { css, open_tab, wait }
 with test_tabs
 
 const saved_by_version_1: Str = embed "draft/saved_by_version_1.json"
+const saved_by_version_2: Str = embed "draft/saved_by_version_2.json"
 
 test "the first visit shows an example that runs past the bell" {
   tab = open_tab("/")
@@ -47,4 +48,14 @@ test "a draft that version 1 saved keeps its marks, and they're moved only once"
   expect tab.texts(css(".struck .sentence"))
     == ["It costs too much.", "It hurts.", "The stress wears us down."]
   expect tab.texts(css(".fate :is(a, i)"))[2..] == ["Health", "Linked by you."]
+}
+
+test "a draft that version 2 saved keeps its marks, and they're moved only once" {
+  tab = open_tab("/")
+  tab.store(:local, "draft", saved_by_version_2)
+  tab.reload()
+  tab.click("It is dear.")
+  tab.reload()
+  expect tab.texts(css(".struck .sentence")) == ["It is dear.", "We are poor."]
+  expect tab.texts(css(".fate :is(a, i)")) == ["Health", "Linked by you."]
 }

@@ -3,6 +3,7 @@ import json { Json }
 import ../promises/finding { Promise }
 import ../promises/matching { Link }
 import ../timing/cuts { Cuts }
+import ./edition { Edition }
 import ./following { cuts_follow, moved_cuts, moved_rulings, rulings_follow }
 import ./layout
 import ./speech { Speech }
@@ -11,22 +12,38 @@ import ./speech { Speech }
 pub type Ruling = automatic | section(Int) | no_section
 pub Ruling is Json
 
-// The rulings are kept by their promises' wordings. The marks of a draft that version 1 saved have
+// The rulings are kept by their promises' wordings. If a draft has an `old_edition`, its marks have
 // to be moved by `old_marks` before they're used.
 pub data Draft {
+  text: Text,
+  cuts: Cuts = Cuts {},
+  rulings: Map<Text, Ruling> = Map(),
+  old_edition: Edition? = none,
+}
+
+pub Draft is Json {
+  is_saved = true
+
+  // The marks are positions, so whenever the same text gives different ones, this has to rise and
+  // there has to be a new `Edition`.
+  version = 3
+  fn upgrade(take old: DraftV2) -> Draft {
+    old_edition = if old.has_old_marks { Edition.first } else { Edition.second }
+    Draft { text: old.text, cuts: old.cuts, rulings: old.rulings, old_edition }
+  }
+}
+
+data DraftV2 {
   text: Text,
   cuts: Cuts = Cuts {},
   rulings: Map<Text, Ruling> = Map(),
   has_old_marks: Bool = false,
 }
 
-pub Draft is Json {
-  is_saved = true
-
-  // The marks are positions, so this has to rise whenever the same text gives different ones.
+pub DraftV2 is Json {
   version = 2
-  fn upgrade(take old: DraftV1) -> Draft {
-    Draft { text: old.text, cuts: old.cuts, rulings: old.rulings, has_old_marks: true }
+  fn upgrade(take old: DraftV1) -> DraftV2 {
+    DraftV2 { text: old.text, cuts: old.cuts, rulings: old.rulings, has_old_marks: true }
   }
 }
 
@@ -65,7 +82,7 @@ pub fn Draft.links(self, speech: Speech, promises: [Promise]) -> List<Link?> {
 
 // The draft with its text edited. Each mark follows its sentence or heading, unless that's changed.
 pub fn Draft.revised(self, text: Str) -> Draft {
-  claim result.text == text and not result.has_old_marks
+  claim result.text == text and result.old_edition is none
   claim cuts_follow(@cuts, layout.read(@text), result.cuts, layout.read(text))
   claim rulings_follow(@rulings, layout.read(@text), result.rulings, layout.read(text))
 

@@ -1,5 +1,6 @@
 // A section's heading, and which headings come under which.
 import unicode
+import ./edition { Edition }
 
 // `marks` is how many # it was written with.
 pub data Heading { title: Text, marks: Size }
@@ -23,7 +24,8 @@ fn Heading.is_bare_label(self) -> Bool {
 }
 
 // Whether a heading straight below this one is the rest of it, as "Cost" is after "Point two".
-pub fn Heading.is_continued_by(self, below: Heading) -> Bool {
+pub fn Heading.is_continued_by(self, below: Heading, rules: Edition) -> Bool {
+  if rules.joins_all_headings { return true }
   is_peer = not @is_subpoint() and @level() == below.level()
   not below.is_subpoint() and (is_peer or (@is_bare_label() and below.marks == 0))
 }

@@ -3,9 +3,10 @@
 import unicode
 import ../promises/finding
 import ../spoken/phrases
+import ./edition { Edition, latest }
 import ./headings { Heading }
-import ./pasted { Line, is_stage_direction, word_count }
-import ./sentences { has_final_stop, starts_in_lower_case }
+import ./pasted { Line, word_count }
+import ./sentences { starts_in_lower_case }
 import ./speech { Content, Sentence, Setting, Speech }
 
 pub const most_heading_words = 8
@@ -23,16 +24,16 @@ pub data Piece { content: Content, end: Int }
 
 pub fn read(draft: Str) -> Speech {
   var speech = Speech()
-  for piece in pieces(draft, is_stage_direction) { speech.add(piece.content) }
+  for piece in pieces(draft, latest) { speech.add(piece.content, latest) }
   speech.nest_after_opening(finding.opening_size(speech))
   speech
 }
 
 // The headings, sentences and directions in order. A direction goes before any sentence that it
 // interrupts.
-pub fn pieces(draft: Str, is_direction: fn(Str) -> Bool) -> List<Piece> {
-  tidied = pasted.tidy(draft, is_direction)
-  var found = blocks(tidied.lines).flat_map(pieces_of)
+pub fn pieces(draft: Str, rules: Edition) -> List<Piece> {
+  tidied = pasted.tidy(draft, rules)
+  var found = blocks(tidied.lines).flat_map(block => pieces_of(block, rules))
   for line in tidied.directions {
     found.push(Piece { content: :direction(line.text), end: line.end })
   }
@@ -41,7 +42,7 @@ pub fn pieces(draft: Str, is_direction: fn(Str) -> Bool) -> List<Piece> {
   found
 }
 
-fn pieces_of(block: Block) -> List<Piece> {
+fn pieces_of(block: Block, rules: Edition) -> List<Piece> {
   if block.kind == :heading {
     return [Piece { content: :heading(Heading(block.text)), end: block.end }]
   }
@@ -53,7 +54,7 @@ fn pieces_of(block: Block) -> List<Piece> {
   }
 
   var found = List<Piece>(), end = block.end - word_count(words)
-  for at, sentence in sentences.split(words) {
+  for at, sentence in sentences.split(words, rules: rules) {
     setting = if at == 0 { first } else { Setting.run_on }
     end += word_count(sentence)
     found.push(Piece {
@@ -86,14 +87,14 @@ fn blocks(lines: [Line]) -> List<Block> {
 // Whether the line goes on with a sentence from the line above.
 fn is_wrapped(lines: [Line], at: Int, above: Kind) -> Bool {
   if lines[at].has_gap_above or above == :heading { return false }
-  previous = lines[at - 1].text
-  is_open = not has_final_stop(previous) and not previous.ends_with(":")
+  previous = lines[at - 1]
+  is_open = not previous.has_final_stop() and not previous.text.ends_with(":")
   starts_in_lower_case(lines[at].text) or (above == :prose and is_open)
 }
 
 fn kind_of(lines: [Line], at: Int, above: Kind) -> Kind {
   text = lines[at].text
-  if is_marked_heading(text) { return :heading }
+  if is_marked_heading(lines[at]) { return :heading }
   if bullets.any(bullet => text.starts_with(bullet)) { return :item }
   is_numbered = number_of(text) is not none
   if is_wrapped(lines, at, above) and not is_numbered { return :prose }
@@ -108,14 +109,15 @@ fn kind_of(lines: [Line], at: Int, above: Kind) -> Kind {
 }
 
 // Markdown marks a heading as "# Cost" or "**Cost**". A whole sentence in bold is only emphasis.
-fn is_marked_heading(text: Str) -> Bool {
+fn is_marked_heading(line: Line) -> Bool {
+  text = line.text
   is_bold = text.starts_with("**") and text.ends_with("**") and text.count("**") == 2
-  text.starts_with("# ") or text.starts_with("##") or (is_bold and not has_final_stop(text))
+  text.starts_with("# ") or text.starts_with("##") or (is_bold and not line.has_final_stop())
 }
 
 fn looks_like_heading(lines: [Line], at: Int) -> Bool {
   line = lines.get(at) else return false
-  if has_final_stop(line.text) or line.text.last_bytes(1) is "," | ";" { return false }
+  if line.has_final_stop() or line.text.last_bytes(1) is "," | ";" { return false }
   next = lines.get(at + 1)
   if next is some(below) and not below.has_gap_above and starts_in_lower_case(below.text) {
     return false
@@ -125,7 +127,7 @@ fn looks_like_heading(lines: [Line], at: Int) -> Bool {
   words = unicode.split_where(lower, c => c is ' ' | ':').filter(word => not word.is_empty())
   if is_greeting(lower) or leads_on(words[words.size - 1]) { return false }
   has_label = words.first_items(2).any(word => word is "point" | "argument" | "contention")
-  if holds_a_sentence(line.text) and not has_label { return false }
+  if holds_a_sentence(line) and not has_label { return false }
   if line.text.ends_with(":") and not has_label {
     return words.size <= 3 and words[0] is not "i" | "we"
   }
@@ -135,8 +137,8 @@ fn looks_like_heading(lines: [Line], at: Int) -> Bool {
 }
 
 // The stop after a section's number, as in "II. Cost", doesn't make a sentence.
-fn holds_a_sentence(text: Str) -> Bool {
-  sentences.split(text).any(sentence => has_final_stop(sentence) and sentence.size > "III.".size)
+fn holds_a_sentence(line: Line) -> Bool {
+  sentences.finished(line.text, line.rules).any(sentence => sentence.size > "III.".size)
 }
 
 fn is_greeting(lower: Str) -> Bool {

@@ -1,23 +1,24 @@
-// A draft's marks are saved by position, and version 1 counted the positions differently. It read
-// stage directions like any other line, and gave every run of headings a single section.
+// A draft's marks are saved by position, and earlier editions counted the positions differently.
+import unicode
 import ../promises/announcing
 import ../promises/matching
+import ../spoken/citations
 import ../timing/cuts { Cuts }
 import ./draft { Draft, Ruling }
+import ./edition { Edition, latest }
 import ./layout { Piece }
-import ./pasted { is_stage_direction, word_count }
 import ./speech { Speech }
 
 // The marks go by their places in the text, since a sentence may have a twin, or may have had a
 // direction run into it.
 pub fn up_to_date(saved: Draft) -> Draft {
-  if not saved.has_old_marks { return saved }
-  before = layout.pieces(saved.text, _ => false)
-  after = layout.pieces(saved.text, is_stage_direction)
-  sections = section_moves(before, after)
+  rules = saved.old_edition else return saved
+  before = layout.pieces(saved.text, rules)
+  after = layout.pieces(saved.text, latest)
+  sections = section_moves(sections_by_end(before, rules), after)
   var rulings = Map<Text, Ruling>()
   for wording, ruling in saved.rulings {
-    rulings[without_directions(wording, after)] = match ruling {
+    rulings[reworded(wording, after)] = match ruling {
       :section(position) =>
         sections.get(position).map(moved => Ruling.section(moved)) else :automatic
       else => ruling
@@ -32,28 +33,34 @@ fn moved_cuts(cuts: Cuts, before: [Piece], after: [Piece]) -> Cuts {
   spans = sentence_spans(before)
   struck = cuts.positions.filter_map(at => spans.get(at))
   var positions = List<Int>()
-  for at, (_, last) in sentence_spans(after) {
-    if struck.any(((start, end)) => start < last <= end) { positions.push(at) }
+  for at, span in sentence_spans(after) {
+    if struck.any(it => it.start <= span.last_word < it.end) { positions.push(at) }
   }
 
   Cuts { positions }
 }
 
-// How many of the draft's words come before each sentence's start, and before its end.
-fn sentence_spans(pieces: [Piece]) -> List<(Int, Int)> {
+// How many of the draft's words come before a sentence, its last word and its end. That word has a
+// letter, since a source's mark may have begun the next sentence.
+data Span { start: Int, last_word: Int, end: Int }
+
+fn sentence_spans(pieces: [Piece]) -> List<Span> {
   pieces.filter_map(piece => {
     :sentence(sentence) = piece.content else return none
-    (piece.end - word_count(sentence.text()), piece.end)
+    text = sentence.text()
+    words = unicode.words(text)
+    start = piece.end - words.size
+    last = words.find_last_where(word => word.char_list().any(unicode.is_letter)) else 0
+    Span { start, last_word: start + last, end: piece.end }
   })
 }
 
 // A run of headings may now head several sections. Its link goes to the first, which takes in the
 // rest, unless that's one like "Arguments".
-fn section_moves(before: [Piece], after: [Piece]) -> Map<Int, Int> {
-  old_sections = old_sections_by_end(before)
+fn section_moves(old_sections: Map<Int, Int>, after: [Piece]) -> Map<Int, Int> {
   var speech = Speech(), moves = Map<Int, Int>()
   for piece in after {
-    speech.add(piece.content)
+    speech.add(piece.content, latest)
     if piece.content is not :heading(_) { continue }
     from = old_sections.get(piece.end) else continue
     is_settled = moves.get(from) is some(to) and not matching.only_groups(speech.sections[to])
@@ -63,21 +70,20 @@ fn section_moves(before: [Piece], after: [Piece]) -> Map<Int, Int> {
   moves
 }
 
-// The section that version 1 gave each heading, by the heading's end.
-fn old_sections_by_end(pieces: [Piece]) -> Map<Int, Int> {
-  var sections = Map<Int, Int>(), position = 0
-  for at, piece in pieces {
-    if piece.content is not :heading(_) { continue }
-    if at > 0 and pieces[at - 1].content is :sentence(_) { position += 1 }
-    sections[piece.end] = position
+// The section that an edition gives each heading, by the heading's end.
+fn sections_by_end(pieces: [Piece], rules: Edition) -> Map<Int, Int> {
+  var speech = Speech(), sections = Map<Int, Int>()
+  for piece in pieces {
+    speech.add(piece.content, rules)
+    if piece.content is :heading(_) { sections[piece.end] = speech.sections.size - 1 }
   }
 
   sections
 }
 
-// A ruling is kept by its promise's wording, which could be "Health (pause)".
-fn without_directions(wording: Str, pieces: [Piece]) -> Text {
-  var words: Text = wording
+// A ruling is kept by its promise's wording, which could be "Health (pause)" or "Cost.[1]".
+fn reworded(wording: Str, pieces: [Piece]) -> Text {
+  var words = citations.removed(wording)
   for piece in pieces {
     if piece.content is :direction(direction) { words = words.replace(direction, "") }
   }

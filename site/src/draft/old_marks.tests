@@ -1,13 +1,13 @@
-// The positions here are the ones that version 1 gave these drafts.
+// The positions here are the ones that version 1, or else version 2, gave these drafts.
 import ../promises/finding
 import ./helpers { Pick, jumble }
 
-fn cuts_now(text: Str, struck: List<Int>) -> List<Int> {
-  up_to_date(Draft { text, cuts: Cuts { positions: struck }, has_old_marks: true }).cuts.positions
+fn cuts_now(text: Str, struck: List<Int>, rules: Edition = :first) -> List<Int> {
+  up_to_date(Draft { text, cuts: Cuts { positions: struck }, old_edition: rules }).cuts.positions
 }
 
-fn link_now(text: Str, section: Int, wording: Str = "Money") -> Text {
-  var saved = Draft { text, has_old_marks: true }
+fn link_now(text: Str, section: Int, wording: Str = "Money", rules: Edition = :first) -> Text {
+  var saved = Draft { text, old_edition: rules }
   saved.rulings[wording] = :section(section)
   speech = layout.read(text)
   link = up_to_date(saved).links(speech, finding.promises(speech))[0] else return "-"
@@ -27,7 +27,7 @@ test "a cut doesn't pass to words that were a heading" {
 test "a draft with no directions keeps its cuts as they are" (picks: List<Pick>, pick: u8) {
   text = jumble(picks.filter(it => not it.is_direction)) + "\nNo."
   struck = Int(pick) % layout.read(text).sentences.size
-  expect cuts_now(text, [struck]) == [struck]
+  expect cuts_now(text, [struck], rules: each(Edition.first, Edition.second)) == [struck]
 }
 
 test "a link stays on its heading, and goes if that was a direction" {
@@ -42,4 +42,16 @@ test "a link to a run of headings goes to the one that heads the argument" {
 
 test "a link stays with a promise that had a direction in its wording" {
   expect link_now("First,\n(pause)\nmoney.\nCost\nNo.", 1, wording: "(pause) money") == "Cost"
+}
+
+test "a cut stays on its words, where a source's mark had joined, parted or hidden sentences" {
+  // This was "No.", "[1] Yes [2]. So.", "[3]", a heading and "Well."
+  text = "No. [1] Yes [2]. So. [3]\n\nIt is [4].\nWell."
+  expect [0, 1, 2, 3].map(at => cuts_now(text, [at], rules: :second)) == [[0], [1, 2], [], [4]]
+}
+
+test "a link stays with a promise that had a source's mark in its wording" {
+  text = "First, money.[1]\nCost\nNo.\nIt is [2].\nNo.\nLaw\nNo."
+  expect [1, 2, 3].map(at => link_now(text, at, wording: "Money.[1]", rules: :second))
+    == ["Cost", "-", "Law"]
 }

@@ -1,27 +1,30 @@
 // Tidies a pasted draft into lines, with each heading on one of its own.
 import unicode
-import ./sentences { has_final_stop }
+import ./edition { Edition }
+import ./sentences
 
 // A line that isn't blank. The first line counts as having a gap above it. `end` is how many words
 // the draft has up to the end of this line.
-pub data Line { text: Text, has_gap_above: Bool, end: Int }
+pub data Line { text: Text, has_gap_above: Bool, end: Int, rules: Edition }
+
+pub fn Line.has_final_stop(self) -> Bool { sentences.has_final_stop(@text, @rules) }
 
 // The directions are kept apart, so that nothing that reads the lines can be misled by one.
 pub data Pasted { lines: List<Line>, directions: List<Line> }
 
-pub fn tidy(draft: Str, is_direction: fn(Str) -> Bool) -> Pasted {
+pub fn tidy(draft: Str, rules: Edition) -> Pasted {
   var lines = List<Line>(), directions = List<Line>(), has_gap_above = true, end = 0
   for line in draft.lines() {
     text = unicode.trim(line).replace("\t", " ")
     end += word_count(text)
-    if is_direction(text) {
-      directions.push(Line { text, has_gap_above, end })
+    if rules.has_directions and is_stage_direction(text, rules) {
+      directions.push(Line { text, has_gap_above, end, rules })
       continue
     }
 
     // A divider, such as "---" or "* * *", is as good as a blank line.
     is_gap = not text.char_list().any(c => unicode.is_letter(c) or c.is_digit())
-    if not is_gap { lines.push(Line { text, has_gap_above, end }) }
+    if not is_gap { lines.push(Line { text, has_gap_above, end, rules }) }
     has_gap_above = is_gap
   }
 
@@ -31,9 +34,9 @@ pub fn tidy(draft: Str, is_direction: fn(Str) -> Bool) -> Pasted {
 pub fn word_count(text: Str) -> Int { unicode.words(text).size }
 
 // "(pause)" is a stage direction, but "(I mean it.)" is an aside that's spoken.
-pub fn is_stage_direction(line: Str) -> Bool {
+fn is_stage_direction(line: Str, rules: Edition) -> Bool {
   (inside(line, '(', ')') else inside(line, '[', ']')) is some(words)
-    and not has_final_stop(unicode.trim(words))
+    and not sentences.has_final_stop(unicode.trim(words), rules)
 }
 
 // What's between the brackets, if one pair of them holds the whole line.
@@ -55,9 +58,15 @@ fn inside(line: Str, open: u8, close: u8) -> Str? {
 fn with_labels_set_apart(lines: [Line]) -> List<Line> {
   var parted = List<Line>()
   for at, line in lines {
-    if run_in_label(line.text) is some((label, rest)) and not is_in_roadmap(lines, at) {
-      parted.push(Line { text: "# {label}", has_gap_above: true, end: line.end - word_count(rest) })
-      parted.push(Line { text: rest, has_gap_above: false, end: line.end })
+    if run_in_label(line) is some((label, rest)) and not is_in_roadmap(lines, at) {
+      parted.push(Line {
+        ..line,
+        text: "# {label}",
+        has_gap_above: true,
+        end: line.end - word_count(rest),
+      })
+
+      parted.push(Line { ..line, text: rest, has_gap_above: false })
     } else {
       parted.push(line)
     }
@@ -66,15 +75,15 @@ fn with_labels_set_apart(lines: [Line]) -> List<Line> {
   parted
 }
 
-fn run_in_label(text: Str) -> (Str, Str)? {
-  (label, some(after)) = text.cut(':') else return none
+fn run_in_label(line: Line) -> (Str, Str)? {
+  (label, some(after)) = line.text.cut(':') else return none
   rest = after.trim_prefix("**").trim()
   words = label.lower_ascii().words().list().map(word => "{word}")
   is_label = words is ["rebuttal" | "conclusion" | "introduction"]
     | ["point" | "argument" | "contention", _]
     | ["first" | "second" | "third", "point" | "argument"]
   is_bold = label.starts_with("**") and (label.ends_with("**") or after.starts_with("**"))
-  has_sentence = sentences.split(rest).any(sentence => has_final_stop(sentence))
+  has_sentence = not sentences.finished(rest, line.rules).is_empty()
   if (is_label or is_bold) and has_sentence { (label, rest) } else { none }
 }
 
@@ -85,5 +94,5 @@ fn is_in_roadmap(lines: [Line], at: Int) -> Bool {
 
 fn is_entry(lines: [Line], at: Int) -> Bool {
   line = lines.get(at) else return false
-  run_in_label(line.text) is not none and sentences.split(line.text).size == 1
+  run_in_label(line) is not none and sentences.split(line.text, rules: line.rules).size == 1
 }

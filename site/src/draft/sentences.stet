@@ -1,26 +1,48 @@
 // Finds where the sentences of a paragraph end.
 import unicode
 import ../spoken/citations
+import ./edition { Edition, latest }
 
 // The spaces between words become single ones, and nothing else changes.
-pub fn split(paragraph: Str) -> List<Text> {
-  words = citations.words(unicode.words(paragraph).join(" "), c => c == ' ')
-  said: List<Text> = words.map(word => citations.removed(word.trim()))
+pub fn split(paragraph: Str, rules: Edition = latest) -> List<Text> {
+  words = written_and_said(paragraph, rules)
   var sentences = List<Text>(), start = 0
-  for at, word in said {
-    if said.get(at + 1) is some(next) and not is_boundary(word, next) { continue }
-    sentences.push(words[start..at + 1].join("").trim())
+  for at, (_, word) in words {
+    if words.get(at + 1) is some((_, next)) and not is_boundary(word, next, rules) { continue }
+    sentences.push(words[start..at + 1].map(it => it.0).join(" "))
     start = at + 1
   }
 
   sentences
 }
 
-pub fn has_final_stop(text: Str) -> Bool {
+// Just the sentences that end in a stop.
+pub fn finished(paragraph: Str, rules: Edition) -> List<Text> {
+  split(paragraph, rules: rules).filter(sentence => has_final_stop(sentence, rules))
+}
+
+fn written_and_said(paragraph: Str, rules: Edition) -> List<(Text, Text)> {
+  words = unicode.words(paragraph)
+  if not rules.skips_all_citations { return words.map(word => ("{word}", "{word}")) }
+  citations
+    .words(words.join(" "), c => c == ' ')
+    .map(word => ("{word.trim()}", citations.removed(word.trim())))
+}
+
+pub fn has_final_stop(text: Str, rules: Edition) -> Bool {
+  if not rules.skips_all_citations { return ends_in_stop(without_quotes(before_citation(text))) }
   said = citations.removed(text)
-  var unquoted =
+  ends_in_stop(
     unicode.trim_where(said, c => is_quote(c) or c == ']' or unicode.is_default_ignorable(c))
-  unquoted.next_back() is some('.' | '?' | '!' | '…')
+  )
+}
+
+fn ends_in_stop(text: Str) -> Bool { [".", "?", "!", "…"].any(stop => text.ends_with(stop)) }
+
+// The first two editions dropped all that followed a "[", unless it had a letter in it.
+fn before_citation(text: Str) -> Str {
+  (before, some(mark)) = text.cut('[') else return text
+  if mark.has(']') and not mark.char_list().any(unicode.is_letter) { before } else { text }
 }
 
 pub fn starts_in_lower_case(text: Str) -> Bool {
@@ -28,8 +50,8 @@ pub fn starts_in_lower_case(text: Str) -> Bool {
   unquoted.next_char() is some(first) and unicode.is_lower(first)
 }
 
-fn is_boundary(word: Str, next: Str) -> Bool {
-  if not has_final_stop(word) { return false }
+fn is_boundary(word: Str, next: Str, rules: Edition) -> Bool {
+  if not has_final_stop(word, rules) { return false }
   bare = without_quotes(word)
   if is_title(bare) { return false }
   if is_before_numbers(bare) and next[0].is_digit() { return false }

@@ -1,5 +1,6 @@
 // A speech, as a run of sentences that's divided into sections.
 import ../spoken/phrases { Phrase }
+import ./edition { Edition }
 import ./headings { Heading }
 
 // How a sentence is set on the page. An item begins a line of a list, whose mark isn't spoken.
@@ -52,9 +53,9 @@ pub fn Speech.new() -> Speech {
   Speech { sentences: [], sections: [Section { heading: none, from: 0, to: 0 }] }
 }
 
-pub fn Speech.add(edit self, content: Content) {
+pub fn Speech.add(edit self, content: Content, rules: Edition) {
   match content {
-    :heading(heading) => @add_heading(heading)
+    :heading(heading) => @add_heading(heading, rules)
     :sentence(sentence) => @add_sentence(sentence)
     :direction(text) =>
       @directions.push(Direction { text, section: @sections.size - 1, before: @sentences.size })
@@ -68,10 +69,11 @@ fn Speech.add_sentence(edit self, take sentence: Sentence) {
 
 // Headings with nothing between them head the same section if they're at the very top, or are
 // really one, such as "Point two" and "Cost".
-fn Speech.add_heading(edit self, heading: Heading) {
+fn Speech.add_heading(edit self, heading: Heading, rules: Edition) {
   last = @sections.size - 1
   above = @sections[last].heading
-  if @sections[last].is_empty() and (last == 0 or (above?.is_continued_by(heading) else false)) {
+  if @sections[last].is_empty()
+      and (last == 0 or (above?.is_continued_by(heading, rules) else false)) {
     @sections[last].heading =
       above.map(first => Heading { ..first, title: "{first.title} · {heading.title}" }) else heading
   } else {
