@@ -73,3 +73,8 @@ test "a speech that promises nothing gets advice" {
   tab = open_speech("2", text: "It is wrong.")
   expect stamps(tab) == [] and tab.has_text(css("main"), "No promises were found")
 }
+
+test "an argument that's only a heading isn't heard on the strength of the next one" {
+  unwritten = "First, cost. Second, law.\n\nPoint 1: Cost\n\nPoint 2: Law\nIt is wrong."
+  expect stamps(open_speech("2", text: unwritten)) == ["Nothing said", "Heard"]
+}
