@@ -90,3 +90,20 @@ test "a point goes by all that's under its heading, and by nothing else" (
   linked = judged(struck, 60, text: text).parts().filter(part => part.points == [1])
   expect linked.map(part => (part.start, part.end)) == [(start, end)]
 }
+
+type Written = List<Bool> where 1 <= it.size <= 5
+
+test "with time to spare, just the arguments that have been written are heard" (
+  is_written: Written,
+) {
+  style = each("# Topic", "## Topic", "Contention 0: Topic", "**Point 0**", "**0. Topic**")
+  var text = "I will cover {topics[..is_written.size].join(", ")}."
+  for at, has_text in is_written {
+    text.add("\n\n{style.replace("0", "{at + 1}").replace("Topic", topics[at])}")
+    if has_text { text.add("\nIt is so.") }
+  }
+
+  text.add(each("", "\n\nRebuttal\nIt is not.", "\n\nConclusion: Vote for us."))
+  expect judged([], 3600, text: text).points.map(point => point.stamp)
+    == is_written.map(has_text => if has_text { Stamp.heard } else { Stamp.nothing_left })
+}
