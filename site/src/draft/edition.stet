@@ -2,12 +2,15 @@
 // find what a saved draft's marks were on.
 import json { Json }
 
-pub table Edition | has_directions: Bool | joins_all_headings: Bool | skips_all_citations: Bool {
-  first           | false                | true                     | false
-  second          | true                 | false                    | false
-  third           | true                 | false                    | true
-}
-
+pub type Edition = first | second | third
 pub Edition is Json
 
 pub const latest = Edition.third
+
+pub fn Edition.has_directions(self) -> Bool { self != :first }
+
+pub fn Edition.joins_all_headings(self) -> Bool { self == :first }
+
+pub fn Edition.skips_all_citations(self) -> Bool { self is not :first | :second }
+
+pub fn Edition.has_unwritten_sections(self) -> Bool { self is not :first | :second }

@@ -19,7 +19,7 @@ const bullets: List<Text> = ["- ", "* ", "– ", "•", "●"]
 type Kind = heading | item | prose
 
 // `end` is how many words the draft has up to the end of a block or a piece.
-data Block { kind: Kind, text: Text, end: Int }
+data Block { kind: Kind, text: Text, end: Int, is_run_in: Bool }
 pub data Piece { content: Content, end: Int }
 
 pub fn read(draft: Str) -> Speech {
@@ -44,7 +44,8 @@ pub fn pieces(draft: Str, rules: Edition) -> List<Piece> {
 
 fn pieces_of(block: Block, rules: Edition) -> List<Piece> {
   if block.kind == :heading {
-    return [Piece { content: :heading(Heading(block.text)), end: block.end }]
+    heading = Heading { ..Heading(block.text), is_run_in: block.is_run_in }
+    return [Piece { content: :heading(heading), end: block.end }]
   }
 
   (words, first) = if block.kind == :item {
@@ -76,7 +77,7 @@ fn blocks(lines: [Line]) -> List<Block> {
       block.text.add(" {line.text}")
       block.end = line.end
     } else {
-      found.push(Block { kind, text: line.text, end: line.end })
+      found.push(Block { kind, text: line.text, end: line.end, is_run_in: line.is_run_in })
       above = kind
     }
   }
@@ -104,8 +105,9 @@ fn kind_of(lines: [Line], at: Int, above: Kind) -> Kind {
 
   if is_in_list(lines, at, above) { return :item }
 
-  // A last line, such as "I beg to propose", has nothing to head.
-  if at + 1 == lines.size { :prose } else { :heading }
+  // A last line, such as "I beg to propose", has nothing to head, unless it's like "Point 3".
+  is_unwritten = lines[at].rules.has_unwritten_sections() and Heading(text).is_unmistakable()
+  if at + 1 == lines.size and not is_unwritten { :prose } else { :heading }
 }
 
 // Markdown marks a heading as "# Cost" or "**Cost**". A whole sentence in bold is only emphasis.

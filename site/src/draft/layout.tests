@@ -41,6 +41,15 @@ test "two headings together head one section" {
     == ["Opening: Hello.", "POINT TWO · Cost: It is dear."]
 }
 
+test "a heading keeps its text past a tagline, or a label that runs into the paragraph" {
+  (written, title) = each(
+    ("Point 1: Cost\nCars are dear\n", "Point 1: Cost · Cars are dear"),
+    ("# Point two\n# Cost\n", "Point two · Cost"),
+    ("# Cost\n**Claim:** ", "Cost · Claim"),
+  )
+  expect outline("Hello.\n{written}It is dear.") == ["Opening: Hello.", "{title}: It is dear."]
+}
+
 // Each heading after the first section, with a dash for each heading that it comes under.
 fn nesting(draft: Str) -> Text {
   read(draft).sections[1..].map(it => "{"-".repeat(it.depth)}{it.title()}").join(", ")

@@ -55,7 +55,7 @@ fn sentence_spans(pieces: [Piece]) -> List<Span> {
   })
 }
 
-// A run of headings may now head several sections. Its link goes to the first, which takes in the
+// A run of headings may now head several sections. Its link goes to the first that takes in the
 // rest, unless that's one like "Arguments".
 fn section_moves(old_sections: Map<Int, Int>, after: [Piece]) -> Map<Int, Int> {
   var speech = Speech(), moves = Map<Int, Int>()
@@ -63,8 +63,11 @@ fn section_moves(old_sections: Map<Int, Int>, after: [Piece]) -> Map<Int, Int> {
     speech.add(piece.content, latest)
     if piece.content is not :heading(_) { continue }
     from = old_sections.get(piece.end) else continue
-    is_settled = moves.get(from) is some(to) and not matching.only_groups(speech.sections[to])
-    if not is_settled { moves[from] = speech.sections.size - 1 }
+    last = speech.sections.size - 1
+    is_settled = moves.get(from) is some(to)
+      and speech.sections[to].outranks(speech.sections[last])
+      and not matching.only_groups(speech.sections[to])
+    if not is_settled { moves[from] = last }
   }
 
   moves

@@ -55,3 +55,9 @@ test "a link stays with a promise that had a source's mark in its wording" {
   expect [1, 2, 3].map(at => link_now(text, at, wording: "Money.[1]", rules: :second))
     == ["Cost", "-", "Law"]
 }
+
+test "a link to an unwritten heading and the next, which were joined, goes to the one with the text" {
+  text = "First, money.\n# Law\n# Cost\nNo.\n# Jobs\nNo."
+  rules = each(Edition.first, Edition.second)
+  expect [1, 2].map(at => link_now(text, at, rules: rules)) == ["Cost", "Jobs"]
+}

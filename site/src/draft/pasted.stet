@@ -4,8 +4,8 @@ import ./edition { Edition }
 import ./sentences
 
 // A line that isn't blank. The first line counts as having a gap above it. `end` is how many words
-// the draft has up to the end of this line.
-pub data Line { text: Text, has_gap_above: Bool, end: Int, rules: Edition }
+// the draft has up to the end of this line. A run-in heading was written on its paragraph's line.
+pub data Line { text: Text, has_gap_above: Bool, end: Int, rules: Edition, is_run_in: Bool = false }
 
 pub fn Line.has_final_stop(self) -> Bool { sentences.has_final_stop(@text, @rules) }
 
@@ -17,7 +17,7 @@ pub fn tidy(draft: Str, rules: Edition) -> Pasted {
   for line in draft.lines() {
     text = unicode.trim(line).replace("\t", " ")
     end += word_count(text)
-    if rules.has_directions and is_stage_direction(text, rules) {
+    if rules.has_directions() and is_stage_direction(text, rules) {
       directions.push(Line { text, has_gap_above, end, rules })
       continue
     }
@@ -62,6 +62,7 @@ fn with_labels_set_apart(lines: [Line]) -> List<Line> {
       parted.push(Line {
         ..line,
         text: "# {label}",
+        is_run_in: true,
         has_gap_above: true,
         end: line.end - word_count(rest),
       })

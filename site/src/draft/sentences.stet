@@ -23,14 +23,14 @@ pub fn finished(paragraph: Str, rules: Edition) -> List<Text> {
 
 fn written_and_said(paragraph: Str, rules: Edition) -> List<(Text, Text)> {
   words = unicode.words(paragraph)
-  if not rules.skips_all_citations { return words.map(word => ("{word}", "{word}")) }
+  if not rules.skips_all_citations() { return words.map(word => ("{word}", "{word}")) }
   citations
     .words(words.join(" "), c => c == ' ')
     .map(word => ("{word.trim()}", citations.removed(word.trim())))
 }
 
 pub fn has_final_stop(text: Str, rules: Edition) -> Bool {
-  if not rules.skips_all_citations { return ends_in_stop(without_quotes(before_citation(text))) }
+  if not rules.skips_all_citations() { return ends_in_stop(without_quotes(before_citation(text))) }
   said = citations.removed(text)
   ends_in_stop(
     unicode.trim_where(said, c => is_quote(c) or c == ']' or unicode.is_default_ignorable(c))

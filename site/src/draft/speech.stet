@@ -24,6 +24,11 @@ pub fn Section.title(self) -> Text { @heading?.title else "Opening" }
 
 pub fn Section.is_empty(self) -> Bool { @from == @to }
 
+// This goes by the headings, since it's needed before the depths are known.
+pub fn Section.outranks(self, later: Section) -> Bool {
+  @heading is some(own) and later.heading is some(other) and own.takes_in(other)
+}
+
 // A stage direction isn't spoken. It stands in a section, before the sentence at a position, or at
 // the section's end.
 pub data Direction { text: Text, section: Int, before: Int }
@@ -130,16 +135,19 @@ pub fn Speech.whole(self, position: Int) -> Section {
   Section { ..@sections[position], to: @sections[@last_within(position)].to }
 }
 
-// Headings with no text between them name one subject, as "## Rebuttal" and "### Cost" do, so this
-// joins their titles. A subpoint's title isn't added to those above it.
+// A heading and its subheadings name one subject if there's no text between them, as "## Rebuttal"
+// and "### Cost" do, so this joins their titles. A subpoint's title isn't added to those above it.
 pub fn Speech.stacked_title(self, position: Int) -> Text {
+  own = @sections[position]
   var top = position, end = position + 1
   while top > 0 and @sections[top - 1].is_empty() { top -= 1 }
   while @sections[end - 1].is_empty()
-      and @sections.get(end)?.heading is some(below)
-      and not below.is_subpoint() {
+      and @sections.get(end) is some(below)
+      and own.outranks(below)
+      and not (below.heading?.is_subpoint() else false) {
     end += 1
   }
 
-  @sections[top..end].map(section => section.title()).join(" ")
+  above = @sections[top..position].filter(section => section.outranks(own))
+  (above + @sections[position..end]).map(section => section.title()).join(" ")
 }

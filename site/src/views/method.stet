@@ -21,7 +21,8 @@ pub view Method() {
       "sentence. It can be longer if it stands apart or has a label such as “Point 2”, and any line "
       "that begins with “# ” is one. Headings aren’t spoken. A section runs to the end of its last "
       "subheading’s text, and its stamp and times go by all of that. In Part C, a subheading’s "
-      "time is included in its section’s."
+      "time is included in its section’s. Two headings with no text between them are read as one. "
+      "To show that the first isn’t written yet, number both, or begin both with “# ”."
     </Note>
     <Note title="Subheadings">
       "A heading is a subheading, and is shown with an arrow, if it begins with “Subpoint” or "
