@@ -68,6 +68,14 @@ test "a teammate's points aren't this speaker's promises" {
   expect promised(opening) == ["Cost"]
 }
 
+test "a mention of a teammate doesn't hide the speaker's own points" {
+  opening = each(
+    "My partner and I affirm for two reasons. First, cost. Second, law.",
+    "My partner has two points: jobs and noise. My first point is cost. My second point is law.",
+  )
+  expect promised(opening) == ["Cost", "Law"]
+}
+
 test "the case as a whole isn't one of its points, but a rebuttal is" {
   expect promised("I will prove that bans fail. First, cost. Second, law.") == ["Cost", "Law"]
   expect promised("I will rebut them. First, cost.") == ["Rebut them", "Cost"]
