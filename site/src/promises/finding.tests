@@ -76,6 +76,28 @@ test "a mention of a teammate doesn't hide the speaker's own points" {
   expect promised(opening) == ["Cost", "Law"]
 }
 
+test "points that the speaker calls their own are found, whatever is said of a teammate" {
+  before = each(
+    "",
+    "My partner will cover jobs. ",
+    "My partner has two points: jobs and noise. ",
+    "Our second speaker has two arguments. First, jobs. Second, noise. ",
+    "My teammate, whom I trust, has two points: jobs and noise. ",
+    "My colleague and I oppose for many reasons. ",
+    "As our first speaker, ",
+    "My partner will cover jobs, and ",
+  )
+  own = each(
+    "I have two main points: cost and law.",
+    "I will make two arguments. First, cost. Second, law.",
+    "I will discuss cost and law.",
+    "My first point is cost. My second point is law.",
+    "My own points are cost and law.",
+  )
+  after = each("", " My partner has two points. First, sleep. Second, roads.")
+  expect promised("{before}{own}{after}") == ["Cost", "Law"]
+}
+
 test "the case as a whole isn't one of its points, but a rebuttal is" {
   expect promised("I will prove that bans fail. First, cost. Second, law.") == ["Cost", "Law"]
   expect promised("I will rebut them. First, cost.") == ["Rebut them", "Cost"]
