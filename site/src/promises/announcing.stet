@@ -3,7 +3,7 @@ import unicode
 import ./keywords
 import ./signposts {
   cue_size, is_connective, is_counter, is_further_verb, is_point_noun, names_partner, names_points,
-  with_plain_counters,
+  speaks_for_self, with_plain_counters,
 }
 import ./clauses { Word, parts_from, plain_at, words_of }
 
@@ -25,19 +25,21 @@ pub fn points(sentence: Str) -> List<(Text, Int?)> {
 
 pub fn item_wording(item: Str) -> Text { wording(own_words(words_of(item))) }
 
-pub fn has_cue(sentence: Str) -> Bool { not cued_parts(words_of(sentence)).is_empty() }
+pub fn turns_to_self(sentence: Str) -> Bool { has_own_points(words_of(sentence)) }
+
+fn has_own_points(words: [Word]) -> Bool { not parts_from(words, at => speaks_for_self(words, at)).is_empty() }
 
 // Whether the sentence introduces a list that a teammate will deliver.
 pub fn hands_to_partner(sentence: Str) -> Bool {
   words = words_of(sentence)
   parts_from(words, at => names_partner(words, at)).last() is some(part)
-    and cued_parts(part).is_empty()
+    and not has_own_points(part)
     and (part.any(names_points) or sentence.ends_with(":"))
 }
 
-// Leaves out what a teammate will do, from "my partner" up to the speaker's next "I will".
+// Leaves out what a teammate will do, from "my partner" up to the speaker's own points.
 fn own_words(words: [Word]) -> List<Word> {
-  parts_from(words, at => at == 0 or names_partner(words, at) or cue_size(words[at..]) is not none)
+  parts_from(words, at => at == 0 or names_partner(words, at) or speaks_for_self(words, at))
     .filter(part => not names_partner(part, 0))
     .flatten()
 }

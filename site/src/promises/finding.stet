@@ -67,9 +67,9 @@ fn promises_in(speech: Speech, first: Int, end: Int) -> List<Promise> {
     // The section that the opening ran on for has the speaker's own promises.
     if has_run_on and at == last.from { is_about_partner = false }
 
-    // After "My partner has two points", a "First, …" is the partner's until the speaker says "I
-    // will".
-    if not is_about_partner or announcing.has_cue(text) {
+    // After "My partner has two points", a "First, …" is the partner's until the speaker turns to
+    // their own.
+    if not is_about_partner or announcing.turns_to_self(text) {
       for (wording, number) in points_in(sentence, found) {
         add(edit found, Promise { sentence: at, wording, number })
       }

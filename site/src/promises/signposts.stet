@@ -2,11 +2,33 @@
 import ./keywords
 import ./clauses { Word, plain_at, starts_clause }
 
+// "My partner and I" isn't just the partner.
 pub fn names_partner(words: [Word], at: Int) -> Bool {
-  words[at].plain is "my" | "our"
-    and (plain_at(words, at + 1) is "partner" | "teammate" | "colleague"
-      or plain_at(words, at + 2) == "speaker")
+  if words[at].plain is not "my" | "our" { return false }
+  noun = if plain_at(words, at + 2) == "speaker" { at + 2 } else { at + 1 }
+  is_with_speaker = plain_at(words, noun + 1) == "and" and plain_at(words, noun + 2) == "i"
+  not is_with_speaker
+    and plain_at(words, noun).trim_suffix("'s") is "partner" | "teammate" | "colleague" | "speaker"
 }
+
+// Whether the speaker's own points begin here, as at "I will show", "I have two points" or "my first
+// argument".
+pub fn speaks_for_self(words: [Word], at: Int) -> Bool {
+  if cue_size(words[at..]) is not none { return true }
+  if words[at].plain is not "i" | "i'll" | "i've" | "my" or names_partner(words, at) { return false }
+
+  // In "my partner will extend my points with…", they're still the partner's.
+  if words[at].plain == "my" and not starts_clause(words, at) { return false }
+  for word in words[at..].first_items(most_words_to_noun) {
+    if names_points(word) or is_point_noun(word.plain) { return true }
+    if word.ends_clause() { break }
+  }
+
+  false
+}
+
+// As in "I will make two main points".
+const most_words_to_noun = 6
 
 // "Second," and "my second point" count off a point, but "first aid" and "a second chance" don't.
 pub fn is_counter(words: [Word], at: Int) -> Bool {

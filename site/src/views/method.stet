@@ -13,8 +13,9 @@ pub view Method() {
     <Note title="Promises">
       "These are looked for in the opening. A promise is a point that’s counted off (“First…”, "
       "“my second argument is…”), announced (“I will show…”), or listed (“three reasons: a, b and "
-      "c”, or bullets). What “my partner” will do is left out, and so is a statement of the whole "
-      "case that comes before the first point."
+      "c”, or bullets). What “my partner” will do is left out, up to the next “I will”, “I have two "
+      "points” or “my first point”. So is a statement of the whole case that comes before the "
+      "first point."
     </Note>
     <Note title="Sections">
       "A heading is a line of up to {layout.most_heading_words} words that doesn’t end like a "
