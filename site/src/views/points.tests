@@ -78,3 +78,11 @@ test "an argument that's only a heading isn't heard on the strength of the next 
   unwritten = "First, cost. Second, law.\n\nPoint 1: Cost\n\nPoint 2: Law\nIt is wrong."
   expect stamps(open_speech("2", text: unwritten)) == ["Nothing said", "Heard"]
 }
+
+test "a point that's promised twice is still counted when one of the two is struck" {
+  twice = "I will cover cost and law. First, cost. Second, law.\nCost\nIt is so.\nLaw\nIt is wrong."
+  tab = open_speech("0:18", text: twice)
+  tab.click("I will cover cost and law.")
+  expect tab.count(css(".withdrawn")) == 0 and tab.is_visible("The judge hears 1 of 2 in full.")
+  expect fates(tab)[1] == "Law would end at 0:21. Cut 0:04 to save it. Linked by “law”."
+}
