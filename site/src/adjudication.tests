@@ -107,3 +107,16 @@ test "with time to spare, just the arguments that have been written are heard" (
   expect judged([], 3600, text: text).points.map(point => point.stamp)
     == is_written.map(has_text => if has_text { Stamp.heard } else { Stamp.nothing_left })
 }
+
+test "the judge waits for just the points that a standing sentence promises" (picks: List<u8>) {
+  opening = ["I will cover cost, law and jobs.", "First, cost.", "Second, law.", "Third, jobs."]
+  struck = picks.first_items(4).map(pick => Int(pick) % opening.size)
+  var said = ""
+  for at, sentence in opening {
+    if not struck.has(at) { said.add(sentence) }
+  }
+
+  form = judged(struck, 60, text: opening.join(" "))
+  expect form.standing_points().map(point => point.promise.wording)
+    == topics.filter(topic => said.contains(topic.lower_ascii()))
+}
