@@ -36,7 +36,7 @@ These are **proved,** for every speech, pace, limit and set of marks, and for an
 - No point is stamped heard while any of its section, or of a subheading under it, lies below the rule.
 - A point is flagged "No section" exactly when it has no link, and no promise that was found is dropped from the verdict.
 - The stamps agree with their rows' times, and with the rule. The sentence that the bell interrupts comes after every heard section, inside the one that's cut short, and before every one that's never reached. Within it, the rule falls after the last word or figure whose beats end before the bell.
-- The tally counts the points whose promises aren't struck out, and how many of those are heard.
+- The tally counts the points that some standing sentence promises, and how many of those are heard.
 
 **Advice**
 
@@ -46,7 +46,7 @@ These are **proved,** for every speech, pace, limit and set of marks, and for an
 
 **Links and edits**
 
-- Every link on the form points at a section that exists, whether it was found, made by hand or saved. A link that's found never points into the opening, and every promise is made by a sentence of the opening.
+- Every link on the form points at a section that exists, whether it was found, made by hand or saved. A link that's found never points into the opening, and every promise is made by sentences of the opening.
 - The coach's ruling overrides the link that was found, unless it names a section that isn't there.
 - After an edit, each struck sentence has the words of one that was struck before, and each link that's still made by hand is on a section with the same title as before.
 - A cut or a link outlasts an edit if just one sentence, or one section's title, has its words in each of the two drafts. "No section delivers it" outlasts any edit. A ruling applies only while its promise keeps its wording.
@@ -89,7 +89,7 @@ These rules won't catch every layout.
 
 - A section that ends on the very instant of the bell hasn't ended before it, so its point is cut short.
 - A section with every sentence struck out delivers nothing. Its point is flagged "Nothing said", although the section does end before the bell.
-- Striking out the sentence that makes a promise withdraws it. The point keeps its stamp, faded, and leaves the tally.
+- Striking out every sentence that makes a promise withdraws it. The point keeps its stamp, faded, and leaves the tally.
 - If a promise and the shortest sentence left in its section would still reach the bell, the form says that no further cut can save the point.
 - In an edit, twins are told apart by the headings that they come under, and twin headings by their first sentences too. Those that still can't be told apart keep their order, and lose their marks if their number changes.
 - Headings aren't spoken. A sign-off with no heading belongs to the last section.

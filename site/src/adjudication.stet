@@ -126,9 +126,15 @@ pub proof fn late_points_reach_below_the_rule(form: Adjudication, point: Point, 
   }
 }
 
-// A point whose promise is struck out keeps its stamp, but the judge is no longer waiting for it.
+spec fn is_awaited(timeline: Timeline, point: Point) -> Bool {
+  any at in point.promise.sentences { not timeline.cuts.has(at) }
+}
+
+// A point whose every promise is struck out keeps its stamp, but the judge isn't waiting for it.
 pub fn Adjudication.is_withdrawn(self, point: Point) -> Bool {
-  @timeline.cuts.has(point.promise.sentence)
+  claim result == not is_awaited(@timeline, point)
+
+  point.promise.sentences.all(at => @timeline.cuts.has(at))
 }
 
 pub fn Adjudication.standing_points(self) -> List<Point> {
@@ -139,14 +145,14 @@ pub fn Adjudication.standing_points(self) -> List<Point> {
 pub data Tally { promised: Int, heard: Int }
 
 pub fn Adjudication.tally(self) -> Tally {
-  spec awaited = @points.filter(point => not @timeline.cuts.has(point.promise.sentence))
+  spec awaited = @points.filter(point => is_awaited(@timeline, point))
   claim result.promised == awaited.size
   claim result.heard == awaited.count(point => point.stamp == :heard)
 
   // The harm would be full marks for a speech that leaves the judge waiting.
   claim 0 <= result.heard <= result.promised
   claim (result.heard == result.promised) == every point in @points {
-    @timeline.cuts.has(point.promise.sentence) or is_heard(@timeline, @limit, point.link)
+    not is_awaited(@timeline, point) or is_heard(@timeline, @limit, point.link)
   }
 
   standing = @standing_points()

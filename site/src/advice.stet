@@ -19,21 +19,23 @@ pub fn cut_needed(form: Adjudication, point: Point) -> Int? {
   form.timeline.clock(section.to) - form.limit + 1
 }
 
-// Whether the deepest cut would get the point heard. That leaves just its promise and one sentence
-// of its section.
+// Whether the deepest cut would get the point heard. That leaves just one sentence that promises
+// it, and one of its section.
 pub fn can_be_saved(form: Adjudication, point: Point) -> Bool {
   link = point.link else return false
   timeline = form.timeline
-  promise = point.promise.sentence
+  promises = point.promise.sentences.filter(at => not timeline.cuts.has(at))
   section = timeline.speech.whole(link.section)
   for kept in section.from..section.to {
     if timeline.cuts.has(kept) { continue }
-    var beats = timeline.speech.sentences[kept].beats()
-    if promise != kept and promise < section.to {
-      beats += timeline.speech.sentences[promise].beats()
-    }
+    for promise in promises {
+      var beats = timeline.speech.sentences[kept].beats()
+      if promise != kept and promise < section.to {
+        beats += timeline.speech.sentences[promise].beats()
+      }
 
-    if timeline.pace.seconds(beats) < form.limit { return true }
+      if timeline.pace.seconds(beats) < form.limit { return true }
+    }
   }
 
   false

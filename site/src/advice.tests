@@ -3,14 +3,18 @@ import ./draft/layout
 import ./promises/finding
 
 // The promise can be linked to a section that's above it, around it or below it.
-const text =
+const promised_once =
   "# Ban cars\nIt is so.\n# Roadmap\nFirst, cost.\n# Cost\nIt is not so. It is.\n## Proof\nYes."
+
+const promised_twice =
+  "# Ban cars\nFirst, cost is key.\n# Roadmap\nFirst, cost.\n# Cost\nIt is not. No.\n## Proof\nYes."
 
 const sentence_count = 5
 
 fn is_struck(bits: Int, sentence: Int) -> Bool { ((bits >> sentence) & 1) == 1 }
 
 test "a point can be saved exactly when some further cut gets it heard and keeps its promise" {
+  text = each(promised_once, promised_twice)
   (section, limit) = (each(0..4), each(1..13))
   speech = layout.read(text)
   promises = finding.promises(speech)

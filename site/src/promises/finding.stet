@@ -5,9 +5,9 @@ import ./keywords
 import ./announcing
 import ./matching
 
-// `sentence` is the position of the sentence that makes the promise. `number` is its place in the
-// speaker's own count, if they gave it one.
-pub data Promise { sentence: Int, wording: Text, number: Int? }
+// `sentences` has the position of each sentence that makes the promise. `number` is its place in
+// the speaker's own count, if they gave it one.
+pub data Promise { sentences: List<Int>, wording: Text, number: Int? }
 
 // How many sections make up the opening. If those that are headed like one promise nothing, it runs
 // on through the first section to promise something that a later heading names.
@@ -45,10 +45,14 @@ fn is_opening_title(title: Str) -> Bool {
   })
 }
 
+spec fn is_made_before(promise: Promise, end: Int) -> Bool {
+  promise.sentences.size > 0 and every at in promise.sentences { 0 <= at < end }
+}
+
 pub fn promises(speech: Speech) -> List<Promise> {
-  // Each is made by a sentence of the opening.
+  // Each is made by sentences of the opening.
   claim every promise in result {
-    0 <= promise.sentence < speech.sections[speech.opening_size - 1].to
+    is_made_before(promise, speech.sections[speech.opening_size - 1].to)
   }
 
   promises_in(speech, 0, speech.opening_size)
@@ -56,7 +60,7 @@ pub fn promises(speech: Speech) -> List<Promise> {
 
 // The promises in the sections from `first` up to, but not including, `end`.
 fn promises_in(speech: Speech, first: Int, end: Int) -> List<Promise> {
-  claim every promise in result { 0 <= promise.sentence < speech.sections[end - 1].to }
+  claim every promise in result { is_made_before(promise, speech.sections[end - 1].to) }
 
   (last, has_run_on) = (speech.sections[end - 1], end > headed_opening_size(speech))
   var found = List<Promise>(), is_about_partner = false
@@ -71,7 +75,7 @@ fn promises_in(speech: Speech, first: Int, end: Int) -> List<Promise> {
     // their own.
     if not is_about_partner or announcing.turns_to_self(text) {
       for (wording, number) in points_in(sentence, found) {
-        add(edit found, Promise { sentence: at, wording, number })
+        add(edit found, Promise { sentences: [at], wording, number })
       }
 
       is_about_partner = announcing.hands_to_partner(text)
@@ -102,13 +106,14 @@ fn quotes_opponents(wording: Str) -> Bool {
 fn add(edit found: List<Promise>, promise: Promise) {
   if quotes_opponents(promise.wording) { return }
   stems = keywords.stems(promise.wording)
-  is_repeat = found.any(earlier => {
+  if stems.is_empty() { return }
+  repeated = found.find_where(earlier => {
     earlier.number == promise.number
-      and earlier.sentence != promise.sentence
+      and earlier.sentences != promise.sentences
       and keywords.stems(earlier.wording).all(stem => stems.has(stem))
   })
 
-  if not stems.is_empty() and not is_repeat { found.push(promise) }
+  if repeated is some(at) { found[at].sentences += promise.sentences } else { found.push(promise) }
 }
 
 // In "I will prove that the ban is wrong. First, …", the first sentence is the whole case, and no
