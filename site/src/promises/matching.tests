@@ -78,3 +78,8 @@ test "a subheading that only mentions another point doesn't split its argument" 
   health = "Health\n## Lung health\nYes.\n## Cost to hospitals"
   expect linked("First, cost. Second, health.", ["Cost", health]) == ["Cost", "Health"]
 }
+
+test "counting off a roadmap doesn't cost a point its section" {
+  opening = "I will cover cost, law and jobs. First, cost. Second, law. Finally, jobs."
+  expect linked(opening, ["Cost", "Law", "Jobs"]) == ["Cost", "Law", "Jobs"]
+}
