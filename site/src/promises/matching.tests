@@ -83,3 +83,28 @@ test "counting off a roadmap doesn't cost a point its section" {
   opening = "I will cover cost, law and jobs. First, cost. Second, law. Finally, jobs."
   expect linked(opening, ["Cost", "Law", "Jobs"]) == ["Cost", "Law", "Jobs"]
 }
+
+test "however a roadmap is gone over again, each point is promised once and has its section" {
+  roadmap = each(
+    "I will cover cost, law and jobs.",
+    "I have three points: the high cost, the law and lost jobs.",
+    "I will cover:\n- Cost\n- Law\n- Jobs\n",
+  )
+  again = [
+    each("First, cost.", "I will discuss cost first.", "My first point is the high cost."),
+    each("Second, law.", "Next, the law.", "Then I will discuss law."),
+    each("", "Third, jobs.", "Finally, jobs.", "Lastly, the lost jobs."),
+  ].join(" ")
+  expect linked("{roadmap}\n{again}", ["Cost", "Law", "Jobs"]) == ["Cost", "Law", "Jobs"]
+}
+
+test "a point is known again out of its order, but one that only resembles it is new" {
+  expect linked("I will cover cost and law. First, law. Second, cost.", ["Cost", "Law"])
+    == ["Cost", "Law"]
+  alike = each(
+    "First, health. Finally, mental health.",
+    "First, the cost to us. Second, the cost to them.",
+    "First, I will rebut their cost claim. My first point is cost.",
+  )
+  expect linked(alike, []).size == 2
+}
