@@ -6,8 +6,8 @@ import ./announcing
 import ./matching
 
 // `sentences` has the position of each sentence that makes the promise. `number` is its place in
-// the speaker's own count, if they gave it one.
-pub data Promise { sentences: List<Int>, wording: Text, number: Int? }
+// the speaker's own count, if they gave it one. A listed one is a bullet, or shares its sentence.
+pub data Promise { sentences: List<Int>, wording: Text, number: Int?, is_listed: Bool }
 
 // How many sections make up the opening. If those that are headed like one promise nothing, it runs
 // on through the first section to promise something that a later heading names.
@@ -74,8 +74,10 @@ fn promises_in(speech: Speech, first: Int, end: Int) -> List<Promise> {
     // After "My partner has two points", a "First, …" is the partner's until the speaker turns to
     // their own.
     if not is_about_partner or announcing.turns_to_self(text) {
-      for (wording, number) in points_in(sentence, found) {
-        add(edit found, Promise { sentences: [at], wording, number })
+      points = points_in(sentence, found)
+      is_listed = points.size > 1 or sentence.setting == :item
+      for (wording, number) in points {
+        add(edit found, Promise { sentences: [at], wording, number, is_listed })
       }
 
       is_about_partner = announcing.hands_to_partner(text)
@@ -104,16 +106,32 @@ fn quotes_opponents(wording: Str) -> Bool {
 
 // "I will explain why" names no point, and "First, cost" after "cost and safety" names no new one.
 fn add(edit found: List<Promise>, promise: Promise) {
-  if quotes_opponents(promise.wording) { return }
-  stems = keywords.stems(promise.wording)
-  if stems.is_empty() { return }
-  repeated = found.find_where(earlier => {
-    earlier.number == promise.number
-      and earlier.sentences != promise.sentences
-      and keywords.stems(earlier.wording).all(stem => stems.has(stem))
-  })
+  if quotes_opponents(promise.wording) or keywords.of(promise.wording).is_empty() { return }
+  if repeated(found, promise) is some(at) {
+    found[at].sentences += promise.sentences
+  } else {
+    found.push(promise)
+  }
+}
 
-  if repeated is some(at) { found[at].sentences += promise.sentences } else { found.push(promise) }
+// Which earlier promise this one makes again. It may say more if it comes in that one's turn. Out
+// of turn, it has to pick from a list and add nothing.
+fn repeated(found: [Promise], promise: Promise) -> Int? {
+  for at, earlier in found {
+    is_next = at > 0 and found[at - 1].sentences.size > earlier.sentences.size
+    is_its_turn = earlier.number == promise.number or (earlier.is_listed and is_next)
+    if is_its_turn and earlier.sentences != promise.sentences and promise.says_all_of(earlier) {
+      return at
+    }
+  }
+
+  if promise.is_listed { return none }
+  found.find_where(earlier => earlier.is_listed and earlier.says_all_of(promise))
+}
+
+fn Promise.says_all_of(self, other: Promise) -> Bool {
+  stems = keywords.stems(@wording)
+  keywords.stems(other.wording).all(stem => stems.has(stem))
 }
 
 // In "I will prove that the ban is wrong. First, …", the first sentence is the whole case, and no

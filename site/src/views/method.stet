@@ -15,7 +15,8 @@ pub view Method() {
       "“my second argument is…”), announced (“I will show…”), or listed (“three reasons: a, b and "
       "c”, or bullets). What “my partner” will do is left out, up to the next “I will”, “I have two "
       "points” or “my first point”. So is a statement of the whole case that comes before the "
-      "first point."
+      "first point. A listed point that’s named again is counted once, and stands until every "
+      "mention of it is struck out."
     </Note>
     <Note title="Sections">
       "A heading is a line of up to {layout.most_heading_words} words that doesn’t end like a "
