@@ -108,3 +108,8 @@ test "a point is known again out of its order, but one that only resembles it is
   )
   expect linked(alike, []).size == 2
 }
+
+test "a rebuttal doesn't take the link from the argument itself" {
+  expect linked("First, cost.", ["Rebuttal on cost", "The cost to working families"])
+    == ["The cost to working families"]
+}
