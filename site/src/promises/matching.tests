@@ -113,3 +113,12 @@ test "a rebuttal doesn't take the link from the argument itself" {
   expect linked("First, cost.", ["Rebuttal on cost", "The cost to working families"])
     == ["The cost to working families"]
 }
+
+test "however they're headed and ordered, an argument and a rebuttal each get their own promise" {
+  argument = each("Cost", "Point 1: the cost to poor rural working families", "Money\n## Cost")
+  rebuttal = each("Rebuttal: cost", "Rebutting their cost claim", "Rebuttal\nNo.\n## Costs")
+  sections = each([argument, rebuttal], [rebuttal, argument])
+  expect linked("First, cost.", sections) == linked("First, cost.", [argument])
+  expect linked("I will rebut their cost case.", sections)
+    == linked("I will rebut their cost case.", [rebuttal])
+}
