@@ -13,7 +13,7 @@ pub fn of_sentences(speech: Speech) -> List<Place> {
   for position, section in speech.sections {
     invariant places.size == if position == 0 { 0 } else { speech.sections[position - 1].to }
 
-    context = titles_down_to(speech, position)
+    context = speech.titles_down_to(position)
     for at in section.from..section.to {
       places.push(Place { words: speech.sentences[at].text(), context })
     }
@@ -30,24 +30,11 @@ pub fn of_sections(speech: Speech) -> List<Place> {
   var places = List<Place>()
   for position, section in speech.sections {
     first = speech.sentences.get(section.from)?.text() else ""
-    context = titles_down_to(speech, position) + [first]
+    context = speech.titles_down_to(position) + [first]
     places.push(Place { words: section.title(), context })
   }
 
   places
-}
-
-fn titles_down_to(speech: Speech, position: Int) -> List<Text> {
-  var titles = List<Text>(), depth = speech.sections[position].depth
-  for at in reverse 0..=position {
-    section = speech.sections[at]
-    if section.depth > depth { continue }
-    titles.insert(0, section.title())
-    if section.depth == 0 { break }
-    depth = section.depth - 1
-  }
-
-  titles
 }
 
 // Whether these words are at this position, and nowhere else.

@@ -135,6 +135,20 @@ pub fn Speech.whole(self, position: Int) -> Section {
   Section { ..@sections[position], to: @sections[@last_within(position)].to }
 }
 
+// The titles that a section comes under, and then its own.
+pub fn Speech.titles_down_to(self, position: Int) -> List<Text> {
+  var titles = List<Text>(), depth = @sections[position].depth
+  for at in reverse 0..=position {
+    section = @sections[at]
+    if section.depth > depth { continue }
+    titles.insert(0, section.title())
+    if section.depth == 0 { break }
+    depth = section.depth - 1
+  }
+
+  titles
+}
+
 // A heading and its subheadings name one subject if there's no text between them, as "## Rebuttal"
 // and "### Cost" do, so this joins their titles. A subpoint's title isn't added to those above it.
 pub fn Speech.stacked_title(self, position: Int) -> Text {

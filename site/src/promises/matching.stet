@@ -12,6 +12,10 @@ pub data Link { section: Int, reason: Reason }
 // A lower rank is a better match. It has the kind of match, its strength and the heading's length.
 type Candidate { promise: Int, link: Link, rank: (Int, Int, Int) }
 
+// This puts a match after the three kinds that `Clues.compare` gives. An argument and a rebuttal
+// can be on one subject, and neither delivers the other if there's any choice.
+const last_resort = 3
+
 // The section exists, and isn't part of the opening, which can't deliver its own promises.
 spec fn is_in_body(speech: Speech, link: Link) -> Bool {
   speech.opening_size <= link.section < speech.sections.size
@@ -46,15 +50,20 @@ fn candidates(speech: Speech, promises: [Promise]) -> List<Candidate> {
 
     clues = Clues(speech, section)
     if clues.is_summing_up() { continue }
+    is_rebuttal = speech.titles_down_to(section).any(title => rebuts(title))
     for promise in 0..promises.size {
       number = promises[promise].number else (promise + 1)
-      (reason, rank) = clues.compare(stems[promise], number) else continue
+      (reason, (kind, strength, length)) = clues.compare(stems[promise], number) else continue
+      is_astray = is_rebuttal != rebuts(promises[promise].wording)
+      rank = (if is_astray { kind + last_resort } else { kind }, strength, length)
       found.push(Candidate { promise, link: Link { section, reason }, rank })
     }
   }
 
   found.filter(inner => not found.any(outer => is_whole_argument(speech, outer, inner, found)))
 }
+
+fn rebuts(text: Str) -> Bool { keywords.stems(text).has("rebut") }
 
 // If a heading matches a promise as strongly as its subheading does, the subheading is only a part
 // of the argument. That isn't so if the heading has another promise's best match under it too.

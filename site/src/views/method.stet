@@ -42,7 +42,8 @@ pub view Method() {
     <Note title="Links">
       "A promise is linked to the heading that shares the most of its key words, leaving out any "
       "that other promises use too. Failing that, it goes to a section whose first sentence repeats "
-      "them, or whose heading is only its number. A conclusion delivers nothing. A promise that’s "
+      "them, or whose heading is only its number. A conclusion delivers nothing, and a rebuttal "
+      "delivers an argument only if no other section matches. A promise that’s "
       "linked to a subheading goes by that part alone. This goes by words and not by meaning, so "
       "check each link, and use Relink to overrule it."
     </Note>
