@@ -50,6 +50,12 @@ test "a figure inside a word is still said" {
   expect say("£9,250-a-year") == "nine thousand two hundred and fifty pounds a year"
 }
 
+test "a figure keeps its currency or its unit when something is attached to it" {
+  expect say("40%+") == "forty per cent plus"
+  expect say("£1.5bn-a-year") == "one point five billion pounds a year"
+  expect say("5€") == "five euros"
+}
+
 const scraps: List<Text> = [
   "0", "1", "19", "2024", "99999999999999999999", ".", ",", "-", "–", "/", ":", "£", "%", "am",
   "th", "s", "é", "m",
