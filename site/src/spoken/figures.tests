@@ -56,6 +56,18 @@ test "a figure keeps its currency or its unit when something is attached to it" 
   expect say("5€") == "five euros"
 }
 
+test "whatever is attached to a figure, it's said in full" {
+  figure = each("£100", "$1.5bn", "40%", "4.5", "1,250", "5km", "21st", "1990s", "2°C", "5€")
+  before = each("", "≈", "±", "sub-", "cost–")
+  after = each("", "+", "-a-year", "–which", "…and", "†")
+  expect say("{before}{figure}{after}").contains(say(figure))
+}
+
+test "a hyphen after a word isn't a minus, and a name's letters aren't a unit" {
+  expect say("cost–£5m–is") == "cost five million pounds is"
+  expect say("B2B") == "B two B"
+}
+
 const scraps: List<Text> = [
   "0", "1", "19", "2024", "99999999999999999999", ".", ",", "-", "–", "/", ":", "£", "%", "am",
   "th", "s", "é", "m",
