@@ -13,7 +13,7 @@ table Currency | sign: Str | one: Str | many: Str {
 
 const signs: List<(Text, Text)> = [
   ("-", "minus"), ("+", "plus"), ("~", "about"), ("#", "number"), ("<", "less than"),
-  (">", "more than"),
+  (">", "more than"), ("≈", "about"), ("±", "plus or minus"),
 ]
 
 table scale_name(suffix: Str) -> Str? {
@@ -126,6 +126,7 @@ fn rate(figure: Str) -> Text? {
 fn unsigned_amount(figure: Str) -> Text? {
   for currency in Currency.all {
     if figure.strip_prefix(currency.sign) is some(sum) { return money(sum, currency) }
+    if figure.strip_suffix(currency.sign) is some(sum) { return money(sum, currency) }
   }
 
   (digits, suffix) = split_suffix(figure)
@@ -171,22 +172,50 @@ fn pair(figure: Str) -> Text? {
   "{try recognize(from)} to {try recognize(try to)}"
 }
 
-// The last resort, for the likes of "COVID-19" and "16-year-olds", leaves no digit unsaid.
+// The last resort, for the likes of "COVID-19" and "£5m-a-year", leaves no digit unsaid.
 fn piece_by_piece(word: Str) -> Text {
-  var pieces = List<Text>(), rest = word
-  while not rest.is_empty() {
-    (letters, after_letters) = unicode.split_prefix_where(rest, unicode.is_letter)
-    (figure, after_figure) =
-      unicode.split_prefix_where(after_letters, c => not unicode.is_letter(c))
-    if not letters.is_empty() { pieces.push(letters) }
-    pieces.append(numbers_in(figure))
-    rest = after_figure
+  pieces = pieces_of(word)
+  var said = List<Text>(), at = 0
+  while at < pieces.size {
+    (count, words) = first_said(pieces[at..], pieces.get(at - 1) else "")
+    if not words.is_empty() { said.push(words) }
+    at += count
   }
 
-  pieces.join(" ")
+  said.join(" ")
 }
 
-fn numbers_in(figure: Str) -> List<Text> {
-  if recognize(unicode.trim_where(figure, c => c is '-' | '/')) is some(said) { return [said] }
-  unicode.split_where(figure, c => not c.is_digit()).filter_map(digits => recognize(digits))
+// Each run of letters, each run of digits and each other character.
+fn pieces_of(word: Str) -> List<Text> {
+  var pieces = List<Text>(), previous = Char(' ')
+  for c in word.chars {
+    is_run = (c.is_digit() and previous.is_digit())
+      or (unicode.is_letter(c) and unicode.is_letter(previous))
+    if not is_run { pieces.push("") }
+    pieces[pieces.size - 1].push_char(c)
+    previous = c
+  }
+
+  pieces
+}
+
+fn is_letters(piece: Str) -> Bool { piece.char_list().all(unicode.is_letter) }
+
+// As in "£1,000,000-2,000,000/year".
+const most_pieces_in_figure = 14
+
+// How many of these pieces are said together, and how. That's the longest figure that they begin
+// with, if there's one.
+fn first_said(pieces: [Text], previous: Str) -> (Int, Text) {
+  // Within a word, a dash isn't a minus, and the last letter of "B2B" isn't a billion.
+  (first, is_within) = (pieces[0], not previous.is_empty())
+  if is_within and first is "-" | "–" | "." { return (1, "") }
+  if signs.first_where(sign => sign.0 == first) is some((_, word)) { return (1, word) }
+  is_in_name = is_within and is_letters(previous) and numbers.is_digits(first)
+  for count in reverse 1..=min(most_pieces_in_figure, pieces.size) {
+    if is_in_name and is_letters(pieces[count - 1]) { continue }
+    if recognize(pieces[..count].join("")) is some(said) { return (count, said) }
+  }
+
+  (1, if is_letters(first) { first } else { "" })
 }
