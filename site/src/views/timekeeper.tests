@@ -39,3 +39,13 @@ test "a speech that ends on the bell is shown in the color of one that's over" {
   tab.type("Time limit", "0:58")
   expect tab.count(css(".reading.over")) == 0
 }
+
+test "an edit that's undone by mistake can be had back" {
+  tab = open_speech("0:50")
+  tab.click("Edit")
+  tab.type("Speech", "{speech} So vote no.")
+  tab.click("Adjudicate")
+  tab.click("Undo")
+  tab.click("Redo")
+  expect tab.is_visible("So vote no.")
+}
