@@ -49,3 +49,38 @@ test "an edit that's undone by mistake can be had back" {
   tab.click("Redo")
   expect tab.is_visible("So vote no.")
 }
+
+test "every state of the draft can be reached again, backward and then forward" {
+  tab = open_speech("0:50")
+  var states: List<Text?> = [tab.stored(:local, "draft")]
+  for step in 0..5 {
+    match step {
+      0 => tab.click("It is wrong.")
+      1 => {
+        tab.click("Relink point 2")
+        tab.click("No section delivers it")
+      }
+      2 => {
+        tab.click("Edit")
+        tab.type("Speech", "{speech} So vote no.")
+        tab.click("Adjudicate")
+      }
+      3 => tab.click("We are poor.")
+      else => paste_speech(tab, "{speech} Thank you.")
+    }
+
+    states.push(tab.stored(:local, "draft"))
+  }
+
+  for state in states.reversed()[1..] {
+    tab.click("Undo")
+    expect tab.stored(:local, "draft") == state
+  }
+
+  for state in states[1..] {
+    tab.click("Redo")
+    expect tab.stored(:local, "draft") == state
+  }
+
+  expect tab.is_disabled("Redo")
+}
