@@ -32,6 +32,7 @@ pub live pace = @saved_round.value.pace
 pub live current = old_marks.up_to_date(@saved_draft.value)
 pub live is_example = @current.text == example
 pub live can_undo = @history.can_undo()
+pub live can_redo = @history.can_redo()
 
 // The text has a live value of its own, so that a cut doesn't have the speech read again.
 live text = @current.text
@@ -74,4 +75,9 @@ fn replace_draft(next: Draft) {
 pub fn undo_last() {
   var earlier = copy @current
   if @history.undo(edit earlier) { @saved_draft.set(earlier) }
+}
+
+pub fn redo_last() {
+  var later = copy @current
+  if @history.redo(edit later) { @saved_draft.set(later) }
 }

@@ -26,6 +26,15 @@ pub view Timekeeper() {
       <button class="on-baize small" disabled={not desk.can_undo} on.click={desk.undo_last()}>
         <Icon name={icons.undo_2}/>"Undo"
       </button>
+      <button
+        class="on-baize small"
+        aria-label="Redo"
+        data-tip="Redo"
+        disabled={not desk.can_redo}
+        on.click={desk.redo_last()}
+      >
+        <Icon name={icons.redo_2}/>
+      </button>
       <button class="on-baize small" disabled={struck == 0} on.click={desk.restore_all()}>
         "Restore all"
       </button>
