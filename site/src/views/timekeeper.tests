@@ -84,3 +84,12 @@ test "every state of the draft can be reached again, backward and then forward" 
 
   expect tab.is_disabled("Redo")
 }
+
+test "the speech before can still be had back after a long run of trial cuts" {
+  set_time_limit(120s)
+  tab = open_speech("0:50", text: "Old.")
+  paste_speech(tab, "New.")
+  for _ in 0..110 { tab.click("New.") }
+  for _ in 0..111 { tab.click("Undo") }
+  expect tab.texts(css(".sentence")) == ["Old."]
+}
