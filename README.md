@@ -99,7 +99,7 @@ These rules won't catch every layout.
 - An earlier version joined a heading to a subheading straight below it. A link that was saved to such a pair goes to the heading, unless that names no subject or number, as "Arguments" doesn't.
 - Figures are read in the British way. "3/4/24" is the third of April, and "5m" is five million.
 - A limit can be up to an hour, and a reading of the sample from 10 to 180 seconds.
-- The page holds one speech at a time. Undo brings back the one before, until the page is reloaded.
+- The page holds one speech at a time. Undo brings back the one before, and Redo takes back an Undo. They reach 1,000 steps, until the page is reloaded or another tab changes the draft.
 
 ## The code
 

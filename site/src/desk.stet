@@ -21,7 +21,7 @@ live saved_round =
   storage.slot("round", Round { speaker: "", limit: 90, pace: Pace { tenths: 400 } })
 
 // Undo would erase what another tab has done, so a change from there ends the history.
-var history = undo.History<Draft>.new(100)
+var history = undo.History<Draft>.new()
 
 live saved_draft =
   storage.slot("draft", Draft { text: example }, on.outside_change: @history.clear())
