@@ -1,15 +1,22 @@
 // The dialog in which a speech is pasted or edited.
+import router
 import widgets/dialog
 
 pub view DraftDialog(title: Str, initial: Str, on.save: Text, on.close) {
   var text: Text = initial
+  live has_work = @text != initial and not @text.is_blank()
+
+  task guard_work {
+    run while @has_work
+
+    await router.ask_before_leaving("Discard what you typed?")
+  }
 
   // Escape is easy to press by mistake, so it asks before it throws away what was typed.
   action leave() {
     skip if running
 
-    has_work = @text != initial and not @text.is_blank()
-    if has_work
+    if @has_work
         and not await dialog.confirm(
           "Discard what you typed?",
           accept: "Discard",
