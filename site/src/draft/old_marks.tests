@@ -61,3 +61,8 @@ test "a link to an unwritten heading and the next, which were joined, goes to th
   rules = each(Edition.first, Edition.second)
   expect [1, 2].map(at => link_now(text, at, rules: rules)) == ["Cost", "Jobs"]
 }
+
+test "a link that version 2 saved keeps the brackets that are part of its promise" {
+  text = "First, money (pause) lost.\nCost\n(pause)\nNo."
+  expect link_now(text, 1, wording: "Money (pause) lost", rules: :second) == "Cost"
+}
