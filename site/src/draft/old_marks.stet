@@ -18,7 +18,7 @@ pub fn up_to_date(saved: Draft) -> Draft {
   sections = section_moves(sections_by_end(before, rules), after)
   var rulings = Map<Text, Ruling>()
   for wording, ruling in saved.rulings {
-    rulings[reworded(wording, after)] = match ruling {
+    rulings[reworded(wording, after, rules)] = match ruling {
       :section(position) =>
         sections.get(position).map(moved => Ruling.section(moved)) else :automatic
       else => ruling
@@ -85,10 +85,12 @@ fn sections_by_end(pieces: [Piece], rules: Edition) -> Map<Int, Int> {
 }
 
 // A ruling is kept by its promise's wording, which could be "Health (pause)" or "Cost.[1]".
-fn reworded(wording: Str, pieces: [Piece]) -> Text {
+fn reworded(wording: Str, pieces: [Piece], rules: Edition) -> Text {
   var words = citations.removed(wording)
   for piece in pieces {
-    if piece.content is :direction(direction) { words = words.replace(direction, "") }
+    if not rules.has_directions() and piece.content is :direction(direction) {
+      words = words.replace(direction, "")
+    }
   }
 
   if words == wording { words } else { announcing.item_wording(words) }

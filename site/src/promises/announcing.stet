@@ -27,7 +27,9 @@ pub fn item_wording(item: Str) -> Text { wording(own_words(words_of(item))) }
 
 pub fn turns_to_self(sentence: Str) -> Bool { has_own_points(words_of(sentence)) }
 
-fn has_own_points(words: [Word]) -> Bool { not parts_from(words, at => speaks_for_self(words, at)).is_empty() }
+fn has_own_points(words: [Word]) -> Bool {
+  not parts_from(words, at => speaks_for_self(words, at)).is_empty()
+}
 
 // Whether the sentence introduces a list that a teammate will deliver.
 pub fn hands_to_partner(sentence: Str) -> Bool {

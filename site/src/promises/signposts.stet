@@ -11,11 +11,13 @@ pub fn names_partner(words: [Word], at: Int) -> Bool {
     and plain_at(words, noun).trim_suffix("'s") is "partner" | "teammate" | "colleague" | "speaker"
 }
 
-// Whether the speaker's own points begin here, as at "I will show", "I have two points" or "my first
-// argument".
+// Whether the speaker's own points begin here, as at "I will show", "I have two points" or "my
+// first argument".
 pub fn speaks_for_self(words: [Word], at: Int) -> Bool {
   if cue_size(words[at..]) is not none { return true }
-  if words[at].plain is not "i" | "i'll" | "i've" | "my" or names_partner(words, at) { return false }
+  if words[at].plain is not "i" | "i'll" | "i've" | "my" or names_partner(words, at) {
+    return false
+  }
 
   // In "my partner will extend my points with…", they're still the partner's.
   if words[at].plain == "my" and not starts_clause(words, at) { return false }
