@@ -4,6 +4,19 @@ A page for a school debate coach. It times a pasted speech at the student's own 
 
 It's written in Stet, whose pages are experimental. This one has been tried only in Chromium.
 
+## Open questions for the owner
+
+Each has been tried, and the brief doesn't settle it. The first four can make a speech look better than it is.
+
+1. **Should fewer short lines be headings?** "Evidence:", a bold "Impact:", "— Adam Smith", "Sub point B", and bullets written as "-fares" or "○ Fares" each end the argument above them, which can then be stamped heard too early. They could be subheadings or speech instead.
+2. **Should an argument run on into "Cost (continued)"?** Now the point goes by the first "Cost" alone. And should a point that only a rebuttal's heading matches be flagged? Now it's linked to that rebuttal.
+3. **Is a plain heading straight above another unwritten, or is the second its tagline?** Now it's a tagline, so an empty "Cost" above "Health" can be heard. Parting them would flag every point that has a tagline.
+4. **Should the coach be able to add or remove a promise?** "First cost" with no comma, a "Sixth, …", and "I will also cover mental health" after "I will discuss health" are missed. "First, I would like to thank the judges" is counted. A sentence that enlarges on a point with "I will show" is a second promise, and both can lose their section.
+5. **Should an edit say which marks it dropped?** Rewording a promise silently ends the ruling on it, even "No section delivers it". Adding a twin of a struck sentence to its section restores that sentence.
+6. **Should the page keep more than one speech?** One that's pasted over is gone after a reload, or once a second tab changes the draft. Forgetting a saved speaker can't be undone either.
+7. **How should these be read?** "1950 pupils" and "1250 staff" are timed as years, and "1 000 000" as three numbers. A plain heading straight below a line with no full stop, such as one that ends "(Smith, 2020)", is taken for more of that sentence.
+8. **Must Copy as cut always read back the same?** A cut can leave "For instance:" alone on its line, which is then a heading if the copy is pasted in.
+
 ## Using it
 
 1. **Paste a speech,** with each section's heading on a line of its own.
@@ -49,15 +62,15 @@ These are **proved,** for every speech, pace, limit and set of marks, and for an
 - Every link on the form points at a section that exists, whether it was found, made by hand or saved. A link that's found never points into the opening, and every promise is made by sentences of the opening.
 - The coach's ruling overrides the link that was found, unless it names a section that isn't there.
 - After an edit, each struck sentence has the words of one that was struck before, and each link that's still made by hand is on a section with the same title as before.
-- A cut or a link outlasts an edit if just one sentence, or one section's title, has its words in each of the two drafts. "No section delivers it" outlasts any edit. A ruling applies only while its promise keeps its wording.
+- A cut or a link outlasts an edit if just one sentence, or one section's title, has its words in each of the two drafts. A link or a "No section delivers it" applies only while its promise keeps its wording, and no other edit ends the latter.
 
-**Where the proofs stop.** They take the sentences and their beats, the headings and subheadings, and the promises as they were read. They don't say that a link which was found is the right one. They end at the values that the views are given, and don't cover desk.stet, which passes in what's saved.
+**Where the proofs stop.** They take the sentences and their beats, the headings and subheadings, and the promises and the sentences that make them, as they were read. They don't say that any promise or link is found, or that a link which was found is the right one. They end at the values that the views are given, and don't cover desk.stet, which passes in what's saved.
 
 These are **only tested:**
 
 - Figures and dates are timed as they'd be spoken. Counting syllables, and so each sentence's beats, is an estimate from English spelling.
-- Finding the sentences, the headings and subheadings, the opening and the promises, and choosing each promise's section.
-- Adding or removing a stage direction changes no time and no stamp.
+- Finding the sentences, the headings and subheadings, the opening and the promises, knowing a promise that's made twice, and choosing each promise's section.
+- Adding or removing a stage direction, or a source's mark in a sentence, changes no time and no stamp.
 - When the form says "No further cut can save it". That's compared with every set of cuts of one short speech.
 - Which twin a mark follows through an edit, if several sentences or headings have the same words.
 - Cuts and links stay on their sentences and headings in a draft that an earlier version saved.
@@ -105,7 +118,7 @@ These rules won't catch every layout.
 
 | In site/src | Has |
 |-|-|
-| spoken/ | figures and dates in words, syllables and beats |
+| spoken/ | figures and dates in words, syllables, beats and sources' marks |
 | draft/ | a pasted draft's sections, sentences and stage directions, and the coach's marks on it |
 | promises/ | finding promises, and matching them to sections |
 | timing/ and adjudication.stet | the pace, the clock, the bell, the stamps and the tally, with their proofs |
