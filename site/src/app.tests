@@ -4,6 +4,7 @@ with test_tabs
 
 const saved_by_version_1: Str = embed "draft/saved_by_version_1.json"
 const saved_by_version_2: Str = embed "draft/saved_by_version_2.json"
+const saved_by_version_3: Str = embed "draft/saved_by_version_3.json"
 
 test "the first visit shows an example that runs past the bell" {
   tab = open_tab("/")
@@ -58,4 +59,15 @@ test "a draft that version 2 saved keeps its marks, and they're moved only once"
   tab.reload()
   expect tab.texts(css(".struck .sentence")) == ["It is dear.", "We are poor."]
   expect tab.texts(css(".fate :is(a, i)")) == ["Health", "Linked by you."]
+}
+
+test "a draft that version 3 saved keeps its marks, and they're moved only once" {
+  tab = open_tab("/")
+  tab.store(:local, "draft", saved_by_version_3)
+  tab.reload()
+  expect tab.texts(css(".struck .sentence")) == ["Pupils walk."]
+  tab.click("Lungs heal.")
+  tab.reload()
+  expect tab.texts(css(".struck .sentence")) == ["Pupils walk.", "Lungs heal."]
+  expect tab.texts(css(".fate :is(a, i)"))[..2] == ["Health", "Linked by you."]
 }

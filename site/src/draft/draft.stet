@@ -26,10 +26,25 @@ pub Draft is Json {
 
   // The marks are positions, so whenever the same text gives different ones, this has to rise and
   // there has to be a new `Edition`.
-  version = 3
-  fn upgrade(take old: DraftV2) -> Draft {
-    old_edition = if old.has_old_marks { Edition.first } else { Edition.second }
+  version = 4
+  fn upgrade(take old: DraftV3) -> Draft {
+    old_edition = old.old_edition else Edition.third
     Draft { text: old.text, cuts: old.cuts, rulings: old.rulings, old_edition }
+  }
+}
+
+data DraftV3 {
+  text: Text,
+  cuts: Cuts = Cuts {},
+  rulings: Map<Text, Ruling> = Map(),
+  old_edition: Edition? = none,
+}
+
+pub DraftV3 is Json {
+  version = 3
+  fn upgrade(take old: DraftV2) -> DraftV3 {
+    old_edition = if old.has_old_marks { Edition.first } else { Edition.second }
+    DraftV3 { text: old.text, cuts: old.cuts, rulings: old.rulings, old_edition }
   }
 }
 

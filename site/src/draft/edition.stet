@@ -2,10 +2,10 @@
 // find what a saved draft's marks were on.
 import json { Json }
 
-pub type Edition = first | second | third
+pub type Edition = first | second | third | fourth
 pub Edition is Json
 
-pub const latest = Edition.third
+pub const latest = Edition.fourth
 
 pub fn Edition.has_directions(self) -> Bool { self != :first }
 
