@@ -18,6 +18,11 @@ pub const speech = """
   The mill will shut.
   """
 
+// The opening ends at 0:11, and the three sentences after it take 4, 5 and 4 seconds.
+pub fn halfway_through_cost(lines: Str) -> Text {
+  "First, cost. Second, health.\n\nCost\nFares rose.\n{lines}\nPupils walk.\n\nHealth\nLungs heal."
+}
+
 pub fn open_speech(limit: Str, text: Str = speech) -> BrowserTab {
   tab = open_tab("/")
   paste_speech(tab, text)

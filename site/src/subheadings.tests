@@ -1,6 +1,8 @@
 // An argument with subheadings, as the coach sees it on the page.
 import test_tabs { css }
-import ./helpers { fates, open_speech, paste_copy, reading, section_rows, stamps }
+import ./helpers {
+  fates, halfway_through_cost, open_speech, paste_copy, reading, section_rows, stamps,
+}
 
 with test_tabs
 
@@ -106,4 +108,29 @@ test "the coach can link a promise to one subpoint" {
   tab.click("Relink point 2")
   tab.click(css("[role=menuitemradio]", text: "Subpoint A: Lungs"))
   expect fates(tab)[1] == "Subpoint A: Lungs ends at 0:31. Linked by you."
+}
+
+test "a label doesn't end its argument" {
+  (written, title) = each(
+    ("Evidence:\n", "Evidence"),
+    ("**Impact:**\n", "Impact"),
+    ("**Impact:** ", "Impact"),
+    ("EXAMPLES\n", "EXAMPLES"),
+    ("Sub point B\n", "Sub point B"),
+  )
+  tab = open_speech("0:18", text: halfway_through_cost("X").replace("X\n", written))
+  expect stamps(tab) == ["Cut short", "Never reached"]
+  expect fates(tab)[0] == "Cost would end at 0:20. Cut 0:03 to save it. Linked by “cost”."
+  expect section_rows(tab) == [
+    "Opening | Heard | 0:00 | 0:11 | 0:11",
+    "Cost | Cut short | 0:11 | 0:20 | 0:09",
+    "{title} | Cut short | 0:15 | 0:20 | included",
+    "Health | Never reached | 0:20 | 0:24 | 0:04",
+  ]
+  expect tab.texts(css(".total time")) == ["0:24"]
+}
+
+test "a label that's written with # begins a section" {
+  tab = open_speech("0:18", text: halfway_through_cost("# Evidence"))
+  expect stamps(tab)[0] == "Heard" and fates(tab)[0].starts_with("Cost ends at 0:15.")
 }
