@@ -1,0 +1,62 @@
+// Drafts that are written from a plan, which says where each argument really ends. The claims take
+// the sections and links as they were read, so they can't see an argument that's ended too soon.
+import ./draft/fair_copy
+import ./draft/layout
+import ./promises/finding
+import ./promises/matching
+import ./timing/cuts { Cuts }
+
+const opening = "First, cost. Second, the health impact. Third, jobs."
+const titles: List<Text> = ["Cost", "Public health", "Jobs"]
+const heading_styles: List<Text> = ["_", "_:", "**_**", "# _", "## _"]
+
+// Any of these can stand between two sentences of an argument.
+const insertions: List<Text> = [
+  "Claim:\n",
+  "WARRANTS\n",
+  "\n\nevidence\n\n",
+  "**Examples**\n",
+  "**Explanation**: ",
+  "Analysis\nWhat the survey found\n",
+  "Mechanism:\nLink:\n",
+  "**Claim:** It is so.\n**Impact:** ",
+  "Impact:\n",
+  "Subpoint A\n",
+  "SUB POINT B: More\n",
+  "### In detail\n",
+]
+
+type Picks = List<u8> where it.size <= 4
+data Argument { insertions: Picks }
+data Plan { style: u8, arguments: (Argument, Argument, Argument) }
+
+fn pick(choices: [Text], drawn: u8) -> Text { choices[Int(drawn) % choices.size] }
+
+// The draft, and the last sentence of each argument.
+fn written(plan: Plan) -> (Text, List<Text>) {
+  var draft = "{opening}\n", ends = List<Text>()
+  for at, argument in [plan.arguments.0, plan.arguments.1, plan.arguments.2] {
+    draft.add("{pick(heading_styles, plan.style).replace("_", titles[at])}\n")
+    draft.add("Listen.\n")
+    for drawn in argument.insertions { draft.add("{pick(insertions, drawn)}It is true.\n") }
+    ends.push("That makes {at}.")
+    draft.add("{ends[at]}\n")
+  }
+
+  (draft, ends)
+}
+
+// The sentence that each point's stamp waits for.
+fn ends_found(draft: Str) -> List<Text> {
+  speech = layout.read(draft)
+  matching.links(speech, finding.promises(speech)).map(link => {
+    section = speech.whole(link?.section else return "No section")
+    speech.sentences[section.from..section.to].last()?.text() else "Nothing said"
+  })
+}
+
+test "each point goes by the last sentence of its argument, however that's laid out" (plan: Plan) {
+  (draft, ends) = written(plan)
+  expect ends_found(draft) == ends
+  expect ends_found(fair_copy.write(layout.read(draft), Cuts {})) == ends
+}
