@@ -84,11 +84,16 @@ The estimated times haven't been compared with recordings of real speakers.
 
 These rules won't catch every layout.
 
-**Subheadings.** A heading is a subheading if it begins with "Subpoint" or "Sub-point", in any letter case, or has more # marks than the heading that it comes under. A heading with no # counts as having one. Indents and labels such as "2a" don't make a subheading, but "## " makes one of any line under a plain heading.
+**Subheadings.** A heading is a subheading if it begins with "Subpoint", "Sub-point" or "Sub point", in any letter case, or has more # marks than the heading that it comes under. A heading with no # counts as having one. Indents and labels such as "2a" don't make a subheading, but "## " makes one of any line under a plain heading.
 
 - A section's stamp, its times and the advice on what to cut run to the end of its last subheading's text. A promise that's linked to a subheading goes by that part alone.
 - The opening takes in no subheadings, so a title can't swallow the speech.
 - The form shows a subheading with an arrow, and Copy as cut gives it one more # than its heading.
+
+**Labels.** A heading written without #, whose whole title is Claim, Warrant, Evidence, Example, Explanation, Analysis, Mechanism, Link or Impact, in any letter case and with or without a final "s", is a subheading of the nearest heading above that isn't one of these. So is a bold one that runs into its paragraph, even in a run of such lines. An argument that's really called Impact needs a #.
+
+- A label gets a promise's link only as a last resort, unless its main heading shares a word with that promise too. So the "Impact:" under Cost doesn't deliver "the health impact".
+- A label with no text stays a label if a tagline is joined to it. It isn't joined to a heading that has a # or a number.
 
 **A heading with no text** is joined to the next one of its level, as "Point two" is to "Cost", or a title to its tagline. It's left as an unwritten section, whose point is "Nothing said", if the next has a higher number, if that is Rebuttal or Conclusion, or if both begin with # and the first is more than a label. So a plain "Cost" straight above a plain "Health" still shares its text.
 

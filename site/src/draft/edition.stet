@@ -14,3 +14,5 @@ pub fn Edition.joins_all_headings(self) -> Bool { self == :first }
 pub fn Edition.skips_all_citations(self) -> Bool { self is not :first | :second }
 
 pub fn Edition.has_unwritten_sections(self) -> Bool { self is not :first | :second }
+
+pub fn Edition.has_labels(self) -> Bool { self is not :first | :second | :third }

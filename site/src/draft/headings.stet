@@ -4,25 +4,52 @@ import ../promises/keywords
 import ../promises/signposts { is_point_noun }
 import ./edition { Edition }
 
-// `marks` is how many # it was written with, which is taken to be one if it ran into its paragraph.
-pub data Heading { title: Text, marks: Size, is_run_in: Bool = false }
+// A label, such as "Evidence:", names a step in the argument above it.
+pub type Role = plain | subpoint | label
 
-pub fn Heading.new(written: Str) -> Heading {
-  Heading {
-    title: unicode.trim_where(written, c => c is '#' | '*' | ':' | ' '),
-    marks: unicode.split_prefix_where(written, c => c == '#').0.size,
+// `marks` is how many # it was written with, which is taken to be one if it ran into its paragraph.
+pub data Heading { title: Text, marks: Size, is_run_in: Bool, role: Role }
+
+pub fn Heading.new(written: Str, rules: Edition, is_run_in: Bool = false) -> Heading {
+  title = unicode.trim_where(written, c => c is '#' | '*' | ':' | ' ')
+  marks = unicode.split_prefix_where(written, c => c == '#').0.size
+  lower = title.lower_ascii()
+  role: Role = if lower.starts_with("subpoint")
+      or lower.starts_with("sub-point")
+      or (rules.has_labels() and lower.starts_with("sub point")) {
+    :subpoint
+  } else if rules.has_labels() and (marks == 0 or is_run_in) and is_label_title(title) {
+    :label
+  } else {
+    :plain
   }
+
+  Heading { title, marks, is_run_in, role }
+}
+
+const label_words: List<Text> = [
+  "claim", "warrant", "evidence", "example", "explanation", "analysis", "mechanism", "link", "impact",
+]
+
+// This stands between the titles of two headings that are read as one.
+pub const title_joint = " · "
+
+pub fn is_label_title(title: Str) -> Bool {
+  lower = title.lower_ascii()
+  label_words.has(lower) or label_words.has(lower.trim_suffix("s"))
 }
 
 fn Heading.level(self) -> Int { max(1, @marks) }
 
-pub fn Heading.is_subpoint(self) -> Bool {
-  ["subpoint", "sub-point"].any(label => @title.lower_ascii().starts_with(label))
-}
+pub fn Heading.is_subpoint(self) -> Bool { @role == :subpoint }
 
-fn Heading.is_bare_label(self) -> Bool {
+pub fn Heading.is_label(self) -> Bool { @role == :label }
+
+// "Point two" and "Subpoint A" name no subject.
+fn Heading.is_bare(self) -> Bool {
   words = @title.lower_ascii().words().list().map(word => "{word}")
   words is ["point" | "argument" | "contention" | "subpoint" | "sub-point", _]
+    or (@is_subpoint() and words is ["sub", "point", _])
 }
 
 // Whether a heading straight below this one is the rest of it, as "Cost" is after "Point two".
@@ -30,14 +57,15 @@ pub fn Heading.is_continued_by(self, below: Heading, rules: Edition) -> Bool {
   if rules.joins_all_headings() { return true }
   if rules.has_unwritten_sections() and @is_ended_by(below) { return false }
   is_peer = not @is_subpoint() and @level() == below.level()
-  not below.is_subpoint() and (is_peer or (@is_bare_label() and below.marks == 0))
+  not below.is_subpoint() and (is_peer or (@is_bare() and below.marks == 0))
 }
 
 // Whether a heading straight below this one plainly begins the next section.
 fn Heading.is_ended_by(self, below: Heading) -> Bool {
   if @number() is some(own) and below.number() is some(next) and own < next { return true }
-  are_both_marked = @marks > 0 and below.marks > 0 and not below.is_run_in
-  below.is_stock() or (are_both_marked and not @is_bare_label())
+  is_below_marked = below.marks > 0 and not below.is_run_in
+  if @is_label() { return is_below_marked or below.is_unmistakable() }
+  below.is_stock() or (@marks > 0 and is_below_marked and not @is_bare())
 }
 
 pub fn Heading.is_unmistakable(self) -> Bool { @number() is not none or @is_stock() }
@@ -56,6 +84,7 @@ fn Heading.number(self) -> Int? {
 fn Heading.is_stock(self) -> Bool { @title.lower_ascii() is "rebuttal" | "conclusion" }
 
 pub fn Heading.takes_in(self, later: Heading) -> Bool {
+  if later.is_label() { return not @is_label() }
   later.level() > @level() or (later.is_subpoint() and not @is_subpoint())
 }
 
@@ -65,10 +94,16 @@ pub fn depths(headings: [Heading]) -> List<Size> {
 
   var found = List<Size>(), open = List<Heading>()
   for heading in headings {
-    open.truncate(open.find_where(above => not above.takes_in(heading)) else open.size)
+    open.truncate(heading.depth_under(open))
     found.push(open.size)
     open.push(heading)
   }
 
   found
+}
+
+// `open` has the heading before this one, after all those that it comes under.
+fn Heading.depth_under(self, open: [Heading]) -> Int {
+  if @is_label() { return (open.find_last_where(above => above.takes_in(self)) else -1) + 1 }
+  open.find_where(above => not above.takes_in(self)) else open.size
 }

@@ -44,7 +44,7 @@ pub fn pieces(draft: Str, rules: Edition) -> List<Piece> {
 
 fn pieces_of(block: Block, rules: Edition) -> List<Piece> {
   if block.kind == :heading {
-    heading = Heading { ..Heading(block.text), is_run_in: block.is_run_in }
+    heading = Heading(block.text, rules, is_run_in: block.is_run_in)
     return [Piece { content: :heading(heading), end: block.end }]
   }
 
@@ -94,7 +94,7 @@ fn is_wrapped(lines: [Line], at: Int, above: Kind) -> Bool {
 }
 
 fn kind_of(lines: [Line], at: Int, above: Kind) -> Kind {
-  text = lines[at].text
+  (text, rules) = (lines[at].text, lines[at].rules)
   if is_marked_heading(lines[at]) { return :heading }
   if bullets.any(bullet => text.starts_with(bullet)) { return :item }
   is_numbered = number_of(text) is not none
@@ -106,7 +106,7 @@ fn kind_of(lines: [Line], at: Int, above: Kind) -> Kind {
   if is_in_list(lines, at, above) { return :item }
 
   // A last line, such as "I beg to propose", has nothing to head, unless it's like "Point 3".
-  is_unwritten = lines[at].rules.has_unwritten_sections() and Heading(text).is_unmistakable()
+  is_unwritten = rules.has_unwritten_sections() and Heading(text, rules).is_unmistakable()
   if at + 1 == lines.size and not is_unwritten { :prose } else { :heading }
 }
 

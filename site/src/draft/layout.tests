@@ -68,7 +68,20 @@ test "a subheading is known by its label or its marks" {
   expect nesting("Hello.\n{written.replace("|", "\nYes.\n")}\nYes.") == expected
 }
 
+test "a label comes under the nearest heading that isn't one" {
+  (written, expected) = each(
+    ("Law|Claim|Links:|**IMPACT**|Jobs", "Law, -Claim, -Links, -IMPACT, Jobs"),
+    ("## Law|### Fines|Claim|### Jail|## Jobs", "Law, -Fines, --Claim, -Jail, Jobs"),
+    ("Law|Sub point A|Claim|Subpoint B", "Law, -Sub point A, --Claim, -Subpoint B"),
+    ("Law|Claim|## Fines|Impact", "Law, -Claim, --Fines, ---Impact"),
+    ("Law|# Claim|Impact", "Law, Claim, -Impact"),
+    ("Law|The impact|Impact on jobs", "Law, The impact, Impact on jobs"),
+  )
+  expect nesting("Hello.\n{written.replace("|", "\nYes.\n")}\nYes.") == expected
+}
+
 test "the opening takes in no subheadings" {
+  expect nesting("# Ban cars\nHello.\nClaim:\nYes.\nImpact:\nYes.") == "Claim, Impact"
   expect nesting("# Ban cars\nHello.\nSubpoint A\nYes.\nSubpoint B\nYes.")
     == "Subpoint A, Subpoint B"
   expect nesting("Hello.\n# Roadmap\nYes.\n## Law\nYes.\n### Fines\nYes.") == "Roadmap, Law, -Fines"
@@ -82,6 +95,10 @@ test "a subheading stays one with no text between it and the next heading or the
     ("Law\nSubpoint A\nFines", "Law, -Subpoint A · Fines"),
     ("Law\nSubpoint A: Fines\nJobs", "Law, -Subpoint A: Fines, Jobs"),
     ("Law\n## Fines\nJobs", "Law, -Fines, Jobs"),
+    ("Law\nSub point A\nFines", "Law, -Sub point A · Fines"),
+    ("## Law\nClaim:", "Law, -Claim"),
+    ("Law\nNo.\nImpact:\nPoint 2", "Law, -Impact, Point 2"),
+    ("Law\nNo.\nImpact:\n# Jobs", "Law, -Impact, Jobs"),
   )
   expect nesting("Hello.\n{written}\nYes.") == expected
 }

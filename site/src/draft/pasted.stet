@@ -1,6 +1,7 @@
 // Tidies a pasted draft into lines, with each heading on one of its own.
 import unicode
 import ./edition { Edition }
+import ./headings { Heading }
 import ./sentences
 
 // A line that isn't blank. The first line counts as having a gap above it. `end` is how many words
@@ -88,12 +89,14 @@ fn run_in_label(line: Line) -> (Str, Str)? {
   if (is_label or is_bold) and has_sentence { (label, rest) } else { none }
 }
 
-// A run of lines such as "Point one: cost." lists the sections, and doesn't begin them.
+// A run of lines such as "Point one: cost." lists the sections, and doesn't begin them. A line
+// such as "**Claim:** It is dear." is part of an argument.
 fn is_in_roadmap(lines: [Line], at: Int) -> Bool {
   is_entry(lines, at) and (is_entry(lines, at - 1) or is_entry(lines, at + 1))
 }
 
 fn is_entry(lines: [Line], at: Int) -> Bool {
   line = lines.get(at) else return false
-  run_in_label(line) is not none and sentences.split(line.text, rules: line.rules).size == 1
+  (label, _) = run_in_label(line) else return false
+  not Heading(label, line.rules).is_label() and sentences.split(line.text, rules: line.rules).size == 1
 }

@@ -1,7 +1,7 @@
 // A speech, as a run of sentences that's divided into sections.
 import ../spoken/phrases { Phrase }
 import ./edition { Edition }
-import ./headings { Heading }
+import ./headings { Heading, title_joint }
 
 // How a sentence is set on the page. An item begins a line of a list, whose mark isn't spoken.
 pub type Setting = run_on | paragraph | item
@@ -80,7 +80,7 @@ fn Speech.add_heading(edit self, heading: Heading, rules: Edition) {
   if @sections[last].is_empty()
       and (last == 0 or (above?.is_continued_by(heading, rules) else false)) {
     @sections[last].heading =
-      above.map(first => Heading { ..first, title: "{first.title} · {heading.title}" }) else heading
+      above.map(first => Heading { ..first, title: "{first.title}{title_joint}{heading.title}" }) else heading
   } else {
     @sections.push(Section { heading, from: @sentences.size, to: @sentences.size })
   }
@@ -150,7 +150,7 @@ pub fn Speech.titles_down_to(self, position: Int) -> List<Text> {
 }
 
 // A heading and its subheadings name one subject if there's no text between them, as "## Rebuttal"
-// and "### Cost" do, so this joins their titles. A subpoint's title isn't added to those above it.
+// and "### Cost" do, so this joins their titles. A subpoint or a label isn't added to those above.
 pub fn Speech.stacked_title(self, position: Int) -> Text {
   own = @sections[position]
   var top = position, end = position + 1
@@ -158,7 +158,7 @@ pub fn Speech.stacked_title(self, position: Int) -> Text {
   while @sections[end - 1].is_empty()
       and @sections.get(end) is some(below)
       and own.outranks(below)
-      and not (below.heading?.is_subpoint() else false) {
+      and below.heading?.role == :plain {
     end += 1
   }
 

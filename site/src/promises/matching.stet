@@ -1,5 +1,6 @@
 // Links each promise to the section that delivers it. A wrong link could stamp a point heard that
 // isn't in the speech at all, so a promise with no good match is left without one.
+import ../draft/headings { is_label_title, title_joint }
 import ../draft/speech { Section, Speech }
 import ./finding { Promise }
 import ./keywords
@@ -50,11 +51,16 @@ fn candidates(speech: Speech, promises: [Promise]) -> List<Candidate> {
 
     clues = Clues(speech, section)
     if clues.is_summing_up() { continue }
-    is_rebuttal = speech.titles_down_to(section).any(title => rebuts(title))
+    titles = speech.titles_down_to(section)
+    is_rebuttal = titles.any(title => rebuts(title))
+
+    // Any argument may have an "Impact", so the one under "Cost" isn't "the health impact".
+    is_labelled = titles is [_, .., own] and is_label_title(own.cut_text(title_joint).0)
     for promise in 0..promises.size {
       number = promises[promise].number else (promise + 1)
       (reason, (kind, strength, length)) = clues.compare(stems[promise], number) else continue
       is_astray = is_rebuttal != rebuts(promises[promise].wording)
+        or (is_labelled and not names(titles[0], stems[promise]))
       rank = (if is_astray { kind + last_resort } else { kind }, strength, length)
       found.push(Candidate { promise, link: Link { section, reason }, rank })
     }
@@ -64,6 +70,10 @@ fn candidates(speech: Speech, promises: [Promise]) -> List<Candidate> {
 }
 
 fn rebuts(text: Str) -> Bool { keywords.stems(text).has("rebut") }
+
+fn names(title: Str, stems: Set<Text>) -> Bool {
+  keywords.stems(title).any(stem => stems.has(stem))
+}
 
 // If a heading matches a promise as strongly as its subheading does, the subheading is only a part
 // of the argument. That isn't so if the heading has another promise's best match under it too.

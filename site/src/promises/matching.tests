@@ -122,3 +122,14 @@ test "however they're headed and ordered, an argument and a rebuttal each get th
   expect linked("I will rebut their cost case.", sections)
     == linked("I will rebut their cost case.", [rebuttal])
 }
+
+test "another argument's label gets a link only if nothing else matches" {
+  cost = "Cost\nYes.\nImpact:"
+  expect linked("First, the health impact.", [cost, "Public health"]) == ["Public health"]
+  expect linked("First, cost. Second, impact.", [cost]) == ["Cost", "Impact"]
+}
+
+test "a label's first sentence doesn't take the link from its own argument" {
+  expect linked("First, poor families.", ["Point 1\nYes.\nExample:\nThink of a poor family."])
+    == ["Point 1"]
+}

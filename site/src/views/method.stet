@@ -27,8 +27,12 @@ pub view Method() {
       "To show that the first isn’t written yet, number both, or begin both with “# ”."
     </Note>
     <Note title="Subheadings">
-      "A heading is a subheading, and is shown with an arrow, if it begins with “Subpoint” or "
-      "“Sub-point”, or has more # marks than the heading that it comes under. No # counts as one. "
+      "A heading is a subheading, and is shown with an arrow, if it begins with “Subpoint”, "
+      "“Sub-point” or “Sub point”, or has more # marks than the heading that it comes under. No # "
+      "counts as one. A heading with no # whose whole title is Claim, Warrant, Evidence, Example, "
+      "Explanation, Analysis, Mechanism, Link or Impact, with or without an “s”, is a label. So is "
+      "one in bold that runs into its paragraph. A label is a subheading of the nearest heading "
+      "above that isn’t one, so write “# Impact” for an argument of that name. "
       "The opening takes in no subheadings. Indents and labels such as “2a” don’t make one, but "
       "“## ” makes a subheading of any line under a plain heading."
     </Note>
@@ -42,8 +46,8 @@ pub view Method() {
     <Note title="Links">
       "A promise is linked to the heading that shares the most of its key words, leaving out any "
       "that other promises use too. Failing that, it goes to a section whose first sentence repeats "
-      "them, or whose heading is only its number. A conclusion delivers nothing, and a rebuttal "
-      "delivers an argument only if no other section matches. A promise that’s "
+      "them, or whose heading is only its number. A conclusion delivers nothing, and a rebuttal, "
+      "or another argument’s label, delivers a point only if nothing else matches. A promise that’s "
       "linked to a subheading goes by that part alone. This goes by words and not by meaning, so "
       "check each link, and use Relink to overrule it."
     </Note>
