@@ -24,6 +24,10 @@ const insertions: List<Text> = [
   "Subpoint A\n",
   "SUB POINT B: More\n",
   "### In detail\n",
+  "— Adam Smith\n",
+  "Evidence:\n○ Fares\n▪Books\n",
+  "\n-fares\n\n",
+  "-5 degrees\n",
 ]
 
 type Picks = List<u8> where it.size <= 4

@@ -135,6 +135,12 @@ test "a list is spoken, and the headings that repeat it aren't" {
     == [:paragraph, :item, :item, :paragraph, :paragraph]
 }
 
+test "every bullet is read as • is, whatever is around it" (above: List<Pick>, below: List<Pick>) {
+  bullet = each("-", "–", "—", "○", "◦", "▪", "■") + each("", " ")
+  draft = "{jumble(above)}\n• Adam Smith\n{jumble(below)}\n• fares"
+  expect read(draft.replace("• ", bullet)) == read(draft)
+}
+
 const scraps: List<Text> = [
   "Zed", "zed", " ", " ", "\n", "\n\n", ".", ":", "# ", "**", "1. ", "2. ", "- ", "”", "?",
 ]
