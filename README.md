@@ -97,6 +97,8 @@ These rules won't catch every layout.
 
 **A heading with no text** is joined to the next one of its level, as "Point two" is to "Cost", or a title to its tagline. It's left as an unwritten section, whose point is "Nothing said", if the next has a higher number, if that is Rebuttal or Conclusion, or if both begin with # and the first is more than a label. So a plain "Cost" straight above a plain "Health" still shares its text.
 
+**Bullets.** A line that begins with a single -, – or —, or with ○, ◦, ▪ or ■, with or without a space, is read as one that begins with "• ". So "— Adam Smith" is spoken, and in the opening it's a promise, as any bullet is. A - or – straight before a figure is a minus, and its line is speech.
+
 **Stage directions.** A line that lies wholly within one pair of round or square brackets, and whose words don't end like a sentence, is a stage direction. It takes no time, and the draft is read as if that line weren't there. It stays on the form and in Copy as cut, whatever is struck out. "[Pause.]" isn't one, and is timed as speech. Nor are brackets that share a line with anything else, which are timed too, or may be taken for a heading.
 
 **Sources' marks.** Numbers in square brackets, as in "[3]" or "[1, 2]", and a raised number after punctuation, as in "rose.³", stay in their sentence, which is read and timed as if they weren't there. "(Smith, 2020)" is timed as speech.

@@ -16,3 +16,5 @@ pub fn Edition.skips_all_citations(self) -> Bool { self is not :first | :second 
 pub fn Edition.has_unwritten_sections(self) -> Bool { self is not :first | :second }
 
 pub fn Edition.has_labels(self) -> Bool { self is not :first | :second | :third }
+
+pub fn Edition.knows_all_bullets(self) -> Bool { self is not :first | :second | :third }

@@ -28,7 +28,8 @@ pub fn Heading.new(written: Str, rules: Edition, is_run_in: Bool = false) -> Hea
 }
 
 const label_words: List<Text> = [
-  "claim", "warrant", "evidence", "example", "explanation", "analysis", "mechanism", "link", "impact",
+  "claim", "warrant", "evidence", "example", "explanation", "analysis", "mechanism", "link",
+  "impact",
 ]
 
 // This stands between the titles of two headings that are read as one.
@@ -104,6 +105,9 @@ pub fn depths(headings: [Heading]) -> List<Size> {
 
 // `open` has the heading before this one, after all those that it comes under.
 fn Heading.depth_under(self, open: [Heading]) -> Int {
-  if @is_label() { return (open.find_last_where(above => above.takes_in(self)) else -1) + 1 }
+  if @is_label() {
+    return (open.find_last_where(above => above.takes_in(self)) else -1) + 1
+  }
+
   open.find_where(above => not above.takes_in(self)) else open.size
 }

@@ -2,6 +2,7 @@
 // be known by its shape and by the lines around it.
 import unicode
 import ../promises/finding
+import ../spoken/figures
 import ../spoken/phrases
 import ./edition { Edition, latest }
 import ./headings { Heading }
@@ -104,6 +105,7 @@ fn kind_of(lines: [Line], at: Int, above: Kind) -> Kind {
   }
 
   if is_in_list(lines, at, above) { return :item }
+  if rules.knows_all_bullets() and figures.starts_with_minus(text) { return :item }
 
   // A last line, such as "I beg to propose", has nothing to head, unless it's like "Point 3".
   is_unwritten = rules.has_unwritten_sections() and Heading(text, rules).is_unmistakable()

@@ -141,6 +141,14 @@ test "every bullet is read as • is, whatever is around it" (above: List<Pick>,
   expect read(draft.replace("• ", bullet)) == read(draft)
 }
 
+test "a minus or a double dash isn't a bullet" {
+  line = each("-5 degrees", "–£2m is lost.", "-.5 is less.", "--so it is.")
+  expect outline("Hello.\n\n{line}\nYes.") == ["Opening: Hello. | {line} | Yes."]
+}
+
+expect outline("It fell to\n-5 degrees.") == ["Opening: It fell to -5 degrees."]
+expect outline("- 5 cars\n—6 buses") == ["Opening: 5 cars | 6 buses"]
+
 const scraps: List<Text> = [
   "Zed", "zed", " ", " ", "\n", "\n\n", ".", ":", "# ", "**", "1. ", "2. ", "- ", "”", "?",
 ]

@@ -1,5 +1,6 @@
 // Tidies a pasted draft into lines, with each heading on one of its own.
 import unicode
+import ../spoken/figures
 import ./edition { Edition }
 import ./headings { Heading }
 import ./sentences
@@ -25,7 +26,10 @@ pub fn tidy(draft: Str, rules: Edition) -> Pasted {
 
     // A divider, such as "---" or "* * *", is as good as a blank line.
     is_gap = not text.char_list().any(c => unicode.is_letter(c) or c.is_digit())
-    if not is_gap { lines.push(Line { text, has_gap_above, end, rules }) }
+    if not is_gap {
+      lines.push(Line { text: with_plain_bullet(text, rules), has_gap_above, end, rules })
+    }
+
     has_gap_above = is_gap
   }
 
@@ -33,6 +37,15 @@ pub fn tidy(draft: Str, rules: Edition) -> Pasted {
 }
 
 pub fn word_count(text: Str) -> Int { unicode.words(text).size }
+
+// Turns "— Adam Smith" into "• Adam Smith", and "○fares" into "• fares".
+fn with_plain_bullet(line: Str, rules: Edition) -> Text {
+  if not rules.knows_all_bullets() or figures.starts_with_minus(line) { return line }
+  (dashes, _) = unicode.split_prefix_where(line, c => c is '-' | '–' | '—')
+  mark = line.first_chars(1)
+  if dashes.char_count() != 1 and mark is not "○" | "◦" | "▪" | "■" { return line }
+  "• {unicode.trim(line[mark.size..])}"
+}
 
 // "(pause)" is a stage direction, but "(I mean it.)" is an aside that's spoken.
 fn is_stage_direction(line: Str, rules: Edition) -> Bool {
@@ -98,5 +111,6 @@ fn is_in_roadmap(lines: [Line], at: Int) -> Bool {
 fn is_entry(lines: [Line], at: Int) -> Bool {
   line = lines.get(at) else return false
   (label, _) = run_in_label(line) else return false
-  not Heading(label, line.rules).is_label() and sentences.split(line.text, rules: line.rules).size == 1
+  not Heading(label, line.rules).is_label()
+    and sentences.split(line.text, rules: line.rules).size == 1
 }

@@ -79,8 +79,10 @@ fn Speech.add_heading(edit self, heading: Heading, rules: Edition) {
   above = @sections[last].heading
   if @sections[last].is_empty()
       and (last == 0 or (above?.is_continued_by(heading, rules) else false)) {
-    @sections[last].heading =
-      above.map(first => Heading { ..first, title: "{first.title}{title_joint}{heading.title}" }) else heading
+    @sections[last].heading = above.map(first => Heading {
+      ..first,
+      title: "{first.title}{title_joint}{heading.title}",
+    }) else heading
   } else {
     @sections.push(Section { heading, from: @sentences.size, to: @sentences.size })
   }

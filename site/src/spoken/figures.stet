@@ -64,6 +64,13 @@ pub fn is_in(word: Str) -> Bool {
   word.bytes.any(b => b.is_digit()) or fraction_signs.any(((sign, _)) => word.contains(sign))
 }
 
+// As "-5 degrees", "–£2m" and "-.5" do.
+pub fn starts_with_minus(text: Str) -> Bool {
+  var rest = text.strip_prefix("-") else text.strip_prefix("–") else return false
+  for currency in Currency.all { rest = rest.trim_prefix(currency.sign) }
+  numbers.is_digits(rest.trim_prefix(".").first_chars(1))
+}
+
 // Reads any one word that has a figure in it.
 pub fn say(word: Str, expects_year: Bool = false) -> Text {
   for (sign, part) in fraction_signs {

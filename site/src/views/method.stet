@@ -21,7 +21,9 @@ pub view Method() {
     <Note title="Sections">
       "A heading is a line of up to {layout.most_heading_words} words that doesn’t end like a "
       "sentence. It can be longer if it stands apart or has a label such as “Point 2”, and any line "
-      "that begins with “# ” is one. Headings aren’t spoken. A section runs to the end of its last "
+      "that begins with “# ” is one. A line that begins with a bullet or a single dash, such as "
+      "“— Adam Smith”, is spoken as a list’s item, and “-5” keeps its minus. "
+      "Headings aren’t spoken. A section runs to the end of its last "
       "subheading’s text, and its stamp and times go by all of that. In Part C, a subheading’s "
       "time is included in its section’s. Two headings with no text between them are read as one. "
       "To show that the first isn’t written yet, number both, or begin both with “# ”."
