@@ -9,23 +9,49 @@ import ./edition { Edition, latest }
 import ./layout { Piece }
 import ./speech { Speech }
 
-// The marks go by their places in the text, since a sentence may have a twin, or may have had a
-// direction run into it.
+// A draft from before the third edition first gets the marks that the third showed on it.
 pub fn up_to_date(saved: Draft) -> Draft {
   rules = saved.old_edition else return saved
-  before = layout.pieces(saved.text, rules)
-  after = layout.pieces(saved.text, latest)
-  sections = section_moves(sections_by_end(before, rules), after)
+  from_third(if rules == :third { saved } else { to_third(saved, rules) })
+}
+
+// The marks go by their places in the text, since a sentence may have a twin, or may have had a
+// direction run into it.
+fn to_third(saved: Draft, rules: Edition) -> Draft {
+  (before, after) = (layout.pieces(saved.text, rules), layout.pieces(saved.text, :third))
+  sections = section_moves(sections_by_end(before, rules), after, :third)
   var rulings = Map<Text, Ruling>()
   for wording, ruling in saved.rulings {
-    rulings[reworded(wording, after, rules)] = match ruling {
-      :section(position) =>
-        sections.get(position).map(moved => Ruling.section(moved)) else :automatic
-      else => ruling
-    }
+    rulings[reworded(wording, after, rules)] = moved_ruling(ruling, sections)
   }
 
   Draft { text: saved.text, cuts: moved_cuts(saved.cuts, before, after), rulings }
+}
+
+fn from_third(saved: Draft) -> Draft {
+  (before, after) = (layout.pieces(saved.text, :third), layout.pieces(saved.text, latest))
+  (old_sections, new_sections) = (sections_by_end(before, :third), sections_by_end(after, latest))
+  var sections = section_moves(old_sections, after, latest)
+
+  // The text of a heading that's gone now comes under the last heading above it.
+  for end, from in old_sections {
+    if sections.has(from) { continue }
+    var holder = 0
+    for new_end, section in new_sections {
+      if new_end < end { holder = section }
+    }
+
+    sections[from] = holder
+  }
+
+  var rulings = Map<Text, Ruling>()
+  for wording, ruling in saved.rulings { rulings[wording] = moved_ruling(ruling, sections) }
+  Draft { text: saved.text, cuts: moved_cuts(saved.cuts, before, after), rulings }
+}
+
+fn moved_ruling(ruling: Ruling, sections: Map<Int, Int>) -> Ruling {
+  :section(position) = ruling else return ruling
+  sections.get(position).map(moved => Ruling.section(moved)) else :automatic
 }
 
 // A sentence is struck if its last word was.
@@ -57,10 +83,10 @@ fn sentence_spans(pieces: [Piece]) -> List<Span> {
 
 // A run of headings may now head several sections. Its link goes to the first that takes in the
 // rest, unless that's one like "Arguments".
-fn section_moves(old_sections: Map<Int, Int>, after: [Piece]) -> Map<Int, Int> {
+fn section_moves(old_sections: Map<Int, Int>, after: [Piece], rules: Edition) -> Map<Int, Int> {
   var speech = Speech(), moves = Map<Int, Int>()
   for piece in after {
-    speech.add(piece.content, latest)
+    speech.add(piece.content, rules)
     if piece.content is not :heading(_) { continue }
     from = old_sections.get(piece.end) else continue
     last = speech.sections.size - 1

@@ -1,4 +1,4 @@
-// The positions here are the ones that version 1, or else version 2, gave these drafts.
+// The positions here are the ones that version 1, or else the one that's named, gave these drafts.
 import ../promises/finding
 import ./helpers { Pick, jumble }
 
@@ -65,4 +65,16 @@ test "a link to an unwritten heading and the next, which were joined, goes to th
 test "a link that version 2 saved keeps the brackets that are part of its promise" {
   text = "First, money (pause) lost.\nCost\n(pause)\nNo."
   expect link_now(text, 1, wording: "Money (pause) lost", rules: :second) == "Cost"
+}
+
+test "a link that version 3 saved stays on its heading, or goes to the section with its text" {
+  text = "First, money.\nCost\nNo.\n— Adam Smith\nNo.\nEvidence:\nNo.\n○ Fares\nNo.\n-tax\nLaw\nNo."
+  expect [1, 2, 3, 4, 5].map(at => link_now(text, at, rules: :third))
+    == ["Cost", "Cost", "Evidence", "Evidence", "Law"]
+  expect link_now("First, money.\n— Adam Smith\nNo.", 1, rules: each(Edition.first, Edition.third))
+    == "Opening"
+}
+
+test "a link to a heading that was joined to its Sub point stays on the heading" {
+  expect link_now("First, money.\nCost\nSub point A\nNo.", 1, rules: :third) == "Cost"
 }
