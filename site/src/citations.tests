@@ -1,6 +1,6 @@
 // Sources' marks, and whatever else stands beside a full stop, as the coach sees them on the page.
 import test_tabs { css }
-import ./helpers { fates, open_speech, stamps }
+import ./helpers { fates, open_speech, section_rows, stamps }
 
 with test_tabs
 
@@ -20,4 +20,18 @@ test "a figure that follows a source's mark is timed" {
   tab = open_speech("2", text: "In 2019,[3] 67% slept.")
   expect tab.texts(css(".figures td:not(:empty)"))
     == ["2019", "twenty nineteen", "4.0s", "67%", "sixty-seven per cent", "6.0s"]
+}
+
+test "a source at the end of a line is timed, and doesn't hide the next heading" {
+  (line, cost, health) = each(
+    ("Fares rose (Smith, 2020)", "0:11 | 0:21 | 0:10", "0:21 | 0:25 | 0:04"),
+    ("Fares rose. (Smith, 2020)", "0:11 | 0:23 | 0:12", "0:23 | 0:27 | 0:04"),
+  )
+  tab = open_speech(
+    "0:18",
+    text: "First, cost. Second, health.\n\nCost\n{line}\nHealth\nLungs heal.",
+  )
+  expect stamps(tab) == ["Cut short", "Never reached"]
+  expect section_rows(tab)[1..]
+    == ["Cost | Cut short | {cost}", "Health | Never reached | {health}"]
 }
