@@ -223,3 +223,25 @@ test "a draft is read and timed just the same without its sources' marks" (
   expect found.sentences.map(it => it.beats()) == expected.sentences.map(it => it.beats())
   expect finding.promises(found) == finding.promises(expected)
 }
+
+// A full stop or a named source could stand at each ^.
+const endable_lines: List<Text> = [
+  "",
+  "Cost",
+  "## Law",
+  "Fares rose^",
+  "It is so. Fares rose^",
+  "**Fares rose^**",
+  "**Impact:** Fares rose^",
+  "Rebuttal: It is not^",
+  "- Tax rose^",
+  "1. Tax rose^",
+  "We asked the head of",
+]
+
+test "a named source ends a line just as a full stop does" (picks: List<u8>) {
+  source =
+    each("(Smith, 2020)", "(WHO 1999a)", "(van Dijk et al., 2020, p. 4)", "(Li & Fox, 2020)[3]")
+  draft = picks.map(pick => endable_lines[Int(pick) % endable_lines.size]).join("\n")
+  expect read(draft.replace("^", " {source}")).sections == read(draft.replace("^", ".")).sections
+}
