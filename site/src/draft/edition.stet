@@ -18,3 +18,5 @@ pub fn Edition.has_unwritten_sections(self) -> Bool { self is not :first | :seco
 pub fn Edition.has_labels(self) -> Bool { self is not :first | :second | :third }
 
 pub fn Edition.knows_all_bullets(self) -> Bool { self is not :first | :second | :third }
+
+pub fn Edition.knows_named_sources(self) -> Bool { self is not :first | :second | :third }

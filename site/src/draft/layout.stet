@@ -23,9 +23,11 @@ type Kind = heading | item | prose
 data Block { kind: Kind, text: Text, end: Int, is_run_in: Bool }
 pub data Piece { content: Content, end: Int }
 
-pub fn read(draft: Str) -> Speech {
+pub fn read(draft: Str) -> Speech { assembled(pieces(draft, latest), latest) }
+
+pub fn assembled(found: [Piece], rules: Edition) -> Speech {
   var speech = Speech()
-  for piece in pieces(draft, latest) { speech.add(piece.content, latest) }
+  for piece in found { speech.add(piece.content, rules) }
   speech.nest_after_opening(finding.opening_size(speech))
   speech
 }

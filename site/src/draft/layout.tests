@@ -245,3 +245,15 @@ test "a named source ends a line just as a full stop does" (picks: List<u8>) {
   draft = picks.map(pick => endable_lines[Int(pick) % endable_lines.size]).join("\n")
   expect read(draft.replace("^", " {source}")).sections == read(draft.replace("^", ".")).sections
 }
+
+test "a heading can end in brackets that aren't a source" {
+  note =
+    each("2020", "March 2020", "Since 2020", "2019, 2020", "Smith", "Smith, 20", "The 2020 rise")
+  expect nesting("Hello.\nCost ({note})\nYes.") == "Cost ({note})"
+}
+
+expect nesting("Hello.\n# Cost (Smith, 2020)\nYes.") == "Cost (Smith, 2020)"
+expect read("It is so.\n(Smith, 2020)").directions.map(it => it.text) == ["(Smith, 2020)"]
+
+expect outline("Fares rose (Smith, 2020)\nand fell.")
+  == ["Opening: Fares rose (Smith, 2020) and fell."]

@@ -1,6 +1,8 @@
 // A draft's marks are saved by position, and earlier editions counted the positions differently.
 import unicode
 import ../promises/announcing
+import ../promises/finding
+import ../promises/keywords
 import ../promises/matching
 import ../spoken/citations
 import ../timing/cuts { Cuts }
@@ -46,7 +48,25 @@ fn from_third(saved: Draft) -> Draft {
 
   var rulings = Map<Text, Ruling>()
   for wording, ruling in saved.rulings { rulings[wording] = moved_ruling(ruling, sections) }
+  for (from, to) in changed_wordings(wordings(before, :third), wordings(after, latest)) {
+    if rulings.swap_remove(from) is some(ruling) { rulings[to] = ruling }
+  }
+
   Draft { text: saved.text, cuts: moved_cuts(saved.cuts, before, after), rulings }
+}
+
+fn wordings(pieces: [Piece], rules: Edition) -> List<Text> {
+  finding.promises(layout.assembled(pieces, rules)).map(promise => promise.wording)
+}
+
+// A promise whose sentence now ends elsewhere, as "Cost (Smith, 2020) Law It is so" does, is paired
+// with the new wording that begins most like it.
+fn changed_wordings(before: [Text], after: [Text]) -> List<(Text, Text)> {
+  new = after.filter(wording => not before.has(wording))
+  before.filter(wording => not after.has(wording)).filter_map(from => {
+    alike = new.filter(to => keywords.of(to).first() == keywords.of(from).first())
+    (from, try alike.max_by(to => to.common_prefix(from).size))
+  })
 }
 
 fn moved_ruling(ruling: Ruling, sections: Map<Int, Int>) -> Ruling {

@@ -78,3 +78,11 @@ test "a link that version 3 saved stays on its heading, or goes to the section w
 test "a link to a heading that was joined to its Sub point stays on the heading" {
   expect link_now("First, money.\nCost\nSub point A\nNo.", 1, rules: :third) == "Cost"
 }
+
+test "marks stay where a named source had hidden a heading, or been taken for one" {
+  // This was two sentences under a heading, and the second ran on to the end.
+  text = "Fares rose (Smith, 2020)\nIt is so. (Li, 2021)\nLaw\nYes."
+  expect [0, 1].map(at => cuts_now(text, [at], rules: :third)) == [[1], [2, 3]]
+  hidden = "Hello. First, money (Smith, 2020)\nCost\nNo.\nLaw\nYes."
+  expect link_now(hidden, 1, wording: "Money (Smith, 2020) Cost No", rules: :third) == "Law"
+}

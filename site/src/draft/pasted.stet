@@ -1,5 +1,6 @@
 // Tidies a pasted draft into lines, with each heading on one of its own.
 import unicode
+import ../spoken/citations
 import ../spoken/figures
 import ./edition { Edition }
 import ./headings { Heading }
@@ -9,7 +10,13 @@ import ./sentences
 // the draft has up to the end of this line. A run-in heading was written on its paragraph's line.
 pub data Line { text: Text, has_gap_above: Bool, end: Int, rules: Edition, is_run_in: Bool = false }
 
-pub fn Line.has_final_stop(self) -> Bool { sentences.has_final_stop(@text, @rules) }
+pub fn Line.has_final_stop(self) -> Bool {
+  sentences.has_final_stop(@text, @rules) or @ends_with_source()
+}
+
+fn Line.ends_with_source(self) -> Bool {
+  @rules.knows_named_sources() and citations.ends_with_named_source(@text)
+}
 
 // The directions are kept apart, so that nothing that reads the lines can be misled by one.
 pub data Pasted { lines: List<Line>, directions: List<Line> }
@@ -98,7 +105,7 @@ fn run_in_label(line: Line) -> (Str, Str)? {
     | ["point" | "argument" | "contention", _]
     | ["first" | "second" | "third", "point" | "argument"]
   is_bold = label.starts_with("**") and (label.ends_with("**") or after.starts_with("**"))
-  has_sentence = not sentences.finished(rest, line.rules).is_empty()
+  has_sentence = not sentences.finished(rest, line.rules).is_empty() or line.ends_with_source()
   if (is_label or is_bold) and has_sentence { (label, rest) } else { none }
 }
 

@@ -1,5 +1,7 @@
 // A source's mark, as in "rose [3]." or "rose.³", stays in the text but isn't read out.
 import unicode
+import ./dates
+import ./numbers
 
 pub fn removed(text: Str) -> Text {
   var kept = "", start = 0
@@ -56,4 +58,34 @@ pub fn words(text: Str, is_break: fn(Char) -> Bool) -> List<Text> {
 
   if start < text.size { found.push(text[start..]) }
   found
+}
+
+// Whether a text ends with a name and a year in round brackets, and perhaps a page. Unlike a mark,
+// such a source is read out. "(2020)", "(March 2020)" and "(Since 2020)" name nobody.
+pub fn ends_with_named_source(text: Str) -> Bool {
+  said = removed(text)
+  bare = unicode.trim_where(said, c => {
+    c is ' ' | '*' | '_' | '"' | '”' | '’' or unicode.is_default_ignorable(c)
+  })
+
+  (_, some(source)) = (bare.strip_suffix(")") else return false).cut_last('(') else return false
+  words = unicode.split_where(source, c => not unicode.is_word_char(c)).filter(it => it != "")
+  year = words.find_last_where(word => dates.year(word.trim_end_chars(year_letters)) is not none)
+    else return false
+  has_name = words[..year].any(word => is_name(word, source.has(',')))
+  has_name
+    and dates.date(source) is none
+    and words[year + 1..].all(word => word is "p" | "pp" or numbers.is_digits(word))
+}
+
+// As in "2020a".
+const year_letters = ascii_set("abcdef")
+
+// A student may leave out a name's capital, and then only the comma shows that it's one.
+fn is_name(word: Str, has_comma: Bool) -> Bool {
+  if word.lower_ascii() is "in" | "since" | "by" | "from" | "to" | "until" | "before" | "after" {
+    return false
+  }
+
+  word.char_list().any(c => unicode.is_upper(c) or (has_comma and unicode.is_letter(c)))
 }

@@ -20,7 +20,8 @@ pub view Method() {
     </Note>
     <Note title="Sections">
       "A heading is a line of up to {layout.most_heading_words} words that doesn’t end like a "
-      "sentence. It can be longer if it stands apart or has a label such as “Point 2”, and any line "
+      "sentence, or with a source such as “(Smith, 2020)”. "
+      "It can be longer if it stands apart or has a label such as “Point 2”, and any line "
       "that begins with “# ” is one. A line that begins with a bullet or a single dash, such as "
       "“— Adam Smith”, is spoken as a list’s item, and “-5” keeps its minus. "
       "Headings aren’t spoken. A section runs to the end of its last "
