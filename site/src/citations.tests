@@ -5,7 +5,7 @@ import ./helpers { fates, open_speech, section_rows, stamps }
 with test_tabs
 
 test "a sentence that cites a source doesn't end its argument" {
-  cited = each("Fares rose [3].", "Fares rose.³", "Fares rose.\u{200b}", "[Look up.]")
+  cited = each("Fares rose [3].", "Fares rose.³", "Fares rose.\u{200b}", "(Look up.)")
   tab = open_speech("0:15", text: "First, cost.\nCost\nIt is dear.\n{cited}\nWe are poor.")
   expect stamps(tab) == ["Cut short"]
   expect fates(tab)[0].starts_with("Cost would end at 0:19.")

@@ -20,3 +20,5 @@ pub fn Edition.has_labels(self) -> Bool { self is not :first | :second | :third 
 pub fn Edition.knows_all_bullets(self) -> Bool { self is not :first | :second | :third }
 
 pub fn Edition.knows_named_sources(self) -> Bool { self is not :first | :second | :third }
+
+pub fn Edition.speaks_square_asides(self) -> Bool { self is :first | :second | :third }

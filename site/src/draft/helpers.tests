@@ -22,7 +22,16 @@ const lines: List<Text> = [
   "(It is so.)",
 ]
 
-const directions: List<Text> = ["(pause)", "[Look at the judges]", "(First, smile)", "[No. Wait]", "[Pause.]", "[First, smile!]", "[“Why?” ]", "[Wait… [3]]"]
+const directions: List<Text> = [
+  "(pause)",
+  "[Look at the judges]",
+  "(First, smile)",
+  "[No. Wait]",
+  "[Pause.]",
+  "[First, smile!]",
+  "[“Why?” ]",
+  "[Wait… [3]]",
+]
 
 pub data Pick { line: u8, is_direction: Bool }
 

@@ -162,19 +162,11 @@ test "any text at all can be read" (draft: Text) {
   expect read(draft).sentences.all(sentence => sentence.beats() > 0)
 }
 
-test "a stage direction lies within one pair of brackets, and doesn't end like a sentence" {
-  direction = each("(pause)", " [Look up] ", "(wait (briefly))", "[Stop. Smile]", "[3]", "[—]")
+test "a stage direction lies within one pair of brackets, and if round, doesn't end like a sentence" {
+  direction =
+    each("(pause)", " [Look up] ", "(wait (briefly))", "[Stop. Smile]", "[3]", "[—]", "[Why? ]")
   expect read(direction).directions.map(it => it.text) == [direction.trim()]
-  other = each(
-    "(I mean it.)",
-    "[Why? ]",
-    "(“No!”)",
-    "(a) or (b)",
-    "[Up] [Down]",
-    "(pause]",
-    "So (pause)",
-    "(",
-  )
+  other = each("(I mean it.)", "(“No!”)", "(a) or (b)", "[Up] [Down]", "(pause]", "So (pause)", "(")
   expect read(other).directions == []
 }
 

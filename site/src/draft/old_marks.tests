@@ -86,3 +86,11 @@ test "marks stay where a named source had hidden a heading, or been taken for on
   hidden = "Hello. First, money (Smith, 2020)\nCost\nNo.\nLaw\nYes."
   expect link_now(hidden, 1, wording: "Money (Smith, 2020) Cost No", rules: :third) == "Law"
 }
+
+test "marks stay where a direction in square brackets was spoken" {
+  // This was "No.", "[Pause.]", "[Stop.", "Smile.]" and "No.".
+  text = "No.\n[Pause.]\n[Stop. Smile.]\nNo."
+  expect [0, 1, 2, 3, 4].map(at => cuts_now(text, [at], rules: :third)) == [[0], [], [], [], [1]]
+  directed = "Hello. First, money\n[Pause.]\n\nCost\nNo."
+  expect link_now(directed, 1, wording: "Money [Pause.]", rules: :third) == "Cost"
+}

@@ -54,8 +54,9 @@ fn with_plain_bullet(line: Str, rules: Edition) -> Text {
   "• {unicode.trim(line[mark.size..])}"
 }
 
-// "(pause)" is a stage direction, but "(I mean it.)" is an aside that's spoken.
+// "(pause)" and "[Pause.]" are stage directions, but "(I mean it.)" is an aside that's spoken.
 fn is_stage_direction(line: Str, rules: Edition) -> Bool {
+  if not rules.speaks_square_asides() and inside(line, '[', ']') is not none { return true }
   (inside(line, '(', ')') else inside(line, '[', ']')) is some(words)
     and not sentences.has_final_stop(unicode.trim(words), rules)
 }

@@ -40,9 +40,10 @@ pub view Method() {
       "“## ” makes a subheading of any line under a plain heading."
     </Note>
     <Note title="Stage directions">
-      "A line that lies wholly within one pair of round or square brackets, and whose words don’t "
-      "end like a sentence, is a stage direction. It takes no time, and is never a heading or a "
-      "promise. “[Pause.]” isn’t one, and is timed as speech. Nor are brackets that share a line "
+      "A line that lies wholly within one pair of square brackets is a stage direction. So is one "
+      "in round brackets whose words don’t end like a sentence. It takes no time, and is never a "
+      "heading or a promise. “(I mean it.)” isn’t one, and is timed as speech. "
+      "Nor are brackets that share a line "
       "with anything else, which are timed too, or may be taken for a heading. A source’s mark, "
       "such as [3], takes no time."
     </Note>
