@@ -249,3 +249,23 @@ expect read("It is so.\n(Smith, 2020)").directions.map(it => it.text) == ["(Smit
 
 expect outline("Fares rose (Smith, 2020)\nand fell.")
   == ["Opening: Fares rose (Smith, 2020) and fell."]
+
+fn said(draft: Str) -> List<(Text?, Size)> {
+  read(draft).sentences.flat_map(it => it.phrases.map(phrase => (phrase.spoken, phrase.beats)))
+}
+
+test "a number is said the same with spaces as with commas, and keeps them" (
+  thousands: u32,
+  rest: u8,
+) {
+  number = ((Int(thousands) + 1) * 1000 + Int(rest)).with_commas()
+  for space in [" ", "\u{a0}", "\u{2009}", "\u{202f}"] {
+    for form in [
+      "_ men.", "In 2019 _.", "(US$_.50)!", "It is -_°C.", "So—_–_ km, 5.", "A £_-a-year job.",
+    ] {
+      spaced = form.replace("_", number.replace(",", space))
+      expect said(spaced) == said(form.replace("_", number))
+      expect outline(spaced) == ["Opening: {spaced}"]
+    }
+  }
+}
