@@ -103,6 +103,8 @@ These rules won't catch every layout.
 
 **Sources' marks.** Numbers in square brackets, as in "[3]" or "[1, 2]", and a raised number after punctuation, as in "rose.³", stay in their sentence, which is read and timed as if they weren't there. "(Smith, 2020)" is timed as speech, unless it's alone on its line, and so a direction. A line that ends with such a name and year ends like a sentence. A page number may follow the year, and "(March 2020)" and "(since 2020)" name nobody.
 
+**Numbers with spaces.** One to three digits, followed by groups of exactly three that each come after one ordinary, non-breaking or thin space, are one number, as if written with commas. Copy as cut keeps those spaces. A tab or two spaces part numbers, and the last digits of "2.5", "10:30", "2019-21" or "Covid-19" don't begin one.
+
 **The opening** is the first section, and any straight after it with a heading such as Introduction. If those promise nothing, it runs on through the first section that makes a promise which a later section matches by a word of its heading. If there's no such section, no promises are found. So a late roadmap is missed if the headings only say "Point 1", and an argument that lists its own subpoints can be mistaken for one.
 
 ## Where the brief was silent

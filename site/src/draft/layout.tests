@@ -269,3 +269,23 @@ test "a number is said the same with spaces as with commas, and keeps them" (
     }
   }
 }
+
+test "figures that only stand side by side stay apart" {
+  figures = each(
+    "2019 500",
+    "2019\u{a0}500",
+    "12 50",
+    "12 5000",
+    "12  500",
+    "12\t500",
+    "12 \u{a0}500",
+    "12, 500",
+    "2.5 500",
+    "10:30 500",
+    "1,000 500",
+    "5 100,000",
+    "2019-21 500",
+    "Covid-19 500",
+  )
+  expect said("In {figures} pupils left.").count(it => it.0 is not none) == 2
+}

@@ -94,3 +94,8 @@ test "marks stay where a direction in square brackets was spoken" {
   directed = "Hello. First, money\n[Pause.]\n\nCost\nNo."
   expect link_now(directed, 1, wording: "Money [Pause.]", rules: :third) == "Cost"
 }
+
+test "a link stays with a promise that has a non-breaking space in a number" {
+  text = "First, 25\u{a0}000 jobs.\nCost\nNo."
+  expect link_now(text, 1, wording: "25 000 jobs", rules: :third) == "Cost"
+}

@@ -2,6 +2,7 @@
 import unicode
 import ../spoken/citations
 import ../spoken/figures
+import ../spoken/thousands
 import ./edition { Edition }
 import ./headings { Heading }
 import ./sentences
@@ -24,7 +25,7 @@ pub data Pasted { lines: List<Line>, directions: List<Line> }
 pub fn tidy(draft: Str, rules: Edition) -> Pasted {
   var lines = List<Line>(), directions = List<Line>(), has_gap_above = true, end = 0
   for line in draft.lines() {
-    text = unicode.trim(line).replace("\t", " ")
+    text = without_tabs(unicode.trim(line))
     end += word_count(text)
     if rules.has_directions() and is_stage_direction(text, rules) {
       directions.push(Line { text, has_gap_above, end, rules })
@@ -44,6 +45,16 @@ pub fn tidy(draft: Str, rules: Edition) -> Pasted {
 }
 
 pub fn word_count(text: Str) -> Int { unicode.words(text).size }
+
+fn without_tabs(line: Str) -> Text {
+  var text = ""
+  for part in line.split('\t') {
+    if not text.is_empty() { text.add(thousands.tidy_gap(text, "\t", part)) }
+    text.add(part)
+  }
+
+  text
+}
 
 // Turns "— Adam Smith" into "• Adam Smith", and "○fares" into "• fares".
 fn with_plain_bullet(line: Str, rules: Edition) -> Text {

@@ -1,15 +1,16 @@
 // Finds where the sentences of a paragraph end.
 import unicode
 import ../spoken/citations
+import ../spoken/thousands
 import ./edition { Edition, latest }
 
-// The spaces between words become single ones, and nothing else changes.
+// The spaces between words become single ones, except among digits, and nothing else changes.
 pub fn split(paragraph: Str, rules: Edition = latest) -> List<Text> {
   words = written_and_said(paragraph, rules)
   var sentences = List<Text>(), start = 0
   for at, (_, word) in words {
     if words.get(at + 1) is some((_, next)) and not is_boundary(word, next, rules) { continue }
-    sentences.push(words[start..at + 1].map(it => it.0).join(" "))
+    sentences.push(words[start..at + 1].map(it => it.0).join("").trim())
     start = at + 1
   }
 
@@ -21,12 +22,27 @@ pub fn finished(paragraph: Str, rules: Edition) -> List<Text> {
   split(paragraph, rules: rules).filter(sentence => has_final_stop(sentence, rules))
 }
 
+// Each word is written with the space after it.
 fn written_and_said(paragraph: Str, rules: Edition) -> List<(Text, Text)> {
-  words = unicode.words(paragraph)
-  if not rules.skips_all_citations() { return words.map(word => ("{word}", "{word}")) }
+  if not rules.skips_all_citations() {
+    return unicode.words(paragraph).map(word => ("{word} ", "{word}"))
+  }
+
   citations
-    .words(words.join(" "), c => c == ' ')
-    .map(word => ("{word.trim()}", citations.removed(word.trim())))
+    .words(with_tidy_gaps(paragraph), c => c == ' ')
+    .map(word => (word, citations.removed(word.trim())))
+}
+
+fn with_tidy_gaps(paragraph: Str) -> Text {
+  var tidy = "", rest = paragraph
+  for word in unicode.words(paragraph) {
+    (gap, _) = rest.cut_text(word)
+    if not tidy.is_empty() { tidy.add(thousands.tidy_gap(tidy, gap, word)) }
+    tidy.add(word)
+    rest = rest[gap.size + word.size..]
+  }
+
+  tidy
 }
 
 pub fn has_final_stop(text: Str, rules: Edition) -> Bool {

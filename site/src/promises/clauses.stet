@@ -1,4 +1,5 @@
 // A sentence's words, each with the punctuation that shows where its clause ends.
+import unicode
 import ./keywords
 
 // `plain` is the word in lower case, without its punctuation.
@@ -11,10 +12,8 @@ pub fn Word.introduces(self) -> Bool {
 }
 
 pub fn words_of(sentence: Str) -> List<Word> {
-  sentence.replace("—", "— ")
-    .words()
-    .list()
-    .map(word => Word { written: word, plain: keywords.plain(word) })
+  spaced = sentence.replace("—", "— ")
+  unicode.words(spaced).map(word => Word { written: word, plain: keywords.plain(word) })
 }
 
 // Cuts the words into parts that each begin where `starts` holds, and drops any before the first.

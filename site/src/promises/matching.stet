@@ -1,5 +1,6 @@
 // Links each promise to the section that delivers it. A wrong link could stamp a point heard that
 // isn't in the speech at all, so a promise with no good match is left without one.
+import unicode
 import ../draft/headings { is_label_title, title_joint }
 import ../draft/speech { Section, Speech }
 import ./finding { Promise }
@@ -122,7 +123,7 @@ fn Clues.new(speech: Speech, position: Int) -> Clues {
   Clues {
     heading: keywords.of(section.title()),
     stacked: keywords.of(stacked),
-    first_stems: Set.of(keywords.stems(first)),
+    first_stems: Set.of(keywords.stems(unicode.words(first).join(" "))),
     number: number_in(stacked),
   }
 }

@@ -4,6 +4,7 @@ import unicode
 import ./citations
 import ./figures
 import ./syllables
+import ./thousands
 
 pub const short_pause = 1
 pub const long_pause = 2
@@ -17,12 +18,13 @@ pub data Phrase { text: Text, spoken: Text?, beats: Size }
 
 pub fn split(sentence: Str) -> List<Phrase> {
   // A dash ends a word too, so that "cost—£5m—is" has a figure in it.
-  words = citations.words(sentence, c => c is ' ' | '—')
+  (written, words) =
+    thousands.joined(citations.words(sentence, c => thousands.is_separator(c) or c == '—'))
   var phrases = List<Phrase>(), at = 0
   while at < words.size {
     previous = if at == 0 { "" } else { bare(words[at - 1]).lower_ascii() }
     (count, spoken) = figure_at(words[at..], previous)
-    text = words[at..at + count].join("")
+    text = written[at..at + count].join("")
     at += count
     pause = if at == words.size { long_pause } else { pause_after(text) }
     beats = syllables.count(spoken else in_full(bare(text))) + pause
@@ -71,7 +73,8 @@ pub fn bare(word: Str) -> Text {
 }
 
 fn is_wrapping(c: Char) -> Bool {
-  c is ' ' | '"' | '\'' | '“' | '”' | '‘' | '’' | '(' | ')' | '[' | ']' | '*' | '_'
+  thousands.is_separator(c)
+    or c is '"' | '\'' | '“' | '”' | '‘' | '’' | '(' | ')' | '[' | ']' | '*' | '_'
 }
 
 fn is_pause(c: Char) -> Bool { c is ',' | ';' | ':' | '—' | '–' | '-' | '…' | '?' | '!' }

@@ -62,7 +62,8 @@ pub view Method() {
       "point only if it comes from above the end of that section, and leaves some of it standing."
     </Note>
     <Note title="Times">
-      "Each syllable is a beat, with one more for a comma and two for a full stop. The sample "
+      "Each syllable is a beat, with one more for a comma and two for a full stop. "
+      "“1 000 000” is one number, as if it had commas. The sample "
       "passage gives the length of this student’s beat. The margin is a stopwatch, rounded down to "
       "the second. A sentence’s length and the time saved are rounded down too. All of this is an "
       "estimate, for English, with no allowance for nerves or interruptions, so leave a little to "
