@@ -31,7 +31,7 @@ const insertions: List<Text> = [
 ]
 
 type Picks = List<u8> where it.size <= 4
-data Argument { insertions: Picks }
+data Argument { is_unwritten: Bool, insertions: Picks, has_empty_label: Bool }
 data Plan { style: u8, arguments: (Argument, Argument, Argument) }
 
 fn pick(choices: [Text], drawn: u8) -> Text { choices[Int(drawn) % choices.size] }
@@ -41,13 +41,19 @@ fn written(plan: Plan) -> (Text, List<Text>) {
   var draft = "{opening}\n", ends = List<Text>()
   for at, argument in [plan.arguments.0, plan.arguments.1, plan.arguments.2] {
     draft.add("{pick(heading_styles, plan.style).replace("_", titles[at])}\n")
+    if argument.is_unwritten {
+      ends.push("Nothing said")
+      continue
+    }
+
     draft.add("Listen.\n")
     for drawn in argument.insertions { draft.add("{pick(insertions, drawn)}It is true.\n") }
     ends.push("That makes {at}.")
     draft.add("{ends[at]}\n")
+    if argument.has_empty_label { draft.add("Impact:\n") }
   }
 
-  (draft, ends)
+  ("{draft}Conclusion\nVote for us.", ends)
 }
 
 // The sentence that each point's stamp waits for.
@@ -62,5 +68,8 @@ fn ends_found(draft: Str) -> List<Text> {
 test "each point goes by the last sentence of its argument, however that's laid out" (plan: Plan) {
   (draft, ends) = written(plan)
   expect ends_found(draft) == ends
-  expect ends_found(fair_copy.write(layout.read(draft), Cuts {})) == ends
+
+  // The copy leaves out a heading with nothing under it.
+  copied = fair_copy.write(layout.read(draft), Cuts {})
+  expect ends_found(copied) == ends.map(end => end.replace("Nothing said", "No section"))
 }
