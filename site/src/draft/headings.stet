@@ -8,7 +8,14 @@ import ./edition { Edition }
 pub type Role = plain | subpoint | label
 
 // `marks` is how many # it was written with, which is taken to be one if it ran into its paragraph.
-pub data Heading { title: Text, marks: Size, is_run_in: Bool, role: Role }
+// One that follows an unwritten heading is neither joined to that nor put under it.
+pub data Heading {
+  title: Text,
+  marks: Size,
+  is_run_in: Bool,
+  role: Role,
+  follows_unwritten: Bool = false,
+}
 
 pub fn Heading.new(written: Str, rules: Edition, is_run_in: Bool = false) -> Heading {
   title = unicode.trim_where(written, c => c is '#' | '*' | ':' | ' ')
@@ -40,7 +47,7 @@ pub fn is_label_title(title: Str) -> Bool {
   label_words.has(lower) or label_words.has(lower.trim_suffix("s"))
 }
 
-fn Heading.level(self) -> Int { max(1, @marks) }
+pub fn Heading.level(self) -> Int { max(1, @marks) }
 
 pub fn Heading.is_subpoint(self) -> Bool { @role == :subpoint }
 
@@ -63,6 +70,7 @@ pub fn Heading.is_continued_by(self, below: Heading, rules: Edition) -> Bool {
 
 // Whether a heading straight below this one plainly begins the next section.
 fn Heading.is_ended_by(self, below: Heading) -> Bool {
+  if below.follows_unwritten { return true }
   if @number() is some(own) and below.number() is some(next) and own < next { return true }
   is_below_marked = below.marks > 0 and not below.is_run_in
   if @is_label() { return is_below_marked or below.is_unmistakable() }
@@ -95,6 +103,7 @@ pub fn depths(headings: [Heading]) -> List<Size> {
 
   var found = List<Size>(), open = List<Heading>()
   for heading in headings {
+    if heading.follows_unwritten { _ = open.pop() }
     open.truncate(heading.depth_under(open))
     found.push(open.size)
     open.push(heading)

@@ -9,6 +9,7 @@ import ./headings { Heading }
 import ./pasted { Line, word_count }
 import ./sentences { starts_in_lower_case }
 import ./speech { Content, Sentence, Setting, Speech }
+import ./unwritten
 
 pub const most_heading_words = 8
 
@@ -23,6 +24,10 @@ type Kind = heading | item | prose
 data Block { kind: Kind, text: Text, end: Int, is_run_in: Bool }
 pub data Piece { content: Content, end: Int }
 
+pub fn Piece.heading(self) -> Heading? {
+  if @content is :heading(heading) { heading } else { none }
+}
+
 pub fn read(draft: Str) -> Speech { assembled(pieces(draft, latest), latest) }
 
 pub fn assembled(found: [Piece], rules: Edition) -> Speech {
@@ -36,13 +41,25 @@ pub fn assembled(found: [Piece], rules: Edition) -> Speech {
 // interrupts.
 pub fn pieces(draft: Str, rules: Edition) -> List<Piece> {
   tidied = pasted.tidy(draft, rules)
-  var found = blocks(tidied.lines).flat_map(block => pieces_of(block, rules))
+  laid_out = blocks(tidied.lines)
+  var found = laid_out.flat_map(block => pieces_of(block, rules))
   for line in tidied.directions {
     found.push(Piece { content: :direction(line.text), end: line.end })
   }
 
   found.sort_by(piece => piece.end)
+  if rules.parts_promised_headings() {
+    unwritten.mark(edit found, last_line_as_heading(tidied.lines, laid_out), rules)
+  }
+
   found
+}
+
+fn last_line_as_heading(lines: [Line], laid_out: [Block]) -> Piece? {
+  (line, block) = (try lines.last(), try laid_out.last())
+  is_lone = block.kind == :prose and block.text == line.text
+  if not is_lone or not looks_like_heading(lines, lines.size - 1) { return none }
+  Piece { content: :heading(Heading(line.text, line.rules)), end: line.end }
 }
 
 fn pieces_of(block: Block, rules: Edition) -> List<Piece> {

@@ -231,9 +231,15 @@ const endable_lines: List<Text> = [
   "We asked the head of",
 ]
 
-test "a named source ends a line just as a full stop does" (picks: List<u8>) {
-  source =
-    each("(Smith, 2020)", "(WHO 1999a)", "(van Dijk et al., 2020, p. 4)", "(Li & Fox, 2020)[3]")
+const named_sources: List<Text> = [
+  "(Smith, 2020)",
+  "(WHO 1999a)",
+  "(van Dijk et al., 2020, p. 4)",
+  "(Li & Fox, 2020)[3]",
+]
+
+test "a named source ends a line just as a full stop does" (picks: List<u8>, drawn: u8) {
+  source = named_sources[Int(drawn) % named_sources.size]
   draft = picks.map(pick => endable_lines[Int(pick) % endable_lines.size]).join("\n")
   expect read(draft.replace("^", " {source}")).sections == read(draft.replace("^", ".")).sections
 }
@@ -288,4 +294,24 @@ test "figures that only stand side by side stay apart" {
     "Covid-19 500",
   )
   expect said("In {figures} pupils left.").count(it => it.0 is not none) == 2
+}
+
+test "of two headings together, the upper is unwritten just if they name different promises" {
+  (written, expected) = each(
+    ("Cost\nWho pays\nHealth|", "Cost · Who pays, Health"),
+    ("**Cost**\n[Pause.]\n**Health:** It is so.", "Cost, Health"),
+    ("Cost\nHealth", "Cost, Health"),
+    ("Cost\nI beg to propose", "Cost"),
+    ("Cost\nThe cost of fares|", "Cost · The cost of fares"),
+    ("Cost\nWhat schools pay|", "Cost · What schools pay"),
+    ("Safety\nHealth|", "Safety · Health"),
+    ("Cost\n## Health|", "Cost, Health"),
+    ("Cost\nImpact|", "Cost, Impact"),
+    ("Cost and health\n## Cost|## Health|", "Cost and health, -Cost, -Health"),
+    ("Health\n## Cost to hospitals|Cost|", "Health, -Cost to hospitals, Cost"),
+    ("Cost|Evidence:\nThe cost of fares|", "Cost, -Evidence · The cost of fares"),
+    ("Cost|Evidence:\nHealth|", "Cost, -Evidence, Health"),
+  )
+  opening = "First, school cost. Second, school health. Third, impact."
+  expect nesting("{opening}\n{written.replace("|", "\nYes.\n")}") == expected
 }

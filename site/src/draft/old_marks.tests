@@ -99,3 +99,8 @@ test "a link stays with a promise that has a non-breaking space in a number" {
   text = "First, 25\u{a0}000 jobs.\nCost\nNo."
   expect link_now(text, 1, wording: "25 000 jobs", rules: :third) == "Cost"
 }
+
+test "a link to two promised headings that version 3 joined goes to the one with the text" {
+  text = "First, money. Second, cost. Third, law.\nCost\nLaw\nNo.\nJobs\nNo."
+  expect [1, 2].map(at => link_now(text, at, rules: :third)) == ["Law", "Jobs"]
+}

@@ -26,7 +26,10 @@ pub fn Section.is_empty(self) -> Bool { @from == @to }
 
 // This goes by the headings, since it's needed before the depths are known.
 pub fn Section.outranks(self, later: Section) -> Bool {
-  @heading is some(own) and later.heading is some(other) and own.takes_in(other)
+  @heading is some(own)
+    and later.heading is some(other)
+    and own.takes_in(other)
+    and not other.follows_unwritten
 }
 
 // A stage direction isn't spoken. It stands in a section, before the sentence at a position, or at

@@ -72,7 +72,7 @@ fn candidates(speech: Speech, promises: [Promise]) -> List<Candidate> {
 
 fn rebuts(text: Str) -> Bool { keywords.stems(text).has("rebut") }
 
-fn names(title: Str, stems: Set<Text>) -> Bool {
+pub fn names(title: Str, stems: Set<Text>) -> Bool {
   keywords.stems(title).any(stem => stems.has(stem))
 }
 

@@ -26,8 +26,9 @@ pub view Method() {
       "“— Adam Smith”, is spoken as a list’s item, and “-5” keeps its minus. "
       "Headings aren’t spoken. A section runs to the end of its last "
       "subheading’s text, and its stamp and times go by all of that. In Part C, a subheading’s "
-      "time is included in its section’s. Two headings with no text between them are read as one. "
-      "To show that the first isn’t written yet, number both, or begin both with “# ”."
+      "time is included in its section’s. Two headings with no text between them are read as one, "
+      "but the first is taken to be unwritten if each shares a key word with a different promise, "
+      "if both are numbered, or if both begin with “# ”."
     </Note>
     <Note title="Subheadings">
       "A heading is a subheading, and is shown with an arrow, if it begins with “Subpoint”, "
