@@ -10,7 +10,7 @@ const opening = "First, cost. Second, the health impact. Third, jobs."
 const titles: List<Text> = ["Cost", "Public health", "Jobs"]
 const heading_styles: List<Text> = ["_", "_:", "**_**", "# _", "## _"]
 
-// Any of these can stand between two sentences of an argument.
+// Any of these can stand between two sentences of an argument, whose title goes at the _.
 const insertions: List<Text> = [
   "Claim:\n",
   "WARRANTS\n",
@@ -28,11 +28,22 @@ const insertions: List<Text> = [
   "Evidence:\n○ Fares\n▪Books\n",
   "\n-fares\n\n",
   "-5 degrees\n",
+  "_ (continued)\n",
+  "# _, CONT’D\n",
+  "Evidence (continued)\n",
+]
+
+const continuations: List<Text> = [
+  "_ (Continued)", "_ cont'd", "_—continued", "Continued: _", "_ (contd.)", "_ continued…",
 ]
 
 type Picks = List<u8> where it.size <= 4
 data Argument { is_unwritten: Bool, insertions: Picks, has_empty_label: Bool }
-data Plan { style: u8, arguments: (Argument, Argument, Argument) }
+
+// After the three arguments, the speaker may go back to any of them.
+data Return { argument: u8, wording: u8 }
+type Returns = List<Return> where it.size <= 3
+data Plan { style: u8, arguments: (Argument, Argument, Argument), returns: Returns }
 
 fn pick(choices: [Text], drawn: u8) -> Text { choices[Int(drawn) % choices.size] }
 
@@ -51,6 +62,13 @@ fn written(plan: Plan) -> (Text, List<Text>) {
     ends.push("That makes {at}.")
     draft.add("{ends[at]}\n")
     if argument.has_empty_label { draft.add("Impact:\n") }
+  }
+
+  for count, drawn in plan.returns {
+    at = Int(drawn.argument) % titles.size
+    title = pick(continuations, drawn.wording).replace("_", titles[at])
+    ends[at] = "That makes {count} more."
+    draft.add("{pick(heading_styles, plan.style).replace("_", title)}\n{ends[at]}\n")
   }
 
   ("{draft}Conclusion\nVote for us.", ends)
