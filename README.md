@@ -93,7 +93,9 @@ These rules won't catch every layout.
 **Labels.** A heading written without #, whose whole title is Claim, Warrant, Evidence, Example, Explanation, Analysis, Mechanism, Link or Impact, in any letter case and with or without a final "s", is a subheading of the nearest heading above that isn't one of these. So is a bold one that runs into its paragraph, even in a run of such lines. An argument that's really called Impact needs a #.
 
 - A label gets a promise's link only as a last resort, unless its main heading shares a word with that promise too. So the "Impact:" under Cost delivers "the health impact" only if no other section matches it.
-- A label with no text stays a label if a tagline is joined to it. It isn't joined to a heading that has a # or a number, or is the best one for some promise.
+- A label with no text stays a label if a tagline is joined to it. It isn't joined to a heading that has a # or a number, is a continuation, or is the best one for some promise.
+
+**Continuations.** A heading continues an earlier one if it repeats that title and adds only "continued" or "cont'd", before or after it, whatever the punctuation or letter case. Straight after that section, it's a subheading of it. If other sections come between, the last continuation takes the automatic link, so the point goes by its last part alone. A link that's made by hand stays where it's put. Of two headings that were joined, either title will do. "Bullying continued." is a sentence, and "Evidence (continued)" is a label too.
 
 **A heading with no text** is joined to the next one of its level, as "Point two" is to "Cost", or a title to its tagline. It's left as an unwritten section, whose point is "Nothing said", if the next has a higher number, if that is Rebuttal or Conclusion, or if both begin with # and the first is more than a label. It's unwritten too if each of the two shares a key word with a different promise, as "Cost" and "Health" do, even if the lower is the draft's last line. A word that two promises use doesn't count. If the lower would be a subheading, it stays one unless it's the draft's best heading for that other promise, and the upper doesn't name that promise too.
 

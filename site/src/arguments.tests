@@ -58,7 +58,10 @@ fn written(plan: Plan) -> (Text, List<Text>) {
     }
 
     draft.add("Listen.\n")
-    for drawn in argument.insertions { draft.add("{pick(insertions, drawn)}It is true.\n") }
+    for drawn in argument.insertions {
+      draft.add("{pick(insertions, drawn).replace("_", titles[at])}It is true.\n")
+    }
+
     ends.push("That makes {at}.")
     draft.add("{ends[at]}\n")
     if argument.has_empty_label { draft.add("Impact:\n") }

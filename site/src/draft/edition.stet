@@ -24,3 +24,5 @@ pub fn Edition.knows_named_sources(self) -> Bool { self is not :first | :second 
 pub fn Edition.speaks_square_asides(self) -> Bool { self is :first | :second | :third }
 
 pub fn Edition.parts_promised_headings(self) -> Bool { self is not :first | :second | :third }
+
+pub fn Edition.has_continuations(self) -> Bool { self is not :first | :second | :third }

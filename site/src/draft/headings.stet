@@ -2,6 +2,7 @@
 import unicode
 import ../promises/keywords
 import ../promises/signposts { is_point_noun }
+import ./continuing { continues }
 import ./edition { Edition }
 
 // A label, such as "Evidence:", names a step in the argument above it.
@@ -43,7 +44,7 @@ const label_words: List<Text> = [
 pub const title_joint = " · "
 
 pub fn is_label_title(title: Str) -> Bool {
-  lower = title.lower_ascii()
+  lower = continuing.subjects(title).first() else title.lower_ascii()
   label_words.has(lower) or label_words.has(lower.trim_suffix("s"))
 }
 
@@ -61,7 +62,7 @@ fn Heading.is_bare(self) -> Bool {
 }
 
 // Whether a heading straight below this one is the rest of it, as "Cost" is after "Point two".
-pub fn Heading.is_continued_by(self, below: Heading, rules: Edition) -> Bool {
+pub fn Heading.is_joined_to(self, below: Heading, rules: Edition) -> Bool {
   if rules.joins_all_headings() { return true }
   if rules.has_unwritten_sections() and @is_ended_by(below) { return false }
   is_peer = not @is_subpoint() and @level() == below.level()
@@ -73,7 +74,12 @@ fn Heading.is_ended_by(self, below: Heading) -> Bool {
   if below.follows_unwritten { return true }
   if @number() is some(own) and below.number() is some(next) and own < next { return true }
   is_below_marked = below.marks > 0 and not below.is_run_in
-  if @is_label() { return is_below_marked or below.is_unmistakable() }
+  if @is_label() {
+    return is_below_marked
+      or below.is_unmistakable()
+      or not continuing.subjects(below.title).is_empty()
+  }
+
   below.is_stock() or (@marks > 0 and is_below_marked and not @is_bare())
 }
 
@@ -114,6 +120,7 @@ pub fn depths(headings: [Heading]) -> List<Size> {
 
 // `open` has the heading before this one, after all those that it comes under.
 fn Heading.depth_under(self, open: [Heading]) -> Int {
+  if open.find_last_where(above => continues(@title, above.title)) is some(at) { return at + 1 }
   if @is_label() {
     return (open.find_last_where(above => above.takes_in(self)) else -1) + 1
   }

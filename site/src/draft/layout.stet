@@ -4,6 +4,7 @@ import unicode
 import ../promises/finding
 import ../spoken/figures
 import ../spoken/phrases
+import ./continuing
 import ./edition { Edition, latest }
 import ./headings { Heading }
 import ./pasted { Line, word_count }
@@ -91,7 +92,7 @@ fn pieces_of(block: Block, rules: Edition) -> List<Piece> {
 fn blocks(lines: [Line]) -> List<Block> {
   var found = List<Block>(), above = Kind.heading
   for at, line in lines {
-    kind = kind_of(lines, at, above)
+    kind = kind_of(lines, at, found)
     if kind == :prose and is_wrapped(lines, at, above) {
       edit block = found[found.size - 1]
       block.text.add(" {line.text}")
@@ -113,10 +114,12 @@ fn is_wrapped(lines: [Line], at: Int, above: Kind) -> Bool {
   starts_in_lower_case(lines[at].text) or (above == :prose and is_open)
 }
 
-fn kind_of(lines: [Line], at: Int, above: Kind) -> Kind {
+fn kind_of(lines: [Line], at: Int, earlier: [Block]) -> Kind {
+  above = earlier.last()?.kind else Kind.heading
   (text, rules) = (lines[at].text, lines[at].rules)
   if is_marked_heading(lines[at]) { return :heading }
   if bullets.any(bullet => text.starts_with(bullet)) { return :item }
+  if at + 1 < lines.size and continues_a_heading(lines[at], earlier) { return :heading }
   is_numbered = number_of(text) is not none
   if is_wrapped(lines, at, above) and not is_numbered { return :prose }
   if not looks_like_heading(lines, at) {
@@ -136,6 +139,20 @@ fn is_marked_heading(line: Line) -> Bool {
   text = line.text
   is_bold = text.starts_with("**") and text.ends_with("**") and text.count("**") == 2
   text.starts_with("# ") or text.starts_with("##") or (is_bold and not line.has_final_stop())
+}
+
+// Such a line needn't look like a heading, as "cost (cont'd.)" doesn't. But "Bullying continued."
+// is a sentence.
+fn continues_a_heading(line: Line, earlier: [Block]) -> Bool {
+  if not line.rules.has_continuations() or continuing.subjects(line.text).is_empty() {
+    return false
+  }
+
+  is_sentence = line.text.cut_text(" continued") is (subject, some("." | "!" | "?"))
+    and subject.char_list().last() is some(last)
+    and unicode.is_letter(last)
+  not is_sentence
+    and earlier.any(it => it.kind == :heading and continuing.continues(line.text, it.text))
 }
 
 fn looks_like_heading(lines: [Line], at: Int) -> Bool {

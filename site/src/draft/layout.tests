@@ -315,3 +315,18 @@ test "of two headings together, the upper is unwritten just if they name differe
   opening = "First, school cost. Second, school health. Third, impact."
   expect nesting("{opening}\n{written.replace("|", "\nYes.\n")}") == expected
 }
+
+test "a continuation repeats a title and adds one word" {
+  (written, expected) = each(
+    ("## Law|Claim|# Law cont'd|## Jobs", "Law, -Claim, -Law cont'd, Jobs"),
+    ("Law|law (cont’d.)|LAW, CONTINUED.", "Law, -law (cont’d.), -LAW, CONTINUED."),
+    ("Law|## Fines|Fines continued", "Law, -Fines, --Fines continued"),
+    ("Law|Jobs|Law (continued)", "Law, Jobs, Law (continued)"),
+    (
+      "Law|Law continued again|The law (continued)",
+      "Law, Law continued again, The law (continued)",
+    ),
+    ("Bullying|Bullying continued.", "Bullying"),
+  )
+  expect nesting("Hello.\n{written.replace("|", "\nYes.\n")}\nYes.") == expected
+}

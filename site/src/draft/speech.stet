@@ -81,7 +81,7 @@ fn Speech.add_heading(edit self, heading: Heading, rules: Edition) {
   last = @sections.size - 1
   above = @sections[last].heading
   if @sections[last].is_empty()
-      and (last == 0 or (above?.is_continued_by(heading, rules) else false)) {
+      and (last == 0 or (above?.is_joined_to(heading, rules) else false)) {
     @sections[last].heading = above.map(first => Heading {
       ..first,
       title: "{first.title}{title_joint}{heading.title}",

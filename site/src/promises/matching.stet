@@ -1,6 +1,7 @@
 // Links each promise to the section that delivers it. A wrong link could stamp a point heard that
 // isn't in the speech at all, so a promise with no good match is left without one.
 import unicode
+import ../draft/continuing
 import ../draft/headings { is_label_title, title_joint }
 import ../draft/speech { Section, Speech }
 import ./finding { Promise }
@@ -39,7 +40,10 @@ pub fn links(speech: Speech, promises: [Promise]) -> List<Link?> {
     if is_free and found[candidate.promise] is none { found[candidate.promise] = candidate.link }
   }
 
-  found
+  found.map(best => best.map(link => Link {
+    ..link,
+    section: continuing.last_part(speech, link.section),
+  }))
 }
 
 fn candidates(speech: Speech, promises: [Promise]) -> List<Candidate> {

@@ -133,3 +133,21 @@ test "a label's first sentence doesn't take the link from its own argument" {
   expect linked("First, poor families.", ["Point 1\nYes.\nExample:\nThink of a poor family."])
     == ["Point 1"]
 }
+
+test "the last continuation takes the link, however the first part was matched" {
+  expect linked("First, cost.", ["Point 1", "Law", "Point 1 (continued)"])
+    == ["Point 1 (continued)"]
+  expect linked("First, poor families.", [
+    "Bills\nThink of a poor family.",
+    "Law",
+    "Bills continued",
+    "Jobs",
+    "Bills cont'd",
+  ]) == ["Bills cont'd"]
+}
+
+test "a rebuttal's continuation doesn't take the link from the argument" {
+  expect linked("First, cost.", ["Cost", "Rebuttal\n## Cost\nNo.\n## Cost (continued)"]) == ["Cost"]
+  expect linked("First, cost.", ["Cost", "Rebuttal\n## Cost", "Cost (continued)"])
+    == ["Cost (continued)"]
+}

@@ -40,6 +40,11 @@ pub view Method() {
       "The opening takes in no subheadings. Indents and labels such as “2a” don’t make one, but "
       "“## ” makes a subheading of any line under a plain heading."
     </Note>
+    <Note title="Continuations">
+      "A heading continues an earlier one if it repeats that title and adds only “continued” or "
+      "“cont’d”. Straight after that section, it’s a subheading of it. If other sections come "
+      "between, the last continuation takes the link, so the point goes by its last part."
+    </Note>
     <Note title="Stage directions">
       "A line that lies wholly within one pair of square brackets is a stage direction. So is one "
       "in round brackets whose words don’t end like a sentence. It takes no time, and is never a "
