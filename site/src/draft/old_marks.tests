@@ -104,3 +104,44 @@ test "a link to two promised headings that version 3 joined goes to the one with
   text = "First, money. Second, cost. Third, law.\nCost\nLaw\nNo.\nJobs\nNo."
   expect [1, 2].map(at => link_now(text, at, rules: :third)) == ["Law", "Jobs"]
 }
+
+// Most of these lines were read differently by version 3.
+const reread_lines: List<Text> = [
+  "",
+  "Cost",
+  "Law",
+  "Evidence:",
+  "**Claim:** It is so.",
+  "Sub point A",
+  "Cost (continued)",
+  "cost cont'd.",
+  "— Adam Smith",
+  "○ Fares rose.",
+  "-fares",
+  "-5 degrees",
+  "It rose (Smith, 2020)",
+  "It rose. (Smith, 2020)",
+  "[Pause.]",
+  "We need 1\u{a0}000  000.",
+  "No.",
+]
+
+type Lines = List<u8> where it.size <= 8
+
+fn reread(picks: Lines) -> Text {
+  picks.map(pick => reread_lines[Int(pick) % reread_lines.size]).join("\n")
+}
+
+test "whatever is around them, a cut and a link that version 3 saved stay put" (
+  above: Lines,
+  below: Lines,
+) {
+  text = "First, money. Second, cost. Third, law.\n{reread(above)}\n\nWell. Strike this.\n# Jobs\nYes.\n{reread(below)}"
+  before = layout.assembled(layout.pieces(text, :third), :third)
+  struck = before.sentences.find_where(it => it.text() == "Strike this.") else panic("no sentence")
+  linked = before.sections.find_where(it => it.title() == "Jobs") else panic("no heading")
+  now = layout.read(text)
+  expect cuts_now(text, [struck], rules: :third).map(at => now.sentences[at].text())
+    == ["Strike this."]
+  expect link_now(text, linked, rules: :third) == "Jobs"
+}
