@@ -4,18 +4,14 @@ A page for a school debate coach. It times a pasted speech at the student's own 
 
 It's written in Stet, whose pages are experimental. This one has been tried only in Chromium.
 
-## Open questions for the owner
+## Limits
 
-Each has been tried, and the brief doesn't settle it. The first four can make a speech look better than it is.
-
-1. **Should fewer short lines be headings?** "Evidence:", a bold "Impact:", "— Adam Smith", "Sub point B", and bullets written as "-fares" or "○ Fares" each end the argument above them, which can then be stamped heard too early. They could be subheadings or speech instead.
-2. **Should an argument run on into "Cost (continued)"?** Now the point goes by the first "Cost" alone. And should a point that only a rebuttal's heading matches be flagged? Now it's linked to that rebuttal.
-3. **Is a plain heading straight above another unwritten, or is the second its tagline?** Now it's a tagline, so an empty "Cost" above "Health" can be heard. Parting them would flag every point that has a tagline.
-4. **Should the coach be able to add or remove a promise?** "First cost" with no comma, a "Sixth, …", and "I will also cover mental health" after "I will discuss health" are missed. "First, I would like to thank the judges" is counted. A sentence that enlarges on a point with "I will show" is a second promise, and both can lose their section.
-5. **Should an edit say which marks it dropped?** Rewording a promise silently ends the ruling on it, even "No section delivers it". Adding a twin of a struck sentence to its section restores that sentence.
-6. **Should the page keep more than one speech?** One that's pasted over is gone after a reload, or once a second tab changes the draft. Forgetting a saved speaker can't be undone either.
-7. **How should these be read?** "1950 pupils" and "1250 staff" are timed as years, and "1 000 000" as three numbers. A plain heading straight below a line with no full stop, such as one that ends "(Smith, 2020)", is taken for more of that sentence.
-8. **Must Copy as cut always read back the same?** A cut can leave "For instance:" alone on its line, which is then a heading if the copy is pasted in.
+- Any other short line may be taken for a heading, also where Copy as cut is pasted back in. "How a draft is read" has the ones that aren't.
+- A point that only a rebuttal matches is linked to it.
+- Promises may be missed or extra. An argument that lists its subpoints may be taken for the roadmap.
+- An edit may drop marks on twins and reworded promises.
+- The page keeps one speech, and forgetting a speaker is final.
+- "1950 pupils" is timed as a year, and "1,950" as a number.
 
 ## Using it
 
