@@ -330,3 +330,7 @@ test "a continuation repeats a title and adds one word" {
   )
   expect nesting("Hello.\n{written.replace("|", "\nYes.\n")}\nYes.") == expected
 }
+
+test "a roadmap that's the last line isn't taken for a promised heading" {
+  expect outline("Cost\nI will cover cost and health") == ["Cost: I will cover cost and health"]
+}

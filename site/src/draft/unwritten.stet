@@ -18,12 +18,14 @@ pub fn mark(edit pieces: List<Piece>, last_line: Piece?, rules: Edition) {
   })
 
   if not has_pair(pieces, written) { return }
-  topics = matching.own_stems(finding.promises(layout.assembled(pieces, rules)))
+  first_reading = layout.assembled(pieces, rules)
+  topics = matching.own_stems(finding.promises(first_reading))
   all = written.filter_map(heading => heading)
   var speech = Speech()
   for at, edit piece in pieces {
     section = speech.sections[speech.sections.size - 1]
-    if section.is_empty()
+    if speech.sections.size > first_reading.opening_size
+        and section.is_empty()
         and section.heading is some(above)
         and written[at] is some(below)
         and begins_another_point(above, below, topics, all) {
