@@ -56,6 +56,7 @@ These are **proved,** for every speech, pace, limit and set of marks, and for an
 **Links and edits**
 
 - Every link on the form points at a section that exists, whether it was found, made by hand or saved. A link that's found never points into the opening, and every promise is made by sentences of the opening.
+- The section that's picked as an argument's last part never ends sooner than the one that it continues. Finding that part, and giving it the link, are only tested.
 - The coach's ruling overrides the link that was found, unless it names a section that isn't there.
 - After an edit, each struck sentence has the words of one that was struck before, and each link that's still made by hand is on a section with the same title as before.
 - A cut or a link outlasts an edit if just one sentence, or one section's title, has its words in each of the two drafts. A link or a "No section delivers it" applies only while its promise keeps its wording, and no other edit ends the latter.
@@ -65,11 +66,11 @@ These are **proved,** for every speech, pace, limit and set of marks, and for an
 These are **only tested:**
 
 - Figures and dates are timed as they'd be spoken. Counting syllables, and so each sentence's beats, is an estimate from English spelling.
-- Finding the sentences, the headings and subheadings, the opening and the promises, knowing a promise that's made twice, and choosing each promise's section.
+- Finding the sentences, the headings and subheadings, the opening and the promises, knowing a promise that's made twice, and choosing each promise's section. arguments.tests writes drafts with labels, bullets, continuations and unwritten arguments, and checks that each point goes by its own last sentence.
 - Adding or removing a stage direction, or a source's mark in a sentence, changes no time and no stamp.
 - When the form says "No further cut can save it". That's compared with every set of cuts of one short speech.
 - Which twin a mark follows through an edit, if several sentences or headings have the same words.
-- Cuts and links stay on their sentences and headings in a draft that an earlier version saved.
+- Cuts and links stay on their sentences and headings in a draft that an earlier version saved. A link whose heading is now speech goes to the section that holds those words.
 - All that the page draws, saves and copies. session.tests compares Parts A to C and the chart with a plain model, over eight random sessions.
 
 These are **checked at run time:** that a limit or a pace that's typed or saved is in range, and that a view asks for advice only about a point that's on the form.
@@ -86,7 +87,7 @@ These rules won't catch every layout.
 - The opening takes in no subheadings, so a title can't swallow the speech.
 - The form shows a subheading with an arrow, and Copy as cut gives it one more # than its heading.
 
-**Labels.** A heading written without #, whose whole title is Claim, Warrant, Evidence, Example, Explanation, Analysis, Mechanism, Link or Impact, in any letter case and with or without a final "s", is a subheading of the nearest heading above that isn't one of these. So is a bold one that runs into its paragraph, even in a run of such lines. An argument that's really called Impact needs a #.
+**Labels.** A heading written without #, whose whole title is Claim, Warrant, Evidence, Example, Explanation, Analysis, Mechanism, Link or Impact, in any letter case and with or without a final "s", is a subheading of the nearest heading above that isn't one of these. So is a bold one that runs into its paragraph, even in a run of such lines. A label straight after the opening comes under nothing, and takes in no other label. So an argument that's really called Impact needs a #.
 
 - A label gets a promise's link only as a last resort, unless its main heading shares a word with that promise too. So the "Impact:" under Cost delivers "the health impact" only if no other section matches it.
 - A label with no text stays a label if a tagline is joined to it. It isn't joined to a heading that has a # or a number, is a continuation, or is the best one for some promise.
@@ -125,7 +126,7 @@ These rules won't catch every layout.
 
 | In site/src | Has |
 |-|-|
-| spoken/ | figures and dates in words, syllables, beats and sources' marks |
+| spoken/ | figures and dates in words, syllables, beats and sources |
 | draft/ | a pasted draft's sections, sentences and stage directions, and the coach's marks on it |
 | promises/ | finding promises, and matching them to sections |
 | timing/ and adjudication.stet | the pace, the clock, the bell, the stamps and the tally, with their proofs |

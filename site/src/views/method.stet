@@ -20,15 +20,14 @@ pub view Method() {
     </Note>
     <Note title="Sections">
       "A heading is a line of up to {layout.most_heading_words} words that doesn’t end like a "
-      "sentence, or with a source such as “(Smith, 2020)”. "
-      "It can be longer if it stands apart or has a label such as “Point 2”, and any line "
-      "that begins with “# ” is one. A line that begins with a bullet or a single dash, such as "
-      "“— Adam Smith”, is spoken as a list’s item, and “-5” keeps its minus. "
-      "Headings aren’t spoken. A section runs to the end of its last "
-      "subheading’s text, and its stamp and times go by all of that. In Part C, a subheading’s "
-      "time is included in its section’s. Two headings with no text between them are read as one, "
-      "but the first is taken to be unwritten if each shares a key word with a different promise, "
-      "if both are numbered, or if both begin with “# ”."
+      "sentence. One that ends with a source, such as “(Smith, 2020)”, is speech. A heading can be "
+      "longer if it stands apart or has a label such as “Point 2”, and any line that begins with "
+      "“# ” is one. A line that begins with a bullet or a single dash, such as “— Adam Smith”, is "
+      "spoken as a list’s item, and “-5” keeps its minus. Headings aren’t spoken. A section runs "
+      "to the end of its last subheading’s text, and its stamp and times go by all of that. In "
+      "Part C, a subheading’s time is included in its section’s. Two headings with no text between "
+      "them are read as one, but the first is taken to be unwritten if each shares a key word with "
+      "a different promise, if both are numbered, or if both begin with “# ”."
     </Note>
     <Note title="Subheadings">
       "A heading is a subheading, and is shown with an arrow, if it begins with “Subpoint”, "
@@ -36,9 +35,10 @@ pub view Method() {
       "counts as one. A heading with no # whose whole title is Claim, Warrant, Evidence, Example, "
       "Explanation, Analysis, Mechanism, Link or Impact, with or without an “s”, is a label. So is "
       "one in bold that runs into its paragraph. A label is a subheading of the nearest heading "
-      "above that isn’t one, so write “# Impact” for an argument of that name. "
-      "The opening takes in no subheadings. Indents and labels such as “2a” don’t make one, but "
-      "“## ” makes a subheading of any line under a plain heading."
+      "above that isn’t one, so write “# Impact” for an argument of that name. The opening takes "
+      "in no subheadings. Indents and labels such as “2a” don’t make one, but “## ” makes a "
+      "subheading of any line under a plain heading. Straight below an empty heading for one "
+      "promise, the best heading for another isn’t a subheading."
     </Note>
     <Note title="Continuations">
       "A heading continues an earlier one if it repeats that title and adds only “continued” or "
@@ -48,18 +48,17 @@ pub view Method() {
     <Note title="Stage directions">
       "A line that lies wholly within one pair of square brackets is a stage direction. So is one "
       "in round brackets whose words don’t end like a sentence. It takes no time, and is never a "
-      "heading or a promise. “(I mean it.)” isn’t one, and is timed as speech. "
-      "Nor are brackets that share a line "
-      "with anything else, which are timed too, or may be taken for a heading. A source’s mark, "
-      "such as [3], takes no time."
+      "heading or a promise. “(I mean it.)” isn’t one, and is timed as speech. Nor are brackets "
+      "that share a line with anything else, which are timed too, or may be taken for a heading. A "
+      "source’s mark, such as [3], takes no time."
     </Note>
     <Note title="Links">
       "A promise is linked to the heading that shares the most of its key words, leaving out any "
-      "that other promises use too. Failing that, it goes to a section whose first sentence repeats "
-      "them, or whose heading is only its number. A conclusion delivers nothing, and a rebuttal, "
-      "or another argument’s label, delivers a point only if nothing else matches. A promise that’s "
-      "linked to a subheading goes by that part alone. This goes by words and not by meaning, so "
-      "check each link, and use Relink to overrule it."
+      "that other promises use too. Failing that, it goes to a section whose first sentence "
+      "repeats them, or whose heading is only its number. A conclusion delivers nothing, and a "
+      "rebuttal, or another argument’s label, delivers a point only if nothing else matches. A "
+      "promise that’s linked to a subheading goes by that part alone. This goes by words and not "
+      "by meaning, so check each link, and use Relink to overrule it."
     </Note>
     <Note title="Stamps">
       "A point is heard if its section ends before the bell, and ending on the bell is too late. "
@@ -68,12 +67,11 @@ pub view Method() {
       "point only if it comes from above the end of that section, and leaves some of it standing."
     </Note>
     <Note title="Times">
-      "Each syllable is a beat, with one more for a comma and two for a full stop. "
-      "“1 000 000” is one number, as if it had commas. The sample "
-      "passage gives the length of this student’s beat. The margin is a stopwatch, rounded down to "
-      "the second. A sentence’s length and the time saved are rounded down too. All of this is an "
-      "estimate, for English, with no allowance for nerves or interruptions, so leave a little to "
-      "spare."
+      "Each syllable is a beat, with one more for a comma and two for a full stop. “1 000 000” is "
+      "one number, as if it had commas. The sample passage gives the length of this student’s "
+      "beat. The margin is a stopwatch, rounded down to the second. A sentence’s length and the "
+      "time saved are rounded down too. All of this is an estimate, for English, with no allowance "
+      "for nerves or interruptions, so leave a little to spare."
     </Note>
   </dl>
 }
