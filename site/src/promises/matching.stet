@@ -35,6 +35,10 @@ pub fn links(speech: Speech, promises: [Promise]) -> List<Link?> {
 
   // Of two sections that match equally well, the later gives the more cautious stamp.
   for candidate in candidates(speech, promises).sorted_by(it => (it.rank, -it.link.section)) {
+    invariant every best in found {
+      if best is some(link) { is_in_body(speech, link) }
+    }
+
     section = candidate.link.section
     is_free = not found.any(link => link?.section == section) or is_joint(speech.sections[section])
     if is_free and found[candidate.promise] is none { found[candidate.promise] = candidate.link }
