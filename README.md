@@ -98,13 +98,27 @@ These rules won't catch every layout.
 
 **Bullets.** A line that begins with a single -, – or —, or with ○, ◦, ▪ or ■, with or without a space, is read as one that begins with "• ". So "— Adam Smith" is spoken, and in the opening it's a promise, as any bullet is. A - or – straight before a figure is a minus, and its line is speech.
 
-**Stage directions.** A line that lies wholly within one pair of square brackets is a stage direction, and so is one in round brackets whose words don't end like a sentence. It takes no time, and the draft is read as if that line weren't there. It stays on the form and in Copy as cut, whatever is struck out. "(I mean it.)" isn't one, and is timed as speech. Nor are brackets that share a line with anything else, which are timed too, or may be taken for a heading.
+**Stage directions.** A line that lies wholly within one pair of square brackets is a stage direction, and so is one in round brackets whose words don't end like a sentence. Unless it's a hold, it takes no time, and the draft is read as if that line weren't there. It stays on the form and in Copy as cut, whatever is struck out. "(I mean it.)" isn't one, and is timed as speech. Nor are brackets that share a line with anything else, which are timed too, or may be taken for a heading.
 
 **Sources' marks.** Numbers in square brackets, as in "[3]" or "[1, 2]", and a raised number after punctuation, as in "rose.³", stay in their sentence, which is read and timed as if they weren't there. "(Smith, 2020)" is timed as speech, unless it's alone on its line, and so a direction. A line that ends with such a name and year ends like a sentence. A page number may follow the year, and "(March 2020)" and "(since 2020)" name nobody.
 
 **Numbers with spaces.** One to three digits, followed by groups of exactly three that each come after one ordinary, non-breaking or thin space, are one number, as if written with commas. Copy as cut keeps those spaces. A tab or two spaces part numbers, and the last digits of "2.5", "10:30", "2019-21" or "Covid-19" don't begin one.
 
 **The opening** is the first section, and any straight after it with a heading such as Introduction. If those promise nothing, it runs on through the first section that makes a promise which a later section matches by a word of its heading. If there's no such section, no promises are found. So a late roadmap is missed if the headings only say "Point 1", and an argument that lists its own subpoints can be mistaken for one.
+
+## Holds and protected time
+
+**A hold** keeps time for live rebuttal or a point of information. It's a direction in square brackets whose first word is Live or POI, in any letter case, and whose only figures are a time at its end. That's m:ss, or a whole number with s, sec, min, second or minute (or a plural), from a second to an hour. A POI with no figures takes 0:30. Any other direction in square brackets that begins with either word takes no time, and the form says so beside it.
+
+- A hold takes exactly its time, at any pace, and belongs to the section that it stands in. Within a sentence, it comes before that sentence. If the bell falls in it, the rule runs through it.
+- It's never a heading or a promise. Other lines are read as if it weren't there, except that a heading with a hold under it isn't joined to the next.
+- A live hold is something to say, so it can deliver a point. A section with only POIs left takes their time, but is "Nothing said".
+- It's struck and restored like a sentence, follows edits like one, and counts toward a cut. The timekeeper counts struck holds apart from sentences. Copy as cut leaves out a struck hold, and keeps the others on their own lines.
+- On the form, the coach can add a live hold of 1:00, or a POI, at the end of any section's own text, and change any hold's length. Each writes the line in the draft, is one Undo step, and keeps every cut and link.
+
+**Room.** Beside a standing hold is the most whole seconds that it could take, with all else unchanged, and have every later point heard. A later point is one in the tally, with something to say, whose section contains or follows the hold. If one second is too long, the form says "No room", and with no later point it says neither.
+
+**Protected time** is up to 5:00, and 0:00 means none. Part B and the chart have two light rules, placed as the bell's is: that long after the start, and that long before the bell. A standing POI is flagged "In protected time" if it begins before the first, or at or after the second, by the unrounded time. If protected time is half the limit or more, there are no light rules and every standing POI is flagged. A flag changes no time or stamp.
 
 ## Where the brief was silent
 
