@@ -32,3 +32,11 @@ test "every stage direction is in the copy, whatever is cut" (picks: List<Pick>,
   copied = layout.read(write(speech, Cuts { positions: struck.map(at => Int(at) % 8) }))
   expect copied.directions.map(it => it.text) == speech.directions.map(it => it.text)
 }
+
+test "a stage direction doesn't climb above the sentences that end before it" {
+  wrapped = "Hi. We paid\n(pause)\ntwice. We will\n[Look at the judges]\npay again."
+  expect write(layout.read(wrapped), Cuts {})
+    == "Hi.\n(pause)\nWe paid twice.\n[Look at the judges]\nWe will pay again."
+  expect write(layout.read("Hi.\n[Sit]\nRebuttal:It is not."), Cuts {})
+    == "Hi.\n[Sit]\n\n# Rebuttal\n\nIt is not."
+}

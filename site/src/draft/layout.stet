@@ -21,9 +21,10 @@ const bullets: List<Text> = ["- ", "* ", "– ", "•", "●"]
 
 type Kind = heading | item | prose
 
-// `end` is how many words the draft has up to the end of a block or a piece.
-data Block { kind: Kind, text: Text, end: Int, is_run_in: Bool }
-pub data Piece { content: Content, end: Int }
+// `end` is how many words the draft has up to the end of a block or a piece. A block has the row of
+// each of its words, and a piece has the row that it ends on.
+data Block { kind: Kind, text: Text, rows: List<Int>, end: Int, is_run_in: Bool }
+pub data Piece { content: Content, row: Int, end: Int }
 
 pub fn Piece.heading(self) -> Heading? {
   if @content is :heading(heading) { heading } else { none }
@@ -45,10 +46,10 @@ pub fn pieces(draft: Str, rules: Edition) -> List<Piece> {
   laid_out = blocks(tidied.lines)
   var found = laid_out.flat_map(block => pieces_of(block, rules))
   for line in tidied.directions {
-    found.push(Piece { content: :direction(line.text), end: line.end })
+    found.push(Piece { content: :direction(line.text), row: line.row, end: line.end })
   }
 
-  found.sort_by(piece => piece.end)
+  found.sort_by(piece => piece.row)
   if rules.parts_promised_headings() {
     unwritten.mark(edit found, last_line_as_heading(tidied.lines, laid_out), rules)
   }
@@ -60,13 +61,13 @@ fn last_line_as_heading(lines: [Line], laid_out: [Block]) -> Piece? {
   (line, block) = (try lines.last(), try laid_out.last())
   is_lone = block.kind == :prose and block.text == line.text
   if not is_lone or not looks_like_heading(lines, lines.size - 1) { return none }
-  Piece { content: :heading(Heading(line.text, line.rules)), end: line.end }
+  Piece { content: :heading(Heading(line.text, line.rules)), row: line.row, end: line.end }
 }
 
 fn pieces_of(block: Block, rules: Edition) -> List<Piece> {
   if block.kind == :heading {
     heading = Heading(block.text, rules, is_run_in: block.is_run_in)
-    return [Piece { content: :heading(heading), end: block.end }]
+    return [Piece { content: :heading(heading), row: block.rows[0], end: block.end }]
   }
 
   (words, first) = if block.kind == :item {
@@ -81,6 +82,7 @@ fn pieces_of(block: Block, rules: Edition) -> List<Piece> {
     end += word_count(sentence)
     found.push(Piece {
       content: :sentence(Sentence { phrases: phrases.split(sentence), setting }),
+      row: block.rows[block.rows.size - 1 - (block.end - end)],
       end,
     })
   }
@@ -93,12 +95,14 @@ fn blocks(lines: [Line]) -> List<Block> {
   var found = List<Block>(), above = Kind.heading
   for at, line in lines {
     kind = kind_of(lines, at, found)
+    rows = List.filled(word_count(line.text), line.row)
     if kind == :prose and is_wrapped(lines, at, above) {
       edit block = found[found.size - 1]
       block.text.add(" {line.text}")
+      block.rows += rows
       block.end = line.end
     } else {
-      found.push(Block { kind, text: line.text, end: line.end, is_run_in: line.is_run_in })
+      found.push(Block { kind, text: line.text, rows, end: line.end, is_run_in: line.is_run_in })
       above = kind
     }
   }

@@ -7,9 +7,17 @@ import ./edition { Edition }
 import ./headings { Heading }
 import ./sentences
 
-// A line that isn't blank. The first line counts as having a gap above it. `end` is how many words
-// the draft has up to the end of this line. A run-in heading was written on its paragraph's line.
-pub data Line { text: Text, has_gap_above: Bool, end: Int, rules: Edition, is_run_in: Bool = false }
+// A line that isn't blank. The first line counts as having a gap above it. `row` is its position in
+// the draft's lines, and `end` is how many words the draft has up to the end of it. A run-in heading
+// was written on its paragraph's line.
+pub data Line {
+  text: Text,
+  has_gap_above: Bool,
+  row: Int,
+  end: Int,
+  rules: Edition,
+  is_run_in: Bool = false,
+}
 
 pub fn Line.has_final_stop(self) -> Bool {
   sentences.has_final_stop(@text, @rules) or @ends_with_source()
@@ -24,18 +32,18 @@ pub data Pasted { lines: List<Line>, directions: List<Line> }
 
 pub fn tidy(draft: Str, rules: Edition) -> Pasted {
   var lines = List<Line>(), directions = List<Line>(), has_gap_above = true, end = 0
-  for line in draft.lines() {
+  for row, line in draft.lines() {
     text = without_tabs(unicode.trim(line))
     end += word_count(text)
     if rules.has_directions() and is_stage_direction(text, rules) {
-      directions.push(Line { text, has_gap_above, end, rules })
+      directions.push(Line { text, has_gap_above, row, end, rules })
       continue
     }
 
     // A divider, such as "---" or "* * *", is as good as a blank line.
     is_gap = not text.char_list().any(c => unicode.is_letter(c) or c.is_digit())
     if not is_gap {
-      lines.push(Line { text: with_plain_bullet(text, rules), has_gap_above, end, rules })
+      lines.push(Line { text: with_plain_bullet(text, rules), has_gap_above, row, end, rules })
     }
 
     has_gap_above = is_gap
