@@ -24,7 +24,7 @@ pub fn read_pace(text: Str) -> Pace? {
   Pace { tenths: try Tenths.of(seconds * 10 + (thousandths + 50) / 100) }
 }
 
-fn minutes_and_seconds(written: Str) -> Int? {
+pub fn minutes_and_seconds(written: Str) -> Int? {
   (minutes, some(digits)) = written.cut(':') else return none
   seconds = try whole(digits)
   if digits.size == 2 and seconds < 60 { 60 * (try whole(minutes)) + seconds } else { none }
