@@ -3,8 +3,8 @@ import ./adjudication { Adjudication, Point }
 import ./promises/matching { Link }
 import ./timing/bell { says_something }
 import ./timing/cuts { Cuts }
-import ./timing/pace { sample_beats }
-import ./timing/timeline { Timeline, beats_before, whole_tenths }
+import ./timing/pace { sample_beats, ticks_a_second, whole_seconds }
+import ./timing/timeline { Timeline, ticks_before, whole_tenths }
 
 // The seconds that have to go from above the end of a point's section.
 pub fn cut_needed(form: Adjudication, point: Point) -> Int? {
@@ -29,12 +29,12 @@ pub fn can_be_saved(form: Adjudication, point: Point) -> Bool {
   for kept in section.from..section.to {
     if timeline.cuts.has(kept) { continue }
     for promise in promises {
-      var beats = timeline.speech.sentences[kept].beats()
+      var ticks = timeline.pace.ticks(timeline.speech.sentences[kept])
       if promise != kept and promise < section.to {
-        beats += timeline.speech.sentences[promise].beats()
+        ticks += timeline.pace.ticks(timeline.speech.sentences[promise])
       }
 
-      if timeline.pace.seconds(beats) < form.limit { return true }
+      if whole_seconds(ticks) < form.limit { return true }
     }
   }
 
@@ -64,9 +64,9 @@ spec fn restores_nothing(timeline: Timeline, more: Cuts) -> Bool {
 proof fn printed_lengths_are_saved(timeline: Timeline, more: Cuts, end: Int) {
   require restores_nothing(timeline, more) and 0 <= end <= timeline.speech.sentences.size
 
-  spec beats =
-    beats_before(timeline.speech, timeline.cuts, end) - beats_before(timeline.speech, more, end)
-  claim tenths_struck(timeline, more, end) * sample_beats <= beats * timeline.pace.tenths
+  spec saved = ticks_before(timeline.speech, timeline.cuts, timeline.pace, end)
+    - ticks_before(timeline.speech, more, timeline.pace, end)
+  claim tenths_struck(timeline, more, end) * sample_beats <= saved
 
   if end > 0 { printed_lengths_are_saved(timeline, more, end - 1) }
 }
@@ -85,18 +85,14 @@ pub proof fn the_cut_saves_the_point(
 
   spec speech = before.timeline.speech
   spec section = speech.whole(link.section)
-  spec beats = beats_before(speech, before.timeline.cuts, section.to)
-    - beats_before(speech, after.timeline.cuts, section.to)
-
-  // These are true times, in a unit that needs no rounding.
-  spec saved = beats * before.timeline.pace.tenths
-  spec second = 10 * sample_beats
-  claim if saved >= seconds * second and says_something(after.timeline, section) {
+  spec saved = ticks_before(speech, before.timeline.cuts, before.timeline.pace, section.to)
+    - ticks_before(speech, after.timeline.cuts, before.timeline.pace, section.to)
+  claim if saved >= seconds * ticks_a_second and says_something(after.timeline, section) {
     later.stamp == :heard
   }
 
   // It asks for no more than it has to.
-  claim if saved <= (seconds - 1) * second { later.stamp != :heard }
+  claim if saved <= (seconds - 1) * ticks_a_second { later.stamp != :heard }
 
   // The harm would be that she does just what the form says, by its own figures, and it's too
   // little.

@@ -1,7 +1,7 @@
 // Where the bell falls, and what that means for each section.
 import ../draft/speech { Section }
-import ./pace { sample_beats }
-import ./timeline { Timeline, beats_before }
+import ./pace { ticks_a_second, whole_seconds }
+import ./timeline { Timeline, ticks_before }
 
 // The time limit, in seconds.
 pub type Limit = Int where 1 <= it <= 3600
@@ -17,8 +17,7 @@ pub table Stamp | label: Str {
 // Whether the speaker gets to this position before the bell, by the true time and not a rounded
 // one.
 pub spec fn is_before_bell(timeline: Timeline, limit: Limit, position: Int) -> Bool {
-  beats = beats_before(timeline.speech, timeline.cuts, position)
-  beats * timeline.pace.tenths < limit * 10 * sample_beats
+  ticks_before(timeline.speech, timeline.cuts, timeline.pace, position) < limit * ticks_a_second
 }
 
 // Whether there's anything to say in a section, once the struck sentences are left out.
@@ -61,8 +60,8 @@ pub fn interrupted(timeline: Timeline, limit: Limit) -> Int? {
 // Whether a sentence's first `count` phrases are over before the bell, by the true time.
 spec fn are_said_in_time(timeline: Timeline, limit: Limit, sentence: Int, count: Int) -> Bool {
   said = timeline.speech.sentences[sentence].phrases[..count].sum(phrase => Int(phrase.beats))
-  beats = beats_before(timeline.speech, timeline.cuts, sentence) + said
-  beats * timeline.pace.tenths < limit * 10 * sample_beats
+  start = ticks_before(timeline.speech, timeline.cuts, timeline.pace, sentence)
+  start + said * timeline.pace.tenths < limit * ticks_a_second
 }
 
 // How many of a sentence's phrases are finished before the bell.
@@ -73,10 +72,12 @@ pub fn phrases_heard(timeline: Timeline, limit: Limit, sentence: Int) -> Int {
   claim result == size or not are_said_in_time(timeline, limit, sentence, result + 1)
 
   phrases = timeline.speech.sentences[sentence].phrases
-  var beats = timeline.elapsed[sentence]
+  var beats = 0
   for count, phrase in phrases {
     beats += phrase.beats
-    if timeline.pace.seconds(beats) >= limit { return count }
+    if whole_seconds(timeline.elapsed[sentence] + beats * timeline.pace.tenths) >= limit {
+      return count
+    }
   }
 
   phrases.size

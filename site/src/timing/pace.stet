@@ -1,6 +1,7 @@
 // A student's pace, which is measured by having them read the sample passage.
 import json { Json }
 import ../draft/layout
+import ../draft/speech { Sentence }
 
 pub const sample_passage = [
   "Good evening, and thank you for coming. A debate is rarely won by the speaker who has the most",
@@ -23,15 +24,25 @@ pub type Tenths = Int where 100 <= it <= 1800
 pub data Pace { tenths: Tenths }
 pub Pace is Json
 
-// What a stopwatch shows after this many beats. Like a stopwatch it rounds down, so it shows less
-// than the time limit exactly when the true time is less.
-pub fn Pace.seconds(self, beats: Int) -> Int {
-  require beats >= 0
-  claim result * 10 * sample_beats <= beats * @tenths < (result + 1) * 10 * sample_beats
+// True times are counted in ticks, since a beat and a second are each a whole number of them at any
+// pace. A beat takes as many ticks as the sample took tenths.
+pub const ticks_a_second = 10 * sample_beats
 
-  beats * @tenths / (10 * sample_beats)
+pub fn Pace.ticks(self, sentence: Sentence) -> Int {
+  claim result >= 0
+
+  sentence.beats() * @tenths
 }
 
-pub fn Pace.exact_seconds(self, beats: Int) -> F64 { F64(beats * @tenths) / F64(10 * sample_beats) }
+// What a stopwatch shows after this many ticks. Like a stopwatch it rounds down, so it shows less
+// than the time limit exactly when the true time is less.
+pub fn whole_seconds(ticks: Int) -> Int {
+  require ticks >= 0
+  claim result * ticks_a_second <= ticks < (result + 1) * ticks_a_second
+
+  ticks / ticks_a_second
+}
+
+pub fn Pace.exact_seconds(self, beats: Int) -> F64 { F64(beats * @tenths) / F64(ticks_a_second) }
 
 pub fn Pace.words_a_minute(self) -> Int { (sample_words * 600 + @tenths / 2) / @tenths }

@@ -1,18 +1,19 @@
 // A speech against the clock: when each sentence and section starts and ends.
 import ../draft/speech { Section, Speech }
 import ./cuts { Cuts }
-import ./pace { Pace, sample_beats }
+import ./pace { Pace, sample_beats, ticks_a_second, whole_seconds }
 
-// The beats that are spoken before the sentence at `position`.
-pub spec fn beats_before(speech: Speech, cuts: Cuts, position: Int) -> Int {
+// The true time before the sentence at `position`.
+pub spec fn ticks_before(speech: Speech, cuts: Cuts, pace: Pace, position: Int) -> Int {
   claim result >= 0
 
   if position <= 0 or position > speech.sentences.size { return 0 }
   last = position - 1
-  beats_before(speech, cuts, last) + if cuts.has(last) { 0 } else { speech.sentences[last].beats() }
+  ticks_before(speech, cuts, pace, last)
+    + if cuts.has(last) { 0 } else { pace.ticks(speech.sentences[last]) }
 }
 
-// `elapsed` has the beats before each sentence, and then the beats in all.
+// `elapsed` has the ticks before each sentence, and then the ticks in all.
 pub type Timeline {
   pub readonly speech: Speech,
   pub readonly cuts: Cuts,
@@ -20,7 +21,7 @@ pub type Timeline {
   pub readonly elapsed: List<Int>,
 }
   claim @elapsed.size == @speech.sentences.size + 1
-  claim every i in 0..@elapsed.size { @elapsed[i] == beats_before(@speech, @cuts, i) }
+  claim every i in 0..@elapsed.size { @elapsed[i] == ticks_before(@speech, @cuts, @pace, i) }
   claim every j in 0..@elapsed.size {
     every i in 0..=j { 0 <= @elapsed[i] <= @elapsed[j] }
   }
@@ -30,14 +31,14 @@ pub fn Timeline.new(speech: Speech, cuts: Cuts, pace: Pace) -> Timeline {
 
   var elapsed: List<Int> = [0]
   for at, sentence in speech.sentences {
-    elapsed.push(elapsed[at] + if cuts.has(at) { 0 } else { sentence.beats() })
+    elapsed.push(elapsed[at] + if cuts.has(at) { 0 } else { pace.ticks(sentence) })
   }
 
   Timeline { speech, cuts, pace, elapsed }
 }
 
 // The seconds on the stopwatch as a sentence begins, which is also when the one before it ends.
-pub fn Timeline.clock(self, position: Int) -> Int { @pace.seconds(@elapsed[position]) }
+pub fn Timeline.clock(self, position: Int) -> Int { whole_seconds(@elapsed[position]) }
 
 pub fn Timeline.total(self) -> Int { @clock(@speech.sentences.size) }
 
@@ -47,31 +48,32 @@ pub fn Timeline.length(self, section: Section) -> Int { @clock(section.to) - @cl
 // A sentence's true length in tenths of a second, rounded down.
 pub spec fn whole_tenths(speech: Speech, pace: Pace, sentence: Int) -> Int {
   if sentence < 0 or sentence >= speech.sentences.size { return 0 }
-  speech.sentences[sentence].beats() * pace.tenths / sample_beats
+  pace.ticks(speech.sentences[sentence]) / sample_beats
 }
 
 // The length that's printed beside a sentence. Striking the sentence saves at least that much.
 pub fn Timeline.tenths_of(self, sentence: Int) -> Int {
   claim result == whole_tenths(@speech, @pace, sentence)
 
-  @speech.sentences[sentence].beats() * @pace.tenths / sample_beats
+  @pace.ticks(@speech.sentences[sentence]) / sample_beats
 }
 
 // The seconds that the cuts save, rounded down. The gap between two readings of the stopwatch could
 // be nearly a second more than the truth.
 pub fn Timeline.saving(self) -> Int {
   spec end = @speech.sentences.size
-  spec saved = beats_before(@speech, Cuts {}, end) - beats_before(@speech, @cuts, end)
-  claim result * 10 * sample_beats <= saved * @pace.tenths < (result + 1) * 10 * sample_beats
+  spec saved = ticks_before(@speech, Cuts {}, @pace, end) - ticks_before(@speech, @cuts, @pace, end)
+  claim result * ticks_a_second <= saved < (result + 1) * ticks_a_second
 
-  var beats = 0
+  var ticks = 0
   for at, sentence in @speech.sentences {
-    invariant beats == beats_before(@speech, Cuts {}, at) - beats_before(@speech, @cuts, at)
+    invariant ticks
+      == ticks_before(@speech, Cuts {}, @pace, at) - ticks_before(@speech, @cuts, @pace, at)
 
-    if @cuts.has(at) { beats += sentence.beats() }
+    if @cuts.has(at) { ticks += @pace.ticks(sentence) }
   }
 
-  @pace.seconds(beats)
+  whole_seconds(ticks)
 }
 
 pub proof fn sections_add_up(timeline: Timeline) {
@@ -96,18 +98,26 @@ pub proof fn restoring_undoes_a_cut(speech: Speech, cuts: Cuts, pace: Pace, sent
   claim Timeline(speech, restored, pace).elapsed == Timeline(speech, cuts, pace).elapsed
 
   prove every i in 0..=speech.sentences.size {
-    beats_before(speech, restored, i) == beats_before(speech, cuts, i)
+    ticks_before(speech, restored, pace, i) == ticks_before(speech, cuts, pace, i)
   } by {
     // The restored speech is never later than the original, and never earlier.
-    cutting_never_delays(speech, cuts, restored, i)
-    cutting_never_delays(speech, restored, cuts, i)
+    cutting_never_delays(speech, cuts, restored, pace, i)
+    cutting_never_delays(speech, restored, cuts, pace, i)
   }
 }
 
 // Striking more out never makes anything later. So the order in which cuts were made can't matter.
-pub proof fn cutting_never_delays(speech: Speech, fewer: Cuts, more: Cuts, position: Int) {
+pub proof fn cutting_never_delays(
+  speech: Speech,
+  fewer: Cuts,
+  more: Cuts,
+  pace: Pace,
+  position: Int,
+) {
   require every i in 0..speech.sentences.size { more.has(i) or not fewer.has(i) }
-  claim beats_before(speech, more, position) <= beats_before(speech, fewer, position)
+  claim ticks_before(speech, more, pace, position) <= ticks_before(speech, fewer, pace, position)
 
-  if position > 0 { cutting_never_delays(speech, fewer, more, position - 1) }
+  if position > 0 {
+    cutting_never_delays(speech, fewer, more, pace, position - 1)
+  }
 }

@@ -24,5 +24,6 @@ test "the sections add up, even where their own lengths, rounded, would not" {
 }
 
 test "a struck sentence takes no time, and moves only what follows it" {
-  expect Timeline(layout.read(draft), Cuts {}.toggled(1), steady).elapsed == [0, 3, 3, 6, 12]
+  expect Timeline(layout.read(draft), Cuts {}.toggled(1), steady).elapsed
+    == [0, 3, 3, 6, 12].map(beats => beats * steady.tenths)
 }
