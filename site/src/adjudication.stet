@@ -172,6 +172,18 @@ pub data Part {
   points: List<Int>,
 }
 
+// The time that standing POIs take, from one position up to another.
+spec fn poi_seconds(timeline: Timeline, from: Int, to: Int) -> Int {
+  if to <= max(0, from) or to > timeline.speech.sentences.size { return 0 }
+  last = timeline.speech.sentences[to - 1]
+  poi_seconds(timeline, from, to - 1)
+    + if last.is_poi() and not timeline.cuts.has(to - 1) {
+      Int(last.hold?.seconds else 0)
+    } else {
+      0
+    }
+}
+
 pub fn Adjudication.part(self, position: Int) -> Part {
   spec own = @timeline.speech.sections[position]
   claim result.position == position and result.title == own.title() and result.depth == own.depth
@@ -198,7 +210,8 @@ pub fn Adjudication.part(self, position: Int) -> Part {
     :heard => result.end < @limit
     :cut_short => result.start < @limit <= result.end
     :never_reached => @limit <= result.start
-    :nothing_left => result.length == 0
+    :nothing_left =>
+      result.length == poi_seconds(@timeline, own.from, @timeline.speech.whole(position).to)
     :no_section => false
   }
 

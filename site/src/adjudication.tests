@@ -120,3 +120,10 @@ test "the judge waits for just the points that a standing sentence promises" (pi
   expect form.standing_points().map(point => point.promise.wording)
     == topics.filter(topic => said.contains(topic.lower_ascii()))
 }
+
+test "a hold is no part of what a section is matched by" {
+  linked = judged([], 60, text: "First, bus fares.\n# Money\n[POI]\nBus fares rose.").points[0]
+  expect linked.link == Link { section: 1, reason: :first_sentence }
+  expect judged([], 60, text: "First, bus fares.\n# Money\n[Live: bus fares, 5s]").points[0].link
+    is none
+}

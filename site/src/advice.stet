@@ -20,14 +20,14 @@ pub fn cut_needed(form: Adjudication, point: Point) -> Int? {
 }
 
 // Whether the deepest cut would get the point heard. That leaves just one sentence that promises
-// it, and one of its section.
+// it, and one sentence or live hold of its section.
 pub fn can_be_saved(form: Adjudication, point: Point) -> Bool {
   link = point.link else return false
   timeline = form.timeline
   promises = point.promise.sentences.filter(at => not timeline.cuts.has(at))
   section = timeline.speech.whole(link.section)
   for kept in section.from..section.to {
-    if timeline.cuts.has(kept) { continue }
+    if timeline.cuts.has(kept) or timeline.speech.sentences[kept].is_poi() { continue }
     for promise in promises {
       var ticks = timeline.pace.ticks(timeline.speech.sentences[kept])
       if promise != kept and promise < section.to {

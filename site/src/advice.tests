@@ -9,12 +9,14 @@ const promised_once =
 const promised_twice =
   "# Ban cars\nFirst, cost is key.\n# Roadmap\nFirst, cost.\n# Cost\nIt is not. No.\n## Proof\nYes."
 
+const with_holds = "# Ban cars\n[POI 2s]\n# Roadmap\nFirst, cost.\n# Cost\nIt is not so.\n[POI 1s]\n## Proof\n[Live 3s]"
+
 const sentence_count = 5
 
 fn is_struck(bits: Int, sentence: Int) -> Bool { ((bits >> sentence) & 1) == 1 }
 
 test "a point can be saved exactly when some further cut gets it heard and keeps its promise" {
-  text = each(promised_once, promised_twice)
+  text = each(promised_once, promised_twice, with_holds)
   (section, limit) = (each(0..4), each(1..13))
   speech = layout.read(text)
   promises = finding.promises(speech)

@@ -23,6 +23,22 @@ pub fn halfway_through_cost(lines: Str) -> Text {
   "First, cost. Second, health.\n\nCost\nFares rose.\n{lines}\nPupils walk.\n\nHealth\nLungs heal."
 }
 
+// At a beat a second, the opening ends at 0:11, and the sentences after it take 4, 5 and 4 seconds.
+pub const held = """
+  First, cost. Second, health.
+
+  Rebuttal
+  [Live rebuttal 0:20]
+
+  Cost
+  Fares rose.
+  [POI 10s]
+  Pupils walk.
+
+  Health
+  Lungs heal.
+  """
+
 pub fn open_speech(limit: Str, text: Str = speech) -> BrowserTab {
   tab = open_tab("/")
   paste_speech(tab, text)

@@ -149,3 +149,15 @@ test "marks on twins stay with their argument through one edit after another" (
     expect marks_of(marked) == marks_of(expected)
   }
 }
+
+test "a cut follows its hold, unless the hold is reworded" {
+  expect cuts_after("One.\n[POI]\nTwo.", [1], "[Live 5s]\nOne. Two.\n[POI]") == [3]
+  expect cuts_after("One.\n[POI]\nTwo.", [1, 2], "One.\n[POI 5s]\nTwo.") == [2]
+}
+
+test "twin headings are told apart by their first sentences, past any hold" {
+  (cost, law) = ("\n# Rebuttal\n[POI]\nIt is cheap.", "\n# Rebuttal\n[POI]\nIt is legal.")
+  var marked = Draft { text: "First, money.{cost}{law}" }
+  marked.rulings["Money"] = :section(1)
+  expect marked.revised("First, money.{law}{cost}").ruling_on("Money") == :section(2)
+}

@@ -2,10 +2,10 @@
 // find what a saved draft's marks were on.
 import json { Json }
 
-pub type Edition = first | second | third | fourth
+pub type Edition = first | second | third | fourth | fifth
 pub Edition is Json
 
-pub const latest = Edition.fourth
+pub const latest = Edition.fifth
 
 pub fn Edition.has_directions(self) -> Bool { self != :first }
 
@@ -26,3 +26,5 @@ pub fn Edition.speaks_square_asides(self) -> Bool { self is :first | :second | :
 pub fn Edition.parts_promised_headings(self) -> Bool { self is not :first | :second | :third }
 
 pub fn Edition.has_continuations(self) -> Bool { self is not :first | :second | :third }
+
+pub fn Edition.has_holds(self) -> Bool { self is not :first | :second | :third | :fourth }

@@ -1,4 +1,4 @@
-// The speech as plain text without its struck sentences, to hand back to the student.
+// The speech as plain text without its struck sentences and holds, to hand back to the student.
 import ../timing/cuts { Cuts }
 import ./speech { Setting, Speech }
 
@@ -33,14 +33,16 @@ fn body(speech: Speech, cuts: Cuts, position: Int) -> Text {
     // If a paragraph's first sentence is struck, the next one starts the paragraph.
     if sentence.setting != :run_on { space = space_before(sentence.setting) }
 
-    // A direction is only one for as long as it has a line to itself.
-    for direction in speech.directions_at(position, at) {
+    // A direction or a hold is only one for as long as it has a line to itself.
+    var lines = speech.directions_at(position, at)
+    if sentence.is_hold() and not cuts.has(at) { lines.push(sentence.text()) }
+    for line in lines {
       text.add(if space == space_before(:paragraph) { space } else { "\n" })
-      text.add(direction)
+      text.add(line)
       if space != space_before(:item) { space = "\n" }
     }
 
-    if cuts.has(at) { continue }
+    if sentence.is_hold() or cuts.has(at) { continue }
     text.add("{space}{sentence.text()}")
     space = " "
   }

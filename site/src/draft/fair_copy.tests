@@ -1,4 +1,4 @@
-import ./helpers { Pick, jumble }
+import ./helpers { Pick, Scraps, jumble, jumble_with_holds }
 import ./layout
 
 const draft = "Hello. I have:\n- One.\n- Two.\n\n# Cost\n\nDear. Very dear.\n\nSad. Very sad."
@@ -39,4 +39,24 @@ test "a stage direction doesn't climb above the sentences that end before it" {
     == "Hi.\n(pause)\nWe paid twice.\n[Look at the judges]\nWe will pay again."
   expect write(layout.read("Hi.\n[Sit]\nRebuttal:It is not."), Cuts {})
     == "Hi.\n[Sit]\n\n# Rebuttal\n\nIt is not."
+}
+
+test "just the standing holds are in the copy, and they're still holds" (
+  scraps: Scraps,
+  struck: List<u8>,
+) {
+  speech = layout.read(jumble_with_holds(scraps))
+  cuts = Cuts { positions: struck.first_items(4).map(at => Int(at) % 8) }
+  var standing = List<Text>()
+  for at, sentence in speech.sentences {
+    if sentence.is_hold() and not cuts.has(at) { standing.push(sentence.text()) }
+  }
+
+  copied = layout.read(write(speech, cuts))
+  expect copied.sentences.filter(it => it.is_hold()).map(it => it.text()) == standing
+}
+
+test "a section with only a POI keeps its heading" {
+  held = "Hi.\n\n# Cost\n\n[POI]\n\n# Law\n\nNo."
+  expect write(layout.read(held), Cuts {}) == held
 }

@@ -7,6 +7,7 @@ import ../spoken/phrases
 import ./continuing
 import ./edition { Edition, latest }
 import ./headings { Heading }
+import ./holds
 import ./pasted { Line, word_count }
 import ./sentences { starts_in_lower_case }
 import ./speech { Content, Sentence, Setting, Speech }
@@ -39,8 +40,8 @@ pub fn assembled(found: [Piece], rules: Edition) -> Speech {
   speech
 }
 
-// The headings, sentences and directions in order. A direction goes before any sentence that it
-// interrupts.
+// The headings, sentences, directions and holds in order. A direction or a hold goes before any
+// sentence that it interrupts.
 pub fn pieces(draft: Str, rules: Edition) -> List<Piece> {
   tidied = pasted.tidy(draft, rules)
   laid_out = blocks(tidied.lines)
@@ -54,7 +55,20 @@ pub fn pieces(draft: Str, rules: Edition) -> List<Piece> {
     unwritten.mark(edit found, last_line_as_heading(tidied.lines, laid_out), rules)
   }
 
+  if rules.has_holds() { find_holds(edit found, rules) }
   found
+}
+
+// This comes last, so that no hold can change whether another line is a heading or speech.
+fn find_holds(edit found: List<Piece>, rules: Edition) {
+  for edit piece in found {
+    if piece.content is :direction(text) and holds.read(text) is some(hold) {
+      piece.content = :hold(text, hold)
+    }
+  }
+
+  // The heading below a hold now stands alone, and may turn out to be unwritten.
+  if found.any(piece => piece.content is :hold(_, _)) { unwritten.mark(edit found, none, rules) }
 }
 
 fn last_line_as_heading(lines: [Line], laid_out: [Block]) -> Piece? {

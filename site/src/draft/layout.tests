@@ -1,5 +1,5 @@
 import random
-import ./helpers { Pick, jumble }
+import ./helpers { Pick, Scraps, jumble, jumble_with_holds }
 
 // Each section as "Title: sentence | sentence".
 fn outline(draft: Str) -> List<Text> {
@@ -159,7 +159,7 @@ test "every word of a draft ends up in a sentence or a heading" (picks: List<u8>
 }
 
 test "any text at all can be read" (draft: Text) {
-  expect read(draft).sentences.all(sentence => sentence.beats() > 0)
+  expect read(draft).sentences.all(sentence => sentence.beats() > 0 or sentence.is_hold())
 }
 
 test "a stage direction lies within one pair of brackets, and if round, doesn't end like a sentence" {
@@ -333,4 +333,41 @@ test "a continuation repeats a title and adds one word" {
 
 test "a roadmap that's the last line isn't taken for a promised heading" {
   expect outline("Cost\nI will cover cost and health") == ["Cost: I will cover cost and health"]
+}
+
+test "a hold stays in its section, and comes before a sentence that it's in" {
+  expect outline("Hi. We paid\n[POI]\ntwice. We will\n[Live rebuttal 20s]\npay.\n[POI]\nLaw\nNo.")
+    == [
+      "Opening: Hi. | [POI] | We paid twice. | [Live rebuttal 20s] | We will pay. | [POI]",
+      "Law: No.",
+    ]
+}
+
+test "a heading with a hold under it isn't joined to the next, and is otherwise read as it was" {
+  (written, expected) = each(
+    ("Rebuttal|Cost\nYes.", "Rebuttal, Cost"),
+    ("Point two|Cost\nWho pays\nYes.", "Point two, Cost · Who pays"),
+    ("Cost|Evidence\nYes.", "Cost, -Evidence"),
+    ("Cost|## Health\nYes.", "Cost, Health"),
+    ("Cost|Health", "Cost, Health"),
+    ("Rebuttal|Evidence\nHealth\nYes.", "Rebuttal, -Evidence, Health"),
+  )
+  hold = each("[Live 10s]", "[POI]")
+  expect nesting("First, cost. Second, health.\n{written.replace("|", "\n{hold}\n")}") == expected
+}
+
+test "a hold above the opening doesn't hide the promises, and makes none" {
+  above = each("[POI]\n# Ban cars\n# My case", "# Ban cars\n[Live: first, law, 10s]\n# My case")
+  speech = read("{above}\nFirst, cost.\n[Live: I will cover jobs, 10s]\n# Point 1\nYes.")
+  expect finding.promises(speech).map(promise => promise.wording) == ["Cost"]
+  expect speech.sections.size == 3 and speech.opening_size == 2
+}
+
+test "holds change no sentence, and take no heading away" (drawn: Scraps) {
+  held = read(jumble_with_holds(drawn))
+  plain = read(jumble_with_holds(drawn.filter(scrap => scrap is not :hold(_))))
+  expect held.sentences.filter(it => not it.is_hold()) == plain.sentences
+  expect held.sentences.count(it => it.is_hold()) == drawn.count(scrap => scrap is :hold(_))
+  expect held.sections.filter_map(it => it.heading?.title).join(" · ")
+    == plain.sections.filter_map(it => it.heading?.title).join(" · ")
 }

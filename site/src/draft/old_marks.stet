@@ -7,7 +7,7 @@ import ../promises/matching
 import ../spoken/citations
 import ../timing/cuts { Cuts }
 import ./draft { Draft, Ruling }
-import ./edition { Edition, latest }
+import ./edition { Edition }
 import ./layout { Piece }
 import ./speech { Speech }
 
@@ -31,9 +31,9 @@ fn to_third(saved: Draft, rules: Edition) -> Draft {
 }
 
 fn from_third(saved: Draft) -> Draft {
-  (before, after) = (layout.pieces(saved.text, :third), layout.pieces(saved.text, latest))
-  (old_sections, new_sections) = (sections_by_end(before, :third), sections_by_end(after, latest))
-  var sections = section_moves(old_sections, after, latest)
+  (before, after) = (layout.pieces(saved.text, :third), layout.pieces(saved.text, :fourth))
+  (old_sections, new_sections) = (sections_by_end(before, :third), sections_by_end(after, :fourth))
+  var sections = section_moves(old_sections, after, :fourth)
 
   // The text of a heading that's gone now comes under the last heading above it.
   for end, from in old_sections {
@@ -48,7 +48,7 @@ fn from_third(saved: Draft) -> Draft {
 
   var rulings = Map<Text, Ruling>()
   for wording, ruling in saved.rulings { rulings[wording] = moved_ruling(ruling, sections) }
-  for (from, to) in changed_wordings(wordings(before, :third), wordings(after, latest)) {
+  for (from, to) in changed_wordings(wordings(before, :third), wordings(after, :fourth)) {
     if rulings.swap_remove(from) is some(ruling) { rulings[to] = ruling }
   }
 

@@ -29,7 +29,9 @@ pub fn of_sections(speech: Speech) -> List<Place> {
 
   var places = List<Place>()
   for position, section in speech.sections {
-    first = speech.sentences.get(section.from)?.text() else ""
+    first = speech.first_written(speech.whole(position))?.text()
+      else speech.sentences.get(section.from)?.text()
+      else ""
     context = speech.titles_down_to(position) + [first]
     places.push(Place { words: section.title(), context })
   }

@@ -2,11 +2,18 @@
 import ../spoken/phrases { Phrase }
 import ./edition { Edition }
 import ./headings { Heading, title_joint }
+import ./holds { Hold }
 
 // How a sentence is set on the page. An item begins a line of a list, whose mark isn't spoken.
 pub type Setting = run_on | paragraph | item
 
-pub data Sentence { phrases: List<Phrase>, setting: Setting }
+// A hold takes a place among the sentences, since it's timed and struck like one. Its line is its
+// only phrase, and has no beats.
+pub data Sentence { phrases: List<Phrase>, setting: Setting, hold: Hold? = none }
+
+pub fn Sentence.is_hold(self) -> Bool { @hold is not none }
+
+pub fn Sentence.is_poi(self) -> Bool { @hold?.kind == :poi }
 
 pub fn Sentence.text(self) -> Text { @phrases.map(phrase => phrase.text).join("") }
 
@@ -36,7 +43,7 @@ pub fn Section.outranks(self, later: Section) -> Bool {
 // the section's end.
 pub data Direction { text: Text, section: Int, before: Int }
 
-pub type Content = heading(Heading) | sentence(Sentence) | direction(Text)
+pub type Content = heading(Heading) | sentence(Sentence) | direction(Text) | hold(Text, Hold)
 
 // Each of `sections` stops at the next heading, even a subheading. The first `opening_size` of them
 // make up the opening.
@@ -65,6 +72,11 @@ pub fn Speech.add(edit self, content: Content, rules: Edition) {
   match content {
     :heading(heading) => @add_heading(heading, rules)
     :sentence(sentence) => @add_sentence(sentence)
+    :hold(text, hold) => @add_sentence(Sentence {
+      phrases: [Phrase { text, spoken: none, beats: 0 }],
+      setting: :run_on,
+      hold,
+    })
     :direction(text) =>
       @directions.push(Direction { text, section: @sections.size - 1, before: @sentences.size })
   }
@@ -75,13 +87,13 @@ fn Speech.add_sentence(edit self, take sentence: Sentence) {
   @sections[@sections.size - 1].to = @sentences.size
 }
 
-// Headings with nothing between them head the same section if they're at the very top, or are
+// Headings with nothing between them head the same section if they're above all the text, or are
 // really one, such as "Point two" and "Cost".
 fn Speech.add_heading(edit self, heading: Heading, rules: Edition) {
   last = @sections.size - 1
   above = @sections[last].heading
   if @sections[last].is_empty()
-      and (last == 0 or (above?.is_joined_to(heading, rules) else false)) {
+      and (@sentences.all(it => it.is_hold()) or (above?.is_joined_to(heading, rules) else false)) {
     @sections[last].heading = above.map(first => Heading {
       ..first,
       title: "{first.title}{title_joint}{heading.title}",
@@ -99,6 +111,13 @@ pub fn Speech.nest_after_opening(edit self, size: Int) {
   depths = headings.depths(@sections[size..].filter_map(section => section.heading))
   for at, depth in depths { @sections[size + at].depth = depth }
 }
+
+// A section's first sentence that isn't a hold.
+pub fn Speech.first_written(self, section: Section) -> read Sentence? {
+  @sentences[section.from..section.to].first_where(it => not it.is_hold())
+}
+
+pub fn Speech.has_text(self, section: Section) -> Bool { @first_written(section) is not none }
 
 pub fn Speech.directions_at(self, section: Int, before: Int) -> List<Text> {
   @directions.filter(it => it.section == section and it.before == before).map(it => it.text)
@@ -159,8 +178,8 @@ pub fn Speech.titles_down_to(self, position: Int) -> List<Text> {
 pub fn Speech.stacked_title(self, position: Int) -> Text {
   own = @sections[position]
   var top = position, end = position + 1
-  while top > 0 and @sections[top - 1].is_empty() { top -= 1 }
-  while @sections[end - 1].is_empty()
+  while top > 0 and not @has_text(@sections[top - 1]) { top -= 1 }
+  while not @has_text(@sections[end - 1])
       and @sections.get(end) is some(below)
       and own.outranks(below)
       and below.heading?.role == :plain {

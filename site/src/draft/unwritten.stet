@@ -25,7 +25,7 @@ pub fn mark(edit pieces: List<Piece>, last_line: Piece?, rules: Edition) {
   for at, edit piece in pieces {
     section = speech.sections[speech.sections.size - 1]
     if speech.sections.size > first_reading.opening_size
-        and section.is_empty()
+        and not speech.has_text(section)
         and section.heading is some(above)
         and written[at] is some(below)
         and begins_another_point(above, below, topics, all) {

@@ -28,11 +28,13 @@ pub fn opening_size(speech: Speech) -> Int {
   headed
 }
 
-// Counts the first section, and any after it that are headed like an opening.
+// Counts the sections down to the first with text, since those above it have only holds, and any
+// after it that are headed like an opening.
 fn headed_opening_size(speech: Speech) -> Int {
   claim 1 <= result <= speech.sections.size
 
   var size = 1
+  while size < speech.sections.size and not speech.has_text(speech.sections[size - 1]) { size += 1 }
   while size < speech.sections.size and is_opening_title(speech.stacked_title(size)) { size += 1 }
   size
 }
@@ -70,6 +72,7 @@ fn promises_in(speech: Speech, first: Int, end: Int) -> List<Promise> {
 
     // The section that the opening ran on for has the speaker's own promises.
     if has_run_on and at == last.from { is_about_partner = false }
+    if sentence.is_hold() { continue }
 
     // After "My partner has two points", a "First, …" is the partner's until the speaker turns to
     // their own.

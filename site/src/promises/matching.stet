@@ -126,8 +126,8 @@ type Clues { heading: List<Text>, stacked: List<Text>, first_stems: Set<Text>, n
 
 fn Clues.new(speech: Speech, position: Int) -> Clues {
   (section, stacked) = (speech.sections[position], speech.stacked_title(position))
-  end = if only_groups(section) { section.to } else { speech.whole(position).to }
-  first = speech.sentences[section.from..end].first()?.text() else ""
+  body = if only_groups(section) { section } else { speech.whole(position) }
+  first = speech.first_written(body)?.text() else ""
   Clues {
     heading: keywords.of(section.title()),
     stacked: keywords.of(stacked),

@@ -20,12 +20,28 @@ pub spec fn is_before_bell(timeline: Timeline, limit: Limit, position: Int) -> B
   ticks_before(timeline.speech, timeline.cuts, timeline.pace, position) < limit * ticks_a_second
 }
 
-// Whether there's anything to say in a section, once the struck sentences are left out.
+// Whether there's anything to say in a section, once the struck sentences are left out. A live hold
+// is something to say, and a POI isn't.
 pub spec fn says_something(timeline: Timeline, section: Section) -> Bool {
-  any i in section.from..section.to { not timeline.cuts.has(i) }
+  any i in section.from..section.to {
+    i < timeline.speech.sentences.size
+      and not timeline.cuts.has(i)
+      and timeline.speech.sentences[i].hold?.kind != :poi
+  }
 }
 
-// A section that's all struck out may end before the bell, but it delivers nothing.
+fn is_silent(timeline: Timeline, section: Section) -> Bool {
+  require section.to <= timeline.speech.sentences.size
+  claim result == not says_something(timeline, section)
+
+  for at in section.from..section.to {
+    if not timeline.cuts.has(at) and not timeline.speech.sentences[at].is_poi() { return false }
+  }
+
+  true
+}
+
+// A section with nothing left to say may end before the bell, but it delivers nothing.
 pub fn stamp(timeline: Timeline, limit: Limit, section: Section) -> Stamp {
   require section.from <= section.to <= timeline.speech.sentences.size
   spec is_said = says_something(timeline, section)
@@ -35,7 +51,7 @@ pub fn stamp(timeline: Timeline, limit: Limit, section: Section) -> Stamp {
   claim (result == :nothing_left) == not is_said
   claim result != :no_section
 
-  if timeline.cuts.covers(section.from, section.to) { return :nothing_left }
+  if is_silent(timeline, section) { return :nothing_left }
   if timeline.clock(section.to) < limit { return :heard }
   if timeline.clock(section.from) < limit { :cut_short } else { :never_reached }
 }

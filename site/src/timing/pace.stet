@@ -31,6 +31,10 @@ pub const ticks_a_second = 10 * sample_beats
 pub fn Pace.ticks(self, sentence: Sentence) -> Int {
   claim result >= 0
 
+  // A hold takes exactly its time, at any pace.
+  claim if sentence.hold is some(hold) { result == hold.seconds * ticks_a_second }
+
+  if sentence.hold is some(hold) { return Int(hold.seconds) * ticks_a_second }
   sentence.beats() * @tenths
 }
 
