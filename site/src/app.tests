@@ -5,6 +5,8 @@ with test_tabs
 const saved_by_version_1: Str = embed "draft/saved_by_version_1.json"
 const saved_by_version_2: Str = embed "draft/saved_by_version_2.json"
 const saved_by_version_3: Str = embed "draft/saved_by_version_3.json"
+const saved_by_version_4: Str = embed "draft/saved_by_version_4.json"
+const round_saved_by_version_4 = `{"speaker":"","limit":60,"pace":{"tenths":1500}}`
 
 test "the first visit shows an example that runs past the bell" {
   tab = open_tab("/")
@@ -70,4 +72,17 @@ test "a draft that version 3 saved keeps its marks, and they're moved only once"
   tab.reload()
   expect tab.texts(css(".struck .sentence")) == ["Pupils walk.", "Lungs heal."]
   expect tab.texts(css(".fate :is(a, i)"))[..2] == ["Health", "Linked by you."]
+}
+
+test "a draft that version 4 saved keeps its marks, and they're moved only once" {
+  tab = open_tab("/")
+  tab.store(:local, "draft", saved_by_version_4)
+  tab.store(:local, "round", round_saved_by_version_4)
+  tab.reload()
+  expect tab.texts(css(".struck .sentence")) == ["Pupils walk."]
+  expect tab.texts(css(".total time")) == ["0:49"]
+  tab.click("Lungs heal.")
+  tab.reload()
+  expect tab.texts(css(".struck .sentence")) == ["Pupils walk.", "Lungs heal."]
+  expect tab.texts(css(".fate :is(a, i)"))[2..] == ["Cost", "Linked by you."]
 }

@@ -26,10 +26,25 @@ pub Draft is Json {
 
   // The marks are positions, so whenever the same text gives different ones, this has to rise and
   // there has to be a new `Edition`.
-  version = 4
-  fn upgrade(take old: DraftV3) -> Draft {
-    old_edition = old.old_edition else Edition.third
+  version = 5
+  fn upgrade(take old: DraftV4) -> Draft {
+    old_edition = old.old_edition else Edition.fourth
     Draft { text: old.text, cuts: old.cuts, rulings: old.rulings, old_edition }
+  }
+}
+
+data DraftV4 {
+  text: Text,
+  cuts: Cuts = Cuts {},
+  rulings: Map<Text, Ruling> = Map(),
+  old_edition: Edition? = none,
+}
+
+pub DraftV4 is Json {
+  version = 4
+  fn upgrade(take old: DraftV3) -> DraftV4 {
+    old_edition = old.old_edition else Edition.third
+    DraftV4 { text: old.text, cuts: old.cuts, rulings: old.rulings, old_edition }
   }
 }
 

@@ -40,6 +40,17 @@ pub fn assembled(found: [Piece], rules: Edition) -> Speech {
   speech
 }
 
+// The position of the section that each piece is in.
+pub fn homes(found: [Piece], rules: Edition) -> List<Int> {
+  var speech = Speech(), positions = List<Int>()
+  for piece in found {
+    speech.add(piece.content, rules)
+    positions.push(speech.sections.size - 1)
+  }
+
+  positions
+}
+
 // The headings, sentences, directions and holds in order. A direction or a hold goes before any
 // sentence that it interrupts.
 pub fn pieces(draft: Str, rules: Edition) -> List<Piece> {

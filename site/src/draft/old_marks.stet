@@ -7,14 +7,19 @@ import ../promises/matching
 import ../spoken/citations
 import ../timing/cuts { Cuts }
 import ./draft { Draft, Ruling }
-import ./edition { Edition }
+import ./edition { Edition, latest }
 import ./layout { Piece }
-import ./speech { Speech }
+import ./speech { Section, Speech }
 
-// A draft from before the third edition first gets the marks that the third showed on it.
+// An older draft gets the marks that each later edition showed on it, in turn.
 pub fn up_to_date(saved: Draft) -> Draft {
   rules = saved.old_edition else return saved
-  from_third(if rules == :third { saved } else { to_third(saved, rules) })
+  from_fourth(match rules {
+    :first | :second => from_third(to_third(saved, rules))
+    :third => from_third(saved)
+    :fourth => saved
+    :fifth => return Draft { ..saved, old_edition: none }
+  })
 }
 
 // The marks go by their places in the text, since a sentence may have a twin, or may have had a
@@ -53,6 +58,46 @@ fn from_third(saved: Draft) -> Draft {
   }
 
   Draft { text: saved.text, cuts: moved_cuts(saved.cuts, before, after), rulings }
+}
+
+// The two editions have the same pieces, but some directions are now holds. Those take positions
+// among the sentences, and part headings that were joined.
+fn from_fourth(saved: Draft) -> Draft {
+  (before, after) = (layout.pieces(saved.text, :fourth), layout.pieces(saved.text, latest))
+  (was, now) = (layout.assembled(before, :fourth), layout.assembled(after, latest))
+  var written = List<Int>()
+  for at, sentence in now.sentences {
+    if not sentence.is_hold() { written.push(at) }
+  }
+
+  var parts = Map<Int, List<Int>>()
+  parts[0] = [0]
+  new_homes = layout.homes(after, latest)
+  for at, home in layout.homes(before, :fourth) {
+    if before[at].content is :heading(_) { parts.get_or_insert(home, []).push(new_homes[at]) }
+  }
+
+  var sections = Map<Int, Int>()
+  for from, choices in parts {
+    sections[from] = heir(was.whole(from), choices, now, written)
+  }
+
+  var rulings = Map<Text, Ruling>()
+  for wording, ruling in saved.rulings { rulings[wording] = moved_ruling(ruling, sections) }
+  cuts = Cuts { positions: saved.cuts.positions.filter_map(at => written.get(at)) }
+  Draft { text: saved.text, cuts, rulings }
+}
+
+// Of the sections that one was parted into, this is the outermost that has just its sentences, or
+// else the last, which has its own text. `written` has each old sentence's new position.
+fn heir(section: Section, parts: [Int], speech: Speech, written: [Int]) -> Int {
+  alike = parts.filter(part => {
+    whole = speech.whole(part)
+    written.partition_point(at => at < whole.from) == section.from
+      and written.partition_point(at => at < whole.to) == section.to
+  })
+
+  alike.min_by(part => (speech.sections[part].depth, -part)) else parts[parts.size - 1]
 }
 
 fn wordings(pieces: [Piece], rules: Edition) -> List<Text> {

@@ -1,6 +1,6 @@
 // The positions here are the ones that version 1, or else the one that's named, gave these drafts.
 import ../promises/finding
-import ./helpers { Pick, jumble }
+import ./helpers { Pick, Scraps, jumble, jumble_with_holds }
 
 fn cuts_now(text: Str, struck: List<Int>, rules: Edition = :first) -> List<Int> {
   up_to_date(Draft { text, cuts: Cuts { positions: struck }, old_edition: rules }).cuts.positions
@@ -144,4 +144,49 @@ test "whatever is around them, a cut and a link that version 3 saved stay put" (
   expect cuts_now(text, [struck], rules: :third).map(at => now.sentences[at].text())
     == ["Strike this."]
   expect link_now(text, linked, rules: :third) == "Jobs"
+}
+
+test "a link to headings that a hold now parts goes to the one with the same sentences" {
+  (written, expected) = each(
+    ("Rebuttal|Cost\nNo.", "Cost"),
+    ("Rebuttal|Cost\n## Fares\nNo.", "Cost"),
+    ("Cost|Evidence\nNo.\nImpact\nYes.", "Cost"),
+    ("Rebuttal|Cost\nConclusion\nNo.", "Cost"),
+    ("Cost\nRebuttal:It is not.|", "Cost"),
+  )
+  text = "First, money.\n{written.replace("|", "\n[Live 5s]\n")}"
+  expect link_now(text, 1, rules: :fourth) == expected
+}
+
+test "an older draft's marks are moved past its holds too" {
+  text = "First, money.\nRebuttal\n[Live 5s]\nCost\n[POI]\nNo.\nLaw\nYes."
+  rules = each(Edition.second, Edition.third)
+  expect cuts_now(text, [1], rules: rules) == [3] and link_now(text, 2, rules: rules) == "Law"
+}
+
+// This tells the commonest twins apart.
+fn numbered(draft: Str) -> Text {
+  lines = draft.lines()
+  List.filled_by(lines.size, at => lines[at].replace("Fares rose.", "Fares rose {at}.")).join("\n")
+}
+
+fn texts(speech: Speech, section: Section) -> List<Text> {
+  speech.sentences[section.from..section.to].filter(it => not it.is_hold()).map(it => it.text())
+}
+
+test "wherever its holds are, version 4's cuts and links keep their sentences" (drawn: Scraps) {
+  text = numbered(jumble_with_holds(drawn))
+  (was, now) = (layout.assembled(layout.pieces(text, :fourth), :fourth), layout.read(text))
+  var saved = Draft { text, old_edition: Edition.fourth }
+  for at in 0..was.sentences.size { saved.cuts.positions.push(at) }
+  for at in 0..was.sections.size { saved.rulings["{at}"] = :section(at) }
+  moved = up_to_date(saved)
+  expect moved.cuts.positions.map(at => now.sentences[at]) == was.sentences
+  for from, section in was.sections {
+    :section(to) = moved.ruling_on("{from}") else panic("a link was lost")
+
+    // A heading that now stands alone can gain or lose subheadings, and then keeps its own text.
+    expect texts(now, now.whole(to)) == texts(was, was.whole(from))
+      or texts(now, now.sections[to]) == texts(was, section)
+  }
 }
