@@ -18,6 +18,7 @@
   --amber: #9a5800;
   --green: #1c6b3f;
   --violet: #5f3a96;
+  --hatching: repeating-linear-gradient(45deg, #23479a1f 0 2px, transparent 2px 7px);
 
   --serif: "Iowan Old Style", Charter, "Palatino Linotype", Georgia, "Liberation Serif", serif;
   --typed: "Courier Prime", "Liberation Mono", ui-monospace, Menlo, Consolas, monospace;

@@ -54,3 +54,36 @@ test "a section with only a POI takes its time, and says nothing" {
   expect section_rows(tab)[2..]
     == ["Cost | Nothing said | 0:31 | 0:41 | 0:10", "Health | Heard | 0:41 | 0:45 | 0:04"]
 }
+
+test "Part B shows each hold's start and length, and the rule runs through the one it falls in" {
+  tab = open_speech("0:40", text: held)
+  expect tab.texts(css(".line:has(.hold) > :is(time, small)")) == ["0:11", "0:20", "0:35", "0:10"]
+  expect tab.texts(css(".hold:has(.bell) :is(.words:not(:empty), .bell, .notes > .caption)"))
+    == ["[POI 10s]", "Bell 0:40", "POI until 0:45"]
+}
+
+test "the timekeeper counts struck holds apart from sentences" {
+  tab = open_speech("0:40", text: held)
+  tab.click("[POI 10s]")
+  expect tab.is_visible("1 hold struck, saving 0:10.")
+  tab.click("[Live rebuttal 0:20]")
+  tab.click("Fares rose.")
+  expect tab.is_visible("1 sentence and 2 holds struck, saving 0:34.")
+}
+
+test "the form says when a line that begins like a hold takes no time" {
+  (line, end, notices) = each(
+    ("[poi]", "1:10", 0),
+    ("[LIVE: their model, 2 minutes]", "2:40", 0),
+    ("[Live rebuttal]", "0:40", 1),
+    ("[Live 1.5 minutes]", "0:40", 1),
+    ("[Live 1 min 30s]", "0:40", 1),
+    ("[POI 0:00]", "0:40", 1),
+    ("[Pause 10s]", "0:40", 0),
+    ("[Lively 10s]", "0:40", 0),
+    ("(POI 10s)", "0:40", 0),
+  )
+  tab = open_speech("1:00", text: held.replace("[POI 10s]", line))
+  expect tab.texts(css(".section-times td:nth-child(4)"))[2] == end
+  expect tab.texts(css(".direction + .unread")).count(it => it.contains("takes no time")) == notices
+}

@@ -2,7 +2,10 @@
 import unicode
 import ../clock_text
 
-pub type Kind = live | poi
+pub table Kind | label: Str {
+  live | "Live hold"
+  poi  | "POI"
+}
 
 // In seconds.
 pub type Length = Int where 1 <= it <= 3600

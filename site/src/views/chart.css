@@ -1,9 +1,18 @@
 .chart { position: relative; flex: 1; margin-bottom: 0.75rem }
 
-.block {
+.block, .held {
   position: absolute;
   inset: var(--from) 0.4rem auto 3rem;
   height: calc(var(--size) - 2px);
+}
+
+.held {
+  border: 1.5px dashed var(--pen);
+  background: var(--hatching), #23479a1f;
+  pointer-events: none;
+}
+
+.block {
   overflow: hidden;
   background: #cfd3c2;
   color: var(--ink);
@@ -57,7 +66,7 @@
 }
 
 @media (prefers-reduced-motion: no-preference) {
-  .block, .too-late {
+  .block, .held, .too-late {
     transition: 450ms ease;
     transition-property: inset, height, width, background-color, box-shadow;
   }
@@ -66,7 +75,13 @@
 /* In the bar along the bottom of a narrow screen, time runs from left to right. */
 @media (max-width: 58rem) {
   .chart { grid-column: 1 / -1; height: 2.25rem; margin: 0 }
-  .block { inset: 0.2rem auto 0.2rem var(--from); width: calc(var(--size) - 2px); height: auto }
+
+  .block, .held {
+    inset: 0.2rem auto 0.2rem var(--from);
+    width: calc(var(--size) - 2px);
+    height: auto;
+  }
+
   .block.subheading { inset: 0.2rem auto 0.6rem var(--from) }
   .block.promised { box-shadow: inset 0 -5px var(--stamp-ink) }
   .legend { justify-content: center; padding: 0 0 4px }

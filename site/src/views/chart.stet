@@ -2,6 +2,7 @@
 import ../adjudication { Part }
 import ../clock_text { show }
 import ../desk
+import ../draft/holds { Hold }
 import ./stamp { PointNumber }
 
 const least_percent_for_legend = 3.0
@@ -17,6 +18,12 @@ pub view Chart() {
       // A subheading is drawn over its main section, and only to show a point of its own.
       if part.length > 0 and (part.depth == 0 or not part.points.is_empty()) {
         <Block part={part}/>
+      }
+    }
+    timeline = desk.form.timeline
+    for position, sentence in timeline.speech.sentences key position {
+      if sentence.hold is some(hold) and not timeline.cuts.has(position) {
+        <HeldTime hold={hold} start={timeline.clock(position)}/>
       }
     }
     <div class="too-late" style.--from="{percent(desk.limit, @full_scale)}%">
@@ -42,4 +49,15 @@ view Block(part: Part) {
       if not part.points.is_empty() { <span class="caption">{part.stamp.label}</span> }
     </span>
   </a>
+}
+
+// A hold is hatched over its section's block.
+view HeldTime(hold: Hold, start: Int) {
+  <div
+    class="held"
+    role="img"
+    aria-label="{hold.kind.label}, {show(start)} to {show(start + hold.seconds)}"
+    style.--from="{percent(start, @full_scale)}%"
+    style.--size="{percent(hold.seconds, @full_scale)}%"
+  ></div>
 }

@@ -1,5 +1,5 @@
-import test_tabs { BrowserTab, css }
-import ../helpers { open_speech }
+import test_tabs { BrowserTab, css, role }
+import ../helpers { held, open_speech }
 
 with test_tabs
 
@@ -30,4 +30,15 @@ test "a speech with time to spare leaves a gap above the rule, at the foot of th
 
   // The limit is twice the speech's 57 seconds, so everything is drawn at half the size.
   expect drawn_starts(tab, ".too-late") == [57.0] and drawn_starts(tab, ".block")[2] == 18.0
+}
+
+test "each standing hold is drawn over its own stretch of its section" {
+  tab = open_speech("0:57", text: held)
+  tab.set_reduced_motion(true)
+  tab.reload()
+  expect drawn_starts(tab, ".held") == [11.0, 35.0]
+  expect tab.bounding_box(role(:img, "Live hold, 0:11 to 0:31"))
+    == tab.bounding_box(css("[href='#section-1'].block"))
+  tab.click("[Live rebuttal 0:20]")
+  expect drawn_starts(tab, ".held") == [15.0] and tab.name_of(css(".held")) == "POI, 0:15 to 0:25"
 }

@@ -20,6 +20,14 @@ i, .unheard { color: var(--ink-faint) }
 .unheard time { color: var(--red) }
 small { color: var(--ink-faint); font: 0.75rem/1.7rem var(--typed); text-align: right }
 
+/* A hold is a hatched box. Its outline still shows where a printer leaves out the hatching. */
+.hold { outline: 1.5px dashed var(--pen); outline-offset: -3px; background: var(--hatching) }
+.line > .hold { padding-block: 0.5rem }
+.hold .sentence { width: 100%; color: var(--pen); font: 700 0.9375rem/1.4 var(--typed) }
+:is(.unheard, .struck) .hold { outline-color: var(--ink-faint) }
+.unheard .hold .sentence { color: inherit }
+.struck .hold { background: none }
+
 .figure { color: var(--pen) }
 :is(.unheard, .struck) .figure { color: inherit }
 

@@ -3,8 +3,11 @@ import icons { Icon }
 import ../adjudication { Part }
 import ../clock_text
 import ../desk
+import ../draft/holds
+import ../draft/speech { Sentence }
 import ../spoken/phrases { Phrase }
 import ../timing/bell
+import ./hold { HoldNotes, UnreadHold }
 import ./stamp { Indent, PointNumber, RubberStamp }
 
 live timeline = desk.form.timeline
@@ -36,7 +39,13 @@ view Passage(part: Part) {
   </div>
   for position in section.from..=section.to {
     for at, direction in @timeline.speech.directions_at(part.position, position) key at {
-      <div class="line"><span></span><i class="direction">{direction}</i></div>
+      <div class="line">
+        <span></span>
+        <div>
+          <i class="direction">{direction}</i>
+          if holds.kind_named(direction) is some(kind) { <UnreadHold kind={kind}/> }
+        </div>
+      </div>
     }
     if position < section.to { <Line position={position}/> }
   }
@@ -55,25 +64,37 @@ view Line(position: Int) {
     <time>
       if is_struck { "cut" } else { {clock_text.show(@timeline.clock(position))} }
     </time>
-    // The label keeps the button's name the same when the rule runs through it.
-    <button
-      class="sentence"
-      aria-label={sentence.text()}
-      aria-describedby={if @interrupted == position { "bell" } else { none }}
-      aria-pressed={is_struck}
-      on.click={desk.toggle_sentence(position)}
-    >
-      if @interrupted == position {
-        heard = bell.phrases_heard(@timeline, desk.form.limit, position)
-        <span class="words"><Phrases phrases={sentence.phrases[..heard]}/></span>
-        <BellRule/>
-        <span class="words unheard"><Phrases phrases={sentence.phrases[heard..]}/></span>
-      } else {
-        <span class="words"><Phrases phrases={sentence.phrases}/></span>
-      }
-    </button>
-    <small>"{tenths / 10}.{tenths % 10}s"</small>
+    if sentence.hold is some(hold) {
+      <div class="hold">
+        <Words sentence={sentence} position={position}/>
+        <HoldNotes hold={hold} position={position}/>
+      </div>
+      <small>{clock_text.show(hold.seconds)}</small>
+    } else {
+      <Words sentence={sentence} position={position}/>
+      <small>"{tenths / 10}.{tenths % 10}s"</small>
+    }
   </div>
+}
+
+view Words(sentence: Sentence, position: Int) {
+  // The label keeps the button's name the same when the rule runs through it.
+  <button
+    class="sentence"
+    aria-label={sentence.text()}
+    aria-describedby={if @interrupted == position { "bell" } else { none }}
+    aria-pressed={@timeline.cuts.has(position)}
+    on.click={desk.toggle_sentence(position)}
+  >
+    if @interrupted == position {
+      heard = bell.phrases_heard(@timeline, desk.form.limit, position)
+      <span class="words"><Phrases phrases={sentence.phrases[..heard]}/></span>
+      <BellRule/>
+      <span class="words unheard"><Phrases phrases={sentence.phrases[heard..]}/></span>
+    } else {
+      <span class="words"><Phrases phrases={sentence.phrases}/></span>
+    }
+  </button>
 }
 
 view Phrases(phrases: [Phrase]) {

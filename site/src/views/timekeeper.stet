@@ -2,6 +2,7 @@
 import icons { Icon }
 import ../clock_text
 import ../desk
+import ../timing/timeline { Timeline }
 import ./chart { Chart }
 
 live total = desk.form.timeline.total()
@@ -20,7 +21,7 @@ pub view Timekeeper() {
         if struck == 0 {
           "Nothing is struck out yet."
         } else {
-          "{struck.with_noun("sentence", "sentences")} struck, saving {clock_text.show(desk.form.timeline.saving())}."
+          "{what_is_struck(desk.form.timeline)} struck, saving {clock_text.show(desk.form.timeline.saving())}."
         }
       </p>
       <button class="on-baize small" disabled={not desk.can_undo} on.click={desk.undo_last()}>
@@ -40,6 +41,15 @@ pub view Timekeeper() {
       </button>
     </div>
   </aside>
+}
+
+fn what_is_struck(timeline: Timeline) -> Text {
+  positions = timeline.cuts.positions
+  holds = positions.count(at => timeline.speech.sentences.get(at)?.is_hold() else false)
+  var counts = List<Text>()
+  if holds < positions.size { counts.push((positions.size - holds).with_noun("sentence", "sentences")) }
+  if holds > 0 { counts.push(holds.with_noun("hold", "holds")) }
+  counts.join(" and ")
 }
 
 fn against_limit(seconds: Int, limit: Int) -> Text {
