@@ -4,6 +4,8 @@ import storage
 import extra/undo
 import ./adjudication
 import ./draft/draft { Draft, Ruling }
+import ./draft/holding
+import ./draft/holds
 import ./draft/layout
 import ./draft/old_marks
 import ./promises/finding
@@ -53,6 +55,14 @@ pub fn set_pace(measured: Pace) { @saved_round.change(round => round.pace = meas
 pub fn start_speech(pasted: Str) { replace_draft(Draft { text: pasted }) }
 
 pub fn revise(edited: Str) { replace_draft(@current.revised(edited)) }
+
+pub fn add_hold(section: Int, kind: holds.Kind) {
+  replace_draft(holding.added(@current, section, kind))
+}
+
+pub fn retime_hold(position: Int, seconds: holds.Length) {
+  replace_draft(holding.retimed(@current, position, seconds))
+}
 
 pub fn toggle_sentence(position: Int) { set_cuts(@current.cuts.toggled(position)) }
 

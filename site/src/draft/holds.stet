@@ -2,9 +2,10 @@
 import unicode
 import ../clock_text
 
-pub table Kind | label: Str {
-  live | "Live hold"
-  poi  | "POI"
+// `new_line` is what the form writes when the coach adds one.
+pub table Kind | label: Str  | new_line: Str {
+  live         | "Live hold" | "[Live 1:00]"
+  poi          | "POI"       | "[POI 0:30]"
 }
 
 // In seconds.
@@ -16,7 +17,7 @@ const usual_poi = Hold { kind: :poi, seconds: 30 }
 
 pub fn read(direction: Str) -> Hold? {
   kind = try kind_named(direction)
-  (label, time) = label_and_time(direction)
+  (label, time) = label_and_time(unicode.trim(direction.trim_suffix("]")))
   if time.is_empty() and kind == :poi { return usual_poi }
   if runs_into_figure(label) { return none }
   Hold { kind, seconds: try read_time(time) }
@@ -31,9 +32,9 @@ pub fn kind_named(direction: Str) -> Kind? {
   Kind.from_name(unicode.split_prefix_where(words, unicode.is_letter).0.lower_ascii())
 }
 
-// Parts a direction at its first figure, and drops the closing bracket.
-fn label_and_time(direction: Str) -> (Str, Str) {
-  unicode.split_prefix_where(unicode.trim(direction.trim_suffix("]")), c => not is_figure(c))
+// Parts a hold's words at their first figure.
+fn label_and_time(words: Str) -> (Str, Str) {
+  unicode.split_prefix_where(words, c => not is_figure(c))
 }
 
 fn is_figure(c: Char) -> Bool { unicode.category(c) is :decimal_number | :other_number }
@@ -55,4 +56,17 @@ fn read_time(time: Str) -> Length? {
     "min" | "mins" | "minute" | "minutes" => Length.of(60 * count)
     else => none
   }
+}
+
+// A length that's typed on the form can be written like a limit, or as it is in a hold.
+pub fn read_length(typed: Str) -> Length? {
+  clock_text.read_limit(typed) else try read_time(typed.trim())
+}
+
+// A hold's line with another time. Its words and the space around it stay as they were.
+pub fn retimed(line: Str, seconds: Length) -> Text {
+  (opened, some(after)) = line.cut_last(']') else panic("a hold ends with a bracket")
+  (label, time) = label_and_time(opened)
+  space = if time.is_empty() and not label.ends_with(" ") { " " } else { "" }
+  "{label}{space}{clock_text.show(seconds)}]{after}"
 }

@@ -61,3 +61,6 @@ test "any other direction has nothing to do with holds" {
     each("[Pause 10s]", "[Lively 10s]", "(POI 10s)", "[Take a POI]", "[2 POI]", "[Point]", "[]")
   expect read(line) is none and kind_named(line) is none
 }
+
+expect ["1:30", " 2 ", "45s", "0:75", "0", "61", "soon", ""].map(read_length)
+  == [90, 120, 45, none, none, none, none, none]

@@ -31,6 +31,9 @@ pub fn Piece.heading(self) -> Heading? {
   if @content is :heading(heading) { heading } else { none }
 }
 
+// Whether it takes a position among the speech's sentences.
+pub fn Piece.is_timed(self) -> Bool { @content is :sentence(_) | :hold(_, _) }
+
 pub fn read(draft: Str) -> Speech { assembled(pieces(draft, latest), latest) }
 
 pub fn assembled(found: [Piece], rules: Edition) -> Speech {

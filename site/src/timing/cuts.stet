@@ -16,6 +16,14 @@ pub fn Cuts.toggled(self, sentence: Int) -> Cuts {
   Cuts { positions: @positions.filter(position => position != sentence) }
 }
 
+// The same cuts, once a standing sentence has been put in at this position.
+pub fn Cuts.with_gap_at(self, position: Int) -> Cuts {
+  claim not result.has(position)
+  claim every at: Int { @has(at) == result.has(if at < position { at } else { at + 1 }) }
+
+  Cuts { positions: @positions.map(at => if at < position { at } else { at + 1 }) }
+}
+
 pub fn Cuts.covers(self, from: Int, to: Int) -> Bool {
   claim result == every sentence in from..to { @has(sentence) }
 

@@ -7,4 +7,22 @@
   color: var(--ink-faint);
 }
 
+label { display: flex; gap: 0.4rem; align-items: center; margin-left: auto; color: inherit }
+
+input {
+  width: 3.75rem;
+  height: auto;
+  min-height: 0;
+  padding: 0.1rem 0.25rem;
+  border: 0;
+  border-bottom: 1px dotted var(--ink-faint);
+  border-radius: 0;
+  background: var(--paper);
+  box-shadow: none;
+  color: var(--pen);
+  font: 700 1rem/1.3 var(--typed);
+}
+
+[role="alert"] { flex-basis: 100%; color: var(--red); font: 700 0.8125rem var(--font-sans) }
+button { color: var(--ink-faint); font-family: var(--font-sans) }
 .unread { color: var(--amber); font: 0.9375rem/1.4 var(--serif) }

@@ -1,25 +1,70 @@
-// What Part B shows beside a hold.
+// What Part B shows beside a hold, and the controls that add and change one.
+import icons { Icon }
+import ../adjudication { Part }
 import ../clock_text { show }
 import ../desk
-import ../draft/holds { Hold, Kind }
+import ../draft/holds { Hold, Kind, Length }
 
 pub view HoldNotes(hold: Hold, position: Int) {
   timeline = desk.form.timeline
-  if position >= timeline.speech.sentences.size { return }
+  line = timeline.speech.sentences.get(position)?.text() else return
 
   <div class="notes">
     <span class="caption">
       {hold.kind.label}
       if not timeline.cuts.has(position) { " until {show(timeline.clock(position + 1))}" }
     </span>
+    <LengthBox
+      label="Length of {line}"
+      seconds={hold.seconds}
+      on.enter={desk.retime_hold(position, value)}
+    />
   </div>
 }
 
-pub view UnreadHold(kind: Kind) {
-  example = if kind == :poi { "[POI 0:30]" } else { "[Live rebuttal 1:30]" }
+// Unlike the limit's box, this waits for the finished text, so that a change is one step to undo.
+view LengthBox(label: Str, seconds: Length, on.enter: Length) {
+  var typed: Text? = none
+  var kept: Length? = none
 
+  fn finish() {
+    text = @typed.take() else return
+    if holds.read_length(text) is some(length) { on.enter(length) } else { @kept = seconds }
+  }
+
+  <label class="caption screen-only">
+    "Length"
+    <input
+      aria-label={label}
+      autocomplete="off"
+      value={@typed else show(seconds)}
+      on.input={(@typed, @kept) = (value, none)}
+      on.keydown.enter={finish()}
+      on.blur={finish()}
+    />
+  </label>
+  if @kept == seconds {
+    <small class="screen-only" role="alert">
+      "Kept at {show(seconds)}. Write it as 0:30 or 1:30, from a second to an hour."
+    </small>
+  }
+}
+
+pub view AddHold(part: Part) {
+  for kind in Kind.all {
+    <button
+      class="ghost small"
+      aria-label="Add {kind.label} to {part.title}"
+      on.click={desk.add_hold(part.position, kind)}
+    >
+      <Icon name={icons.plus}/>{kind.label}
+    </button>
+  }
+}
+
+pub view UnreadHold(kind: Kind) {
   <p class="unread">
     "This line takes no time. To make it a hold, end it with one time of a second to an hour, and "
-    "no other figures, as in {example}."
+    "no other figures, as in {kind.new_line}."
   </p>
 }

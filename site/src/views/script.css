@@ -10,6 +10,8 @@ button:focus-visible { outline: 2px solid var(--pen) }
 .line > :nth-child(2) { padding-left: var(--gutter); overflow-wrap: anywhere }
 .line:not(.heading) + .paragraph > *, .finish > * { padding-top: 0.8rem }
 .heading > * { padding-top: 1.1rem }
+.adding > * { padding-block: 0 }
+.adding > div { margin-left: -0.5rem }
 .heading > div { display: flex; flex-wrap: wrap; gap: 0.25rem 0.5rem; align-items: center }
 .item .words:first-child::before { content: "• " }
 
@@ -34,6 +36,10 @@ small { color: var(--ink-faint); font: 0.75rem/1.7rem var(--typed); text-align: 
 .struck .words { color: var(--ink-faint); text-decoration: line-through 2px var(--red) }
 .struck time { color: var(--red); font-style: italic }
 .struck small { text-decoration: line-through }
+
+@media screen {
+  .adding + .heading > * { padding-top: 0.4rem }
+}
 
 @media (hover: hover) {
   .sentence:hover .words { background: #f6e3a8 }

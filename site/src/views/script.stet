@@ -7,7 +7,7 @@ import ../draft/holds
 import ../draft/speech { Sentence }
 import ../spoken/phrases { Phrase }
 import ../timing/bell
-import ./hold { HoldNotes, UnreadHold }
+import ./hold { AddHold, HoldNotes, UnreadHold }
 import ./stamp { Indent, PointNumber, RubberStamp }
 
 live timeline = desk.form.timeline
@@ -49,6 +49,7 @@ view Passage(part: Part) {
     }
     if position < section.to { <Line position={position}/> }
   }
+  <div class="line adding screen-only"><span></span><div><AddHold part={part}/></div></div>
 }
 
 view Line(position: Int) {
