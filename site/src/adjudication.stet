@@ -126,7 +126,7 @@ pub proof fn late_points_reach_below_the_rule(form: Adjudication, point: Point, 
   }
 }
 
-spec fn is_awaited(timeline: Timeline, point: Point) -> Bool {
+pub spec fn is_awaited(timeline: Timeline, point: Point) -> Bool {
   any at in point.promise.sentences { not timeline.cuts.has(at) }
 }
 

@@ -62,6 +62,8 @@ pub fn stamps(tab: BrowserTab) -> List<Text> { tab.texts(css(".points .stamp")) 
 
 pub fn fates(tab: BrowserTab) -> List<Text> { tab.texts(css(".fate")) }
 
+pub fn rooms(tab: BrowserTab) -> List<Text> { tab.texts(css(".room")) }
+
 pub fn section_rows(tab: BrowserTab) -> List<Text> {
   tab.texts(css(".section-times td:not(:empty)")).chunks(5).list().map(cells => cells.join(" | "))
 }

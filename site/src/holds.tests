@@ -1,6 +1,6 @@
 // Holds, as the coach sees them on the page.
 import test_tabs { css }
-import ./helpers { fates, held, margin, open_speech, section_rows, stamps }
+import ./helpers { fates, held, margin, open_speech, rooms, section_rows, stamps }
 
 with test_tabs
 
@@ -15,12 +15,14 @@ test "a hold takes its time in the section that it stands in" {
   expect margin(tab) == "0:00 0:05 0:11 0:31 0:35 0:45 0:50 0:54"
   expect tab.texts(css(".total time")) == ["0:54"] and stamps(tab) == ["Heard", "Heard"]
   expect tab.is_visible("This speech has no figures or dates.")
+  expect rooms(tab) == ["Room for 0:25", "Room for 0:15"]
 }
 
 test "a hold takes the same time at any pace" {
   tab = open_speech("1:00", text: held)
   tab.type("Sample passage read in", "75")
   expect tab.texts(css(".section-times td:nth-child(4)")) == ["0:05", "0:25", "0:40", "0:42"]
+  expect rooms(tab) == ["Room for 0:37", "Room for 0:27"]
 }
 
 test "a hold counts toward a cut, and is struck and restored like a sentence" {
@@ -29,9 +31,11 @@ test "a hold counts toward a cut, and is struck and restored like a sentence" {
   expect stamps(tab) == ["Cut short", "Never reached"]
   expect fates(tab)[0].contains("Cut 0:11 to save it.")
   expect fates(tab)[1].contains("Cut 0:15 to save it.")
+  expect rooms(tab) == ["Room for 0:05", "No room"]
 
   tab.click("[POI 10s]")
   expect section_rows(tab)[2] == "Cost | Cut short | 0:31 | 0:40 | 0:09"
+  expect rooms(tab) == ["Room for 0:15"]
   tab.click("Copy as cut")
   copied = tab.copied() else panic("nothing was copied")
   expect copied.lines().has("[Live rebuttal 0:20]") and not copied.contains("POI")
@@ -58,7 +62,7 @@ test "a section with only a POI takes its time, and says nothing" {
 test "Part B shows each hold's start and length, and the rule runs through the one it falls in" {
   tab = open_speech("0:40", text: held)
   expect tab.texts(css(".line:has(.hold) > :is(time, small)")) == ["0:11", "0:20", "0:35", "0:10"]
-  expect tab.texts(css(".hold:has(.bell) :is(.words:not(:empty), .bell, .notes > .caption)"))
+  expect tab.texts(css(".hold:has(.bell) :is(.words:not(:empty), .bell, .notes > span.caption)"))
     == ["[POI 10s]", "Bell 0:40", "POI until 0:45"]
 }
 

@@ -7,6 +7,9 @@
   color: var(--ink-faint);
 }
 
+.room { color: var(--green); font: italic 700 0.9375rem var(--serif) }
+.overrun { color: var(--red) }
+
 label { display: flex; gap: 0.4rem; align-items: center; margin-left: auto; color: inherit }
 
 input {

@@ -4,6 +4,7 @@ import ../adjudication { Part }
 import ../clock_text { show }
 import ../desk
 import ../draft/holds { Hold, Kind, Length }
+import ../room { room_for }
 
 pub view HoldNotes(hold: Hold, position: Int) {
   timeline = desk.form.timeline
@@ -14,6 +15,13 @@ pub view HoldNotes(hold: Hold, position: Int) {
       {hold.kind.label}
       if not timeline.cuts.has(position) { " until {show(timeline.clock(position + 1))}" }
     </span>
+    match room_for(desk.form, position) {
+      some(0) => <strong class="room overrun">"No room"</strong>
+      some(seconds) => <strong class="room" class.overrun={seconds < hold.seconds}>
+        "Room for {show(seconds)}"
+      </strong>
+      none => {}
+    }
     <LengthBox
       label="Length of {line}"
       seconds={hold.seconds}

@@ -56,8 +56,9 @@ test "a hold is added at the end of a section, in one step that keeps the cuts" 
   tab = open_speech("0:35", text: held.replace("0:20", "0:05"))
   tab.click("Pupils walk.")
   tab.click("Add POI to Health")
-  expect tab.texts(css(".line:has([aria-label='[POI 0:30]']) :is(time, .notes > span.caption)"))
-    == ["0:34", "POI until 1:04"]
+  expect tab.texts(
+    css(".line:has([aria-label='[POI 0:30]']) :is(time, .notes > span.caption, .room)")
+  ) == ["0:34", "POI until 1:04", "No room"]
   expect stamps(tab) == ["Heard", "Cut short"]
 
   before = tab.stored(:local, "draft")
