@@ -80,7 +80,7 @@ test "a draft that version 4 saved keeps its marks, and they're moved only once"
   tab.store(:local, "round", round_saved_by_version_4)
   tab.reload()
   expect tab.texts(css(".struck .sentence")) == ["Pupils walk."]
-  expect tab.texts(css(".total time")) == ["0:49"]
+  expect tab.texts(css(".total time")) == ["0:49"] and tab.value("Protected time") == "0:00"
   tab.click("Lungs heal.")
   tab.reload()
   expect tab.texts(css(".struck .sentence")) == ["Pupils walk.", "Lungs heal."]

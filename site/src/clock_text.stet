@@ -1,6 +1,7 @@
 // Times as they're written on the form.
 import ./timing/bell { Limit }
 import ./timing/pace { Pace, Tenths }
+import ./timing/protection { Protected }
 
 pub fn show(seconds: Int) -> Text { "{seconds / 60}:{(seconds % 60).zero_pad(2)}" }
 
@@ -9,12 +10,14 @@ pub fn show_tenths(tenths: Int) -> Text {
 }
 
 // Reads "3:30", or "3" as minutes. "3.30" is refused, since it could be 3:30 or 3:18.
-pub fn read_limit(text: Str) -> Limit? {
+fn read_seconds(text: Str) -> Int? {
   written = text.trim()
-  Limit.of(
-    if written.has(':') { try minutes_and_seconds(written) } else { 60 * try whole(written) }
-  )
+  if written.has(':') { minutes_and_seconds(written) } else { 60 * try whole(written) }
 }
+
+pub fn read_limit(text: Str) -> Limit? { Limit.of(try read_seconds(text)) }
+
+pub fn read_protected(text: Str) -> Protected? { Protected.of(try read_seconds(text)) }
 
 // Reads "0:42" or "42" as seconds, with any decimals that a stopwatch gave, to the nearest tenth.
 pub fn read_pace(text: Str) -> Pace? {

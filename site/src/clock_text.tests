@@ -18,3 +18,6 @@ test "whatever the form shows can be typed back in" (limit: Limit, pace: Pace) {
   expect read_limit(show(limit)) == limit
   expect read_pace(show_tenths(pace.tenths)) == pace
 }
+
+expect ["0:00", "0", "1", "5:00", "5:01", "0:75", "30", ""].map(read_protected)
+  == [0, 0, 60, 300, none, none, none, none]

@@ -12,11 +12,12 @@ import ./promises/finding
 import ./timing/bell { Limit }
 import ./timing/cuts { Cuts }
 import ./timing/pace { Pace }
+import ./timing/protection { Protected }
 import ./timing/timeline { Timeline }
 
 const example: Str = embed "example.txt"
 
-data Round { speaker: Text, limit: Limit, pace: Pace }
+data Round { speaker: Text, limit: Limit, pace: Pace, protected: Protected = 0 }
 Round is Json
 
 live saved_round =
@@ -30,6 +31,7 @@ live saved_draft =
 
 pub live speaker = @saved_round.value.speaker
 pub live limit = @saved_round.value.limit
+pub live protected = @saved_round.value.protected
 pub live pace = @saved_round.value.pace
 pub live current = old_marks.up_to_date(@saved_draft.value)
 pub live is_example = @current.text == example
@@ -44,11 +46,14 @@ live promises = finding.promises(@speech)
 pub live form = adjudication.judge(@current, @speech, @promises, @pace, @limit)
 
 pub live parts = @form.parts()
+pub live light_rules = protection.light_rules(@limit, @protected)
 pub live uncut_total = Timeline(@speech, Cuts {}, @pace).total()
 
 pub fn set_speaker(name: Str) { @saved_round.change(round => round.speaker = name) }
 
 pub fn set_limit(seconds: Limit) { @saved_round.change(round => round.limit = seconds) }
+
+pub fn set_protected(seconds: Protected) { @saved_round.change(round => round.protected = seconds) }
 
 pub fn set_pace(measured: Pace) { @saved_round.change(round => round.pace = measured) }
 

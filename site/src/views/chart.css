@@ -47,6 +47,16 @@
 .legend .caption { color: var(--stamp-ink); font-size: 0.625rem; letter-spacing: 0.03em }
 .sliver .legend { display: none }
 
+.light-rule {
+  position: absolute;
+  inset: var(--from) 0 auto;
+  border-top: 1.5px solid #b08ae6;
+  color: #cdb4f2;
+  pointer-events: none;
+}
+
+.light-rule .caption { position: absolute; bottom: 0.2rem }
+
 /* A shadow lies over whatever comes after the bell. */
 .too-late {
   position: absolute;
@@ -66,7 +76,7 @@
 }
 
 @media (prefers-reduced-motion: no-preference) {
-  .block, .held, .too-late {
+  .block, .held, .light-rule, .too-late {
     transition: 450ms ease;
     transition-property: inset, height, width, background-color, box-shadow;
   }
@@ -85,6 +95,7 @@
   .block.subheading { inset: 0.2rem auto 0.6rem var(--from) }
   .block.promised { box-shadow: inset 0 -5px var(--stamp-ink) }
   .legend { justify-content: center; padding: 0 0 4px }
-  .name, .legend .caption, .too-late a { display: none }
+  .name, .legend .caption, .light-rule .caption, .too-late a { display: none }
+  .light-rule { inset: 0 auto 0 var(--from); border-top: 0; border-left: 1.5px solid #b08ae6 }
   .too-late { inset: 0 0 0 var(--from); border-top: 0; border-left: 4px solid var(--brass) }
 }

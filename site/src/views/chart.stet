@@ -6,6 +6,7 @@ import ../draft/holds { Hold }
 import ./stamp { PointNumber }
 
 const least_percent_for_legend = 3.0
+const least_percent_between_labels = 8.0
 
 // The scale goes by the uncut speech, so that the rule stays still and the sections climb past it.
 live full_scale = max(desk.uncut_total, desk.limit)
@@ -25,6 +26,10 @@ pub view Chart() {
       if sentence.hold is some(hold) and not timeline.cuts.has(position) {
         <HeldTime hold={hold} start={timeline.clock(position)}/>
       }
+    }
+    if desk.light_rules is some((first, second)) {
+      <LightRule label="Protected time ends" time={first} gap={second - first}/>
+      <LightRule label="Protected time begins" time={second} gap={desk.limit - second}/>
     }
     <div class="too-late" style.--from="{percent(desk.limit, @full_scale)}%">
       <a class="caption" href="#bell">"Bell {show(desk.limit)}"</a>
@@ -60,4 +65,18 @@ view HeldTime(hold: Hold, start: Int) {
     style.--from="{percent(start, @full_scale)}%"
     style.--size="{percent(hold.seconds, @full_scale)}%"
   ></div>
+}
+
+// `gap` is the time down to the next rule, whose label this one's mustn't run into.
+view LightRule(label: Str, time: Int, gap: Int) {
+  <div
+    class="light-rule"
+    role="img"
+    aria-label="{label} {show(time)}"
+    style.--from="{percent(time, @full_scale)}%"
+  >
+    if percent(gap, @full_scale) >= least_percent_between_labels {
+      <span class="caption">{show(time)}</span>
+    }
+  </div>
 }

@@ -42,3 +42,12 @@ test "each standing hold is drawn over its own stretch of its section" {
   tab.click("[Live rebuttal 0:20]")
   expect drawn_starts(tab, ".held") == [15.0] and tab.name_of(css(".held")) == "POI, 0:15 to 0:25"
 }
+
+test "the light rules are drawn to scale, and stay still through a cut" {
+  tab = open_speech("0:48")
+  tab.type("Protected time", "0:10")
+  tab.set_reduced_motion(true)
+  tab.reload()
+  tab.click("It is wrong.")
+  expect drawn_starts(tab, ".chart .light-rule") == [10.0, 38.0]
+}

@@ -9,6 +9,8 @@
 
 .room { color: var(--green); font: italic 700 0.9375rem var(--serif) }
 .overrun { color: var(--red) }
+.flag { color: var(--violet) }
+.flag::before { content: "⚑ " / "" }
 
 label { display: flex; gap: 0.4rem; align-items: center; margin-left: auto; color: inherit }
 

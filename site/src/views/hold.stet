@@ -5,6 +5,7 @@ import ../clock_text { show }
 import ../desk
 import ../draft/holds { Hold, Kind, Length }
 import ../room { room_for }
+import ../timing/protection
 
 pub view HoldNotes(hold: Hold, position: Int) {
   timeline = desk.form.timeline
@@ -21,6 +22,9 @@ pub view HoldNotes(hold: Hold, position: Int) {
         "Room for {show(seconds)}"
       </strong>
       none => {}
+    }
+    if protection.is_flagged(timeline, desk.form.limit, desk.protected, position) {
+      <strong class="flag caption">"In protected time"</strong>
     }
     <LengthBox
       label="Length of {line}"

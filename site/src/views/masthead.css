@@ -10,7 +10,7 @@
 h2 { font: 700 1.375rem/1.2 var(--serif); letter-spacing: 0.14em; text-transform: uppercase }
 .title p { color: var(--pen); font: italic 0.9375rem var(--serif) }
 
-.boxes { display: grid; grid-template-columns: 4fr 3fr 5fr; border: 1px solid }
+.boxes { display: grid; grid-template-columns: 4fr 3fr 3.25fr 5.25fr; border: 1px solid }
 .box { position: relative; min-width: 0; padding: 0.5rem 0.75rem; border: 1px solid }
 
 input {
@@ -32,12 +32,16 @@ input::placeholder { color: var(--ink-faint); font-weight: 400; opacity: 0.7 }
 small { display: block; margin-top: 0.25rem; color: var(--ink-faint) }
 [role="alert"] { color: var(--red); font-weight: 700 }
 
+@media screen and (max-width: 74rem) {
+  .boxes { grid-template-columns: 1fr 1fr }
+}
+
 @media (max-width: 36rem) {
-  .boxes { grid-template-columns: 1fr 2fr }
+  .boxes { grid-template-columns: 1fr 1fr }
   .box { padding-inline: 0.5rem }
   label { letter-spacing: 0.03em }
   .beside { right: 0.5rem; padding-inline: 0.4rem }
-  .box:first-child { grid-column: 1 / -1 }
+  .box:is(:first-child, :last-child) { grid-column: 1 / -1 }
 }
 
 @media print {

@@ -36,6 +36,16 @@ pub view Masthead() {
         <small>"minutes and seconds"</small>
       </TimeBox>
       <TimeBox
+        id="protected"
+        label="Protected time"
+        shown={clock_text.show(desk.protected)}
+        accepts={text => clock_text.read_protected(text) is not none}
+        advice="Write it as 1 or 0:30, up to 5:00."
+        on.enter={if clock_text.read_protected(value) is some(time) { desk.set_protected(time) }}
+      >
+        <small>"at each end"</small>
+      </TimeBox>
+      <TimeBox
         id="reading"
         label="Sample passage read in"
         shown={clock_text.show_tenths(desk.pace.tenths)}

@@ -47,7 +47,8 @@ small { color: var(--ink-faint); font: 0.75rem/1.7rem var(--typed); text-align: 
 }
 
 /* The rule starts inside a sentence, and reaches across the margin to both edges of the paper. */
-.bell {
+.bell, .light-rule {
+  position: relative;
   display: flex;
   align-items: center;
   margin-block: 0.4rem;
@@ -56,19 +57,25 @@ small { color: var(--ink-faint); font: 0.75rem/1.7rem var(--typed); text-align: 
   color: var(--ink);
 }
 
-.bell { scroll-margin-top: 40vh }
-.bell::before, .bell::after { content: ""; border-top: 7px solid }
-.bell::before { width: calc(var(--edge) - 0.6rem) }
-.bell::after { flex: 1 }
+/* A rule above a sentence's first word mustn't cover the times in its margins. */
+.words:first-child:empty { display: inline-block }
 
-.bell .caption {
+.bell { scroll-margin-top: 40vh }
+:is(.bell, .light-rule)::before { content: ""; width: calc(var(--edge) - 0.6rem) }
+:is(.bell, .light-rule)::after { content: ""; flex: 1 }
+.bell::before, .bell::after { border-top: 7px solid }
+.light-rule::before, .light-rule::after { border-top: 1px solid }
+.light-rule { margin-block: 0.2rem; color: var(--violet) }
+
+:is(.bell, .light-rule) .caption {
   display: flex;
   gap: 0.4rem;
   align-items: center;
   padding-inline: 0.6rem;
   background: var(--paper);
-  font-size: 0.9375rem;
 }
+
+.bell .caption { font-size: 0.9375rem }
 
 @media (max-width: 36rem) {
   .script { --margin: 3rem; --gutter: 0.6rem; --lengths: 2.4rem; font-size: 1.0625rem }

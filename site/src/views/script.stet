@@ -6,12 +6,29 @@ import ../desk
 import ../draft/holds
 import ../draft/speech { Sentence }
 import ../spoken/phrases { Phrase }
-import ../timing/bell
+import ../timing/bell { Limit }
 import ./hold { AddHold, HoldNotes, UnreadHold }
 import ./stamp { Indent, PointNumber, RubberStamp }
 
 live timeline = desk.form.timeline
 live interrupted = bell.interrupted(@timeline, desk.form.limit)
+
+type Signal = protection_ends | protection_begins | bell
+
+// A rule across the speech. It runs through the sentence at a position, or lies below the last.
+data Rule { key signal: Signal, time: Limit, through: Int? }
+
+live rules = rules_in_order()
+
+fn rules_in_order() -> List<Rule> {
+  var times = List<(Signal, Limit)>()
+  if desk.light_rules is some((first, second)) {
+    times = [(:protection_ends, first), (:protection_begins, second)]
+  }
+
+  times.push((:bell, desk.form.limit))
+  times.map(((signal, time)) => Rule { signal, time, through: bell.interrupted(@timeline, time) })
+}
 
 pub view Script() {
   <div class="script">
@@ -19,7 +36,12 @@ pub view Script() {
     if @interrupted is none {
       <div class="line finish">
         <time>{clock_text.show(@timeline.total())}</time>
-        <div><i>"The speaker sits down."</i><BellRule/></div>
+        <div>
+          <i>"The speaker sits down."</i>
+          for rule in @rules {
+            if rule.through is none { <Across rule={rule}/> }
+          }
+        </div>
       </div>
     }
   </div>
@@ -79,6 +101,9 @@ view Line(position: Int) {
 }
 
 view Words(sentence: Sentence, position: Int) {
+  crossing = @rules.filter(rule => rule.through == position)
+  breaks = [0].list() + crossing.map(rule => bell.phrases_heard(@timeline, rule.time, position))
+
   // The label keeps the button's name the same when the rule runs through it.
   <button
     class="sentence"
@@ -87,14 +112,13 @@ view Words(sentence: Sentence, position: Int) {
     aria-pressed={@timeline.cuts.has(position)}
     on.click={desk.toggle_sentence(position)}
   >
-    if @interrupted == position {
-      heard = bell.phrases_heard(@timeline, desk.form.limit, position)
-      <span class="words"><Phrases phrases={sentence.phrases[..heard]}/></span>
-      <BellRule/>
-      <span class="words unheard"><Phrases phrases={sentence.phrases[heard..]}/></span>
-    } else {
-      <span class="words"><Phrases phrases={sentence.phrases}/></span>
+    for at, rule in crossing {
+      <span class="words"><Phrases phrases={sentence.phrases[breaks[at]..breaks[at + 1]]}/></span>
+      <Across rule={rule}/>
     }
+    <span class="words" class.unheard={@interrupted == position}>
+      <Phrases phrases={sentence.phrases[breaks[crossing.size]..]}/>
+    </span>
   </button>
 }
 
@@ -108,10 +132,15 @@ view Phrases(phrases: [Phrase]) {
   }
 }
 
-view BellRule() {
-  <span class="bell" id="bell">
-    <span class="caption">
-      <Icon name={icons.concierge_bell}/>"Bell {clock_text.show(desk.form.limit)}"
+view Across(rule: Rule) {
+  time = clock_text.show(rule.time)
+
+  if rule.signal == :bell {
+    <span class="bell" id="bell">
+      <span class="caption"><Icon name={icons.concierge_bell}/>"Bell {time}"</span>
     </span>
-  </span>
+  } else {
+    verb = if rule.signal == :protection_ends { "ends" } else { "begins" }
+    <span class="light-rule"><span class="caption">"Protected time {verb} {time}"</span></span>
+  }
 }
