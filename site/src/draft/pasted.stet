@@ -8,8 +8,8 @@ import ./headings { Heading }
 import ./sentences
 
 // A line that isn't blank. The first line counts as having a gap above it. `row` is its position in
-// the draft's lines, and `end` is how many words the draft has up to the end of it. A run-in heading
-// was written on its paragraph's line.
+// the draft's lines, and `end` is how many words the draft has up to the end of it. A run-in
+// heading was written on its paragraph's line.
 pub data Line {
   text: Text,
   has_gap_above: Bool,

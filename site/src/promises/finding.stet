@@ -47,14 +47,16 @@ fn is_opening_title(title: Str) -> Bool {
   })
 }
 
-spec fn is_made_before(promise: Promise, end: Int) -> Bool {
-  promise.sentences.size > 0 and every at in promise.sentences { 0 <= at < end }
+spec fn is_made_before(speech: Speech, promise: Promise, end: Int) -> Bool {
+  promise.sentences.size > 0 and every at in promise.sentences {
+    0 <= at < min(end, speech.sentences.size) and speech.sentences[at].hold is none
+  }
 }
 
 pub fn promises(speech: Speech) -> List<Promise> {
-  // Each is made by sentences of the opening.
+  // Each is made by sentences of the opening, and never by a hold.
   claim every promise in result {
-    is_made_before(promise, speech.sections[speech.opening_size - 1].to)
+    is_made_before(speech, promise, speech.sections[speech.opening_size - 1].to)
   }
 
   promises_in(speech, 0, speech.opening_size)
@@ -62,7 +64,7 @@ pub fn promises(speech: Speech) -> List<Promise> {
 
 // The promises in the sections from `first` up to, but not including, `end`.
 fn promises_in(speech: Speech, first: Int, end: Int) -> List<Promise> {
-  claim every promise in result { is_made_before(promise, speech.sections[end - 1].to) }
+  claim every promise in result { is_made_before(speech, promise, speech.sections[end - 1].to) }
 
   (last, has_run_on) = (speech.sections[end - 1], end > headed_opening_size(speech))
   var found = List<Promise>(), is_about_partner = false

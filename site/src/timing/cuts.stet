@@ -18,8 +18,9 @@ pub fn Cuts.toggled(self, sentence: Int) -> Cuts {
 
 // The same cuts, once a standing sentence has been put in at this position.
 pub fn Cuts.with_gap_at(self, position: Int) -> Cuts {
-  claim not result.has(position)
-  claim every at: Int { @has(at) == result.has(if at < position { at } else { at + 1 }) }
+  claim every at: Int {
+    result.has(at) == if at < position { @has(at) } else { at > position and @has(at - 1) }
+  }
 
   Cuts { positions: @positions.map(at => if at < position { at } else { at + 1 }) }
 }

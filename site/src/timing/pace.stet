@@ -33,6 +33,7 @@ pub fn Pace.ticks(self, sentence: Sentence) -> Int {
 
   // A hold takes exactly its time, at any pace.
   claim if sentence.hold is some(hold) { result == hold.seconds * ticks_a_second }
+  claim if sentence.hold is none { result == sentence.beats() * @tenths }
 
   if sentence.hold is some(hold) { return Int(hold.seconds) * ticks_a_second }
   sentence.beats() * @tenths

@@ -23,10 +23,11 @@ pub fn is_flagged(timeline: Timeline, limit: Limit, protected: Protected, positi
   spec is_standing_poi =
     timeline.speech.sentences[position].hold?.kind == :poi and not timeline.cuts.has(position)
   spec start = ticks_before(timeline.speech, timeline.cuts, timeline.pace, position)
-  claim result == (is_standing_poi and match light_rules(limit, protected) {
-    some((first, second)) => start < first * ticks_a_second or start >= second * ticks_a_second
-    none => protected > 0
-  })
+  claim result
+    == (is_standing_poi and match light_rules(limit, protected) {
+      some((first, second)) => start < first * ticks_a_second or start >= second * ticks_a_second
+      none => protected > 0
+    })
 
   if protected == 0 or timeline.cuts.has(position) { return false }
   timeline.speech.sentences[position].is_poi()

@@ -47,7 +47,10 @@ fn what_is_struck(timeline: Timeline) -> Text {
   positions = timeline.cuts.positions
   holds = positions.count(at => timeline.speech.sentences.get(at)?.is_hold() else false)
   var counts = List<Text>()
-  if holds < positions.size { counts.push((positions.size - holds).with_noun("sentence", "sentences")) }
+  if holds < positions.size {
+    counts.push((positions.size - holds).with_noun("sentence", "sentences"))
+  }
+
   if holds > 0 { counts.push(holds.with_noun("hold", "holds")) }
   counts.join(" and ")
 }
