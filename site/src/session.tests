@@ -2,15 +2,22 @@
 // with a plain model that goes by beats counted by hand.
 import random
 import test_tabs { BrowserTab, css }
-import ./helpers { fates, margin, open_speech, section_rows, stamps }
+import ./helpers { fates, margin, open_speech, rooms, section_rows, stamps }
 
 with test_tabs
 
-data Line { text: Text, beats: Int, is_struck: Bool = false }
+// A hold has seconds, and no beats.
+data Line { text: Text, beats: Int = 0, seconds: Int = 0, is_struck: Bool = false }
 data Passage { title: Text, lines: List<Line> }
 
 // `links` has the title of each point's section. The opening's lines promise the points in order.
-data Model { passages: List<Passage>, links: List<Text?>, limit: Int, tenths: Int }
+data Model {
+  passages: List<Passage>,
+  links: List<Text?>,
+  limit: Int,
+  tenths: Int,
+  protected: Int = 0,
+}
 
 const passages: List<Passage> = [
   Passage {
@@ -35,10 +42,16 @@ const passages: List<Passage> = [
   Passage { title: "Jobs", lines: [Line { text: "The mill will shut.", beats: 6 }] },
 ]
 
-type Step = toggle | link | unlink | swap | reload
+type Step = toggle | link | unlink | swap | reload | add_live | add_poi | retime
+
+fn Line.is_poi(self) -> Bool { @text.starts_with("[POI") }
 
 fn Model.text(self) -> Text {
-  @passages.map(it => "# {it.title}\n{it.lines.map(line => line.text).join(" ")}").join("\n")
+  @passages.map(it => "# {it.title}\n{it.lines.map(written).join(" ")}").join("\n")
+}
+
+fn written(line: Line) -> Text {
+  if line.seconds > 0 { "\n{line.text}\n" } else { line.text }
 }
 
 fn take_step(tab: BrowserTab, edit model: Model, step: Step, edit rng: random.Rng) {
@@ -71,24 +84,44 @@ fn take_step(tab: BrowserTab, edit model: Model, step: Step, edit rng: random.Rn
       tab.click("Adjudicate")
     }
     :reload => tab.reload()
+    :add_live => {
+      model.passages[section].lines.push(Line { text: "[Live 1:00]", seconds: 60 })
+      tab.click("Add Live hold to {model.passages[section].title}")
+    }
+    :add_poi => {
+      model.passages[point].lines.push(Line { text: "[POI 0:30]", seconds: 30 })
+      tab.click("Add POI to {model.passages[point].title}")
+    }
+    :retime => for edit passage in model.passages {
+      for edit line in passage.lines {
+        if line.seconds == 0 or rng.below(2) == 0 { continue }
+        seconds = 1 + rng.below(20)
+        tab.type("Length of {line.text}", shown(seconds))
+        tab.press("enter")
+        (line.text, line.seconds) =
+          (line.text.replace(shown(line.seconds), shown(seconds)), seconds)
+      }
+    }
   }
 }
 
 fn shown(seconds: Int) -> Text { "{seconds / 60}:{(seconds % 60).zero_pad(2)}" }
 
 // The sample passage has 150 beats.
-fn Model.seconds(self, beats: Int) -> Int { beats * @tenths / 1500 }
+fn Model.seconds(self, lines: [Line]) -> Int {
+  lines.sum(line => line.beats) * @tenths / 1500 + lines.sum(line => line.seconds)
+}
 
 data Row { title: Text, start: Int, end: Int, stamp: Text, standing: List<Line> }
 
 fn Model.rows(self) -> List<Row> {
-  var rows = List<Row>(), beats = 0
+  var rows = List<Row>(), said = List<Line>()
   for passage in @passages {
-    start = @seconds(beats)
+    start = @seconds(said)
     standing = passage.lines.filter(line => not line.is_struck)
-    beats += standing.sum(line => line.beats)
-    end = @seconds(beats)
-    stamp = if standing.is_empty() {
+    said += standing
+    end = @seconds(said)
+    stamp = if standing.all(line => line.is_poi()) {
       "Nothing said"
     } else if end < @limit {
       "Heard"
@@ -125,7 +158,9 @@ fn expect_points(tab: BrowserTab, model: Model) {
 
 fn Model.fate(self, point: Int, row: Row) -> Text {
   promise = @passages[0].lines[point]
-  cut: Text = if row.standing.any(line => @seconds(promise.beats + line.beats) < @limit) {
+  cut: Text = if row.standing.any(
+    line => not line.is_poi() and @seconds([promise, line]) < @limit
+  ) {
     "Cut {shown(max(0, row.end + 1 - @limit))} to save it."
   } else {
     "No further cut can save it."
@@ -148,6 +183,7 @@ fn expect_sections(tab: BrowserTab, model: Model) {
     [row.title, row.stamp, shown(row.start), shown(row.end), shown(row.end - row.start)].join(" | ")
   })
 
+  scale = max(model.limit, model.seconds(model.passages.flat_map(passage => passage.lines)))
   expect tab.count(css(".block")) == rows.count(row => row.start < row.end)
   for position, row in rows {
     numbers =
@@ -156,7 +192,10 @@ fn expect_sections(tab: BrowserTab, model: Model) {
     expect tab.texts(css("#section-{position} :is(.ring, .stamp)")) == marks
     if row.start == row.end { continue }
     block = ".block[href='#section-{position}']"
-    expect tab.texts(css("{block} :is(.ring, .caption)")) == marks
+
+    // A block that's under 3% of the chart has no room for its legend.
+    is_sliver = 100 * (row.end - row.start) < 3 * scale
+    expect tab.texts(css("{block} :is(.ring, .caption)")) == marks.filter(_ => not is_sliver)
     expect tab.name_of(css(block))
       == "{row.title}, {shown(row.start)} to {shown(row.end)}, {row.stamp}"
   }
@@ -164,16 +203,71 @@ fn expect_sections(tab: BrowserTab, model: Model) {
 
 fn expect_lines(tab: BrowserTab, model: Model) {
   lines = model.passages.flat_map(passage => passage.lines)
-  var times = List<Text>(), beats = 0
+  var times = List<Text>(), said = List<Line>(), flagged = List<Text>()
   for line in lines {
-    times.push(if line.is_struck { "cut" } else { shown(model.seconds(beats)) })
-    if not line.is_struck { beats += line.beats }
+    start = model.seconds(said)
+    times.push(if line.is_struck { "cut" } else { shown(start) })
+    if line.is_struck { continue }
+    said.push(line)
+    is_protected = start < model.protected or start >= model.limit - model.protected
+    if line.is_poi() and model.protected > 0 and is_protected { flagged.push(shown(start)) }
   }
 
-  if model.seconds(beats) < model.limit { times.push(shown(model.seconds(beats))) }
+  if model.seconds(said) < model.limit { times.push(shown(model.seconds(said))) }
   expect margin(tab) == times.join(" ")
-  saved = lines.sum(line => line.beats) - beats
-  expect tab.has_text(css(".cutting"), "saving {shown(model.seconds(saved))}.") == (saved > 0)
+  expect tab.texts(css(".line:has(.flag) time")) == flagged
+  expect tab.count(css(".held")) == said.count(line => line.seconds > 0)
+  struck = lines.filter(line => line.is_struck)
+  expect tab.has_text(css(".cutting"), "saving {shown(model.seconds(struck))}.")
+    == (struck.size > 0)
+}
+
+// The stamps of the points that the judge waits for, and that have something to say in this
+// passage or after it.
+fn Model.later_stamps(self, passage: Int) -> List<Text> {
+  var found = List<Text>()
+  for row in @rows()[passage..] {
+    for point, title in @links {
+      is_awaited = title == row.title and not @passages[0].lines[point].is_struck
+      if is_awaited and row.stamp != "Nothing said" { found.push(row.stamp) }
+    }
+  }
+
+  found
+}
+
+// This finds each hold's room by trying one length after another.
+fn expect_rooms(tab: BrowserTab, model: Model) {
+  var expected = List<Text>()
+  for passage in 0..model.passages.size {
+    for at, line in model.passages[passage].lines {
+      if line.seconds == 0 or line.is_struck or model.later_stamps(passage).is_empty() { continue }
+      var tried = copy model, room = 0
+      loop {
+        tried.passages[passage].lines[at].seconds = room + 1
+        if tried.later_stamps(passage).any(stamp => stamp != "Heard") { break }
+        room += 1
+      }
+
+      expected.push(if room == 0 { "No room" } else { "Room for {shown(room)}" })
+    }
+  }
+
+  expect rooms(tab) == expected
+}
+
+fn play(take model: Model, take steps: List<Step>, edit rng: random.Rng) {
+  tab = open_speech(shown(model.limit), text: model.text())
+  tab.type("Sample passage read in", "{model.tenths / 10}.{model.tenths % 10}")
+  tab.type("Protected time", shown(model.protected))
+  rng.shuffle(edit steps)
+  for step in steps {
+    take_step(tab, edit model, step, edit rng)
+    expect_points(tab, model)
+    expect_sections(tab, model)
+    expect_lines(tab, model)
+    expect_rooms(tab, model)
+  }
 }
 
 // A session on the page takes seconds, so these come from a few seeds and not from parameters.
@@ -183,23 +277,33 @@ test "every part of the form agrees with a plain model, whatever the coach does"
   var rng = random.new(seed)
 
   // From one seed to the next, the bell moves from the opening to beyond the end.
-  var model = Model {
+  model = Model {
     passages,
     links: ["Cost", "Law", none],
     limit: 10 + 6 * seed,
     tenths: 1250 + rng.below(250),
   }
 
-  tab = open_speech(shown(model.limit), text: model.text())
-  tab.type("Sample passage read in", "{model.tenths / 10}.{model.tenths % 10}")
-  var steps: List<Step> = [
-    :toggle, :toggle, :toggle, :toggle, :link, :link, :unlink, :swap, :reload,
-  ]
-  rng.shuffle(edit steps)
-  for step in steps {
-    take_step(tab, edit model, step, edit rng)
-    expect_points(tab, model)
-    expect_sections(tab, model)
-    expect_lines(tab, model)
+  play(model, [:toggle, :toggle, :toggle, :toggle, :link, :link, :unlink, :swap, :reload], edit rng)
+}
+
+test "so does a form with holds and protected time" {
+  set_time_limit(120s)
+  seed = each(0..6)
+  var rng = random.new(seed)
+  var model = Model {
+    passages,
+    links: ["Cost", "Law", none],
+    limit: 35 + 20 * seed,
+    tenths: 1250 + rng.below(250),
+    protected: 8 * seed,
   }
+
+  model.passages[1].lines.insert(1, Line { text: "[POI here 0:05]", seconds: 5 })
+  model.passages[2].lines.insert(0, Line { text: "[Live rebuttal 0:08]", seconds: 8 })
+  model.passages[3].lines = [Line { text: "[POI if any 0:03]", seconds: 3 }]
+  steps: List<Step> = [
+    :toggle, :toggle, :toggle, :link, :swap, :reload, :add_live, :add_poi, :retime,
+  ]
+  play(model, steps, edit rng)
 }
