@@ -9,7 +9,8 @@ It's written in Stet, whose pages are experimental. This one has been tried only
 - Any other short line may be taken for a heading, also where Copy as cut is pasted back in. "How a draft is read" has the ones that aren't.
 - A point that only a rebuttal matches is linked to it.
 - Promises may be missed or extra. An argument that lists its subpoints may be taken for the roadmap.
-- An edit may drop marks on twins and reworded promises.
+- An edit may drop marks on twins and reworded promises. A hold whose time is changed in Edit loses its cut, as a reworded sentence does.
+- A hold between a heading and its tagline parts them, so the tagline heads a section of its own, which takes the text and any labels below it. A saved hand link on an argument above keeps its heading, but loses that text.
 - The page keeps one speech, and forgetting a speaker is final.
 - "1950 pupils" is timed as a year, and "1,950" as a number.
 
@@ -19,9 +20,10 @@ It's written in Stet, whose pages are experimental. This one has been tried only
 2. Enter the time limit, and how long the student took over the sample passage. **Time a reading** shows the passage with a stopwatch, and **Saved speakers** keeps each student's pace.
 3. Check the promises and their sections. **Relink** overrules a wrong match.
 4. Click a sentence to strike it out, and again to restore it. The chart beside the form shows the last argument climbing above the rule.
-5. **Print** the form, or **Copy as cut** to hand the shorter speech back.
+5. Keep time for live rebuttal and points of information with a line such as "[Live rebuttal 1:30]" or "[POI]", or with the buttons at the end of each section. Enter any **Protected time** beside the limit.
+6. **Print** the form, or **Copy as cut** to hand the shorter speech back.
 
-Part E of the form explains how the opening, promises, headings, subheadings, stage directions and links are recognized.
+Part E of the form explains how the opening, promises, headings, subheadings, stage directions, holds and links are recognized, and what room and protected time mean.
 
     stet run --watch    # serves the page (needs Node 22.15 or later)
     stet test           # runs the tests, a few of them in Chromium
@@ -30,18 +32,19 @@ Part E of the form explains how the opening, promises, headings, subheadings, st
 
 ## The rules that it keeps
 
-These are **proved,** for every speech, pace, limit and set of marks, and for any call that returns.
+These are **proved,** for every speech, pace, limit and set of marks, and for any call that returns. A hold counts as a sentence in them, unless they say otherwise.
 
 **Times**
 
-- The main sections' times, in whole seconds and with their subheadings included, add up to the whole speech's. No section's time is negative.
+- A hold takes exactly its time, at any pace.
+- The main sections' times, in whole seconds and with their subheadings and holds included, add up to the whole speech's. No section's time is negative.
 - Every section has a row, in order, from which Parts B and C and the chart are drawn. It has the section's title, the margin's times for its start and end, the numbers of just its own points, and the stamp that those have in Part A.
 - Striking a sentence and restoring it leaves the same sentences standing, at the same times. Striking more never makes anything later.
 
 **Stamps**
 
-- A point is stamped heard exactly when it has a section, some of that section is left to say, and the section ends before the bell. That takes in its subheadings, and goes by the unrounded time.
-- Any other point with a section is flagged "Nothing said" if none of that is left. Otherwise it's cut short if the section begins before the bell, and never reached if it doesn't.
+- A point is stamped heard exactly when it has a section, some of that section is left to say, and the section ends before the bell. A live hold is something to say, and a POI isn't. That takes in its subheadings, and goes by the unrounded time.
+- Any other point with a section is flagged "Nothing said" if none of that is left, and its section then takes just the time of its standing POIs. Otherwise it's cut short if the section begins before the bell, and never reached if it doesn't.
 - No point is stamped heard while any of its section, or of a subheading under it, lies below the rule.
 - A point is flagged "No section" exactly when it has no link, and no promise that was found is dropped from the verdict.
 - The stamps agree with their rows' times, and with the rule. The sentence that the bell interrupts comes after every heard section, inside the one that's cut short, and before every one that's never reached. Within it, the rule falls after the last word or figure whose beats end before the bell.
@@ -50,30 +53,38 @@ These are **proved,** for every speech, pace, limit and set of marks, and for an
 **Advice**
 
 - A cut is worked out for just the points that are cut short or never reached.
-- If the coach strikes more sentences from above the end of the point's section, their printed lengths add up to that cut, and some of the section is left, then the point is heard. A cut whose true time is a second less doesn't save it.
+- If the coach strikes more sentences from above the end of the point's section, their printed lengths add up to that cut, and some of the section is left to say, then the point is heard. A cut whose true time is a second less doesn't save it.
 - A sentence's length and the timekeeper's saving are the true times, rounded down.
+
+**Room and protected time**
+
+- Room is worked out for just the standing holds that have a later point.
+- With the same links, a hold that's set to its room or less leaves every later point heard, and any longer one doesn't. With "No room", not even one second does. That writing a new length in the draft changes nothing else is only tested.
+- The light rules' times are those given under "Holds and protected time", and just the POIs named there are flagged.
 
 **Links and edits**
 
-- Every link on the form points at a section that exists, whether it was found, made by hand or saved. A link that's found never points into the opening, and every promise is made by sentences of the opening.
+- Every link on the form points at a section that exists, whether it was found, made by hand or saved. A link that's found never points into the opening, and every promise is made by sentences of the opening, and never by a hold.
 - The section that's picked as an argument's last part never ends sooner than the one that it continues. Finding that part, and giving it the link, are only tested.
 - The coach's ruling overrides the link that was found, unless it names a section that isn't there.
 - After an edit, each struck sentence has the words of one that was struck before, and each link that's still made by hand is on a section with the same title as before.
 - A cut or a link outlasts an edit if just one sentence, or one section's title, has its words in each of the two drafts. A link or a "No section delivers it" applies only while its promise keeps its wording, and no other edit ends the latter.
 
-**Where the proofs stop.** They take the sentences and their beats, the headings and subheadings, and the promises and the sentences that make them, as they were read. They don't say that any promise or link is found, or that a link which was found is the right one. They end at the values that the views are given, and don't cover desk.stet, which passes in what's saved.
+**Where the proofs stop.** They take the sentences and their beats, the holds and their lengths, the headings and subheadings, and the promises and the sentences that make them, as they were read. They don't say that any promise or link is found, or that a link which was found is the right one. They end at the values that the views are given, and don't cover desk.stet, which passes in what's saved.
 
 These are **only tested:**
 
 - Figures and dates are timed as they'd be spoken. Counting syllables, and so each sentence's beats, is an estimate from English spelling.
 - Finding the sentences, the headings and subheadings, the opening and the promises, knowing a promise that's made twice, and choosing each promise's section. arguments.tests writes drafts with labels, bullets, continuations and unwritten arguments, and checks that each point goes by its own last sentence.
-- Adding or removing a stage direction, or a source's mark in a sentence, changes no time and no stamp.
-- When the form says "No further cut can save it". That's compared with every set of cuts of one short speech.
+- Which lines are holds, where each stands and how long it is, and that holds change no other line's reading but as said below.
+- Adding a hold or changing its length on the form keeps every other line, cut and link, and is one Undo step.
+- Adding or removing a stage direction that isn't a hold, or a source's mark in a sentence, changes no time and no stamp.
+- When the form says "No further cut can save it". That's compared with every set of cuts of three short speeches.
 - Which twin a mark follows through an edit, if several sentences or headings have the same words.
-- Cuts and links stay on their sentences and headings in a draft that an earlier version saved. A link whose heading is now speech goes to the section that holds those words.
-- All that the page draws, saves and copies. session.tests compares Parts A to C and the chart with a plain model, over eight random sessions.
+- Cuts and links stay on their sentences and headings in a draft that an earlier version saved. A link whose heading is now speech goes to the section that holds those words. A link to headings that a hold now parts goes to the one with the same sentences.
+- All that the page draws, saves and copies. session.tests compares Parts A to C and the chart with a plain model, over fourteen random sessions, six of them with holds and protected time.
 
-These are **checked at run time:** that a limit or a pace that's typed or saved is in range, and that a view asks for advice only about a point that's on the form.
+These are **checked at run time:** that a limit, a pace, a protected time or a hold's length that's typed or saved is in range, and that a view asks for advice, room or a flag only about something that's on the form.
 
 The estimated times haven't been compared with recordings of real speakers.
 
@@ -98,7 +109,7 @@ These rules won't catch every layout.
 
 **Bullets.** A line that begins with a single -, – or —, or with ○, ◦, ▪ or ■, with or without a space, is read as one that begins with "• ". So "— Adam Smith" is spoken, and in the opening it's a promise, as any bullet is. A - or – straight before a figure is a minus, and its line is speech.
 
-**Stage directions.** A line that lies wholly within one pair of square brackets is a stage direction, and so is one in round brackets whose words don't end like a sentence. Unless it's a hold, it takes no time, and the draft is read as if that line weren't there. It stays on the form and in Copy as cut, whatever is struck out. "(I mean it.)" isn't one, and is timed as speech. Nor are brackets that share a line with anything else, which are timed too, or may be taken for a heading.
+**Stage directions.** A line that lies wholly within one pair of square brackets is a stage direction, and so is one in round brackets whose words don't end like a sentence. Unless it's a hold, it takes no time, and the draft is read as if that line weren't there. It then stays on the form and in Copy as cut, whatever is struck out. "(I mean it.)" isn't one, and is timed as speech. Nor are brackets that share a line with anything else, which are timed too, or may be taken for a heading.
 
 **Sources' marks.** Numbers in square brackets, as in "[3]" or "[1, 2]", and a raised number after punctuation, as in "rose.³", stay in their sentence, which is read and timed as if they weren't there. "(Smith, 2020)" is timed as speech, unless it's alone on its line, and so a direction. A line that ends with such a name and year ends like a sentence. A page number may follow the year, and "(March 2020)" and "(since 2020)" name nobody.
 
@@ -125,12 +136,17 @@ These rules won't catch every layout.
 - A section that ends on the very instant of the bell hasn't ended before it, so its point is cut short.
 - A section with every sentence struck out delivers nothing. Its point is flagged "Nothing said", although the section does end before the bell.
 - Striking out every sentence that makes a promise withdraws it. The point keeps its stamp, faded, and leaves the tally.
-- If a promise and the shortest sentence left in its section would still reach the bell, the form says that no further cut can save the point.
+- If a promise and the shortest sentence or live hold left in its section would still reach the bell, the form says that no further cut can save the point.
 - In an edit, twins are told apart by the headings that they come under, and twin headings by their first sentences too. Those that still can't be told apart keep their order, and lose their marks if their number changes.
 - Headings aren't spoken. A sign-off with no heading belongs to the last section.
 - If a heading and its subheading share as many words with a promise, the heading gets the link. Where the heading has another promised point under it too, they compete like any two headings.
 - Part C has a row for each subheading, whose length reads "included" so that the column adds up. The chart draws a subheading only if a point is linked to it.
 - A stage direction in the middle of a sentence is shown and copied before that sentence.
+- A hold's time is its very last thing, in plain digits, so "[POI 10s.]", "[Live -10s]" and "[Live 1,200s]" get the notice. Its first word ends at any punctuation, as in "[LIVE: …]".
+- A hold above the first heading is in an untitled opening. The opening always reaches the first text, so a hold above it hides no promise.
+- A hold isn't text for telling whether a heading is unwritten, or for matching a promise by a section's first sentence.
+- A hold's length is typed like a limit, so "2" is two minutes, or as in a hold, such as "45s". It takes effect on Enter, or on leaving the box. A room that's less than the hold's length is shown in red.
+- A light rule that the speech doesn't reach lies below its end, as the bell's does. The chart is part of the timekeeper, and isn't printed.
 - An earlier version joined a heading to a subheading straight below it. A link that was saved to such a pair goes to the heading, unless that names no subject or number, as "Arguments" doesn't.
 - Figures are read in the British way. "3/4/24" is the third of April, and "5m" is five million.
 - A limit can be up to an hour, and a reading of the sample from 10 to 180 seconds.
@@ -141,10 +157,11 @@ These rules won't catch every layout.
 | In site/src | Has |
 |-|-|
 | spoken/ | figures and dates in words, syllables, beats and sources |
-| draft/ | a pasted draft's sections, sentences and stage directions, and the coach's marks on it |
+| draft/ | a pasted draft's sections, sentences, stage directions and holds, and the coach's marks on it |
 | promises/ | finding promises, and matching them to sections |
-| timing/ and adjudication.stet | the pace, the clock, the bell, the stamps and the tally, with their proofs |
+| timing/ and adjudication.stet | the pace, the clock, the bell, protected time, the stamps and the tally, with their proofs |
 | advice.stet | what to cut to save a point, and the proof that it does |
+| room.stet | how long a hold could be, and the proof that it's exact |
 | desk.stet and squad.stet | the state that's saved |
 | app.stet and views/ | the page, with each view's styles and tests beside it |
 

@@ -91,3 +91,8 @@ test "the form says when a line that begins like a hold takes no time" {
   expect tab.texts(css(".section-times td:nth-child(4)"))[2] == end
   expect tab.texts(css(".direction + .unread")).count(it => it.contains("takes no time")) == notices
 }
+
+test "Part E explains holds, room and protected time" {
+  titles = open_speech("1:00").texts(css("dt"))
+  expect ["Holds", "Room", "Protected time"].all(title => titles.has(title))
+}

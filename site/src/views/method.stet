@@ -47,10 +47,34 @@ pub view Method() {
     </Note>
     <Note title="Stage directions">
       "A line that lies wholly within one pair of square brackets is a stage direction. So is one "
-      "in round brackets whose words don’t end like a sentence. It takes no time, and is never a "
-      "heading or a promise. “(I mean it.)” isn’t one, and is timed as speech. Nor are brackets "
-      "that share a line with anything else, which are timed too, or may be taken for a heading. A "
-      "source’s mark, such as [3], takes no time."
+      "in round brackets whose words don’t end like a sentence. Unless it’s a hold, it takes no "
+      "time. It’s never a heading or a promise. “(I mean it.)” isn’t one, and is timed as speech. "
+      "Nor are brackets that share a line with anything else, which are timed too, or may be taken "
+      "for a heading. A source’s mark, such as [3], takes no time."
+    </Note>
+    <Note title="Holds">
+      "A hold keeps time for live rebuttal or a point of information. It’s a direction in square "
+      "brackets whose first word is Live or POI, and whose only figures are a time at its end, from "
+      "a second to an hour: “[Live rebuttal 1:30]”, “[Live 2 min]” or “[POI 15s]”. A POI with no "
+      "figures takes 0:30. A hold takes exactly its time at any pace, in the section that it "
+      "stands in, and comes before a sentence that it interrupts. A heading with a hold under it "
+      "isn’t joined to the next. A live hold is something to say, so it can deliver a point, but a "
+      "section with only POIs left is “Nothing said”. Strike a hold as you would a sentence. Adding "
+      "one on the form, or changing its length, writes the line in the draft."
+    </Note>
+    <Note title="Room">
+      "A hold’s room is the most whole seconds that it could take, with all else unchanged, and "
+      "have every later point heard. Those are the points in the tally that have something to say, "
+      "and whose sections contain or follow the hold. “No room” means that even a second is too "
+      "long, and with no later point nothing is shown. Holds share their room, so lengthening one "
+      "leaves less for another."
+    </Note>
+    <Note title="Protected time">
+      "This is the time at each end of the speech when no point of information may be offered, "
+      "and 0:00 means none. One light rule falls that long after the start, and another that long "
+      "before the bell. A standing POI is flagged if it begins before the first, or at or after "
+      "the second. If protected time is half the limit or more, there are no light rules and every "
+      "standing POI is flagged. A flag changes no time or stamp."
     </Note>
     <Note title="Links">
       "A promise is linked to the heading that shares the most of its key words, leaving out any "
@@ -71,7 +95,7 @@ pub view Method() {
       "one number, as if it had commas. The sample passage gives the length of this student’s "
       "beat. The margin is a stopwatch, rounded down to the second. A sentence’s length and the "
       "time saved are rounded down too. All of this is an estimate, for English, with no allowance "
-      "for nerves or interruptions, so leave a little to spare."
+      "for nerves, or for interruptions that have no hold, so leave a little to spare."
     </Note>
   </dl>
 }
