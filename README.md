@@ -11,6 +11,7 @@ It's written in Stet, whose pages are experimental. This one has been tried only
 - Promises may be missed or extra. An argument that lists its subpoints may be taken for the roadmap.
 - An edit may drop marks on twins and reworded promises. A hold whose time is changed in Edit loses its cut, as a reworded sentence does.
 - A hold between a heading and its tagline parts them, so the tagline heads a section of its own, which takes the text and any labels below it. A saved hand link on an argument above keeps its heading, but loses that text.
+- A heading that only holds follow, at the very end of a draft, is read as any last line is. So it's taken for speech unless it has a #, or is one like Rebuttal or "Point 3".
 - The page keeps one speech, and forgetting a speaker is final.
 - "1950 pupils" is timed as a year, and "1,950" as a number.
 
