@@ -1,7 +1,7 @@
 .notes {
   display: flex;
   flex-wrap: wrap;
-  gap: 0.25rem 0.9rem;
+  gap: 0 0.9rem;
   align-items: center;
   padding-right: 0.6rem;
   color: var(--ink-faint);
@@ -28,6 +28,5 @@ input {
   font: 700 1rem/1.3 var(--typed);
 }
 
-[role="alert"] { flex-basis: 100%; color: var(--red); font: 700 0.8125rem var(--font-sans) }
 button { color: var(--ink-faint); font-family: var(--font-sans) }
 .unread { color: var(--amber); font: 0.9375rem/1.4 var(--serif) }

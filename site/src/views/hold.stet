@@ -6,6 +6,7 @@ import ../desk
 import ../draft/holds { Hold, Kind, Length }
 import ../room { room_for }
 import ../timing/protection
+import ./refusal { Refusal }
 
 pub view HoldNotes(hold: Hold, position: Int) {
   timeline = desk.form.timeline
@@ -56,9 +57,7 @@ view LengthBox(label: Str, seconds: Length, on.enter: Length) {
     />
   </label>
   if @kept == seconds {
-    <small class="screen-only" role="alert">
-      "Kept at {show(seconds)}. Write it as 0:30 or 1:30, from a second to an hour."
-    </small>
+    <Refusal kept={show(seconds)} advice="Write it as 0:30 or 1:30, from a second to an hour."/>
   }
 }
 

@@ -30,7 +30,6 @@ input {
 .below { margin-top: 0.25rem }
 input::placeholder { color: var(--ink-faint); font-weight: 400; opacity: 0.7 }
 small { display: block; margin-top: 0.25rem; color: var(--ink-faint) }
-[role="alert"] { color: var(--red); font-weight: 700 }
 
 @media screen and (max-width: 74rem) {
   .boxes { grid-template-columns: 1fr 1fr }

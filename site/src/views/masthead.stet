@@ -2,6 +2,7 @@
 import icons { Icon }
 import ../clock_text
 import ../desk
+import ./refusal { Refusal }
 import ./squad_menu { SquadMenu }
 import ./stopwatch { StopwatchDialog }
 
@@ -116,7 +117,7 @@ view TimeBox(
     />
     children()
     if @was_refused and shown == @before_typing {
-      <small role="alert">"Kept at {shown}. {advice}"</small>
+      <Refusal kept={shown} advice={advice}/>
     }
   </div>
 }
