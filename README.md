@@ -20,7 +20,7 @@ It's written in Stet, whose pages are experimental. This one has been tried only
 1. **Paste a speech,** with each section's heading on a line of its own.
 2. Enter the time limit, and how long the student took over the sample passage. **Time a reading** shows the passage with a stopwatch, and **Saved speakers** keeps each student's pace.
 3. Check the promises and their sections. **Relink** overrules a wrong match.
-4. Click a sentence to strike it out, and again to restore it. The chart beside the form shows the last argument climbing above the rule.
+4. Click a sentence to strike it out, and again to restore it. **Strike section,** beside a heading, drops the whole argument. The chart beside the form shows the last argument climbing above the rule.
 5. Keep time for live rebuttal and points of information with a line such as "[Live rebuttal 1:30]" or "[POI]", or with the buttons at the end of each section. Enter any **Protected time** beside the limit.
 6. **Print** the form, or **Copy as cut** to hand the shorter speech back.
 
@@ -132,11 +132,22 @@ These rules won't catch every layout.
 
 **Protected time** is up to 5:00, and 0:00 means none. Part B and the chart have two light rules, placed as the bell's is: that long after the start, and that long before the bell. A standing POI is flagged "In protected time" if it begins before the first, or at or after the second, by the unrounded time. If protected time is half the limit or more, there are no light rules and every standing POI is flagged. A flag changes no time or stamp.
 
+## Striking a section
+
+Each heading in Part B has a button, the opening's and subheadings' too, unless there's no sentence or hold in its section or under its subheadings. It isn't printed.
+
+- While any of those stands, even a POI alone, it reads **Strike section,** and strikes them all. Once none stands, however they were struck, it reads **Restore section,** and brings them all back.
+- Each click is one Undo step. It strikes or restores nothing outside the section, and changes no link.
+- What it strikes is struck as if one by one. So it's counted, saved and follows edits, and comes back with its own click or with Restore all. A sentence that's added later stands, and stage directions stay.
+- A promise isn't withdrawn by striking the section that delivers it. A continuation that stands apart is a section of its own.
+
 ## Where the brief was silent
 
 - A section that ends on the very instant of the bell hasn't ended before it, so its point is cut short.
 - A section with every sentence struck out delivers nothing. Its point is flagged "Nothing said", although the section does end before the bell.
 - Striking out every sentence that makes a promise withdraws it. The point keeps its stamp, faded, and leaves the tally.
+- Restore section also brings back what was struck by hand before the section was. Undo leaves those cuts as they were.
+- If the opening runs over several headings, each has its own button. Striking one withdraws the promises that only it makes, even one that's linked to it by hand.
 - If a promise and the shortest sentence or live hold left in its section would still reach the bell, the form says that no further cut can save the point.
 - In an edit, twins are told apart by the headings that they come under, and twin headings by their first sentences too. Those that still can't be told apart keep their order, and lose their marks if their number changes.
 - Headings aren't spoken. A sign-off with no heading belongs to the last section.
