@@ -8,6 +8,7 @@ import ./draft/holding
 import ./draft/holds
 import ./draft/layout
 import ./draft/old_marks
+import ./draft/striking
 import ./promises/finding
 import ./timing/bell { Limit }
 import ./timing/cuts { Cuts }
@@ -70,6 +71,8 @@ pub fn retime_hold(position: Int, seconds: holds.Length) {
 }
 
 pub fn toggle_sentence(position: Int) { set_cuts(@current.cuts.toggled(position)) }
+
+pub fn toggle_section(section: Int) { replace_draft(striking.toggled(@current, @speech, section)) }
 
 pub fn restore_all() { set_cuts(Cuts {}) }
 

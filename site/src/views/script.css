@@ -13,6 +13,11 @@ button:focus-visible { outline: 2px solid var(--pen) }
 .adding > * { padding-block: 0 }
 .adding > div { margin-left: -0.5rem }
 .heading > div { display: flex; flex-wrap: wrap; gap: 0.25rem 0.5rem; align-items: center }
+
+/* A heading's button has its own column, so that it stays under the finger when the stamp changes. */
+.heading { grid-template-columns: var(--margin) minmax(0, 1fr) minmax(var(--lengths), auto) }
+.heading > :nth-child(3) { align-self: start }
+
 .item .words:first-child::before { content: "• " }
 
 time { font: 0.875rem/1.7rem var(--typed) }

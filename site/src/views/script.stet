@@ -5,9 +5,11 @@ import ../clock_text
 import ../desk
 import ../draft/holds
 import ../draft/speech { Sentence }
+import ../draft/striking
 import ../spoken/phrases { Phrase }
 import ../timing/bell { Limit }
 import ./hold { AddHold, HoldNotes, UnreadHold }
+import ./section_button { SectionButton }
 import ./stamp { Indent, PointNumber, RubberStamp }
 
 live timeline = desk.form.timeline
@@ -58,6 +60,9 @@ view Passage(part: Part) {
       if part.depth == 0 { <h3>{part.title}</h3> } else { <h4>{part.title}</h4> }
       if not part.points.is_empty() { <RubberStamp stamp={part.stamp}/> }
     </div>
+    if striking.offer(@timeline.speech, @timeline.cuts, part.position) is some(offer) {
+      <div class="screen-only"><SectionButton part={part} offer={offer}/></div>
+    }
   </div>
   for position in section.from..=section.to {
     for at, direction in @timeline.speech.directions_at(part.position, position) key at {
