@@ -42,9 +42,13 @@ const passages: List<Passage> = [
   Passage { title: "Jobs", lines: [Line { text: "The mill will shut.", beats: 6 }] },
 ]
 
-type Step = toggle | link | unlink | swap | reload | add_live | add_poi | retime
+type Step = toggle | toggle_section | link | unlink | swap | reload | add_live | add_poi | retime
 
 fn Line.is_poi(self) -> Bool { @text.starts_with("[POI") }
+
+fn Passage.offer(self) -> Text {
+  if @lines.any(line => not line.is_struck) { "Strike section" } else { "Restore section" }
+}
 
 fn Model.text(self) -> Text {
   @passages.map(it => "# {it.title}\n{it.lines.map(written).join(" ")}").join("\n")
@@ -64,6 +68,12 @@ fn take_step(tab: BrowserTab, edit model: Model, step: Step, edit rng: random.Rn
       edit line = lines[rng.below(lines.size)]
       line.is_struck = not line.is_struck
       tab.click(line.text)
+    }
+    :toggle_section => {
+      edit passage = model.passages[rng.below(passages.size)]
+      is_striking = passage.lines.any(line => not line.is_struck)
+      tab.click("{passage.offer()}: {passage.title}")
+      for edit line in passage.lines { line.is_struck = is_striking }
     }
     :link => {
       title = model.passages[section].title
@@ -215,6 +225,7 @@ fn expect_lines(tab: BrowserTab, model: Model) {
 
   if model.seconds(said) < model.limit { times.push(shown(model.seconds(said))) }
   expect margin(tab) == times.join(" ")
+  expect tab.texts(css(".heading button")) == model.passages.map(passage => passage.offer())
   expect tab.texts(css(".line:has(.flag) time")) == flagged
   expect tab.count(css(".held")) == said.count(line => line.seconds > 0)
   struck = lines.filter(line => line.is_struck)
@@ -287,23 +298,37 @@ test "every part of the form agrees with a plain model, whatever the coach does"
   play(model, [:toggle, :toggle, :toggle, :toggle, :link, :link, :unlink, :swap, :reload], edit rng)
 }
 
-test "so does a form with holds and protected time" {
-  set_time_limit(120s)
-  seed = each(0..6)
-  var rng = random.new(seed)
+fn with_holds(limit: Int, protected: Int, edit rng: random.Rng) -> Model {
   var model = Model {
     passages,
     links: ["Cost", "Law", none],
-    limit: 35 + 20 * seed,
+    limit,
     tenths: 1250 + rng.below(250),
-    protected: 8 * seed,
+    protected,
   }
 
   model.passages[1].lines.insert(1, Line { text: "[POI here 0:05]", seconds: 5 })
   model.passages[2].lines.insert(0, Line { text: "[Live rebuttal 0:08]", seconds: 8 })
   model.passages[3].lines = [Line { text: "[POI if any 0:03]", seconds: 3 }]
+  model
+}
+
+test "so does a form with holds and protected time" {
+  set_time_limit(120s)
+  seed = each(0..6)
+  var rng = random.new(seed)
+  model = with_holds(35 + 20 * seed, 8 * seed, edit rng)
   steps: List<Step> = [
     :toggle, :toggle, :toggle, :link, :swap, :reload, :add_live, :add_poi, :retime,
   ]
   play(model, steps, edit rng)
+}
+
+test "so does a form whose sections are struck and restored" {
+  set_time_limit(120s)
+  seed = each(0..4)
+  var rng = random.new(seed)
+  model = with_holds(30 + 10 * seed, 5 * seed, edit rng)
+  steps: List<Step> = [:toggle, :toggle, :link, :swap, :reload, :add_poi]
+  play(model, steps + List.filled(6, Step.toggle_section), edit rng)
 }
