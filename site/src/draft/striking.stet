@@ -22,11 +22,5 @@ pub fn toggled(draft: Draft, speech: Speech, section: Int) -> Draft {
   require 0 <= section < speech.sections.size
 
   whole = speech.whole(section)
-  is_restoring = offer(speech, draft.cuts, section) == :restore
-  var cuts = draft.cuts
-  for at in whole.from..whole.to {
-    if cuts.has(at) == is_restoring { cuts = cuts.toggled(at) }
-  }
-
-  Draft { ..draft, cuts }
+  Draft { ..draft, cuts: draft.cuts.toggled_together(whole.from, whole.to) }
 }

@@ -16,6 +16,17 @@ pub fn Cuts.toggled(self, sentence: Int) -> Cuts {
   Cuts { positions: @positions.filter(position => position != sentence) }
 }
 
+// Strikes out what stands in a run of sentences, or restores them all if none does.
+pub fn Cuts.toggled_together(self, from: Int, to: Int) -> Cuts {
+  if @covers(from, to) { return Cuts { positions: @positions.filter(at => at < from or at >= to) } }
+  var positions = @positions
+  for at in from..to {
+    if not @has(at) { positions.push(at) }
+  }
+
+  Cuts { positions }
+}
+
 // The same cuts, once a standing sentence has been put in at this position.
 pub fn Cuts.with_gap_at(self, position: Int) -> Cuts {
   claim every at: Int {
