@@ -24,7 +24,7 @@ It's written in Stet, whose pages are experimental. This one has been tried only
 5. Keep time for live rebuttal and points of information with a line such as "[Live rebuttal 1:30]" or "[POI]", or with the buttons at the end of each section. Enter any **Protected time** beside the limit.
 6. **Print** the form, or **Copy as cut** to hand the shorter speech back.
 
-Part E of the form explains how the opening, promises, headings, subheadings, stage directions, holds and links are recognized, and what room and protected time mean.
+Part E of the form explains how the opening, promises, headings, subheadings, stage directions, holds and links are recognized, what room and protected time mean, and what striking a section does.
 
     stet run --watch    # serves the page (needs Node 22.15 or later)
     stet test           # runs the tests, a few of them in Chromium

@@ -76,6 +76,15 @@ pub view Method() {
       "the second. If protected time is half the limit or more, there are no light rules and every "
       "standing POI is flagged. A flag changes no time or stamp."
     </Note>
+    <Note title="Striking a section">
+      "“Strike section”, beside a heading in Part B, strikes every sentence and hold in that "
+      "section and under its subheadings, as if you had clicked each. Once none stands, it reads "
+      "“Restore section”, and brings them all back, even those that you had struck before. Each "
+      "click is one step to undo. Stage directions and links stay, and a continuation that stands "
+      "apart is a section of its own. Striking the section that delivers a promise doesn’t withdraw "
+      "it, so its point is “Nothing said” until you strike the promise too. A section with no "
+      "sentence or hold has no button."
+    </Note>
     <Note title="Links">
       "A promise is linked to the heading that shares the most of its key words, leaving out any "
       "that other promises use too. Failing that, it goes to a section whose first sentence "

@@ -153,3 +153,8 @@ test "the button fits a phone beside a long title, and stays where it is on its 
     expect places[0] == places[1]
   }
 }
+
+test "Part E explains the button" {
+  note = open_draft().texts(css("dl > div")).first_where(it => it.contains("“Strike section”"))
+  expect note?.contains("“Restore section”") == true
+}
