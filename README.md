@@ -63,6 +63,12 @@ These are **proved,** for every speech, pace, limit and set of marks, and for an
 - With the same links, a hold that's set to its room or less leaves every later point heard, and any longer one doesn't. With "No room", not even one second does. That writing a new length in the draft changes nothing else is only tested.
 - The light rules' times are those given under "Holds and protected time", and just the POIs named there are flagged.
 
+**Striking a section**
+
+- A section has a button exactly when there's a sentence in it or under its subheadings, and that offers to strike exactly while one of them stands.
+- Strike section leaves them all struck, and Restore section leaves them all standing. Neither lists a cut twice, strikes or restores anything outside the section, or changes the text or a ruling on a link.
+- After Strike section, every time is what striking those sentences one by one would give. That the stamps, room, flags and Copy as cut agree too is only tested.
+
 **Links and edits**
 
 - Every link on the form points at a section that exists, whether it was found, made by hand or saved. A link that's found never points into the opening, and every promise is made by sentences of the opening, and never by a hold.
@@ -79,13 +85,14 @@ These are **only tested:**
 - Finding the sentences, the headings and subheadings, the opening and the promises, knowing a promise that's made twice, and choosing each promise's section. arguments.tests writes drafts with labels, bullets, continuations and unwritten arguments, and checks that each point goes by its own last sentence.
 - Which lines are holds, where each stands and how long it is, and that holds change no other line's reading but as said below.
 - Adding a hold or changing its length on the form keeps every other line, cut and link, and is one Undo step.
+- A section's button leaves the very same draft as a click on each of its sentences would, is one Undo step, keeps the focus, fits a phone and isn't printed.
 - Adding or removing a stage direction that isn't a hold, or a source's mark in a sentence, changes no time and no stamp.
 - When the form says "No further cut can save it". That's compared with every set of cuts of three short speeches.
 - Which twin a mark follows through an edit, if several sentences or headings have the same words.
 - Cuts and links stay on their sentences and headings in a draft that an earlier version saved. A link whose heading is now speech goes to the section that holds those words. A link to headings that a hold now parts goes to the one with the same sentences.
-- All that the page draws, saves and copies. session.tests compares Parts A to C and the chart with a plain model, over fourteen random sessions, six of them with holds and protected time.
+- All that the page draws, saves and copies. session.tests compares Parts A to C and the chart with a plain model, over eighteen random sessions. Ten of them have holds and protected time, and four of those strike whole sections.
 
-These are **checked at run time:** that a limit, a pace, a protected time or a hold's length that's typed or saved is in range, and that a view asks for advice, room or a flag only about something that's on the form.
+These are **checked at run time:** that a limit, a pace, a protected time or a hold's length that's typed or saved is in range, and that a view asks for advice, room, a flag or a section's button only about something that's on the form.
 
 The estimated times haven't been compared with recordings of real speakers.
 
@@ -169,7 +176,7 @@ Each heading in Part B has a button, the opening's and subheadings' too, unless 
 | In site/src | Has |
 |-|-|
 | spoken/ | figures and dates in words, syllables, beats and sources |
-| draft/ | a pasted draft's sections, sentences, stage directions and holds, and the coach's marks on it |
+| draft/ | a pasted draft's sections, sentences, stage directions and holds, the coach's marks on it, and striking a section |
 | promises/ | finding promises, and matching them to sections |
 | timing/ and adjudication.stet | the pace, the clock, the bell, protected time, the stamps and the tally, with their proofs |
 | advice.stet | what to cut to save a point, and the proof that it does |

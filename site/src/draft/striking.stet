@@ -1,26 +1,75 @@
 // Strikes or restores a whole section, with all that's under its subheadings.
 import ../timing/cuts { Cuts }
+import ../timing/pace { Pace }
+import ../timing/timeline { Timeline, cutting_never_delays, ticks_before }
 import ./draft { Draft }
-import ./speech { Speech }
+import ./speech { Speech, is_within }
 
 pub table Offer | label: Str {
   strike        | "Strike section"
   restore       | "Restore section"
 }
 
+// Whether a sentence or a hold is in a section's own text, or in that of a subheading under it.
+spec fn lies_in(speech: Speech, sentence: Int, section: Int) -> Bool {
+  any inner, own in speech.sections {
+    is_within(speech, inner, section) and own.from <= sentence < own.to
+  }
+}
+
 // What the button on a section's heading offers. It's none if there's nothing to strike or restore.
 pub fn offer(speech: Speech, cuts: Cuts, section: Int) -> Offer? {
   require 0 <= section < speech.sections.size
+  claim (result is not none) == any at in 0..speech.sentences.size { lies_in(speech, at, section) }
+  claim (result == :strike)
+    == any at in 0..speech.sentences.size { lies_in(speech, at, section) and not cuts.has(at) }
 
   whole = speech.whole(section)
   if whole.is_empty() { return none }
+  prove lies_in(speech, whole.from, section)
   if cuts.covers(whole.from, whole.to) { Offer.restore } else { Offer.strike }
 }
 
 // The draft once that button has been clicked.
 pub fn toggled(draft: Draft, speech: Speech, section: Int) -> Draft {
   require 0 <= section < speech.sections.size
+  claim every at: Int {
+    if lies_in(speech, at, section) {
+      result.cuts.has(at) == (offer(speech, draft.cuts, section) == :strike)
+    }
+  }
+
+  // The harm would be a change to another argument, to the student's text or to a link.
+  claim every at: Int {
+    lies_in(speech, at, section) or result.cuts.has(at) == draft.cuts.has(at)
+  }
+
+  claim identical(result, Draft { ..draft, cuts: result.cuts })
 
   whole = speech.whole(section)
   Draft { ..draft, cuts: draft.cuts.toggled_together(whole.from, whole.to) }
+}
+
+// However the same sentences and holds came to be struck, every time on the form is the same.
+pub proof fn it_is_timed_as_one_by_one(
+  draft: Draft,
+  speech: Speech,
+  pace: Pace,
+  section: Int,
+  by_hand: Cuts,
+) {
+  require 0 <= section < speech.sections.size and offer(speech, draft.cuts, section) == :strike
+  require every at in 0..speech.sentences.size {
+    by_hand.has(at) == (draft.cuts.has(at) or lies_in(speech, at, section))
+  }
+
+  spec at_once = toggled(draft, speech, section).cuts
+  claim Timeline(speech, at_once, pace).elapsed == Timeline(speech, by_hand, pace).elapsed
+
+  prove every at in 0..=speech.sentences.size {
+    ticks_before(speech, at_once, pace, at) == ticks_before(speech, by_hand, pace, at)
+  } by {
+    cutting_never_delays(speech, at_once, by_hand, pace, at)
+    cutting_never_delays(speech, by_hand, at_once, pace, at)
+  }
 }

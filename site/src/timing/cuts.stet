@@ -18,7 +18,19 @@ pub fn Cuts.toggled(self, sentence: Int) -> Cuts {
 
 // Strikes out what stands in a run of sentences, or restores them all if none does.
 pub fn Cuts.toggled_together(self, from: Int, to: Int) -> Cuts {
-  if @covers(from, to) { return Cuts { positions: @positions.filter(at => at < from or at >= to) } }
+  claim every at: Int {
+    result.has(at) == if from <= at < to { not @covers(from, to) } else { @has(at) }
+  }
+
+  // The timekeeper counts the positions, so none may be listed again.
+  claim every at: Int {
+    result.positions.count(it => it == at) <= max(1, @positions.count(it => it == at))
+  }
+
+  if @covers(from, to) {
+    return Cuts { positions: @positions.filter(at => at < from or at >= to) }
+  }
+
   var positions = @positions
   for at in from..to {
     if not @has(at) { positions.push(at) }
