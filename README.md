@@ -33,55 +33,61 @@ Part E of the form explains how the opening, promises, headings, subheadings, st
 
 ## The rules that it keeps
 
-These are **proved,** for every speech, pace, limit and set of marks, and for any call that returns. A hold counts as a sentence in them, unless they say otherwise.
+These are **proved,** for every speech, pace and limit, whatever the coach has struck or relinked. A hold, which is time kept for live rebuttal or a point of information (POI), counts as a sentence unless a rule says otherwise.
+
+They're about the speech **as the page has read it,** and that reading is only tested. A line that's mistaken for a heading ends its argument early, and words or a hold that are missed aren't timed. Either can get a point stamped heard when it shouldn't be, so check Part B against the draft.
 
 **Times**
 
 - A hold takes exactly its time, at any pace.
-- The main sections' times, in whole seconds and with their subheadings and holds included, add up to the whole speech's. No section's time is negative.
-- Every section has a row, in order, from which Parts B and C and the chart are drawn. It has the section's title, the margin's times for its start and end, the numbers of just its own points, and the stamp that those have in Part A.
+- The main sections' times, in whole seconds and with their subheadings and holds included, add up to the whole speech's. None of them is negative.
+- Every section has a row, in order, from which Parts B and C and the chart are drawn. The row agrees with the margin on the section's start and end, and with Part A on its points and their stamp.
 - Striking a sentence and restoring it leaves the same sentences standing, at the same times. Striking more never makes anything later.
 
 **Stamps**
 
-- A point is stamped heard exactly when it has a section, some of that section is left to say, and the section ends before the bell. A live hold is something to say, and a POI isn't. That takes in its subheadings, and goes by the unrounded time.
-- Any other point with a section is flagged "Nothing said" if none of that is left, and its section then takes just the time of its standing POIs. Otherwise it's cut short if the section begins before the bell, and never reached if it doesn't.
+A point goes by the one section that it's linked to, with that section's subheadings, and by the unrounded time. If its argument goes on elsewhere, the other parts don't count.
+
+- A point is stamped heard exactly when it has a section, some of that section is left to say, and the section ends before the bell. A live hold is something to say, and a POI isn't.
+- It's "Nothing said" if its section has nothing left to say. That section then takes just the time of its standing POIs.
+- Any other point with a section is cut short if the section begins before the bell, and never reached if it doesn't.
 - No point is stamped heard while any of its section, or of a subheading under it, lies below the rule.
 - A point is flagged "No section" exactly when it has no link, and no promise that was found is dropped from the verdict.
-- The stamps agree with their rows' times, and with the rule. The sentence that the bell interrupts comes after every heard section, inside the one that's cut short, and before every one that's never reached. Within it, the rule falls after the last word or figure whose beats end before the bell.
+- The stamps agree with their rows' times, and with the rule. The sentence that the bell interrupts comes after every heard section, inside the one that's cut short, and before every one that's never reached. Within it, the rule falls after the last word or figure that's finished before the bell, with any pause after it.
 - The tally counts the points that some standing sentence promises, and how many of those are heard.
 
 **Advice**
 
 - A cut is worked out for just the points that are cut short or never reached.
-- If the coach strikes more sentences from above the end of the point's section, their printed lengths add up to that cut, and some of the section is left to say, then the point is heard. A cut whose true time is a second less doesn't save it.
+- Making that cut gets the point heard. The coach can go by the lengths printed beside the sentences, so long as she strikes them from above the end of its section, and leaves some of the section to say. Cutting a full second less, by the true time, doesn't save it.
 - A sentence's length and the timekeeper's saving are the true times, rounded down.
 
 **Room and protected time**
 
-- Room is worked out for just the standing holds that have a later point.
+- Room is worked out for just the standing holds that have a later point. That's a point in the tally, with something to say, whose section contains or follows the hold.
 - With the same links, a hold that's set to its room or less leaves every later point heard, and any longer one doesn't. With "No room", not even one second does. That writing a new length in the draft changes nothing else is only tested.
-- The light rules' times are those given under "Holds and protected time", and just the POIs named there are flagged.
+- The light rules mark the protected time at each end of the limit, and a standing POI is flagged exactly when it begins outside them. "Holds and protected time" has the edge cases.
 
 **Striking a section**
 
-- A section has a button exactly when there's a sentence in it or under its subheadings, and that offers to strike exactly while one of them stands.
-- Strike section leaves them all struck, and Restore section leaves them all standing. Neither lists a cut twice, strikes or restores anything outside the section, or changes the text or a ruling on a link.
+- A section has a button exactly when there's a sentence in it or under its subheadings, and it reads Strike section exactly while one of them stands.
+- Strike section leaves them all struck, and Restore section leaves them all standing. Neither strikes or restores anything outside the section, counts a sentence twice, or changes the text or a link.
 - After Strike section, every time is what striking those sentences one by one would give. That the stamps, room, flags and Copy as cut agree too is only tested.
 
 **Links and edits**
 
 - Every link on the form points at a section that exists, whether it was found, made by hand or saved. A link that's found never points into the opening, and every promise is made by sentences of the opening, and never by a hold.
-- The section that's picked as an argument's last part never ends sooner than the one that it continues. Finding that part, and giving it the link, are only tested.
-- The coach's ruling overrides the link that was found, unless it names a section that isn't there.
+- Going by an argument's continuation never makes it end sooner. Finding the continuation, and giving it the link, are only tested.
+- The coach's choice in Relink overrides the link that was found, unless it names a section that isn't there. It applies only while the promise keeps its wording.
 - After an edit, each struck sentence has the words of one that was struck before, and each link that's still made by hand is on a section with the same title as before.
-- A cut or a link outlasts an edit if just one sentence, or one section's title, has its words in each of the two drafts. A link or a "No section delivers it" applies only while its promise keeps its wording, and no other edit ends the latter.
+- A sentence stays struck through an edit if its text is exactly the same, and it has no twin (another with that text) before or after. Even adding a "[3]" makes it a new sentence, which stands.
+- In the same way, a link made by hand stays on a heading whose title is unchanged and has no twin. "No section delivers it" lasts through any edit that leaves its promise's wording alone.
 
-**Where the proofs stop.** They take the sentences and their beats, the holds and their lengths, the headings and subheadings, and the promises and the sentences that make them, as they were read. They don't say that any promise or link is found, or that a link which was found is the right one. They end at the values that the views are given, and don't cover desk.stet, which passes in what's saved.
+**Where the proofs stop.** They don't say that any promise or link is found, or that a link which was found is the right one. They cover what's worked out for the form, and not how it's drawn, how a typed time is read, or saving and Undo. Nor do they rule out the page stopping with an error.
 
 These are **only tested:**
 
-- Figures and dates are timed as they'd be spoken. Counting syllables, and so each sentence's beats, is an estimate from English spelling.
+- Figures and dates are timed as they'd be spoken. A sentence is timed in beats, which are its syllables and pauses, and counting them is an estimate from English spelling.
 - Finding the sentences, the headings and subheadings, the opening and the promises, knowing a promise that's made twice, and choosing each promise's section. arguments.tests writes drafts with labels, bullets, continuations and unwritten arguments, and checks that each point goes by its own last sentence.
 - Which lines are holds, where each stands and how long it is, and that holds change no other line's reading but as said below.
 - Adding a hold or changing its length on the form keeps every other line, cut and link, and is one Undo step.
