@@ -158,3 +158,65 @@ test "Part E explains the button" {
   note = open_draft().texts(css("dl > div")).first_where(it => it.contains("“Strike section”"))
   expect note?.contains("“Restore section”") == true
 }
+
+fn whole(tab: BrowserTab) -> Text { tab.texts(css(".total time")).join("") }
+
+// The speech is trimmed until it fits, and then Cost is struck.
+fn open_trimmed_and_struck() -> BrowserTab {
+  tab = open_draft()
+  tab.click("[POI 10s]")
+  tab.click("Pupils walk.")
+  expect whole(tab) == "0:39"
+  tab.click("Strike section: Cost")
+  expect whole(tab) == "0:35"
+  tab
+}
+
+test "Restore section keeps the earlier cuts, through a reload, Undo and Redo" {
+  tab = open_trimmed_and_struck()
+  if each(false, true) { tab.reload() }
+  tab.click("Restore section: Cost")
+  expect whole(tab) == "0:39" and struck(tab) == ["[POI 10s]", "Pupils walk."]
+  expect tab.is_visible("The judge hears 2 of 2 in full.")
+  tab.click("Undo")
+  expect whole(tab) == "0:35"
+  tab.click("Restore section: Cost")
+  expect whole(tab) == "0:39"
+  tab.click("Strike section: Cost")
+  tab.click("Undo")
+  tab.click("Redo")
+  tab.click("Restore section: Cost")
+  expect whole(tab) == "0:39"
+}
+
+test "Restore section keeps the earlier cuts through an edit and a new hold" {
+  tab = open_trimmed_and_struck()
+  tab.click("Edit")
+  tab.type("Speech", draft.replace("Rebuttal\n", "Rebuttal\nThey err.\n"))
+  tab.click("Adjudicate")
+  tab.click("Add POI to Health")
+  tab.click("Restore section: Cost")
+  expect whole(tab) == "1:13" and struck(tab) == ["[POI 10s]", "Pupils walk."]
+}
+
+test "Restore section brings back the latest click's cuts, or all if they were made by hand" {
+  (clicks, times) = each(
+    (
+      "Strike section: Evidence|Strike section: Cost|Restore section: Cost|Restore section: Evidence",
+      "0:49 0:35 0:49 0:54",
+    ),
+    (
+      "[POI 10s]|Strike section: Cost|Restore section: Evidence|Strike section: Cost|Restore section: Cost",
+      "0:44 0:35 0:40 0:35 0:40",
+    ),
+    ("Fares rose.|Pupils walk.|[POI 10s]|Restore section: Cost", "0:50 0:45 0:35 0:54"),
+  )
+  tab = open_draft()
+  var seen = List<Text>()
+  for button in clicks.split('|') {
+    tab.click(button)
+    seen.push(whole(tab))
+  }
+
+  expect seen.join(" ") == times
+}
