@@ -73,3 +73,22 @@ pub proof fn it_is_timed_as_one_by_one(
     cutting_never_delays(speech, by_hand, at_once, pace, at)
   }
 }
+
+// The harm would be losing a cut, or gaining one, just by trying the speech without a section.
+pub proof fn restoring_undoes_a_strike(draft: Draft, speech: Speech, pace: Pace, section: Int) {
+  require 0 <= section < speech.sections.size and offer(speech, draft.cuts, section) == :strike
+
+  spec struck = toggled(draft, speech, section)
+  spec restored = toggled(struck, speech, section)
+  claim offer(speech, struck.cuts, section) == :restore
+  claim every at: Int { restored.cuts.has(at) == draft.cuts.has(at) }
+  claim identical(restored, Draft { ..draft, cuts: restored.cuts })
+  claim Timeline(speech, restored.cuts, pace).elapsed == Timeline(speech, draft.cuts, pace).elapsed
+
+  prove every at in 0..=speech.sentences.size {
+    ticks_before(speech, restored.cuts, pace, at) == ticks_before(speech, draft.cuts, pace, at)
+  } by {
+    cutting_never_delays(speech, restored.cuts, draft.cuts, pace, at)
+    cutting_never_delays(speech, draft.cuts, restored.cuts, pace, at)
+  }
+}
