@@ -71,7 +71,8 @@ A point goes by the one section that it's linked to, with that section's subhead
 **Striking a section**
 
 - A section has a button exactly when there's a sentence in it or under its subheadings, and it reads Strike section exactly while one of them stands.
-- Strike section leaves them all struck, and Restore section leaves them all standing. Neither strikes or restores anything outside the section, counts a sentence twice, or changes the text or a link.
+- Strike section leaves them all struck. Restore section brings back just those that the latest click struck, or all of them if every cut was made by hand. Neither strikes or restores anything outside the section, counts a sentence twice, or changes the text or a link.
+- Strike section and then Restore section leave exactly the same sentences and holds standing, with the same text, links and times, whatever was struck before. That a cut keeps its click through an edit, a hold, a reload or Undo is only tested.
 - After Strike section, every time is what striking those sentences one by one would give. That the stamps, room, flags and Copy as cut agree too is only tested.
 
 **Links and edits**
@@ -91,7 +92,7 @@ These are **only tested:**
 - Finding the sentences, the headings and subheadings, the opening and the promises, knowing a promise that's made twice, and choosing each promise's section. arguments.tests writes drafts with labels, bullets, continuations and unwritten arguments, and checks that each point goes by its own last sentence.
 - Which lines are holds, where each stands and how long it is, and that holds change no other line's reading but as said below.
 - Adding a hold or changing its length on the form keeps every other line, cut and link, and is one Undo step.
-- A section's button leaves the very same draft as a click on each of its sentences would, is one Undo step, keeps the focus, fits a phone and isn't printed.
+- Strike section leaves the very same cuts as a click on each of its sentences would. A section's button is one Undo step, keeps the focus, fits a phone and isn't printed.
 - Adding or removing a stage direction that isn't a hold, or a source's mark in a sentence, changes no time and no stamp.
 - When the form says "No further cut can save it". That's compared with every set of cuts of three short speeches.
 - Which twin a mark follows through an edit, if several sentences or headings have the same words.
@@ -149,7 +150,9 @@ These rules won't catch every layout.
 
 Each heading in Part B has a button, the opening's and subheadings' too, unless there's no sentence or hold in its section or under its subheadings. It isn't printed.
 
-- While any of those stands, even a POI alone, it reads **Strike section,** and strikes them all. Once none stands, however they were struck, it reads **Restore section,** and brings them all back.
+- While any of those stands, even a POI alone, it reads **Strike section,** and strikes them all. Once none stands, however they were struck, it reads **Restore section.**
+- Restore section brings back only what Strike section struck within that section. If the section's cuts come from several such clicks, its subheadings' and outer headings' included, it brings back the latest click's. If none does, it brings them all back.
+- A cut keeps its click through a reload, Undo, Redo, an added or changed hold, and any edit that keeps the cut. One that's restored and struck again by hand, or that an earlier version saved, counts as made by hand.
 - Each click is one Undo step. It strikes or restores nothing outside the section, and changes no link.
 - What it strikes is struck as if one by one. So it's counted, saved and follows edits, and comes back with its own click or with Restore all. A sentence that's added later stands, and stage directions stay.
 - A promise isn't withdrawn by striking the section that delivers it. A continuation that stands apart is a section of its own.
@@ -159,7 +162,6 @@ Each heading in Part B has a button, the opening's and subheadings' too, unless 
 - A section that ends on the very instant of the bell hasn't ended before it, so its point is cut short.
 - A section with every sentence struck out delivers nothing. Its point is flagged "Nothing said", although the section does end before the bell.
 - Striking out every sentence that makes a promise withdraws it. The point keeps its stamp, faded, and leaves the tally.
-- Restore section also brings back what was struck by hand before the section was. Undo leaves those cuts as they were.
 - If the opening runs over several headings, each has its own button. Striking one withdraws the promises that only it makes, even one that's linked to it by hand.
 - If a promise and the shortest sentence or live hold left in its section would still reach the bell, the form says that no further cut can save the point.
 - In an edit, twins are told apart by the headings that they come under, and twin headings by their first sentences too. Those that still can't be told apart keep their order, and lose their marks if their number changes.

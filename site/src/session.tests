@@ -6,8 +6,15 @@ import ./helpers { fates, margin, open_speech, rooms, section_rows, stamps }
 
 with test_tabs
 
-// A hold has seconds, and no beats.
-data Line { text: Text, beats: Int = 0, seconds: Int = 0, is_struck: Bool = false }
+// A hold has seconds, and no beats. `click` is the step at which a section's button struck it.
+data Line {
+  text: Text,
+  beats: Int = 0,
+  seconds: Int = 0,
+  is_struck: Bool = false,
+  click: Int? = none,
+}
+
 data Passage { title: Text, lines: List<Line> }
 
 // `links` has the title of each point's section. The opening's lines promise the points in order.
@@ -58,7 +65,7 @@ fn written(line: Line) -> Text {
   if line.seconds > 0 { "\n{line.text}\n" } else { line.text }
 }
 
-fn take_step(tab: BrowserTab, edit model: Model, step: Step, edit rng: random.Rng) {
+fn take_step(tab: BrowserTab, edit model: Model, step: Step, count: Int, edit rng: random.Rng) {
   // There are three points, and three sections after the opening.
   point = rng.below(3)
   section = 1 + rng.below(3)
@@ -66,14 +73,21 @@ fn take_step(tab: BrowserTab, edit model: Model, step: Step, edit rng: random.Rn
     :toggle => {
       edit lines = model.passages[rng.below(passages.size)].lines
       edit line = lines[rng.below(lines.size)]
-      line.is_struck = not line.is_struck
+      (line.is_struck, line.click) = (not line.is_struck, none)
       tab.click(line.text)
     }
     :toggle_section => {
       edit passage = model.passages[rng.below(passages.size)]
       is_striking = passage.lines.any(line => not line.is_struck)
       tab.click("{passage.offer()}: {passage.title}")
-      for edit line in passage.lines { line.is_struck = is_striking }
+      latest = passage.lines.filter_map(line => line.click).max()
+      for edit line in passage.lines {
+        if is_striking {
+          if not line.is_struck { (line.is_struck, line.click) = (true, count) }
+        } else if latest is none or line.click == latest {
+          (line.is_struck, line.click) = (false, none)
+        }
+      }
     }
     :link => {
       title = model.passages[section].title
@@ -272,8 +286,8 @@ fn play(take model: Model, take steps: List<Step>, edit rng: random.Rng) {
   tab.type("Sample passage read in", "{model.tenths / 10}.{model.tenths % 10}")
   tab.type("Protected time", shown(model.protected))
   rng.shuffle(edit steps)
-  for step in steps {
-    take_step(tab, edit model, step, edit rng)
+  for count, step in steps {
+    take_step(tab, edit model, step, count, edit rng)
     expect_points(tab, model)
     expect_sections(tab, model)
     expect_lines(tab, model)

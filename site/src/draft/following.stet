@@ -39,7 +39,7 @@ pub fn moved_cuts(cuts: Cuts, before: Speech, after: Speech) -> Cuts {
   claim cuts_follow(cuts, before, result, after)
 
   (from, to) = (places.of_sentences(before), places.of_sentences(after))
-  Cuts { positions: cuts.positions.filter_map(at => places.follow(from, to, at)) }
+  cuts.moved(at => places.follow(from, to, at))
 }
 
 pub spec fn rulings_follow(

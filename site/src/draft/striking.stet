@@ -30,12 +30,24 @@ pub fn offer(speech: Speech, cuts: Cuts, section: Int) -> Offer? {
   if cuts.covers(whole.from, whole.to) { Offer.restore } else { Offer.strike }
 }
 
+// Whether a cut in a section comes from the latest click that struck anything there. If no click
+// did, they all count.
+spec fn is_latest(cuts: Cuts, speech: Speech, section: Int, sentence: Int) -> Bool {
+  every i, click in cuts.clicks {
+    if any at in click { lies_in(speech, at, section) } {
+      any later in i..cuts.clicks.size { cuts.clicks[later].has(sentence) }
+    }
+  }
+}
+
 // The draft once that button has been clicked.
 pub fn toggled(draft: Draft, speech: Speech, section: Int) -> Draft {
   require 0 <= section < speech.sections.size
   claim every at: Int {
     if lies_in(speech, at, section) {
-      result.cuts.has(at) == (offer(speech, draft.cuts, section) == :strike)
+      result.cuts.has(at)
+        == (offer(speech, draft.cuts, section) == :strike
+          or not is_latest(draft.cuts, speech, section, at))
     }
   }
 
@@ -47,7 +59,13 @@ pub fn toggled(draft: Draft, speech: Speech, section: Int) -> Draft {
   claim identical(result, Draft { ..draft, cuts: result.cuts })
 
   whole = speech.whole(section)
-  Draft { ..draft, cuts: draft.cuts.toggled_together(whole.from, whole.to) }
+  cuts = if draft.cuts.covers(whole.from, whole.to) {
+    draft.cuts.restored_together(whole.from, whole.to)
+  } else {
+    draft.cuts.struck_together(whole.from, whole.to)
+  }
+
+  Draft { ..draft, cuts }
 }
 
 // However the same sentences and holds came to be struck, every time on the form is the same.

@@ -1,4 +1,6 @@
+import json
 import ./helpers { Scraps, jumble_with_holds }
+import ./holding
 import ./layout
 
 fn struck_by(text: Str, section: Int, before: List<Int> = []) -> List<Int> {
@@ -21,7 +23,7 @@ test "a section is struck with its subheadings, however deep, and nothing after 
     == [[0].list(), [1, 2, 3, 4], [1, 2, 3], [3], [4], [5]]
 }
 
-test "what's struck already isn't struck twice, and comes back with the rest" {
+test "what's struck by hand isn't struck twice, and comes back once that's all there is" {
   expect struck_by(nested, 1, before: [5, 3]) == [5, 3, 1, 2, 4]
   expect struck_by(nested, 1, before: [5, 3, 1, 2, 4, 0]) == [5, 0]
 }
@@ -73,6 +75,78 @@ test "the button does what a click on each of the section's lines would, in any 
       clicked.cuts = clicked.cuts.toggled(at)
     }
 
-    expect toggled(draft, speech, section) == clicked
+    at_once = toggled(draft, speech, section)
+    expect Draft { ..at_once, cuts: Cuts { positions: at_once.cuts.positions } } == clicked
+  }
+}
+
+// The model is a page of lines that carry their own cuts, each with the step at which a heading's
+// button made it. A line with a depth is a heading.
+data Line { text: Text, depth: Int? = none, is_struck: Bool = false, step: Int? = none }
+type Step = click(u8) | button(u8) | insert(u8) | reword(u8) | add_hold(u8) | reload
+type Steps = List<Step> where it.size <= 24
+
+fn written(lines: [Line]) -> Text { lines.map(line => line.text).join("\n") }
+
+fn rows(lines: [Line], are_headings: Bool) -> List<Int> {
+  List
+    .filled_by(lines.size, row => row)
+    .filter(row => (lines[row].depth is not none) == are_headings)
+}
+
+fn press_button(edit lines: List<Line>, heading: Int, step: Int) {
+  end = rows(lines, true).first_where(row => {
+    row > heading and (lines[row].depth else 0) <= (lines[heading].depth else 0)
+  }) else lines.size
+
+  under = rows(lines, false).filter(row => heading < row < end)
+  is_striking = under.any(row => not lines[row].is_struck)
+  latest = under.filter_map(row => lines[row].step).max()
+  for row in under {
+    edit line = lines[row]
+    if is_striking {
+      if not line.is_struck { (line.is_struck, line.step) = (true, step) }
+    } else if latest is none or line.step == latest {
+      (line.is_struck, line.step) = (false, none)
+    }
+  }
+}
+
+test "Restore section knows the latest click through edits, new holds and reloads" (steps: Steps) {
+  var lines = "# Hi\nHi.\n{nested.trim_prefix("Hi.\n")}".lines()
+    .map(text => Line { text, depth: if text.starts_with("#") { text.count("#") } else { none } })
+
+  var draft = Draft { text: written(lines) }
+  for count, step in steps {
+    (headings, said) = (rows(lines, true), rows(lines, false))
+    match step {
+      :click(at) => {
+        edit line = lines[said[Int(at) % said.size]]
+        (line.is_struck, line.step) = (not line.is_struck, none)
+        draft.cuts = draft.cuts.toggled(Int(at) % said.size)
+      }
+      :button(at) => {
+        press_button(edit lines, headings[Int(at) % headings.size], count)
+        draft = toggled(draft, layout.read(draft.text), Int(at) % headings.size)
+      }
+      :insert(at) => {
+        lines.insert(said[Int(at) % said.size], Line { text: "It is {count}." })
+        draft = draft.revised(written(lines))
+      }
+      :reword(at) => {
+        row = said[Int(at) % said.size]
+        if lines[row].text.starts_with("[") { continue }
+        lines[row] = Line { text: "It is {count}." }
+        draft = draft.revised(written(lines))
+      }
+      :add_hold(at) => {
+        section = Int(at) % headings.size
+        lines.insert(headings.get(section + 1) else lines.size, Line { text: "[Live 1:00]" })
+        draft = holding.added(draft, section, :live)
+      }
+      :reload => draft = json.decode<Draft>(json.encode(draft))
+    }
+
+    for at, row in rows(lines, false) { expect draft.cuts.has(at) == lines[row].is_struck }
   }
 }

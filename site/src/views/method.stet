@@ -79,11 +79,13 @@ pub view Method() {
     <Note title="Striking a section">
       "“Strike section”, beside a heading in Part B, strikes every sentence and hold in that "
       "section and under its subheadings, as if you had clicked each. Once none stands, it reads "
-      "“Restore section”, and brings them all back, even those that you had struck before. Each "
-      "click is one step to undo. Stage directions and links stay, and a continuation that stands "
-      "apart is a section of its own. Striking the section that delivers a promise doesn’t withdraw "
-      "it, so its point is “Nothing said” until you strike the promise too. A section with no "
-      "sentence or hold has no button."
+      "“Restore section”, and brings back only what “Strike section” struck there, so your earlier "
+      "cuts stay. If several such clicks made its cuts, its subheadings’ included, it brings back "
+      "the latest click’s, and if none did, it brings them all back. Each click is one step to "
+      "undo. Stage directions and links stay, and a continuation that stands apart is a section of "
+      "its own. Striking the section that delivers a promise doesn’t withdraw it, so its point is "
+      "“Nothing said” until you strike the promise too. A section with no sentence or hold has no "
+      "button."
     </Note>
     <Note title="Links">
       "A promise is linked to the heading that shares the most of its key words, leaving out any "

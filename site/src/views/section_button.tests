@@ -102,14 +102,14 @@ test "a section with only a stage direction has no button" {
   expect offered(tab, 3) == ["Strike section"]
 }
 
-test "Undo keeps an earlier cut in the section, and Restore section doesn't" {
+test "Restore section and Undo each keep an earlier cut in the section" {
   tab = open_draft()
   tab.click("Fares rose.")
   tab.click("Lungs heal.")
   tab.click("Strike section: Cost")
   expect tab.is_visible("3 sentences and 1 hold struck, saving 0:23.")
   tab.click("Restore section: Cost")
-  expect struck(tab) == ["Lungs heal."]
+  expect struck(tab) == ["Fares rose.", "Lungs heal."]
   tab.click("Undo")
   expect struck(tab) == ["Fares rose.", "[POI 10s]", "Pupils walk.", "Lungs heal."]
   tab.click("Undo")
