@@ -6,6 +6,7 @@ const saved_by_version_1: Str = embed "draft/saved_by_version_1.json"
 const saved_by_version_2: Str = embed "draft/saved_by_version_2.json"
 const saved_by_version_3: Str = embed "draft/saved_by_version_3.json"
 const saved_by_version_4: Str = embed "draft/saved_by_version_4.json"
+const saved_by_version_5: Str = embed "draft/saved_by_version_5.json"
 const round_saved_by_version_4 = `{"speaker":"","limit":60,"pace":{"tenths":1500}}`
 
 test "the first visit shows an example that runs past the bell" {
@@ -85,4 +86,19 @@ test "a draft that version 4 saved keeps its marks, and they're moved only once"
   tab.reload()
   expect tab.texts(css(".struck .sentence")) == ["Pupils walk.", "Lungs heal."]
   expect tab.texts(css(".fate :is(a, i)"))[2..] == ["Cost", "Linked by you."]
+}
+
+test "a draft that version 5 saved keeps its marks, and its cuts count as made by hand" {
+  tab = open_tab("/")
+  tab.store(:local, "draft", saved_by_version_5)
+  tab.reload()
+  saved: List<Text> = ["pupils walk.", "Lungs heal."]
+  expect tab.texts(css(".struck .sentence")) == saved
+  tab.click(css("#section-1 button"))
+  tab.reload()
+  tab.click(css("#section-1 button"))
+  expect tab.texts(css(".struck .sentence")) == saved
+  expect tab.texts(css(".fate :is(a, i)"))[..2] == ["Health", "Linked by you."]
+  tab.click("Restore section: Health")
+  expect tab.texts(css(".struck .sentence")) == [saved[0]]
 }

@@ -26,10 +26,25 @@ pub Draft is Json {
 
   // The marks are positions, so whenever the same text gives different ones, this has to rise and
   // there has to be a new `Edition`.
-  version = 5
-  fn upgrade(take old: DraftV4) -> Draft {
-    old_edition = old.old_edition else Edition.fourth
+  version = 6
+  fn upgrade(take old: DraftV5) -> Draft {
+    old_edition = old.old_edition else Edition.fifth
     Draft { text: old.text, cuts: old.cuts, rulings: old.rulings, old_edition }
+  }
+}
+
+data DraftV5 {
+  text: Text,
+  cuts: Cuts = Cuts {},
+  rulings: Map<Text, Ruling> = Map(),
+  old_edition: Edition? = none,
+}
+
+pub DraftV5 is Json {
+  version = 5
+  fn upgrade(take old: DraftV4) -> DraftV5 {
+    old_edition = old.old_edition else Edition.fourth
+    DraftV5 { text: old.text, cuts: old.cuts, rulings: old.rulings, old_edition }
   }
 }
 

@@ -2,10 +2,10 @@
 // find what a saved draft's marks were on.
 import json { Json }
 
-pub type Edition = first | second | third | fourth | fifth
+pub type Edition = first | second | third | fourth | fifth | sixth
 pub Edition is Json
 
-pub const latest = Edition.fifth
+pub const latest = Edition.sixth
 
 pub fn Edition.has_directions(self) -> Bool { self != :first }
 

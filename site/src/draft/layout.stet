@@ -22,10 +22,23 @@ const bullets: List<Text> = ["- ", "* ", "– ", "•", "●"]
 
 type Kind = heading | item | prose
 
-// `end` is how many words the draft has up to the end of a block or a piece. A block has the row of
-// each of its words, and a piece has the row that it ends on.
-data Block { kind: Kind, text: Text, rows: List<Int>, end: Int, is_run_in: Bool }
-pub data Piece { content: Content, row: Int, end: Int }
+// The row that a word is on, and how many words the draft has up to the end of it.
+data Spot { row: Int, end: Int }
+data Block { kind: Kind, text: Text, spots: List<Spot>, is_run_in: Bool }
+
+// A piece has the row that it ends on, and how many of the draft's words come before its start and
+// its end.
+pub data Piece { content: Content, row: Int, start: Int, end: Int }
+
+fn piece_at(content: Content, spots: [Spot]) -> Piece {
+  last = spots[spots.size - 1]
+  Piece { content, row: last.row, start: spots[0].end - 1, end: last.end }
+}
+
+fn spots_of(line: Line) -> List<Spot> {
+  count = word_count(line.text)
+  List.filled_by(count, at => Spot { row: line.row, end: line.end - count + at + 1 })
+}
 
 pub fn Piece.heading(self) -> Heading? {
   if @content is :heading(heading) { heading } else { none }
@@ -60,9 +73,7 @@ pub fn pieces(draft: Str, rules: Edition) -> List<Piece> {
   tidied = pasted.tidy(draft, rules)
   laid_out = blocks(tidied.lines)
   var found = laid_out.flat_map(block => pieces_of(block, rules))
-  for line in tidied.directions {
-    found.push(Piece { content: :direction(line.text), row: line.row, end: line.end })
-  }
+  for line in tidied.directions { found.push(piece_at(:direction(line.text), spots_of(line))) }
 
   found.sort_by(piece => piece.row)
   if rules.parts_promised_headings() {
@@ -89,13 +100,13 @@ fn last_line_as_heading(lines: [Line], laid_out: [Block]) -> Piece? {
   (line, block) = (try lines.last(), try laid_out.last())
   is_lone = block.kind == :prose and block.text == line.text
   if not is_lone or not looks_like_heading(lines, lines.size - 1) { return none }
-  Piece { content: :heading(Heading(line.text, line.rules)), row: line.row, end: line.end }
+  piece_at(:heading(Heading(line.text, line.rules)), block.spots)
 }
 
 fn pieces_of(block: Block, rules: Edition) -> List<Piece> {
   if block.kind == :heading {
     heading = Heading(block.text, rules, is_run_in: block.is_run_in)
-    return [Piece { content: :heading(heading), row: block.rows[0], end: block.end }]
+    return [piece_at(:heading(heading), block.spots)]
   }
 
   (words, first) = if block.kind == :item {
@@ -104,15 +115,13 @@ fn pieces_of(block: Block, rules: Edition) -> List<Piece> {
     (block.text[..], Setting.paragraph)
   }
 
-  var found = List<Piece>(), end = block.end - word_count(words)
+  var found = List<Piece>(), rest = block.spots.last_items(word_count(words))
   for at, sentence in sentences.split(words, rules: rules) {
     setting = if at == 0 { first } else { Setting.run_on }
-    end += word_count(sentence)
-    found.push(Piece {
-      content: :sentence(Sentence { phrases: phrases.split(sentence), setting }),
-      row: block.rows[block.rows.size - 1 - (block.end - end)],
-      end,
-    })
+    content = Content.sentence(Sentence { phrases: phrases.split(sentence), setting })
+    count = word_count(sentence)
+    found.push(piece_at(content, rest[..count]))
+    rest = rest[count..]
   }
 
   found
@@ -123,14 +132,12 @@ fn blocks(lines: [Line]) -> List<Block> {
   var found = List<Block>(), above = Kind.heading
   for at, line in lines {
     kind = kind_of(lines, at, found)
-    rows = List.filled(word_count(line.text), line.row)
     if kind == :prose and is_wrapped(lines, at, above) {
       edit block = found[found.size - 1]
       block.text.add(" {line.text}")
-      block.rows += rows
-      block.end = line.end
+      block.spots += spots_of(line)
     } else {
-      found.push(Block { kind, text: line.text, rows, end: line.end, is_run_in: line.is_run_in })
+      found.push(Block { kind, text: line.text, spots: spots_of(line), is_run_in: line.is_run_in })
       above = kind
     }
   }

@@ -14,11 +14,12 @@ import ./speech { Section, Speech }
 // An older draft gets the marks that each later edition showed on it, in turn.
 pub fn up_to_date(saved: Draft) -> Draft {
   rules = saved.old_edition else return saved
-  from_fourth(match rules {
-    :first | :second => from_third(to_third(saved, rules))
-    :third => from_third(saved)
-    :fourth => saved
-    :fifth => return Draft { ..saved, old_edition: none }
+  from_fifth(match rules {
+    :first | :second => from_fourth(from_third(to_third(saved, rules)))
+    :third => from_fourth(from_third(saved))
+    :fourth => from_fourth(saved)
+    :fifth => saved
+    :sixth => return Draft { ..saved, old_edition: none }
   })
 }
 
@@ -26,7 +27,7 @@ pub fn up_to_date(saved: Draft) -> Draft {
 // direction run into it.
 fn to_third(saved: Draft, rules: Edition) -> Draft {
   (before, after) = (layout.pieces(saved.text, rules), layout.pieces(saved.text, :third))
-  sections = section_moves(sections_by_end(before, rules), after, :third)
+  sections = section_moves(sections_by_row(before, rules), after, :third)
   var rulings = Map<Text, Ruling>()
   for wording, ruling in saved.rulings {
     rulings[reworded(wording, after, rules)] = moved_ruling(ruling, sections)
@@ -37,34 +38,46 @@ fn to_third(saved: Draft, rules: Edition) -> Draft {
 
 fn from_third(saved: Draft) -> Draft {
   (before, after) = (layout.pieces(saved.text, :third), layout.pieces(saved.text, :fourth))
-  (old_sections, new_sections) = (sections_by_end(before, :third), sections_by_end(after, :fourth))
-  var sections = section_moves(old_sections, after, :fourth)
+  rulings = moved_rulings(saved.rulings, before, :third, after, :fourth)
+  Draft { text: saved.text, cuts: moved_cuts(saved.cuts, before, after), rulings }
+}
+
+fn moved_rulings(
+  saved: Map<Text, Ruling>,
+  before: [Piece],
+  old_rules: Edition,
+  after: [Piece],
+  rules: Edition,
+) -> Map<Text, Ruling> {
+  (old_sections, new_sections) = (sections_by_row(before, old_rules), sections_by_row(after, rules))
+  var sections = section_moves(old_sections, after, rules)
+  if not old_sections.any((_, section) => section == 0) { sections[0] = 0 }
 
   // The text of a heading that's gone now comes under the last heading above it.
-  for end, from in old_sections {
+  for row, from in old_sections {
     if sections.has(from) { continue }
     var holder = 0
-    for new_end, section in new_sections {
-      if new_end < end { holder = section }
+    for new_row, section in new_sections {
+      if new_row <= row { holder = section }
     }
 
     sections[from] = holder
   }
 
   var rulings = Map<Text, Ruling>()
-  for wording, ruling in saved.rulings { rulings[wording] = moved_ruling(ruling, sections) }
-  for (from, to) in changed_wordings(wordings(before, :third), wordings(after, :fourth)) {
+  for wording, ruling in saved { rulings[wording] = moved_ruling(ruling, sections) }
+  for (from, to) in changed_wordings(wordings(before, old_rules), wordings(after, rules)) {
     if rulings.swap_remove(from) is some(ruling) { rulings[to] = ruling }
   }
 
-  Draft { text: saved.text, cuts: moved_cuts(saved.cuts, before, after), rulings }
+  rulings
 }
 
 // The two editions have the same pieces, but some directions are now holds. Those take positions
 // among the sentences, and part headings that were joined.
 fn from_fourth(saved: Draft) -> Draft {
-  (before, after) = (layout.pieces(saved.text, :fourth), layout.pieces(saved.text, latest))
-  (was, now) = (layout.assembled(before, :fourth), layout.assembled(after, latest))
+  (before, after) = (layout.pieces(saved.text, :fourth), layout.pieces(saved.text, :fifth))
+  (was, now) = (layout.assembled(before, :fourth), layout.assembled(after, :fifth))
   var written = List<Int>()
   for at, sentence in now.sentences {
     if not sentence.is_hold() { written.push(at) }
@@ -72,7 +85,7 @@ fn from_fourth(saved: Draft) -> Draft {
 
   var parts = Map<Int, List<Int>>()
   parts[0] = [0]
-  new_homes = layout.homes(after, latest)
+  new_homes = layout.homes(after, :fifth)
   for at, home in layout.homes(before, :fourth) {
     if before[at].content is :heading(_) { parts.get_or_insert(home, []).push(new_homes[at]) }
   }
@@ -86,6 +99,27 @@ fn from_fourth(saved: Draft) -> Draft {
   for wording, ruling in saved.rulings { rulings[wording] = moved_ruling(ruling, sections) }
   cuts = Cuts { positions: saved.cuts.positions.filter_map(at => written.get(at)) }
   Draft { text: saved.text, cuts, rulings }
+}
+
+fn from_fifth(saved: Draft) -> Draft {
+  (before, after) = (layout.pieces(saved.text, :fifth), layout.pieces(saved.text, latest))
+  was = before.filter(piece => piece.is_timed())
+  var cuts = Cuts {}
+  for at, piece in after.filter(it => it.is_timed()) {
+    if forerunner(was, piece) is some(from) and saved.cuts.has(from) { cuts.positions.push(at) }
+  }
+
+  rulings = moved_rulings(saved.rulings, before, :fifth, after, latest)
+  Draft { text: saved.text, cuts, rulings }
+}
+
+// The position of the hold that a piece was, or else of the last sentence that had any of its
+// words.
+fn forerunner(timed: [Piece], piece: Piece) -> Int? {
+  timed.find_where(it => it.content is :hold(_, _) and it.row == piece.row)
+    else timed.find_last_where(
+      it => it.content is :sentence(_) and it.start < piece.end and piece.start < it.end
+    )
 }
 
 // Of the sections that one was parted into, this is the outermost that has just its sentences, or
@@ -153,7 +187,7 @@ fn section_moves(old_sections: Map<Int, Int>, after: [Piece], rules: Edition) ->
   for piece in after {
     speech.add(piece.content, rules)
     if piece.content is not :heading(_) { continue }
-    from = old_sections.get(piece.end) else continue
+    from = old_sections.get(piece.row) else continue
     last = speech.sections.size - 1
     is_settled = moves.get(from) is some(to)
       and speech.sections[to].outranks(speech.sections[last])
@@ -164,12 +198,12 @@ fn section_moves(old_sections: Map<Int, Int>, after: [Piece], rules: Edition) ->
   moves
 }
 
-// The section that an edition gives each heading, by the heading's end.
-fn sections_by_end(pieces: [Piece], rules: Edition) -> Map<Int, Int> {
+// The section that an edition gives each heading, by the heading's row.
+fn sections_by_row(pieces: [Piece], rules: Edition) -> Map<Int, Int> {
   var speech = Speech(), sections = Map<Int, Int>()
   for piece in pieces {
     speech.add(piece.content, rules)
-    if piece.content is :heading(_) { sections[piece.end] = speech.sections.size - 1 }
+    if piece.content is :heading(_) { sections[piece.row] = speech.sections.size - 1 }
   }
 
   sections

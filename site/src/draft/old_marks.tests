@@ -190,3 +190,19 @@ test "wherever its holds are, version 4's cuts and links keep their sentences" (
       or texts(now, now.sections[to]) == texts(was, section)
   }
 }
+
+test "a draft that's read as version 5 read it keeps each cut and link where it is" (
+  drawn: Scraps,
+  pick: u8,
+) {
+  var saved = Draft { text: jumble_with_holds(drawn) + "\nNo." }
+  speech = layout.read(saved.text)
+  saved.cuts.positions.push(Int(pick) % speech.sentences.size)
+  saved.rulings["Cost"] = :section(Int(pick) % speech.sections.size)
+  expect up_to_date(Draft { ..saved, old_edition: Edition.fifth }) == saved
+}
+
+test "a hold and the sentence that it interrupts keep their own cuts" {
+  text = "No. We paid\n[Live rebuttal 5s]\ntwice."
+  expect [0, 1, 2].map(at => cuts_now(text, [at], rules: :fifth)) == [[0].list(), [1], [2]]
+}
