@@ -151,3 +151,53 @@ test "a rebuttal's continuation doesn't take the link from the argument" {
   expect linked("First, cost.", ["Cost", "Rebuttal\n## Cost", "Cost (continued)"])
     == ["Cost (continued)"]
 }
+
+// A plan for an opening that announces its subjects in turn, and may go over them again.
+const subjects: List<Text> = ["Cost", "Health", "Jobs", "Noise"]
+
+const first_steps: List<Text> = [
+  "I will first discuss _.",
+  "I'll first cover _.",
+  "Today we will first look at _.",
+]
+
+const next_steps: List<Text> = [
+  "I will then cover _.",
+  "Then I will discuss _.",
+  "Then, I'll cover _.",
+  "And then we will examine _.",
+]
+
+const asides: List<Text> = ["", "It matters.", "I will be brief.", "My partner will cover sleep."]
+
+const goings_over: List<Text> = [
+  "",
+  "First, cost. Second, health. Third, jobs. Fourth, noise.",
+  "First, the high cost.",
+  "Now I will discuss cost.",
+  "I have four points: cost, health, jobs and noise.",
+]
+
+data Steps { first: u8?, aside: u8, next: u8, is_one_list: Bool, going_over: u8 }
+
+fn pick(choices: [Text], drawn: u8) -> Text { choices[Int(drawn) % choices.size] }
+
+fn announced(plan: Steps) -> Text {
+  first = plan.first.map(drawn => pick(first_steps, drawn)) else "I will discuss _."
+  rest: Text = if plan.is_one_list { "health, jobs and noise" } else { "health and jobs" }
+  [
+    first.replace("_", "cost"),
+    pick(asides, plan.aside),
+    pick(next_steps, plan.next).replace("_", rest),
+    if plan.is_one_list { "" } else { "Finally, noise." },
+    pick(goings_over, plan.going_over),
+  ].join(" ")
+}
+
+test "each point that's announced in turn is promised once, and has its own section" (plan: Steps) {
+  opening = announced(plan)
+  expect linked(opening, ["Cost", "Health", "Jobs", "Noise"]) == subjects
+  expect linked(opening, ["Health", "Jobs", "Noise"]) == ["-", "Health", "Jobs", "Noise"]
+  expect linked(opening, ["Point 1", "Point 2", "Point 3"])
+    == ["Point 1", "Point 2", "Point 3", "-"]
+}
