@@ -130,6 +130,8 @@ These rules won't catch every layout.
 
 **Numbers with spaces.** One to three digits, followed by groups of exactly three that each come after one ordinary, non-breaking or thin space, are one number, as if written with commas. Copy as cut keeps those spaces. A tab or two spaces part numbers, and the last digits of "2.5", "10:30", "2019-21" or "Covid-19" don't begin one.
 
+**First steps.** A statement of the whole case that comes before the first point isn't a promise. But an announcement is always one if it says "I will first", or if "I will then" or "Then I will" comes before any other point. So it is with "I'll", or with "we will" and a verb such as "show". The points that are announced after it go on with its count, so in "I will first discuss cost. I will then cover health and jobs.", jobs goes to "Point 3".
+
 **The opening** is the first section, and any straight after it with a heading such as Introduction. If those promise nothing, it runs on through the first section that makes a promise which a later section matches by a word of its heading. If there's no such section, no promises are found. So a late roadmap is missed if the headings only say "Point 1", and an argument that lists its own subpoints can be mistaken for one.
 
 ## Holds and protected time

@@ -28,3 +28,7 @@ pub fn Edition.parts_promised_headings(self) -> Bool { self is not :first | :sec
 pub fn Edition.has_continuations(self) -> Bool { self is not :first | :second | :third }
 
 pub fn Edition.has_holds(self) -> Bool { self is not :first | :second | :third | :fourth }
+
+pub fn Edition.keeps_first_steps(self) -> Bool { @is_after_fifth() }
+
+fn Edition.is_after_fifth(self) -> Bool { self is not :first | :second | :third | :fourth | :fifth }

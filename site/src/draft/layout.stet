@@ -52,7 +52,7 @@ pub fn read(draft: Str) -> Speech { assembled(pieces(draft, latest), latest) }
 pub fn assembled(found: [Piece], rules: Edition) -> Speech {
   var speech = Speech()
   for piece in found { speech.add(piece.content, rules) }
-  speech.nest_after_opening(finding.opening_size(speech))
+  speech.nest_after_opening(finding.opening_size(speech, rules))
   speech
 }
 

@@ -135,15 +135,18 @@ fn heir(section: Section, parts: [Int], speech: Speech, written: [Int]) -> Int {
 }
 
 fn wordings(pieces: [Piece], rules: Edition) -> List<Text> {
-  finding.promises(layout.assembled(pieces, rules)).map(promise => promise.wording)
+  finding.promises(layout.assembled(pieces, rules), rules: rules).map(promise => promise.wording)
 }
 
 // A promise whose sentence now ends elsewhere, as "Cost (Smith, 2020) Law It is so" does, is paired
-// with the new wording that begins most like it.
+// with the new wording that begins most like it. So is one that's now known to repeat a first step.
 fn changed_wordings(before: [Text], after: [Text]) -> List<(Text, Text)> {
   new = after.filter(wording => not before.has(wording))
   before.filter(wording => not after.has(wording)).filter_map(from => {
-    alike = new.filter(to => keywords.of(to).first() == keywords.of(from).first())
+    (words, stems) = (keywords.of(from), keywords.stems(from))
+    alike = new.filter(
+      to => keywords.of(to).first() == words.first() or keywords.stems(to).all(it => stems.has(it))
+    )
     (from, try alike.max_by(to => to.common_prefix(from).size))
   })
 }

@@ -206,3 +206,13 @@ test "a hold and the sentence that it interrupts keep their own cuts" {
   text = "No. We paid\n[Live rebuttal 5s]\ntwice."
   expect [0, 1, 2].map(at => cuts_now(text, [at], rules: :fifth)) == [[0].list(), [1], [2]]
 }
+
+test "a link that version 5 saved stays put where a first step now parts two headings" {
+  text = "I will first discuss money. I will then cover law and jobs.\nMoney\nLaw\nNo.\nJobs\nNo."
+  expect [1, 2].map(at => link_now(text, at, rules: :fifth)) == ["Law", "Jobs"]
+}
+
+test "a link that version 5 saved stays with a promise that repeats a first step" {
+  text = "I will first discuss money. First, the lost money. Second, law.\nCost\nNo."
+  expect link_now(text, 1, wording: "The lost money", rules: :fifth) == "Cost"
+}

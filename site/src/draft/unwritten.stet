@@ -19,7 +19,7 @@ pub fn mark(edit pieces: List<Piece>, last_line: Piece?, rules: Edition) {
 
   if not has_pair(pieces, written) { return }
   first_reading = layout.assembled(pieces, rules)
-  topics = matching.own_stems(finding.promises(first_reading))
+  topics = matching.own_stems(finding.promises(first_reading, rules: rules))
   all = written.filter_map(heading => heading)
   var speech = Speech()
   for at, edit piece in pieces {

@@ -3,15 +3,16 @@ import unicode
 import ./keywords
 import ./signposts {
   cue_size, is_connective, is_counter, is_further_verb, is_point_noun, names_partner, names_points,
-  speaks_for_self, with_plain_counters,
+  speaks_for_self, step_at, with_plain_counters,
 }
 import ./clauses { Word, parts_from, plain_at, words_of }
 
-// Each point's wording, and its number if the speaker counts them.
-pub fn points(sentence: Str) -> List<(Text, Int?)> {
+// Each point's wording, and its number if the speaker counts them. A list that has no count of its
+// own goes on from `steps_before`.
+pub fn points(sentence: Str, steps_before: Int) -> List<(Text, Int?)> {
   words = with_plain_counters(own_words(words_of(sentence)))
   counted = parts_from(words, at => is_counter(words, at))
-  announced = announced_points(words)
+  announced = announced_points(words, steps_before)
 
   // In "I will cover cost, safety and finally fairness", only the last point is counted.
   if counted.size < announced.size
@@ -24,6 +25,22 @@ pub fn points(sentence: Str) -> List<(Text, Int?)> {
 }
 
 pub fn item_wording(item: Str) -> Text { wording(own_words(words_of(item))) }
+
+pub fn says_first_step(sentence: Str) -> Bool {
+  words = words_of(sentence)
+  not parts_from(words, at => step_at(words, at) == :first).is_empty()
+}
+
+// Whether the sentence says "I will then" before it makes any other point.
+pub fn begins_with_next_step(sentence: Str) -> Bool {
+  words = with_plain_counters(words_of(sentence))
+  for at in 0..words.size {
+    if step_at(words, at) == :next { return true }
+    if is_counter(words, at) or speaks_for_self(words, at) { break }
+  }
+
+  false
+}
 
 pub fn turns_to_self(sentence: Str) -> Bool { has_own_points(words_of(sentence)) }
 
@@ -47,16 +64,16 @@ fn own_words(words: [Word]) -> List<Word> {
 }
 
 // The points of "three reasons: a, b and c", or of each "I will …" in the sentence.
-fn announced_points(words: [Word]) -> List<(Text, Int?)> {
-  items = if list_start(words) is some(start) {
-    list_items(words[start..])
+fn announced_points(words: [Word], steps_before: Int) -> List<(Text, Int?)> {
+  (items, before) = if list_start(words) is some(start) {
+    (list_items(words[start..]), 0)
   } else {
-    cued_parts(words).flat_map(part => list_items(part[(cue_size(part) else 0)..]))
+    (cued_parts(words).flat_map(part => list_items(part[(cue_size(part) else 0)..])), steps_before)
   }
 
   List.filled_by(
     items.size,
-    at => (wording(items[at]), if items.size > 1 { some(at + 1) } else { none }),
+    at => (wording(items[at]), if items.size > 1 { some(before + at + 1) } else { none }),
   )
 }
 

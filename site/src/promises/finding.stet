@@ -1,4 +1,5 @@
 // Finds the points that a speech's opening promises.
+import ../draft/edition { Edition, latest }
 import ../draft/speech { Sentence, Speech }
 import ../spoken/citations
 import ./keywords
@@ -7,18 +8,26 @@ import ./matching
 
 // `sentences` has the position of each sentence that makes the promise. `number` is its place in
 // the speaker's own count, if they gave it one. A listed one is a bullet, or shares its sentence.
-pub data Promise { sentences: List<Int>, wording: Text, number: Int?, is_listed: Bool }
+// A first step could pass for the whole case, but says "I will first" or has "I will then" after
+// it.
+pub data Promise {
+  sentences: List<Int>,
+  wording: Text,
+  number: Int?,
+  is_listed: Bool,
+  is_first_step: Bool = false,
+}
 
 // How many sections make up the opening. If those that are headed like one promise nothing, it runs
 // on through the first section to promise something that a later heading names.
-pub fn opening_size(speech: Speech) -> Int {
+pub fn opening_size(speech: Speech, rules: Edition) -> Int {
   claim 1 <= result <= speech.sections.size
 
   headed = headed_opening_size(speech)
-  if not promises_in(speech, 0, headed).is_empty() { return headed }
+  if not promises_in(speech, 0, headed, rules).is_empty() { return headed }
   last_named = matching.last_headings(speech)
   for position in headed..speech.sections.size {
-    for stems in matching.own_stems(promises_in(speech, position, position + 1)) {
+    for stems in matching.own_stems(promises_in(speech, position, position + 1, rules)) {
       if stems.any(stem => last_named.get(stem) is some(last) and last > position) {
         return position + 1
       }
@@ -53,17 +62,17 @@ spec fn is_made_before(speech: Speech, promise: Promise, end: Int) -> Bool {
   }
 }
 
-pub fn promises(speech: Speech) -> List<Promise> {
+pub fn promises(speech: Speech, rules: Edition = latest) -> List<Promise> {
   // Each is made by sentences of the opening, and never by a hold.
   claim every promise in result {
     is_made_before(speech, promise, speech.sections[speech.opening_size - 1].to)
   }
 
-  promises_in(speech, 0, speech.opening_size)
+  promises_in(speech, 0, speech.opening_size, rules)
 }
 
 // The promises in the sections from `first` up to, but not including, `end`.
-fn promises_in(speech: Speech, first: Int, end: Int) -> List<Promise> {
+fn promises_in(speech: Speech, first: Int, end: Int, rules: Edition) -> List<Promise> {
   claim every promise in result { is_made_before(speech, promise, speech.sections[end - 1].to) }
 
   (last, has_run_on) = (speech.sections[end - 1], end > headed_opening_size(speech))
@@ -79,10 +88,20 @@ fn promises_in(speech: Speech, first: Int, end: Int) -> List<Promise> {
     // After "My partner has two points", a "First, …" is the partner's until the speaker turns to
     // their own.
     if not is_about_partner or announcing.turns_to_self(text) {
+      if may_be_first_step(found, rules) and announcing.begins_with_next_step(text) {
+        found[0].is_first_step = true
+      }
+
       points = points_in(sentence, found)
       is_listed = points.size > 1 or sentence.setting == :item
       for (wording, number) in points {
         add(edit found, Promise { sentences: [at], wording, number, is_listed })
+      }
+
+      if may_be_first_step(found, rules)
+          and found[0].sentences.has(at)
+          and announcing.says_first_step(text) {
+        found[0].is_first_step = true
       }
 
       is_about_partner = announcing.hands_to_partner(text)
@@ -92,13 +111,18 @@ fn promises_in(speech: Speech, first: Int, end: Int) -> List<Promise> {
   without_thesis(found)
 }
 
+fn may_be_first_step(found: [Promise], rules: Edition) -> Bool {
+  rules.keeps_first_steps() and found is [only] and only.may_be_thesis()
+}
+
 // A list's item is a point with no other signpost, and so is "Next, …" once there's been a first.
 fn points_in(sentence: Sentence, earlier: [Promise]) -> List<(Text, Int?)> {
   text = citations.removed(sentence.text())
-  points = announcing.points(text)
+  steps_before = if earlier is [only] and only.is_first_step { 1 } else { 0 }
+  points = announcing.points(text, steps_before)
   goes_on = not earlier.is_empty() and (text.starts_with("Next, ") or text.starts_with("Then, "))
   if not points.is_empty() or not (sentence.setting == :item or goes_on) { return points }
-  [(announcing.item_wording(text), (earlier.last()?.number else 0) + 1)]
+  [(announcing.item_wording(text), (earlier.last()?.number else steps_before) + 1)]
 }
 
 // "First, they say it is cheap" counts off one of the other side's points.
@@ -123,6 +147,7 @@ fn add(edit found: List<Promise>, promise: Promise) {
 // of turn, it has to pick from a list and add nothing.
 fn repeated(found: [Promise], promise: Promise) -> Int? {
   for at, earlier in found {
+    if earlier.is_first_step and promise.goes_back_to(earlier) { return at }
     is_next = at > 0 and found[at - 1].sentences.size > earlier.sentences.size
     is_its_turn = earlier.number == promise.number or (earlier.is_listed and is_next)
     if is_its_turn and earlier.sentences != promise.sentences and promise.says_all_of(earlier) {
@@ -134,6 +159,12 @@ fn repeated(found: [Promise], promise: Promise) -> Int? {
   found.find_where(earlier => earlier.is_listed and earlier.says_all_of(promise))
 }
 
+// A first step has no number, so a later "First, …" or list has to be known by its words.
+fn Promise.goes_back_to(self, step: Promise) -> Bool {
+  (says_all, adds_nothing) = (@says_all_of(step), step.says_all_of(self))
+  if @number == 1 { says_all or adds_nothing } else { says_all and adds_nothing }
+}
+
 fn Promise.says_all_of(self, other: Promise) -> Bool {
   stems = keywords.stems(@wording)
   keywords.stems(other.wording).all(stem => stems.has(stem))
@@ -143,11 +174,15 @@ fn Promise.says_all_of(self, other: Promise) -> Bool {
 // one section could deliver it.
 fn without_thesis(take found: List<Promise>) -> List<Promise> {
   if found is [first, second, ..]
-      and first.number is none
-      and second.number == 1
-      and not keywords.stems(first.wording).has("rebut") {
+      and first.may_be_thesis()
+      and not first.is_first_step
+      and second.number == 1 {
     _ = found.remove(0)
   }
 
   found
+}
+
+fn Promise.may_be_thesis(self) -> Bool {
+  @number is none and not keywords.stems(@wording).has("rebut")
 }

@@ -157,3 +157,30 @@ test "an opening that runs on has the promises of all its sections, but not the 
   expect promised("Hello.\n# Hook\nFirst, law.\n{rest}") == ["Law", "Cost"]
   expect promised("My partner has two points. First, law.\n{rest}") == ["Cost"]
 }
+
+test "an announcement that says first, or that a next step follows, is never the whole case" {
+  opening = each(
+    "I will first discuss cost. I will cover law and jobs.",
+    "I will first discuss cost. First, law. Second, jobs.",
+    "I will first discuss cost. Next, law. Then, jobs.",
+    "I will discuss cost. Then I will make two points: law and jobs.",
+    "I will discuss cost. I will then turn to my case. First, law. Second, jobs.",
+  )
+  expect promised(opening) == ["Cost", "Law", "Jobs"]
+}
+
+test "a step that follows another point leaves the whole case out" {
+  rest = each(
+    "I will cover cost, and then I will cover law.",
+    "First, cost. Then I will cover law.",
+    "Then we will all pay. First, cost. Second, law.",
+  )
+  expect promised("I will prove that bans fail. {rest}") == ["Cost", "Law"]
+}
+
+test "a next step that only resembles the first is a new point" {
+  expect promised("I will first discuss health. I will then cover mental health and jobs.")
+    == ["Health", "Mental health", "Jobs"]
+  expect promised("I will first discuss mental health. Then, health.")
+    == ["Mental health", "Health"]
+}

@@ -189,7 +189,7 @@ fn announced(plan: Steps) -> Text {
     first.replace("_", "cost"),
     pick(asides, plan.aside),
     pick(next_steps, plan.next).replace("_", rest),
-    if plan.is_one_list { "" } else { "Finally, noise." },
+    if plan.is_one_list { "" } else { "Then, noise." },
     pick(goings_over, plan.going_over),
   ].join(" ")
 }
@@ -200,4 +200,13 @@ test "each point that's announced in turn is promised once, and has its own sect
   expect linked(opening, ["Health", "Jobs", "Noise"]) == ["-", "Health", "Jobs", "Noise"]
   expect linked(opening, ["Point 1", "Point 2", "Point 3"])
     == ["Point 1", "Point 2", "Point 3", "-"]
+}
+
+test "a rebuttal, or a step before the speaker's own count, takes no number from a point" {
+  opening = each(
+    "I will first rebut them. I will then cover cost and law.",
+    "I will first explain our model. I will then make two points: cost and law.",
+    "I will first explain our model. First, cost. Second, law.",
+  )
+  expect linked(opening, ["Model", "Rebuttal", "Point 1", "Point 2"])[1..] == ["Point 1", "Point 2"]
 }

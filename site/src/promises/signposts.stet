@@ -85,16 +85,32 @@ pub fn is_further_verb(words: [Word], at: Int) -> Bool {
 
 // If the words begin like "I will also show" or "we are going to argue", how many that takes.
 pub fn cue_size(words: [Word]) -> Int? {
+  verb = try verb_to_come(words)
+
+  // In "I will rebut their case", the verb is the point.
+  stem = keywords.stem(words[verb].plain)
+  if stem == "rebut" { verb } else if speaking_verbs.has(stem) { verb + 1 } else { none }
+}
+
+// If the words begin like "I will also" or "we are going to", the position of the verb after that.
+fn verb_to_come(words: [Word]) -> Int? {
   if plain_at(words, 0) is not "i" | "i'd" | "i'll" | "i'm" | "we" | "we'll" | "we're" {
     return none
   }
 
   verb = 1 + try words[1..].find_where(word => not is_helper(word.plain))
-  if not words[..verb].any(word => looks_ahead(word.plain)) { return none }
+  if words[..verb].any(word => looks_ahead(word.plain)) { verb } else { none }
+}
 
-  // In "I will rebut their case", the verb is the point.
-  stem = keywords.stem(words[verb].plain)
-  if stem == "rebut" { verb } else if speaking_verbs.has(stem) { verb + 1 } else { none }
+pub type Step = first | next
+
+// The step that's announced by the "I" of "I will first", "I will then" or "then I will". "Then we
+// will all pay" announces nothing.
+pub fn step_at(words: [Word], at: Int) -> Step? {
+  verb = at + try verb_to_come(words[at..])
+  if words[at].plain.starts_with("we") and cue_size(words[at..]) is none { return none }
+  if words[at..verb].any(word => keywords.ordinal(word.plain) == 1) { return :first }
+  if words[max(0, at - 1)..verb].any(word => word.plain == "then") { Step.next } else { none }
 }
 
 fn looks_ahead(word: Str) -> Bool {

@@ -11,12 +11,13 @@ pub view Method() {
       "argument that lists its own subpoints can be mistaken for one."
     </Note>
     <Note title="Promises">
-      "These are looked for in the opening. A promise is a point that’s counted off (“First…”, "
-      "“my second argument is…”), announced (“I will show…”), or listed (“three reasons: a, b and "
-      "c”, or bullets). What “my partner” will do is left out, up to the next “I will”, “I have two "
+      "These are looked for in the opening. A promise is a point that’s counted off (“First…”, “my "
+      "second argument is…”), announced (“I will show…”), or listed (“three reasons: a, b and c”, "
+      "or bullets). What “my partner” will do is left out, up to the next “I will”, “I have two "
       "points” or “my first point”. So is a statement of the whole case that comes before the "
-      "first point. A listed point that’s named again is counted once, and stands until every "
-      "mention of it is struck out."
+      "first point. An announcement that says “I will first”, or that “I will then” or “Then I "
+      "will” follows, is always a promise. A listed point that’s named again is counted once, and "
+      "stands until every mention of it is struck out."
     </Note>
     <Note title="Sections">
       "A heading is a line of up to {layout.most_heading_words} words that doesn’t end like a "
