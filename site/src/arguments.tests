@@ -95,3 +95,44 @@ test "each point goes by the last sentence of its argument, however that's laid 
     expect end == ends[at] or ends[at] == "Nothing said"
   }
 }
+
+const conclusions: List<Text> = [
+  "Conclusion", "Conclusions", "Closing statement", "CLOSING REMARKS", "Concluding Remarks",
+]
+
+const conclusion_styles: List<Text> = ["_\n", "_:\n", "**_**\n", "# _\n", "_: ", "**_:** "]
+
+// Any of these can stand in a conclusion, with an argument's title at the _.
+const recaps: List<Text> = [
+  "Health has an impact on jobs and their cost.\n",
+  "### _\nIt matters.\n",
+  "### _\n#### In short\nHealth has an impact.\n",
+  "### _ (continued)\nIt matters.\n",
+  "Subpoint A: _\nIt matters.\n",
+  "Impact:\nHealth has an impact.\n",
+]
+
+data Conclusion { title: u8, style: u8, recaps: Returns }
+
+test "however a conclusion sums up, each point goes by its own argument or by none" (
+  plan: Plan,
+  conclusion: Conclusion,
+  dropped: u8,
+) {
+  (draft, ends) = written(Plan { ..plan, returns: [] })
+  var text = "{draft.trim_suffix("Conclusion\nVote for us.")}", expected = ends
+
+  // The last argument may never have been begun.
+  if dropped % 2 == 1 {
+    text = text.cut_text("\n{pick(heading_styles, plan.style).replace("_", "Jobs")}\n").0 + "\n"
+    expected[2] = "No section"
+  }
+
+  title = pick(conclusions, conclusion.title)
+  text.add(pick(conclusion_styles, conclusion.style).replace("_", title) + "Vote for us.\n")
+  for drawn in conclusion.recaps {
+    text.add(pick(recaps, drawn.wording).replace("_", pick(titles, drawn.argument)))
+  }
+
+  expect ends_found(text) == expected
+}

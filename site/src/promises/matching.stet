@@ -3,7 +3,7 @@
 import unicode
 import ../draft/continuing
 import ../draft/headings { is_label_title, title_joint }
-import ../draft/speech { Section, Speech }
+import ../draft/speech { Section, Speech, is_within }
 import ./finding { Promise }
 import ./keywords
 
@@ -24,11 +24,22 @@ spec fn is_in_body(speech: Speech, link: Link) -> Bool {
   speech.opening_size <= link.section < speech.sections.size
 }
 
+// The harm would be a point that's stamped heard because the speaker summed it up.
+spec fn is_clear_of_conclusions(speech: Speech, link: Link) -> Bool {
+  every outer, section in speech.sections {
+    not (is_within(speech, link.section, outer) and is_conclusion(section.title()))
+  }
+}
+
 // Gives a link or none for each promise. The best matches choose first.
 pub fn links(speech: Speech, promises: [Promise]) -> List<Link?> {
   claim result.size == promises.size
   claim every best in result {
     if best is some(link) { is_in_body(speech, link) }
+  }
+
+  claim every best in result {
+    if best is some(link) { is_clear_of_conclusions(speech, link) }
   }
 
   var found: List<Link?> = List.filled(promises.size, none)
@@ -146,9 +157,12 @@ fn number_in(title: Str) -> Int? {
 }
 
 // A conclusion repeats the points, and delivers none of them.
-fn Clues.is_summing_up(self) -> Bool {
-  @stacked == ["closing"]
-    or @stacked.any(word => word is "conclusion" | "conclude" | "summary" | "summing")
+fn is_conclusion(title: Str) -> Bool { sums_up(keywords.of(title)) }
+
+fn Clues.is_summing_up(self) -> Bool { sums_up(@stacked) }
+
+fn sums_up(words: [Text]) -> Bool {
+  words is ["closing"] or words.any(word => word is "conclusion" | "conclude" | "summary" | "summing")
 }
 
 fn Clues.compare(self, stems: Set<Text>, number: Int) -> (Reason, (Int, Int, Int))? {
