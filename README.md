@@ -78,6 +78,7 @@ A point goes by the one section that it's linked to, with that section's subhead
 **Links and edits**
 
 - Every link on the form points at a section that exists, whether it was found, made by hand or saved. A link that's found never points into the opening, and every promise is made by sentences of the opening, and never by a hold.
+- No link is found to a conclusion, or to anything under one, so those deliver a point only if the coach links it by hand. Knowing a conclusion by its title is only tested.
 - Going by an argument's continuation never makes it end sooner. Finding the continuation, and giving it the link, are only tested.
 - The coach's choice in Relink overrides the link that was found, unless it names a section that isn't there. It applies only while the promise keeps its wording.
 - After an edit, each struck sentence has the words of one that was struck before, and each link that's still made by hand is on a section with the same title as before.
@@ -119,6 +120,8 @@ These rules won't catch every layout.
 - A label with no text stays a label if a tagline is joined to it. It isn't joined to a heading that has a # or a number, is a continuation, or is the best one for some promise.
 
 **Continuations.** A heading continues an earlier one if it repeats that title and adds only "continued" or "cont'd", before or after it, whatever the punctuation or letter case. Straight after that section, it's a subheading of it. If other sections come between, the last continuation takes the automatic link, so the point goes by its last part alone. A link that's made by hand stays where it's put. Of two headings that were joined, either title will do. "Bullying continued." is a sentence, and "Evidence (continued)" is a label too.
+
+**Conclusions.** A heading is a conclusion if it has the word conclusion, conclude, summary or summing, is just Closing, or begins with Conclusions, Closing statement, Closing remarks or Concluding remarks, after any number or a word such as "My". Letter case doesn't matter. Those four titles are read as Conclusion is, so each can run into its paragraph. No link is found to a conclusion, to any subheading or continuation under one, or to a heading whose only text is under one. Relink can still choose them.
 
 **A heading with no text** is joined to the next one of its level, as "Point two" is to "Cost", or a title to its tagline. It's left as an unwritten section, whose point is "Nothing said", if the next has a higher number, if that is Rebuttal or Conclusion, or if both begin with # and the first is more than a label. It's unwritten too if each of the two shares a key word with a different promise, as "Cost" and "Health" do, even if the lower is the draft's last line. A word that two promises use doesn't count. If the lower would be a subheading, it stays one unless it's the draft's best heading for that other promise, and the upper doesn't name that promise too.
 

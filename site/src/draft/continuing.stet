@@ -1,5 +1,6 @@
 // A heading such as "Cost (continued)" goes on with an earlier section.
 import unicode
+import ./concluding { is_in_conclusion }
 import ./headings { title_joint }
 import ./speech { Speech }
 
@@ -27,10 +28,11 @@ fn wordings(title: Str) -> List<Text> {
 }
 
 // The section in which this one's argument ends. A continuation that's one of its subheadings is
-// already part of it.
+// already part of it, and one in a conclusion only sums it up.
 pub fn last_part(speech: Speech, position: Int) -> Int {
   require 0 <= position < speech.sections.size
   claim position <= result < speech.sections.size
+  claim result == position or not is_in_conclusion(speech, result)
 
   // The harm would be a continuation that gets a point heard sooner.
   claim speech.whole(position).to <= speech.whole(result).to
@@ -38,9 +40,11 @@ pub fn last_part(speech: Speech, position: Int) -> Int {
   first = origin(speech, position) else position
   var last = position
   for at in position + 1..speech.sections.size {
-    invariant last == position or speech.last_within(position) < last
+    invariant last == position
+      or (speech.last_within(position) < last and not is_in_conclusion(speech, last))
 
     continued = origin(speech, at) else continue
+    if is_in_conclusion(speech, at) { continue }
     if (continued == first or continued == last) and speech.last_within(last) < at { last = at }
   }
 

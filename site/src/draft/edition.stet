@@ -31,4 +31,6 @@ pub fn Edition.has_holds(self) -> Bool { self is not :first | :second | :third |
 
 pub fn Edition.keeps_first_steps(self) -> Bool { @is_after_fifth() }
 
+pub fn Edition.knows_all_conclusions(self) -> Bool { @is_after_fifth() }
+
 fn Edition.is_after_fifth(self) -> Bool { self is not :first | :second | :third | :fourth | :fifth }

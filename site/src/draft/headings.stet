@@ -2,6 +2,7 @@
 import unicode
 import ../promises/keywords
 import ../promises/signposts { is_point_noun }
+import ./concluding
 import ./continuing { continues }
 import ./edition { Edition }
 
@@ -9,12 +10,14 @@ import ./edition { Edition }
 pub type Role = plain | subpoint | label
 
 // `marks` is how many # it was written with, which is taken to be one if it ran into its paragraph.
-// One that follows an unwritten heading is neither joined to that nor put under it.
+// A stock one is just Rebuttal or a name for a conclusion. One that follows an unwritten heading is
+// neither joined to that nor put under it.
 pub data Heading {
   title: Text,
   marks: Size,
   is_run_in: Bool,
   role: Role,
+  is_stock: Bool,
   follows_unwritten: Bool = false,
 }
 
@@ -32,7 +35,8 @@ pub fn Heading.new(written: Str, rules: Edition, is_run_in: Bool = false) -> Hea
     :plain
   }
 
-  Heading { title, marks, is_run_in, role }
+  is_stock = lower == "rebuttal" or concluding.is_name(title, rules)
+  Heading { title, marks, is_run_in, role, is_stock }
 }
 
 const label_words: List<Text> = [
@@ -80,10 +84,10 @@ fn Heading.is_ended_by(self, below: Heading) -> Bool {
       or not continuing.subjects(below.title).is_empty()
   }
 
-  below.is_stock() or (@marks > 0 and is_below_marked and not @is_bare())
+  below.is_stock or (@marks > 0 and is_below_marked and not @is_bare())
 }
 
-pub fn Heading.is_unmistakable(self) -> Bool { @number() is not none or @is_stock() }
+pub fn Heading.is_unmistakable(self) -> Bool { @number() is not none or @is_stock }
 
 // Gives the 2 of "2. Cost", "Point two" or "Second argument".
 fn Heading.number(self) -> Int? {
@@ -95,8 +99,6 @@ fn Heading.number(self) -> Int? {
   (digits, rest) = unicode.split_prefix_where(@title, c => c.is_digit())
   if rest.first_bytes(2) is ". " | ") " { digits.parse_digits(10) } else { none }
 }
-
-fn Heading.is_stock(self) -> Bool { @title.lower_ascii() is "rebuttal" | "conclusion" }
 
 pub fn Heading.takes_in(self, later: Heading) -> Bool {
   if later.is_label() { return not @is_label() }

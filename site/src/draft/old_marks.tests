@@ -216,3 +216,9 @@ test "a link that version 5 saved stays with a promise that repeats a first step
   text = "I will first discuss money. First, the lost money. Second, law.\nCost\nNo."
   expect link_now(text, 1, wording: "The lost money", rules: :fifth) == "Cost"
 }
+
+test "marks that version 5 saved stay put where a conclusion is now found" {
+  text = "First, money.\nCost\nClosing statement\nNo.\nConclusions: It is so. Vote.\nLaw\nYes."
+  expect [1, 2].map(at => link_now(text, at, rules: :fifth)) == ["Closing statement", "Law"]
+  expect cuts_now(text, [2, 4], rules: :fifth) == [2, 4]
+}

@@ -3,6 +3,7 @@ import unicode
 import ../spoken/citations
 import ../spoken/figures
 import ../spoken/thousands
+import ./concluding
 import ./edition { Edition }
 import ./headings { Heading }
 import ./sentences
@@ -121,9 +122,10 @@ fn run_in_label(line: Line) -> (Str, Str)? {
   (label, some(after)) = line.text.cut(':') else return none
   rest = after.trim_prefix("**").trim()
   words = label.lower_ascii().words().list().map(word => "{word}")
-  is_label = words is ["rebuttal" | "conclusion" | "introduction"]
-    | ["point" | "argument" | "contention", _]
-    | ["first" | "second" | "third", "point" | "argument"]
+  is_label = concluding.is_name(words.join(" "), line.rules)
+    or words is ["rebuttal" | "introduction"]
+      | ["point" | "argument" | "contention", _]
+      | ["first" | "second" | "third", "point" | "argument"]
   is_bold = label.starts_with("**") and (label.ends_with("**") or after.starts_with("**"))
   has_sentence = not sentences.finished(rest, line.rules).is_empty() or line.ends_with_source()
   if (is_label or is_bold) and has_sentence { (label, rest) } else { none }

@@ -3,6 +3,7 @@
 import ../promises/finding
 import ../promises/keywords
 import ../promises/matching { names }
+import ./concluding { is_conclusion }
 import ./edition { Edition }
 import ./headings { Heading }
 import ./layout { Piece }
@@ -27,6 +28,7 @@ pub fn mark(edit pieces: List<Piece>, last_line: Piece?, rules: Edition) {
     if speech.sections.size > first_reading.opening_size
         and not speech.has_text(section)
         and section.heading is some(above)
+        and not (rules.knows_all_conclusions() and is_conclusion(above.title))
         and written[at] is some(below)
         and begins_another_point(above, below, topics, all) {
       piece.content = :heading(Heading { ..below, follows_unwritten: true })

@@ -25,7 +25,7 @@ pub fn opening_size(speech: Speech, rules: Edition) -> Int {
 
   headed = headed_opening_size(speech)
   if not promises_in(speech, 0, headed, rules).is_empty() { return headed }
-  last_named = matching.last_headings(speech)
+  last_named = matching.last_headings(speech, rules)
   for position in headed..speech.sections.size {
     for stems in matching.own_stems(promises_in(speech, position, position + 1, rules)) {
       if stems.any(stem => last_named.get(stem) is some(last) and last > position) {

@@ -77,3 +77,8 @@ pub fn number_named(word: Str) -> Int? {
     else ordinal(word)
     else ["one", "two", "three", "four", "five"].find(word).map(at => at + 1)
 }
+
+// "12" and "xii" are numerals.
+pub fn is_numeral(word: Str) -> Bool {
+  word.parse_digits(10) is not none or word.char_list().all(c => c is 'i' | 'v' | 'x')
+}

@@ -1,9 +1,11 @@
 // Links each promise to the section that delivers it. A wrong link could stamp a point heard that
 // isn't in the speech at all, so a promise with no good match is left without one.
 import unicode
+import ../draft/concluding { has_only_conclusions, is_conclusion, is_in_conclusion }
 import ../draft/continuing
+import ../draft/edition { Edition }
 import ../draft/headings { is_label_title, title_joint }
-import ../draft/speech { Section, Speech, is_within }
+import ../draft/speech { Section, Speech }
 import ./finding { Promise }
 import ./keywords
 
@@ -24,13 +26,6 @@ spec fn is_in_body(speech: Speech, link: Link) -> Bool {
   speech.opening_size <= link.section < speech.sections.size
 }
 
-// The harm would be a point that's stamped heard because the speaker summed it up.
-spec fn is_clear_of_conclusions(speech: Speech, link: Link) -> Bool {
-  every outer, section in speech.sections {
-    not (is_within(speech, link.section, outer) and is_conclusion(section.title()))
-  }
-}
-
 // Gives a link or none for each promise. The best matches choose first.
 pub fn links(speech: Speech, promises: [Promise]) -> List<Link?> {
   claim result.size == promises.size
@@ -38,8 +33,9 @@ pub fn links(speech: Speech, promises: [Promise]) -> List<Link?> {
     if best is some(link) { is_in_body(speech, link) }
   }
 
+  // The harm would be a point that's stamped heard because the speaker summed it up.
   claim every best in result {
-    if best is some(link) { is_clear_of_conclusions(speech, link) }
+    if best is some(link) { not is_in_conclusion(speech, link.section) }
   }
 
   var found: List<Link?> = List.filled(promises.size, none)
@@ -47,7 +43,9 @@ pub fn links(speech: Speech, promises: [Promise]) -> List<Link?> {
   // Of two sections that match equally well, the later gives the more cautious stamp.
   for candidate in candidates(speech, promises).sorted_by(it => (it.rank, -it.link.section)) {
     invariant every best in found {
-      if best is some(link) { is_in_body(speech, link) }
+      if best is some(link) {
+        is_in_body(speech, link) and not is_in_conclusion(speech, link.section)
+      }
     }
 
     section = candidate.link.section
@@ -62,13 +60,18 @@ pub fn links(speech: Speech, promises: [Promise]) -> List<Link?> {
 }
 
 fn candidates(speech: Speech, promises: [Promise]) -> List<Candidate> {
-  claim every it in result { is_in_body(speech, it.link) }
+  claim every it in result {
+    is_in_body(speech, it.link) and not is_in_conclusion(speech, it.link.section)
+  }
 
   stems = own_stems(promises)
   var found = List<Candidate>()
   for section in speech.opening_size..speech.sections.size {
-    invariant every it in found { is_in_body(speech, it.link) }
+    invariant every it in found {
+      is_in_body(speech, it.link) and not is_in_conclusion(speech, it.link.section)
+    }
 
+    if is_in_conclusion(speech, section) or has_only_conclusions(speech, section) { continue }
     clues = Clues(speech, section)
     if clues.is_summing_up() { continue }
     titles = speech.titles_down_to(section)
@@ -110,11 +113,15 @@ fn is_whole_argument(speech: Speech, outer: Candidate, inner: Candidate, all: [C
 }
 
 // For each stem, the last section that a promise could be linked to by a word of its heading.
-pub fn last_headings(speech: Speech) -> Map<Text, Int> {
+pub fn last_headings(speech: Speech, rules: Edition) -> Map<Text, Int> {
   var last = Map<Text, Int>()
   for section in 1..speech.sections.size {
     clues = Clues(speech, section)
     if clues.is_summing_up() { continue }
+    if rules.knows_all_conclusions() and is_conclusion(speech.sections[section].title()) {
+      continue
+    }
+
     for word in clues.heading { last[keywords.stem(word)] = section }
   }
 
@@ -156,14 +163,7 @@ fn number_in(title: Str) -> Int? {
   keywords.words(title).filter_map(word => keywords.number_named(word)).first()
 }
 
-// A conclusion repeats the points, and delivers none of them.
-fn is_conclusion(title: Str) -> Bool { sums_up(keywords.of(title)) }
-
-fn Clues.is_summing_up(self) -> Bool { sums_up(@stacked) }
-
-fn sums_up(words: [Text]) -> Bool {
-  words is ["closing"] or words.any(word => word is "conclusion" | "conclude" | "summary" | "summing")
-}
+fn Clues.is_summing_up(self) -> Bool { concluding.sums_up(@stacked) }
 
 fn Clues.compare(self, stems: Set<Text>, number: Int) -> (Reason, (Int, Int, Int))? {
   shared = @heading.filter(word => stems.has(keywords.stem(word)))

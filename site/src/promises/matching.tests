@@ -210,3 +210,22 @@ test "a rebuttal, or a step before the speaker's own count, takes no number from
   )
   expect linked(opening, ["Model", "Rebuttal", "Point 1", "Point 2"])[1..] == ["Point 1", "Point 2"]
 }
+
+test "a conclusion's name can have a number, a tagline or a subject" {
+  title =
+    each("IV. Conclusions", "My closing statement", "Closing remarks: cost", "Point 3: Conclusions")
+  expect linked("First, high cost.", ["{title}\nThe cost is high."]) == ["-"]
+}
+
+expect linked("First, jumping.", ["Jumping to conclusions"]) == ["Jumping to conclusions"]
+
+test "a conclusion that shares a word with a promise keeps its subheadings" {
+  sections = ["Closing schools", "Closing statement\n## Health"]
+  expect linked("First, closing schools. Second, health.", sections) == ["Closing schools", "-"]
+}
+
+test "a conclusion under a heading doesn't deliver for it, or take in its other subheadings" {
+  expect linked("First, cost.", ["Cost\nSubpoint A\n### Closing remarks"]) == ["-"]
+  expect linked("First, cost.", ["Cost\nYes.\n## Closing remarks"]) == ["Cost"]
+  expect linked("First, cost.", ["Arguments\n## Summary\nYes.\n## Cost"]) == ["Cost"]
+}

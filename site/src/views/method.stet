@@ -91,10 +91,12 @@ pub view Method() {
     <Note title="Links">
       "A promise is linked to the heading that shares the most of its key words, leaving out any "
       "that other promises use too. Failing that, it goes to a section whose first sentence "
-      "repeats them, or whose heading is only its number. A conclusion delivers nothing, and a "
-      "rebuttal, or another argument’s label, delivers a point only if nothing else matches. A "
-      "promise that’s linked to a subheading goes by that part alone. This goes by words and not "
-      "by meaning, so check each link, and use Relink to overrule it."
+      "repeats them, or whose heading is only its number. No link is found to a conclusion, or to "
+      "any subheading under one. That’s a heading such as Conclusion, Conclusions, Summary, "
+      "Closing statement, Closing remarks or Concluding remarks. A rebuttal, or another argument’s "
+      "label, delivers a point only if nothing else matches. A promise that’s linked to a "
+      "subheading goes by that part alone. This goes by words and not by meaning, so check each "
+      "link, and use Relink to overrule it."
     </Note>
     <Note title="Stamps">
       "A point is heard if its section ends before the bell, and ending on the bell is too late. "
