@@ -23,6 +23,11 @@ pub fn halfway_through_cost(lines: Str) -> Text {
   "First, cost. Second, health.\n\nCost\nFares rose.\n{lines}\nPupils walk.\n\nHealth\nLungs heal."
 }
 
+// The opening ends at 0:11, and Health takes 4 seconds.
+pub fn with_cost(lines: Str) -> Text {
+  "First, cost. Second, health.\n\nCost\n{lines}\n\nHealth\nLungs heal."
+}
+
 // At a beat a second, the opening ends at 0:11, and the sentences after it take 4, 5 and 4 seconds.
 pub const held = """
   First, cost. Second, health.
@@ -74,4 +79,8 @@ pub fn paste_copy(tab: BrowserTab) -> Text {
   copied = tab.copied() else panic("nothing was copied")
   paste_speech(tab, copied)
   copied
+}
+
+pub fn section_titles(tab: BrowserTab) -> List<Text> {
+  tab.texts(css(".section-times td:first-child"))
 }

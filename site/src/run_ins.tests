@@ -1,0 +1,25 @@
+// Words that run into a paragraph before a colon, as the coach sees them on the page.
+import test_tabs
+import ./helpers { fates, open_speech, section_rows, section_titles, stamps, with_cost }
+
+with test_tabs
+
+test "a sentence with a colon doesn't end its argument" {
+  sentence = each("Point taken: pupils walk.", "**Remember:** pupils walk.")
+  tab = open_speech("0:18", text: with_cost("Fares rose.\n{sentence}"))
+  expect stamps(tab)[0] == "Cut short" and fates(tab)[0].starts_with("Cost would end at 0:24.")
+  expect section_titles(tab) == ["Opening", "Cost", "Health"]
+}
+
+test "a bold label is still a subheading" {
+  tab = open_speech("0:18", text: with_cost("Fares rose.\n**Evidence:** Pupils walk."))
+  expect section_titles(tab) == ["Opening", "Cost", "Evidence", "Health"]
+  expect fates(tab)[0].starts_with("Cost would end at 0:20.")
+}
+
+test "a draft whose arguments all have run-in headings keeps them" {
+  arguments = "**Cost:** Fares rose. Fees rose.\n**Health:** Lungs heal. Hearts heal."
+  tab = open_speech("0:18", text: "First, cost. Second, health.\n{arguments}")
+  expect fates(tab)[0].starts_with("Cost would end at 0:19.")
+  expect section_rows(tab)[2] == "Health | Never reached | 0:19 | 0:27 | 0:08"
+}
