@@ -136,3 +136,38 @@ test "however a conclusion sums up, each point goes by its own argument or by no
 
   expect ends_found(text) == expected
 }
+
+// Any of these can begin a sentence of an argument.
+const lead_words: List<Text> = [
+  "Point taken:",
+  "POINT MADE:",
+  "Argument over:",
+  "Contention aside:",
+  "**Point taken:**",
+  "**Remember:**",
+  "**Remember**:",
+  "**Key point:**",
+  "**Fares hurt the poor:**",
+  "**Jobs and health:**",
+  "**Introduction:**",
+]
+
+const sentence_ends: List<Text> = ["pupils walk.", "Pupils walk. They", "pupils walk (Smith, 2020)"]
+
+test "whatever words lead into an argument's sentences, they're spoken and make no section" (
+  plan: Plan,
+  leads: (u8, u8),
+  end: u8,
+) {
+  (draft, ends) = written(plan)
+  first = "{pick(lead_words, leads.0)} {pick(sentence_ends, end)}"
+  led = draft
+    .replace("Listen.\n", "{first}\nListen.\n")
+    .replace("That makes", "{pick(lead_words, leads.1)} That makes")
+  (plain, speech) = (layout.read(draft), layout.read(led))
+  expect speech.sections.map(it => (it.title(), it.depth))
+    == plain.sections.map(it => (it.title(), it.depth))
+  for at, found in ends_found(led) {
+    expect found == ends[at].replace("That makes", "{pick(lead_words, leads.1)} That makes")
+  }
+}
