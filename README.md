@@ -119,6 +119,12 @@ These rules won't catch every layout.
 - A label gets a promise's link only as a last resort, unless its main heading shares a word with that promise too. So the "Impact:" under Cost delivers "the health impact" only if no other section matches it.
 - A label with no text stays a label if a tagline is joined to it. It isn't joined to a heading that has a # or a number, is a continuation, or is the best one for some promise.
 
+**Run-in headings.** Words before a colon head the paragraph that they run into if they're bold, or are a title such as "Point 2", "Argument B", Rebuttal or Conclusion. A sentence that begins "Point taken:", or with Point, Argument or Contention and another word that doesn't number or letter it, is all speech. So are bold words under an argument whose heading has its own line, unless they're a label, a subpoint, a numbered point, Rebuttal or a conclusion.
+
+- Two more kinds stay headings there, since speech would get a point stamped heard too soon: a continuation of another argument, and the only heading for another promise, straight below a heading that has no text.
+- A draft whose arguments all have run-in headings keeps them. The opening's headings, Rebuttal and one with no subject, such as "My case", aren't arguments. Nor is one such as "Our model", which has no number and names no promise, if only run-in headings name most of the promises.
+- Under those, in a draft that has an argument with its own line, bold words are speech unless only run-in headings name their promise. Under a conclusion with its own line, they're speech as under an argument.
+
 **Continuations.** A heading continues an earlier one if it repeats that title and adds only "continued" or "cont'd", before or after it, whatever the punctuation or letter case. Straight after that section, it's a subheading of it. If other sections come between, the last continuation takes the automatic link, so the point goes by its last part alone. A link that's made by hand stays where it's put. Of two headings that were joined, either title will do. "Bullying continued." is a sentence, and "Evidence (continued)" is a label too.
 
 **Conclusions.** A heading is a conclusion if it has the word conclusion, conclude, summary or summing, is just Closing, or begins with Conclusions, Closing statement, Closing remarks or Concluding remarks, after any number or a word such as "My". Letter case doesn't matter. Those four titles are read as Conclusion is, so each can run into its paragraph. No link is found to a conclusion, to any subheading or continuation under one, or to a heading whose only text is under one. Relink can still choose them.

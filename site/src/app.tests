@@ -92,7 +92,7 @@ test "a draft that version 5 saved keeps its marks, and its cuts count as made b
   tab = open_tab("/")
   tab.store(:local, "draft", saved_by_version_5)
   tab.reload()
-  saved: List<Text> = ["pupils walk.", "Lungs heal."]
+  saved: List<Text> = ["Point taken: pupils walk.", "Lungs heal."]
   expect tab.texts(css(".struck .sentence")) == saved
   tab.click(css("#section-1 button"))
   tab.reload()

@@ -2,6 +2,7 @@
 import unicode
 import ../promises/keywords
 import ../promises/signposts { is_point_noun }
+import ../spoken/numbers
 import ./concluding
 import ./continuing { continues }
 import ./edition { Edition }
@@ -98,6 +99,27 @@ fn Heading.number(self) -> Int? {
 
   (digits, rest) = unicode.split_prefix_where(@title, c => c.is_digit())
   if rest.first_bytes(2) is ". " | ") " { digits.parse_digits(10) } else { none }
+}
+
+// Such as "2. Cost", "Point B: Cost" or "My second argument".
+pub fn Heading.is_numbered_point(self) -> Bool {
+  words = keywords.words(@title)
+  @number() is not none
+    or (words is [noun, next, ..] and is_point_noun(noun) and is_numbering(next))
+    or (words is ["my" | "our", nth, noun, ..] and is_point_noun(noun) and is_numbering(nth))
+}
+
+// Whether a text begins as "Point taken" does, with a word where a number or a letter should be.
+pub fn only_sounds_like_point(text: Str) -> Bool {
+  keywords.words(text) is ["point" | "argument" | "contention", next, ..] and not is_numbering(next)
+}
+
+fn is_numbering(word: Str) -> Bool {
+  word.char_count() == 1
+    or word.char_list().any(c => c.is_digit())
+    or keywords.is_numeral(word)
+    or keywords.ordinal(word) is not none
+    or numbers.is_name(word)
 }
 
 pub fn Heading.takes_in(self, later: Heading) -> Bool {

@@ -6,11 +6,12 @@ import ../spoken/figures
 import ../spoken/phrases
 import ./continuing
 import ./edition { Edition, latest }
-import ./headings { Heading }
+import ./headings { Heading, only_sounds_like_point }
 import ./holds
-import ./pasted { Line, word_count }
+import ./pasted { Line, Pasted, word_count }
 import ./sentences { starts_in_lower_case }
 import ./speech { Content, Sentence, Setting, Speech }
+import ./stressing
 import ./unwritten
 
 pub const most_heading_words = 8
@@ -70,7 +71,19 @@ pub fn homes(found: [Piece], rules: Edition) -> List<Int> {
 // The headings, sentences, directions and holds in order. A direction or a hold goes before any
 // sentence that it interrupts.
 pub fn pieces(draft: Str, rules: Edition) -> List<Piece> {
-  tidied = pasted.tidy(draft, rules)
+  var found = pieces_in(pasted.tidy(draft, rules, []), rules)
+  if rules.speaks_lead_words() {
+    stressed = stressing.rows(found, rules)
+    if not stressed.is_empty() {
+      found = pieces_in(pasted.tidy(draft, rules, stressed), rules)
+    }
+  }
+
+  if rules.has_holds() { find_holds(edit found, rules) }
+  found
+}
+
+fn pieces_in(tidied: Pasted, rules: Edition) -> List<Piece> {
   laid_out = blocks(tidied.lines)
   var found = laid_out.flat_map(block => pieces_of(block, rules))
   for line in tidied.directions { found.push(piece_at(:direction(line.text), spots_of(line))) }
@@ -80,7 +93,6 @@ pub fn pieces(draft: Str, rules: Edition) -> List<Piece> {
     unwritten.mark(edit found, last_line_as_heading(tidied.lines, laid_out), rules)
   }
 
-  if rules.has_holds() { find_holds(edit found, rules) }
   found
 }
 
@@ -156,6 +168,7 @@ fn is_wrapped(lines: [Line], at: Int, above: Kind) -> Bool {
 fn kind_of(lines: [Line], at: Int, earlier: [Block]) -> Kind {
   above = earlier.last()?.kind else Kind.heading
   (text, rules) = (lines[at].text, lines[at].rules)
+  if lines[at].is_stressed { return :prose }
   if is_marked_heading(lines[at]) { return :heading }
   if bullets.any(bullet => text.starts_with(bullet)) { return :item }
   if at + 1 < lines.size and continues_a_heading(lines[at], earlier) { return :heading }
@@ -205,7 +218,9 @@ fn looks_like_heading(lines: [Line], at: Int) -> Bool {
   lower = line.text.lower_ascii()
   words = unicode.split_where(lower, c => c is ' ' | ':').filter(word => not word.is_empty())
   if is_greeting(lower) or leads_on(words[words.size - 1]) { return false }
+  if line.rules.speaks_lead_words() and lower.starts_with("point taken:") { return false }
   has_label = words.first_items(2).any(word => word is "point" | "argument" | "contention")
+    and not is_wrapped_remark(line)
   if holds_a_sentence(line) and not has_label { return false }
   if line.text.ends_with(":") and not has_label {
     return words.size <= 3 and words[0] is not "i" | "we"
@@ -213,6 +228,13 @@ fn looks_like_heading(lines: [Line], at: Int) -> Bool {
 
   is_set_apart = has_label or (line.has_gap_above and (next?.has_gap_above else true))
   words.size <= if is_set_apart { most_words_when_set_apart } else { most_heading_words }
+}
+
+// The first line of "Point made: …" or "Argument over. They …" has no label.
+fn is_wrapped_remark(line: Line) -> Bool {
+  line.rules.speaks_lead_words()
+    and only_sounds_like_point(line.text)
+    and (word_count(line.text.cut(':').0) == 2 or holds_a_sentence(line))
 }
 
 // The stop after a section's number, as in "II. Cost", doesn't make a sentence.

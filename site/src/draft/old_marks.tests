@@ -222,3 +222,10 @@ test "marks that version 5 saved stay put where a conclusion is now found" {
   expect [1, 2].map(at => link_now(text, at, rules: :fifth)) == ["Closing statement", "Law"]
   expect cuts_now(text, [2, 4], rules: :fifth) == [2, 4]
 }
+
+test "marks that version 5 saved stay put where a run-in heading is now speech" {
+  text = "First, money.\nCost\nNo.\nPoint taken: no. No.\nLaw\n**Note:** No.\nJobs\nNo."
+  expect [1, 2, 3, 4].map(at => link_now(text, at, rules: :fifth))
+    == ["Cost", "Cost", "Law", "Jobs"]
+  expect cuts_now(text, [2, 4], rules: :fifth) == [2, 4]
+}

@@ -5,12 +5,13 @@ import ../spoken/figures
 import ../spoken/thousands
 import ./concluding
 import ./edition { Edition }
-import ./headings { Heading }
+import ./headings { Heading, only_sounds_like_point }
 import ./sentences
 
 // A line that isn't blank. The first line counts as having a gap above it. `row` is its position in
 // the draft's lines, and `end` is how many words the draft has up to the end of it. A run-in
-// heading was written on its paragraph's line.
+// heading was written on its paragraph's line. A stressed line begins with bold words that
+// aren't a heading. Either has a gap above it, so the lines above are read alike for both.
 pub data Line {
   text: Text,
   has_gap_above: Bool,
@@ -18,6 +19,7 @@ pub data Line {
   end: Int,
   rules: Edition,
   is_run_in: Bool = false,
+  is_stressed: Bool = false,
 }
 
 pub fn Line.has_final_stop(self) -> Bool {
@@ -31,7 +33,7 @@ fn Line.ends_with_source(self) -> Bool {
 // The directions are kept apart, so that nothing that reads the lines can be misled by one.
 pub data Pasted { lines: List<Line>, directions: List<Line> }
 
-pub fn tidy(draft: Str, rules: Edition) -> Pasted {
+pub fn tidy(draft: Str, rules: Edition, stressed_rows: [Int]) -> Pasted {
   var lines = List<Line>(), directions = List<Line>(), has_gap_above = true, end = 0
   for row, line in draft.lines() {
     text = without_tabs(unicode.trim(line))
@@ -44,7 +46,15 @@ pub fn tidy(draft: Str, rules: Edition) -> Pasted {
     // A divider, such as "---" or "* * *", is as good as a blank line.
     is_gap = not text.char_list().any(c => unicode.is_letter(c) or c.is_digit())
     if not is_gap {
-      lines.push(Line { text: with_plain_bullet(text, rules), has_gap_above, row, end, rules })
+      is_stressed = text.starts_with("**") and stressed_rows.has(row)
+      lines.push(Line {
+        text: with_plain_bullet(text, rules),
+        has_gap_above: has_gap_above or is_stressed,
+        row,
+        end,
+        rules,
+        is_stressed,
+      })
     }
 
     has_gap_above = is_gap
@@ -100,7 +110,9 @@ fn inside(line: Str, open: u8, close: u8) -> Str? {
 fn with_labels_set_apart(lines: [Line]) -> List<Line> {
   var parted = List<Line>()
   for at, line in lines {
-    if run_in_label(line) is some((label, rest)) and not is_in_roadmap(lines, at) {
+    if run_in_label(line) is some((label, rest))
+        and not line.is_stressed
+        and not is_in_roadmap(lines, at) {
       parted.push(Line {
         ..line,
         text: "# {label}",
@@ -122,6 +134,10 @@ fn run_in_label(line: Line) -> (Str, Str)? {
   (label, some(after)) = line.text.cut(':') else return none
   rest = after.trim_prefix("**").trim()
   words = label.lower_ascii().words().list().map(word => "{word}")
+  if line.rules.speaks_lead_words() and words.size == 2 and only_sounds_like_point(label) {
+    return none
+  }
+
   is_label = concluding.is_name(words.join(" "), line.rules)
     or words is ["rebuttal" | "introduction"]
       | ["point" | "argument" | "contention", _]

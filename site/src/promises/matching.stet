@@ -92,7 +92,7 @@ fn candidates(speech: Speech, promises: [Promise]) -> List<Candidate> {
   found.filter(inner => not found.any(outer => is_whole_argument(speech, outer, inner, found)))
 }
 
-fn rebuts(text: Str) -> Bool { keywords.stems(text).has("rebut") }
+pub fn rebuts(text: Str) -> Bool { keywords.stems(text).has("rebut") }
 
 pub fn names(title: Str, stems: Set<Text>) -> Bool {
   keywords.stems(title).any(stem => stems.has(stem))

@@ -94,3 +94,5 @@ fn whole_number(digits: Str) -> Text {
 fn digit_by_digit(digits: Str) -> Text {
   digits.bytes.map(digit => cardinal(Int(digit - '0'))).join(" ")
 }
+
+pub fn is_name(word: Str) -> Bool { small.has(word) or tens.has(word) }

@@ -30,6 +30,15 @@ pub view Method() {
       "them are read as one, but the first is taken to be unwritten if each shares a key word with "
       "a different promise, if both are numbered, or if both begin with “# ”."
     </Note>
+    <Note title="Run-in headings">
+      "A heading can run into its paragraph, before a colon, if it’s in bold or is one such as "
+      "“Point 2”, “Argument B”, Rebuttal or Conclusion. A sentence that begins “Point taken:”, or "
+      "with Point, Argument or Contention and a word that doesn’t number or letter it, is all "
+      "speech. So are bold words under an argument whose heading has its own line, unless they’re "
+      "a label, a subpoint, a numbered point, Rebuttal or a conclusion. They’re also still a "
+      "heading if they continue another argument, or begin another promised point straight below "
+      "an empty heading. A draft whose arguments all have run-in headings keeps them."
+    </Note>
     <Note title="Subheadings">
       "A heading is a subheading, and is shown with an arrow, if it begins with “Subpoint”, "
       "“Sub-point” or “Sub point”, or has more # marks than the heading that it comes under. No # "
