@@ -1,6 +1,9 @@
 // Stage directions, as the coach sees them on the page.
 import test_tabs { css }
-import ./helpers { fates, halfway_through_cost, open_speech, paste_copy, section_rows, stamps }
+import ./helpers {
+  fates, halfway_through_cost, open_speech, paste_copy, section_rows, section_titles, stamps,
+  with_cost,
+}
 
 with test_tabs
 
@@ -45,4 +48,22 @@ test "a line in square brackets is a direction however it ends, but one in round
   tab = open_speech("0:18", text: halfway_through_cost(line))
   expect tab.count(css(".direction", text: line)) == directions
   expect fates(tab)[0].starts_with("Cost would end at {end}.")
+}
+
+test "a hold in bold takes its time, and can be changed on the form" {
+  tab = open_speech("0:30", text: with_cost("Fares rose.\n**[Live rebuttal 1:30]**\nPupils walk."))
+  expect stamps(tab) == ["Cut short", "Never reached"]
+  expect fates(tab)[0].starts_with("Cost would end at 1:50.")
+  tab.type("Length of [Live rebuttal 1:30]", "0:05")
+  tab.press("enter")
+  expect stamps(tab) == ["Heard", "Heard"]
+  expect fates(tab)[0].starts_with("Cost ends at 0:25.")
+  expect fates(tab)[1].starts_with("Health ends at 0:29.")
+}
+
+test "a direction in italics doesn't end its argument" {
+  direction = each("*[Look up]*", "_[Look up]_", "*(Pause)*")
+  tab = open_speech("0:30", text: with_cost("Fares rose.\n{direction}\nPupils walk."))
+  expect fates(tab)[0].starts_with("Cost ends at 0:20.")
+  expect section_titles(tab) == ["Opening", "Cost", "Health"]
 }
