@@ -434,3 +434,24 @@ test "bold words in a draft of mixed headings go by the heading above them" {
   )
   expect nesting("First, cost. Second, health.\n{written.replace("|", "\nYes.\n")}") == expected
 }
+
+const emphases: List<(Text, Text)> = [
+  ("", ""), ("*", "*"), ("**", "**"), ("***", "***"), ("_", "_"), ("__", "__"), ("___", "___"),
+  ("**_", "_**"), ("_*", "*_"), ("**", " **"),
+]
+
+test "a draft is read just the same whatever its holds and directions are wrapped in" (
+  picks: List<Pick>,
+  drawn: Scraps,
+  seed: u32,
+) {
+  var rng = random.new(Int(seed)), wrapped = List<Text>()
+  plain = "{jumble_with_holds(drawn)}\n{jumble(picks)}"
+  for line in plain.lines() {
+    is_bracketed = line.trim().first_bytes(1) is "[" | "(" and line != "(It is so.)"
+    (open, close) = emphases[if is_bracketed { rng.below(emphases.size) } else { 0 }]
+    wrapped.push("{open}{line.trim()}{close}")
+  }
+
+  expect read(wrapped.join("\n")) == read(plain)
+}
