@@ -133,7 +133,7 @@ These rules won't catch every layout.
 
 **Bullets.** A line that begins with a single -, – or —, or with ○, ◦, ▪ or ■, with or without a space, is read as one that begins with "• ". So "— Adam Smith" is spoken, and in the opening it's a promise, as any bullet is. A - or – straight before a figure is a minus, and its line is speech.
 
-**Stage directions.** A line that lies wholly within one pair of square brackets is a stage direction, and so is one in round brackets whose words don't end like a sentence. Unless it's a hold, it takes no time, and the draft is read as if that line weren't there. It then stays on the form and in Copy as cut, whatever is struck out. "(I mean it.)" isn't one, and is timed as speech. Nor are brackets that share a line with anything else, which are timed too, or may be taken for a heading.
+**Stage directions.** A line that lies wholly within one pair of square brackets is a stage direction, and so is one in round brackets whose words don't end like a sentence. Unless it's a hold, it takes no time, and the draft is read as if that line weren't there. It then stays on the form and in Copy as cut, whatever is struck out. A direction or a hold that's wrapped in one to three asterisks or underscores is read, shown and copied without them. "(I mean it.)" isn't one, and is timed as speech. Nor are brackets that share a line with anything else, which are timed too, or may be taken for a heading.
 
 **Sources' marks.** Numbers in square brackets, as in "[3]" or "[1, 2]", and a raised number after punctuation, as in "rose.³", stay in their sentence, which is read and timed as if they weren't there. "(Smith, 2020)" is timed as speech, unless it's alone on its line, and so a direction. A line that ends with such a name and year ends like a sentence. A page number may follow the year, and "(March 2020)" and "(since 2020)" name nobody.
 

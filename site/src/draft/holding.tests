@@ -14,6 +14,7 @@ test "a new length changes only the time in the line" {
     ("[LIVE: their model, 2 minutes]", "[LIVE: their model, 1:05]"),
     ("\t[poi] \r", "\t[poi 1:05] \r"),
     ("[POI [if any] ]", "[POI [if any] 1:05]"),
+    ("**[Live 5s]**", "**[Live 1:05]**"),
     ("[POI 65s]", "[POI 65s]"),
   )
   draft = Draft { text: "Hi. We\n{before}\npay.\n{before}" }

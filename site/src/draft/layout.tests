@@ -455,3 +455,9 @@ test "a draft is read just the same whatever its holds and directions are wrappe
 
   expect read(wrapped.join("\n")) == read(plain)
 }
+
+test "emphasis makes no direction of a line that isn't one, or that it doesn't wrap" {
+  line =
+    each("*(I mean it.)*", "**[Pause]*", "*[Pause]_", "****[Pause]****", "* [Pause]", "*[Up]* now")
+  expect read(line).directions == []
+}

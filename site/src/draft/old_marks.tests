@@ -229,3 +229,11 @@ test "marks that version 5 saved stay put where a run-in heading is now speech" 
     == ["Cost", "Cost", "Law", "Jobs"]
   expect cuts_now(text, [2, 4], rules: :fifth) == [2, 4]
 }
+
+test "marks that version 5 saved stay put where a wrapped hold or direction is now found" {
+  // The first hold was a heading, and the second a sentence. The direction was part of the next.
+  text = "First, money.\nCost\nNo.\n**[Live 5s]**\nNo.\n*[POI, if any.]*\n\nLaw\nWe paid all of\n_(sigh)_\nit. No."
+  expect [1, 2, 3].map(at => link_now(text, at, rules: :fifth)) == ["Cost", "Cost", "Law"]
+  expect [1, 2, 3, 4, 5].map(at => cuts_now(text, [at], rules: :fifth))
+    == [[1].list(), [3], [4], [5], [6]]
+}

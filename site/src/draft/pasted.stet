@@ -38,8 +38,9 @@ pub fn tidy(draft: Str, rules: Edition, stressed_rows: [Int]) -> Pasted {
   for row, line in draft.lines() {
     text = without_tabs(unicode.trim(line))
     end += word_count(text)
-    if rules.has_directions() and is_stage_direction(text, rules) {
-      directions.push(Line { text, has_gap_above, row, end, rules })
+    bare = if rules.unwraps_directions() { without_emphasis(text) } else { text[..] }
+    if rules.has_directions() and is_stage_direction(bare, rules) {
+      directions.push(Line { text: bare, has_gap_above, row, end, rules })
       continue
     }
 
@@ -82,6 +83,18 @@ fn with_plain_bullet(line: Str, rules: Edition) -> Text {
   mark = line.first_chars(1)
   if dashes.char_count() != 1 and mark is not "○" | "◦" | "▪" | "■" { return line }
   "• {unicode.trim(line[mark.size..])}"
+}
+
+// Takes up to three asterisks or underscores off both ends of a line.
+fn without_emphasis(line: Str) -> Str {
+  var inner = line
+  for _ in 0..3 {
+    mark = inner.first_bytes(1)
+    if mark is not "*" | "_" { break }
+    inner = inner[1..].strip_suffix(mark) else break
+  }
+
+  unicode.trim(inner)
 }
 
 // "(pause)" and "[Pause.]" are stage directions, but "(I mean it.)" is an aside that's spoken.

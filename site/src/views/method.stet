@@ -58,9 +58,10 @@ pub view Method() {
     <Note title="Stage directions">
       "A line that lies wholly within one pair of square brackets is a stage direction. So is one "
       "in round brackets whose words don’t end like a sentence. Unless it’s a hold, it takes no "
-      "time. It’s never a heading or a promise. “(I mean it.)” isn’t one, and is timed as speech. "
-      "Nor are brackets that share a line with anything else, which are timed too, or may be taken "
-      "for a heading. A source’s mark, such as [3], takes no time."
+      "time. It’s never a heading or a promise. A direction or a hold that’s wrapped in one to "
+      "three asterisks or underscores is read as it is without them. “(I mean it.)” isn’t one, and "
+      "is timed as speech. Nor are brackets that share a line with anything else, which are timed "
+      "too, or may be taken for a heading. A source’s mark, such as [3], takes no time."
     </Note>
     <Note title="Holds">
       "A hold keeps time for live rebuttal or a point of information. It’s a direction in square "
