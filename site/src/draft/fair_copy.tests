@@ -1,3 +1,5 @@
+import random
+import ../spoken/figures
 import ./helpers { Pick, Scraps, jumble, jumble_with_holds }
 import ./layout
 
@@ -59,4 +61,59 @@ test "just the standing holds are in the copy, and they're still holds" (
 test "a section with only a POI keeps its heading" {
   held = "Hi.\n\n# Cost\n\n[POI]\n\n# Law\n\nNo."
   expect write(layout.read(held), Cuts {}) == held
+}
+
+// A figure could stand at each _.
+const spoken_lines: List<Text> = [
+  "The fare is paid by all who are over the age of _. They pay the most.",
+  "_. That is how many now walk.",
+  "We asked _, and _ said no.",
+  "The young (those aged eleven to _) pay it too.",
+  "- Fares rose by _. Fees rose.",
+  "It is what we get for a day and ½.",
+]
+
+// A passage has a numbered heading, and may end with a list that starts from 1 or from 3.
+data Passage { lines: Picks, has_list: Bool, is_list_resumed: Bool }
+type Picks = List<u8> where it.size <= 4
+type Passages = List<Passage> where it.size <= 4
+
+// The draft, and the words that are said in it. No two of its figures are neighbors, though one may
+// be a heading's.
+fn wrapped_at_figures(passages: [Passage], edit rng: random.Rng) -> (Text, List<Text>) {
+  var text = "Hello.", said: List<Text> = ["Hello."], figure = 6
+  for at, passage in passages {
+    text.add("\n\n{7 + 4 * at}. Cost\nListen.")
+    said.push("Listen.")
+    for drawn in passage.lines {
+      for count, written in spoken_lines[Int(drawn) % spoken_lines.size].split(' ').list() {
+        word = written.replace("_", "{figure}")
+        if word != written { figure += 2 }
+        is_wrapped = count > 3 and figures.is_in(word) and rng.below(4) > 0
+        text.add(if count == 0 or is_wrapped { "\n{word}" } else { " {word}" })
+        if word != "-" { said.push(word) }
+      }
+    }
+
+    if passage.has_list {
+      first = if passage.is_list_resumed { 3 } else { 1 }
+      text.add("\n{first}. Yes.\n{first + 1}. No.")
+      said += ["Yes.", "No."]
+    }
+  }
+
+  (text, said)
+}
+
+test "every word and figure is timed and copied, wherever a line wraps" (
+  passages: Passages,
+  seed: u32,
+) {
+  var rng = random.new(Int(seed))
+  (text, said) = wrapped_at_figures(passages, edit rng)
+  speech = layout.read(text)
+  timed = speech.sentences.flat_map(it => it.phrases).filter(phrase => phrase.beats > 0)
+  expect timed.map(phrase => "{phrase.text.trim()}").join(" ") == said.join(" ")
+  copied = write(speech, Cuts {}).lines().filter(line => line != "" and not line.starts_with("#"))
+  expect copied.map(line => line.trim_prefix("- ")).join(" ") == said.join(" ")
 }
