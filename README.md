@@ -133,6 +133,8 @@ These rules won't catch every layout.
 
 **Bullets.** A line that begins with a single -, – or —, or with ○, ◦, ▪ or ■, with or without a space, is read as one that begins with "• ". So "— Adam Smith" is spoken, and in the opening it's a promise, as any bullet is. A - or – straight before a figure is a minus, and its line is speech.
 
+**Numbered lines.** A number and a stop at the start of a line of speech mark a list's item only if the number is 1, or another line of speech, anywhere in the draft, begins that way with the number just before or after it. Otherwise the figure is spoken. A numbered heading is still a heading, and doesn't count as such a line. "2)" marks an item, unless it closes a bracket from the line above.
+
 **Stage directions.** A line that lies wholly within one pair of square brackets is a stage direction, and so is one in round brackets whose words don't end like a sentence. Unless it's a hold, it takes no time, and the draft is read as if that line weren't there. It then stays on the form and in Copy as cut, whatever is struck out. A direction or a hold that's wrapped in one to three asterisks or underscores is read, shown and copied without them. "(I mean it.)" isn't one, and is timed as speech. Nor are brackets that share a line with anything else, which are timed too, or may be taken for a heading.
 
 **Sources' marks.** Numbers in square brackets, as in "[3]" or "[1, 2]", and a raised number after punctuation, as in "rose.³", stay in their sentence, which is read and timed as if they weren't there. "(Smith, 2020)" is timed as speech, unless it's alone on its line, and so a direction. A line that ends with such a name and year ends like a sentence. A page number may follow the year, and "(March 2020)" and "(since 2020)" name nobody.

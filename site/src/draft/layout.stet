@@ -142,8 +142,10 @@ fn pieces_of(block: Block, rules: Edition) -> List<Piece> {
 // Gives each heading, item and paragraph, and rejoins the lines of any sentence that was wrapped.
 fn blocks(lines: [Line]) -> List<Block> {
   var found = List<Block>(), above = Kind.heading
+  listed = listed_numbers(lines)
   for at, line in lines {
-    kind = kind_of(lines, at, found)
+    var kind = kind_of(lines, at, found)
+    if kind == :item and starts_with_figure(lines, at, listed) { kind = :prose }
     if kind == :prose and is_wrapped(lines, at, above) {
       edit block = found[found.size - 1]
       block.text.add(" {line.text}")
@@ -268,6 +270,37 @@ fn is_in_list(lines: [Line], at: Int, above: Kind) -> Bool {
 
   above == :prose and (previous?.text else "").ends_with(":") and looks_like_heading(lines, at + 1)
 }
+
+// The numbers that begin lines of speech, and have a stop after them.
+fn listed_numbers(lines: [Line]) -> Set<Int> {
+  var listed = Set<Int>()
+  for at, line in lines {
+    number = number_of(line.text) else continue
+
+    // A heading that stands apart doesn't make a list with the sentence above it.
+    is_apart = line.has_gap_above and not looks_like_heading(lines, at - 1)
+    is_speech = not looks_like_heading(lines, at)
+      or is_in_list(lines, at, if is_apart { :prose } else { :item })
+    if is_speech and has_stop_after_number(line) { listed.add(number) }
+  }
+
+  listed
+}
+
+// Whether a line's number is spoken, as when it wraps after "over the age of" or "(aged 11 to".
+fn starts_with_figure(lines: [Line], at: Int, listed: Set<Int>) -> Bool {
+  number = number_of(lines[at].text) else return false
+  if not lines[at].rules.speaks_leading_figures() { return false }
+  if has_stop_after_number(lines[at]) {
+    return number != 1 and not listed.has(number - 1) and not listed.has(number + 1)
+  }
+
+  lines.get(at - 1) is some(above)
+    and above.text.cut_last('(').1 is some(rest)
+    and not rest.has(')')
+}
+
+fn has_stop_after_number(line: Line) -> Bool { line.text.cut(' ').0.ends_with(".") }
 
 // Gives the 2 of a line that begins "2. " or "2) ".
 fn number_of(text: Str) -> Int? {

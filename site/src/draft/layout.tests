@@ -461,3 +461,19 @@ test "emphasis makes no direction of a line that isn't one, or that it doesn't w
     each("*(I mean it.)*", "**[Pause]*", "*[Pause]_", "****[Pause]****", "* [Pause]", "*[Up]* now")
   expect read(line).directions == []
 }
+
+test "a number and a stop mark an item only if it's 1, or has a neighbor that isn't a heading's" {
+  (written, expected) = each(
+    ("1. Yes.", "Yes."),
+    ("2. Yes.", "2. | Yes."),
+    ("2) Yes.", "Yes."),
+    ("3. Yes.\n\nSo.\n\n2. No.", "Yes. | So. | No."),
+    ("2. Yes.\n2. No.", "2. | Yes. | 2. | No."),
+    ("1) Yes.\n2. No.", "Yes. | 2. | No."),
+    ("3. Yes.\n\n2. Cost\nNo.", "3. | Yes."),
+    ("10. Yes.\n\n11. Cost\nNo.", "10. | Yes."),
+    ("2. Yes.\n3. No", "Yes. | No"),
+    ("2. Yes\n\n3. No", "Yes | No"),
+  )
+  expect outline("Hello.\n{written}")[0] == "Opening: Hello. | {expected}"
+}

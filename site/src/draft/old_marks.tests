@@ -24,8 +24,11 @@ test "a cut doesn't pass to words that were a heading" {
   expect cuts_now("No.\n\nI beg to propose\n[Sit down]", [1]) == []
 }
 
+// With this line, the "2. Law" of a jumble is a list's item in every edition.
+const last_item = "\n1. No."
+
 test "a draft with no directions keeps its cuts as they are" (picks: List<Pick>, pick: u8) {
-  text = jumble(picks.filter(it => not it.is_direction)) + "\nNo."
+  text = jumble(picks.filter(it => not it.is_direction)) + last_item
   struck = Int(pick) % layout.read(text).sentences.size
   expect cuts_now(text, [struck], rules: each(Edition.first, Edition.second)) == [struck]
 }
@@ -105,7 +108,7 @@ test "a link to two promised headings that version 3 joined goes to the one with
   expect [1, 2].map(at => link_now(text, at, rules: :third)) == ["Law", "Jobs"]
 }
 
-// Most of these lines were read differently by version 3.
+// Most of these lines were read differently by version 3 or version 5.
 const reread_lines: List<Text> = [
   "",
   "Cost",
@@ -124,6 +127,16 @@ const reread_lines: List<Text> = [
   "[Pause.]",
   "We need 1\u{a0}000  000.",
   "No.",
+  "Closing statement",
+  "Conclusions: It is so.",
+  "Point taken: it is so.",
+  "**Remember:** It is. It is.",
+  "**[Live 5s]**",
+  "_(We sigh)_",
+  "[POI]",
+  "It is the age of",
+  "16. They pay.",
+  "Example:",
 ]
 
 type Lines = List<u8> where it.size <= 8
@@ -132,18 +145,19 @@ fn reread(picks: Lines) -> Text {
   picks.map(pick => reread_lines[Int(pick) % reread_lines.size]).join("\n")
 }
 
-test "whatever is around them, a cut and a link that version 3 saved stay put" (
+test "whatever is around them, a cut and a link that version 3 or 5 saved stay put" (
   above: Lines,
   below: Lines,
 ) {
   text = "First, money. Second, cost. Third, law.\n{reread(above)}\n\nWell. Strike this.\n# Jobs\nYes.\n{reread(below)}"
-  before = layout.assembled(layout.pieces(text, :third), :third)
+  rules = each(Edition.third, Edition.fifth)
+  before = layout.assembled(layout.pieces(text, rules), rules)
   struck = before.sentences.find_where(it => it.text() == "Strike this.") else panic("no sentence")
   linked = before.sections.find_where(it => it.title() == "Jobs") else panic("no heading")
   now = layout.read(text)
-  expect cuts_now(text, [struck], rules: :third).map(at => now.sentences[at].text())
+  expect cuts_now(text, [struck], rules: rules).map(at => now.sentences[at].text())
     == ["Strike this."]
-  expect link_now(text, linked, rules: :third) == "Jobs"
+  expect link_now(text, linked, rules: rules) == "Jobs"
 }
 
 test "a link to headings that a hold now parts goes to the one with the same sentences" {
@@ -176,11 +190,12 @@ fn texts(speech: Speech, section: Section) -> List<Text> {
 
 test "wherever its holds are, version 4's cuts and links keep their sentences" (drawn: Scraps) {
   text = numbered(jumble_with_holds(drawn))
-  (was, now) = (layout.assembled(layout.pieces(text, :fourth), :fourth), layout.read(text))
+  was = layout.assembled(layout.pieces(text, :fourth), :fourth)
+  now = layout.assembled(layout.pieces(text, :fifth), :fifth)
   var saved = Draft { text, old_edition: Edition.fourth }
   for at in 0..was.sentences.size { saved.cuts.positions.push(at) }
   for at in 0..was.sections.size { saved.rulings["{at}"] = :section(at) }
-  moved = up_to_date(saved)
+  moved = from_fourth(saved)
   expect moved.cuts.positions.map(at => now.sentences[at]) == was.sentences
   for from, section in was.sections {
     :section(to) = moved.ruling_on("{from}") else panic("a link was lost")
@@ -195,7 +210,7 @@ test "a draft that's read as version 5 read it keeps each cut and link where it 
   drawn: Scraps,
   pick: u8,
 ) {
-  var saved = Draft { text: jumble_with_holds(drawn) + "\nNo." }
+  var saved = Draft { text: jumble_with_holds(drawn) + last_item }
   speech = layout.read(saved.text)
   saved.cuts.positions.push(Int(pick) % speech.sentences.size)
   saved.rulings["Cost"] = :section(Int(pick) % speech.sections.size)
@@ -236,4 +251,10 @@ test "marks that version 5 saved stay put where a wrapped hold or direction is n
   expect [1, 2, 3].map(at => link_now(text, at, rules: :fifth)) == ["Cost", "Cost", "Law"]
   expect [1, 2, 3, 4, 5].map(at => cuts_now(text, [at], rules: :fifth))
     == [[1].list(), [3], [4], [5], [6]]
+}
+
+test "cuts that version 5 saved stay on their words where a figure is now spoken" {
+  // This was "It is the age of", "They pay." and "That is all."
+  text = "It is the age of\n16. They pay.\n47. That is all."
+  expect [0, 1, 2].map(at => cuts_now(text, [at], rules: :fifth)) == [[0].list(), [1], [3]]
 }

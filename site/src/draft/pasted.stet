@@ -46,6 +46,7 @@ pub fn tidy(draft: Str, rules: Edition, stressed_rows: [Int]) -> Pasted {
 
     // A divider, such as "---" or "* * *", is as good as a blank line.
     is_gap = not text.char_list().any(c => unicode.is_letter(c) or c.is_digit())
+      and not (rules.speaks_leading_figures() and figures.is_in(text))
     if not is_gap {
       is_stressed = text.starts_with("**") and stressed_rows.has(row)
       lines.push(Line {

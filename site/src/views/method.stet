@@ -24,11 +24,13 @@ pub view Method() {
       "sentence. One that ends with a source, such as “(Smith, 2020)”, is speech. A heading can be "
       "longer if it stands apart or has a label such as “Point 2”, and any line that begins with "
       "“# ” is one. A line that begins with a bullet or a single dash, such as “— Adam Smith”, is "
-      "spoken as a list’s item, and “-5” keeps its minus. Headings aren’t spoken. A section runs "
-      "to the end of its last subheading’s text, and its stamp and times go by all of that. In "
-      "Part C, a subheading’s time is included in its section’s. Two headings with no text between "
-      "them are read as one, but the first is taken to be unwritten if each shares a key word with "
-      "a different promise, if both are numbered, or if both begin with “# ”."
+      "spoken as a list’s item, and “-5” keeps its minus. A number and a stop at the start of a "
+      "line of speech mark an item only if the number is 1, or another such line has the number "
+      "just before or after it. Otherwise the figure is spoken. Headings aren’t spoken. A section "
+      "runs to the end of its last subheading’s text, and its stamp and times go by all of that. "
+      "In Part C, a subheading’s time is included in its section’s. Two headings with no text "
+      "between them are read as one, but the first is taken to be unwritten if each shares a key "
+      "word with a different promise, if both are numbered, or if both begin with “# ”."
     </Note>
     <Note title="Run-in headings">
       "A heading can run into its paragraph, before a colon, if it’s in bold or is one such as "
