@@ -477,3 +477,24 @@ test "a number and a stop mark an item only if it's 1, or has a neighbor that is
   )
   expect outline("Hello.\n{written}")[0] == "Opening: Hello. | {expected}"
 }
+
+const labels: List<Text> = [
+  "Claim", "Warrant", "Evidence", "Example", "Explanation", "Analysis", "Mechanism", "Link",
+  "Impact",
+]
+
+test "every label is read as any other is, however it's written and whatever is around it" (
+  above: Scraps,
+  below: Scraps,
+  form: u8,
+) {
+  written = ["_", "_:", "_s", "_s:", "**_**", "_ :", "\n_\n"][Int(form) % 7]
+  draft = "{jumble_with_holds(above)}\n{written}\n{jumble_with_holds(below)}"
+  expected = outline(draft.replace("_", "Warrant"))
+  for label in labels {
+    for word in [label, label.upper_ascii()] {
+      found = outline(draft.replace("_", word)).map(it => it.replace(word, "Warrant"))
+      expect found == expected.map(it => it.replace(word, "Warrant"))
+    }
+  }
+}
