@@ -114,7 +114,7 @@ These rules won't catch every layout.
 - The opening takes in no subheadings, so a title can't swallow the speech.
 - The form shows a subheading with an arrow, and Copy as cut gives it one more # than its heading.
 
-**Labels.** A heading written without #, whose whole title is Claim, Warrant, Evidence, Example, Explanation, Analysis, Mechanism, Link or Impact, in any letter case and with or without a final "s", is a subheading of the nearest heading above that isn't one of these. So is a bold one that runs into its paragraph, even in a run of such lines. A label straight after the opening comes under nothing, and takes in no other label. So an argument that's really called Impact needs a #.
+**Labels.** A heading written without #, whose whole title is Claim, Warrant, Evidence, Example, Explanation, Analysis, Mechanism, Link or Impact, in any letter case and with or without a final "s" or a colon, is a subheading of the nearest heading above that isn't one of these. So is a bold one that runs into its paragraph, even in a run of such lines. A label straight after the opening comes under nothing, and takes in no other label. So an argument that's really called Impact needs a #.
 
 - A label gets a promise's link only as a last resort, unless its main heading shares a word with that promise too. So the "Impact:" under Cost delivers "the health impact" only if no other section matches it.
 - A label with no text stays a label if a tagline is joined to it. It isn't joined to a heading that has a # or a number, is a continuation, or is the best one for some promise.

@@ -6,7 +6,7 @@ import ../spoken/figures
 import ../spoken/phrases
 import ./continuing
 import ./edition { Edition, latest }
-import ./headings { Heading, only_sounds_like_point }
+import ./headings { Heading, is_label_title, only_sounds_like_point }
 import ./holds
 import ./pasted { Line, Pasted, word_count }
 import ./sentences { starts_in_lower_case }
@@ -219,6 +219,7 @@ fn looks_like_heading(lines: [Line], at: Int) -> Bool {
 
   lower = line.text.lower_ascii()
   words = unicode.split_where(lower, c => c is ' ' | ':').filter(word => not word.is_empty())
+  if line.rules.knows_all_labels() and words is [only] and is_label_title(only) { return true }
   if is_greeting(lower) or leads_on(words[words.size - 1]) { return false }
   if line.rules.speaks_lead_words() and lower.starts_with("point taken:") { return false }
   has_label = words.first_items(2).any(word => word is "point" | "argument" | "contention")

@@ -489,12 +489,12 @@ test "every label is read as any other is, however it's written and whatever is 
   form: u8,
 ) {
   written = ["_", "_:", "_s", "_s:", "**_**", "_ :", "\n_\n"][Int(form) % 7]
-  draft = "{jumble_with_holds(above)}\n{written}\n{jumble_with_holds(below)}"
+  draft =
+    "{jumble_with_holds(above)}\n{written}\n{jumble_with_holds(below)}".replace("Evidence", "_")
   expected = outline(draft.replace("_", "Warrant"))
   for label in labels {
     for word in [label, label.upper_ascii()] {
-      found = outline(draft.replace("_", word)).map(it => it.replace(word, "Warrant"))
-      expect found == expected.map(it => it.replace(word, "Warrant"))
+      expect outline(draft.replace("_", word)).map(it => it.replace(word, "Warrant")) == expected
     }
   }
 }

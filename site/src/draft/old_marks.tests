@@ -258,3 +258,9 @@ test "cuts that version 5 saved stay on their words where a figure is now spoken
   text = "It is the age of\n16. They pay.\n47. That is all."
   expect [0, 1, 2].map(at => cuts_now(text, [at], rules: :fifth)) == [[0].list(), [1], [3]]
 }
+
+test "marks that version 5 saved stay put where Example is now a label" {
+  text = "First, money.\nCost\nNo.\nExample:\nNo.\nExample\nNo.\nLaw\nNo."
+  expect [2, 3, 4, 5].map(at => cuts_now(text, [at], rules: :fifth)) == [[], [2].list(), [3], [4]]
+  expect link_now(text, 2, rules: :fifth) == "Law"
+}

@@ -45,12 +45,13 @@ pub view Method() {
       "A heading is a subheading, and is shown with an arrow, if it begins with “Subpoint”, "
       "“Sub-point” or “Sub point”, or has more # marks than the heading that it comes under. No # "
       "counts as one. A heading with no # whose whole title is Claim, Warrant, Evidence, Example, "
-      "Explanation, Analysis, Mechanism, Link or Impact, with or without an “s”, is a label. So is "
-      "one in bold that runs into its paragraph. A label is a subheading of the nearest heading "
-      "above that isn’t one, so write “# Impact” for an argument of that name. The opening takes "
-      "in no subheadings. Indents and labels such as “2a” don’t make one, but “## ” makes a "
-      "subheading of any line under a plain heading. Straight below an empty heading for one "
-      "promise, the best heading for another isn’t a subheading."
+      "Explanation, Analysis, Mechanism, Link or Impact, with or without an “s” or a colon, is a "
+      "label, though “For example:” is speech. So is one in bold that runs into its paragraph. A "
+      "label is a subheading of the nearest heading above that isn’t one, so write “# Impact” for "
+      "an argument of that name. The opening takes in no subheadings. Indents and labels such as "
+      "“2a” don’t make one, but “## ” makes a subheading of any line under a plain heading. "
+      "Straight below an empty heading for one promise, the best heading for another isn’t a "
+      "subheading."
     </Note>
     <Note title="Continuations">
       "A heading continues an earlier one if it repeats that title and adds only “continued” or "
