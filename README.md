@@ -14,6 +14,37 @@ It's written in Stet, whose pages are experimental. This one has been tried only
 - A heading that only holds follow, at the very end of a draft, is read as any last line is. So it's taken for speech unless it has a #, or is one like Rebuttal or "Point 3".
 - The page keeps one speech, and forgetting a speaker is final.
 - "1950 pupils" is timed as a year, and "1,950" as a number.
+- A figure that a line wraps before is still lost if it's "1.", or if another line of speech begins with its neighbor.
+
+The reviews found these too, and REVIEWS.md has an example of each.
+
+**Headings and holds**
+
+- A heading is read as speech if it ends in a word that leads on, as "Health reasons" does, if the line under it begins with a small letter, or if it's straight below a bullet with no stop.
+- A hold that shares its line, even with a full stop, doesn't hold its time, and gets no notice.
+- A footnote's number that's pasted as a plain digit, as in "Fees rose.1", can make its line a heading.
+- An empty outline at the very end of a draft has its last label timed as speech, so its point can be heard.
+- An empty subpoint takes in the next argument.
+- "Cost (continued)" doesn't continue "Point 1: Cost", so that point goes by its first part.
+- Rarely, adding a hold turns a subheading into a main section.
+
+**Promises and links**
+
+- After "My partner has made two points. I will add two more.", the speaker's own promises are missed. So are those of "I have 5 points: …" or "six points".
+- "Second, they claim lives." is taken for the other side's point.
+- Words with one stem match, such as "police" and "policy", or "planes" and "plan".
+- "Refutation" and "Their case" aren't known as rebuttals, so they can take an argument's link.
+- A heading with "and" can take two points, though the second has a heading of its own.
+- A promise gets no link if another uses all of its words, as "mental health" does of "health". "Summary justice" is taken for a conclusion.
+- A promised rebuttal can put the count out, if the headings are only numbers.
+
+**Times, cuts and edits**
+
+- Some words in capitals, such as THREE and STRONG, are timed as if they were spelled out.
+- Striking a continuation that stands apart leaves its point "Nothing said", though the first part stands.
+- Copy as cut leaves out a heading that has no text, even a spoken line that was taken for one.
+- An edit that renames a heading drops a link that was made to it by hand, with no notice.
+- Saving in Edit writes over a speech that another tab has pasted meanwhile, with no warning.
 
 ## Using it
 
@@ -24,7 +55,7 @@ It's written in Stet, whose pages are experimental. This one has been tried only
 5. Keep time for live rebuttal and points of information with a line such as "[Live rebuttal 1:30]" or "[POI]", or with the buttons at the end of each section. Enter any **Protected time** beside the limit.
 6. **Print** the form, or **Copy as cut** to hand the shorter speech back.
 
-Part E of the form explains how the opening, promises, headings, subheadings, stage directions, holds and links are recognized, what room and protected time mean, and what striking a section does.
+Part E of the form explains how the opening, promises, headings, subheadings, conclusions, lists, stage directions, holds and links are recognized, what room and protected time mean, and what striking a section does.
 
     stet run --watch    # serves the page (needs Node 22.15 or later)
     stet test           # runs the tests, a few of them in Chromium
@@ -72,7 +103,7 @@ A point goes by the one section that it's linked to, with that section's subhead
 
 - A section has a button exactly when there's a sentence in it or under its subheadings, and it reads Strike section exactly while one of them stands.
 - Strike section leaves them all struck. Restore section brings back just those that the latest click struck, or all of them if every cut was made by hand. Neither strikes or restores anything outside the section, counts a sentence twice, or changes the text or a link.
-- Strike section and then Restore section leave exactly the same sentences and holds standing, with the same text, links and times, whatever was struck before. That a cut keeps its click through an edit, a hold, a reload or Undo is only tested.
+- Strike section and then Restore section leave exactly the same sentences and holds standing, with the same text, links and times, whatever was struck before. That a cut keeps its click through an edit, a hold, a reload or Undo, and loses it once it's restored, is only tested.
 - After Strike section, every time is what striking those sentences one by one would give. That the stamps, room, flags and Copy as cut agree too is only tested.
 
 **Links and edits**
@@ -90,14 +121,15 @@ A point goes by the one section that it's linked to, with that section's subhead
 These are **only tested:**
 
 - Figures and dates are timed as they'd be spoken. A sentence is timed in beats, which are its syllables and pauses, and counting them is an estimate from English spelling.
-- Finding the sentences, the headings and subheadings, the opening and the promises, knowing a promise that's made twice, and choosing each promise's section. arguments.tests writes drafts with labels, bullets, continuations and unwritten arguments, and checks that each point goes by its own last sentence.
+- Finding the sentences, the headings and subheadings, the opening and the promises, knowing a promise that's made twice, and choosing each promise's section. arguments.tests writes drafts with labels, bullets, continuations, bold words, conclusions and unwritten arguments, and checks that each point goes by its own last sentence.
+- With nothing struck, every word and figure is timed and in Copy as cut, apart from headings, directions, sources' marks and lists' markers.
 - Which lines are holds, where each stands and how long it is, and that holds change no other line's reading but as said below.
 - Adding a hold or changing its length on the form keeps every other line, cut and link, and is one Undo step.
 - Strike section leaves the very same cuts as a click on each of its sentences would. A section's button is one Undo step, keeps the focus, fits a phone and isn't printed.
 - Adding or removing a stage direction that isn't a hold, or a source's mark in a sentence, changes no time and no stamp.
 - When the form says "No further cut can save it". That's compared with every set of cuts of three short speeches.
 - Which twin a mark follows through an edit, if several sentences or headings have the same words.
-- Cuts and links stay on their sentences and headings in a draft that an earlier version saved. A link whose heading is now speech goes to the section that holds those words. A link to headings that a hold now parts goes to the one with the same sentences.
+- Cuts and links stay on their sentences and headings in a draft that an earlier version saved. A link whose heading is now speech goes to the section that holds those words. A link to headings that a hold now parts goes to the one with the same sentences. Sentences that are now read as one go by the last of them.
 - All that the page draws, saves and copies. session.tests compares Parts A to C and the chart with a plain model, over eighteen random sessions. Ten of them have holds and protected time, and four of those strike whole sections.
 
 These are **checked at run time:** that a limit, a pace, a protected time or a hold's length that's typed or saved is in range, and that a view asks for advice, room, a flag or a section's button only about something that's on the form.
@@ -135,7 +167,7 @@ These rules won't catch every layout.
 
 **Numbered lines.** A number and a stop at the start of a line of speech mark a list's item only if the number is 1, or another line of speech, anywhere in the draft, begins that way with the number just before or after it. Otherwise the figure is spoken. A numbered heading is still a heading, and doesn't count as such a line. "2)" marks an item, unless it closes a bracket from the line above.
 
-**Stage directions.** A line that lies wholly within one pair of square brackets is a stage direction, and so is one in round brackets whose words don't end like a sentence. Unless it's a hold, it takes no time, and the draft is read as if that line weren't there. It then stays on the form and in Copy as cut, whatever is struck out. A direction or a hold that's wrapped in one to three asterisks or underscores is read, shown and copied without them. "(I mean it.)" isn't one, and is timed as speech. Nor are brackets that share a line with anything else, which are timed too, or may be taken for a heading.
+**Stage directions.** A line that lies wholly within one pair of square brackets is a stage direction, and so is one in round brackets whose words don't end like a sentence. Unless it's a hold, it takes no time, and the draft is read as if that line weren't there. It then stays on the form and in Copy as cut, whatever is struck out. "(I mean it.)" isn't one, and is timed as speech. Nor are brackets that share a line with anything else, which are timed too, or may be taken for a heading. A direction or a hold that's wrapped in one to three asterisks or underscores is read, shown and copied without them.
 
 **Sources' marks.** Numbers in square brackets, as in "[3]" or "[1, 2]", and a raised number after punctuation, as in "rose.³", stay in their sentence, which is read and timed as if they weren't there. "(Smith, 2020)" is timed as speech, unless it's alone on its line, and so a direction. A line that ends with such a name and year ends like a sentence. A page number may follow the year, and "(March 2020)" and "(since 2020)" name nobody.
 

@@ -102,3 +102,17 @@ test "a draft that version 5 saved keeps its marks, and its cuts count as made b
   tab.click("Restore section: Health")
   expect tab.texts(css(".struck .sentence")) == [saved[0]]
 }
+
+test "Part E gives the rules for first steps, conclusions, bold words, wrapping and figures" {
+  notes = open_tab("/").texts(css("dl > div")).join(" ")
+  for words in [
+    "“I will first”",
+    "Closing remarks",
+    "“Point taken:”",
+    "asterisks or underscores",
+    "A number and a stop",
+    "“For example:”",
+  ] {
+    expect notes.contains(words)
+  }
+}

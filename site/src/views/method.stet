@@ -46,7 +46,7 @@ pub view Method() {
       "“Sub-point” or “Sub point”, or has more # marks than the heading that it comes under. No # "
       "counts as one. A heading with no # whose whole title is Claim, Warrant, Evidence, Example, "
       "Explanation, Analysis, Mechanism, Link or Impact, with or without an “s” or a colon, is a "
-      "label, though “For example:” is speech. So is one in bold that runs into its paragraph. A "
+      "label. So is one in bold that runs into its paragraph, but “For example:” is speech. A "
       "label is a subheading of the nearest heading above that isn’t one, so write “# Impact” for "
       "an argument of that name. The opening takes in no subheadings. Indents and labels such as "
       "“2a” don’t make one, but “## ” makes a subheading of any line under a plain heading. "
@@ -61,10 +61,10 @@ pub view Method() {
     <Note title="Stage directions">
       "A line that lies wholly within one pair of square brackets is a stage direction. So is one "
       "in round brackets whose words don’t end like a sentence. Unless it’s a hold, it takes no "
-      "time. It’s never a heading or a promise. A direction or a hold that’s wrapped in one to "
-      "three asterisks or underscores is read as it is without them. “(I mean it.)” isn’t one, and "
-      "is timed as speech. Nor are brackets that share a line with anything else, which are timed "
-      "too, or may be taken for a heading. A source’s mark, such as [3], takes no time."
+      "time. It’s never a heading or a promise. “(I mean it.)” isn’t one, and is timed as speech. "
+      "Nor are brackets that share a line with anything else, which are timed too, or may be taken "
+      "for a heading. A direction or a hold that’s wrapped in one to three asterisks or "
+      "underscores is read as it is without them. A source’s mark, such as [3], takes no time."
     </Note>
     <Note title="Holds">
       "A hold keeps time for live rebuttal or a point of information. It’s a direction in square "

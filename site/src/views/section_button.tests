@@ -156,7 +156,7 @@ test "the button fits a phone beside a long title, and stays where it is on its 
 
 test "Part E explains the button" {
   note = open_draft().texts(css("dl > div")).first_where(it => it.contains("“Strike section”"))
-  expect note?.contains("“Restore section”") == true
+  expect note?.contains("“Restore section”") == true and note?.contains("earlier cuts stay") == true
 }
 
 fn whole(tab: BrowserTab) -> Text { tab.texts(css(".total time")).join("") }
