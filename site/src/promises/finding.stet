@@ -162,7 +162,7 @@ fn repeated(found: [Promise], promise: Promise) -> Int? {
 // A first step has no number, so a later "First, …" or list has to be known by its words.
 fn Promise.goes_back_to(self, step: Promise) -> Bool {
   (says_all, adds_nothing) = (@says_all_of(step), step.says_all_of(self))
-  if @number == 1 { says_all or adds_nothing } else { says_all and adds_nothing }
+  if @number == 1 and not @is_listed { says_all or adds_nothing } else { says_all and adds_nothing }
 }
 
 fn Promise.says_all_of(self, other: Promise) -> Bool {

@@ -181,6 +181,8 @@ test "a step that follows another point leaves the whole case out" {
 test "a next step that only resembles the first is a new point" {
   expect promised("I will first discuss health. I will then cover mental health and jobs.")
     == ["Health", "Mental health", "Jobs"]
+  expect promised("I will discuss health. I will then make two points: mental health and jobs.")
+    == ["Health", "Mental health", "Jobs"]
   expect promised("I will first discuss mental health. Then, health.")
     == ["Mental health", "Health"]
 }
