@@ -1,5 +1,5 @@
 import test_tabs { BrowserTab, css, role }
-import ../helpers { held, open_speech }
+import ../page_tests/helpers { held, open_speech }
 
 with test_tabs
 

@@ -1,5 +1,5 @@
 import test_tabs { BrowserTab, css, role }
-import ../helpers { held, open_speech, reading, section_rows, stamps }
+import ../page_tests/helpers { held, open_speech, reading, section_rows, stamps }
 
 with test_tabs
 

@@ -1,5 +1,5 @@
 import test_tabs { css }
-import ../helpers { fates, open_speech, speech }
+import ../page_tests/helpers { fates, open_speech, speech }
 
 with test_tabs
 

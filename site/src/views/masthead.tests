@@ -1,5 +1,5 @@
 import test_tabs { role }
-import ../helpers { margin, open_speech }
+import ../page_tests/helpers { margin, open_speech }
 
 with test_tabs
 

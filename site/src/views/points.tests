@@ -1,5 +1,5 @@
 import test_tabs { css, open_tab }
-import ../helpers { fates, open_speech, stamps }
+import ../page_tests/helpers { fates, open_speech, stamps }
 
 with test_tabs
 

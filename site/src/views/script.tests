@@ -1,5 +1,5 @@
 import test_tabs { css, open_tab }
-import ../helpers { margin, open_speech, speech }
+import ../page_tests/helpers { margin, open_speech, speech }
 
 with test_tabs
 

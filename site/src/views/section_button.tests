@@ -1,5 +1,5 @@
 import test_tabs { BrowserTab, css, wait }
-import ../helpers { fates, held, open_speech, reading, rooms, section_rows, stamps }
+import ../page_tests/helpers { fates, held, open_speech, reading, rooms, section_rows, stamps }
 
 with test_tabs
 

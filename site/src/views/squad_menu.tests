@@ -1,5 +1,5 @@
 import test_tabs { BrowserTab, open_tab, role }
-import ../helpers { open_speech, reading }
+import ../page_tests/helpers { open_speech, reading }
 
 with test_tabs
 

@@ -1,5 +1,5 @@
 import test_tabs { css }
-import ../helpers { open_speech, section_rows }
+import ../page_tests/helpers { open_speech, section_rows }
 
 with test_tabs
 

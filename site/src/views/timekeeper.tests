@@ -1,5 +1,5 @@
 import test_tabs { css }
-import ../helpers { open_speech, paste_speech, reading, speech }
+import ../page_tests/helpers { open_speech, paste_speech, reading, speech }
 
 with test_tabs
 

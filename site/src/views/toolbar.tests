@@ -1,5 +1,5 @@
 import test_tabs { css }
-import ../helpers { open_speech, paste_speech, reading }
+import ../page_tests/helpers { open_speech, paste_speech, reading }
 
 with test_tabs
 

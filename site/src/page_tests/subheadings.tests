@@ -1,7 +1,7 @@
-// An argument with subheadings, as the coach sees it on the page.
+// Subheadings, labels and continuations, as the coach sees them on the page.
 import test_tabs { css }
 import ./helpers {
-  fates, halfway_through_cost, open_speech, paste_copy, reading, section_rows, stamps,
+  fates, halfway_through_cost, open_speech, paste_copy, reading, section_rows, stamps, with_cost,
 }
 
 with test_tabs
@@ -133,4 +133,56 @@ test "a label doesn't end its argument" {
 test "a label that's written with # begins a section" {
   tab = open_speech("0:18", text: halfway_through_cost("# Evidence"))
   expect stamps(tab)[0] == "Heard" and fates(tab)[0].starts_with("Cost ends at 0:15.")
+}
+
+test "an empty outline that ends with Example says nothing" {
+  tab = open_speech("0:22", text: with_cost("Claim:\nWarrant:\nExample:"))
+  expect stamps(tab) == ["Nothing said", "Heard"]
+    and tab.is_visible("The judge hears 1 of 2 in full.")
+}
+
+test "Example is a subheading, with or without its colon" {
+  label = each("Example:", "Example")
+  tab = open_speech("0:22", text: with_cost("Fares rose.\n{label}\nPupils walk."))
+  expect tab.texts(css(".script h4")) == ["Example"]
+  expect stamps(tab)[0] == "Heard" and fates(tab)[0].starts_with("Cost ends at 0:20.")
+}
+
+test "For example is still speech" {
+  tab = open_speech("0:22", text: with_cost("Fares rose.\nFor example:\nPupils walk."))
+  expect stamps(tab)[0] == "Cut short" and fates(tab)[0].starts_with("Cost would end at 0:26.")
+}
+
+test "a continuation straight after its section is a subheading of it" {
+  tab = open_speech("0:18", text: halfway_through_cost("Cost (continued)"))
+  expect fates(tab)[0] == "Cost would end at 0:20. Cut 0:03 to save it. Linked by “cost”."
+  expect section_rows(tab)[1..] == [
+    "Cost | Cut short | 0:11 | 0:20 | 0:09",
+    "Cost (continued) | Cut short | 0:15 | 0:20 | included",
+    "Health | Never reached | 0:20 | 0:24 | 0:04",
+  ]
+}
+
+const interrupted = """
+  First, cost. Second, health.
+
+  Cost
+  Fares rose.
+
+  Health
+  Lungs heal.
+
+  Cost (continued)
+  Pupils walk.
+  """
+
+test "a point goes by its last part, unless the coach links it to another" {
+  tab = open_speech("0:20", text: interrupted)
+  expect stamps(tab) == ["Cut short", "Heard"]
+  expect fates(tab)[0].starts_with("Cost (continued) would end at 0:24.")
+  expect section_rows(tab)[2..]
+    == ["Health | Heard | 0:15 | 0:19 | 0:04", "Cost (continued) | Cut short | 0:19 | 0:24 | 0:05"]
+  tab.click("Relink point 1")
+  tab.click(css("[role=menuitemradio]", text: "Cost"))
+  expect fates(tab)[0] == "Cost ends at 0:15. Linked by you."
 }

@@ -1,6 +1,6 @@
-// Sources' marks, and whatever else stands beside a full stop, as the coach sees them on the page.
+// Sources and spaced numbers, as the coach sees them on the page.
 import test_tabs { css }
-import ./helpers { fates, open_speech, section_rows, stamps }
+import ./helpers { fates, halfway_through_cost, open_speech, paste_copy, section_rows, stamps }
 
 with test_tabs
 
@@ -34,4 +34,13 @@ test "a source at the end of a line is timed, and doesn't hide the next heading"
   expect stamps(tab) == ["Cut short", "Never reached"]
   expect section_rows(tab)[1..]
     == ["Cost | Cut short | {cost}", "Health | Never reached | {health}"]
+}
+
+test "a number with spaces in it is one figure, and the copy keeps them" {
+  line = "We need 1 000 000 books and £25 000."
+  tab = open_speech("0:18", text: halfway_through_cost(line))
+  expect tab.texts(css(".figures td:not(:empty)"))
+    == ["1 000 000", "one million", "3.0s", "£25 000", "twenty-five thousand pounds", "6.0s"]
+  expect fates(tab)[0].starts_with("Cost would end at 0:35.")
+  expect paste_copy(tab).contains(line)
 }

@@ -1,6 +1,6 @@
-// Lines that begin with a number and a stop, as the coach sees them on the page.
+// Bullets and numbered lines, as the coach sees them on the page.
 import test_tabs { css }
-import ./helpers { fates, open_speech, stamps, with_cost }
+import ./helpers { fates, halfway_through_cost, open_speech, stamps, with_cost }
 
 with test_tabs
 
@@ -25,4 +25,18 @@ test "numbers in a run still mark a list" {
   list = "{first}. Pupils walk.\n{first + 1}. Fees rose."
   tab = open_speech("0:36", text: with_cost("Fares rose.\n{list}"))
   expect fates(tab)[0].starts_with("Cost ends at 0:24.") and tab.count(css(".line.item")) == 2
+}
+
+test "an attribution or a bullet is timed, and doesn't end its argument" {
+  (lines, end) =
+    each(("— Adam Smith", "0:25"), ("○ Fares\n○ Books", "0:26"), ("-fares\n-books", "0:26"))
+  tab = open_speech("0:18", text: halfway_through_cost(lines))
+  expect stamps(tab) == ["Cut short", "Never reached"]
+  expect fates(tab)[0].starts_with("Cost would end at {end}.")
+}
+
+test "a line that begins with a minus keeps it" {
+  tab = open_speech("0:18", text: halfway_through_cost("-5 degrees is cold."))
+  expect fates(tab)[0].starts_with("Cost would end at 0:29.")
+  expect tab.texts(css(".figures td:not(:empty)")) == ["-5", "minus five", "3.0s"]
 }
