@@ -1,4 +1,5 @@
 import test_tabs { css, open_tab, wait }
+import ./page_tests/helpers { struck, whole }
 
 with test_tabs
 
@@ -49,8 +50,7 @@ test "a draft that version 1 saved keeps its marks, and they're moved only once"
   tab.reload()
   tab.click("It hurts.")
   tab.reload()
-  expect tab.texts(css(".struck .sentence"))
-    == ["It costs too much.", "It hurts.", "The stress wears us down."]
+  expect struck(tab) == ["It costs too much.", "It hurts.", "The stress wears us down."]
   expect tab.texts(css(".fate :is(a, i)"))[2..] == ["Health", "Linked by you."]
 }
 
@@ -60,7 +60,7 @@ test "a draft that version 2 saved keeps its marks, and they're moved only once"
   tab.reload()
   tab.click("It is dear.")
   tab.reload()
-  expect tab.texts(css(".struck .sentence")) == ["It is dear.", "We are poor."]
+  expect struck(tab) == ["It is dear.", "We are poor."]
   expect tab.texts(css(".fate :is(a, i)")) == ["Health", "Linked by you."]
 }
 
@@ -68,10 +68,10 @@ test "a draft that version 3 saved keeps its marks, and they're moved only once"
   tab = open_tab("/")
   tab.store(:local, "draft", saved_by_version_3)
   tab.reload()
-  expect tab.texts(css(".struck .sentence")) == ["Pupils walk."]
+  expect struck(tab) == ["Pupils walk."]
   tab.click("Lungs heal.")
   tab.reload()
-  expect tab.texts(css(".struck .sentence")) == ["Pupils walk.", "Lungs heal."]
+  expect struck(tab) == ["Pupils walk.", "Lungs heal."]
   expect tab.texts(css(".fate :is(a, i)"))[..2] == ["Health", "Linked by you."]
 }
 
@@ -80,11 +80,11 @@ test "a draft that version 4 saved keeps its marks, and they're moved only once"
   tab.store(:local, "draft", saved_by_version_4)
   tab.store(:local, "round", round_saved_by_version_4)
   tab.reload()
-  expect tab.texts(css(".struck .sentence")) == ["Pupils walk."]
-  expect tab.texts(css(".total time")) == ["0:49"] and tab.value("Protected time") == "0:00"
+  expect struck(tab) == ["Pupils walk."]
+  expect whole(tab) == "0:49" and tab.value("Protected time") == "0:00"
   tab.click("Lungs heal.")
   tab.reload()
-  expect tab.texts(css(".struck .sentence")) == ["Pupils walk.", "Lungs heal."]
+  expect struck(tab) == ["Pupils walk.", "Lungs heal."]
   expect tab.texts(css(".fate :is(a, i)"))[2..] == ["Cost", "Linked by you."]
 }
 
@@ -93,14 +93,14 @@ test "a draft that version 5 saved keeps its marks, and its cuts count as made b
   tab.store(:local, "draft", saved_by_version_5)
   tab.reload()
   saved: List<Text> = ["Point taken: pupils walk.", "Lungs heal."]
-  expect tab.texts(css(".struck .sentence")) == saved
+  expect struck(tab) == saved
   tab.click(css("#section-1 button"))
   tab.reload()
   tab.click(css("#section-1 button"))
-  expect tab.texts(css(".struck .sentence")) == saved
+  expect struck(tab) == saved
   expect tab.texts(css(".fate :is(a, i)"))[..2] == ["Health", "Linked by you."]
   tab.click("Restore section: Health")
-  expect tab.texts(css(".struck .sentence")) == [saved[0]]
+  expect struck(tab) == [saved[0]]
 }
 
 test "Part E gives the rules for first steps, conclusions, bold words, wrapping and figures" {

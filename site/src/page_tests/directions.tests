@@ -1,9 +1,6 @@
 // Stage directions, as the coach sees them on the page.
 import test_tabs { css }
-import ./helpers {
-  fates, halfway_through_cost, open_speech, paste_copy, section_rows, section_titles, stamps,
-  with_cost,
-}
+import ./helpers { fates, open_speech, paste_copy, section_rows, section_titles, stamps, with_cost }
 
 with test_tabs
 
@@ -45,7 +42,7 @@ test "a stage direction doesn't end an argument, or take any time" {
 test "a line in square brackets is a direction however it ends, but one in round brackets isn't" {
   (line, directions, end) =
     each(("[Pause.]", 1, "0:20"), ("[SLOW DOWN!]", 1, "0:20"), ("(I mean it.)", 0, "0:25"))
-  tab = open_speech("0:18", text: halfway_through_cost(line))
+  tab = open_speech("0:18", text: with_cost("Fares rose.\n{line}\nPupils walk."))
   expect tab.count(css(".direction", text: line)) == directions
   expect fates(tab)[0].starts_with("Cost would end at {end}.")
 }

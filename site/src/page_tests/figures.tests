@@ -1,6 +1,6 @@
 // Sources and spaced numbers, as the coach sees them on the page.
-import test_tabs { css }
-import ./helpers { fates, halfway_through_cost, open_speech, paste_copy, section_rows, stamps }
+import test_tabs
+import ./helpers { fates, figure_cells, open_speech, paste_copy, section_rows, stamps, with_cost }
 
 with test_tabs
 
@@ -18,7 +18,7 @@ test "a paragraph that cites two sources doesn't swallow the next heading" {
 
 test "a figure that follows a source's mark is timed" {
   tab = open_speech("2", text: "In 2019,[3] 67% slept.")
-  expect tab.texts(css(".figures td:not(:empty)"))
+  expect figure_cells(tab)
     == ["2019", "twenty nineteen", "4.0s", "67%", "sixty-seven per cent", "6.0s"]
 }
 
@@ -38,8 +38,8 @@ test "a source at the end of a line is timed, and doesn't hide the next heading"
 
 test "a number with spaces in it is one figure, and the copy keeps them" {
   line = "We need 1 000 000 books and £25 000."
-  tab = open_speech("0:18", text: halfway_through_cost(line))
-  expect tab.texts(css(".figures td:not(:empty)"))
+  tab = open_speech("0:18", text: with_cost("Fares rose.\n{line}\nPupils walk."))
+  expect figure_cells(tab)
     == ["1 000 000", "one million", "3.0s", "£25 000", "twenty-five thousand pounds", "6.0s"]
   expect fates(tab)[0].starts_with("Cost would end at 0:35.")
   expect paste_copy(tab).contains(line)

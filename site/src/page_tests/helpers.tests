@@ -18,12 +18,8 @@ pub const speech = """
   The mill will shut.
   """
 
-// The opening ends at 0:11, and the three sentences after it take 4, 5 and 4 seconds.
-pub fn halfway_through_cost(lines: Str) -> Text {
-  "First, cost. Second, health.\n\nCost\nFares rose.\n{lines}\nPupils walk.\n\nHealth\nLungs heal."
-}
-
-// The opening ends at 0:11, and Health takes 4 seconds.
+// The opening ends at 0:11, and Health takes 4 seconds. Of the sentences that tests put under Cost,
+// "Fares rose." takes 4 and "Pupils walk." takes 5.
 pub fn with_cost(lines: Str) -> Text {
   "First, cost. Second, health.\n\nCost\n{lines}\n\nHealth\nLungs heal."
 }
@@ -59,6 +55,29 @@ pub fn paste_speech(tab: BrowserTab, text: Str) {
   tab.click("Adjudicate")
 }
 
+pub fn edit_speech(tab: BrowserTab, text: Str) {
+  tab.click("Edit")
+  tab.type("Speech", text)
+  tab.click("Adjudicate")
+}
+
+// `choice` is a section's title, or one of the menu's other items.
+pub fn relink(tab: BrowserTab, point: Int, choice: Str) {
+  tab.click("Relink point {point}")
+  tab.click(css("[role=menuitemradio]", text: choice))
+}
+
+pub fn copy_as_cut(tab: BrowserTab) -> Text {
+  tab.click("Copy as cut")
+  tab.copied() else panic("nothing was copied")
+}
+
+pub fn struck(tab: BrowserTab) -> List<Text> { tab.texts(css(".struck .sentence")) }
+
+pub fn whole(tab: BrowserTab) -> Text { tab.texts(css(".total time")).join(" ") }
+
+pub fn figure_cells(tab: BrowserTab) -> List<Text> { tab.texts(css(".figures td:not(:empty)")) }
+
 pub fn margin(tab: BrowserTab) -> Text { tab.texts(css(".script time")).join(" ") }
 
 pub fn reading(tab: BrowserTab) -> Text { tab.texts(css(".reading")).join("") }
@@ -75,8 +94,7 @@ pub fn section_rows(tab: BrowserTab) -> List<Text> {
 
 // Pastes the copy as cut as a new speech, and returns its text.
 pub fn paste_copy(tab: BrowserTab) -> Text {
-  tab.click("Copy as cut")
-  copied = tab.copied() else panic("nothing was copied")
+  copied = copy_as_cut(tab)
   paste_speech(tab, copied)
   copied
 }

@@ -1,6 +1,8 @@
 // Holds, as the coach sees them on the page.
 import test_tabs { css }
-import ./helpers { fates, held, margin, open_speech, rooms, section_rows, stamps }
+import ./helpers {
+  copy_as_cut, fates, held, margin, open_speech, rooms, section_rows, stamps, whole,
+}
 
 with test_tabs
 
@@ -13,7 +15,7 @@ test "a hold takes its time in the section that it stands in" {
     "Health | Heard | 0:50 | 0:54 | 0:04",
   ]
   expect margin(tab) == "0:00 0:05 0:11 0:31 0:35 0:45 0:50 0:54"
-  expect tab.texts(css(".total time")) == ["0:54"] and stamps(tab) == ["Heard", "Heard"]
+  expect whole(tab) == "0:54" and stamps(tab) == ["Heard", "Heard"]
   expect tab.is_visible("This speech has no figures or dates.")
   expect rooms(tab) == ["Room for 0:25", "Room for 0:15"]
 }
@@ -36,8 +38,7 @@ test "a hold counts toward a cut, and is struck and restored like a sentence" {
   tab.click("[POI 10s]")
   expect section_rows(tab)[2] == "Cost | Cut short | 0:31 | 0:40 | 0:09"
   expect rooms(tab) == ["Room for 0:15"]
-  tab.click("Copy as cut")
-  copied = tab.copied() else panic("nothing was copied")
+  copied = copy_as_cut(tab)
   expect copied.lines().has("[Live rebuttal 0:20]") and not copied.contains("POI")
   tab.click("Dismiss")
   tab.click("[POI 10s]")

@@ -1,6 +1,6 @@
 // Bullets and numbered lines, as the coach sees them on the page.
 import test_tabs { css }
-import ./helpers { fates, halfway_through_cost, open_speech, stamps, with_cost }
+import ./helpers { copy_as_cut, fates, figure_cells, open_speech, stamps, with_cost }
 
 with test_tabs
 
@@ -9,9 +9,8 @@ test "a figure that a line wraps before is spoken, shown and copied" {
   tab = open_speech("0:36", text: with_cost(lines))
   expect stamps(tab)[0] == "Cut short" and fates(tab)[0].starts_with("Cost would end at 0:37.")
   expect tab.texts(css(".sentence .figure")) == ["16."]
-  expect tab.texts(css(".figures td:not(:empty)")) == ["16", "sixteen", "2.0s"]
-  tab.click("Copy as cut")
-  expect tab.copied()?.contains("over the age of 16. They pay the most.") == true
+  expect figure_cells(tab) == ["16", "sixteen", "2.0s"]
+  expect copy_as_cut(tab).contains("over the age of 16. They pay the most.")
 }
 
 test "a lone figure isn't a list" {
@@ -30,13 +29,13 @@ test "numbers in a run still mark a list" {
 test "an attribution or a bullet is timed, and doesn't end its argument" {
   (lines, end) =
     each(("— Adam Smith", "0:25"), ("○ Fares\n○ Books", "0:26"), ("-fares\n-books", "0:26"))
-  tab = open_speech("0:18", text: halfway_through_cost(lines))
+  tab = open_speech("0:18", text: with_cost("Fares rose.\n{lines}\nPupils walk."))
   expect stamps(tab) == ["Cut short", "Never reached"]
   expect fates(tab)[0].starts_with("Cost would end at {end}.")
 }
 
 test "a line that begins with a minus keeps it" {
-  tab = open_speech("0:18", text: halfway_through_cost("-5 degrees is cold."))
+  tab = open_speech("0:18", text: with_cost("Fares rose.\n-5 degrees is cold.\nPupils walk."))
   expect fates(tab)[0].starts_with("Cost would end at 0:29.")
-  expect tab.texts(css(".figures td:not(:empty)")) == ["-5", "minus five", "3.0s"]
+  expect figure_cells(tab) == ["-5", "minus five", "3.0s"]
 }

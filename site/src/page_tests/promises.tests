@@ -1,6 +1,6 @@
 // Which points are promised, and which sections deliver them, as the coach sees it on the page.
 import test_tabs { css }
-import ./helpers { fates, open_speech, stamps }
+import ./helpers { fates, open_speech, relink, stamps }
 
 with test_tabs
 
@@ -84,8 +84,7 @@ test "a conclusion delivers a point only if it's linked by hand" {
   )
   expect stamps(tab) == ["Heard", "No section"]
     and tab.is_visible("The judge hears 1 of 2 in full.")
-  tab.click("Relink point 2")
-  tab.click(css("[role=menuitemradio]", text: title))
+  relink(tab, 2, title)
   expect stamps(tab) == ["Heard", "Heard"]
 }
 

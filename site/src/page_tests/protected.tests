@@ -1,6 +1,6 @@
 // Protected time, as the coach sees it on the page.
 import test_tabs { BrowserTab, css, role }
-import ./helpers { held, open_speech, section_rows }
+import ./helpers { held, open_speech, section_rows, whole }
 
 with test_tabs
 
@@ -27,7 +27,7 @@ test "a POI is flagged if it begins outside the light rules, which changes no ti
   tab.type("Protected time", protected)
   tab.reload()
   expect tab.value("Protected time") == protected and section_rows(tab) == before
-  expect tab.texts(css(".total time")) == ["0:54"]
+  expect whole(tab) == "0:54"
   expect tab.texts(css(".script .light-rule")) == rules.map(rule => "Protected time {rule}")
   expect tab.count(css(".chart .light-rule")) == rules.size
   expect flagged(tab).join("") == if is_flagged { "[POI 10s]" } else { "" }

@@ -2,7 +2,7 @@
 // with a plain model that goes by beats counted by hand.
 import random
 import test_tabs { BrowserTab, css }
-import ./helpers { fates, margin, open_speech, rooms, section_rows, stamps }
+import ./helpers { fates, margin, open_speech, relink, rooms, section_rows, stamps }
 
 with test_tabs
 
@@ -92,13 +92,11 @@ fn take_step(tab: BrowserTab, edit model: Model, step: Step, count: Int, edit rn
     :link => {
       title = model.passages[section].title
       model.links[point] = title
-      tab.click("Relink point {point + 1}")
-      tab.click(css("[role=menuitemradio]", text: title))
+      relink(tab, point + 1, title)
     }
     :unlink => {
       model.links[point] = none
-      tab.click("Relink point {point + 1}")
-      tab.click("No section delivers it")
+      relink(tab, point + 1, "No section delivers it")
     }
     :swap => {
       model.passages.swap(section, section % 3 + 1)

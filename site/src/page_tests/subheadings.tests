@@ -1,7 +1,7 @@
 // Subheadings, labels and continuations, as the coach sees them on the page.
 import test_tabs { css }
 import ./helpers {
-  fates, halfway_through_cost, open_speech, paste_copy, reading, section_rows, stamps, with_cost,
+  fates, open_speech, paste_copy, reading, relink, section_rows, stamps, whole, with_cost,
 }
 
 with test_tabs
@@ -48,7 +48,7 @@ test "the table and the chart go by the whole argument, and count each second on
     "Subpoint B: Hearts | Never reached | 0:31 | 0:38 | included",
     "Conclusion | Never reached | 0:38 | 0:43 | 0:05",
   ]
-  expect tab.texts(css(".total time")) == ["0:43"]
+  expect whole(tab) == "0:43"
   expect tab.name_of(css(".block[href='#section-2']"))
     == "Contention 2: Health, 0:16 to 0:38, Cut short"
 }
@@ -105,8 +105,7 @@ test "a point that's linked to a subheading goes by that part alone" {
 
 test "the coach can link a promise to one subpoint" {
   tab = open_speech("0:32", text: with_subpoints)
-  tab.click("Relink point 2")
-  tab.click(css("[role=menuitemradio]", text: "Subpoint A: Lungs"))
+  relink(tab, 2, "Subpoint A: Lungs")
   expect fates(tab)[1] == "Subpoint A: Lungs ends at 0:31. Linked by you."
 }
 
@@ -118,7 +117,7 @@ test "a label doesn't end its argument" {
     ("EXAMPLES\n", "EXAMPLES"),
     ("Sub point B\n", "Sub point B"),
   )
-  tab = open_speech("0:18", text: halfway_through_cost("X").replace("X\n", written))
+  tab = open_speech("0:18", text: with_cost("Fares rose.\n{written}Pupils walk."))
   expect stamps(tab) == ["Cut short", "Never reached"]
   expect fates(tab)[0] == "Cost would end at 0:20. Cut 0:03 to save it. Linked by “cost”."
   expect section_rows(tab) == [
@@ -127,11 +126,11 @@ test "a label doesn't end its argument" {
     "{title} | Cut short | 0:15 | 0:20 | included",
     "Health | Never reached | 0:20 | 0:24 | 0:04",
   ]
-  expect tab.texts(css(".total time")) == ["0:24"]
+  expect whole(tab) == "0:24"
 }
 
 test "a label that's written with # begins a section" {
-  tab = open_speech("0:18", text: halfway_through_cost("# Evidence"))
+  tab = open_speech("0:18", text: with_cost("Fares rose.\n# Evidence\nPupils walk."))
   expect stamps(tab)[0] == "Heard" and fates(tab)[0].starts_with("Cost ends at 0:15.")
 }
 
@@ -154,7 +153,7 @@ test "For example is still speech" {
 }
 
 test "a continuation straight after its section is a subheading of it" {
-  tab = open_speech("0:18", text: halfway_through_cost("Cost (continued)"))
+  tab = open_speech("0:18", text: with_cost("Fares rose.\nCost (continued)\nPupils walk."))
   expect fates(tab)[0] == "Cost would end at 0:20. Cut 0:03 to save it. Linked by “cost”."
   expect section_rows(tab)[1..] == [
     "Cost | Cut short | 0:11 | 0:20 | 0:09",
@@ -182,7 +181,6 @@ test "a point goes by its last part, unless the coach links it to another" {
   expect fates(tab)[0].starts_with("Cost (continued) would end at 0:24.")
   expect section_rows(tab)[2..]
     == ["Health | Heard | 0:15 | 0:19 | 0:04", "Cost (continued) | Cut short | 0:19 | 0:24 | 0:05"]
-  tab.click("Relink point 1")
-  tab.click(css("[role=menuitemradio]", text: "Cost"))
+  relink(tab, 1, "Cost")
   expect fates(tab)[0] == "Cost ends at 0:15. Linked by you."
 }

@@ -1,5 +1,5 @@
 import test_tabs { BrowserTab, css, role }
-import ../page_tests/helpers { held, open_speech, reading, section_rows, stamps }
+import ../page_tests/helpers { held, open_speech, reading, section_rows, stamps, struck }
 
 with test_tabs
 
@@ -16,7 +16,7 @@ test "a hold's length is changed on the form, in one step that keeps the cuts" {
   tab.click("Pupils walk.")
   set_live_length(tab, "0:05")
   expect reading(tab) == "0:34 0:01 to spare" and stamps(tab) == ["Heard", "Heard"]
-  expect tab.texts(css(".struck .sentence")) == ["Pupils walk."]
+  expect struck(tab) == ["Pupils walk."]
   tab.click("Edit")
   expect tab.value("Speech") == held.replace("0:20", "0:05")
   tab.click("Cancel")
@@ -49,7 +49,7 @@ test "a struck hold stays struck when its length is changed" {
   tab = open_speech("1:00", text: held)
   tab.click("[Live rebuttal 0:20]")
   set_live_length(tab, "0:05")
-  expect tab.texts(css(".struck .sentence")) == ["[Live rebuttal 0:05]"]
+  expect struck(tab) == ["[Live rebuttal 0:05]"]
 }
 
 test "a hold is added at the end of a section, in one step that keeps the cuts" {
@@ -64,7 +64,7 @@ test "a hold is added at the end of a section, in one step that keeps the cuts" 
   before = tab.stored(:local, "draft")
   tab.click("Add Live hold to Opening")
   expect section_rows(tab)[0] == "Opening | Cut short | 0:00 | 1:11 | 1:11"
-  expect tab.texts(css(".struck .sentence")) == ["Pupils walk."]
+  expect struck(tab) == ["Pupils walk."]
   tab.click("Undo")
   expect tab.stored(:local, "draft") == before
 }

@@ -11,7 +11,7 @@ test "each promise is listed with its section, its fate and its stamp" {
   tab = open_speech("0:40")
   expect tab.texts(css(".wording")) == ["Cost", "Law", "Jobs", "Health"]
   expect stamps(tab) == ["Cut short", "Heard", "Never reached", "No section"]
-  expect tab.texts(css(".fate")) == [
+  expect fates(tab) == [
     "Cost would end at 0:51. Cut 0:12 to save it. Linked by “cost”.",
     "Law ends at 0:36. Linked by “law”.",
     "Jobs would start at 0:51. Cut 0:18 to save it. Linked by “jobs”.",

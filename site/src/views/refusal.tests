@@ -1,5 +1,5 @@
 import test_tabs { css, role, wait }
-import ../page_tests/helpers { held, open_speech }
+import ../page_tests/helpers { held, open_speech, struck }
 
 with test_tabs
 
@@ -9,7 +9,7 @@ test "a refusal doesn't move the form under the click that caused it, and then t
   tab.type(each("Protected time", "Length of [POI 10s]"), "")
   before = tab.bounding_box("Lungs heal.")
   tab.click("Lungs heal.")
-  expect tab.texts(css(".struck .sentence")) == ["Lungs heal."] and tab.count(role(:alert)) == 1
+  expect struck(tab) == ["Lungs heal."] and tab.count(role(:alert)) == 1
   wait(1s)
   expect tab.bounding_box("Lungs heal.").y > before.y
 }

@@ -1,5 +1,5 @@
 import test_tabs { css, open_tab }
-import ../page_tests/helpers { margin, open_speech, speech }
+import ../page_tests/helpers { margin, open_speech, speech, struck }
 
 with test_tabs
 
@@ -53,6 +53,6 @@ test "two tabs share their cuts, and neither can undo the other's" {
   (first, second) = (open_speech("0:40"), open_tab("/"))
   first.click("It is wrong.")
   second.click("We are poor.")
-  expect first.texts(css(".struck .sentence")) == ["It is wrong.", "We are poor."]
+  expect struck(first) == ["It is wrong.", "We are poor."]
   expect margin(first) == margin(second) and first.is_disabled("Undo")
 }

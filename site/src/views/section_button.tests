@@ -1,5 +1,8 @@
 import test_tabs { BrowserTab, css, wait }
-import ../page_tests/helpers { fates, held, open_speech, reading, rooms, section_rows, stamps }
+import ../page_tests/helpers {
+  copy_as_cut, edit_speech, fates, held, open_speech, reading, rooms, section_rows, stamps, struck,
+  whole,
+}
 
 with test_tabs
 
@@ -11,8 +14,6 @@ fn open_draft() -> BrowserTab { open_speech("0:40", text: draft) }
 fn offered(tab: BrowserTab, section: Int) -> List<Text> {
   tab.texts(css("#section-{section} button"))
 }
-
-fn struck(tab: BrowserTab) -> List<Text> { tab.texts(css(".struck .sentence")) }
 
 test "every heading has a button, which is named for its section" {
   tab = open_draft()
@@ -40,8 +41,7 @@ test "a section is struck with its subheading, in one step that keeps its promis
   expect stamps(tab) == ["Nothing said", "Heard"] and fates(tab)[1].contains("ends at 0:35.")
   expect tab.is_visible("The judge hears 1 of 2 in full.") and tab.is_visible("[Look up]")
   expect offered(tab, 2) == ["Restore section"] and offered(tab, 3) == ["Restore section"]
-  tab.click("Copy as cut")
-  expect tab.copied()
+  expect copy_as_cut(tab)
     == "First, cost. Second, health.\n\n# Rebuttal\n\n[Live rebuttal 0:20]\n\n[Look up]\n\n# Health\n\nLungs heal."
   tab.click("Undo")
   expect reading(tab) == "0:54 0:14 over"
@@ -80,9 +80,7 @@ test "a struck section can be restored after a reload" {
 test "a sentence that's added to a struck section stands" {
   tab = open_draft()
   tab.click("Strike section: Cost")
-  tab.click("Edit")
-  tab.type("Speech", draft.replace("Fares rose.", "Fares rose. Fees rose."))
-  tab.click("Adjudicate")
+  edit_speech(tab, draft.replace("Fares rose.", "Fares rose. Fees rose."))
   expect struck(tab) == ["Fares rose.", "[POI 10s]", "Pupils walk."]
     and tab.is_visible("Fees rose.")
   expect reading(tab) == "0:39 0:01 to spare" and offered(tab, 2) == ["Strike section"]
@@ -159,8 +157,6 @@ test "Part E explains the button" {
   expect note?.contains("“Restore section”") == true and note?.contains("earlier cuts stay") == true
 }
 
-fn whole(tab: BrowserTab) -> Text { tab.texts(css(".total time")).join("") }
-
 // The speech is trimmed until it fits, and then Cost is struck.
 fn open_trimmed_and_struck() -> BrowserTab {
   tab = open_draft()
@@ -191,9 +187,7 @@ test "Restore section keeps the earlier cuts, through a reload, Undo and Redo" {
 
 test "Restore section keeps the earlier cuts through an edit and a new hold" {
   tab = open_trimmed_and_struck()
-  tab.click("Edit")
-  tab.type("Speech", draft.replace("Rebuttal\n", "Rebuttal\nThey err.\n"))
-  tab.click("Adjudicate")
+  edit_speech(tab, draft.replace("Rebuttal\n", "Rebuttal\nThey err.\n"))
   tab.click("Add POI to Health")
   tab.click("Restore section: Cost")
   expect whole(tab) == "1:13" and struck(tab) == ["[POI 10s]", "Pupils walk."]

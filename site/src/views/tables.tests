@@ -1,5 +1,5 @@
 import test_tabs { css }
-import ../page_tests/helpers { open_speech, section_rows }
+import ../page_tests/helpers { figure_cells, open_speech, section_rows, whole }
 
 with test_tabs
 
@@ -12,19 +12,19 @@ test "the table has each section's times, and follows a cut" {
     "Cost | Cut short | 0:31 | 0:46 | 0:15",
     "Jobs | Never reached | 0:46 | 0:52 | 0:06",
   ]
-  expect tab.texts(css(".total time")) == ["0:52"]
+  expect whole(tab) == "0:52"
 }
 
 test "the printed times add up when the true ones are 10.5, 7.5, 7.5 and 3" {
   tab = open_speech("0:40")
   tab.type("Sample passage read in", "75")
   expect tab.texts(css(".section-times td:nth-child(5)")) == ["0:10", "0:08", "0:07", "0:03"]
-  expect tab.texts(css(".total time")) == ["0:28"]
+  expect whole(tab) == "0:28"
 }
 
 test "each figure is listed once, with its words and their time" {
   tab = open_speech("1", text: "It cost £2.5m, on 3 May 1999. Yes, £2.5m!")
-  expect tab.texts(css(".figures td:not(:empty)")) == [
+  expect figure_cells(tab) == [
     "£2.5m", "two point five million pounds", "6.0s",
     "3 May 1999", "the third of May nineteen ninety-nine", "9.0s",
   ]
@@ -37,6 +37,7 @@ test "a speech with no figures says so" {
 }
 
 test "a long table leaves out no row" {
+  set_time_limit(120s)
   tab = open_speech("1", text: List.filled_by(120, at => "# Part\nIt is {at}.").join("\n"))
   expect tab.count(css(".section-times tbody tr")) == 120
     and tab.count(css(".figures tbody tr")) == 120

@@ -1,5 +1,7 @@
 import test_tabs { css }
-import ../page_tests/helpers { open_speech, paste_speech, reading, speech }
+import ../page_tests/helpers {
+  edit_speech, open_speech, paste_speech, reading, relink, speech, struck,
+}
 
 with test_tabs
 
@@ -21,7 +23,7 @@ test "cuts are added up, and can all be restored, and that can be undone" {
   tab.click("Restore all")
   expect reading(tab) == "0:57 0:07 over" and tab.is_visible("Nothing is struck out yet.")
   tab.click("Undo")
-  expect tab.texts(css(".struck .sentence")) == ["It is wrong.", "The mill will shut."]
+  expect struck(tab) == ["It is wrong.", "The mill will shut."]
 }
 
 test "a new speech starts with no cuts, and Undo brings back the old one with its own" {
@@ -42,9 +44,7 @@ test "a speech that ends on the bell is shown in the color of one that's over" {
 
 test "an edit that's undone by mistake can be had back" {
   tab = open_speech("0:50")
-  tab.click("Edit")
-  tab.type("Speech", "{speech} So vote no.")
-  tab.click("Adjudicate")
+  edit_speech(tab, "{speech} So vote no.")
   tab.click("Undo")
   tab.click("Redo")
   expect tab.is_visible("So vote no.")
@@ -56,15 +56,8 @@ test "every state of the draft can be reached again, backward and then forward" 
   for step in 0..5 {
     match step {
       0 => tab.click("It is wrong.")
-      1 => {
-        tab.click("Relink point 2")
-        tab.click("No section delivers it")
-      }
-      2 => {
-        tab.click("Edit")
-        tab.type("Speech", "{speech} So vote no.")
-        tab.click("Adjudicate")
-      }
+      1 => relink(tab, 2, "No section delivers it")
+      2 => edit_speech(tab, "{speech} So vote no.")
       3 => tab.click("We are poor.")
       else => paste_speech(tab, "{speech} Thank you.")
     }

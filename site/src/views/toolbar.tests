@@ -1,5 +1,5 @@
 import test_tabs { css }
-import ../page_tests/helpers { open_speech, paste_speech, reading }
+import ../page_tests/helpers { copy_as_cut, open_speech, paste_speech, reading }
 
 with test_tabs
 
@@ -7,8 +7,7 @@ test "the copy leaves out the struck sentences, and takes as long as the form sa
   tab = open_speech("0:50")
   tab.click("No court in the land would back it.")
   expect reading(tab) == "0:47 0:03 to spare"
-  tab.click("Copy as cut")
-  copied = tab.copied() else panic("nothing was copied")
+  copied = copy_as_cut(tab)
   expect not copied.contains("No court")
   paste_speech(tab, copied)
   expect reading(tab) == "0:47 0:03 to spare" and tab.count(css(".struck")) == 0
