@@ -1,4 +1,5 @@
 import test_tabs { css, open_tab, wait }
+import ./page_tests/helpers { fates, whole }
 
 with test_tabs
 
@@ -7,6 +8,22 @@ test "the first visit shows an example that runs past the bell" {
   expect tab.texts(css(".script h3"))
     == ["Opening", "Sleep", "Rebuttal", "Better grades", "Road safety"]
   expect tab.count(css(".sentence .bell")) == 1
+}
+
+test "three cuts bring the example within its limit, as README.md shows" {
+  tab = open_tab("/")
+  expect whole(tab) == "1:57" and tab.value("Time limit") == "1:30"
+  expect tab.is_visible("The judge hears 1 of 4 in full.")
+  tab.click("Strike section: Rebuttal")
+  expect whole(tab) == "1:39" and tab.is_visible("The judge hears 2 of 4 in full.")
+  tab.click(
+    "I was one of them, as anyone who sits near me in double chemistry will be only too happy to confirm."
+  )
+  expect whole(tab) == "1:31"
+  expect fates(tab)[2].starts_with("Road safety would end at 1:31. Cut 0:02 to save it.")
+  tab.click("Finally, the change will save money.")
+  expect whole(tab) == "1:28" and tab.is_visible("The judge hears 3 of 3 in full.")
+  expect tab.is_visible("5 sentences struck, saving 0:29.")
 }
 
 test "the page fits a phone, and keeps the timekeeper in view" {

@@ -1,6 +1,8 @@
 // Stage directions, as the coach sees them on the page.
 import test_tabs { css }
-import ./helpers { fates, open_speech, paste_copy, section_rows, section_titles, stamps, with_cost }
+import ./helpers {
+  copy_as_cut, fates, open_speech, paste_copy, section_rows, section_titles, stamps, with_cost,
+}
 
 with test_tabs
 
@@ -63,4 +65,15 @@ test "a direction in italics doesn't end its argument" {
   tab = open_speech("0:30", text: with_cost("Fares rose.\n{direction}\nPupils walk."))
   expect fates(tab)[0].starts_with("Cost ends at 0:20.")
   expect section_titles(tab) == ["Opening", "Cost", "Health"]
+}
+
+test "the draft keeps a hold's and a direction's emphasis, and the copy leaves it out" {
+  text = with_cost("Fares rose.\n**[Live rebuttal 0:05]**\n_(Pause)_\nPupils walk.")
+  tab = open_speech("0:22", text: text)
+  tab.type("Length of [Live rebuttal 0:05]", "45s")
+  tab.press("enter")
+  expect fates(tab)[0].starts_with("Cost would end at 1:05.")
+  expect copy_as_cut(tab).contains("Fares rose.\n[Live rebuttal 0:45]\n\n(Pause)\nPupils walk.")
+  tab.click("Edit")
+  expect tab.value("Speech") == text.replace("0:05", "0:45")
 }

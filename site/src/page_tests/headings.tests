@@ -39,3 +39,29 @@ test "a tagline doesn't leave its heading unwritten" {
   expect stamps(tab)[0] == "Heard"
   expect fates(tab)[0].starts_with("Cost · Who pays the bill ends at 0:15.")
 }
+
+test "Summary and Reason don't run into a paragraph as headings" {
+  line = each("Summary: Fees rose.", "Reason 1: Fees rose.")
+  tab = open_speech("0:18", text: with_cost("Fares rose.\n{line}"))
+  expect section_titles(tab) == ["Opening", "Cost", "Health"]
+  expect section_rows(tab)[1] == "Cost | Cut short | 0:11 | 0:23 | 0:12"
+  expect stamps(tab)[0] == "Cut short"
+}
+
+test "Conclusion, a counted point and a bold Reason do" {
+  (written, title) = each(
+    ("Conclusion:", "Conclusion"),
+    ("Third point:", "Third point"),
+    ("**Reason 2:**", "Reason 2"),
+  )
+  tab = open_speech("0:18", text: with_cost("Fares rose.\n{written} Fees rose."))
+  expect section_rows(tab)[2] == "{title} | Cut short | 0:15 | 0:19 | 0:04"
+  expect stamps(tab)[0] == "Heard"
+}
+
+test "a Reason with a line of its own goes by its number" {
+  tab = open_speech("1:00", text: "First, cost. Second, health.\nReason 1\nReason 2\nLungs heal.")
+  expect stamps(tab) == ["Nothing said", "Heard"]
+  expect fates(tab)[0].starts_with("Reason 1 has no sentence left to say.")
+  expect fates(tab)[1].starts_with("Reason 2 ends at 0:15.")
+}

@@ -1,6 +1,6 @@
 // Which points are promised, and which sections deliver them, as the coach sees it on the page.
 import test_tabs { css }
-import ./helpers { fates, open_speech, relink, stamps }
+import ./helpers { fates, open_speech, relink, stamps, whole }
 
 with test_tabs
 
@@ -100,4 +100,23 @@ test "a conclusion's subheadings don't take the links from the arguments" {
 test "an argument about closing something isn't a conclusion" {
   text = "First, cost. Second, closing schools.\nCost\nFares rose.\nClosing schools\nPupils walk."
   expect stamps(open_speech("1:00", text: text)) == ["Heard", "Heard"]
+}
+
+test "a conclusion is also known by one word of its title" {
+  title = each("Closing", "Summing up", "To conclude", "Summary")
+  tab = open_speech(
+    "1:00",
+    text: "First, cost. Second, public health.\nCost\nFares rose.\n{title}\nCost and public health both matter.",
+  )
+  expect stamps(tab) == ["Heard", "No section"] and whole(tab) == "0:27"
+  expect fates(tab)[0].starts_with("Cost ends at 0:17.")
+}
+
+test "striking one of the opening's sections withdraws just the promises that it makes" {
+  opening = "Introduction\nFirst, cost.\nRoadmap\nSecond, health."
+  tab = open_speech("0:40", text: "{opening}\nCost\nFares rose.\nHealth\nLungs heal.")
+  expect tab.is_visible("The judge hears 2 of 2 in full.")
+  tab.click("Strike section: Roadmap")
+  expect tab.texts(css(".withdrawn .wording")) == ["Health"] and whole(tab) == "0:13"
+  expect tab.is_visible("The judge hears 1 of 1 in full.")
 }
