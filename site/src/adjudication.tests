@@ -56,10 +56,10 @@ fn tidied(drawn: Outline) -> List<Entry> {
 
 test "a point goes by all that's under its heading, and by nothing else" (
   drawn: Outline,
-  pick: u8,
+  chosen: u8,
 ) {
   (entries, style) = (tidied(drawn), styles[each(0..styles.size)])
-  promised = Int(pick) % entries.size
+  promised = Int(chosen) % entries.size
 
   // Each sentence takes five seconds.
   var text = "# Ban cars\nFirst, {topics[promised]}.", struck = List<Int>(), sentence = 1
@@ -110,7 +110,7 @@ test "with time to spare, just the arguments that have been written are heard" (
 
 test "the judge waits for just the points that a standing sentence promises" (picks: List<u8>) {
   opening = ["I will cover cost, law and jobs.", "First, cost.", "Second, law.", "Third, jobs."]
-  struck = picks.first_items(4).map(pick => Int(pick) % opening.size)
+  struck = picks.first_items(4).map(drawn => Int(drawn) % opening.size)
   var said = ""
   for at, sentence in opening {
     if not struck.has(at) { said.add(sentence) }

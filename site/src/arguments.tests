@@ -2,6 +2,7 @@
 // the sections and links as they were read, so they can't see an argument that's ended too soon.
 import ./draft/fair_copy
 import ./draft/layout
+import ./picking { pick }
 import ./promises/finding
 import ./promises/matching
 import ./timing/cuts { Cuts }
@@ -44,8 +45,6 @@ data Argument { is_unwritten: Bool, insertions: Picks, has_empty_label: Bool }
 data Return { argument: u8, wording: u8 }
 type Returns = List<Return> where it.size <= 3
 data Plan { style: u8, arguments: (Argument, Argument, Argument), returns: Returns }
-
-fn pick(choices: [Text], drawn: u8) -> Text { choices[Int(drawn) % choices.size] }
 
 // The draft, and the last sentence of each argument.
 fn written(plan: Plan) -> (Text, List<Text>) {

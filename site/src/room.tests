@@ -1,5 +1,5 @@
 import ./draft/draft { Draft }
-import ./draft/helpers { Scraps, jumble_with_holds }
+import ./draft/helpers { Scraps, jumble }
 import ./draft/holding
 import ./draft/layout
 import ./promises/finding
@@ -36,7 +36,7 @@ test "the bell catches no point if a hold is set to its room, and does at one se
   spare: u8,
 ) {
   draft = Draft {
-    text: "First, cost. Second, health.\n# Cost\n[POI]\n{jumble_with_holds(drawn)}\n# Health\nYes.",
+    text: "First, cost. Second, health.\n# Cost\n[POI]\n{jumble(drawn)}\n# Health\nYes.",
   }
 
   limit = Int(spare) + 1

@@ -1,6 +1,7 @@
 import random
+import ../picking { pick }
 import ../spoken/figures
-import ./helpers { Pick, Scraps, jumble, jumble_with_holds }
+import ./helpers { Pick, Scraps, jumble }
 import ./layout
 
 const draft = "Hello. I have:\n- One.\n- Two.\n\n# Cost\n\nDear. Very dear.\n\nSad. Very sad."
@@ -47,7 +48,7 @@ test "just the standing holds are in the copy, and they're still holds" (
   scraps: Scraps,
   struck: List<u8>,
 ) {
-  speech = layout.read(jumble_with_holds(scraps))
+  speech = layout.read(jumble(scraps))
   cuts = Cuts { positions: struck.first_items(4).map(at => Int(at) % 8) }
   var standing = List<Text>()
   for at, sentence in speech.sentences {
@@ -86,7 +87,7 @@ fn wrapped_at_figures(passages: [Passage], edit rng: random.Rng) -> (Text, List<
     text.add("\n\n{7 + 4 * at}. Cost\nListen.")
     said.push("Listen.")
     for drawn in passage.lines {
-      for count, written in spoken_lines[Int(drawn) % spoken_lines.size].split(' ').list() {
+      for count, written in pick(spoken_lines, drawn).split(' ').list() {
         word = written.replace("_", "{figure}")
         if word != written { figure += 2 }
         is_wrapped = count > 3 and figures.is_in(word) and rng.below(4) > 0

@@ -1,4 +1,11 @@
 // Drafts that are jumbled together from lines whose reading depends on their neighbors.
+import ../picking { pick }
+
+// A `Pick` mixes the lines with stage directions, and a `Scrap` with holds and an outline.
+pub trait DrawnLine { text(self) -> Text }
+
+pub fn jumble<T: DrawnLine>(drawn: [T]) -> Text { drawn.map(line => line.text()).join("\n") }
+
 const lines: List<Text> = [
   "",
   "",
@@ -35,16 +42,13 @@ const directions: List<Text> = [
 
 pub data Pick { line: u8, is_direction: Bool }
 
-pub fn jumble(picks: [Pick]) -> Text {
-  picks
-    .map(pick => {
-      choices = if pick.is_direction { directions } else { lines }
-      choices[Int(pick.line) % choices.size]
-    })
-    .join("\n")
+pub Pick is DrawnLine {
+  fn text(self) -> Text {
+    pick(if @is_direction { directions } else { lines }, @line)
+  }
 }
 
-pub const hold_lines: List<Text> = [
+const hold_lines: List<Text> = [
   "[Live rebuttal 0:20]",
   "[POI]",
   "  [poi 10s]",
@@ -69,12 +73,12 @@ const outline_lines: List<Text> = [
 pub type Scrap = hold(u8) | outline(u8) | other(u8)
 pub type Scraps = List<Scrap> where it.size <= 14
 
-pub fn jumble_with_holds(scraps: [Scrap]) -> Text {
-  scraps
-    .map(scrap => match scrap {
-      :hold(at) => hold_lines[Int(at) % hold_lines.size]
-      :outline(at) => outline_lines[Int(at) % outline_lines.size]
-      :other(at) => lines[Int(at) % lines.size]
-    })
-    .join("\n")
+pub Scrap is DrawnLine {
+  fn text(self) -> Text {
+    match self {
+      :hold(drawn) => pick(hold_lines, drawn)
+      :outline(drawn) => pick(outline_lines, drawn)
+      :other(drawn) => pick(lines, drawn)
+    }
+  }
 }

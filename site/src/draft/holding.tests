@@ -1,5 +1,5 @@
 import ../promises/finding
-import ./helpers { Scraps, jumble_with_holds }
+import ./helpers { Scraps, jumble }
 import ./holds { Hold }
 
 test "a new hold goes below its section's own text, and above any subheading" {
@@ -23,7 +23,7 @@ test "a new length changes only the time in the line" {
 
 // Every other sentence or hold is struck, so that twins differ.
 fn marked(drawn: Scraps) -> Draft {
-  var draft = Draft { text: jumble_with_holds(drawn) }
+  var draft = Draft { text: jumble(drawn) }
   speech = layout.read(draft.text)
   for at in 0..speech.sentences.size by 2 { draft.cuts.positions.push(at) }
   draft.rulings["Cost"] = :section(speech.sections.size - 1)
@@ -56,6 +56,13 @@ test "adding a hold to any section keeps every other line, cut and link" (drawn:
   expected[section].2.push((kind.new_line, false))
   after = added(before, section, kind)
   expect outline(after) == expected and links(after) == links(before)
+}
+
+// README.md gives this as a limit. It's the one known exception to the test above.
+test "a hold has unwritten headings looked for again, which can lift a subheading" {
+  before = Draft { text: "First, cost. Second, health.\nCost\n## Health\nHealth" }
+  expect outline(before).map(it => it.1) == [0, 0, 1]
+  expect outline(added(before, 0, :live)).map(it => it.1) == [0, 0, 0]
 }
 
 test "changing any hold's length keeps every other line, cut and link" (

@@ -1,5 +1,6 @@
 import random
-import ./helpers { Pick, Scraps, jumble, jumble_with_holds }
+import ../picking { pick }
+import ./helpers { Pick, Scraps, jumble }
 
 // Each section as "Title: sentence | sentence".
 fn outline(draft: Str) -> List<Text> {
@@ -149,12 +150,12 @@ test "a minus or a double dash isn't a bullet" {
 expect outline("It fell to\n-5 degrees.") == ["Opening: It fell to -5 degrees."]
 expect outline("- 5 cars\n—6 buses") == ["Opening: 5 cars | 6 buses"]
 
-const scraps: List<Text> = [
+const fragments: List<Text> = [
   "Zed", "zed", " ", " ", "\n", "\n\n", ".", ":", "# ", "**", "1. ", "2. ", "- ", "”", "?",
 ]
 
 test "every word of a draft ends up in a sentence or a heading" (picks: List<u8>) {
-  draft = picks.map(pick => scraps[Int(pick) % scraps.size]).join("")
+  draft = picks.map(drawn => pick(fragments, drawn)).join("")
   expect outline(draft).join("").lower_ascii().count("zed") == draft.lower_ascii().count("zed")
 }
 
@@ -173,10 +174,10 @@ test "a stage direction lies within one pair of brackets, and if round, doesn't 
 // Every time and stamp follows from the sentences and the sections.
 test "a draft is read just the same without its stage directions" (picks: List<Pick>) {
   directed = read(jumble(picks))
-  plain = read(jumble(picks.filter(pick => not pick.is_direction)))
+  plain = read(jumble(picks.filter(it => not it.is_direction)))
   expect directed.sections == plain.sections and directed.opening_size == plain.opening_size
   expect directed.sentences == plain.sentences
-  expect directed.directions.size == picks.count(pick => pick.is_direction)
+  expect directed.directions.size == picks.count(it => it.is_direction)
 }
 
 // A source could be cited at each ^, and a footnote's raised number could stand at each ~.
@@ -201,7 +202,7 @@ test "a draft is read and timed just the same without its sources' marks" (
   seed: u32,
 ) {
   var rng = random.new(Int(seed)), cited = "", plain = ""
-  for c in picks.map(pick => citable_lines[Int(pick) % citable_lines.size]).join("\n").chars {
+  for c in picks.map(drawn => pick(citable_lines, drawn)).join("\n").chars {
     if c is '^' | '~' {
       cited.add(source_marks[rng.below(source_marks.size - if c == '^' { 1 } else { 0 })])
     } else {
@@ -238,9 +239,9 @@ const named_sources: List<Text> = [
   "(Li & Fox, 2020)[3]",
 ]
 
-test "a named source ends a line just as a full stop does" (picks: List<u8>, drawn: u8) {
-  source = named_sources[Int(drawn) % named_sources.size]
-  draft = picks.map(pick => endable_lines[Int(pick) % endable_lines.size]).join("\n")
+test "a named source ends a line just as a full stop does" (picks: List<u8>, cited: u8) {
+  source = pick(named_sources, cited)
+  draft = picks.map(drawn => pick(endable_lines, drawn)).join("\n")
   expect read(draft.replace("^", " {source}")).sections == read(draft.replace("^", ".")).sections
 }
 
@@ -364,8 +365,8 @@ test "a hold above the opening doesn't hide the promises, and makes none" {
 }
 
 test "holds change no sentence, and take no heading away" (drawn: Scraps) {
-  held = read(jumble_with_holds(drawn))
-  plain = read(jumble_with_holds(drawn.filter(scrap => scrap is not :hold(_))))
+  held = read(jumble(drawn))
+  plain = read(jumble(drawn.filter(scrap => scrap is not :hold(_))))
   expect held.sentences.filter(it => not it.is_hold()) == plain.sentences
   expect held.sentences.count(it => it.is_hold()) == drawn.count(scrap => scrap is :hold(_))
   expect held.sections.filter_map(it => it.heading?.title).join(" · ")
@@ -446,7 +447,7 @@ test "a draft is read just the same whatever its holds and directions are wrappe
   seed: u32,
 ) {
   var rng = random.new(Int(seed)), wrapped = List<Text>()
-  plain = "{jumble_with_holds(drawn)}\n{jumble(picks)}"
+  plain = "{jumble(drawn)}\n{jumble(picks)}"
   for line in plain.lines() {
     is_bracketed = line.trim().first_bytes(1) is "[" | "(" and line != "(It is so.)"
     (open, close) = emphases[if is_bracketed { rng.below(emphases.size) } else { 0 }]
@@ -488,9 +489,8 @@ test "every label is read as any other is, however it's written and whatever is 
   below: Scraps,
   form: u8,
 ) {
-  written = ["_", "_:", "_s", "_s:", "**_**", "_ :", "\n_\n"][Int(form) % 7]
-  draft =
-    "{jumble_with_holds(above)}\n{written}\n{jumble_with_holds(below)}".replace("Evidence", "_")
+  written = pick(["_", "_:", "_s", "_s:", "**_**", "_ :", "\n_\n"], form)
+  draft = "{jumble(above)}\n{written}\n{jumble(below)}".replace("Evidence", "_")
   expected = outline(draft.replace("_", "Warrant"))
   for label in labels {
     for word in [label, label.upper_ascii()] {

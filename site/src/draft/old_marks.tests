@@ -1,6 +1,7 @@
 // The positions here are the ones that version 1, or else the one that's named, gave these drafts.
+import ../picking { pick }
 import ../promises/finding
-import ./helpers { Pick, Scraps, jumble, jumble_with_holds }
+import ./helpers { Pick, Scraps, jumble }
 
 fn cuts_now(text: Str, struck: List<Int>, rules: Edition = :first) -> List<Int> {
   up_to_date(Draft { text, cuts: Cuts { positions: struck }, old_edition: rules }).cuts.positions
@@ -27,9 +28,9 @@ test "a cut doesn't pass to words that were a heading" {
 // With this line, the "2. Law" of a jumble is a list's item in every edition.
 const last_item = "\n1. No."
 
-test "a draft with no directions keeps its cuts as they are" (picks: List<Pick>, pick: u8) {
+test "a draft with no directions keeps its cuts as they are" (picks: List<Pick>, chosen: u8) {
   text = jumble(picks.filter(it => not it.is_direction)) + last_item
-  struck = Int(pick) % layout.read(text).sentences.size
+  struck = Int(chosen) % layout.read(text).sentences.size
   expect cuts_now(text, [struck], rules: each(Edition.first, Edition.second)) == [struck]
 }
 
@@ -141,9 +142,7 @@ const reread_lines: List<Text> = [
 
 type Lines = List<u8> where it.size <= 8
 
-fn reread(picks: Lines) -> Text {
-  picks.map(pick => reread_lines[Int(pick) % reread_lines.size]).join("\n")
-}
+fn reread(picks: Lines) -> Text { picks.map(drawn => pick(reread_lines, drawn)).join("\n") }
 
 test "whatever is around them, a cut and a link that version 3 or 5 saved stay put" (
   above: Lines,
@@ -189,7 +188,7 @@ fn texts(speech: Speech, section: Section) -> List<Text> {
 }
 
 test "wherever its holds are, version 4's cuts and links keep their sentences" (drawn: Scraps) {
-  text = numbered(jumble_with_holds(drawn))
+  text = numbered(jumble(drawn))
   was = layout.assembled(layout.pieces(text, :fourth), :fourth)
   now = layout.assembled(layout.pieces(text, :fifth), :fifth)
   var saved = Draft { text, old_edition: Edition.fourth }
@@ -208,12 +207,12 @@ test "wherever its holds are, version 4's cuts and links keep their sentences" (
 
 test "a draft that's read as version 5 read it keeps each cut and link where it is" (
   drawn: Scraps,
-  pick: u8,
+  chosen: u8,
 ) {
-  var saved = Draft { text: jumble_with_holds(drawn) + last_item }
+  var saved = Draft { text: jumble(drawn) + last_item }
   speech = layout.read(saved.text)
-  saved.cuts.positions.push(Int(pick) % speech.sentences.size)
-  saved.rulings["Cost"] = :section(Int(pick) % speech.sections.size)
+  saved.cuts.positions.push(Int(chosen) % speech.sentences.size)
+  saved.rulings["Cost"] = :section(Int(chosen) % speech.sections.size)
   expect up_to_date(Draft { ..saved, old_edition: Edition.fifth }) == saved
 }
 

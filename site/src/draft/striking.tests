@@ -1,5 +1,6 @@
 import json
-import ./helpers { Scraps, jumble_with_holds }
+import ../picking { pick }
+import ./helpers { Scraps, jumble }
 import ./holding
 import ./layout
 
@@ -60,7 +61,7 @@ test "the button does what a click on each of the section's lines would, in any 
   scraps: Scraps,
   struck: List<Bool>,
 ) {
-  var draft = Draft { text: jumble_with_holds(scraps) }
+  var draft = Draft { text: jumble(scraps) }
   speech = layout.read(draft.text)
   draft.rulings["Cost"] = :section(speech.sections.size - 1)
   for at in 0..speech.sentences.size {
@@ -121,20 +122,20 @@ test "Restore section knows the latest click through edits, new holds and reload
     (headings, said) = (rows(lines, true), rows(lines, false))
     match step {
       :click(at) => {
-        edit line = lines[said[Int(at) % said.size]]
+        edit line = lines[pick(said, at)]
         (line.is_struck, line.step) = (not line.is_struck, none)
         draft.cuts = draft.cuts.toggled(Int(at) % said.size)
       }
       :button(at) => {
-        press_button(edit lines, headings[Int(at) % headings.size], count)
+        press_button(edit lines, pick(headings, at), count)
         draft = toggled(draft, layout.read(draft.text), Int(at) % headings.size)
       }
       :insert(at) => {
-        lines.insert(said[Int(at) % said.size], Line { text: "It is {count}." })
+        lines.insert(pick(said, at), Line { text: "It is {count}." })
         draft = draft.revised(written(lines))
       }
       :reword(at) => {
-        row = said[Int(at) % said.size]
+        row = pick(said, at)
         if lines[row].text.starts_with("[") { continue }
         lines[row] = Line { text: "It is {count}." }
         draft = draft.revised(written(lines))

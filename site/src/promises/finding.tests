@@ -1,4 +1,5 @@
 import ../draft/layout
+import ../picking { pick }
 
 fn promised(draft: Str) -> List<Text> {
   promises(layout.read(draft)).map(promise => promise.wording)
@@ -119,7 +120,7 @@ const scraps: List<Text> = [
 ]
 
 test "any jumble of signposts can be read" (picks: List<u8>) {
-  opening = picks.map(pick => scraps[Int(pick) % scraps.size]).join("")
+  opening = picks.map(drawn => pick(scraps, drawn)).join("")
   expect promised(opening).all(wording => not wording.is_blank())
 }
 
@@ -134,7 +135,7 @@ const preambles: List<Text> = [
 ]
 
 test "the roadmap ends the opening, whatever comes before it" (picks: List<u8>) {
-  before = picks.map(pick => "{preambles[Int(pick) % preambles.size]}\n").join("")
+  before = picks.map(drawn => "{pick(preambles, drawn)}\n").join("")
   roadmap = "# Plan\nI have two points: cost and health.\n"
   speech = layout.read("{before}{roadmap}## Cost\nFirst, fares.\n### Fares\nThey rise.")
   expect promises(speech).map(promise => promise.wording) == ["Cost", "Health"]

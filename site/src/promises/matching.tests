@@ -1,4 +1,5 @@
 import ../draft/layout
+import ../picking { pick }
 
 // The title of the section that each promise is linked to.
 fn linked(opening: Str, sections: [Str]) -> List<Text> {
@@ -179,8 +180,6 @@ const goings_over: List<Text> = [
 ]
 
 data Steps { first: u8?, aside: u8, next: u8, is_one_list: Bool, going_over: u8 }
-
-fn pick(choices: [Text], drawn: u8) -> Text { choices[Int(drawn) % choices.size] }
 
 fn announced(plan: Steps) -> Text {
   first = plan.first.map(drawn => pick(first_steps, drawn)) else "I will discuss _."

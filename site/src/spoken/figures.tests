@@ -1,3 +1,5 @@
+import ../picking { pick }
+
 test "money is said with its currency last" {
   expect say("$1") == "one dollar"
   expect say("£1,250") == "one thousand two hundred and fifty pounds"
@@ -77,7 +79,7 @@ test "whatever is around a digit, something is said, and no digit is left" (
   picks: List<u8>,
   at: u8,
 ) {
-  var pieces = picks.map(pick => scraps[Int(pick) % scraps.size])
+  var pieces = picks.map(drawn => pick(scraps, drawn))
   pieces.insert(Int(at) % (pieces.size + 1), "7")
   said = say(pieces.join(""))
   expect not said.is_blank() and not said.bytes.any(b => b.is_digit())
