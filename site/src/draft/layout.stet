@@ -73,7 +73,7 @@ pub fn homes(found: [Piece], rules: Edition) -> List<Int> {
 pub fn pieces(draft: Str, rules: Edition) -> List<Piece> {
   var found = pieces_in(pasted.tidy(draft, rules, []), rules)
   if rules.speaks_lead_words() {
-    stressed = stressing.rows(found, rules)
+    stressed = stressing.rows_of_spoken_bold(found, rules)
     if not stressed.is_empty() {
       found = pieces_in(pasted.tidy(draft, rules, stressed), rules)
     }

@@ -432,6 +432,8 @@ test "bold words in a draft of mixed headings go by the heading above them" {
     ("**Cost:** Up.|Conclusion|**Health:** Bad.", "Cost, Conclusion"),
     ("Cost|Health|**Cost (continued):** Up.", "Cost, Health, Cost (continued)"),
     ("Cost\n**Health:** Bad.|Health|", "Cost, Health"),
+    ("Cost\n**Health:** Bad.", "Cost, Health"),
+    ("Rebuttal|**Note:** No.", "Rebuttal, Note"),
   )
   expect nesting("First, cost. Second, health.\n{written.replace("|", "\nYes.\n")}") == expected
 }

@@ -12,9 +12,9 @@ import ./layout { Piece }
 // A heading after the opening. `titles` has those that its section comes under, and its own.
 data Entry { heading: Heading, row: Int, titles: List<Text> }
 
-// Given a draft that's read with every such line as a heading, this finds the rows of those that
-// are speech.
-pub fn rows(pieces: [Piece], rules: Edition) -> List<Int> {
+// The rows whose bold words are speech. The pieces come from a reading that took them all for
+// headings.
+pub fn rows_of_spoken_bold(pieces: [Piece], rules: Edition) -> List<Int> {
   if not pieces.any(piece => piece.heading() is some(heading) and may_be_stress(heading)) {
     return []
   }
@@ -27,7 +27,8 @@ pub fn rows(pieces: [Piece], rules: Edition) -> List<Int> {
     }
   }
 
-  stressed(main_entries(entries), matching.own_stems(finding.promises(speech, rules: rules)))
+  topics = matching.own_stems(finding.promises(speech, rules: rules))
+  Outline(main_entries(entries), topics).rows_of_spoken_bold()
 }
 
 fn may_be_stress(heading: Heading) -> Bool {
@@ -45,38 +46,61 @@ fn main_entries(entries: [Entry]) -> List<Entry> {
   plain.filter(it => it.heading.level() == 1 or not are_under_run_ins)
 }
 
-fn stressed(entries: [Entry], topics: [Set<Text>]) -> List<Int> {
+// How a draft's arguments are headed. `run_in_topics` has the promises that only run-in headings
+// name, and `arguments` has the arguments whose headings have their own lines.
+type Outline { entries: List<Entry>, run_in_topics: List<Set<Text>>, arguments: List<Entry> }
+
+fn Outline.new(take entries: List<Entry>, topics: [Set<Text>]) -> Outline {
   own_lines = entries.filter(it => not it.heading.is_run_in)
   run_in_topics = topics.filter(
     topic => entries.any(it => it.is_about(topic)) and not own_lines.any(it => it.is_about(topic))
   )
   arguments = own_lines.filter(it => it.is_argument(topics, 2 * run_in_topics.size > topics.size))
+  Outline { entries, run_in_topics, arguments }
+}
 
-  // The owner is the heading that the text is under, if that has its own line.
-  var found = List<Int>(), owner: read Entry? = none
-  for at, entry in entries {
-    if may_be_stress(entry.heading) and owner is some(above) {
-      is_only_heading = run_in_topics.any(topic => entry.is_about(topic))
-      is_stress = if above.titles.any(is_conclusion) {
-        true
-      } else if arguments.has(above) {
-        not (is_only_heading and entry.heading.follows_unwritten and entries[at - 1] == above)
-      } else {
-        not (is_only_heading or arguments.is_empty())
-      }
-
-      goes_back =
-        entries[..at].any(it => it != above and continues(entry.heading.title, it.heading.title))
-      if is_stress and not goes_back {
-        found.push(entry.row)
-        continue
-      }
+// Bold words can be speech only under a heading that has its own line, which is their owner. After
+// a run-in heading there's no owner, so a draft whose arguments all run in keeps their headings.
+fn Outline.rows_of_spoken_bold(self) -> List<Int> {
+  var rows = List<Int>(), owner: read Entry? = none
+  for at, entry in @entries {
+    if not entry.heading.is_run_in {
+      owner = entry
+    } else if may_be_stress(entry.heading) and owner is some(above) and @is_spoken(at, above) {
+      rows.push(entry.row)
+    } else {
+      owner = none
     }
-
-    owner = if entry.heading.is_run_in { none } else { entry }
   }
 
-  found
+  rows
+}
+
+// The examples promise cost and health, and a " / " stands for a line break.
+fn Outline.is_spoken(self, at: Int, owner: Entry) -> Bool {
+  bold = @entries[at]
+
+  // A heading in "Cost / Yes. / Health / Yes. / **Cost (continued):** Up."
+  goes_back =
+    @entries[..at].any(it => it != owner and continues(bold.heading.title, it.heading.title))
+  if goes_back { return false }
+
+  // Speech in "Conclusion / Yes. / **Health:** Bad."
+  if owner.titles.any(is_conclusion) { return true }
+  is_only_heading = @run_in_topics.any(topic => bold.is_about(topic))
+
+  // Speech in "Cost / Yes. / **Health:** Bad.", but a heading in "Cost / **Health:** Bad."
+  if @arguments.has(owner) {
+    is_owner_unwritten = bold.heading.follows_unwritten and @entries[at - 1] == owner
+    return not (is_only_heading and is_owner_unwritten)
+  }
+
+  // A heading in "Rebuttal / No. / **Cost:** Up. / Health / Yes."
+  if is_only_heading { return false }
+
+  // Speech in "Rebuttal / No. / **Note:** No. / Cost / Yes.", but a heading in "Rebuttal / No. /
+  // **Note:** No.", where no argument has its own line.
+  not @arguments.is_empty()
 }
 
 fn Entry.is_about(self, topic: Set<Text>) -> Bool {
