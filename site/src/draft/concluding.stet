@@ -1,30 +1,31 @@
-// A conclusion repeats the points, and delivers none of them.
+// A conclusion repeats the points, and delivers none of them. `is_conclusion` knows one by its
+// title, and is what a new caller wants. The rest ask it of a section's neighbors too:
+// - `is_in_conclusion` looks at the headings that the section comes under.
+// - `only_sums_up` looks at its subheadings as well, and says whether a link may be found to it.
+// - `is_headed_as_conclusion` stands in for that until the opening, and so the nesting, is known.
 import ../promises/keywords
-import ./edition { Edition }
 import ./headings { title_joint }
 import ./speech { Speech, is_within }
 
-const other_names: List<Text> = [
-  "conclusions", "closing statement", "closing remarks", "concluding remarks",
+// The titles that are nothing but a name for a conclusion.
+pub const stock_titles: List<Text> = [
+  "conclusion", "conclusions", "closing statement", "closing remarks", "concluding remarks",
 ]
 
-// Whether a title is just a name for a conclusion.
-pub fn is_name(title: Str, rules: Edition) -> Bool {
-  lower = title.lower_ascii()
-  lower == "conclusion" or (rules.knows_all_conclusions() and other_names.has(lower))
+// "Summing up" and "My closing statement" are conclusions, and "Jumping to conclusions" isn't.
+pub fn is_conclusion(title: Str) -> Bool {
+  has_summing_word(title) or title.split_text(title_joint).any(part => {
+    words = keywords.of(part).filter(word => not keywords.is_numeral(word)).join(" ")
+    stock_titles.any(name => "{words} ".starts_with("{name} "))
+  })
 }
 
-pub fn sums_up(words: [Text]) -> Bool {
+// These words count wherever they stand, so they can be looked for in a stack of titles too. The
+// stack "Cost / ## Summary" has one, which keeps a link from Cost.
+pub fn has_summing_word(title: Str) -> Bool {
+  words = keywords.of(title)
   words is ["closing"]
     or words.any(word => word is "conclusion" | "conclude" | "summary" | "summing")
-}
-
-// "My closing statement" is one, and "Jumping to conclusions" isn't.
-pub fn is_conclusion(title: Str) -> Bool {
-  sums_up(keywords.of(title)) or title.split_text(title_joint).any(part => {
-    words = keywords.of(part).filter(word => not keywords.is_numeral(word)).join(" ")
-    other_names.any(name => "{words} ".starts_with("{name} "))
-  })
 }
 
 // Whether a section is a conclusion, or lies under one.
@@ -43,8 +44,22 @@ pub fn is_in_conclusion(speech: Speech, position: Int) -> Bool {
   false
 }
 
+pub fn only_sums_up(speech: Speech, position: Int) -> Bool {
+  require 0 <= position < speech.sections.size
+  claim result or not is_in_conclusion(speech, position)
+
+  is_in_conclusion(speech, position)
+    or has_only_conclusions(speech, position)
+    or has_summing_word(speech.stacked_title(position))
+}
+
+pub fn is_headed_as_conclusion(speech: Speech, position: Int) -> Bool {
+  is_conclusion(speech.sections[position].title())
+    or has_summing_word(speech.stacked_title(position))
+}
+
 // An unwritten argument may have a conclusion as a subheading, and that's no text of its own.
-pub fn has_only_conclusions(speech: Speech, position: Int) -> Bool {
+fn has_only_conclusions(speech: Speech, position: Int) -> Bool {
   var has_text = false
   for at in position..=speech.last_within(position) {
     if not speech.has_text(speech.sections[at]) { continue }

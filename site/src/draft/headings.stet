@@ -36,8 +36,12 @@ pub fn Heading.new(written: Str, rules: Edition, is_run_in: Bool = false) -> Hea
     :plain
   }
 
-  is_stock = lower == "rebuttal" or concluding.is_name(title, rules)
-  Heading { title, marks, is_run_in, role, is_stock }
+  Heading { title, marks, is_run_in, role, is_stock: is_stock_title(lower, rules) }
+}
+
+pub fn is_stock_title(lower: Str, rules: Edition) -> Bool {
+  lower is "rebuttal" | "conclusion"
+    or (rules.knows_all_conclusions() and concluding.stock_titles.has(lower))
 }
 
 const label_words: List<Text> = [

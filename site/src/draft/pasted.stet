@@ -3,9 +3,8 @@ import unicode
 import ../spoken/citations
 import ../spoken/figures
 import ../spoken/thousands
-import ./concluding
 import ./edition { Edition }
-import ./headings { Heading, only_sounds_like_point }
+import ./headings { Heading, is_stock_title, only_sounds_like_point }
 import ./sentences
 
 // A line that isn't blank. The first line counts as having a gap above it. `row` is its position in
@@ -152,8 +151,8 @@ fn run_in_label(line: Line) -> (Str, Str)? {
     return none
   }
 
-  is_label = concluding.is_name(words.join(" "), line.rules)
-    or words is ["rebuttal" | "introduction"]
+  is_label = is_stock_title(words.join(" "), line.rules)
+    or words is ["introduction"]
       | ["point" | "argument" | "contention", _]
       | ["first" | "second" | "third", "point" | "argument"]
   is_bold = label.starts_with("**") and (label.ends_with("**") or after.starts_with("**"))

@@ -1,7 +1,7 @@
 // Links each promise to the section that delivers it. A wrong link could stamp a point heard that
 // isn't in the speech at all, so a promise with no good match is left without one.
 import unicode
-import ../draft/concluding { has_only_conclusions, is_conclusion, is_in_conclusion }
+import ../draft/concluding { is_headed_as_conclusion, is_in_conclusion, only_sums_up }
 import ../draft/continuing
 import ../draft/edition { Edition }
 import ../draft/headings { is_label_title, title_joint }
@@ -71,9 +71,8 @@ fn candidates(speech: Speech, promises: [Promise]) -> List<Candidate> {
       is_in_body(speech, it.link) and not is_in_conclusion(speech, it.link.section)
     }
 
-    if is_in_conclusion(speech, section) or has_only_conclusions(speech, section) { continue }
+    if only_sums_up(speech, section) { continue }
     clues = Clues(speech, section)
-    if clues.is_summing_up() { continue }
     titles = speech.titles_down_to(section)
     is_rebuttal = titles.any(title => rebuts(title))
 
@@ -116,13 +115,14 @@ fn is_whole_argument(speech: Speech, outer: Candidate, inner: Candidate, all: [C
 pub fn last_headings(speech: Speech, rules: Edition) -> Map<Text, Int> {
   var last = Map<Text, Int>()
   for section in 1..speech.sections.size {
-    clues = Clues(speech, section)
-    if clues.is_summing_up() { continue }
-    if rules.knows_all_conclusions() and is_conclusion(speech.sections[section].title()) {
-      continue
+    is_left_out = if rules.knows_all_conclusions() {
+      is_headed_as_conclusion(speech, section)
+    } else {
+      concluding.has_summing_word(speech.stacked_title(section))
     }
 
-    for word in clues.heading { last[keywords.stem(word)] = section }
+    if is_left_out { continue }
+    for stem in keywords.stems(speech.sections[section].title()) { last[stem] = section }
   }
 
   last
@@ -162,8 +162,6 @@ pub fn only_groups(section: Section) -> Bool {
 fn number_in(title: Str) -> Int? {
   keywords.words(title).filter_map(word => keywords.number_named(word)).first()
 }
-
-fn Clues.is_summing_up(self) -> Bool { concluding.sums_up(@stacked) }
 
 fn Clues.compare(self, stems: Set<Text>, number: Int) -> (Reason, (Int, Int, Int))? {
   shared = @heading.filter(word => stems.has(keywords.stem(word)))

@@ -228,3 +228,8 @@ test "a conclusion under a heading doesn't deliver for it, or take in its other 
   expect linked("First, cost.", ["Cost\nYes.\n## Closing remarks"]) == ["Cost"]
   expect linked("First, cost.", ["Arguments\n## Summary\nYes.\n## Cost"]) == ["Cost"]
 }
+
+test "a summary straight below a heading keeps the link from it, though a closing statement doesn't" {
+  expect linked("First, cost.", ["Cost\n## Summary\nYes.\n## Fares"]) == ["-"]
+  expect linked("First, cost.", ["Cost\n## Closing statement\nYes.\n## Fares"]) == ["Cost"]
+}
