@@ -7,7 +7,7 @@ import ./draft/draft { Draft, Ruling }
 import ./draft/holding
 import ./draft/holds
 import ./draft/layout
-import ./draft/old_marks
+import ./draft/old/marks
 import ./draft/striking
 import ./promises/finding
 import ./timing/bell { Limit }
@@ -34,7 +34,7 @@ pub live speaker = @saved_round.value.speaker
 pub live limit = @saved_round.value.limit
 pub live protected = @saved_round.value.protected
 pub live pace = @saved_round.value.pace
-pub live current = old_marks.up_to_date(@saved_draft.value)
+pub live current = marks.up_to_date(@saved_draft.value)
 pub live is_example = @current.text == example
 pub live can_undo = @history.can_undo()
 pub live can_redo = @history.can_redo()

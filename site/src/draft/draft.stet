@@ -13,7 +13,7 @@ pub type Ruling = automatic | section(Int) | no_section
 pub Ruling is Json
 
 // The rulings are kept by their promises' wordings. If a draft has an `old_edition`, its marks have
-// to be moved by `old_marks` before they're used.
+// to be moved by `old/marks` before they're used.
 pub data Draft {
   text: Text,
   cuts: Cuts = Cuts {},

@@ -1,14 +1,16 @@
 // The positions here are the ones that version 1, or else the one that's named, gave these drafts.
-import ../picking { pick }
-import ../promises/finding
-import ./helpers { Pick, Scraps, jumble }
+import ../../picking { pick }
+import ../../promises/finding
+import ../helpers { Pick, Scraps, jumble }
+import ../layout
+import ../speech { Section, Speech }
 
-fn cuts_now(text: Str, struck: List<Int>, rules: Edition = :first) -> List<Int> {
-  up_to_date(Draft { text, cuts: Cuts { positions: struck }, old_edition: rules }).cuts.positions
+fn cuts_now(text: Str, struck: List<Int>, edition: Edition = :first) -> List<Int> {
+  up_to_date(Draft { text, cuts: Cuts { positions: struck }, old_edition: edition }).cuts.positions
 }
 
-fn link_now(text: Str, section: Int, wording: Str = "Money", rules: Edition = :first) -> Text {
-  var saved = Draft { text, old_edition: rules }
+fn link_now(text: Str, section: Int, wording: Str = "Money", edition: Edition = :first) -> Text {
+  var saved = Draft { text, old_edition: edition }
   saved.rulings[wording] = :section(section)
   speech = layout.read(text)
   link = up_to_date(saved).links(speech, finding.promises(speech))[0] else return "-"
@@ -31,7 +33,7 @@ const last_item = "\n1. No."
 test "a draft with no directions keeps its cuts as they are" (picks: List<Pick>, chosen: u8) {
   text = jumble(picks.filter(it => not it.is_direction)) + last_item
   struck = Int(chosen) % layout.read(text).sentences.size
-  expect cuts_now(text, [struck], rules: each(Edition.first, Edition.second)) == [struck]
+  expect cuts_now(text, [struck], edition: each(Edition.first, Edition.second)) == [struck]
 }
 
 test "a link stays on its heading, and goes if that was a direction" {
@@ -51,62 +53,65 @@ test "a link stays with a promise that had a direction in its wording" {
 test "a cut stays on its words, where a source's mark had joined, parted or hidden sentences" {
   // This was "No.", "[1] Yes [2]. So.", "[3]", a heading and "Well."
   text = "No. [1] Yes [2]. So. [3]\n\nIt is [4].\nWell."
-  expect [0, 1, 2, 3].map(at => cuts_now(text, [at], rules: :second)) == [[0], [1, 2], [], [4]]
+  expect [0, 1, 2, 3].map(at => cuts_now(text, [at], edition: :second)) == [[0], [1, 2], [], [4]]
 }
 
 test "a link stays with a promise that had a source's mark in its wording" {
   text = "First, money.[1]\nCost\nNo.\nIt is [2].\nNo.\nLaw\nNo."
-  expect [1, 2, 3].map(at => link_now(text, at, wording: "Money.[1]", rules: :second))
+  expect [1, 2, 3].map(at => link_now(text, at, wording: "Money.[1]", edition: :second))
     == ["Cost", "-", "Law"]
 }
 
 test "a link to an unwritten heading and the next, which were joined, goes to the one with the text" {
   text = "First, money.\n# Law\n# Cost\nNo.\n# Jobs\nNo."
-  rules = each(Edition.first, Edition.second)
-  expect [1, 2].map(at => link_now(text, at, rules: rules)) == ["Cost", "Jobs"]
+  edition = each(Edition.first, Edition.second)
+  expect [1, 2].map(at => link_now(text, at, edition: edition)) == ["Cost", "Jobs"]
 }
 
 test "a link that version 2 saved keeps the brackets that are part of its promise" {
   text = "First, money (pause) lost.\nCost\n(pause)\nNo."
-  expect link_now(text, 1, wording: "Money (pause) lost", rules: :second) == "Cost"
+  expect link_now(text, 1, wording: "Money (pause) lost", edition: :second) == "Cost"
 }
 
 test "a link that version 3 saved stays on its heading, or goes to the section with its text" {
   text = "First, money.\nCost\nNo.\n— Adam Smith\nNo.\nEvidence:\nNo.\n○ Fares\nNo.\n-tax\nLaw\nNo."
-  expect [1, 2, 3, 4, 5].map(at => link_now(text, at, rules: :third))
+  expect [1, 2, 3, 4, 5].map(at => link_now(text, at, edition: :third))
     == ["Cost", "Cost", "Evidence", "Evidence", "Law"]
-  expect link_now("First, money.\n— Adam Smith\nNo.", 1, rules: each(Edition.first, Edition.third))
-    == "Opening"
+  expect link_now(
+    "First, money.\n— Adam Smith\nNo.",
+    1,
+    edition: each(Edition.first, Edition.third),
+  ) == "Opening"
 }
 
 test "a link to a heading that was joined to its Sub point stays on the heading" {
-  expect link_now("First, money.\nCost\nSub point A\nNo.", 1, rules: :third) == "Cost"
+  expect link_now("First, money.\nCost\nSub point A\nNo.", 1, edition: :third) == "Cost"
 }
 
 test "marks stay where a named source had hidden a heading, or been taken for one" {
   // This was two sentences under a heading, and the second ran on to the end.
   text = "Fares rose (Smith, 2020)\nIt is so. (Li, 2021)\nLaw\nYes."
-  expect [0, 1].map(at => cuts_now(text, [at], rules: :third)) == [[1], [2, 3]]
+  expect [0, 1].map(at => cuts_now(text, [at], edition: :third)) == [[1], [2, 3]]
   hidden = "Hello. First, money (Smith, 2020)\nCost\nNo.\nLaw\nYes."
-  expect link_now(hidden, 1, wording: "Money (Smith, 2020) Cost No", rules: :third) == "Law"
+  expect link_now(hidden, 1, wording: "Money (Smith, 2020) Cost No", edition: :third) == "Law"
 }
 
 test "marks stay where a direction in square brackets was spoken" {
   // This was "No.", "[Pause.]", "[Stop.", "Smile.]" and "No.".
   text = "No.\n[Pause.]\n[Stop. Smile.]\nNo."
-  expect [0, 1, 2, 3, 4].map(at => cuts_now(text, [at], rules: :third)) == [[0], [], [], [], [1]]
+  expect [0, 1, 2, 3, 4].map(at => cuts_now(text, [at], edition: :third)) == [[0], [], [], [], [1]]
   directed = "Hello. First, money\n[Pause.]\n\nCost\nNo."
-  expect link_now(directed, 1, wording: "Money [Pause.]", rules: :third) == "Cost"
+  expect link_now(directed, 1, wording: "Money [Pause.]", edition: :third) == "Cost"
 }
 
 test "a link stays with a promise that has a non-breaking space in a number" {
   text = "First, 25\u{a0}000 jobs.\nCost\nNo."
-  expect link_now(text, 1, wording: "25 000 jobs", rules: :third) == "Cost"
+  expect link_now(text, 1, wording: "25 000 jobs", edition: :third) == "Cost"
 }
 
 test "a link to two promised headings that version 3 joined goes to the one with the text" {
   text = "First, money. Second, cost. Third, law.\nCost\nLaw\nNo.\nJobs\nNo."
-  expect [1, 2].map(at => link_now(text, at, rules: :third)) == ["Law", "Jobs"]
+  expect [1, 2].map(at => link_now(text, at, edition: :third)) == ["Law", "Jobs"]
 }
 
 // Most of these lines were read differently by version 3 or version 5.
@@ -149,14 +154,14 @@ test "whatever is around them, a cut and a link that version 3 or 5 saved stay p
   below: Lines,
 ) {
   text = "First, money. Second, cost. Third, law.\n{reread(above)}\n\nWell. Strike this.\n# Jobs\nYes.\n{reread(below)}"
-  rules = each(Edition.third, Edition.fifth)
-  before = layout.assembled(layout.pieces(text, rules), rules)
+  edition = each(Edition.third, Edition.fifth)
+  before = Reading(text, edition).speech
   struck = before.sentences.find_where(it => it.text() == "Strike this.") else panic("no sentence")
   linked = before.sections.find_where(it => it.title() == "Jobs") else panic("no heading")
   now = layout.read(text)
-  expect cuts_now(text, [struck], rules: rules).map(at => now.sentences[at].text())
+  expect cuts_now(text, [struck], edition: edition).map(at => now.sentences[at].text())
     == ["Strike this."]
-  expect link_now(text, linked, rules: rules) == "Jobs"
+  expect link_now(text, linked, edition: edition) == "Jobs"
 }
 
 test "a link to headings that a hold now parts goes to the one with the same sentences" {
@@ -168,13 +173,14 @@ test "a link to headings that a hold now parts goes to the one with the same sen
     ("Cost\nRebuttal:It is not.|", "Cost"),
   )
   text = "First, money.\n{written.replace("|", "\n[Live 5s]\n")}"
-  expect link_now(text, 1, rules: :fourth) == expected
+  expect link_now(text, 1, edition: :fourth) == expected
 }
 
 test "an older draft's marks are moved past its holds too" {
   text = "First, money.\nRebuttal\n[Live 5s]\nCost\n[POI]\nNo.\nLaw\nYes."
-  rules = each(Edition.second, Edition.third)
-  expect cuts_now(text, [1], rules: rules) == [3] and link_now(text, 2, rules: rules) == "Law"
+  edition = each(Edition.second, Edition.third)
+  expect cuts_now(text, [1], edition: edition) == [3]
+    and link_now(text, 2, edition: edition) == "Law"
 }
 
 // This tells the commonest twins apart.
@@ -189,12 +195,13 @@ fn texts(speech: Speech, section: Section) -> List<Text> {
 
 test "wherever its holds are, version 4's cuts and links keep their sentences" (drawn: Scraps) {
   text = numbered(jumble(drawn))
-  was = layout.assembled(layout.pieces(text, :fourth), :fourth)
-  now = layout.assembled(layout.pieces(text, :fifth), :fifth)
-  var saved = Draft { text, old_edition: Edition.fourth }
-  for at in 0..was.sentences.size { saved.cuts.positions.push(at) }
-  for at in 0..was.sections.size { saved.rulings["{at}"] = :section(at) }
-  moved = from_fourth(saved)
+  step = step_from(:fourth) else panic("no step")
+  (before, after) = (Reading(text, :fourth), Reading(text, step.to))
+  (was, now) = (before.speech, after.speech)
+  var moved = Draft { text }
+  for at in 0..was.sentences.size { moved.cuts.positions.push(at) }
+  for at in 0..was.sections.size { moved.rulings["{at}"] = :section(at) }
+  step.move(edit moved, before, after)
   expect moved.cuts.positions.map(at => now.sentences[at]) == was.sentences
   for from, section in was.sections {
     :section(to) = moved.ruling_on("{from}") else panic("a link was lost")
@@ -218,48 +225,60 @@ test "a draft that's read as version 5 read it keeps each cut and link where it 
 
 test "a hold and the sentence that it interrupts keep their own cuts" {
   text = "No. We paid\n[Live rebuttal 5s]\ntwice."
-  expect [0, 1, 2].map(at => cuts_now(text, [at], rules: :fifth)) == [[0].list(), [1], [2]]
+  expect [0, 1, 2].map(at => cuts_now(text, [at], edition: :fifth)) == [[0].list(), [1], [2]]
 }
 
 test "a link that version 5 saved stays put where a first step now parts two headings" {
   text = "I will first discuss money. I will then cover law and jobs.\nMoney\nLaw\nNo.\nJobs\nNo."
-  expect [1, 2].map(at => link_now(text, at, rules: :fifth)) == ["Law", "Jobs"]
+  expect [1, 2].map(at => link_now(text, at, edition: :fifth)) == ["Law", "Jobs"]
 }
 
 test "a link that version 5 saved stays with a promise that repeats a first step" {
   text = "I will first discuss money. First, the lost money. Second, law.\nCost\nNo."
-  expect link_now(text, 1, wording: "The lost money", rules: :fifth) == "Cost"
+  expect link_now(text, 1, wording: "The lost money", edition: :fifth) == "Cost"
 }
 
 test "marks that version 5 saved stay put where a conclusion is now found" {
   text = "First, money.\nCost\nClosing statement\nNo.\nConclusions: It is so. Vote.\nLaw\nYes."
-  expect [1, 2].map(at => link_now(text, at, rules: :fifth)) == ["Closing statement", "Law"]
-  expect cuts_now(text, [2, 4], rules: :fifth) == [2, 4]
+  expect [1, 2].map(at => link_now(text, at, edition: :fifth)) == ["Closing statement", "Law"]
+  expect cuts_now(text, [2, 4], edition: :fifth) == [2, 4]
 }
 
 test "marks that version 5 saved stay put where a run-in heading is now speech" {
   text = "First, money.\nCost\nNo.\nPoint taken: no. No.\nLaw\n**Note:** No.\nJobs\nNo."
-  expect [1, 2, 3, 4].map(at => link_now(text, at, rules: :fifth))
+  expect [1, 2, 3, 4].map(at => link_now(text, at, edition: :fifth))
     == ["Cost", "Cost", "Law", "Jobs"]
-  expect cuts_now(text, [2, 4], rules: :fifth) == [2, 4]
+  expect cuts_now(text, [2, 4], edition: :fifth) == [2, 4]
 }
 
 test "marks that version 5 saved stay put where a wrapped hold or direction is now found" {
   // The first hold was a heading, and the second a sentence. The direction was part of the next.
   text = "First, money.\nCost\nNo.\n**[Live 5s]**\nNo.\n*[POI, if any.]*\n\nLaw\nWe paid all of\n_(sigh)_\nit. No."
-  expect [1, 2, 3].map(at => link_now(text, at, rules: :fifth)) == ["Cost", "Cost", "Law"]
-  expect [1, 2, 3, 4, 5].map(at => cuts_now(text, [at], rules: :fifth))
+  expect [1, 2, 3].map(at => link_now(text, at, edition: :fifth)) == ["Cost", "Cost", "Law"]
+  expect [1, 2, 3, 4, 5].map(at => cuts_now(text, [at], edition: :fifth))
     == [[1].list(), [3], [4], [5], [6]]
 }
 
 test "cuts that version 5 saved stay on their words where a figure is now spoken" {
   // This was "It is the age of", "They pay." and "That is all."
   text = "It is the age of\n16. They pay.\n47. That is all."
-  expect [0, 1, 2].map(at => cuts_now(text, [at], rules: :fifth)) == [[0].list(), [1], [3]]
+  expect [0, 1, 2].map(at => cuts_now(text, [at], edition: :fifth)) == [[0].list(), [1], [3]]
 }
 
 test "marks that version 5 saved stay put where Example is now a label" {
   text = "First, money.\nCost\nNo.\nExample:\nNo.\nExample\nNo.\nLaw\nNo."
-  expect [2, 3, 4, 5].map(at => cuts_now(text, [at], rules: :fifth)) == [[], [2].list(), [3], [4]]
-  expect link_now(text, 2, rules: :fifth) == "Law"
+  expect [2, 3, 4, 5].map(at => cuts_now(text, [at], edition: :fifth)) == [[], [2].list(), [3], [4]]
+  expect link_now(text, 2, edition: :fifth) == "Law"
+}
+
+test "neither way of moving a cut could stand in for the other" {
+  for (text, from, to, struck, by_last, by_any) in [
+    ("No. [1] Yes.", Edition.second, Edition.third, 1, [1].list(), [0, 1].list()),
+    ("We paid\n[POI]\ntwice.", :fourth, :fifth, 0, [1], [0, 1]),
+    ("No.\n*[POI, if any.]*", :fifth, :sixth, 1, [], [1]),
+  ] {
+    (cuts, before, after) = (Cuts { positions: [struck] }, Reading(text, from), Reading(text, to))
+    expect by_last_word(cuts, before, after).positions == by_last
+    expect by_any_word(cuts, before, after).positions == by_any
+  }
 }
