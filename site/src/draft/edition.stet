@@ -29,8 +29,6 @@ pub fn Edition.has_continuations(self) -> Bool { self is not :first | :second | 
 
 pub fn Edition.has_holds(self) -> Bool { self is not :first | :second | :third | :fourth }
 
-pub fn Edition.keeps_first_steps(self) -> Bool { @is_after_fifth() }
-
 pub fn Edition.knows_all_conclusions(self) -> Bool { @is_after_fifth() }
 
 pub fn Edition.speaks_lead_words(self) -> Bool { @is_after_fifth() }

@@ -71,9 +71,12 @@ fn Heading.is_bare(self) -> Bool {
 }
 
 // Whether a heading straight below this one is the rest of it, as "Cost" is after "Point two".
-pub fn Heading.is_joined_to(self, below: Heading, rules: Edition) -> Bool {
-  if rules.joins_all_headings() { return true }
-  if rules.has_unwritten_sections() and @is_ended_by(below) { return false }
+pub fn Heading.is_joined_to(self, below: Heading) -> Bool {
+  not @is_ended_by(below) and @is_level_with(below)
+}
+
+// Whether a heading straight below this one is of the same rank, and so no subheading.
+pub fn Heading.is_level_with(self, below: Heading) -> Bool {
   is_peer = not @is_subpoint() and @level() == below.level()
   not below.is_subpoint() and (is_peer or (@is_bare() and below.marks == 0))
 }

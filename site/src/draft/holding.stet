@@ -1,14 +1,14 @@
 // Writes the holds that the coach adds or changes on the form. It's known just where the text
 // changes, so no mark has to be found again by its words, which could lose a twin's.
 import ./draft { Draft }
-import ./edition { latest }
 import ./holds { Kind, Length }
 import ./layout
+import ./pieces { homes }
 
 // The draft with a new hold at the end of a section's own text.
 pub fn added(draft: Draft, section: Int, kind: Kind) -> Draft {
-  pieces = layout.pieces(draft.text, latest)
-  above = pieces[..layout.homes(pieces, latest).partition_point(home => home <= section)]
+  pieces = layout.pieces(draft.text)
+  above = pieces[..homes(pieces).partition_point(home => home <= section)]
   var rows = rows_of(draft.text)
   rows.insert((above.last()?.row else -1) + 1, kind.new_line)
   position = above.count(piece => piece.is_timed())
@@ -17,7 +17,7 @@ pub fn added(draft: Draft, section: Int, kind: Kind) -> Draft {
 
 // The draft with a new length for the hold at a position.
 pub fn retimed(draft: Draft, position: Int, seconds: Length) -> Draft {
-  timed = layout.pieces(draft.text, latest).filter(piece => piece.is_timed())
+  timed = layout.pieces(draft.text).filter(piece => piece.is_timed())
   piece = timed.get(position) else return draft
   :hold(_, hold) = piece.content else return draft
   if hold.seconds == seconds { return draft }

@@ -1,14 +1,13 @@
 // Reads the layout of a pasted draft. Pasting loses bold type and font sizes, so a heading has to
 // be known by its shape and by the lines around it.
 import unicode
-import ../promises/finding
 import ../spoken/figures
 import ../spoken/phrases
 import ./continuing
 import ./edition { Edition, latest }
 import ./headings { Heading, is_label_title, only_sounds_like_point }
-import ./holds
 import ./pasted { Line, Pasted, word_count }
+import ./pieces { Piece, assembled, find_holds }
 import ./sentences { starts_in_lower_case }
 import ./speech { Content, Sentence, Setting, Speech }
 import ./stressing
@@ -27,10 +26,6 @@ type Kind = heading | item | prose
 data Spot { row: Int, end: Int }
 data Block { kind: Kind, text: Text, spots: List<Spot>, is_run_in: Bool }
 
-// A piece has the row that it ends on, and how many of the draft's words come before its start and
-// its end.
-pub data Piece { content: Content, row: Int, start: Int, end: Int }
-
 fn piece_at(content: Content, spots: [Spot]) -> Piece {
   last = spots[spots.size - 1]
   Piece { content, row: last.row, start: spots[0].end - 1, end: last.end }
@@ -41,71 +36,35 @@ fn spots_of(line: Line) -> List<Spot> {
   List.filled_by(count, at => Spot { row: line.row, end: line.end - count + at + 1 })
 }
 
-pub fn Piece.heading(self) -> Heading? {
-  if @content is :heading(heading) { heading } else { none }
-}
-
-// Whether it takes a position among the speech's sentences.
-pub fn Piece.is_timed(self) -> Bool { @content is :sentence(_) | :hold(_, _) }
-
-pub fn read(draft: Str) -> Speech { assembled(pieces(draft, latest), latest) }
-
-pub fn assembled(found: [Piece], rules: Edition) -> Speech {
-  var speech = Speech()
-  for piece in found { speech.add(piece.content, rules) }
-  speech.nest_after_opening(finding.opening_size(speech, rules))
-  speech
-}
-
-// The position of the section that each piece is in.
-pub fn homes(found: [Piece], rules: Edition) -> List<Int> {
-  var speech = Speech(), positions = List<Int>()
-  for piece in found {
-    speech.add(piece.content, rules)
-    positions.push(speech.sections.size - 1)
-  }
-
-  positions
-}
+pub fn read(draft: Str) -> Speech { assembled(pieces(draft)) }
 
 // The headings, sentences, directions and holds in order. A direction or a hold goes before any
 // sentence that it interrupts.
-pub fn pieces(draft: Str, rules: Edition) -> List<Piece> {
-  var found = pieces_in(pasted.tidy(draft, rules, []), rules)
-  if rules.speaks_lead_words() {
-    stressed = stressing.rows_of_spoken_bold(found, rules)
-    if not stressed.is_empty() {
-      found = pieces_in(pasted.tidy(draft, rules, stressed), rules)
-    }
-  }
+pub fn pieces(draft: Str) -> List<Piece> {
+  var found = pieces_with(draft, [])
+  stressed = stressing.rows_of_spoken_bold(found)
+  if not stressed.is_empty() { found = pieces_with(draft, stressed) }
 
-  if rules.has_holds() { find_holds(edit found, rules) }
+  // This comes last, so that no hold can change whether another line is a heading or speech. The
+  // heading below a hold now stands alone, and may turn out to be unwritten.
+  if find_holds(edit found) { unwritten.mark(edit found, none) }
   found
 }
 
-fn pieces_in(tidied: Pasted, rules: Edition) -> List<Piece> {
+fn pieces_with(draft: Str, stressed_rows: [Int]) -> List<Piece> {
+  (laid_out, last_line) = pieces_in(pasted.tidy(draft, latest, stressed_rows), latest)
+  var found = laid_out
+  unwritten.mark(edit found, last_line)
+  found
+}
+
+pub fn pieces_in(tidied: Pasted, rules: Edition) -> (List<Piece>, Piece?) {
   laid_out = blocks(tidied.lines)
   var found = laid_out.flat_map(block => pieces_of(block, rules))
   for line in tidied.directions { found.push(piece_at(:direction(line.text), spots_of(line))) }
 
   found.sort_by(piece => piece.row)
-  if rules.parts_promised_headings() {
-    unwritten.mark(edit found, last_line_as_heading(tidied.lines, laid_out), rules)
-  }
-
-  found
-}
-
-// This comes last, so that no hold can change whether another line is a heading or speech.
-fn find_holds(edit found: List<Piece>, rules: Edition) {
-  for edit piece in found {
-    if piece.content is :direction(text) and holds.read(text) is some(hold) {
-      piece.content = :hold(text, hold)
-    }
-  }
-
-  // The heading below a hold now stands alone, and may turn out to be unwritten.
-  if found.any(piece => piece.content is :hold(_, _)) { unwritten.mark(edit found, none, rules) }
+  (found, last_line_as_heading(tidied.lines, laid_out))
 }
 
 fn last_line_as_heading(lines: [Line], laid_out: [Block]) -> Piece? {

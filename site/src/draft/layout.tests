@@ -1,5 +1,6 @@
 import random
 import ../picking { pick }
+import ../promises/finding
 import ./helpers { Pick, Scraps, jumble }
 
 // Each section as "Title: sentence | sentence".

@@ -1,6 +1,5 @@
 // A speech, as a run of sentences that's divided into sections.
 import ../spoken/phrases { Phrase }
-import ./edition { Edition }
 import ./headings { Heading, title_joint }
 import ./holds { Hold }
 
@@ -68,9 +67,9 @@ pub fn Speech.new() -> Speech {
   Speech { sentences: [], sections: [Section { heading: none, from: 0, to: 0 }] }
 }
 
-pub fn Speech.add(edit self, content: Content, rules: Edition) {
+pub fn Speech.add(edit self, content: Content) {
   match content {
-    :heading(heading) => @add_heading(heading, rules)
+    :heading(heading) => @add_heading(heading)
     :sentence(sentence) => @add_sentence(sentence)
     :hold(text, hold) => @add_sentence(Sentence {
       phrases: [Phrase { text, spoken: none, beats: 0 }],
@@ -89,18 +88,23 @@ fn Speech.add_sentence(edit self, take sentence: Sentence) {
 
 // Headings with nothing between them head the same section if they're above all the text, or are
 // really one, such as "Point two" and "Cost".
-fn Speech.add_heading(edit self, heading: Heading, rules: Edition) {
-  last = @sections.size - 1
-  above = @sections[last].heading
-  if @sections[last].is_empty()
-      and (@sentences.all(it => it.is_hold()) or (above?.is_joined_to(heading, rules) else false)) {
-    @sections[last].heading = above.map(first => Heading {
-      ..first,
-      title: "{first.title}{title_joint}{heading.title}",
-    }) else heading
+fn Speech.add_heading(edit self, heading: Heading) {
+  last = @sections[@sections.size - 1]
+  if last.is_empty()
+      and (@sentences.all(it => it.is_hold()) or (last.heading?.is_joined_to(heading) else false)) {
+    @join_heading(heading)
   } else {
     @sections.push(Section { heading, from: @sentences.size, to: @sentences.size })
   }
+}
+
+// Adds a heading to the last section's own.
+pub fn Speech.join_heading(edit self, heading: Heading) {
+  last = @sections.size - 1
+  @sections[last].heading = @sections[last].heading.map(first => Heading {
+    ..first,
+    title: "{first.title}{title_joint}{heading.title}",
+  }) else heading
 }
 
 // Subheadings are found only after the opening, so that a title can't swallow the speech.

@@ -5,29 +5,28 @@ import ../promises/keywords
 import ../promises/matching { names, rebuts }
 import ./concluding { is_conclusion }
 import ./continuing { continues }
-import ./edition { Edition }
 import ./headings { Heading }
-import ./layout { Piece }
+import ./pieces { Piece, assembled, homes }
 
 // A heading after the opening. `titles` has those that its section comes under, and its own.
 data Entry { heading: Heading, row: Int, titles: List<Text> }
 
 // The rows whose bold words are speech. The pieces come from a reading that took them all for
 // headings.
-pub fn rows_of_spoken_bold(pieces: [Piece], rules: Edition) -> List<Int> {
+pub fn rows_of_spoken_bold(pieces: [Piece]) -> List<Int> {
   if not pieces.any(piece => piece.heading() is some(heading) and may_be_stress(heading)) {
     return []
   }
 
-  speech = layout.assembled(pieces, rules)
+  speech = assembled(pieces)
   var entries = List<Entry>()
-  for at, home in layout.homes(pieces, rules) {
+  for at, home in homes(pieces) {
     if home >= speech.opening_size and pieces[at].heading() is some(heading) {
       entries.push(Entry { heading, row: pieces[at].row, titles: speech.titles_down_to(home) })
     }
   }
 
-  topics = matching.own_stems(finding.promises(speech, rules: rules))
+  topics = matching.own_stems(finding.promises(speech))
   Outline(main_entries(entries), topics).rows_of_spoken_bold()
 }
 

@@ -1,5 +1,5 @@
 // Finds the points that a speech's opening promises.
-import ../draft/edition { Edition, latest }
+import ../draft/concluding { is_headed_as_conclusion }
 import ../draft/speech { Speech }
 import ../spoken/citations
 import ./announcing
@@ -13,26 +13,30 @@ pub data Promise { sentences: List<Int>, wording: Text, number: Int?, is_listed:
 
 // How many sections make up the opening. If those that are headed like one promise nothing, it runs
 // on through the first section to promise something that a later heading names.
-pub fn opening_size(speech: Speech, rules: Edition) -> Int {
+pub fn opening_size(speech: Speech) -> Int {
   claim 1 <= result <= speech.sections.size
 
   headed = headed_opening_size(speech)
-  if not promises_in(speech, 0, headed, rules).is_empty() { return headed }
-  last_named = matching.last_headings(speech, rules)
+  if not promises_in(speech, 0, headed).is_empty() { return headed }
+  last_named = matching.last_headings(speech, at => is_headed_as_conclusion(speech, at))
   for position in headed..speech.sections.size {
-    for stems in matching.own_stems(promises_in(speech, position, position + 1, rules)) {
-      if stems.any(stem => last_named.get(stem) is some(last) and last > position) {
-        return position + 1
-      }
+    if are_named_after(promises_in(speech, position, position + 1), position, last_named) {
+      return position + 1
     }
   }
 
   headed
 }
 
+// Whether a heading after this position names any of these promises.
+pub fn are_named_after(found: [Promise], position: Int, last_named: Map<Text, Int>) -> Bool {
+  matching.own_stems(found)
+    .any(stems => stems.any(stem => last_named.get(stem) is some(last) and last > position))
+}
+
 // Counts the sections down to the first with text, since those above it have only holds, and any
 // after it that are headed like an opening.
-fn headed_opening_size(speech: Speech) -> Int {
+pub fn headed_opening_size(speech: Speech) -> Int {
   claim 1 <= result <= speech.sections.size
 
   var size = 1
@@ -55,23 +59,23 @@ spec fn is_made_before(speech: Speech, promise: Promise, end: Int) -> Bool {
   }
 }
 
-pub fn promises(speech: Speech, rules: Edition = latest) -> List<Promise> {
+pub fn promises(speech: Speech) -> List<Promise> {
   // Each is made by sentences of the opening, and never by a hold.
   claim every promise in result {
     is_made_before(speech, promise, speech.sections[speech.opening_size - 1].to)
   }
 
-  promises_in(speech, 0, speech.opening_size, rules)
+  promises_in(speech, 0, speech.opening_size)
 }
 
 // The promises in the sections from `first` up to, but not including, `end`.
-fn promises_in(speech: Speech, first: Int, end: Int, rules: Edition) -> List<Promise> {
+fn promises_in(speech: Speech, first: Int, end: Int) -> List<Promise> {
   claim every promise in result { is_made_before(speech, promise, speech.sections[end - 1].to) }
 
   own = own_sentences(speech, first, end)
   var found = Roadmap {}
   for at, said in own {
-    if rules.keeps_first_steps() and at > 0 { found.look_for_first_step(own[at - 1], said) }
+    if at > 0 { found.look_for_first_step(own[at - 1], said) }
     found.add_points(said)
   }
 
@@ -80,7 +84,7 @@ fn promises_in(speech: Speech, first: Int, end: Int, rules: Edition) -> List<Pro
 
 // The sentences of those sections that could make the speaker's own promises. After "My partner has
 // two points", a "First, …" is the partner's until the speaker turns to their own.
-fn own_sentences(speech: Speech, first: Int, end: Int) -> List<Said> {
+pub fn own_sentences(speech: Speech, first: Int, end: Int) -> List<Said> {
   (last, has_run_on) = (speech.sections[end - 1], end > headed_opening_size(speech))
   var own = List<Said>(), is_about_partner = false
   for at in speech.sections[first].from..last.to {

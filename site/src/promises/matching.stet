@@ -1,9 +1,8 @@
 // Links each promise to the section that delivers it. A wrong link could stamp a point heard that
 // isn't in the speech at all, so a promise with no good match is left without one.
 import unicode
-import ../draft/concluding { is_headed_as_conclusion, is_in_conclusion, only_sums_up }
+import ../draft/concluding { is_in_conclusion, only_sums_up }
 import ../draft/continuing
-import ../draft/edition { Edition }
 import ../draft/headings { is_label_title, title_joint }
 import ../draft/speech { Section, Speech }
 import ./finding { Promise }
@@ -111,17 +110,11 @@ fn is_whole_argument(speech: Speech, outer: Candidate, inner: Candidate, all: [C
   })
 }
 
-// For each stem, the last section that a promise could be linked to by a word of its heading.
-pub fn last_headings(speech: Speech, rules: Edition) -> Map<Text, Int> {
+// For each stem, the last section whose heading has it.
+pub fn last_headings(speech: Speech, is_left_out: fn(Int) -> Bool) -> Map<Text, Int> {
   var last = Map<Text, Int>()
   for section in 1..speech.sections.size {
-    is_left_out = if rules.knows_all_conclusions() {
-      is_headed_as_conclusion(speech, section)
-    } else {
-      concluding.has_summing_word(speech.stacked_title(section))
-    }
-
-    if is_left_out { continue }
+    if is_left_out(section) { continue }
     for stem in keywords.stems(speech.sections[section].title()) { last[stem] = section }
   }
 

@@ -1,22 +1,73 @@
 // Reads a draft as some edition did, to find what its saved marks were on.
-import ../../promises/finding
+import ../../promises/finding { Promise }
+import ../../promises/matching
 import ../edition { Edition }
-import ../layout { Piece }
+import ../headings { Heading }
+import ../layout
+import ../pasted
+import ../pieces { Piece, assembled, find_holds, homes }
 import ../speech { Speech }
+import ../unwritten
+import ./promises
 
 // `homes` has the position of the section that each piece is in.
 pub data Reading { edition: Edition, pieces: List<Piece>, homes: List<Int>, speech: Speech }
 
 pub fn Reading.new(draft: Str, edition: Edition) -> Reading {
-  pieces = layout.pieces(draft, edition)
-  Reading {
-    edition,
-    pieces,
-    homes: layout.homes(pieces, edition),
-    speech: layout.assembled(pieces, edition),
+  match edition {
+    :first | :second | :third | :fourth | :fifth => old_reading(old_pieces(draft, edition), edition)
+    :sixth => {
+      found = layout.pieces(draft)
+      Reading { edition, pieces: found, homes: homes(found), speech: assembled(found) }
+    }
   }
 }
 
-pub fn Reading.wordings(self) -> List<Text> {
-  finding.promises(@speech, rules: @edition).map(promise => promise.wording)
+pub fn Reading.promises(self) -> List<Promise> {
+  if @edition == :sixth { finding.promises(@speech) } else { promises.of(@speech) }
+}
+
+fn old_pieces(draft: Str, edition: Edition) -> List<Piece> {
+  (laid_out, last_line) = layout.pieces_in(pasted.tidy(draft, edition, []), edition)
+  var found = laid_out
+  if edition.parts_promised_headings() { mark_unwritten(edit found, last_line, edition) }
+  if edition.has_holds() and find_holds(edit found) { mark_unwritten(edit found, none, edition) }
+  found
+}
+
+// Even a conclusion could be left unwritten.
+fn mark_unwritten(edit found: List<Piece>, last_line: Piece?, edition: Edition) {
+  written = unwritten.stacked_headings(found, last_line) else return
+  first_reading = old_reading(found, edition)
+  topics = matching.own_stems(first_reading.promises())
+  all = written.filter_map(heading => heading)
+  unwritten.mark_where(edit found, written, first_reading.speech.opening_size, (above, below) => {
+    unwritten.begins_another_point(above, below, topics, all)
+  })
+}
+
+fn old_reading(take found: List<Piece>, edition: Edition) -> Reading {
+  var speech = Speech(), positions = List<Int>()
+  for piece in found {
+    last = speech.sections[speech.sections.size - 1]
+    if piece.content is :heading(below)
+        and last.is_empty()
+        and last.heading is some(above)
+        and were_joined(above, below, edition) {
+      speech.join_heading(below)
+    } else {
+      speech.add(piece.content)
+    }
+
+    positions.push(speech.sections.size - 1)
+  }
+
+  speech.nest_after_opening(promises.opening_size(speech))
+  Reading { edition, pieces: found, homes: positions, speech }
+}
+
+// The first two editions joined more headings than `Speech.add` does.
+fn were_joined(above: Heading, below: Heading, edition: Edition) -> Bool {
+  edition.joins_all_headings()
+    or (not edition.has_unwritten_sections() and above.is_level_with(below))
 }

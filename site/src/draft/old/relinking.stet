@@ -39,7 +39,7 @@ pub fn by_heading_or_text(saved: Rulings, before: Reading, after: Reading) -> Ru
   }
 
   var rulings = relinked(saved, moves)
-  for (from, to) in changed_wordings(before.wordings(), after.wordings()) {
+  for (from, to) in changed_wordings(wordings(before), wordings(after)) {
     if rulings.swap_remove(from) is some(ruling) { rulings[to] = ruling }
   }
 
@@ -128,6 +128,8 @@ fn without_asides(wording: Str, before: Reading, after: Reading) -> Text {
 
   if words == wording { words } else { announcing.item_wording(words) }
 }
+
+fn wordings(reading: Reading) -> List<Text> { reading.promises().map(promise => promise.wording) }
 
 // A promise whose sentence now ends elsewhere, as "Cost (Smith, 2020) Law It is so" does, is paired
 // with the new wording that begins most like it. So is one that's now known to repeat a first step.

@@ -2,7 +2,7 @@
 // text, since a sentence may have a twin, or may have had a direction run into it.
 import unicode
 import ../../timing/cuts { Cuts }
-import ../layout { Piece }
+import ../pieces { Piece }
 import ./reading { Reading }
 
 // A sentence is struck if its last word was. That word has to have a letter, since the "[1]" of
