@@ -37,6 +37,4 @@ pub fn Edition.unwraps_directions(self) -> Bool { @is_after_fifth() }
 
 pub fn Edition.speaks_leading_figures(self) -> Bool { @is_after_fifth() }
 
-pub fn Edition.knows_all_labels(self) -> Bool { @is_after_fifth() }
-
 fn Edition.is_after_fifth(self) -> Bool { self is not :first | :second | :third | :fourth | :fifth }

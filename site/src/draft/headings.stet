@@ -1,11 +1,11 @@
 // A section's heading, and which headings come under which.
 import unicode
 import ../promises/keywords
-import ../promises/signposts { is_point_noun }
-import ../spoken/numbers
+import ../promises/signposts { is_point_noun, is_section_noun }
 import ./concluding
 import ./continuing { continues }
 import ./edition { Edition }
+import ./leads { is_numbering, lower_words }
 
 // A label, such as "Evidence:", names a step in the argument above it.
 pub type Role = plain | subpoint | label
@@ -65,8 +65,8 @@ pub fn Heading.is_label(self) -> Bool { @role == :label }
 
 // "Point two" and "Subpoint A" name no subject.
 fn Heading.is_bare(self) -> Bool {
-  words = @title.lower_ascii().words().list().map(word => "{word}")
-  words is ["point" | "argument" | "contention" | "subpoint" | "sub-point", _]
+  words = lower_words(@title)
+  (words is [noun, _] and (is_section_noun(noun) or noun is "subpoint" | "sub-point"))
     or (@is_subpoint() and words is ["sub", "point", _])
 }
 
@@ -114,19 +114,6 @@ pub fn Heading.is_numbered_point(self) -> Bool {
   @number() is not none
     or (words is [noun, next, ..] and is_point_noun(noun) and is_numbering(next))
     or (words is ["my" | "our", nth, noun, ..] and is_point_noun(noun) and is_numbering(nth))
-}
-
-// Whether a text begins as "Point taken" does, with a word where a number or a letter should be.
-pub fn only_sounds_like_point(text: Str) -> Bool {
-  keywords.words(text) is ["point" | "argument" | "contention", next, ..] and not is_numbering(next)
-}
-
-fn is_numbering(word: Str) -> Bool {
-  word.char_count() == 1
-    or word.char_list().any(c => c.is_digit())
-    or keywords.is_numeral(word)
-    or keywords.ordinal(word) is not none
-    or numbers.is_name(word)
 }
 
 pub fn Heading.takes_in(self, later: Heading) -> Bool {

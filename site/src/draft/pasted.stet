@@ -4,7 +4,9 @@ import ../spoken/citations
 import ../spoken/figures
 import ../spoken/thousands
 import ./edition { Edition }
-import ./headings { Heading, is_stock_title, only_sounds_like_point }
+import ./headings { Heading, is_stock_title }
+import ./leads
+import ./lists
 import ./sentences
 
 // A line that isn't blank. The first line counts as having a gap above it. `row` is its position in
@@ -49,7 +51,7 @@ pub fn tidy(draft: Str, rules: Edition, stressed_rows: [Int]) -> Pasted {
     if not is_gap {
       is_stressed = text.starts_with("**") and stressed_rows.has(row)
       lines.push(Line {
-        text: with_plain_bullet(text, rules),
+        text: if rules.knows_all_bullets() { lists.with_plain_bullet(text) } else { text },
         has_gap_above: has_gap_above or is_stressed,
         row,
         end,
@@ -74,15 +76,6 @@ fn without_tabs(line: Str) -> Text {
   }
 
   text
-}
-
-// Turns "— Adam Smith" into "• Adam Smith", and "○fares" into "• fares".
-fn with_plain_bullet(line: Str, rules: Edition) -> Text {
-  if not rules.knows_all_bullets() or figures.starts_with_minus(line) { return line }
-  (dashes, _) = unicode.split_prefix_where(line, c => c is '-' | '–' | '—')
-  mark = line.first_chars(1)
-  if dashes.char_count() != 1 and mark is not "○" | "◦" | "▪" | "■" { return line }
-  "• {unicode.trim(line[mark.size..])}"
 }
 
 // Takes up to three asterisks or underscores off both ends of a line.
@@ -146,15 +139,11 @@ fn with_labels_set_apart(lines: [Line]) -> List<Line> {
 fn run_in_label(line: Line) -> (Str, Str)? {
   (label, some(after)) = line.text.cut(':') else return none
   rest = after.trim_prefix("**").trim()
-  words = label.lower_ascii().words().list().map(word => "{word}")
-  if line.rules.speaks_lead_words() and words.size == 2 and only_sounds_like_point(label) {
-    return none
-  }
-
+  words = leads.lower_words(label)
+  if line.rules.speaks_lead_words() and leads.of_run_in(label) == :remark { return none }
   is_label = is_stock_title(words.join(" "), line.rules)
     or words is ["introduction"]
-      | ["point" | "argument" | "contention", _]
-      | ["first" | "second" | "third", "point" | "argument"]
+    or leads.is_point_title(words)
   is_bold = label.starts_with("**") and (label.ends_with("**") or after.starts_with("**"))
   has_sentence = not sentences.finished(rest, line.rules).is_empty() or line.ends_with_source()
   if (is_label or is_bold) and has_sentence { (label, rest) } else { none }

@@ -66,7 +66,11 @@ pub fn with_plain_counters(words: [Word]) -> List<Word> {
   rewritten
 }
 
-pub fn is_point_noun(word: Str) -> Bool { word is "point" | "argument" | "reason" | "contention" }
+pub fn is_point_noun(word: Str) -> Bool { is_section_noun(word) or word == "reason" }
+
+// These can make a line a heading. Reason can't, since an argument counts off its own reasons, as
+// in "Reason 1: Fees rose." It only numbers a promise, or a line that's a heading on other grounds.
+pub fn is_section_noun(word: Str) -> Bool { word is "point" | "argument" | "contention" }
 
 pub fn names_points(word: Word) -> Bool {
   word.plain is "points" | "arguments" | "reasons" | "contentions" | "things" | "issues" | "areas"

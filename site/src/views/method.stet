@@ -1,5 +1,5 @@
 // The small print, which tells the coach how the form was marked.
-import ../draft/layout
+import ../draft/shapes
 
 pub view Method() {
   <dl>
@@ -20,7 +20,7 @@ pub view Method() {
       "stands until every mention of it is struck out."
     </Note>
     <Note title="Sections">
-      "A heading is a line of up to {layout.most_heading_words} words that doesn’t end like a "
+      "A heading is a line of up to {shapes.most_heading_words} words that doesn’t end like a "
       "sentence. One that ends with a source, such as “(Smith, 2020)”, is speech. A heading can be "
       "longer if it stands apart or has a label such as “Point 2”, and any line that begins with "
       "“# ” is one. A line that begins with a bullet or a single dash, such as “— Adam Smith”, is "

@@ -1,13 +1,16 @@
 // Reads a draft as some edition did, to find what its saved marks were on.
 import ../../promises/finding { Promise }
 import ../../promises/matching
+import ../blocks { Block }
 import ../edition { Edition }
 import ../headings { Heading }
 import ../layout
 import ../pasted
-import ../pieces { Piece, assembled, find_holds, homes }
+import ../pieces { Piece, assembled, find_holds, homes, of_heading, of_sentences, with_directions }
+import ../sentences
 import ../speech { Speech }
 import ../unwritten
+import ./lines
 import ./promises
 
 // `homes` has the position of the section that each piece is in.
@@ -28,11 +31,25 @@ pub fn Reading.promises(self) -> List<Promise> {
 }
 
 fn old_pieces(draft: Str, edition: Edition) -> List<Piece> {
-  (laid_out, last_line) = layout.pieces_in(pasted.tidy(draft, edition, []), edition)
-  var found = laid_out
-  if edition.parts_promised_headings() { mark_unwritten(edit found, last_line, edition) }
+  tidied = pasted.tidy(draft, edition, [])
+  shaped = lines.shapes_of(tidied.lines, edition)
+
+  // No number that began a line was spoken.
+  settled = blocks.of(shaped, Set())
+  var found =
+    with_directions(settled.flat_map(block => pieces_of(block, edition)), tidied.directions)
+  if edition.parts_promised_headings() {
+    last_line = blocks.heading_like_sign_off(shaped, settled).map(it => of_heading(it, edition))
+    mark_unwritten(edit found, last_line, edition)
+  }
+
   if edition.has_holds() and find_holds(edit found) { mark_unwritten(edit found, none, edition) }
   found
+}
+
+fn pieces_of(block: Block, edition: Edition) -> List<Piece> {
+  if block.kind == :heading { return [of_heading(block, edition)] }
+  of_sentences(block, sentences.split(block.words(), rules: edition))
 }
 
 // Even a conclusion could be left unwritten.
