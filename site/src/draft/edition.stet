@@ -31,10 +31,4 @@ pub fn Edition.has_holds(self) -> Bool { self is not :first | :second | :third |
 
 pub fn Edition.knows_all_conclusions(self) -> Bool { @is_after_fifth() }
 
-pub fn Edition.speaks_lead_words(self) -> Bool { @is_after_fifth() }
-
-pub fn Edition.unwraps_directions(self) -> Bool { @is_after_fifth() }
-
-pub fn Edition.speaks_leading_figures(self) -> Bool { @is_after_fifth() }
-
 fn Edition.is_after_fifth(self) -> Bool { self is not :first | :second | :third | :fourth | :fifth }

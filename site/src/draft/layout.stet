@@ -2,8 +2,9 @@
 import ./blocks
 import ./edition { latest }
 import ./lists
-import ./pasted
+import ./pasted { Pasted }
 import ./pieces { Piece, assembled, find_holds, of_block, of_heading, with_directions }
+import ./run_ins
 import ./shapes
 import ./speech { Speech }
 import ./stressing
@@ -13,11 +14,14 @@ pub fn read(draft: Str) -> Speech { assembled(pieces(draft)) }
 
 // The headings, sentences, directions and holds in order.
 pub fn pieces(draft: Str) -> List<Piece> {
+  // The directions are taken out first, since every other line is read as if they weren't there.
+  tidied = pasted.tidy(draft, pasted.row_of)
+
   // Whether bold words are speech depends on the promises and on the other headings. So the first
   // reading takes them all for headings, and the draft is read again if any of them isn't one.
-  var found = laid_out(draft, [])
+  var found = laid_out(tidied, [])
   stressed_rows = stressing.rows_of_spoken_bold(found)
-  if not stressed_rows.is_empty() { found = laid_out(draft, stressed_rows) }
+  if not stressed_rows.is_empty() { found = laid_out(tidied, stressed_rows) }
 
   // Holds come last, so that none can change whether another line is a heading or speech. The
   // heading below a hold now stands alone, and may turn out to be unwritten.
@@ -25,11 +29,12 @@ pub fn pieces(draft: Str) -> List<Piece> {
   found
 }
 
-fn laid_out(draft: Str, stressed_rows: [Int]) -> List<Piece> {
-  tidied = pasted.tidy(draft, latest, stressed_rows)
+fn laid_out(tidied: Pasted, stressed_rows: [Int]) -> List<Piece> {
+  // Once the run-in headings have their own lines, each line is just one kind of thing.
+  lines = run_ins.set_apart(run_ins.with_stress(tidied.lines, stressed_rows), run_ins.run_in_of)
 
   // A list's numbers are settled before any line is, since an item's neighbor may be far below it.
-  shaped = shapes.of(tidied.lines)
+  shaped = shapes.of(lines)
   settled = blocks.of(shaped, lists.spoken_numbers(shaped))
   var found = with_directions(settled.flat_map(of_block), tidied.directions)
 

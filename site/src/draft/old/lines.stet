@@ -1,16 +1,54 @@
 // A draft's lines, as the editions before the sixth read them.
+import unicode
+import ../../spoken/citations
 import ../../spoken/figures
 import ../edition { Edition }
 import ../headings { Heading }
 import ../leads
-import ../pasted { Line }
+import ../lists
+import ../pasted { Line, Row, inside }
+import ../run_ins { RunIn }
 import ../sentences
 import ../shapes { Shape }
+
+// Emphasis hid a direction, and a fraction such as "½" was a divider if it stood alone.
+pub fn row_of(text: Str, edition: Edition) -> Row {
+  if edition.has_directions() and is_stage_direction(text, edition) { return :direction(text) }
+  if not pasted.has_letter_or_digit(text) { return :gap }
+  :line(if edition.knows_all_bullets() { lists.with_plain_bullet(text) } else { text })
+}
+
+fn is_stage_direction(text: Str, edition: Edition) -> Bool {
+  if not edition.speaks_square_asides() { return pasted.is_stage_direction(text) }
+  (inside(text, '(', ')') else inside(text, '[', ']')) is some(words)
+    and not sentences.has_final_stop(unicode.trim(words), edition)
+}
+
+// "Point taken:" began a section, and a conclusion did so only by that name.
+pub fn run_in_of(text: Str, edition: Edition) -> RunIn? {
+  halves = try run_ins.halves_of(text)
+  words = leads.lower_words(halves.title)
+  is_heading = halves.is_bold
+    or leads.is_point_title(words)
+    or words is ["introduction" | "rebuttal" | "conclusion"]
+  if not is_heading { return none }
+  if sentences.finished(halves.rest, edition).is_empty() and not ends_with_source(text, edition) {
+    return none
+  }
+
+  could_be_entry = not Heading(halves.title, edition).is_label()
+    and sentences.split(text, rules: edition).size == 1
+  RunIn { halves, could_be_entry }
+}
+
+fn ends_with_source(text: Str, edition: Edition) -> Bool {
+  edition.knows_named_sources() and citations.ends_with_named_source(text)
+}
 
 pub fn shapes_of(lines: [Line], edition: Edition) -> List<Shape> {
   List.filled_by(lines.size, at => {
     (line, text) = (lines[at], lines[at].text[..])
-    has_final_stop = line.has_final_stop()
+    has_final_stop = sentences.has_final_stop(text, edition) or ends_with_source(text, edition)
     Shape {
       line,
       has_final_stop,

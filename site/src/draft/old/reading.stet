@@ -7,6 +7,7 @@ import ../headings { Heading }
 import ../layout
 import ../pasted
 import ../pieces { Piece, assembled, find_holds, homes, of_heading, of_sentences, with_directions }
+import ../run_ins
 import ../sentences
 import ../speech { Speech }
 import ../unwritten
@@ -31,8 +32,9 @@ pub fn Reading.promises(self) -> List<Promise> {
 }
 
 fn old_pieces(draft: Str, edition: Edition) -> List<Piece> {
-  tidied = pasted.tidy(draft, edition, [])
-  shaped = lines.shapes_of(tidied.lines, edition)
+  tidied = pasted.tidy(draft, text => lines.row_of(text, edition))
+  parted = run_ins.set_apart(tidied.lines, text => lines.run_in_of(text, edition))
+  shaped = lines.shapes_of(parted, edition)
 
   // No number that began a line was spoken.
   settled = blocks.of(shaped, Set())
