@@ -4,7 +4,6 @@ import ../promises/keywords
 import ../promises/signposts { is_point_noun, is_section_noun }
 import ./concluding
 import ./continuing { continues }
-import ./edition { Edition }
 import ./leads { is_numbering, lower_words }
 
 // A label, such as "Evidence:", names a step in the argument above it.
@@ -22,26 +21,23 @@ pub data Heading {
   follows_unwritten: Bool = false,
 }
 
-pub fn Heading.new(written: Str, rules: Edition, is_run_in: Bool = false) -> Heading {
+pub fn Heading.new(written: Str, is_run_in: Bool = false) -> Heading {
   title = unicode.trim_where(written, c => c is '#' | '*' | ':' | ' ')
   marks = unicode.split_prefix_where(written, c => c == '#').0.size
   lower = title.lower_ascii()
-  role: Role = if lower.starts_with("subpoint")
-      or lower.starts_with("sub-point")
-      or (rules.has_labels() and lower.starts_with("sub point")) {
+  role: Role = if ["subpoint", "sub-point", "sub point"].any(word => lower.starts_with(word)) {
     :subpoint
-  } else if rules.has_labels() and (marks == 0 or is_run_in) and is_label_title(title) {
+  } else if (marks == 0 or is_run_in) and is_label_title(title) {
     :label
   } else {
     :plain
   }
 
-  Heading { title, marks, is_run_in, role, is_stock: is_stock_title(lower, rules) }
+  Heading { title, marks, is_run_in, role, is_stock: is_stock_title(lower) }
 }
 
-pub fn is_stock_title(lower: Str, rules: Edition) -> Bool {
-  lower is "rebuttal" | "conclusion"
-    or (rules.knows_all_conclusions() and concluding.stock_titles.has(lower))
+pub fn is_stock_title(lower: Str) -> Bool {
+  lower == "rebuttal" or concluding.stock_titles.has(lower)
 }
 
 const label_words: List<Text> = [

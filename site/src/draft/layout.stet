@@ -1,6 +1,5 @@
 // Reads a pasted draft. This file only puts the steps in order.
 import ./blocks
-import ./edition { latest }
 import ./lists
 import ./pasted { Pasted }
 import ./pieces { Piece, assembled, find_holds, of_block, of_heading, with_directions }
@@ -39,9 +38,6 @@ fn laid_out(tidied: Pasted, stressed_rows: [Int]) -> List<Piece> {
   var found = with_directions(settled.flat_map(of_block), tidied.directions)
 
   // Unwritten headings are known by the promises, which can be found only once there are sentences.
-  unwritten.mark(
-    edit found,
-    blocks.heading_like_sign_off(shaped, settled).map(it => of_heading(it, latest)),
-  )
+  unwritten.mark(edit found, blocks.heading_like_sign_off(shaped, settled).map(of_heading))
   found
 }

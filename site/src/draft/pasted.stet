@@ -3,7 +3,6 @@ import unicode
 import ../spoken/citations
 import ../spoken/figures
 import ../spoken/thousands
-import ./edition { latest }
 import ./lists
 import ./sentences
 
@@ -22,7 +21,7 @@ pub data Line {
 
 // A line that ends with a source, such as "(Smith, 2020)", is as good as one with a full stop.
 pub fn Line.has_final_stop(self) -> Bool {
-  sentences.has_final_stop(@text, latest) or citations.ends_with_named_source(@text)
+  sentences.has_final_stop(@text) or citations.ends_with_named_source(@text)
 }
 
 // The directions are kept apart, so that nothing that reads the lines can be misled by one.
@@ -90,8 +89,7 @@ fn without_emphasis(line: Str) -> Str {
 // "(pause)" and "[Pause.]" are stage directions, but "(I mean it.)" is an aside that's spoken.
 pub fn is_stage_direction(line: Str) -> Bool {
   inside(line, '[', ']') is not none
-    or (inside(line, '(', ')') is some(words)
-      and not sentences.has_final_stop(unicode.trim(words), latest))
+    or (inside(line, '(', ')') is some(words) and not sentences.has_final_stop(unicode.trim(words)))
 }
 
 // What's between the brackets, if one pair of them holds the whole line.

@@ -2,7 +2,6 @@
 import ../promises/finding
 import ../spoken/phrases
 import ./blocks { Block, Spot, spots_of }
-import ./edition { Edition, latest }
 import ./headings { Heading }
 import ./holds
 import ./pasted { Line, word_count }
@@ -22,14 +21,14 @@ pub fn Piece.is_timed(self) -> Bool { @content is :sentence(_) | :hold(_, _) }
 
 pub fn of_block(block: Block) -> List<Piece> {
   if block.kind == :heading {
-    [of_heading(block, latest)]
+    [of_heading(block)]
   } else {
     of_sentences(block, sentences.split(block.words()))
   }
 }
 
-pub fn of_heading(block: Block, rules: Edition) -> Piece {
-  piece_at(:heading(Heading(block.text, rules, is_run_in: block.is_run_in)), block.spots)
+pub fn of_heading(block: Block) -> Piece {
+  piece_at(:heading(Heading(block.text, is_run_in: block.is_run_in)), block.spots)
 }
 
 // `texts` has the block's words, split into sentences.
@@ -55,7 +54,7 @@ pub fn with_directions(take found: List<Piece>, directions: [Line]) -> List<Piec
   found
 }
 
-fn piece_at(content: Content, spots: [Spot]) -> Piece {
+pub fn piece_at(content: Content, spots: [Spot]) -> Piece {
   last = spots[spots.size - 1]
   Piece { content, row: last.row, start: spots[0].end - 1, end: last.end }
 }

@@ -1,7 +1,6 @@
 // Gives a line of its own to a heading that runs into its paragraph, as in "Rebuttal: They are
 // wrong."
 import ../spoken/citations
-import ./edition { latest }
 import ./headings { Heading, is_stock_title }
 import ./leads
 import ./pasted { Line, word_count }
@@ -29,18 +28,17 @@ pub fn run_in_of(text: Str) -> RunIn? {
   }
 
   if not is_heading { return none }
-  if sentences.finished(halves.rest, latest).is_empty()
-      and not citations.ends_with_named_source(text) {
+  if sentences.finished(halves.rest).is_empty() and not citations.ends_with_named_source(text) {
     return none
   }
 
-  could_be_entry = not Heading(halves.title, latest).is_label() and sentences.split(text).size == 1
+  could_be_entry = not Heading(halves.title).is_label() and sentences.split(text).size == 1
   RunIn { halves, could_be_entry }
 }
 
 fn names_part(title: Str) -> Bool {
   lower = leads.lower_words(title).join(" ")
-  lower == "introduction" or is_stock_title(lower, latest)
+  lower == "introduction" or is_stock_title(lower)
 }
 
 // Keeps the bold words on these rows from being set apart.

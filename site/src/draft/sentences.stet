@@ -2,35 +2,34 @@
 import unicode
 import ../spoken/citations
 import ../spoken/thousands
-import ./edition { Edition, latest }
+
+// A word as it's written, with the space after it, and as it's said.
+pub data Word { written: Text, said: Text }
 
 // The spaces between words become single ones, except among digits, and nothing else changes.
-pub fn split(paragraph: Str, rules: Edition = latest) -> List<Text> {
-  words = written_and_said(paragraph, rules)
+pub fn split(paragraph: Str) -> List<Text> {
+  words = citations
+    .words(with_tidy_gaps(paragraph), c => c == ' ')
+    .map(word => Word { written: word, said: citations.removed(word.trim()) })
+  cut_at_stops(words, has_final_stop)
+}
+
+// Just the sentences that end in a stop.
+pub fn finished(paragraph: Str) -> List<Text> {
+  split(paragraph).filter(sentence => has_final_stop(sentence))
+}
+
+pub fn cut_at_stops(words: [Word], has_stop: fn(Str) -> Bool) -> List<Text> {
   var sentences = List<Text>(), start = 0
-  for at, (_, word) in words {
-    if words.get(at + 1) is some((_, next)) and not is_boundary(word, next, rules) { continue }
-    sentences.push(words[start..at + 1].map(it => it.0).join("").trim())
+  for at, word in words {
+    is_end =
+      at + 1 == words.size or (has_stop(word.said) and is_boundary(word.said, words[at + 1].said))
+    if not is_end { continue }
+    sentences.push(words[start..at + 1].map(it => it.written).join("").trim())
     start = at + 1
   }
 
   sentences
-}
-
-// Just the sentences that end in a stop.
-pub fn finished(paragraph: Str, rules: Edition) -> List<Text> {
-  split(paragraph, rules: rules).filter(sentence => has_final_stop(sentence, rules))
-}
-
-// Each word is written with the space after it.
-fn written_and_said(paragraph: Str, rules: Edition) -> List<(Text, Text)> {
-  if not rules.skips_all_citations() {
-    return unicode.words(paragraph).map(word => ("{word} ", "{word}"))
-  }
-
-  citations
-    .words(with_tidy_gaps(paragraph), c => c == ' ')
-    .map(word => (word, citations.removed(word.trim())))
 }
 
 fn with_tidy_gaps(paragraph: Str) -> Text {
@@ -45,29 +44,22 @@ fn with_tidy_gaps(paragraph: Str) -> Text {
   tidy
 }
 
-pub fn has_final_stop(text: Str, rules: Edition) -> Bool {
-  if not rules.skips_all_citations() { return ends_in_stop(without_quotes(before_citation(text))) }
+pub fn has_final_stop(text: Str) -> Bool {
   said = citations.removed(text)
   ends_in_stop(
     unicode.trim_where(said, c => is_quote(c) or c == ']' or unicode.is_default_ignorable(c))
   )
 }
 
-fn ends_in_stop(text: Str) -> Bool { [".", "?", "!", "…"].any(stop => text.ends_with(stop)) }
-
-// The first two editions dropped all that followed a "[", unless it had a letter in it.
-fn before_citation(text: Str) -> Str {
-  (before, some(mark)) = text.cut('[') else return text
-  if mark.has(']') and not mark.char_list().any(unicode.is_letter) { before } else { text }
-}
+pub fn ends_in_stop(text: Str) -> Bool { [".", "?", "!", "…"].any(stop => text.ends_with(stop)) }
 
 pub fn starts_in_lower_case(text: Str) -> Bool {
   var unquoted = without_quotes(text)
   unquoted.next_char() is some(first) and unicode.is_lower(first)
 }
 
-fn is_boundary(word: Str, next: Str, rules: Edition) -> Bool {
-  if not has_final_stop(word, rules) { return false }
+// Whether the stop that a word ends in is the end of its sentence.
+fn is_boundary(word: Str, next: Str) -> Bool {
   bare = without_quotes(word)
   if is_title(bare) { return false }
   if is_before_numbers(bare) and next[0].is_digit() { return false }
@@ -80,7 +72,7 @@ fn is_boundary(word: Str, next: Str, rules: Edition) -> Bool {
   is_plain_stop or not starts_in_lower_case(next)
 }
 
-fn without_quotes(text: Str) -> Str { unicode.trim_where(text, is_quote) }
+pub fn without_quotes(text: Str) -> Str { unicode.trim_where(text, is_quote) }
 
 fn is_quote(c: Char) -> Bool {
   c is '"' | '\'' | '“' | '”' | '‘' | '’' | '(' | ')' | '*' | '_'

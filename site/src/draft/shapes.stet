@@ -3,7 +3,6 @@
 import unicode
 import ../spoken/figures
 import ./continuing
-import ./edition { latest }
 import ./headings { Heading, is_label_title }
 import ./leads
 import ./pasted { Line }
@@ -36,7 +35,7 @@ pub fn of(lines: [Line]) -> List<Shape> {
       looks_like_heading: not has_final_stop and looks_like_heading(lines, at),
       says_continued: says_continued(text),
       starts_with_minus: figures.starts_with_minus(text),
-      is_sign_off: at + 1 == lines.size and not Heading(text, latest).is_unmistakable(),
+      is_sign_off: at + 1 == lines.size and not Heading(text).is_unmistakable(),
     }
   })
 }
@@ -57,7 +56,7 @@ fn looks_like_heading(lines: [Line], at: Int) -> Bool {
   words = words_of(text)
   if words is [only] and is_label_title(only) { return true }
   if is_worded_as_speech(text, words) { return false }
-  has_sentence = holds_a_sentence(sentences.finished(text, latest))
+  has_sentence = holds_a_sentence(sentences.finished(text))
   match leads.of_line(text, words, has_sentence) {
     :remark => false
     :point => is_short(lines, at, words, names_point: true)

@@ -8,20 +8,20 @@ import ../leads
 import ../lists
 import ../pasted { Line, Row, inside }
 import ../run_ins { RunIn }
-import ../sentences
 import ../shapes { Shape }
+import ./stops
 
 // Emphasis hid a direction, and a fraction such as "½" was a divider if it stood alone.
 pub fn row_of(text: Str, edition: Edition) -> Row {
-  if edition.has_directions() and is_stage_direction(text, edition) { return :direction(text) }
+  if edition.has(:directions) and is_stage_direction(text, edition) { return :direction(text) }
   if not pasted.has_letter_or_digit(text) { return :gap }
-  :line(if edition.knows_all_bullets() { lists.with_plain_bullet(text) } else { text })
+  :line(if edition.has(:all_bullets) { lists.with_plain_bullet(text) } else { text })
 }
 
 fn is_stage_direction(text: Str, edition: Edition) -> Bool {
-  if not edition.speaks_square_asides() { return pasted.is_stage_direction(text) }
+  if edition.has(:square_directions) { return pasted.is_stage_direction(text) }
   (inside(text, '(', ')') else inside(text, '[', ']')) is some(words)
-    and not sentences.has_final_stop(unicode.trim(words), edition)
+    and not stops.has_final_stop(unicode.trim(words), edition)
 }
 
 // "Point taken:" began a section, and a conclusion did so only by that name.
@@ -32,31 +32,43 @@ pub fn run_in_of(text: Str, edition: Edition) -> RunIn? {
     or leads.is_point_title(words)
     or words is ["introduction" | "rebuttal" | "conclusion"]
   if not is_heading { return none }
-  if sentences.finished(halves.rest, edition).is_empty() and not ends_with_source(text, edition) {
+  if stops.finished(halves.rest, edition).is_empty() and not ends_with_source(text, edition) {
     return none
   }
 
-  could_be_entry = not Heading(halves.title, edition).is_label()
-    and sentences.split(text, rules: edition).size == 1
+  could_be_entry =
+    not heading_of(halves.title, edition).is_label() and stops.split(text, edition).size == 1
   RunIn { halves, could_be_entry }
 }
 
 fn ends_with_source(text: Str, edition: Edition) -> Bool {
-  edition.knows_named_sources() and citations.ends_with_named_source(text)
+  edition.has(:named_sources) and citations.ends_with_named_source(text)
+}
+
+// "Conclusion" was the only stock title for one.
+pub fn heading_of(text: Str, edition: Edition, is_run_in: Bool = false) -> Heading {
+  var heading = Heading(text, is_run_in: is_run_in)
+  lower = heading.title.lower_ascii()
+  heading.is_stock = lower is "rebuttal" | "conclusion"
+  if not edition.has(:labels) and (heading.is_label() or lower.starts_with("sub point")) {
+    heading.role = :plain
+  }
+
+  heading
 }
 
 pub fn shapes_of(lines: [Line], edition: Edition) -> List<Shape> {
   List.filled_by(lines.size, at => {
     (line, text) = (lines[at], lines[at].text[..])
-    has_final_stop = sentences.has_final_stop(text, edition) or ends_with_source(text, edition)
+    has_final_stop = stops.has_final_stop(text, edition) or ends_with_source(text, edition)
     Shape {
       line,
       has_final_stop,
       looks_like_heading: not has_final_stop and looks_like_heading(lines, at, edition),
-      says_continued: edition.has_continuations() and shapes.says_continued(text),
-      starts_with_minus: edition.knows_all_bullets() and figures.starts_with_minus(text),
+      says_continued: edition.has(:continuations) and shapes.says_continued(text),
+      starts_with_minus: edition.has(:all_bullets) and figures.starts_with_minus(text),
       is_sign_off: at + 1 == lines.size
-        and not (edition.has_unwritten_sections() and Heading(text, edition).is_unmistakable()),
+        and not (edition.has(:unwritten_sections) and heading_of(text, edition).is_unmistakable()),
     }
   })
 }
@@ -69,5 +81,5 @@ fn looks_like_heading(lines: [Line], at: Int, edition: Edition) -> Bool {
   names_point = leads.mentions_point(words)
   not shapes.is_worded_as_speech(text, words)
     and shapes.is_short(lines, at, words, names_point)
-    and (names_point or not shapes.holds_a_sentence(sentences.finished(text, edition)))
+    and (names_point or not shapes.holds_a_sentence(stops.finished(text, edition)))
 }

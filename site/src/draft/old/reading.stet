@@ -1,4 +1,6 @@
-// Reads a draft as some edition did, to find what its saved marks were on.
+// Reads a draft as some edition did, to find what its saved marks were on. The earlier editions
+// take the steps of layout.stet, and this folder has its own version of each rule that has changed
+// since. So before a rule changes again, add an `Edition`, and keep the outgoing rule here.
 import ../../promises/finding { Promise }
 import ../../promises/matching
 import ../blocks { Block }
@@ -6,13 +8,13 @@ import ../edition { Edition }
 import ../headings { Heading }
 import ../layout
 import ../pasted
-import ../pieces { Piece, assembled, find_holds, homes, of_heading, of_sentences, with_directions }
+import ../pieces { Piece, assembled, find_holds, homes, of_sentences, piece_at, with_directions }
 import ../run_ins
-import ../sentences
 import ../speech { Speech }
 import ../unwritten
 import ./lines
 import ./promises
+import ./stops
 
 // `homes` has the position of the section that each piece is in.
 pub data Reading { edition: Edition, pieces: List<Piece>, homes: List<Int>, speech: Speech }
@@ -28,9 +30,13 @@ pub fn Reading.new(draft: Str, edition: Edition) -> Reading {
 }
 
 pub fn Reading.promises(self) -> List<Promise> {
-  if @edition == :sixth { finding.promises(@speech) } else { promises.of(@speech) }
+  match @edition {
+    :first | :second | :third | :fourth | :fifth => promises.of(@speech)
+    :sixth => finding.promises(@speech)
+  }
 }
 
+// No bold words were speech, so there was no second reading for them.
 fn old_pieces(draft: Str, edition: Edition) -> List<Piece> {
   tidied = pasted.tidy(draft, text => lines.row_of(text, edition))
   parted = run_ins.set_apart(tidied.lines, text => lines.run_in_of(text, edition))
@@ -40,18 +46,22 @@ fn old_pieces(draft: Str, edition: Edition) -> List<Piece> {
   settled = blocks.of(shaped, Set())
   var found =
     with_directions(settled.flat_map(block => pieces_of(block, edition)), tidied.directions)
-  if edition.parts_promised_headings() {
-    last_line = blocks.heading_like_sign_off(shaped, settled).map(it => of_heading(it, edition))
+  if edition.has(:promised_headings) {
+    last_line = blocks.heading_like_sign_off(shaped, settled).map(it => heading_piece(it, edition))
     mark_unwritten(edit found, last_line, edition)
   }
 
-  if edition.has_holds() and find_holds(edit found) { mark_unwritten(edit found, none, edition) }
+  if edition.has(:holds) and find_holds(edit found) { mark_unwritten(edit found, none, edition) }
   found
 }
 
 fn pieces_of(block: Block, edition: Edition) -> List<Piece> {
-  if block.kind == :heading { return [of_heading(block, edition)] }
-  of_sentences(block, sentences.split(block.words(), rules: edition))
+  if block.kind == :heading { return [heading_piece(block, edition)] }
+  of_sentences(block, stops.split(block.words(), edition))
+}
+
+fn heading_piece(block: Block, edition: Edition) -> Piece {
+  piece_at(:heading(lines.heading_of(block.text, edition, is_run_in: block.is_run_in)), block.spots)
 }
 
 // Even a conclusion could be left unwritten.
@@ -87,6 +97,6 @@ fn old_reading(take found: List<Piece>, edition: Edition) -> Reading {
 
 // The first two editions joined more headings than `Speech.add` does.
 fn were_joined(above: Heading, below: Heading, edition: Edition) -> Bool {
-  edition.joins_all_headings()
-    or (not edition.has_unwritten_sections() and above.is_level_with(below))
+  not edition.has(:subheadings)
+    or (not edition.has(:unwritten_sections) and above.is_level_with(below))
 }

@@ -122,7 +122,7 @@ fn heir(section: Section, parts: [Int], speech: Speech, written: [Int]) -> Int {
 // A promise's wording could be "Health (pause)" or "Cost.[1]".
 fn without_asides(wording: Str, before: Reading, after: Reading) -> Text {
   var words = citations.removed(wording)
-  if not before.edition.has_directions() {
+  if not before.edition.has(:directions) {
     for direction in after.speech.directions { words = words.replace(direction.text, "") }
   }
 
