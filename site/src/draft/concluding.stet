@@ -49,7 +49,7 @@ pub fn only_sums_up(speech: Speech, position: Int) -> Bool {
   claim result or not is_in_conclusion(speech, position)
 
   is_in_conclusion(speech, position)
-    or has_only_conclusions(speech, position)
+    or has_only_conclusions_below(speech, position)
     or has_summing_word(speech.stacked_title(position))
 }
 
@@ -59,9 +59,10 @@ pub fn is_headed_as_conclusion(speech: Speech, position: Int) -> Bool {
 }
 
 // An unwritten argument may have a conclusion as a subheading, and that's no text of its own.
-fn has_only_conclusions(speech: Speech, position: Int) -> Bool {
+fn has_only_conclusions_below(speech: Speech, position: Int) -> Bool {
+  if speech.has_text(speech.sections[position]) { return false }
   var has_text = false
-  for at in position..=speech.last_within(position) {
+  for at in position + 1..=speech.last_within(position) {
     if not speech.has_text(speech.sections[at]) { continue }
     if not is_in_conclusion(speech, at) { return false }
     has_text = true

@@ -16,6 +16,7 @@ pub fn split(paragraph: Str) -> List<Text> {
 
 // Just the sentences that end in a stop.
 pub fn finished(paragraph: Str) -> List<Text> {
+  if not has_any_stop(paragraph) { return [] }
   split(paragraph).filter(sentence => has_final_stop(sentence))
 }
 
@@ -45,13 +46,24 @@ fn with_tidy_gaps(paragraph: Str) -> Text {
 }
 
 pub fn has_final_stop(text: Str) -> Bool {
+  if not has_any_stop(text) { return false }
   said = citations.removed(text)
   ends_in_stop(
     unicode.trim_where(said, c => is_quote(c) or c == ']' or unicode.is_default_ignorable(c))
   )
 }
 
-pub fn ends_in_stop(text: Str) -> Bool { [".", "?", "!", "…"].any(stop => text.ends_with(stop)) }
+pub fn ends_in_stop(text: Str) -> Bool {
+  var rest = text
+  rest.next_back() is some(last) and is_stop(last)
+}
+
+fn is_stop(c: Char) -> Bool { c is '.' | '?' | '!' | '…' }
+
+// Most words and short lines have none, and this is a quick way to pass over them.
+pub fn has_any_stop(text: Str) -> Bool {
+  unicode.split_prefix_where(text, c => not is_stop(c)).1 != ""
+}
 
 pub fn starts_in_lower_case(text: Str) -> Bool {
   var unquoted = without_quotes(text)

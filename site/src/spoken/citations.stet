@@ -16,6 +16,8 @@ pub fn removed(text: Str) -> Text {
 // Where each mark starts and ends, in bytes. It takes in a space before it, since it belongs to the
 // word that it follows.
 fn spans(text: Str) -> List<(Int, Int)> {
+  // This is asked of every word, and hardly any has a bracket or a raised number.
+  if text.is_ascii() and not text.has('[') { return [] }
   var found = List<(Int, Int)>(), end = 0, previous: Char? = none
   for (at, c) in unicode.char_indices(text) {
     if at >= end and opens_mark(previous, c) and mark_size(text[at..]) is some(size) {

@@ -10,6 +10,7 @@ pub fn split(paragraph: Str, edition: Edition) -> List<Text> {
 }
 
 pub fn finished(paragraph: Str, edition: Edition) -> List<Text> {
+  if not sentences.has_any_stop(paragraph) { return [] }
   split(paragraph, edition).filter(sentence => has_final_stop(sentence, edition))
 }
 
