@@ -54,9 +54,11 @@ fn is_opening_title(title: Str) -> Bool {
 }
 
 spec fn is_made_before(speech: Speech, promise: Promise, end: Int) -> Bool {
-  promise.sentences.size > 0 and every at in promise.sentences {
-    0 <= at < min(end, speech.sentences.size) and speech.sentences[at].hold is none
-  }
+  promise.sentences.size > 0 and every at in promise.sentences { is_spoken_before(speech, at, end) }
+}
+
+spec fn is_spoken_before(speech: Speech, at: Int, end: Int) -> Bool {
+  0 <= at < min(end, speech.sentences.size) and speech.sentences[at].hold is none
 }
 
 pub fn promises(speech: Speech) -> List<Promise> {
@@ -73,8 +75,13 @@ fn promises_in(speech: Speech, first: Int, end: Int) -> List<Promise> {
   claim every promise in result { is_made_before(speech, promise, speech.sections[end - 1].to) }
 
   own = own_sentences(speech, first, end)
-  var found = Roadmap {}
+  var found = Roadmap()
   for at, said in own {
+    invariant every position: Int {
+      not found.draws_on(position)
+        or is_spoken_before(speech, position, speech.sections[end - 1].to)
+    }
+
     if at > 0 { found.look_for_first_step(own[at - 1], said) }
     found.add_points(said)
   }
@@ -85,6 +92,10 @@ fn promises_in(speech: Speech, first: Int, end: Int) -> List<Promise> {
 // The sentences of those sections that could make the speaker's own promises. After "My partner has
 // two points", a "First, …" is the partner's until the speaker turns to their own.
 pub fn own_sentences(speech: Speech, first: Int, end: Int) -> List<Said> {
+  claim every said in result {
+    is_spoken_before(speech, said.position, speech.sections[end - 1].to)
+  }
+
   (last, has_run_on) = (speech.sections[end - 1], end > headed_opening_size(speech))
   var own = List<Said>(), is_about_partner = false
   for at in speech.sections[first].from..last.to {

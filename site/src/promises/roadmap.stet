@@ -9,7 +9,15 @@ pub data Said { position: Int, text: Text, is_item: Bool }
 // A first promise with no number is either the whole case, as "I will prove that bans fail" is, or
 // a first step, as "I will first discuss cost" is. It's taken for the case until it's shown not to
 // be.
-pub data Roadmap { promises: List<Promise> = [], has_first_step: Bool = false }
+pub type Roadmap { promises: List<Promise>, has_first_step: Bool }
+  claim every promise in @promises { promise.sentences.size > 0 }
+
+pub fn Roadmap.new() -> Roadmap { Roadmap { promises: [], has_first_step: false } }
+
+// Whether the sentence at this position makes any of the promises.
+pub spec fn Roadmap.draws_on(self, position: Int) -> Bool {
+  any promise in @promises { promise.sentences.has(position) }
+}
 
 // Between two sentences, the only promise so far is a first step if the earlier one made it with
 // "I will first", or the later goes on with "I will then".
@@ -21,9 +29,17 @@ pub fn Roadmap.look_for_first_step(edit self, earlier: Said, later: Said) {
 }
 
 pub fn Roadmap.add_points(edit self, said: Said) {
+  claim every at: Int {
+    not @draws_on(at) or old @draws_on(at) or at == said.position
+  }
+
   points = @points_in(said)
   is_listed = points.size > 1 or said.is_item
   for (wording, number) in points {
+    invariant every at: Int {
+      not @draws_on(at) or old @draws_on(at) or at == said.position
+    }
+
     @add(Promise { sentences: [said.position], wording, number, is_listed })
   }
 }
@@ -40,6 +56,11 @@ fn Roadmap.points_in(self, said: Said) -> List<(Text, Int?)> {
 
 // "I will explain why" names no point, and "First, cost" after "cost and safety" names no new one.
 fn Roadmap.add(edit self, promise: Promise) {
+  require promise.sentences.size > 0
+  claim every at: Int {
+    not @draws_on(at) or old @draws_on(at) or promise.sentences.has(at)
+  }
+
   if quotes_opponents(promise.wording) or keywords.of(promise.wording).is_empty() { return }
   if @repeated(promise) is some(at) {
     @promises[at].sentences += promise.sentences

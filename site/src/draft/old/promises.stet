@@ -22,7 +22,7 @@ pub fn opening_size(speech: Speech) -> Int {
 }
 
 fn promises_in(speech: Speech, first: Int, end: Int) -> List<Promise> {
-  var found = Roadmap {}
+  var found = Roadmap()
   for said in finding.own_sentences(speech, first, end) { found.add_points(said) }
   found.without_thesis()
 }
