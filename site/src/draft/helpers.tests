@@ -1,5 +1,21 @@
-// Drafts that are jumbled together from lines whose reading depends on their neighbors.
+// Ways to show how a draft is read, and drafts that are jumbled together from lines whose reading
+// depends on their neighbors.
 import ../picking { pick }
+import ./layout { read }
+
+// Each section as "Title: sentence | sentence".
+pub fn outline(draft: Str) -> List<Text> {
+  speech = read(draft)
+  speech.sections.map(section => {
+    texts = speech.sentences[section.from..section.to].map(sentence => sentence.text())
+    "{section.title()}: {texts.join(" | ")}"
+  })
+}
+
+// Each heading after the first section, with a dash for each heading that it comes under.
+pub fn nesting(draft: Str) -> Text {
+  read(draft).sections[1..].map(it => "{"-".repeat(it.depth)}{it.title()}").join(", ")
+}
 
 // A `Pick` mixes the lines with stage directions, and a `Scrap` with holds and an outline.
 pub trait DrawnLine { text(self) -> Text }
