@@ -1,8 +1,9 @@
 // A conclusion repeats the points, and delivers none of them. `is_conclusion` knows one by its
 // title, and is what a new caller wants. The rest ask it of a section's neighbors too:
 // - `is_in_conclusion` looks at the headings that the section comes under.
-// - `only_sums_up` looks at its subheadings as well, and says whether a link may be found to it.
-// - `is_headed_as_conclusion` stands in for that until the opening, and so the nesting, is known.
+// - `only_sums_up` looks at its subheadings as well. No link is found to a section that does.
+// - `is_headed_as_conclusion` stands in for that while the opening is being found, since the
+//   sections aren't nested until then.
 import ../promises/keywords
 import ./headings { title_joint }
 import ./speech { Speech, is_within }
@@ -20,8 +21,8 @@ pub fn is_conclusion(title: Str) -> Bool {
   })
 }
 
-// These words count wherever they stand, so they can be looked for in a stack of titles too. The
-// stack "Cost / ## Summary" has one, which keeps a link from Cost.
+// This half of `is_conclusion` is also asked of headings with no text between them, taken together.
+// So "## Summary" straight below "Cost" keeps a link from Cost, and "## Closing statement" doesn't.
 pub fn has_summing_word(title: Str) -> Bool {
   words = keywords.of(title)
   words is ["closing"]

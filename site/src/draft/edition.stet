@@ -1,6 +1,5 @@
 // Each edition is one way in which the page has read a draft, and this says what each one changed.
-// Today's is the sixth. The others are kept in old/, only to find what a saved draft's marks were
-// on.
+// Today's is the sixth. The others are kept in old/, only to move a saved draft's marks.
 import json { Json }
 
 pub type Edition = first | second | third | fourth | fifth | sixth

@@ -1,5 +1,4 @@
-// Tells the first words of a heading such as "Point 2" from those of a remark such as "Point
-// taken".
+// Tells a heading that begins like "Point 2" from a remark that begins like "Point taken".
 import ../promises/keywords
 import ../promises/signposts { is_section_noun }
 import ../spoken/numbers
@@ -12,17 +11,17 @@ pub type Lead = point | remark | ordinary
 // `title` is what comes before a colon, in a line that goes on with a sentence.
 pub fn of_run_in(title: Str) -> Lead {
   words = lower_words(title)
-  if words.size == 2 and has_no_numbering(title) { return :remark }
+  if words.size == 2 and only_sounds_like_point(title) { return :remark }
   if is_point_title(words) { :point } else { :ordinary }
 }
 
 // A line with no stop could be "Argument from cost", so only "Point taken:" is sure to be a remark.
-// "Point made: …" and "Argument over. They …" are ordinary, since they may be a remark's first
-// line.
+// "Point made: …" and "Argument over. They …" are ordinary, since they may only begin one.
 pub fn of_line(text: Str, words: [Text], holds_a_sentence: Bool) -> Lead {
   if text.lower_ascii().starts_with("point taken:") { return :remark }
   if not mentions_point(words) { return :ordinary }
-  is_like_remark = has_no_numbering(text) and (word_count(text.cut(':').0) == 2 or holds_a_sentence)
+  is_like_remark =
+    only_sounds_like_point(text) and (word_count(text.cut(':').0) == 2 or holds_a_sentence)
   if is_like_remark { :ordinary } else { :point }
 }
 
@@ -41,7 +40,7 @@ pub fn mentions_point(words: [Text]) -> Bool {
 }
 
 // Whether a text begins as "Point taken" does, with a word where a number or a letter should be.
-fn has_no_numbering(text: Str) -> Bool {
+fn only_sounds_like_point(text: Str) -> Bool {
   keywords.words(text) is [noun, next, ..] and is_section_noun(noun) and not is_numbering(next)
 }
 

@@ -45,7 +45,7 @@ fn ends_with_source(text: Str, edition: Edition) -> Bool {
   edition.has(:named_sources) and citations.ends_with_named_source(text)
 }
 
-// "Conclusion" was the only stock title for one.
+// Of the stock titles, only Rebuttal and Conclusion were known.
 pub fn heading_of(text: Str, edition: Edition, is_run_in: Bool = false) -> Heading {
   var heading = Heading(text, is_run_in: is_run_in)
   lower = heading.title.lower_ascii()
