@@ -1,5 +1,4 @@
-// Settles what each line is, from the top down, and rejoins the lines of any sentence that was
-// wrapped.
+// Settles what each line is, from the top down, and rejoins the lines of any wrapped sentence.
 import ./continuing { continues }
 import ./lists
 import ./pasted { Line, word_count }
@@ -44,8 +43,7 @@ pub fn of(shapes: [Shape], spoken_numbers: Set<Int>) -> List<Block> {
   found
 }
 
-// What the student marked comes first, then what the lines above call for, and the line's own shape
-// last.
+// The student's marks come first, then what the lines above call for, and the line's shape last.
 fn kind_of(shapes: [Shape], at: Int, earlier: [Block]) -> Kind {
   (shape, above) = (shapes[at], earlier.last()?.kind else Kind.heading)
   if shape.line.is_stressed { return :prose }

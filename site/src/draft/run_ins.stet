@@ -1,5 +1,4 @@
-// Gives a line of its own to a heading that runs into its paragraph, as in "Rebuttal: They are
-// wrong."
+// Gives a line of its own to a heading that runs into its paragraph, as in "Rebuttal: They err."
 import ../spoken/citations
 import ./headings { Heading, is_stock_title }
 import ./leads

@@ -64,3 +64,6 @@ expect read("It is so.\n(Smith, 2020)").directions.map(it => it.text) == ["(Smit
 
 expect outline("Fares rose (Smith, 2020)\nand fell.")
   == ["Opening: Fares rose (Smith, 2020) and fell."]
+
+// README.md gives this as a limit.
+expect outline("Fares rose.\nhealth\nLungs heal.") == ["Opening: Fares rose. | health Lungs heal."]

@@ -187,3 +187,6 @@ test "a next step that only resembles the first is a new point" {
   expect promised("I will first discuss mental health. Then, health.")
     == ["Mental health", "Health"]
 }
+
+// README.md gives this as a limit.
+expect promised("I will discuss cost. Next, health.") == ["Health"]

@@ -7,8 +7,7 @@ import ./keywords
 pub data Said { position: Int, text: Text, is_item: Bool }
 
 // A first promise with no number is either the whole case, as "I will prove that bans fail" is, or
-// a first step, as "I will first discuss cost" is. It's taken for the case until it's shown not to
-// be.
+// a first step, as "I will first discuss cost" is. Without a sign, it's taken for the case.
 pub type Roadmap { promises: List<Promise>, has_first_step: Bool }
   claim every promise in @promises { promise.sentences.size > 0 }
 

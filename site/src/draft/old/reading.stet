@@ -1,6 +1,9 @@
 // Reads a draft as some edition did, to find what its saved marks were on. The earlier editions
-// take the steps of layout.stet, and this folder has its own version of each rule that has changed
-// since. So before a rule changes again, add an `Edition`, and keep the outgoing rule here.
+// take the steps of layout.stet, and this folder has its own version of each rule that has changed.
+//
+// To change how a draft is read, add an `Edition` and a `Change`, and raise `Draft`'s version. Keep
+// the outgoing edition's rules here, so that it no longer goes through layout.stet, and give it a
+// step in marks.stet.
 import ../../promises/finding { Promise }
 import ../../promises/matching
 import ../blocks { Block }
