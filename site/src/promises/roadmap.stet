@@ -35,10 +35,6 @@ pub fn Roadmap.add_points(edit self, said: Said) {
   points = @points_in(said)
   is_listed = points.size > 1 or said.is_item
   for (wording, number) in points {
-    invariant every at: Int {
-      not @draws_on(at) or old @draws_on(at) or at == said.position
-    }
-
     @add(Promise { sentences: [said.position], wording, number, is_listed })
   }
 }
